@@ -1,0 +1,39 @@
+# Notes
+
+## Open questions
+- **Which language?** The screens are in English, as the brief is. A team in Mali would probably want French, Bambara or Songhay.
+- **Does "the most worrying half-told reports" mean the worst one, or the most of them?** Both count: a house's score is the sum of the worry of every report that a visit would complete. A mason should check the weights, which are below.
+- **Can a wall stand between two quarters?** Here it can't, since lanes part the quarters.
+- **Must a head mason choose between duplicates that all say "no damage"?** They're listed for a choice, but the face already counts as free of damage.
+
+## Rules that always hold
+### Who may do what
+- A visitor sees nothing but the sign-in form. People join only when a head mason invites them.
+- A **surveyor** sees every quarter, house, wall and report. They file, correct and withdraw their own reports, and say which house they're going to.
+- A **head mason** can do all that too. Only a head mason lists quarters, houses and walls, marks a wall as repaired, opens the next year's survey, and manages the team.
+- A photo shows the inside of someone's home, so only the person who added it and the head masons see it. Only head masons see email addresses.
+
+### Reports
+- Nobody overwrites or withdraws another person's report, or files one in their name. Not even a head mason can.
+- Only a head mason chooses between duplicates, which are two people's reports on the same face in the same year. So nobody can withdraw a report that has a duplicate, since that would be choosing the other.
+- A choice never hides a report that the head mason hadn't seen. If a report on that face is added or corrected, the choice has to be made again.
+- Once the next year's survey is open, the earlier reports never change.
+
+### Walls
+- Two houses share at most one listed wall, whichever is named first, and it appears at most once in the repair list.
+- A wall is called sound only when both faces have been inspected this year and found free of damage. A repair doesn't make it sound.
+- Damage seen on both faces comes before any that's seen on one.
+- A wall that has a report this year can't be removed, and nor can a house that has a wall, or a quarter that has a house.
+
+## Other rules
+- A lane wall has a house on one side only. Both its faces, inside and lane, are inspected on the visit to that house.
+- Cracks, damp and lean are each graded. Slight is worth 1 point of worry, serious 4 and severe 16, and a wall's worry is the sum over both faces.
+- Until a head mason chooses between duplicates, the worst grade of each kind counts.
+- A report is half-told when it shows damage and nobody has inspected the other face.
+- The next visit is the house with the highest score. Ties go to the one that completes more reports, then to the one with more faces left, and then to the lower number. A house that was only partly surveyed stays in the list.
+- "I'm going" and "Nobody home" last until midnight in Mali, which keeps UTC. Only one person at a time can be going to a house, though anyone may still report on it.
+- A repaired wall goes back on the list if a report that shows damage is added or corrected afterwards, or if one that had been set aside comes to count.
+- House numbers are unique within a quarter. A house needn't be on the plan, and two can't overlap there.
+- A survey belongs to the year of its replastering day. That day is set for this year or next, never in the past, and can be moved within its year. Reports are still taken after it, until the next survey is opened.
+- A report has up to four photos, of up to 8 MB each. They go when it's withdrawn.
+- The sample quarter can be loaded only while there are no quarters. Its reports are by made-up surveyors who have no accounts, and are the one exception to filing in another's name.

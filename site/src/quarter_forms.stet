@@ -1,0 +1,83 @@
+// A quarter's name and replastering day, and the head mason's forms for them.
+import calls
+import editing { Draft }
+import icons { Icon }
+import locale
+import router
+import widgets/dialog
+import widgets/menus
+import ../../src/quarters { ShownQuarter }
+import ./layout { Field, FormButtons, FormDialog }
+
+pub view Countdown(quarter: ShownQuarter) {
+  day = locale.date(quarter.details.replastering, style: :long)
+
+  if quarter.days_left > 0 {
+    "Replastering in {quarter.days_left.with_noun("day", "days")}, on {day}"
+  } else if quarter.days_left == 0 {
+    "Replastering is today"
+  } else {
+    "Replastering was on {day}"
+  }
+}
+
+pub view NewQuarter(on.close) {
+  <FormDialog title="Add a quarter" on.close={on.close()}>
+    <form
+      on.submit={
+        id = await Server.quarters.add(form)
+        router.push("/quarters/{id}")
+      }
+    >
+      <Field label="Name" name="name" required autofocus/>
+      <Field label="Replastering day" name="replastering" type="date" required/>
+      <FormButtons submit="Add quarter" on.cancel={on.close()}/>
+    </form>
+  </FormDialog>
+}
+
+pub view QuarterMenu(quarter: ShownQuarter) {
+  live decision = calls.deciding_on(quarter.details)
+  var is_editing = false
+
+  action remove() {
+    skip if running
+
+    if await dialog.confirm(
+      "Remove {quarter.details.name}?",
+      accept: "Remove",
+      is_destructive: true,
+    ) {
+      await Server.quarters.remove(quarter.id, @decision.seen)
+      router.push("/")
+    }
+  }
+
+  <menus.Menu>
+    view label() { <Icon name={icons.settings}/>"Manage" }
+    <menus.MenuItem on.click={@is_editing = true}>"Change the name or day"</menus.MenuItem>
+    <menus.MenuItem on.click={remove()}>"Remove this quarter"</menus.MenuItem>
+  </menus.Menu>
+  if @is_editing {
+    <QuarterEditor quarter={quarter} on.close={@is_editing = false}/>
+  }
+}
+
+view QuarterEditor(quarter: ShownQuarter, on.close) {
+  var draft = Draft.of(quarter.details)
+
+  <FormDialog title="Change the quarter" on.close={on.close()}>
+    <form
+      edits={edit @draft}
+      key={quarter.id}
+      on.submit={
+        await Server.quarters.update(quarter.id, form)
+        on.close()
+      }
+    >
+      <Field label="Name" value={edit @draft.name} required/>
+      <Field label="Replastering day" type="date" value={edit @draft.replastering} required/>
+      <FormButtons submit="Save" on.cancel={on.close()}/>
+    </form>
+  </FormDialog>
+}

@@ -11,6 +11,7 @@ test "each route keeps users apart" with scenarios {
   set_time_limit(10m)
   access_test.run(play, set_up_users, [
     :shared("/_calls/reset/*"), :shared("/_calls/quarters/list"), :shared("/_calls/quarters/one"),
+    :shared("/_calls/houses/list"),
   ])
 }
 
@@ -37,6 +38,8 @@ fn set_up_users(name: Str) -> Customer {
     staff: [copy mason],
     staff_only: [
       "/_calls/people/*",
+      "/_calls/houses/* except /_calls/houses/list",
+      "/_calls/walls/*",
       "/_calls/quarters/* except /_calls/quarters/list /_calls/quarters/one",
     ],
     refused: [(signed_out, "/_calls/account/me")],

@@ -62,6 +62,10 @@ export mutation update(
 
 export mutation remove(_: Staff, edit db: State, id: Text, seen: Seen<QuarterDetails>) {
   seen.check_unchanged(QuarterDetails(access.quarter(db, id)))
+  if db.houses.count_by(it => it.quarter, id) > 0 {
+    fail calls.invalid("Remove this quarter's houses first.")
+  }
+
   db.quarters.remove(id)
 }
 

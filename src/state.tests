@@ -2,9 +2,14 @@
 // one were weakened.
 import ./quarters { day }
 
+const shared_wall = Wall { quarter_id: "q", house_id: "a", beyond: :house("b") }
+
 fn sample_state() -> State {
   var db = State {}
   db.quarters.insert("q", Quarter { name: "Sankoré", replastering: day("2027-04-10") })
+  db.houses.insert("a", House { quarter_id: "q", number: 1, household: "Cissé" })
+  db.houses.insert("b", House { quarter_id: "q", number: 2, household: "Touré" })
+  db.walls.insert("a~b", shared_wall)
   db
 }
 
@@ -18,9 +23,26 @@ fn broken_rule(user_id: Str, make_edit: fn(edit State)) -> Text {
   if tx.broken_rule is some(rule) { "{rule.text()}" } else { "" }
 }
 
+test "only a head mason sets someone else's name" {
+  expect broken_rule(each("mason", "awa"), db => db.names.put("awa", "Awa")) == ""
+  expect broken_rule("sidi", db => db.names.put("awa", "Awa"))
+    == "only a head mason sets someone else's name"
+}
+
 test "only a head mason keeps the lists" {
   rule = "only a head mason keeps the lists"
-  expect broken_rule("mason", db => db.names.put("awa", "Awa")) == ""
-  expect broken_rule("sidi", db => db.names.put("awa", "Awa")) == rule
   expect broken_rule("awa", db => _ = db.quarters.update("q", it => { it.name = "Mine" })) == rule
+  expect broken_rule("awa", db => _ = db.houses.update("a", it => { it.number = 9 })) == rule
+  lane_wall = Wall { ..shared_wall, beyond: :lane(:west) }
+  expect broken_rule("awa", db => db.walls.put("a~west", lane_wall)) == rule
+}
+
+test "a wall is listed once" {
+  expect broken_rule("mason", db => db.walls.put("b~a", shared_wall)) == "a wall is listed once"
+}
+
+test "a row stays while others depend on it" {
+  expect broken_rule("mason", db => db.quarters.remove("q")) == "a quarter that has houses stays"
+  expect broken_rule("mason", db => db.houses.remove(each("a", "b")))
+    == "a house that has walls stays"
 }

@@ -1,0 +1,59 @@
+import server/scenarios { TestClient }
+import ./account { head_mason }
+import ./main { play }
+import ./people { surveyor }
+import ./quarters { add_quarter }
+
+// These houses stand in a row from west to east, and each touches the next.
+pub fn add_house(mason: TestClient, quarter_id: Str, number: HouseNumber, household: Name) -> Text {
+  plot = Plot { left: number * 3, top: 2, right: number * 3 + 3, bottom: 5 }
+  mason.send(Server.houses.add(quarter_id, HouseDetails { number, household, plot }))
+}
+
+test "two houses in a quarter can't have the same number or the same ground" with scenarios {
+  play(() => {
+    mason = head_mason()
+    quarter_id = add_quarter(mason)
+    toure = add_house(mason, quarter_id, 2, "Touré")
+    _ = add_house(mason, quarter_id, 1, "Cissé")
+    _ = add_house(mason, add_quarter(mason, "Konofia"), 1, "Kontao")
+    expect add_house(mason, quarter_id, 1, "Maïga") fails e
+      and e.message == "Number 1 is already the Cissé house."
+
+    listed = mason.send(Server.houses.list(quarter_id))
+    expect listed.map(house => house.name) == ["1 Cissé", "2 Touré"]
+    moved = HouseDetails {
+      ..listed[1].details,
+      plot: Plot { left: 5, top: 4, right: 8, bottom: 6 },
+    }
+
+    expect mason.send(Server.houses.update(toure, Edit.of(listed[1].details, moved))) fails e
+      and e.message == "On the plan, that would overlap 1 Cissé."
+  })
+}
+
+test "a quarter can't be removed until its houses are" with scenarios {
+  play(() => {
+    mason = head_mason()
+    id = add_quarter(mason)
+    _ = add_house(mason, id, 1, "Cissé")
+    removing = Server.quarters.remove(id, Seen.of(mason.send(Server.quarters.one(id)).details))
+    expect mason.send(removing) fails e and e.message == "Remove this quarter's houses first."
+    mason.send(Server.houses.remove(Seen.of(mason.send(Server.houses.list(id))[0])))
+    mason.send(removing)
+    expect add_house(mason, id, 1, "Cissé") fails e and e.kind is :not_found
+  })
+}
+
+test "a surveyor can't add, change or remove a house" with scenarios {
+  play(() => {
+    (mason, awa) = (head_mason(), surveyor("Awa"))
+    quarter_id = add_quarter(mason)
+    id = add_house(mason, quarter_id, 1, "Cissé")
+    house = copy awa.send(Server.houses.list(quarter_id))[0]
+    expect add_house(awa, quarter_id, 2, "Touré") fails e and e.kind is :forbidden
+    expect awa.send(Server.houses.update(id, Edit.of(house.details, house.details))) fails e
+      and e.kind is :forbidden
+    expect awa.send(Server.houses.remove(Seen.of(house))) fails e and e.kind is :forbidden
+  })
+}

@@ -1,0 +1,88 @@
+import calls { Seen }
+import tasks
+import server/scenarios { TestClient }
+import ./account { head_mason }
+import ./houses { add_house }
+import ./main { play }
+import ./people { surveyor }
+import ./quarters { add_quarter }
+
+// The ids of a quarter with three houses in a row, the two walls between them, and a lane wall.
+pub data Street {
+  quarter: Text,
+  cisse: Text,
+  toure: Text,
+  maiga: Text,
+  cisse_toure: Text,
+  toure_maiga: Text,
+  maiga_lane: Text,
+}
+
+pub fn add_street(mason: TestClient, name: Str = "Sankoré") -> Street {
+  quarter = add_quarter(mason, name)
+  cisse = add_house(mason, quarter, 1, "Cissé")
+  toure = add_house(mason, quarter, 2, "Touré")
+  maiga = add_house(mason, quarter, 3, "Maïga")
+  cisse_toure = mason.send(Server.walls.add(cisse, :house(toure)))
+  toure_maiga = mason.send(Server.walls.add(maiga, :house(toure)))
+  maiga_lane = mason.send(Server.walls.add(maiga, :lane(:east)))
+  Street { quarter, cisse, toure, maiga, cisse_toure, toure_maiga, maiga_lane }
+}
+
+test "a wall is listed once, whichever house is named first" with scenarios {
+  play(() => {
+    mason = head_mason()
+    Street { cisse, toure, maiga, .. } = add_street(mason)
+    for adding in [
+      Server.walls.add(cisse, :house(toure)),
+      Server.walls.add(toure, :house(cisse)),
+      Server.walls.add(maiga, :lane(:east)),
+    ] {
+      expect mason.send(adding) fails e and e.message == "That wall is already listed."
+    }
+  })
+}
+
+test "if a wall is listed from both its sides at once, only one call succeeds" with scenarios {
+  play(() => {
+    simulate(only: [], () => {
+      mason = head_mason()
+      Street { cisse, maiga, .. } = add_street(mason)
+      both = [Server.walls.add(cisse, :house(maiga)), Server.walls.add(maiga, :house(cisse))]
+      replies = tasks.map_index(2, i => mason.post_call(both[i]))
+      expect replies.count(reply => reply.status() == 200) == 1
+    })
+  })
+}
+
+test "a shared wall stands between two different houses of one quarter" with scenarios {
+  play(() => {
+    mason = head_mason()
+    (here, elsewhere) = (add_street(mason), add_street(mason, "Konofia"))
+    expect mason.send(Server.walls.add(here.cisse, :house(here.cisse))) fails e
+      and e.message == "A house can't share a wall with itself."
+    expect mason.send(Server.walls.add(here.cisse, :house(elsewhere.toure))) fails e
+      and e.message == "Those houses are in different quarters."
+    expect mason.send(Server.walls.add(here.cisse, :house("east"))) fails e and e.kind is :not_found
+  })
+}
+
+test "a house can't be removed until its walls are" with scenarios {
+  play(() => {
+    mason = head_mason()
+    street = add_street(mason)
+    removing = Server.houses.remove(Seen.of(mason.send(Server.houses.list(street.quarter))[1]))
+    mason.send(Server.walls.remove(street.toure_maiga))
+    expect mason.send(removing) fails e and e.message == "Remove this house's walls first."
+    mason.send(Server.walls.remove(street.cisse_toure))
+    mason.send(removing)
+  })
+}
+
+test "a surveyor can't list or remove a wall" with scenarios {
+  play(() => {
+    (street, awa) = (add_street(head_mason()), surveyor("Awa"))
+    expect awa.send(Server.walls.add(street.cisse, :lane(:west))) fails e and e.kind is :forbidden
+    expect awa.send(Server.walls.remove(street.cisse_toure)) fails e and e.kind is :forbidden
+  })
+}

@@ -1,0 +1,52 @@
+const clean = Sighting { report_id: "clean", revision: 1, findings: no_damage }
+
+const cracked = Sighting {
+  report_id: "cracked",
+  revision: 1,
+  findings: Findings { ..no_damage, cracks: :serious, crack_place: :left, damp: :slight },
+}
+
+const wet = Sighting {
+  report_id: "wet",
+  revision: 1,
+  findings: Findings {
+    cracks: :slight,
+    damp: :severe,
+    damp_place: :right,
+    lean: :slight,
+    tilt: :away,
+  },
+}
+
+fn face(sightings: [Sighting]) -> Face { Face { sightings } }
+
+test "every pairing of two faces has its verdict, whichever comes first" {
+  (unseen, good, bad) = (face([]), face([clean]), face([cracked]))
+  for (one, other, verdict) in [
+    (good, good, Verdict.sound),
+    (good, unseen, Verdict.half_seen),
+    (unseen, unseen, Verdict.unseen),
+    (bad, unseen, Verdict.half_told),
+    (bad, good, Verdict.one_side),
+    (bad, bad, Verdict.both_sides),
+  ] {
+    expect judge(one, other) == verdict and judge(other, one) == verdict
+  }
+}
+
+test "until a choice is made, the worst of each kind counts" {
+  disputed = face([cracked, wet, clean])
+  expect disputed.awaits_choice()
+  expect disputed.findings() == Findings { ..wet.findings, cracks: :serious, crack_place: :left }
+}
+
+test "a choice stands only among the reports that it was made among" {
+  choice = Choice { report_id: "clean", among: [clean, cracked], mason_id: "mason" }
+  settled = Face { sightings: [clean, cracked], choice }
+  expect not settled.awaits_choice() and settled.findings() == no_damage
+
+  added = Face { sightings: [clean, cracked, wet], choice }
+  corrected = Face { sightings: [clean, Sighting { ..cracked, revision: 2 }], choice }
+  expect added.awaits_choice() and corrected.awaits_choice()
+  expect corrected.findings() == cracked.findings
+}

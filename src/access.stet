@@ -1,9 +1,10 @@
 // Who may see and do what. Everyone on the team reads the same survey, so most of these functions
 // only find a row or say why it's gone. What's for head masons alone takes `Staff`.
 import calls
-import server/backend { User }
+import server/backend { Tx, User }
+import ./faces { Face, Sighting }
 import ./roles
-import ./rows { House, Quarter, Wall }
+import ./rows { FaceId, House, Quarter, Report, Wall }
 import ./state { State }
 
 pub fn is_head_mason(user: User) -> Bool { roles.with_rank(user.role) is :head_mason }
@@ -25,4 +26,45 @@ pub fn houses(db: State, quarter_id: Str) -> List<(Text, House)> {
 
 pub fn wall(db: State, id: Str) -> Wall {
   db.walls.get(id) else fail calls.not_found("That wall isn't listed. It may have been removed.")
+}
+
+pub fn walls(db: State, quarter_id: Str) -> List<Wall> {
+  db.walls.all_with_key(it => it.quarter, quarter_id).values()
+}
+
+// Returns each report on a face, after its id, in the order that they were filed.
+pub fn reports(db: State, id: FaceId) -> List<(Text, Report)> {
+  db.reports.all_with_key(it => it.face, id.key()).to_list()
+}
+
+pub fn face(db: State, id: FaceId) -> Face {
+  sightings = reports(db, id).map(((report_id, report)) => Sighting {
+    report_id,
+    revision: report.revision,
+    findings: report.observation.findings,
+  })
+
+  Face { sightings }
+}
+
+// Returns a report that the caller may change.
+pub fn own_report(db: State, tx: Tx, id: Str) -> Report {
+  report = db.reports.get(id) else fail calls.not_found("That report has been withdrawn.")
+  if not report.is_by(tx.user_id) {
+    fail calls.forbidden(
+      "That's someone else's report. If you saw something different, file your own."
+    )
+  }
+
+  check_open(db, report.quarter_id, report.face.year)
+  report
+}
+
+pub fn check_open(db: State, quarter_id: Str, year: Int) {
+  open_year = quarter(db, quarter_id).year()
+  if year != open_year {
+    fail calls.invalid(
+      "The survey of {year} isn't open. This quarter is now surveyed for {open_year}."
+    )
+  }
 }

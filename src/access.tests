@@ -11,7 +11,7 @@ test "each route keeps users apart" with scenarios {
   set_time_limit(10m)
   access_test.run(play, set_up_users, [
     :shared("/_calls/reset/*"), :shared("/_calls/quarters/list"), :shared("/_calls/quarters/one"),
-    :shared("/_calls/houses/list"),
+    :shared("/_calls/houses/list"), :shared("/_calls/survey/walls"),
   ])
 }
 

@@ -6,8 +6,10 @@ import ./account_mail
 import ./houses
 import ./people
 import ./quarters
+import ./reports
 import ./reset
 import ./state { database }
+import ./survey
 import ./walls
 
 // To keep one user from filling the server, add `calls_per_tenant` (`stet doc OVERLOAD`).
@@ -23,7 +25,9 @@ pub fn add(edit router: backend.Router) {
   houses.add_routes(edit router)
   people.add_routes(edit router)
   quarters.add_routes(edit router)
+  reports.add_routes(edit router)
   reset.add_routes(edit router)
+  survey.add_routes(edit router)
   walls.add_routes(edit router)
   backend.add_sign_out(edit router, database)
   router.background(() => account_mail.send_links(database))

@@ -1,11 +1,13 @@
 // The rows that the server saves. A form shows the message that follows each `where`.
 import time
+import ../share/findings { Findings }
 import ../share/plots { Compass, Plot }
 
 pub type Name = Text
   where not it.is_blank() and it.char_count() <= 60, "Enter a name of up to 60 characters."
 
 pub type Landmark = Text where it.char_count() <= 120, "Keep it to 120 characters."
+pub type Note = Text where it.char_count() <= 500, "Keep the note to 500 characters."
 pub type HouseNumber = Int where 1 <= it <= 9_999, "Enter a number from 1 to 9,999."
 
 // A quarter has one open survey, which belongs to the year of its replastering day.
@@ -58,3 +60,39 @@ spec fn Wall.parts(self, one: Text, other: Text) -> Bool {
 pub proof fn two_houses_have_one_wall(first: Wall, second: Wall, one: Text, other: Text) {
   claim if first.parts(one, other) and second.parts(one, other) { first.id() == second.id() }
 }
+
+// ## Reports
+
+// The near face is inside the wall's own house, and the far one looks onto what's beyond.
+pub type Side = near | far
+
+// One face of a wall, in one year's survey.
+pub data FaceId { wall_id: Text, year: Int, side: Side }
+
+pub type FaceKey = (Text, Int, Int)
+
+pub fn FaceId.key(self) -> FaceKey { (@wall_id, @year, Int(@side)) }
+
+pub fn Wall.face(self, year: Int, side: Side) -> FaceId { FaceId { wall_id: @id(), year, side } }
+
+// Returns the id of the house to visit to see that side.
+pub fn Wall.seen_from(self, side: Side) -> Text {
+  if side is :far and @beyond is :house(neighbor_id) { neighbor_id } else { @house_id }
+}
+
+// The sample quarter's surveyors have names, but no accounts.
+pub type Author = member(id: Text) | made_up(name: Text)
+
+// The part of a report that its author writes.
+pub data Observation { findings: Findings, note: Note = "" }
+
+pub data Report {
+  quarter_id: Text,
+  face: FaceId,
+  author: Author,
+  observation: Observation,
+  revision: Int = 1,
+  saved_at: Moment,
+}
+
+pub fn Report.is_by(self, user_id: Str) -> Bool { @author is :member(id) and id == user_id }

@@ -4,13 +4,14 @@ import server/members
 import server/saved_state
 import server/store
 import ./roles { Role }
-import ./rows { House, Name, Quarter, Wall }
+import ./rows { FaceId, FaceKey, House, Name, Quarter, Report, Wall }
 
 pub type State {
   pub names: store.Table<Text, Name> = store.Table(),  // by user id
   pub quarters: store.Table<Text, Quarter> = store.Table(),
   pub houses: store.Table<Text, House, store.InMemory, HouseIndexes> = store.Table(),
   pub walls: store.Table<Text, Wall, store.InMemory, WallIndexes> = store.Table(),
+  pub reports: store.Table<Text, Report, store.InMemory, ReportIndexes> = store.Table(),
 }
 
 pub State is store.Tables
@@ -29,6 +30,21 @@ pub WallIndexes is store.Indexes<Text, Wall> {
     @house.add(wall.house_id)
     if wall.beyond is :house(neighbor_id) { @house.add(neighbor_id) }
   }
+}
+
+pub data ReportIndexes { face: store.Index<FaceKey> }
+
+pub ReportIndexes is store.Indexes<Text, Report> {
+  fn add_keys(edit self, _id: Text, report: Report) { @face.add(report.face.key()) }
+}
+
+pub fn State.report_count(self, face: FaceId) -> Int {
+  @reports.count_by(it => it.face, face.key())
+}
+
+pub fn State.is_reported_this_year(self, wall: Wall) -> Bool {
+  year = @quarters.get(wall.quarter_id)?.year() else return false
+  @report_count(wall.face(year, :near)) > 0 or @report_count(wall.face(year, :far)) > 0
 }
 
 pub const database = saved_state.Database<State>.new()
@@ -50,7 +66,7 @@ pub State is saved_state.Stored {
   // This runs after every change. If a rule is broken, nothing is saved.
   fn rules(before: State, after: State, edit tx: saved_state.Tx) {
     // A new table won't compile until it's listed here.
-    State { names, quarters, houses, walls } = after
+    State { names, quarters, houses, walls, reports } = after
     is_head_mason = tx.role >= Role.head_mason.rank
 
     only_own_name = names.all_changes(before.names, (id, _, _) => id == tx.user_id)
@@ -61,6 +77,31 @@ pub State is saved_state.Stored {
       and walls.all_changes(before.walls, (_, _, _) => false)
     kept_lists = tx.keeps_rule("only a head mason keeps the lists", is_head_mason or same_lists)
     proved require kept_lists
+
+    only_own = reports.all_old_rows(before.reports, report => report.author == :member(tx.user_id))
+    kept_own = tx.keeps_rule("only its author changes or withdraws a report", only_own)
+    proved require kept_own
+
+    in_own_name = reports.all_new_values(
+      before.reports,
+      report => report.author,
+      author => author == :member(tx.user_id),
+    )
+    kept_name = tx.keeps_rule("nobody files a report in another's name", in_own_name)
+    proved require kept_name
+
+    duplicates_stay = reports.all_changes(before.reports, (_, old_report, new_report) => {
+      face = old_report?.face else return true
+      new_report?.face == face or before.report_count(face) <= 1
+    })
+
+    kept_duplicates = tx.keeps_rule("a duplicate isn't withdrawn", duplicates_stay)
+    proved require kept_duplicates
+
+    reported_walls_stay =
+      walls.all_old_rows(before.walls, wall => not before.is_reported_this_year(wall))
+    kept_walls = tx.keeps_rule("a wall that has a report this year stays", reported_walls_stay)
+    proved require kept_walls
   }
 
   // These hold for all the rows, so a new release also tests them on the rows that it starts with.

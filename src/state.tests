@@ -1,15 +1,31 @@
 // These tests break each rule on purpose. The mutations never do, so nothing else would notice if
 // one were weakened.
+import ../share/findings { no_damage }
 import ./quarters { day }
+import ./rows { Author, Observation, Side }
 
 const shared_wall = Wall { quarter_id: "q", house_id: "a", beyond: :house("b") }
 
+fn report_by(author: Author, side: Side, year: Int = 2027) -> Report {
+  Report {
+    quarter_id: "q",
+    face: shared_wall.face(year, side),
+    author,
+    observation: Observation { findings: no_damage },
+    saved_at: Moment.epoch(),
+  }
+}
+
+// Awa has reported on both faces of one wall, and Sidi on its far face too.
 fn sample_state() -> State {
   var db = State {}
   db.quarters.insert("q", Quarter { name: "Sankoré", replastering: day("2027-04-10") })
   db.houses.insert("a", House { quarter_id: "q", number: 1, household: "Cissé" })
   db.houses.insert("b", House { quarter_id: "q", number: 2, household: "Touré" })
   db.walls.insert("a~b", shared_wall)
+  db.reports.insert("alone", report_by(:member("awa"), :near))
+  db.reports.insert("first", report_by(:member("awa"), :far))
+  db.reports.insert("second", report_by(:member("sidi"), :far))
   db
 }
 
@@ -45,4 +61,29 @@ test "a row stays while others depend on it" {
   expect broken_rule("mason", db => db.quarters.remove("q")) == "a quarter that has houses stays"
   expect broken_rule("mason", db => db.houses.remove(each("a", "b")))
     == "a house that has walls stays"
+}
+
+test "only its author changes or withdraws a report" {
+  (rule, other) = ("only its author changes or withdraws a report", each("sidi", "mason"))
+  expect broken_rule("awa", db => db.reports.remove("alone")) == ""
+  expect broken_rule(other, db => db.reports.remove("alone")) == rule
+  expect broken_rule(other, db => db.reports.put("alone", report_by(:member(other), :near))) == rule
+}
+
+test "nobody files a report in another's name" {
+  sidis = report_by(:member("sidi"), :near)
+  expect broken_rule("sidi", db => db.reports.put("new", sidis)) == ""
+  expect broken_rule(each("awa", "mason"), db => db.reports.put("new", sidis))
+    == "nobody files a report in another's name"
+}
+
+test "a duplicate isn't withdrawn, or moved to another face" {
+  (rule, moved) = ("a duplicate isn't withdrawn", report_by(:member("sidi"), :near))
+  expect broken_rule("sidi", db => db.reports.remove("second")) == rule
+  expect broken_rule("sidi", db => db.reports.put("second", moved)) == rule
+}
+
+test "a wall that has a report this year stays" {
+  expect broken_rule("mason", db => db.walls.remove("a~b"))
+    == "a wall that has a report this year stays"
 }

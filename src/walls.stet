@@ -21,6 +21,9 @@ export mutation add(_: Staff, edit db: State, house_id: Text, beyond: Beyond) ->
 
 // A wall never changes, so its id says all that the head mason saw.
 export mutation remove(_: Staff, edit db: State, id: Text) {
-  _ = access.wall(db, id)
+  if db.is_reported_this_year(access.wall(db, id)) {
+    fail calls.invalid("This wall has a report this year, so it can't be removed.")
+  }
+
   db.walls.remove(id)
 }

@@ -1,0 +1,73 @@
+// Filing, correcting and withdrawing one's own report on a face.
+import calls { Edit, Seen }
+import server/backend { Tx, User }
+import ./access
+import ./rows { FaceId, Observation, Report }
+import ./state { State }
+
+// If someone else has reported on the face, both reports are kept as duplicates.
+export mutation file(
+  _user: User,
+  edit db: State,
+  edit tx: Tx,
+  face: FaceId,
+  observation: Observation,
+) -> Text {
+  quarter_id = access.wall(db, face.wall_id).quarter_id
+  access.check_open(db, quarter_id, face.year)
+  if access.reports(db, face).any(((_, report)) => report.is_by(tx.user_id)) {
+    fail calls.invalid("You've already reported on this face. Correct that report instead.")
+  }
+
+  id = tx.new_id()
+  db.reports.insert(id, Report {
+    quarter_id,
+    face,
+    author: :member(tx.user_id),
+    observation,
+    saved_at: tx.now,
+  })
+
+  id
+}
+
+export mutation correct(
+  _user: User,
+  edit db: State,
+  edit tx: Tx,
+  id: Text,
+  change: Edit<Observation>,
+) -> Observation {
+  saved = access.own_report(db, tx, id)
+  observation = change.over(saved.observation)
+
+  // A new revision undoes the head mason's choice, so saving the form as it was mustn't make one.
+  if observation != saved.observation {
+    db.reports.put(id, Report {
+      ..saved,
+      observation,
+      revision: saved.revision + 1,
+      saved_at: tx.now,
+    })
+  }
+
+  observation
+}
+
+export mutation withdraw(
+  _user: User,
+  edit db: State,
+  edit tx: Tx,
+  id: Text,
+  seen: Seen<Observation>,
+) {
+  saved = access.own_report(db, tx, id)
+  seen.check_unchanged(saved.observation)
+  if db.report_count(saved.face) > 1 {
+    fail calls.forbidden(
+      "Someone else has reported on this face too, and only the head mason chooses between duplicates."
+    )
+  }
+
+  db.reports.remove(id)
+}

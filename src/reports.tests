@@ -1,0 +1,122 @@
+import tasks
+import server/scenarios { TestClient, anonymous, kill, start }
+import ../share/findings { Findings, Grade, no_damage }
+import ./account { head_mason }
+import ./main { play }
+import ./people { surveyor }
+import ./rows { Side }
+import ./survey { ShownWall }
+import ./walls { Street, add_street }
+
+pub fn cracked(grade: Grade) -> Findings { Findings { ..no_damage, cracks: grade } }
+
+pub fn face_of(wall_id: Str, side: Side) -> FaceId { FaceId { wall_id, year: 2027, side } }
+
+pub fn report(client: TestClient, wall_id: Str, side: Side, findings: Findings) -> Text {
+  client.send(Server.reports.file(face_of(wall_id, side), Observation { findings }))
+}
+
+pub fn amend(client: TestClient, id: Str, was: Findings, now: Findings) {
+  _ = client.send(
+    Server.reports.correct(
+      id,
+      Edit.of(Observation { findings: was }, Observation { findings: now }),
+    )
+  )
+}
+
+pub fn take_back(client: TestClient, id: Str, findings: Findings) {
+  client.send(Server.reports.withdraw(id, Seen.of(Observation { findings })))
+}
+
+// Returns the wall between the Cissé and Touré houses.
+pub fn first_wall(client: TestClient, street: Street) -> ShownWall {
+  copy client.send(Server.survey.walls(street.quarter))[0]
+}
+
+test "a wall is sound only while both its faces are reported free of damage" with scenarios {
+  play(() => {
+    (street, awa, sidi) = (add_street(head_mason()), surveyor("Awa"), surveyor("Sidi"))
+    _ = report(awa, street.cisse_toure, :near, no_damage)
+    _ = report(sidi, street.cisse_toure, :near, no_damage)
+    expect first_wall(awa, street).verdict == :half_seen
+    id = report(sidi, street.cisse_toure, :far, no_damage)
+    expect first_wall(awa, street).verdict == :sound
+    amend(sidi, id, no_damage, cracked(:slight))
+    expect first_wall(awa, street).verdict == :one_side
+    take_back(sidi, id, cracked(:slight))
+    expect first_wall(awa, street).verdict == :half_seen
+  })
+}
+
+test "nobody corrects or withdraws another's report, not even the head mason" with scenarios {
+  play(() => {
+    mason = head_mason()
+    street = add_street(mason)
+    id = report(surveyor("Awa"), street.cisse_toure, :near, cracked(:severe))
+    for other in [surveyor("Sidi"), copy mason] {
+      expect amend(other, id, cracked(:severe), no_damage) fails e and e.kind is :forbidden
+      expect take_back(other, id, cracked(:severe)) fails e and e.kind is :forbidden
+    }
+
+    expect report(anonymous(), street.cisse_toure, :far, no_damage) fails e
+      and e.kind is :signed_out
+    expect first_wall(mason, street).near.findings == cracked(:severe)
+  })
+}
+
+test "two reports on a face at once are both kept, and neither can be withdrawn" with scenarios {
+  play(() => {
+    (street, team) = (add_street(head_mason()), [surveyor("Awa"), surveyor("Sidi")])
+    found = [cracked(:serious), no_damage]
+    simulate(only: [], () => {
+      ids = tasks.map_index(2, i => report(team[i], street.cisse_toure, :near, found[i]))
+      expect take_back(team[0], ids[0], found[0]) fails e
+        and e.message.contains("only the head mason")
+      face = first_wall(team[0], street).near
+      expect face.awaits_choice and face.findings == cracked(:serious)
+    })
+  })
+}
+
+test "a phone that's behind can't file again, or undo its owner's correction" with scenarios {
+  play(() => {
+    (street, awa) = (add_street(head_mason()), surveyor("Awa"))
+    id = report(awa, street.cisse_toure, :near, no_damage)
+    amend(awa, id, no_damage, cracked(:severe))
+    expect report(awa, street.cisse_toure, :near, no_damage) fails e
+      and e.message.contains("already reported")
+    expect amend(awa, id, no_damage, cracked(:slight)) fails e and e.code == "changed_elsewhere"
+    expect take_back(awa, id, no_damage) fails e and e.code == "changed_elsewhere"
+  })
+}
+
+test "a report is saved once, through a crash, a retry and a restart" with scenarios {
+  play(() => {
+    street = add_street(head_mason())
+    awa = surveyor("Awa")
+    same_call = awa.with_header("idempotency-key", "first-report")
+    filing = Server.reports.file(face_of(street.cisse_toure, :near), Observation {
+      findings: cracked(:severe),
+    })
+
+    _ = simulate(() => same_call.post_call(filing))
+    _ = same_call.send(filing)
+    kill()
+    start([])
+    face = first_wall(awa, street).near
+    expect face.findings == cracked(:severe) and not face.awaits_choice
+  })
+}
+
+test "a wall that has a report stays, and one that's gone takes none" with scenarios {
+  play(() => {
+    mason = head_mason()
+    street = add_street(mason)
+    _ = report(mason, street.cisse_toure, each(:near, :far), no_damage)
+    expect mason.send(Server.walls.remove(street.cisse_toure)) fails e
+      and e.message.contains("has a report")
+    mason.send(Server.walls.remove(street.maiga_lane))
+    expect report(mason, street.maiga_lane, :near, no_damage) fails e and e.kind is :not_found
+  })
+}

@@ -4,14 +4,20 @@ import server/two_worlds
 import ./account { head_mason }
 import ./main { play }
 import ./people { invited, surveyor }
+import ./reports { cracked, report }
+import ./walls { add_street }
 
 // This finds each export by itself, and fails if a surveyor can see or change what's another's, or
 // use what's only for head masons. What the whole team is meant to share is listed here.
 test "each route keeps users apart" with scenarios {
   set_time_limit(10m)
   access_test.run(play, set_up_users, [
-    :shared("/_calls/reset/*"), :shared("/_calls/quarters/list"), :shared("/_calls/quarters/one"),
-    :shared("/_calls/houses/list"), :shared("/_calls/survey/walls"),
+    :shared("/_calls/reset/*"),
+    :shared("/_calls/quarters/list"),
+    :shared("/_calls/quarters/one"),
+    :shared("/_calls/houses/list"),
+    :shared("/_calls/survey/walls"),
+    :shared_input("POST /_calls/reports/file", "wall_id"),  // Anyone may report on any wall.
   ])
 }
 
@@ -33,6 +39,8 @@ fn set_up_users(name: Str) -> Customer {
   (user, signed_out, mason) = (surveyor(name), surveyor("old-{name}"), head_mason())
   expect signed_out.post("/_calls/sign_out", "").status() == 204
   (leaver, leaver_id) = invited("left-{name}", :head_mason)
+  street = add_street(mason, "Quarter {name}")
+  _ = report(user, street.cisse_toure, :near, cracked(:slight))
   Customer {
     people: [user],
     staff: [copy mason],

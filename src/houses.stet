@@ -3,8 +3,10 @@ import calls { Edit, Seen }
 import server/backend { Staff, Tx, User }
 import ../share/plots { Plot }
 import ./access
-import ./rows { House, HouseNumber, Landmark, Name }
+import ./rows { House, Landmark, Name }
 import ./state { State }
+
+pub type HouseNumber = rows.HouseNumber
 
 pub data HouseDetails {
   number: HouseNumber,

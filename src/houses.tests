@@ -1,3 +1,4 @@
+import test_tabs { css }
 import server/scenarios { TestClient }
 import ./account { head_mason }
 import ./main { play }
@@ -55,5 +56,31 @@ test "a surveyor can't add, change or remove a house" with scenarios {
     expect awa.send(Server.houses.update(id, Edit.of(house.details, house.details))) fails e
       and e.kind is :forbidden
     expect awa.send(Server.houses.remove(Seen.of(house))) fails e and e.kind is :forbidden
+  })
+}
+
+test "a head mason adds a house, renames it and removes it" with scenarios, test_tabs {
+  play(() => {
+    mason = head_mason()
+    quarter_id = add_quarter(mason)
+    _ = add_house(mason, quarter_id, 7, "Cissé")
+    tab = mason.open_tab("/quarters/{quarter_id}/register")
+    tab.click("Add a house")
+    expect tab.value("Number") == "8"
+    tab.type("Household", "Toure")
+    tab.click("Add house")
+    tab.click("Change 8 Toure")
+    tab.type("Household", "Touré")
+    tab.click("Save")
+    expect tab.texts(css("tbody tr > :first-child")) == ["7 Cissé", "8 Touré"]
+
+    tab.click("Change 8 Touré")
+    tab.click("Remove this house")
+    tab.click("Remove")
+    expect tab.texts(css("tbody tr > :first-child")) == ["7 Cissé"]
+
+    awa = surveyor("Awa").open_tab("/quarters/{quarter_id}/register")
+    expect awa.is_visible("7 Cissé")
+    expect not awa.is_visible("Add a house") and not awa.is_visible("Change 7 Cissé")
   })
 }

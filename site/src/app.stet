@@ -6,6 +6,7 @@ import ./layout { Layout }
 import ./overview_screen
 import ./people_screen
 import ./quarters_screen
+import ./register_screen
 import ./reset_screens
 import ./sign_in { SignInForm }
 

@@ -37,11 +37,20 @@ pub view QuarterShell(quarter_id: Text, children: view()) at "/quarters/{quarter
         <a href="/quarters/{quarter_id}" aria-current={if is_open("") { "page" }}>
           <Icon name={icons.map}/>"Overview"
         </a>
+        <Section quarter_id={quarter_id} name="register">
+          <Icon name={icons.book_open}/>"Register"
+        </Section>
       </nav>
       <AccountMenu me={@me}/>
     </header>
     <main class="flow">children()</main>
   </div>
+}
+
+view Section(quarter_id: Str, name: Str, children: view()) {
+  <a href="/quarters/{quarter_id}/{name}" aria-current={if is_open(name) { "page" }}>
+    children()
+  </a>
 }
 
 // A section's name follows the quarter's id in the address.

@@ -17,3 +17,16 @@
 .sign-in-again[open] { display: grid; gap: 1rem }
 .sign-in-again > .row { order: -1 }
 .sign-in-again::backdrop { background: var(--background) }
+
+/* Each verdict has one color, on the plan and everywhere else. */
+.verdict-both_sides { --verdict: light-dark(#a8161f, #ff7b7b) }
+.verdict-half_told { --verdict: light-dark(#dd6408, #ffa04d) }
+.verdict-one_side { --verdict: light-dark(#b98c00, #e8c547) }
+.verdict-half_seen { --verdict: light-dark(#4f7cac, #8fb6e0) }
+.verdict-unseen { --verdict: light-dark(#93867a, #8d8177) }
+.verdict-sound { --verdict: light-dark(#22794d, #5fc48f) }
+
+.badge.verdict {
+  background: color-mix(in srgb, var(--verdict) 16%, var(--card));
+  color: color-mix(in srgb, var(--verdict) 62%, var(--foreground));
+}

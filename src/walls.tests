@@ -1,5 +1,6 @@
 import calls { Seen }
 import tasks
+import test_tabs { css }
 import server/scenarios { TestClient }
 import ./account { head_mason }
 import ./houses { add_house }
@@ -84,5 +85,24 @@ test "a surveyor can't list or remove a wall" with scenarios {
     (street, awa) = (add_street(head_mason()), surveyor("Awa"))
     expect awa.send(Server.walls.add(street.cisse, :lane(:west))) fails e and e.kind is :forbidden
     expect awa.send(Server.walls.remove(street.cisse_toure)) fails e and e.kind is :forbidden
+  })
+}
+
+test "a head mason lists a wall in the register, and removes another" with scenarios, test_tabs {
+  play(() => {
+    mason = head_mason()
+    tab = mason.open_tab("/quarters/{add_street(mason).quarter}/register")
+    tab.click("Walls (3)")
+    tab.click("Add a wall")
+    tab.type("House on one side", "2 Touré")
+    tab.type("On the other side", "1 Cissé")
+    tab.click("Add wall")
+    expect tab.is_visible("That wall is already listed.")
+    tab.type("On the other side", "The lane to the north")
+    tab.click("Add wall")
+    tab.click("Remove 3 Maïga / east lane")
+    tab.click("Remove wall")
+    expect tab.texts(css("tbody tr > :first-child"))
+      == ["1 Cissé / 2 Touré", "2 Touré / 3 Maïga", "2 Touré / north lane"]
   })
 }

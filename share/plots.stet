@@ -12,3 +12,41 @@ pub data Plot { left: Int, top: Int, right: Int, bottom: Int }
 pub fn Plot.overlaps(self, other: Plot) -> Bool {
   @left < other.right and other.left < @right and @top < other.bottom and other.top < @bottom
 }
+
+// Returns the smallest plot that covers both.
+pub fn Plot.joined(self, other: Plot) -> Plot {
+  Plot {
+    left: min(@left, other.left),
+    top: min(@top, other.top),
+    right: max(@right, other.right),
+    bottom: max(@bottom, other.bottom),
+  }
+}
+
+// A stretch of one of the grid's lines.
+pub data Line { x1: Int, y1: Int, x2: Int, y2: Int }
+
+pub fn Plot.edge(self, compass: Compass) -> Line {
+  match compass {
+    :north => Line { x1: @left, y1: @top, x2: @right, y2: @top }
+    :east => Line { x1: @right, y1: @top, x2: @right, y2: @bottom }
+    :south => Line { x1: @left, y1: @bottom, x2: @right, y2: @bottom }
+    :west => Line { x1: @left, y1: @top, x2: @left, y2: @bottom }
+  }
+}
+
+// Returns the line along which two plots touch. Meeting at a corner doesn't count.
+pub fn Plot.border(self, other: Plot) -> Line? {
+  (x1, x2) = (max(@left, other.left), min(@right, other.right))
+  (y1, y2) = (max(@top, other.top), min(@bottom, other.bottom))
+  if (x1 == x2 and y1 < y2) or (y1 == y2 and x1 < x2) { Line { x1, y1, x2, y2 } } else { none }
+}
+
+test "plots share a border only where they touch along a side" {
+  house = Plot { left: 2, top: 2, right: 5, bottom: 5 }
+  expect house.border(Plot { left: 5, top: 4, right: 8, bottom: 9 })
+    == Line { x1: 5, y1: 4, x2: 5, y2: 5 }
+  expect house.border(Plot { left: 0, top: 0, right: 9, bottom: 2 }) == house.edge(:north)
+  expect house.border(Plot { left: 5, top: 5, right: 8, bottom: 8 }) is none
+  expect house.border(Plot { left: 6, top: 2, right: 8, bottom: 5 }) is none
+}

@@ -1,4 +1,4 @@
-// How far the survey of a house has got.
+// How far the survey of a house or a quarter has got.
 import ../../src/survey { ShownFace, ShownWall }
 
 pub type Stage = not_visited | partly_surveyed | surveyed | no_walls
@@ -17,6 +17,16 @@ pub fn Progress.of_house(walls: [ShownWall], house_id: Str) -> Progress {
   for wall in walls {
     if wall.near.house_id == house_id { progress.add(wall.near) }
     if wall.far.house_id == house_id { progress.add(wall.far) }
+  }
+
+  progress
+}
+
+pub fn Progress.of_walls(walls: [ShownWall]) -> Progress {
+  var progress = Progress {}
+  for wall in walls {
+    progress.add(wall.near)
+    progress.add(wall.far)
   }
 
   progress

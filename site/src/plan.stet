@@ -1,0 +1,102 @@
+// A quarter from above, with each wall in the color of its verdict.
+import ../../share/plots { Line, Plot }
+import ../../share/verdicts { Verdict }
+import ../../src/houses { ShownHouse }
+import ../../src/survey { ShownWall }
+import ./progress { Progress, Stage, stage_title }
+
+// The side of one of the grid's squares, in the drawing's units.
+const square = 40
+
+pub view Plan(all_houses: List<ShownHouse>, walls: List<ShownWall>) {
+  live placed = plots_by_house(all_houses)
+
+  <svg class="plan" viewBox={view_box(@placed.values())} role="group" aria-label="Houses and walls">
+    for house in all_houses {
+      plot = house.details.plot else continue
+      <HouseShape house={house} plot={plot} stage={Progress.of_house(walls, house.id).stage()}/>
+    }
+    for wall in walls {
+      line = line_of(wall, @placed) else continue
+      <WallLine wall={wall} line={line}/>
+    }
+  </svg>
+}
+
+view HouseShape(house: ShownHouse, plot: Plot, stage: Stage) {
+  (width, height) = ((plot.right - plot.left) * square, (plot.bottom - plot.top) * square)
+  has_room = height > square and house.details.household.char_count() * 10 + 16 <= width
+
+  <g
+    class="house house-{stage.name}"
+    transform="translate({plot.left * square} {plot.top * square})"
+  >
+    <title>"{house.name}: {stage_title(stage)}"</title>
+    <rect width={width} height={height}/>
+    <text class="house-number" x={width / 2} y={height / 2 + if has_room { -2 } else { 8 }}>
+      "{house.details.number}"
+    </text>
+    if has_room {
+      <text x={width / 2} y={height / 2 + 20}>{house.details.household}</text>
+    }
+  </g>
+}
+
+// A wall stops short of its corners, so that two in a row can be told apart.
+view WallLine(wall: ShownWall, line: Line) {
+  (dx, dy) = if line.x1 == line.x2 { (0, 9) } else { (9, 0) }
+  path: Text = "M{line.x1 * square + dx} {line.y1 * square + dy}L{line.x2 * square - dx} {line.y2 * square - dy}"
+
+  <g class="wall verdict-{wall.verdict.name}">
+    <title>"{wall.name}: {wall.verdict.title}"</title>
+    <path class="target" d={path}/>
+    <path class="stroke" d={path}/>
+  </g>
+}
+
+pub view Legend(all_houses: List<ShownHouse>, walls: List<ShownWall>) {
+  live placed = plots_by_house(all_houses)
+  live undrawn = walls.count(wall => line_of(wall, @placed) is none)
+
+  <ul class="legend">
+    for verdict in Verdict.all {
+      <li>
+        <svg viewBox="0 0 48 20" aria-hidden="true">
+          <g class="verdict-{verdict.name}"><path class="stroke" d="M2 10H46"/></g>
+        </svg>
+        "{verdict.title} ({walls.count(wall => wall.verdict == verdict)})"
+      </li>
+    }
+  </ul>
+  <p class="muted">
+    "Pale houses haven't been visited. North is at the top."
+    if @undrawn > 0 {
+      " The register has {@undrawn.with_noun("more wall", "more walls")}, with no place on the plan."
+    }
+  </p>
+}
+
+fn plots_by_house(all_houses: [ShownHouse]) -> Map<Text, Plot> {
+  var placed = Map<Text, Plot>()
+  for house in all_houses {
+    if house.details.plot is some(plot) { placed[house.id] = plot }
+  }
+
+  placed
+}
+
+// Returns none if one of the wall's houses isn't on the plan, or the two don't touch there.
+fn line_of(wall: ShownWall, placed: Map<Text, Plot>) -> Line? {
+  near = try placed.get(wall.near.house_id)
+  if wall.lane is some(compass) { return near.edge(compass) }
+  near.border(try placed.get(wall.far.house_id))
+}
+
+// Frames the houses, with enough ground around a small group that they aren't drawn huge.
+fn view_box(placed: [Plot]) -> Text {
+  var all = placed.first() else Plot { left: 0, top: 0, right: 1, bottom: 1 }
+  for plot in placed { all = all.joined(plot) }
+  height = max(all.bottom - all.top + 2, 8) * square
+  width = max(max(all.right - all.left + 2, 16) * square, height)
+  "{((all.left + all.right) * square - width) / 2} {((all.top + all.bottom) * square - height) / 2} {width} {height}"
+}

@@ -1,0 +1,56 @@
+import test_tabs { BrowserTab, css }
+import server/scenarios { becomes_true }
+import ../share/findings { no_damage }
+import ./account { head_mason }
+import ./main { play }
+import ./people { surveyor }
+import ./reports { cracked, report }
+import ./walls { add_street }
+
+test "the overview counts and draws each wall, and follows the reports" with scenarios, test_tabs {
+  play(() => {
+    (mason, awa) = (head_mason(), surveyor("Awa"))
+    street = add_street(mason)
+    _ = mason.send(Server.walls.add(street.cisse, :house(street.maiga)))
+    tab = mason.open_tab("/quarters/{street.quarter}")
+    expect tab.texts(css(".stats dt + dd")) == ["0 of 8", "0", "0", "0 of 4"]
+
+    _ = report(awa, street.cisse_toure, :far, cracked(:slight))
+    _ = report(awa, street.toure_maiga, :near, cracked(:slight))
+    _ = report(awa, street.maiga_lane, :near, no_damage)
+    _ = report(awa, street.maiga_lane, :far, no_damage)
+    expect becomes_true(
+      15s,
+      () => tab.texts(css(".stats dt + dd")) == ["4 of 8", "0", "2", "1 of 4"],
+    )
+
+    _ = report(awa, street.toure_maiga, :far, cracked(:slight))
+    expect becomes_true(
+      15s,
+      () => tab.texts(css(".stats dt + dd")) == ["5 of 8", "1", "1", "1 of 4"],
+    )
+    expect tab.texts(css(".legend li")) == [
+      "Damaged on both sides (1)",
+      "Half-told (1)",
+      "Damaged on one side (0)",
+      "One face to see (0)",
+      "Not inspected (1)",
+      "Sound (1)",
+    ]
+
+    expect drawn(tab, :half_told) == "M240 89L240 191"
+    expect drawn(tab, :both_sides) == "M360 89L360 191"
+    expect drawn(tab, :sound) == "M480 89L480 191"
+    expect tab.has_text(css("main"), "The register has 1 more wall, with no place on the plan.")
+    expect tab.texts(css(".house-not_visited .house-number")) == ["1"]
+    expect tab.texts(css(".house-surveyed .house-number")) == ["2"]
+
+    tab.click("Register")
+    expect tab.texts(css("tbody .status")) == ["Not visited", "Surveyed", "Partly surveyed"]
+    expect tab.texts(css("tbody tr > :nth-child(4)")) == ["0 of 2", "2 of 2", "3 of 4"]
+  })
+}
+
+fn drawn(tab: BrowserTab, verdict: Verdict) -> Text? {
+  tab.attribute(css(".plan .verdict-{verdict.name} .stroke"), "d")
+}

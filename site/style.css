@@ -9,6 +9,8 @@
   --font-size: 15px;
 }
 
+.notice { display: flex; flex-wrap: wrap; align-items: center; gap: .75rem }
+.notice > :first-child { flex: 1 1 18rem }
 .short-form { max-width: 26rem }
 .error-page { max-width: 32rem; margin-inline: auto; padding: 8vh 1rem 2rem }
 .sign-in { width: 100%; max-width: 26rem; margin-inline: auto }

@@ -84,3 +84,27 @@ test "a head mason adds a house, renames it and removes it" with scenarios, test
     expect not awa.is_visible("Add a house") and not awa.is_visible("Change 7 Cissé")
   })
 }
+
+test "a house is placed by two corners, with the pointer or the keys" with scenarios, test_tabs {
+  play(() => {
+    mason = head_mason()
+    quarter_id = add_quarter(mason)
+    tab = mason.open_tab("/quarters/{quarter_id}/register")
+    tab.click("Add a house")
+    tab.type("Household", "Cissé")
+    for key in ["right", "down", "enter"] { tab.press_in("Place on the plan", key) }
+    grid = tab.bounding_box("Place on the plan")
+    tab.point_at("Place on the plan", grid.width * 4.5 / 30.0, grid.height * 2.5 / 20.0)
+    tab.pointer_down()
+    tab.pointer_up()
+    expect tab.is_visible("It covers 4 × 2 squares.")
+    tab.click("Add house")
+    expect mason.send(Server.houses.list(quarter_id))[0].details.plot
+      == Plot { left: 1, top: 1, right: 5, bottom: 3 }
+
+    tab.click("Change 1 Cissé")
+    tab.click("Take it off the plan")
+    tab.click("Save")
+    expect mason.send(Server.houses.list(quarter_id))[0].details.plot is none
+  })
+}

@@ -1,11 +1,16 @@
 // Listing a quarter's walls, which is a head mason's job.
-import calls
+import calls { Seen }
 import server/backend { Staff }
 import ./access
+import ./houses
 import ./rows { Beyond, Wall }
 import ./state { State }
 
 export mutation add(_: Staff, edit db: State, house_id: Text, beyond: Beyond) -> Text {
+  list_wall(edit db, house_id, beyond)
+}
+
+fn list_wall(edit db: State, house_id: Str, beyond: Beyond) -> Text {
   house = access.house(db, house_id)
   if beyond is :house(neighbor_id)
       and access.house(db, neighbor_id).quarter_id != house.quarter_id {
@@ -26,4 +31,44 @@ export mutation remove(_: Staff, edit db: State, id: Text) {
   }
 
   db.walls.remove(id)
+}
+
+// Two houses that touch on the plan, but have no wall listed between them.
+pub data Neighbors { house_id: Text, neighbor_id: Text, name: Text }
+
+export query unlisted(_: Staff, db: State, quarter_id: Text) -> List<Neighbors> {
+  find_unlisted(db, quarter_id)
+}
+
+export mutation add_unlisted(
+  _: Staff,
+  edit db: State,
+  quarter_id: Text,
+  seen: Seen<List<Neighbors>>,
+) {
+  pairs = find_unlisted(db, quarter_id)
+  seen.check_unchanged(pairs)
+  for pair in pairs {
+    _ = list_wall(edit db, pair.house_id, :house(pair.neighbor_id))
+  }
+}
+
+fn find_unlisted(db: State, quarter_id: Str) -> List<Neighbors> {
+  listed = houses.in_quarter(db, quarter_id)
+  var pairs = List<Neighbors>()
+  for i, house in listed {
+    plot = house.details.plot else continue
+    for neighbor in listed[i + 1..] {
+      if plot.border(neighbor.details.plot else continue) is none { continue }
+      wall = Wall.between(quarter_id, house.id, :house(neighbor.id)) else continue
+      if db.walls.has(wall.id()) { continue }
+      pairs.push(Neighbors {
+        house_id: house.id,
+        neighbor_id: neighbor.id,
+        name: "{house.name} / {neighbor.name}",
+      })
+    }
+  }
+
+  pairs
 }

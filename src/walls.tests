@@ -106,3 +106,23 @@ test "a head mason lists a wall in the register, and removes another" with scena
       == ["1 Cissé / 2 Touré", "2 Touré / 3 Maïga", "2 Touré / north lane"]
   })
 }
+
+test "the walls between houses that touch on the plan are listed in one press"
+    with scenarios, test_tabs {
+  play(() => {
+    (mason, awa) = (head_mason(), surveyor("Awa"))
+    quarter_id = add_street(mason).quarter
+    for (number, household) in [(4, "Kontao"), (5, "Traoré"), (7, "Yaro")] {
+      _ = add_house(mason, quarter_id, number, household)
+    }
+
+    seen = Seen.of(mason.send(Server.walls.unlisted(quarter_id)))
+    expect awa.send(Server.walls.add_unlisted(quarter_id, seen)) fails e and e.kind is :forbidden
+    tab = mason.open_tab("/quarters/{quarter_id}/register")
+    expect tab.is_visible("3 Maïga / 4 Kontao, 4 Kontao / 5 Traoré")
+    tab.click("List 2 walls")
+    expect tab.is_visible("Walls (5)") and not tab.is_visible("List 2 walls")
+    expect mason.send(Server.walls.add_unlisted(quarter_id, seen)) fails e
+      and e.code == "changed_elsewhere"
+  })
+}

@@ -4,6 +4,7 @@ import editing { Draft }
 import widgets/dialog
 import ../../src/houses { HouseDetails, ShownHouse }
 import ./layout { Field, FormButtons, FormDialog }
+import ./plot_picker { PlotPicker }
 
 pub view NewHouse(quarter_id: Text, others: List<ShownHouse>, on.close) {
   live next_number = houses.HouseNumber.of((others.last()?.details.number else 0) + 1)
@@ -19,13 +20,13 @@ pub view NewHouse(quarter_id: Text, others: List<ShownHouse>, on.close) {
         on.close()
       }
     >
-      <HouseFields house={edit @draft}/>
+      <HouseFields house={edit @draft} others={others}/>
       <FormButtons submit="Add house" on.cancel={on.close()}/>
     </form>
   </FormDialog>
 }
 
-pub view HouseEditor(house: ShownHouse, on.close) {
+pub view HouseEditor(house: ShownHouse, others: List<ShownHouse>, on.close) {
   live decision = calls.deciding_on(house)
   var draft = Draft.of(house.details)
 
@@ -46,7 +47,7 @@ pub view HouseEditor(house: ShownHouse, on.close) {
         on.close()
       }
     >
-      <HouseFields house={edit @draft}/>
+      <HouseFields house={edit @draft} others={others}/>
       <FormButtons submit="Save" on.cancel={on.close()}>
         <button type="button" class="ghost danger" on.click={remove()}>"Remove this house"</button>
       </FormButtons>
@@ -54,7 +55,7 @@ pub view HouseEditor(house: ShownHouse, on.close) {
   </FormDialog>
 }
 
-view HouseFields(edit house: Draft<HouseDetails>) {
+view HouseFields(edit house: Draft<HouseDetails>, others: List<ShownHouse>) {
   <div class="number-and-name">
     <Field label="Number" inputmode="numeric" value={edit @house.number} required/>
     <Field label="Household" value={edit @house.household} required autofocus/>
@@ -64,4 +65,5 @@ view HouseFields(edit house: Draft<HouseDetails>) {
     value={edit @house.landmark}
     placeholder="Blue door, behind the well"
   />
+  <PlotPicker plot={edit @house.plot} others={others}/>
 }

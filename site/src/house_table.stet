@@ -77,6 +77,10 @@ pub view HouseTable(
     <NewHouse quarter_id={quarter_id} others={all_houses} on.close={@is_adding = false}/>
   }
   for house in all_houses if house.id == @edited_id {
-    <HouseEditor house={house} on.close={@edited_id = ""}/>
+    <HouseEditor
+      house={house}
+      others={all_houses.filter(other => other.id != house.id)}
+      on.close={@edited_id = ""}
+    />
   }
 }

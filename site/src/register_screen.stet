@@ -5,6 +5,7 @@ import ../../src/houses
 import ../../src/survey
 import ./house_table { HouseTable }
 import ./shell { QuarterShell }
+import ./wall_form { UnlistedWalls }
 import ./wall_table { WallTable }
 
 type Part = houses | walls
@@ -24,6 +25,7 @@ view RegisterScreen(
       <p>"The quarter's houses, and the walls between them."</p>
     </hgroup>
   </header>
+  if @me.is_head_mason { <UnlistedWalls quarter_id={quarter_id}/> }
   <tabs.Tabs
     id="register"
     aria-label="Lists"

@@ -1,4 +1,4 @@
-// The head mason's form to list a wall.
+// The head mason's ways to list a wall.
 import calls
 import ../../share/plots { Compass }
 import ../../src/houses { ShownHouse }
@@ -49,4 +49,22 @@ pub view NewWall(all_houses: List<ShownHouse>, on.close) {
       <FormButtons submit="Add wall" on.cancel={on.close()}/>
     </form>
   </FormDialog>
+}
+
+pub view UnlistedWalls(quarter_id: Text) {
+  live found = Server.walls.unlisted(quarter_id)
+  live pairs = @found else []
+  live decision = calls.deciding_on(@pairs)
+
+  if not @pairs.is_empty() {
+    <div class="alert warning notice">
+      <div>
+        <strong>"These houses touch on the plan, but have no wall listed"</strong>
+        <p>{@pairs.map(pair => pair.name).join(", ")}</p>
+      </div>
+      <button on.click={await Server.walls.add_unlisted(quarter_id, @decision.seen)}>
+        "List {@pairs.size.with_noun("wall", "walls")}"
+      </button>
+    </div>
+  }
 }

@@ -48,6 +48,7 @@ fn set_up_users(name: Str) -> Customer {
       "/_calls/people/*",
       "/_calls/houses/* except /_calls/houses/list",
       "/_calls/walls/*",
+      "/_calls/sample/*",
       "/_calls/quarters/* except /_calls/quarters/list /_calls/quarters/one",
     ],
     refused: [(signed_out, "/_calls/account/me")],

@@ -8,6 +8,7 @@ import ./people
 import ./quarters
 import ./reports
 import ./reset
+import ./sample
 import ./state { database }
 import ./survey
 import ./walls
@@ -27,6 +28,7 @@ pub fn add(edit router: backend.Router) {
   quarters.add_routes(edit router)
   reports.add_routes(edit router)
   reset.add_routes(edit router)
+  sample.add_routes(edit router)
   survey.add_routes(edit router)
   walls.add_routes(edit router)
   backend.add_sign_out(edit router, database)

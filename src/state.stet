@@ -82,10 +82,11 @@ pub State is saved_state.Stored {
     kept_own = tx.keeps_rule("only its author changes or withdraws a report", only_own)
     proved require kept_own
 
+    may_load_sample = is_head_mason and before.quarters.size() == 0
     in_own_name = reports.all_new_values(
       before.reports,
       report => report.author,
-      author => author == :member(tx.user_id),
+      author => author == :member(tx.user_id) or (author is :made_up(_) and may_load_sample),
     )
     kept_name = tx.keeps_rule("nobody files a report in another's name", in_own_name)
     proved require kept_name

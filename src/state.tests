@@ -75,6 +75,10 @@ test "nobody files a report in another's name" {
   expect broken_rule("sidi", db => db.reports.put("new", sidis)) == ""
   expect broken_rule(each("awa", "mason"), db => db.reports.put("new", sidis))
     == "nobody files a report in another's name"
+  expect broken_rule(
+    each("awa", "mason"),
+    db => db.reports.put("new", report_by(:made_up("Sidi"), :near)),
+  ) == "nobody files a report in another's name"
 }
 
 test "a duplicate isn't withdrawn, or moved to another face" {

@@ -10,7 +10,7 @@ export mutation add(_: Staff, edit db: State, house_id: Text, beyond: Beyond) ->
   list_wall(edit db, house_id, beyond)
 }
 
-fn list_wall(edit db: State, house_id: Str, beyond: Beyond) -> Text {
+pub fn list_wall(edit db: State, house_id: Str, beyond: Beyond) -> Text {
   house = access.house(db, house_id)
   if beyond is :house(neighbor_id)
       and access.house(db, neighbor_id).quarter_id != house.quarter_id {
@@ -53,7 +53,7 @@ export mutation add_unlisted(
   }
 }
 
-fn find_unlisted(db: State, quarter_id: Str) -> List<Neighbors> {
+pub fn find_unlisted(db: State, quarter_id: Str) -> List<Neighbors> {
   listed = houses.in_quarter(db, quarter_id)
   var pairs = List<Neighbors>()
   for i, house in listed {

@@ -1,7 +1,9 @@
 // The first screen, which lists the town's quarters.
 import icons { Icon }
+import router
 import ../../src/account
 import ../../src/quarters { ShownQuarter }
+import ../../src/sample
 import ./quarter_forms { Countdown, NewQuarter }
 import ./shell { TownShell }
 
@@ -34,6 +36,14 @@ view NoQuarters(is_head_mason: Bool) {
     <img src="/skyline.svg" alt="" width="320"/>
     if is_head_mason {
       <p>"Begin by adding a quarter. Then list its houses and walls, and invite your surveyors."</p>
+      <button
+        on.click={
+          id = await Server.sample.load()
+          router.push("/quarters/{id}")
+        }
+      >
+        "Load a sample quarter"
+      </button>
     } else {
       <p>"The head mason hasn't listed a quarter yet."</p>
     }

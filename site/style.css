@@ -32,3 +32,6 @@
   background: color-mix(in srgb, var(--verdict) 16%, var(--card));
   color: color-mix(in srgb, var(--verdict) 62%, var(--foreground));
 }
+
+.findings { display: grid; gap: .15rem; margin: 0; padding: 0; list-style: none }
+.findings .status { white-space: normal }

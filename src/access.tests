@@ -17,6 +17,7 @@ test "each route keeps users apart" with scenarios {
     :shared("/_calls/quarters/one"),
     :shared("/_calls/houses/list"),
     :shared("/_calls/survey/walls"),
+    :shared("/_calls/sheets/*"),
     :shared_input("POST /_calls/reports/file", "wall_id"),  // Anyone may report on any wall.
   ])
 }

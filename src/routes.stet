@@ -9,6 +9,7 @@ import ./quarters
 import ./reports
 import ./reset
 import ./sample
+import ./sheets
 import ./state { database }
 import ./survey
 import ./walls
@@ -29,6 +30,7 @@ pub fn add(edit router: backend.Router) {
   reports.add_routes(edit router)
   reset.add_routes(edit router)
   sample.add_routes(edit router)
+  sheets.add_routes(edit router)
   survey.add_routes(edit router)
   walls.add_routes(edit router)
   backend.add_sign_out(edit router, database)

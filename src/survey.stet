@@ -20,6 +20,7 @@ pub data ShownFace {
 
 pub data ShownWall {
   key id: Text,
+  quarter_id: Text,
   name: Text,
   near: ShownFace,
   far: ShownFace,
@@ -43,6 +44,7 @@ pub fn paired(db: State, wall: Wall, year: Int) -> ShownWall {
   (near, far) = (shown_face(db, wall, near_id, near_face), shown_face(db, wall, far_id, far_face))
   ShownWall {
     id: wall.id(),
+    quarter_id: wall.quarter_id,
     name: "{near.label} / {far.label}",
     lane: if wall.beyond is :lane(compass) { compass } else { none },
     verdict: faces.judge(near_face, far_face),

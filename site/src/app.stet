@@ -9,6 +9,7 @@ import ./quarters_screen
 import ./register_screen
 import ./reset_screens
 import ./sign_in { SignInForm }
+import ./wall_screen
 
 const config = site.Config {}
 

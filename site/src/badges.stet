@@ -1,6 +1,24 @@
 // The marks that say the same thing in the same way on every screen.
+import ../../share/findings { Findings, describe }
 import ../../share/verdicts { Verdict }
 
 pub view VerdictBadge(verdict: Verdict) {
   <span class="badge verdict verdict-{verdict.name}">{verdict.title}</span>
+}
+
+pub view FindingsList(face: Findings?) {
+  damage = face?.damage() else []
+
+  <ul class="findings">
+    for (grade, phrase) in damage key phrase {
+      <li class="status" class.warning={grade is :serious} class.danger={grade is :severe}>
+        {phrase}
+      </li>
+    }
+    if damage.is_empty() {
+      <li class={if face is none { "muted" } else { "status success" }}>
+        {describe(face)}
+      </li>
+    }
+  </ul>
 }

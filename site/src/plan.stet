@@ -47,11 +47,11 @@ view WallLine(wall: ShownWall, line: Line) {
   (dx, dy) = if line.x1 == line.x2 { (0, 9) } else { (9, 0) }
   path: Text = "M{line.x1 * square + dx} {line.y1 * square + dy}L{line.x2 * square - dx} {line.y2 * square - dy}"
 
-  <g class="wall verdict-{wall.verdict.name}">
+  <a href="/quarters/{wall.quarter_id}/walls/{wall.id}" class="wall verdict-{wall.verdict.name}">
     <title>"{wall.name}: {wall.verdict.title}"</title>
     <path class="target" d={path}/>
     <path class="stroke" d={path}/>
-  </g>
+  </a>
 }
 
 pub view Legend(all_houses: List<ShownHouse>, walls: List<ShownWall>) {

@@ -46,6 +46,7 @@ view RegisterScreen(
         may_edit={@me.is_head_mason}
       />
       :walls => <WallTable
+        quarter_id={quarter_id}
         all_houses={@all_houses}
         all_walls={@walls}
         may_edit={@me.is_head_mason}

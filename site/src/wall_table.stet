@@ -32,7 +32,12 @@ fn columns(may_edit: Bool) -> List<data_table.Column> {
   shown
 }
 
-pub view WallTable(all_houses: List<ShownHouse>, all_walls: List<ShownWall>, may_edit: Bool) {
+pub view WallTable(
+  quarter_id: Text,
+  all_houses: List<ShownHouse>,
+  all_walls: List<ShownWall>,
+  may_edit: Bool,
+) {
   live rows = all_walls.map(wall => WallRow(wall))
   live table = data_table.table(@rows, row => row.id, columns(may_edit), default_sort: "name")
   var is_adding = false
@@ -47,6 +52,7 @@ pub view WallTable(all_houses: List<ShownHouse>, all_walls: List<ShownWall>, may
     }
     view cell(row, field) {
       match field {
+        "name" => <a href="/quarters/{quarter_id}/walls/{row.id}">{row.name}</a>
         "verdict" => <VerdictBadge verdict={row.verdict}/>
         "actions" => if row.verdict is :unseen { <RemoveButton row={row}/> }
         else => "{@table.cell_text(row, field)}"

@@ -1,0 +1,17 @@
+// One person's report on a face.
+import avatar { Avatar }
+import locale
+import ../../src/sheets { ShownReport }
+import ./badges { FindingsList }
+
+pub view ReportCard(report: ShownReport, children: view()) {
+  <article class="report stack">
+    <FindingsList face={report.observation.findings}/>
+    if not report.observation.note.is_blank() { <q>{report.observation.note}</q> }
+    <div class="row">
+      <Avatar name={report.author}/>
+      <span class="muted">"{report.author} · {locale.moment_date(report.saved_at)}"</span>
+    </div>
+    children()
+  </article>
+}

@@ -1,0 +1,67 @@
+// One wall, with its two faces side by side.
+import ../../share/verdicts { Verdict }
+import ../../src/sheets { FaceSheet }
+import ../../src/survey { ShownWall }
+import ./badges { VerdictBadge }
+import ./comparison { Account }
+import ./drawing { FaceDrawing }
+import ./report_card { ReportCard }
+import ./shell { QuarterShell }
+
+view WallScreen(
+  quarter_id: Text,
+  wall_id: Text,
+) at "/quarters/{quarter_id}/walls/{wall_id}" in QuarterShell {
+  live sheet = await Server.sheets.of_wall(wall_id)
+  live wall = @sheet.near.wall
+
+  <title>{@wall.name}</title>
+  <header>
+    <hgroup>
+      <h1>{@wall.name}</h1>
+      <p>
+        if @wall.lane is none { "A shared wall" } else { "A lane wall" }
+      </p>
+    </hgroup>
+  </header>
+  <Summary wall={@wall}/>
+  <div class="columns">
+    <FaceColumn sheet={@sheet.near}/>
+    <FaceColumn sheet={@sheet.far}/>
+  </div>
+}
+
+view Summary(wall: ShownWall) {
+  <div class="summary stack verdict-{wall.verdict.name}">
+    <div class="row">
+      <VerdictBadge verdict={wall.verdict}/>
+      if wall.worry > 0 { <span class="muted">"Worry {wall.worry}"</span> }
+    </div>
+    <p>{explanation(wall.verdict)}</p>
+    for remark in remarks(wall) { <p><strong>{remark}</strong></p> }
+  </div>
+}
+
+table explanation(verdict: Verdict) -> Str {
+  :both_sides => "Damage was seen from both sides. Such walls are repaired first."
+  :half_told  => "Damage was seen from one side, and nobody has looked at the other yet."
+  :one_side   => "Both faces were inspected, and the damage shows on only one."
+  :half_seen  => "One face is free of damage. The wall can't be called sound until the other is seen."
+  :unseen     => "Nobody has inspected this wall in this year's survey."
+  :sound      => "Both faces were inspected, and found free of damage."
+}
+
+fn remarks(wall: ShownWall) -> List<Text> {
+  near = Account { label: wall.near.label, found: wall.near.findings else return [] }
+  far = Account { label: wall.far.label, found: wall.far.findings else return [] }
+  comparison.compare(near, far)
+}
+
+view FaceColumn(sheet: FaceSheet) {
+  <section class="stack">
+    <h2>"Seen from {sheet.face.label}"</h2>
+    <div class="picture"><FaceDrawing face={sheet.face.findings}/></div>
+    for report in sheet.reports { <ReportCard report={report}/> }
+    if sheet.reports.is_empty() { <p class="muted">"Nobody has inspected this face."</p> }
+  </section>
+}

@@ -32,6 +32,10 @@ pub fn walls(db: State, quarter_id: Str) -> List<Wall> {
   db.walls.all_with_key(it => it.quarter, quarter_id).values()
 }
 
+pub fn walls_of_house(db: State, house_id: Str) -> List<Wall> {
+  db.walls.all_with_key(it => it.house, house_id).values()
+}
+
 // Returns each report on a face, after its id, in the order that they were filed.
 pub fn reports(db: State, id: FaceId) -> List<(Text, Report)> {
   db.reports.all_with_key(it => it.face, id.key()).to_list()

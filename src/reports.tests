@@ -1,5 +1,6 @@
 import tasks
-import server/scenarios { TestClient, anonymous, kill, start }
+import test_tabs { BrowserTab, css }
+import server/scenarios { TestClient, anonymous, kill, start, wait }
 import ../share/findings { Findings, Grade, no_damage }
 import ./account { head_mason }
 import ./main { play }
@@ -118,5 +119,89 @@ test "a wall that has a report stays, and one that's gone takes none" with scena
       and e.message.contains("has a report")
     mason.send(Server.walls.remove(street.maiga_lane))
     expect report(mason, street.maiga_lane, :near, no_damage) fails e and e.kind is :not_found
+  })
+}
+
+// ## Through the page
+
+fn inspect(tab: BrowserTab, answers: [Str]) {
+  tab.click("Inspect: Wall shared with 1 Cissé")
+  for answer in answers { tab.click(answer) }
+}
+
+test "a surveyor answers every question, corrects the report and withdraws it"
+    with scenarios, test_tabs {
+  play(() => {
+    (street, awa) = (add_street(head_mason()), surveyor("Awa"))
+    tab = awa.open_tab("/quarters/{street.quarter}")
+    tab.click(css(".house-number", text: "2"))
+    inspect(tab, ["Cracks: Serious", "Cracks: Left", "Damp: None", "Save report"])
+    expect tab.count(css(".field-error")) == 1 and first_wall(awa, street).verdict == :unseen
+
+    for answer in ["Lean: Slight", "Away from me", "Save report"] { tab.click(answer) }
+    expect tab.texts(css(".report li"))
+      == ["Serious cracks on the left", "Slight lean away from this side"]
+    expect tab.is_visible("1 of 2 faces inspected") and tab.is_visible("Half-told")
+    expect first_wall(awa, street).near.findings is none
+
+    tab.click("Correct: Wall shared with 1 Cissé")
+    tab.type("Note", "It was only a shadow.")
+    for answer in ["Cracks: None", "Lean: None", "Save report"] { tab.click(answer) }
+    expect tab.texts(css(".report li")) == ["No damage"] and tab.is_visible("It was only a shadow.")
+
+    tab.click("Withdraw: Wall shared with 1 Cissé")
+    tab.click("Withdraw it")
+    expect tab.is_visible("0 of 2 faces inspected")
+  })
+}
+
+test "a report is filed once, whatever the network does" with scenarios, test_tabs {
+  play(() => {
+    street = add_street(head_mason())
+    tab = surveyor("Awa").open_tab("/quarters/{street.quarter}/visits/{street.toure}")
+    inspect(tab, ["Cracks: None", "Damp: Severe", "Lean: None"])
+    tab.set_network(each(:lost_request(1), :lost_reply(1), :repeat(5s)))
+    tab.click("Save report")
+    wait(45s)
+    expect tab.texts(css(".report li")) == ["Severe damp all along"]
+      and not tab.is_visible("Save report")
+  })
+}
+
+test "answers that couldn't be sent are still there after a reload" with scenarios, test_tabs {
+  play(() => {
+    street = add_street(head_mason())
+    tab = surveyor("Awa").open_tab("/quarters/{street.quarter}/visits/{street.toure}")
+    tab.set_network(:offline)
+    inspect(tab, ["Cracks: None", "Damp: Severe", "Lean: None", "Save report"])
+    wait(1m)
+    tab.set_network(:ok)
+    tab.reload()
+    inspect(tab, ["Save report"])
+    expect tab.texts(css(".report li")) == ["Severe damp all along"]
+  })
+}
+
+test "a report that arrives while the form is open isn't overwritten" with scenarios, test_tabs {
+  play(() => {
+    (street, sidi) = (add_street(head_mason()), surveyor("Sidi"))
+    tab = surveyor("Awa").open_tab("/quarters/{street.quarter}/visits/{street.toure}")
+    inspect(tab, ["Cracks: None", "Damp: None", "Lean: None"])
+    _ = report(sidi, street.cisse_toure, :far, cracked(:severe))
+    wait(15s)
+    tab.click("Save report")
+    expect tab.texts(css(".report li")) == ["Severe cracks in the middle", "No damage"]
+    expect tab.count("Correct: Wall shared with 1 Cissé") == 1
+    expect not tab.is_visible("Withdraw: Wall shared with 1 Cissé")
+  })
+}
+
+test "both faces of a lane wall are on its house's sheet" with scenarios, test_tabs {
+  play(() => {
+    mason = head_mason()
+    tab = mason.open_tab("/quarters/{add_street(mason).quarter}/register")
+    tab.click("3 Maïga")
+    expect tab.texts(css("h2"))
+      == ["Wall shared with 2 Touré", "Inside of the east wall", "Outside of the east wall"]
   })
 }

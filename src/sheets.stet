@@ -2,9 +2,12 @@
 import server/backend { User }
 import ./access
 import ./account
-import ./rows { Observation, Report }
+import ./houses { ShownHouse }
+import ./rows { Report }
 import ./state { State }
 import ./survey { ShownFace, ShownWall }
+
+pub type Observation = rows.Observation
 
 pub data ShownReport {
   key id: Text,
@@ -18,6 +21,23 @@ pub data ShownReport {
 pub data FaceSheet { wall: ShownWall, face: ShownFace, reports: List<ShownReport> }
 
 pub data WallSheet { near: FaceSheet, far: FaceSheet }
+
+pub data HouseSheet { house: ShownHouse, faces: List<FaceSheet> }
+
+// The shared walls come first, since a neighbor's report may be waiting on them.
+export query of_house(user: User, db: State, id: Text) -> HouseSheet {
+  house = access.house(db, id)
+  year = access.quarter(db, house.quarter_id).year()
+  var faces = List<FaceSheet>()
+  for saved in access.walls_of_house(db, id).sorted_by(wall => wall.beyond is :lane(_)) {
+    wall = survey.paired(db, saved, year)
+    for face in [wall.near, wall.far] {
+      if face.house_id == id { faces.push(face_sheet(db, user, wall, face)) }
+    }
+  }
+
+  HouseSheet { house: ShownHouse(id, house), faces }
+}
 
 export query of_wall(user: User, db: State, id: Text) -> WallSheet {
   saved = access.wall(db, id)

@@ -55,6 +55,7 @@ pub view HouseTable(
     }
     view cell(row, field) {
       match field {
+        "name" => <a href="/quarters/{quarter_id}/visits/{row.id}">{row.name}</a>
         "stage" => <span
           class="status"
           class.success={row.stage is :surveyed}

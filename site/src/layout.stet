@@ -27,7 +27,7 @@ pub view VisitorLayout(children: view()) in Layout { <main class="flow narrow">c
 pub view Field(label: Str, ...input) {<div><label>{label} <input .../></label></div>}
 
 pub view FormDialog(title: Str, on.close, children: view()) {
-  <dialog.Dialog aria-label={title} on.close={on.close()}>
+  <dialog.Dialog class="form-dialog" aria-label={title} on.close={on.close()}>
     <h2>{title}</h2>
     children()
   </dialog.Dialog>

@@ -34,7 +34,7 @@ view OverviewScreen(quarter_id: Text) at "/quarters/{quarter_id}" in QuarterShel
       <section class="wide stack">
         <h2>"Plan of the quarter"</h2>
         <Zoomable label="Plan of the quarter">
-          <Plan all_houses={@all_houses} walls={@walls}/>
+          <Plan quarter_id={quarter_id} all_houses={@all_houses} walls={@walls}/>
         </Zoomable>
         <Legend all_houses={@all_houses} walls={@walls}/>
       </section>

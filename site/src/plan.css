@@ -1,4 +1,5 @@
 .plan { display: block; width: 100%; background: light-dark(#f1e6d2, #241d18) }
+a { text-decoration: none }
 
 .house rect { fill: light-dark(#fffcf6, #1b1613); stroke: light-dark(#cdb99c, #54463a); stroke-width: 1.5 }
 .house-partly_surveyed rect { fill: light-dark(#f0dcbc, #372b21) }

@@ -8,13 +8,18 @@ import ./progress { Progress, Stage, stage_title }
 // The side of one of the grid's squares, in the drawing's units.
 const square = 40
 
-pub view Plan(all_houses: List<ShownHouse>, walls: List<ShownWall>) {
+pub view Plan(quarter_id: Str, all_houses: List<ShownHouse>, walls: List<ShownWall>) {
   live placed = plots_by_house(all_houses)
 
   <svg class="plan" viewBox={view_box(@placed.values())} role="group" aria-label="Houses and walls">
     for house in all_houses {
       plot = house.details.plot else continue
-      <HouseShape house={house} plot={plot} stage={Progress.of_house(walls, house.id).stage()}/>
+      <HouseShape
+        quarter_id={quarter_id}
+        house={house}
+        plot={plot}
+        stage={Progress.of_house(walls, house.id).stage()}
+      />
     }
     for wall in walls {
       line = line_of(wall, @placed) else continue
@@ -23,22 +28,22 @@ pub view Plan(all_houses: List<ShownHouse>, walls: List<ShownWall>) {
   </svg>
 }
 
-view HouseShape(house: ShownHouse, plot: Plot, stage: Stage) {
+view HouseShape(quarter_id: Str, house: ShownHouse, plot: Plot, stage: Stage) {
   (width, height) = ((plot.right - plot.left) * square, (plot.bottom - plot.top) * square)
-  has_room = height > square and house.details.household.char_count() * 10 + 16 <= width
+  (x, y) = (plot.left * square + width / 2, plot.top * square + height / 2)
+  name_fits = height > square and house.details.household.char_count() * 10 + 16 <= width
 
-  <g
-    class="house house-{stage.name}"
-    transform="translate({plot.left * square} {plot.top * square})"
-  >
-    <title>"{house.name}: {stage_title(stage)}"</title>
-    <rect width={width} height={height}/>
-    <text class="house-number" x={width / 2} y={height / 2 + if has_room { -2 } else { 8 }}>
-      "{house.details.number}"
-    </text>
-    if has_room {
-      <text x={width / 2} y={height / 2 + 20}>{house.details.household}</text>
-    }
+  <g class="house house-{stage.name}">
+    <a href="/quarters/{quarter_id}/visits/{house.id}">
+      <title>"{house.name}: {stage_title(stage)}"</title>
+      <rect x={plot.left * square} y={plot.top * square} width={width} height={height}/>
+      <text class="house-number" x={x} y={if name_fits { y - 2 } else { y + 8 }}>
+        "{house.details.number}"
+      </text>
+      if name_fits {
+        <text x={x} y={y + 20}>{house.details.household}</text>
+      }
+    </a>
   </g>
 }
 
@@ -47,11 +52,13 @@ view WallLine(wall: ShownWall, line: Line) {
   (dx, dy) = if line.x1 == line.x2 { (0, 9) } else { (9, 0) }
   path: Text = "M{line.x1 * square + dx} {line.y1 * square + dy}L{line.x2 * square - dx} {line.y2 * square - dy}"
 
-  <a href="/quarters/{wall.quarter_id}/walls/{wall.id}" class="wall verdict-{wall.verdict.name}">
-    <title>"{wall.name}: {wall.verdict.title}"</title>
-    <path class="target" d={path}/>
-    <path class="stroke" d={path}/>
-  </a>
+  <g class="wall verdict-{wall.verdict.name}">
+    <a href="/quarters/{wall.quarter_id}/walls/{wall.id}">
+      <title>"{wall.name}: {wall.verdict.title}"</title>
+      <path class="target" d={path}/>
+      <path class="stroke" d={path}/>
+    </a>
+  </g>
 }
 
 pub view Legend(all_houses: List<ShownHouse>, walls: List<ShownWall>) {

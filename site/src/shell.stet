@@ -1,5 +1,6 @@
 // The frames around the screens that need an account.
 import avatar { Avatar }
+import drafts
 import icons { Icon }
 import router
 import widgets/menus
@@ -43,7 +44,10 @@ pub view QuarterShell(quarter_id: Text, children: view()) at "/quarters/{quarter
       </nav>
       <AccountMenu me={@me}/>
     </header>
-    <main class="flow">children()</main>
+    <main class="flow">
+      children()
+      <drafts.UnsavedDrafts/>
+    </main>
   </div>
 }
 

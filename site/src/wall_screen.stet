@@ -63,5 +63,8 @@ view FaceColumn(sheet: FaceSheet) {
     <div class="picture"><FaceDrawing face={sheet.face.findings}/></div>
     for report in sheet.reports { <ReportCard report={report}/> }
     if sheet.reports.is_empty() { <p class="muted">"Nobody has inspected this face."</p> }
+    <a href="/quarters/{sheet.wall.quarter_id}/visits/{sheet.face.house_id}">
+      "Open this house's sheet"
+    </a>
   </section>
 }

@@ -1,0 +1,113 @@
+// The sheet for a visit, which has every face that can be seen from one house.
+import calls
+import widgets/dialog
+import ../../src/reports
+import ../../src/sheets { FaceSheet, ShownReport }
+import ./badges { VerdictBadge }
+import ./drawing { FaceDrawing }
+import ./report_card { ReportCard }
+import ./report_form { NewReport, ReportEditor }
+import ./shell { QuarterShell }
+
+view HouseScreen(
+  quarter_id: Text,
+  house_id: Text,
+) at "/quarters/{quarter_id}/visits/{house_id}" in QuarterShell {
+  live sheet = await Server.sheets.of_house(house_id)
+  live inspected = @sheet.faces.count(it => not it.reports.is_empty())
+
+  <title>{@sheet.house.name}</title>
+  <header>
+    <hgroup>
+      <h1>{@sheet.house.name}</h1>
+      <p>{@sheet.house.details.landmark}</p>
+    </hgroup>
+  </header>
+  if @sheet.faces.is_empty() {
+    <p class="empty">"The head mason hasn't listed this house's walls yet."</p>
+  } else {
+    <label>
+      "{@inspected} of {@sheet.faces.size.with_noun("face", "faces")} inspected"
+      <progress value={@inspected} max={@sheet.faces.size}></progress>
+    </label>
+  }
+  <div class="faces">
+    for face in @sheet.faces key "{face.wall.id} {face.face.id.side.name}" {
+      <FaceCard sheet={face}/>
+    }
+  </div>
+}
+
+// Names a face as someone who is in the house would.
+fn title_of(sheet: FaceSheet) -> Text {
+  is_near = sheet.face.id.side is :near
+  if sheet.wall.lane is some(compass) {
+    return "{if is_near { "Inside" } else { "Outside" }} of the {compass.name} wall"
+  }
+
+  "Wall shared with {if is_near { sheet.wall.far.label } else { sheet.wall.near.label }}"
+}
+
+view FaceCard(sheet: FaceSheet) {
+  live title = title_of(sheet)
+  var is_filing = false
+
+  <div class="card stack">
+    <div class="heading">
+      <h2><a href="/quarters/{sheet.wall.quarter_id}/walls/{sheet.wall.id}">{@title}</a></h2>
+      <VerdictBadge verdict={sheet.wall.verdict}/>
+    </div>
+    <div class="picture"><FaceDrawing face={sheet.face.findings}/></div>
+    for report in sheet.reports {
+      <ReportCard report={report}>
+        if report.is_mine {
+          <OwnButtons title={@title} report={report} may_withdraw={sheet.reports.size == 1}/>
+        }
+      </ReportCard>
+    }
+    if sheet.reports.is_empty() {
+      <button class="primary" aria-label="Inspect: {@title}" on.click={@is_filing = true}>
+        "Inspect"
+      </button>
+    } else if not sheet.reports.any(report => report.is_mine) {
+      <button aria-label="Add my own report: {@title}" on.click={@is_filing = true}>
+        "Add my own report"
+      </button>
+    }
+  </div>
+  if @is_filing {
+    <NewReport title={@title} sheet={sheet} on.close={@is_filing = false}/>
+  }
+}
+
+view OwnButtons(title: Str, report: ShownReport, may_withdraw: Bool) {
+  live decision = calls.deciding_on(report.observation)
+  var is_editing = false
+
+  action withdraw() {
+    skip if running
+
+    if await dialog.confirm(
+      "Withdraw your report?",
+      detail: "This face will have to be inspected again.",
+      accept: "Withdraw it",
+      is_destructive: true,
+    ) {
+      await Server.reports.withdraw(report.id, @decision.seen)
+    }
+  }
+
+  <div class="row">
+    <button class="small" aria-label="Correct: {title}" on.click={@is_editing = true}>
+      "Correct"
+    </button>
+    if may_withdraw {
+      <button class="small ghost" aria-label="Withdraw: {title}" on.click={withdraw()}>
+        "Withdraw"
+      </button>
+    }
+  </div>
+  if @is_editing {
+    <ReportEditor title={title} report={report} on.close={@is_editing = false}/>
+  }
+}

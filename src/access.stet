@@ -48,7 +48,7 @@ pub fn face(db: State, id: FaceId) -> Face {
     findings: report.observation.findings,
   })
 
-  Face { sightings }
+  Face { sightings, choice: db.choices.get(id.key()) }
 }
 
 // Returns a report that the caller may change.

@@ -3,6 +3,7 @@ import server/backend
 import server/http
 import ./account
 import ./account_mail
+import ./duplicates
 import ./houses
 import ./people
 import ./quarters
@@ -24,6 +25,7 @@ pub fn config() -> http.Config {
 // A file's add_routes serves its queries and mutations.
 pub fn add(edit router: backend.Router) {
   account.add_routes(edit router)
+  duplicates.add_routes(edit router)
   houses.add_routes(edit router)
   people.add_routes(edit router)
   quarters.add_routes(edit router)

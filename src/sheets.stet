@@ -2,6 +2,7 @@
 import server/backend { User }
 import ./access
 import ./account
+import ./faces { Face }
 import ./houses { ShownHouse }
 import ./rows { Report }
 import ./state { State }
@@ -9,12 +10,15 @@ import ./survey { ShownFace, ShownWall }
 
 pub type Observation = rows.Observation
 
+pub type Standing = alone | duplicate | chosen | set_aside
+
 pub data ShownReport {
   key id: Text,
   author: Text,
   observation: Observation,
   saved_at: Moment,
   is_mine: Bool,
+  standing: Standing,
 }
 
 // One face of a wall, and every report on it.
@@ -28,15 +32,15 @@ pub data HouseSheet { house: ShownHouse, faces: List<FaceSheet> }
 export query of_house(user: User, db: State, id: Text) -> HouseSheet {
   house = access.house(db, id)
   year = access.quarter(db, house.quarter_id).year()
-  var faces = List<FaceSheet>()
+  var visible = List<FaceSheet>()
   for saved in access.walls_of_house(db, id).sorted_by(wall => wall.beyond is :lane(_)) {
     wall = survey.paired(db, saved, year)
     for face in [wall.near, wall.far] {
-      if face.house_id == id { faces.push(face_sheet(db, user, wall, face)) }
+      if face.house_id == id { visible.push(face_sheet(db, user, wall, face)) }
     }
   }
 
-  HouseSheet { house: ShownHouse(id, house), faces }
+  HouseSheet { house: ShownHouse(id, house), faces: visible }
 }
 
 export query of_wall(user: User, db: State, id: Text) -> WallSheet {
@@ -49,12 +53,14 @@ export query of_wall(user: User, db: State, id: Text) -> WallSheet {
 }
 
 pub fn face_sheet(db: State, user: User, wall: ShownWall, face: ShownFace) -> FaceSheet {
+  saved = access.face(db, face.id)
   reports = access.reports(db, face.id).map(((id, report)) => ShownReport {
     id,
     author: author_name(db, report),
     observation: report.observation,
     saved_at: report.saved_at,
     is_mine: report.is_by(user.id),
+    standing: standing(saved, id),
   })
 
   FaceSheet { wall, face, reports }
@@ -65,4 +71,9 @@ fn author_name(db: State, report: Report) -> Text {
     :member(id) => account.name_of(db, id)
     :made_up(name) => name
   }
+}
+
+fn standing(face: Face, report_id: Str) -> Standing {
+  chosen = face.chosen() else return if face.awaits_choice() { :duplicate } else { :alone }
+  if chosen.report_id == report_id { :chosen } else { :set_aside }
 }

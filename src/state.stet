@@ -3,6 +3,7 @@
 import server/members
 import server/saved_state
 import server/store
+import ./faces { Choice }
 import ./roles { Role }
 import ./rows { FaceId, FaceKey, House, Name, Quarter, Report, Wall }
 
@@ -12,6 +13,7 @@ pub type State {
   pub houses: store.Table<Text, House, store.InMemory, HouseIndexes> = store.Table(),
   pub walls: store.Table<Text, Wall, store.InMemory, WallIndexes> = store.Table(),
   pub reports: store.Table<Text, Report, store.InMemory, ReportIndexes> = store.Table(),
+  pub choices: store.Table<FaceKey, Choice> = store.Table(),
 }
 
 pub State is store.Tables
@@ -66,7 +68,7 @@ pub State is saved_state.Stored {
   // This runs after every change. If a rule is broken, nothing is saved.
   fn rules(before: State, after: State, edit tx: saved_state.Tx) {
     // A new table won't compile until it's listed here.
-    State { names, quarters, houses, walls, reports } = after
+    State { names, quarters, houses, walls, reports, choices } = after
     is_head_mason = tx.role >= Role.head_mason.rank
 
     only_own_name = names.all_changes(before.names, (id, _, _) => id == tx.user_id)
@@ -90,6 +92,11 @@ pub State is saved_state.Stored {
     )
     kept_name = tx.keeps_rule("nobody files a report in another's name", in_own_name)
     proved require kept_name
+
+    same_choices = choices.all_changes(before.choices, (_, _, _) => false)
+    kept_choices =
+      tx.keeps_rule("only a head mason chooses between duplicates", is_head_mason or same_choices)
+    proved require kept_choices
 
     duplicates_stay = reports.all_changes(before.reports, (_, old_report, new_report) => {
       face = old_report?.face else return true

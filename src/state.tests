@@ -91,3 +91,13 @@ test "a wall that has a report this year stays" {
   expect broken_rule("mason", db => db.walls.remove("a~b"))
     == "a wall that has a report this year stays"
 }
+
+test "only a head mason chooses between duplicates" {
+  (key, choice) = (
+    shared_wall.face(2027, :far).key(),
+    Choice { report_id: "first", among: [], mason_id: "mason" },
+  )
+  expect broken_rule("mason", db => db.choices.put(key, choice)) == ""
+  expect broken_rule("awa", db => db.choices.put(key, choice))
+    == "only a head mason chooses between duplicates"
+}

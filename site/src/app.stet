@@ -2,6 +2,7 @@
 import calls { CallError }
 import site
 import ./account_screen
+import ./duplicates_screen
 import ./house_screen
 import ./layout { Layout }
 import ./overview_screen

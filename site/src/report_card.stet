@@ -11,6 +11,12 @@ pub view ReportCard(report: ShownReport, children: view()) {
     <div class="row">
       <Avatar name={report.author}/>
       <span class="muted">"{report.author} · {locale.moment_date(report.saved_at)}"</span>
+      match report.standing {
+        :alone => {}
+        :duplicate => <span class="badge warning end">"Duplicate"</span>
+        :chosen => <span class="badge success end">"Chosen"</span>
+        :set_aside => <span class="badge end">"Set aside"</span>
+      }
     </div>
     children()
   </article>

@@ -5,6 +5,7 @@ import icons { Icon }
 import router
 import widgets/menus
 import ../../src/account { Me }
+import ../../src/duplicates
 import ../../src/quarters
 import ./layout { Layout }
 
@@ -25,6 +26,7 @@ pub view TownShell(children: view()) in Layout {
 pub view QuarterShell(quarter_id: Text, children: view()) at "/quarters/{quarter_id}" in Layout {
   live me = await Server.account.me()
   live quarter = await Server.quarters.one(quarter_id)
+  live waiting = await Server.duplicates.count_waiting(quarter_id)
 
   task live { await Server.follow_changes() }
 
@@ -38,6 +40,11 @@ pub view QuarterShell(quarter_id: Text, children: view()) at "/quarters/{quarter
         <a href="/quarters/{quarter_id}" aria-current={if is_open("") { "page" }}>
           <Icon name={icons.map}/>"Overview"
         </a>
+        <Section quarter_id={quarter_id} name="duplicates">
+          <Icon name={icons.scale}/>
+          "Duplicates"
+          if @waiting > 0 { <span class="count">"{@waiting}"</span> }
+        </Section>
         <Section quarter_id={quarter_id} name="register">
           <Icon name={icons.book_open}/>"Register"
         </Section>

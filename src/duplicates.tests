@@ -1,0 +1,101 @@
+import tasks
+import test_tabs { css }
+import server/scenarios { TestClient, becomes_true, kill, start }
+import ../share/findings { no_damage }
+import ./account { head_mason }
+import ./main { play }
+import ./people { invited, surveyor }
+import ./reports { amend, cracked, first_wall, report }
+import ./walls { Street, add_street }
+
+data Scene { mason: TestClient, sidi: TestClient, street: Street, clean_id: Text, cracked_id: Text }
+
+// Awa found both faces of a wall free of damage, but Sidi found a crack in one of them.
+fn disagree() -> Scene {
+  (mason, awa, sidi) = (head_mason(), surveyor("Awa"), surveyor("Sidi"))
+  street = add_street(mason)
+  _ = report(awa, street.cisse_toure, :near, no_damage)
+  clean_id = report(awa, street.cisse_toure, :far, no_damage)
+  cracked_id = report(sidi, street.cisse_toure, :far, cracked(:slight))
+  Scene { mason, sidi, street, clean_id, cracked_id }
+}
+
+fn look(client: TestClient, street: Street) -> Seen<Dispute> {
+  Seen.of(client.send(Server.duplicates.list(street.quarter))[0].dispute)
+}
+
+test "the head mason chooses a report, and can change that choice" with scenarios, test_tabs {
+  play(() => {
+    Scene { mason, street, .. } = disagree()
+    tab = mason.open_tab("/quarters/{street.quarter}/duplicates")
+    expect tab.texts(css("h2")) == ["1 Cissé / 2 Touré"] and tab.is_visible("Seen from 2 Touré")
+    expect tab.texts(css("nav .count")) == ["1"] and first_wall(mason, street).verdict == :one_side
+
+    tab.click("Keep Awa's report")
+    expect tab.texts(css(".report .badge")) == ["Chosen", "Set aside"]
+      and tab.is_visible("Settled by Boubacar")
+    expect tab.count(css("nav .count")) == 0 and first_wall(mason, street).verdict == :sound
+
+    tab.click("Keep Sidi's report")
+    expect tab.texts(css(".report .badge")) == ["Set aside", "Chosen"]
+    expect first_wall(mason, street).verdict == :one_side
+  })
+}
+
+test "a surveyor sees the duplicates, but can't choose" with scenarios, test_tabs {
+  play(() => {
+    Scene { sidi, street, cracked_id, .. } = disagree()
+    tab = sidi.open_tab("/quarters/{street.quarter}/duplicates")
+    expect tab.is_visible("Waiting for the head mason") and not tab.is_visible("Keep Sidi's report")
+    expect sidi.send(Server.duplicates.choose(look(sidi, street), cracked_id)) fails e
+      and e.kind is :forbidden
+  })
+}
+
+test "a choice lasts through a restart, but not a correction or a new report" with scenarios {
+  play(() => {
+    Scene { mason, sidi, street, clean_id, cracked_id } = disagree()
+    mason.send(Server.duplicates.choose(look(mason, street), clean_id))
+    amend(sidi, cracked_id, cracked(:slight), cracked(:slight))
+    kill()
+    start([])
+    expect first_wall(mason, street).verdict == :sound
+
+    if each(true, false) {
+      amend(sidi, cracked_id, cracked(:slight), cracked(:severe))
+    } else {
+      _ = report(mason, street.cisse_toure, :far, cracked(:severe))
+    }
+
+    expect first_wall(mason, street).far.findings == cracked(:severe)
+    expect mason.send(Server.duplicates.list(street.quarter))[0].chosen_by is none
+  })
+}
+
+test "a choice is refused if a correction overtakes it" with scenarios, test_tabs {
+  play(() => {
+    Scene { mason, sidi, street, cracked_id, .. } = disagree()
+    tab = mason.open_tab("/quarters/{street.quarter}/duplicates")
+    tab.set_network(:late_request(2s))
+    tab.click("Keep Awa's report")
+    amend(sidi, cracked_id, cracked(:slight), cracked(:severe))
+    expect becomes_true(
+      15s,
+      () => tab.has_text(css("body"), "These reports have changed since you read them."),
+    )
+    expect first_wall(mason, street).far.awaits_choice
+  })
+}
+
+test "of two head masons who choose at once, one is asked to look again" with scenarios {
+  play(() => {
+    Scene { mason, street, clean_id, cracked_id, .. } = disagree()
+    (seen, ids) = (look(mason, street), [clean_id, cracked_id])
+    expect mason.send(Server.duplicates.choose(seen, "another")) fails e and e.kind is :invalid
+    masons = [mason, invited("Fanta", :head_mason).0]
+    simulate(only: [], () => {
+      replies = tasks.map_index(2, i => masons[i].post_call(Server.duplicates.choose(seen, ids[i])))
+      expect replies.count(reply => reply.status() == 200) == 1
+    })
+  })
+}

@@ -2,7 +2,7 @@
 // only find a row or say why it's gone. What's for head masons alone takes `Staff`.
 import calls
 import server/backend { Tx, User }
-import ./faces { Face, Sighting }
+import ./faces { Face, Repair, Sighting }
 import ./roles
 import ./rows { FaceId, House, Quarter, Report, Wall }
 import ./state { State }
@@ -50,6 +50,8 @@ pub fn face(db: State, id: FaceId) -> Face {
 
   Face { sightings, choice: db.choices.get(id.key()) }
 }
+
+pub fn repair(db: State, wall_id: Str, year: Int) -> Repair? { db.repairs.get((wall_id, year)) }
 
 // Returns a report that the caller may change.
 pub fn own_report(db: State, tx: Tx, id: Str) -> Report {

@@ -18,6 +18,8 @@ test "each route keeps users apart" with scenarios {
     :shared("/_calls/houses/list"),
     :shared("/_calls/survey/walls"),
     :shared("/_calls/sheets/*"),
+    :shared("/_calls/repairs/list"),
+    :shared("/repair-lists/:id"),
     :shared("/_calls/duplicates/list"),
     :shared("/_calls/duplicates/count_waiting"),
     :shared_input("POST /_calls/reports/file", "wall_id"),  // Anyone may report on any wall.
@@ -51,6 +53,7 @@ fn set_up_users(name: Str) -> Customer {
       "/_calls/people/*",
       "/_calls/houses/* except /_calls/houses/list",
       "/_calls/walls/*",
+      "/_calls/repairs/set_done",
       "/_calls/duplicates/choose",
       "/_calls/sample/*",
       "/_calls/quarters/* except /_calls/quarters/list /_calls/quarters/one",

@@ -71,3 +71,18 @@ pub fn judge(near: Face, far: Face) -> Verdict {
 
   Verdict(near.findings(), far.findings())
 }
+
+// ## Repairs
+
+// A head mason's record that a wall was repaired. `covers` is the damage that they knew of.
+pub data Repair { covers: List<Sighting>, done_at: Moment }
+
+pub fn damage(near: Face, far: Face) -> List<Sighting> {
+  (near.counted() + far.counted()).filter(it => it.findings.has_damage())
+}
+
+// Returns none if there was no repair, or if there's been news of damage since.
+pub fn repaired_at(repair: Repair?, known: [Sighting]) -> Moment? {
+  done = try repair
+  if known.all(it => done.covers.has(it)) { done.done_at } else { none }
+}

@@ -1,12 +1,14 @@
 // The server's routes.
 import server/backend
 import server/http
+import server/verbs { Verbs }
 import ./account
 import ./account_mail
 import ./duplicates
 import ./houses
 import ./people
 import ./quarters
+import ./repairs
 import ./reports
 import ./reset
 import ./sample
@@ -29,12 +31,14 @@ pub fn add(edit router: backend.Router) {
   houses.add_routes(edit router)
   people.add_routes(edit router)
   quarters.add_routes(edit router)
+  repairs.add_routes(edit router)
   reports.add_routes(edit router)
   reset.add_routes(edit router)
   sample.add_routes(edit router)
   sheets.add_routes(edit router)
   survey.add_routes(edit router)
   walls.add_routes(edit router)
+  router.read("GET /repair-lists/:id", repairs.download)
   backend.add_sign_out(edit router, database)
   router.background(() => account_mail.send_links(database))
 }

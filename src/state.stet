@@ -3,7 +3,7 @@
 import server/members
 import server/saved_state
 import server/store
-import ./faces { Choice }
+import ./faces { Choice, Repair }
 import ./roles { Role }
 import ./rows { FaceId, FaceKey, House, Name, Quarter, Report, Wall }
 
@@ -14,6 +14,7 @@ pub type State {
   pub walls: store.Table<Text, Wall, store.InMemory, WallIndexes> = store.Table(),
   pub reports: store.Table<Text, Report, store.InMemory, ReportIndexes> = store.Table(),
   pub choices: store.Table<FaceKey, Choice> = store.Table(),
+  pub repairs: store.Table<(Text, Int), Repair> = store.Table(),  // by wall id and year
 }
 
 pub State is store.Tables
@@ -68,7 +69,7 @@ pub State is saved_state.Stored {
   // This runs after every change. If a rule is broken, nothing is saved.
   fn rules(before: State, after: State, edit tx: saved_state.Tx) {
     // A new table won't compile until it's listed here.
-    State { names, quarters, houses, walls, reports, choices } = after
+    State { names, quarters, houses, walls, reports, choices, repairs } = after
     is_head_mason = tx.role >= Role.head_mason.rank
 
     only_own_name = names.all_changes(before.names, (id, _, _) => id == tx.user_id)
@@ -77,6 +78,7 @@ pub State is saved_state.Stored {
     same_lists = quarters.all_changes(before.quarters, (_, _, _) => false)
       and houses.all_changes(before.houses, (_, _, _) => false)
       and walls.all_changes(before.walls, (_, _, _) => false)
+      and repairs.all_changes(before.repairs, (_, _, _) => false)
     kept_lists = tx.keeps_rule("only a head mason keeps the lists", is_head_mason or same_lists)
     proved require kept_lists
 

@@ -51,6 +51,8 @@ test "only a head mason keeps the lists" {
   expect broken_rule("awa", db => _ = db.houses.update("a", it => { it.number = 9 })) == rule
   lane_wall = Wall { ..shared_wall, beyond: :lane(:west) }
   expect broken_rule("awa", db => db.walls.put("a~west", lane_wall)) == rule
+  repair = Repair { covers: [], done_at: Moment.epoch() }
+  expect broken_rule("awa", db => db.repairs.put(("a~b", 2027), repair)) == rule
 }
 
 test "a wall is listed once" {

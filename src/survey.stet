@@ -27,6 +27,7 @@ pub data ShownWall {
   lane: Compass?,
   verdict: Verdict,
   worry: Int,
+  repaired_at: Moment?,
 }
 
 export query walls(_user: User, db: State, quarter_id: Text) -> List<ShownWall> {
@@ -49,6 +50,10 @@ pub fn paired(db: State, wall: Wall, year: Int) -> ShownWall {
     lane: if wall.beyond is :lane(compass) { compass } else { none },
     verdict: faces.judge(near_face, far_face),
     worry: (near.findings?.worry() else 0) + (far.findings?.worry() else 0),
+    repaired_at: faces.repaired_at(
+      access.repair(db, wall.id(), year),
+      faces.damage(near_face, far_face),
+    ),
     near,
     far,
   }

@@ -9,6 +9,7 @@ import ./overview_screen
 import ./people_screen
 import ./quarters_screen
 import ./register_screen
+import ./repairs_screen
 import ./reset_screens
 import ./sign_in { SignInForm }
 import ./wall_screen

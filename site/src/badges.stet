@@ -1,9 +1,16 @@
 // The marks that say the same thing in the same way on every screen.
+import locale
 import ../../share/findings { Findings, describe }
 import ../../share/verdicts { Verdict }
 
 pub view VerdictBadge(verdict: Verdict) {
   <span class="badge verdict verdict-{verdict.name}">{verdict.title}</span>
+}
+
+pub view RepairedBadge(at: Moment?) {
+  if at is some(moment) {
+    <span class="badge success">"Repaired on {locale.moment_date(moment)}"</span>
+  }
 }
 
 pub view FindingsList(face: Findings?) {

@@ -46,20 +46,23 @@ pub view PlotPicker(edit plot: Draft<Plot?>, others: List<ShownHouse>) {
       aria-description="Move with the arrow keys, and press Enter at each of two opposite corners."
       tabindex="0"
       form-part={edit @plot}
-      on.click={
-        @cursor = square_at(
-          line_before(event.x / event.width, plan_columns),
-          line_before(event.y / event.height, plan_rows),
-        )
-        pick()
-      }
       on.keydown.left.prevent={move(-1, 0)}
       on.keydown.right.prevent={move(1, 0)}
       on.keydown.up.prevent={move(0, -1)}
       on.keydown.down.prevent={move(0, 1)}
       on.keydown.enter.prevent={pick()}
     >
-      <svg viewBox="0 0 {plan_columns} {plan_rows}" aria-hidden="true">
+      <svg
+        viewBox="0 0 {plan_columns} {plan_rows}"
+        role="presentation"
+        on.click={
+          @cursor = square_at(
+            line_before(event.x / event.width, plan_columns),
+            line_before(event.y / event.height, plan_rows),
+          )
+          pick()
+        }
+      >
         for x in 0..=plan_columns { <path d="M{x} 0V{plan_rows}"/> }
         for y in 0..=plan_rows { <path d="M0 {y}H{plan_columns}"/> }
         for other in others {

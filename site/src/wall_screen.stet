@@ -2,7 +2,7 @@
 import ../../share/verdicts { Verdict }
 import ../../src/sheets { FaceSheet }
 import ../../src/survey { ShownWall }
-import ./badges { VerdictBadge }
+import ./badges { RepairedBadge, VerdictBadge }
 import ./comparison { Account }
 import ./drawing { FaceDrawing }
 import ./report_card { ReportCard }
@@ -35,6 +35,7 @@ view Summary(wall: ShownWall) {
   <div class="summary stack verdict-{wall.verdict.name}">
     <div class="row">
       <VerdictBadge verdict={wall.verdict}/>
+      <RepairedBadge at={wall.repaired_at}/>
       if wall.worry > 0 { <span class="muted">"Worry {wall.worry}"</span> }
     </div>
     <p>{explanation(wall.verdict)}</p>

@@ -1,0 +1,77 @@
+import test_tabs { css }
+import server/scenarios { TestClient, anonymous, becomes_true }
+import ../share/findings { no_damage }
+import ./account { head_mason }
+import ./main { play }
+import ./people { surveyor }
+import ./reports { amend, cracked, first_wall, report }
+import ./walls { Street, add_street }
+
+pub fn first_job(client: TestClient, street: Street) -> Seen<Job> {
+  Seen.of(client.send(Server.repairs.list(street.quarter))[0].job)
+}
+
+test "each damaged wall is listed once, with damage on both sides first" with scenarios, test_tabs {
+  play(() => {
+    (street, awa, sidi) = (add_street(head_mason()), surveyor("Awa"), surveyor("Sidi"))
+    tab = awa.open_tab("/quarters/{street.quarter}/repairs")
+    expect tab.is_visible("No damage has been reported in this year's survey.")
+    _ = report(awa, street.cisse_toure, :near, cracked(:serious))
+    _ = report(awa, street.cisse_toure, :far, no_damage)
+    _ = report(awa, street.maiga_lane, :far, cracked(:severe))
+    _ = report(awa, street.toure_maiga, :near, cracked(:slight))
+    _ = report(awa, street.toure_maiga, :far, cracked(:slight))
+    _ = report(sidi, street.toure_maiga, :far, cracked(:slight))
+
+    tab.reload()
+    expect tab.texts(css("h2")) == ["2 Touré / 3 Maïga", "3 Maïga / east lane", "1 Cissé / 2 Touré"]
+    expect tab.texts(css(".worry")) == ["Worry 2", "Worry 16", "Worry 4"]
+    expect tab.texts(css(".verdict"))
+      == ["Damaged on both sides", "Half-told", "Damaged on one side"]
+    expect tab.texts(css(".repair:nth-child(2) .findings"))
+      == ["Not inspected", "Severe cracks in the middle"]
+    expect tab.texts(css(".face-summary .badge")) == ["Duplicates to settle"]
+
+    expect awa.get("/repair-lists/{street.quarter}").body.lines()[1..] == [
+      "2 Touré,Slight cracks in the middle,3 Maïga,Slight cracks in the middle,Damaged on both sides,2,",
+      "3 Maïga,Not inspected,east lane,Severe cracks in the middle,Half-told,16,",
+      "1 Cissé,Serious cracks in the middle,2 Touré,No damage,Damaged on one side,4,",
+    ]
+    expect anonymous().get("/repair-lists/{street.quarter}").status() == 401
+  })
+}
+
+test "a repair doesn't make a wall sound, and new damage undoes it" with scenarios, test_tabs {
+  play(() => {
+    (mason, awa) = (head_mason(), surveyor("Awa"))
+    street = add_street(mason)
+    _ = report(awa, street.cisse_toure, :near, cracked(:serious))
+    tab = mason.open_tab("/quarters/{street.quarter}/repairs")
+    tab.click("Mark repaired: 1 Cissé / 2 Touré")
+    expect tab.is_visible("1 of 1 wall repaired") and tab.is_visible("Repaired on Mar 1, 2027")
+    tab.click("Not repaired: 1 Cissé / 2 Touré")
+    expect tab.is_visible("0 of 1 wall repaired")
+    tab.click("Mark repaired: 1 Cissé / 2 Touré")
+
+    id = report(awa, street.cisse_toure, :far, no_damage)
+    wall = first_wall(awa, street)
+    expect wall.verdict == :one_side and wall.repaired_at is not none
+    amend(awa, id, no_damage, cracked(:slight))
+    expect becomes_true(15s, () => tab.is_visible("0 of 1 wall repaired"))
+  })
+}
+
+test "only a head mason marks a repair, and only of damage that they've seen"
+    with scenarios, test_tabs {
+  play(() => {
+    (mason, awa) = (head_mason(), surveyor("Awa"))
+    street = add_street(mason)
+    _ = report(awa, street.cisse_toure, :near, cracked(:slight))
+    marking = Server.repairs.set_done(first_job(mason, street), true)
+    expect awa.send(marking) fails e and e.kind is :forbidden
+    expect not awa.open_tab("/quarters/{street.quarter}/repairs")
+      .is_visible("Mark repaired: 1 Cissé / 2 Touré")
+    _ = report(awa, street.cisse_toure, :far, cracked(:severe))
+    expect mason.send(marking) fails e and e.message.starts_with("There's news about this wall.")
+  })
+}

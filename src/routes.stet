@@ -15,6 +15,7 @@ import ./sample
 import ./sheets
 import ./state { database }
 import ./survey
+import ./visits
 import ./walls
 
 // To keep one user from filling the server, add `calls_per_tenant` (`stet doc OVERLOAD`).
@@ -37,6 +38,7 @@ pub fn add(edit router: backend.Router) {
   sample.add_routes(edit router)
   sheets.add_routes(edit router)
   survey.add_routes(edit router)
+  visits.add_routes(edit router)
   walls.add_routes(edit router)
   router.read("GET /repair-lists/:id", repairs.download)
   backend.add_sign_out(edit router, database)

@@ -12,6 +12,7 @@ import ./register_screen
 import ./repairs_screen
 import ./reset_screens
 import ./sign_in { SignInForm }
+import ./visits_screen
 import ./wall_screen
 
 const config = site.Config {}

@@ -3,17 +3,23 @@ import extra/zoomable { Zoomable }
 import ../../src/account
 import ../../src/houses
 import ../../src/quarters
+import ../../src/repairs { ListedRepair }
 import ../../src/survey { ShownWall }
+import ../../src/visits { Visit }
+import ./badges { VerdictBadge }
 import ./plan { Legend, Plan }
 import ./progress { Progress }
 import ./quarter_forms { Countdown, QuarterMenu }
 import ./shell { QuarterShell }
+import ./visit_reason { VisitReason }
 
 view OverviewScreen(quarter_id: Text) at "/quarters/{quarter_id}" in QuarterShell {
   live me = await Server.account.me()
   live quarter = await Server.quarters.one(quarter_id)
   live all_houses = await Server.houses.list(quarter_id)
   live walls = await Server.survey.walls(quarter_id)
+  live to_visit = await Server.visits.next(quarter_id)
+  live to_repair = await Server.repairs.list(quarter_id)
 
   <title>{@quarter.details.name}</title>
   <header>
@@ -30,14 +36,23 @@ view OverviewScreen(quarter_id: Text) at "/quarters/{quarter_id}" in QuarterShel
     </div>
   } else {
     <Figures walls={@walls}/>
-    <div class="columns">
-      <section class="wide stack">
+    <div class="overview">
+      <section class="stack">
         <h2>"Plan of the quarter"</h2>
         <Zoomable label="Plan of the quarter">
-          <Plan quarter_id={quarter_id} all_houses={@all_houses} walls={@walls}/>
+          <Plan
+            quarter_id={quarter_id}
+            next_id={@to_visit.first()?.house.id}
+            all_houses={@all_houses}
+            walls={@walls}
+          />
         </Zoomable>
         <Legend all_houses={@all_houses} walls={@walls}/>
       </section>
+      <div class="advice">
+        <NextVisit quarter_id={quarter_id} best={@to_visit.first()}/>
+        <FirstRepairs quarter_id={quarter_id} listed={@to_repair}/>
+      </div>
     </div>
   }
 }
@@ -58,4 +73,40 @@ view Figures(walls: List<ShownWall>) {
       <dd>"{walls.count(wall => wall.verdict is :sound)} of {walls.size}"</dd>
     </div>
   </dl>
+}
+
+view NextVisit(quarter_id: Str, best: Visit?) {
+  <section class="next-visit stack">
+    <h2>"Visit next"</h2>
+    if best is some(visit) {
+      <hgroup><h3>{visit.house.name}</h3><p>{visit.house.details.landmark}</p></hgroup>
+      <VisitReason visit={visit}/>
+      <a class="button primary" href="/quarters/{quarter_id}/visits/{visit.house.id}">
+        "Survey this house"
+      </a>
+    } else {
+      <p class="muted">"Every face has been inspected."</p>
+    }
+  </section>
+}
+
+view FirstRepairs(quarter_id: Str, listed: List<ListedRepair>) {
+  waiting = listed.map(it => it.wall).filter(wall => wall.repaired_at is none)
+
+  <section class="stack">
+    <h2>"Repair first"</h2>
+    if waiting.is_empty() {
+      <p class="muted">"No wall is waiting for a repair."</p>
+    } else {
+      <ol class="list">
+        for wall in waiting[..min(waiting.size, 4)] {
+          <li>
+            <div><a href="/quarters/{quarter_id}/walls/{wall.id}">{wall.name}</a></div>
+            <VerdictBadge verdict={wall.verdict}/>
+          </li>
+        }
+      </ol>
+      <a href="/quarters/{quarter_id}/repairs">"See the whole list"</a>
+    }
+  </section>
 }

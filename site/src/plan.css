@@ -8,6 +8,9 @@ a { text-decoration: none }
 .house text { fill: var(--foreground); font-size: 17px; text-anchor: middle }
 .house .house-number { font: 700 24px var(--font-heading) }
 
+.next circle { fill: var(--primary) }
+.next .house-number { fill: var(--primary-foreground) }
+
 /* Widths and dashes tell the verdicts apart for those who can't go by color. */
 .stroke { fill: none; stroke: var(--verdict); stroke-width: 6 }
 .verdict-both_sides .stroke { stroke-width: 15 }

@@ -8,7 +8,13 @@ import ./progress { Progress, Stage, stage_title }
 // The side of one of the grid's squares, in the drawing's units.
 const square = 40
 
-pub view Plan(quarter_id: Str, all_houses: List<ShownHouse>, walls: List<ShownWall>) {
+// `next_id` is the house to visit next, which is marked.
+pub view Plan(
+  quarter_id: Str,
+  next_id: Text?,
+  all_houses: List<ShownHouse>,
+  walls: List<ShownWall>,
+) {
   live placed = plots_by_house(all_houses)
 
   <svg class="plan" viewBox={view_box(@placed.values())} role="group" aria-label="Houses and walls">
@@ -16,6 +22,7 @@ pub view Plan(quarter_id: Str, all_houses: List<ShownHouse>, walls: List<ShownWa
       plot = house.details.plot else continue
       <HouseShape
         quarter_id={quarter_id}
+        is_next={next_id == house.id}
         house={house}
         plot={plot}
         stage={Progress.of_house(walls, house.id).stage()}
@@ -28,20 +35,23 @@ pub view Plan(quarter_id: Str, all_houses: List<ShownHouse>, walls: List<ShownWa
   </svg>
 }
 
-view HouseShape(quarter_id: Str, house: ShownHouse, plot: Plot, stage: Stage) {
+view HouseShape(quarter_id: Str, house: ShownHouse, plot: Plot, stage: Stage, is_next: Bool) {
   (width, height) = ((plot.right - plot.left) * square, (plot.bottom - plot.top) * square)
   (x, y) = (plot.left * square + width / 2, plot.top * square + height / 2)
   name_fits = height > square and house.details.household.char_count() * 10 + 16 <= width
 
-  <g class="house house-{stage.name}">
+  <g class="house house-{stage.name}" class.next={is_next}>
     <a href="/quarters/{quarter_id}/visits/{house.id}">
       <title>"{house.name}: {stage_title(stage)}"</title>
       <rect x={plot.left * square} y={plot.top * square} width={width} height={height}/>
-      <text class="house-number" x={x} y={if name_fits { y - 2 } else { y + 8 }}>
+      if is_next {
+        <circle cx={x} cy={if name_fits { y - 12 } else { y }} r="18"/>
+      }
+      <text class="house-number" x={x} y={if name_fits { y - 4 } else { y + 8 }}>
         "{house.details.number}"
       </text>
       if name_fits {
-        <text x={x} y={y + 20}>{house.details.household}</text>
+        <text x={x} y={y + 23}>{house.details.household}</text>
       }
     </a>
   </g>
@@ -76,7 +86,7 @@ pub view Legend(all_houses: List<ShownHouse>, walls: List<ShownWall>) {
     }
   </ul>
   <p class="muted">
-    "Pale houses haven't been visited. North is at the top."
+    "Unshaded houses haven't been visited, and the ringed one is next. Tap a house or a wall to open it."
     if @undrawn > 0 {
       " The register has {@undrawn.with_noun("more wall", "more walls")}, with no place on the plan."
     }

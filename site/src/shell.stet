@@ -40,6 +40,9 @@ pub view QuarterShell(quarter_id: Text, children: view()) at "/quarters/{quarter
         <a href="/quarters/{quarter_id}" aria-current={if is_open("") { "page" }}>
           <Icon name={icons.map}/>"Overview"
         </a>
+        <Section quarter_id={quarter_id} name="visits">
+          <Icon name={icons.footprints}/>"Visits"
+        </Section>
         <Section quarter_id={quarter_id} name="repairs">
           <Icon name={icons.hammer}/>"Repairs"
         </Section>

@@ -1,0 +1,9 @@
+.overview { display: grid; gap: 2rem; align-items: start }
+.overview > *, .advice > * { min-width: 0; margin: 0 }
+.advice { display: grid; gap: 1.75rem }
+.next-visit { --gap: .6rem }
+.next-visit h3 { font: 700 1.6rem var(--font-heading) }
+
+@media (min-width: 60rem) {
+  .overview { grid-template-columns: 1fr 22rem }
+}

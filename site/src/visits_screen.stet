@@ -1,0 +1,55 @@
+// The houses that are still to be visited, with the most useful first.
+import ../../src/visits { Visit }
+import ./shell { QuarterShell }
+import ./visit_reason { VisitReason }
+
+view VisitsScreen(quarter_id: Text) at "/quarters/{quarter_id}/visits" in QuarterShell {
+  live listed = await Server.visits.next(quarter_id)
+
+  <title>"Where to go next"</title>
+  <header>
+    <hgroup>
+      <h1>"Where to go next"</h1>
+      <p>
+        "A report of damage is half-told until someone sees the wall's other face. The house that would complete the most worrying ones comes first."
+      </p>
+    </hgroup>
+  </header>
+  if @listed.is_empty() {
+    <p class="empty">"No listed wall has a face left to inspect."</p>
+  }
+  <ol class="visits">
+    for i, visit in @listed key visit.house.id {
+      <VisitRow quarter_id={quarter_id} rank={i + 1} visit={visit}/>
+    }
+  </ol>
+}
+
+view VisitRow(quarter_id: Str, rank: Int, visit: Visit) {
+  house = visit.house
+
+  <li class="visit" class.best={rank == 1 and visit.worry > 0}>
+    <div class="heading">
+      <span class="rank">"{rank}"</span>
+      <div>
+        <h2>{house.name}</h2>
+        <p>{house.details.landmark}</p>
+        <p class="muted left">
+          if visit.is_begun { "Partly surveyed" } else { "Not visited" }
+          " · {visit.faces_left.with_noun("face", "faces")} to inspect"
+        </p>
+      </div>
+    </div>
+    <div class="stack"><VisitReason visit={visit}/></div>
+    <div class="stack buttons">
+      <a
+        class="button"
+        class.primary={rank == 1}
+        href="/quarters/{quarter_id}/visits/{house.id}"
+        aria-label="Survey {house.name}"
+      >
+        "Survey this house"
+      </a>
+    </div>
+  </li>
+}

@@ -1,0 +1,61 @@
+import test_tabs { css }
+import server/scenarios { TestClient }
+import ../share/findings { no_damage }
+import ./account { head_mason }
+import ./main { play }
+import ./people { surveyor }
+import ./reports { cracked, report }
+import ./walls { Street, add_street }
+import ./sample
+
+fn order(client: TestClient, street: Street) -> Text {
+  client.send(Server.visits.next(street.quarter))
+    .map(it => "{it.house.details.household} {it.worry}")
+    .join(", ")
+}
+
+test "each report moves the next visit to where it would tell most" with scenarios {
+  play(() => {
+    (street, awa) = (add_street(head_mason()), surveyor("Awa"))
+    expect order(awa, street) == "Maïga 0, Touré 0, Cissé 0"
+    _ = report(awa, street.cisse_toure, :far, cracked(:serious))
+    expect order(awa, street) == "Cissé 4, Maïga 0, Touré 0"
+    _ = report(awa, street.toure_maiga, :near, cracked(:slight))
+    _ = report(awa, street.maiga_lane, :far, cracked(:slight))
+    expect order(awa, street) == "Cissé 4, Maïga 2"
+    _ = report(awa, street.cisse_toure, :near, no_damage)
+    _ = report(awa, street.toure_maiga, :far, cracked(:severe))
+    expect order(awa, street) == "Maïga 1"
+    _ = report(awa, street.maiga_lane, :near, no_damage)
+    expect order(awa, street) == ""
+  })
+}
+
+test "the sample's visits are shown in order, each with its reasons" with scenarios, test_tabs {
+  play(() => {
+    tab = surveyor("Awa").open_tab("/quarters/{head_mason().send(Server.sample.load())}")
+    expect tab.texts(css(".next-visit h3")) == ["5 Traoré"]
+    expect tab.texts(css(".house.next .house-number")) == ["5"]
+    expect tab.texts(css(".list a"))
+      == ["1 Cissé / 2 Touré", "2 Touré / 3 Maïga", "6 Djénépo / 8 Bocoum", "3 Maïga / 5 Traoré"]
+
+    tab.click("Visits")
+    expect tab.texts(css("h2")) == [
+      "5 Traoré", "7 Nientao", "12 Diallo", "11 Sidibé", "13 Sow", "14 Koïta", "8 Bocoum",
+      "1 Cissé",
+    ]
+    expect tab.texts(css(".reason"))[..4] == [
+      "Completes 2 half-told reports · worry 24",
+      "Completes 2 half-told reports · worry 5",
+      "Completes 1 half-told report · worry 1",
+      "No report is waiting on this house.",
+    ]
+    expect tab.texts(css(".best .told li")) == [
+      "From 3 Maïga: Severe cracks in the middle. Serious lean away from this side",
+      "From 4 Kontao: Serious damp on the left",
+    ]
+    left = tab.texts(css(".left"))
+    expect left[0] == "Not visited · 6 faces to inspect"
+      and left[7] == "Partly surveyed · 1 face to inspect"
+  })
+}

@@ -1,10 +1,12 @@
 // Who may see and do what. Everyone on the team reads the same survey, so most of these functions
 // only find a row or say why it's gone. What's for head masons alone takes `Staff`.
 import calls
+import time
 import server/backend { Tx, User }
+import ./account
 import ./faces { Face, Repair, Sighting }
 import ./roles
-import ./rows { FaceId, House, Quarter, Report, Wall }
+import ./rows { Errand, FaceId, House, Quarter, Report, Wall }
 import ./state { State }
 
 pub fn is_head_mason(user: User) -> Bool { roles.with_rank(user.role) is :head_mason }
@@ -72,5 +74,23 @@ pub fn check_open(db: State, quarter_id: Str, year: Int) {
     fail calls.invalid(
       "The survey of {year} isn't open. This quarter is now surveyed for {open_year}."
     )
+  }
+}
+
+// Mali keeps UTC all year, so that's the day in the town too.
+pub fn errand(db: State, house_id: Str, now: Moment) -> Errand? {
+  saved = try db.errands.get(house_id)
+  if saved.day == time.date(now) { saved } else { none }
+}
+
+pub fn has_errand(db: State, tx: Tx, house_id: Str) -> Bool {
+  db.errands.get(house_id)?.surveyor_id == tx.user_id
+}
+
+pub fn check_nobody_else_is_going(db: State, tx: Tx, house_id: Str) {
+  _ = house(db, house_id)
+  saved = errand(db, house_id, tx.now) else return
+  if saved.status is :going and saved.surveyor_id != tx.user_id {
+    fail calls.invalid("{account.name_of(db, saved.surveyor_id)} is already going there today.")
   }
 }

@@ -18,6 +18,7 @@ test "each route keeps users apart" with scenarios {
     :shared("/_calls/houses/list"),
     :shared("/_calls/survey/walls"),
     :shared("/_calls/sheets/*"),
+    :shared("/_calls/errands/*"),
     :shared("/_calls/visits/next"),
     :shared("/_calls/repairs/list"),
     :shared("/repair-lists/:id"),

@@ -69,6 +69,7 @@ export mutation remove(_: Staff, edit db: State, seen: Seen<ShownHouse>) {
   }
 
   db.houses.remove(id)
+  db.errands.remove(id)
 }
 
 // Returns the row to save, unless another house has its number or its ground.

@@ -5,6 +5,7 @@ import server/verbs { Verbs }
 import ./account
 import ./account_mail
 import ./duplicates
+import ./errands
 import ./houses
 import ./people
 import ./quarters
@@ -29,6 +30,7 @@ pub fn config() -> http.Config {
 pub fn add(edit router: backend.Router) {
   account.add_routes(edit router)
   duplicates.add_routes(edit router)
+  errands.add_routes(edit router)
   houses.add_routes(edit router)
   people.add_routes(edit router)
   quarters.add_routes(edit router)

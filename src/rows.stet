@@ -96,3 +96,10 @@ pub data Report {
 }
 
 pub fn Report.is_by(self, user_id: Str) -> Bool { @author is :member(id) and id == user_id }
+
+// ## Errands
+
+pub type ErrandStatus = going | nobody_home
+
+// The last thing that a surveyor said about visiting a house. It only counts on its own day.
+pub data Errand { surveyor_id: Text, day: time.Date, status: ErrandStatus }

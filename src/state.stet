@@ -5,7 +5,7 @@ import server/saved_state
 import server/store
 import ./faces { Choice, Repair }
 import ./roles { Role }
-import ./rows { FaceId, FaceKey, House, Name, Quarter, Report, Wall }
+import ./rows { Errand, FaceId, FaceKey, House, Name, Quarter, Report, Wall }
 
 pub type State {
   pub names: store.Table<Text, Name> = store.Table(),  // by user id
@@ -15,6 +15,7 @@ pub type State {
   pub reports: store.Table<Text, Report, store.InMemory, ReportIndexes> = store.Table(),
   pub choices: store.Table<FaceKey, Choice> = store.Table(),
   pub repairs: store.Table<(Text, Int), Repair> = store.Table(),  // by wall id and year
+  pub errands: store.Table<Text, Errand> = store.Table(),         // by house id
 }
 
 pub State is store.Tables
@@ -69,7 +70,7 @@ pub State is saved_state.Stored {
   // This runs after every change. If a rule is broken, nothing is saved.
   fn rules(before: State, after: State, edit tx: saved_state.Tx) {
     // A new table won't compile until it's listed here.
-    State { names, quarters, houses, walls, reports, choices, repairs } = after
+    State { names, quarters, houses, walls, reports, choices, repairs, errands } = after
     is_head_mason = tx.role >= Role.head_mason.rank
 
     only_own_name = names.all_changes(before.names, (id, _, _) => id == tx.user_id)
@@ -112,6 +113,10 @@ pub State is saved_state.Stored {
       walls.all_old_rows(before.walls, wall => not before.is_reported_this_year(wall))
     kept_walls = tx.keeps_rule("a wall that has a report this year stays", reported_walls_stay)
     proved require kept_walls
+
+    own_errands =
+      errands.all_new_values(before.errands, it => it.surveyor_id, id => id == tx.user_id)
+    tx.guard_rule("nobody says where someone else is going", own_errands)
   }
 
   // These hold for all the rows, so a new release also tests them on the rows that it starts with.

@@ -103,3 +103,10 @@ test "only a head mason chooses between duplicates" {
   expect broken_rule("awa", db => db.choices.put(key, choice))
     == "only a head mason chooses between duplicates"
 }
+
+test "nobody says where someone else is going" {
+  errand = Errand { surveyor_id: "awa", day: day("2027-03-01"), status: :going }
+  expect broken_rule("awa", db => db.errands.put("a", errand)) == ""
+  expect broken_rule("sidi", db => db.errands.put("a", errand))
+    == "nobody says where someone else is going"
+}

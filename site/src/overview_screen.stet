@@ -1,12 +1,14 @@
 // A quarter at a glance.
 import extra/zoomable { Zoomable }
 import ../../src/account
+import ../../src/errands { ShownErrand }
 import ../../src/houses
 import ../../src/quarters
 import ../../src/repairs { ListedRepair }
 import ../../src/survey { ShownWall }
 import ../../src/visits { Visit }
 import ./badges { VerdictBadge }
+import ./errand_buttons { ErrandButtons }
 import ./plan { Legend, Plan }
 import ./progress { Progress }
 import ./quarter_forms { Countdown, QuarterMenu }
@@ -19,6 +21,7 @@ view OverviewScreen(quarter_id: Text) at "/quarters/{quarter_id}" in QuarterShel
   live all_houses = await Server.houses.list(quarter_id)
   live walls = await Server.survey.walls(quarter_id)
   live to_visit = await Server.visits.next(quarter_id)
+  live today = await Server.errands.today(quarter_id)
   live to_repair = await Server.repairs.list(quarter_id)
 
   <title>{@quarter.details.name}</title>
@@ -50,7 +53,7 @@ view OverviewScreen(quarter_id: Text) at "/quarters/{quarter_id}" in QuarterShel
         <Legend all_houses={@all_houses} walls={@walls}/>
       </section>
       <div class="advice">
-        <NextVisit quarter_id={quarter_id} best={@to_visit.first()}/>
+        <NextVisit quarter_id={quarter_id} best={@to_visit.first()} today={@today}/>
         <FirstRepairs quarter_id={quarter_id} listed={@to_repair}/>
       </div>
     </div>
@@ -75,7 +78,7 @@ view Figures(walls: List<ShownWall>) {
   </dl>
 }
 
-view NextVisit(quarter_id: Str, best: Visit?) {
+view NextVisit(quarter_id: Str, best: Visit?, today: List<ShownErrand>) {
   <section class="next-visit stack">
     <h2>"Visit next"</h2>
     if best is some(visit) {
@@ -84,6 +87,7 @@ view NextVisit(quarter_id: Str, best: Visit?) {
       <a class="button primary" href="/quarters/{quarter_id}/visits/{visit.house.id}">
         "Survey this house"
       </a>
+      <ErrandButtons house={visit.house} today={today}/>
     } else {
       <p class="muted">"Every face has been inspected."</p>
     }

@@ -7,4 +7,5 @@
 @media (min-width: 56rem) {
   .visit { grid-template-columns: 19rem 1fr 15rem }
   .buttons { justify-items: end; align-items: end }
+  .buttons :global(.errand) { justify-content: end }
 }

@@ -1,10 +1,13 @@
 // The houses that are still to be visited, with the most useful first.
+import ../../src/errands { ShownErrand }
 import ../../src/visits { Visit }
+import ./errand_buttons { ErrandButtons }
 import ./shell { QuarterShell }
 import ./visit_reason { VisitReason }
 
 view VisitsScreen(quarter_id: Text) at "/quarters/{quarter_id}/visits" in QuarterShell {
   live listed = await Server.visits.next(quarter_id)
+  live today = await Server.errands.today(quarter_id)
 
   <title>"Where to go next"</title>
   <header>
@@ -20,12 +23,12 @@ view VisitsScreen(quarter_id: Text) at "/quarters/{quarter_id}/visits" in Quarte
   }
   <ol class="visits">
     for i, visit in @listed key visit.house.id {
-      <VisitRow quarter_id={quarter_id} rank={i + 1} visit={visit}/>
+      <VisitRow quarter_id={quarter_id} rank={i + 1} visit={visit} today={@today}/>
     }
   </ol>
 }
 
-view VisitRow(quarter_id: Str, rank: Int, visit: Visit) {
+view VisitRow(quarter_id: Str, rank: Int, visit: Visit, today: List<ShownErrand>) {
   house = visit.house
 
   <li class="visit" class.best={rank == 1 and visit.worry > 0}>
@@ -50,6 +53,7 @@ view VisitRow(quarter_id: Str, rank: Int, visit: Visit) {
       >
         "Survey this house"
       </a>
+      <ErrandButtons house={house} today={today}/>
     </div>
   </li>
 }

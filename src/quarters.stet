@@ -60,6 +60,29 @@ export mutation update(
   QuarterDetails { name, replastering }
 }
 
+// This can't be undone. The houses and walls carry over, and every face has to be inspected again.
+export mutation open_next_survey(
+  _: Staff,
+  edit db: State,
+  edit tx: Tx,
+  id: Text,
+  seen: Seen<QuarterDetails>,
+  replastering: time.Date,
+) {
+  saved = access.quarter(db, id)
+  seen.check_unchanged(QuarterDetails(saved))
+  if time.date(tx.now) < saved.replastering {
+    fail calls.invalid("The survey of {saved.year()} stays open until its replastering day.")
+  }
+
+  check_day(replastering, tx.now)
+  if replastering.year <= saved.year() {
+    fail calls.invalid("Choose a day in a year after {saved.year()}.", field: "replastering")
+  }
+
+  db.quarters.put(id, Quarter { ..saved, replastering })
+}
+
 export mutation remove(_: Staff, edit db: State, id: Text, seen: Seen<QuarterDetails>) {
   seen.check_unchanged(QuarterDetails(access.quarter(db, id)))
   if db.houses.count_by(it => it.quarter, id) > 0 {

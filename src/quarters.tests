@@ -1,8 +1,12 @@
 import test_tabs { css }
 import server/scenarios { TestClient, anonymous, wait }
+import ../share/findings { no_damage }
 import ./account { head_mason }
 import ./main { play }
 import ./people { surveyor }
+import ./repairs { first_job }
+import ./reports { amend, cracked, first_wall, report, take_back }
+import ./walls { add_street }
 
 pub fn day(text: Str) -> time.Date { time.Date.parse(text) else panic("not a date") }
 
@@ -68,5 +72,52 @@ test "a surveyor can only read the quarters, and a visitor can't do that"
     expect not tab.is_visible("Add a quarter")
     tab.click("Sankoré")
     expect tab.is_visible("Overview") and not tab.is_visible("Manage")
+  })
+}
+
+test "a new year starts every face afresh, and keeps the old one as it was"
+    with scenarios, test_tabs {
+  play(() => {
+    (mason, awa) = (head_mason(), surveyor("Awa"))
+    street = add_street(mason)
+    report_id = report(awa, street.cisse_toure, :near, cracked(:serious))
+    marking = Server.repairs.set_done(first_job(mason, street), true)
+    details = mason.send(Server.quarters.one(street.quarter)).details
+    expect mason.send(
+      Server.quarters.open_next_survey(street.quarter, Seen.of(details), day("2028-04-08"))
+    ) fails e and e.message == "The survey of 2027 stays open until its replastering day."
+
+    sooner = QuarterDetails { ..details, replastering: day("2027-03-01") }
+    _ = mason.send(Server.quarters.update(street.quarter, Edit.of(details, sooner)))
+    wait(24h)
+    opening = Server.quarters.open_next_survey(street.quarter, Seen.of(sooner), day("2028-04-08"))
+    expect awa.send(opening) fails e and e.kind is :forbidden
+    expect not awa.open_tab("/quarters/{street.quarter}").is_visible("Open the next survey")
+
+    tab = mason.open_tab("/quarters/{street.quarter}")
+    expect tab.is_visible("Replastering was on March 1, 2027")
+    tab.click("Open the next survey")
+    tab.type("Next replastering day", "2027-12-31")
+    tab.click("Close 2027 and begin")
+    expect tab.is_visible("Choose a day in a year after 2027.")
+    tab.type("Next replastering day", "2028-04-08")
+    tab.click("Close 2027 and begin")
+    expect first_wall(awa, street).verdict == :unseen
+
+    // These all come from screens that still show 2027.
+    closed = "The survey of 2027 isn't open. This quarter is now surveyed for 2028."
+    expect report(awa, street.cisse_toure, :far, no_damage) fails e and e.message == closed
+    expect amend(awa, report_id, cracked(:serious), no_damage) fails e and e.message == closed
+    expect take_back(awa, report_id, cracked(:serious)) fails e and e.message == closed
+    expect mason.send(marking) fails e and e.message == closed
+    expect mason.send(opening) fails e and e.code == "changed_elsewhere"
+
+    tab.visit("/quarters/{street.quarter}/walls/{street.cisse_toure}")
+    expect tab.texts(css(".list b, .list small, .list .badge")) == [
+      "2027",
+      "From 1 Cissé: Serious cracks in the middle",
+      "From 2 Touré: Not inspected",
+      "Half-told",
+    ]
   })
 }

@@ -4,7 +4,7 @@ import ./access
 import ./account
 import ./faces { Face }
 import ./houses { ShownHouse }
-import ./rows { Report }
+import ./rows { Report, Wall }
 import ./state { State }
 import ./survey { ShownFace, ShownWall }
 
@@ -24,7 +24,10 @@ pub data ShownReport {
 // One face of a wall, and every report on it.
 pub data FaceSheet { wall: ShownWall, face: ShownFace, reports: List<ShownReport> }
 
-pub data WallSheet { near: FaceSheet, far: FaceSheet }
+// `earlier` is the wall as each past survey left it, with the latest first.
+pub data WallSheet { near: FaceSheet, far: FaceSheet, earlier: List<ShownWall> }
+
+const years_of_history = 10
 
 pub data HouseSheet { house: ShownHouse, faces: List<FaceSheet> }
 
@@ -45,11 +48,19 @@ export query of_house(user: User, db: State, id: Text) -> HouseSheet {
 
 export query of_wall(user: User, db: State, id: Text) -> WallSheet {
   saved = access.wall(db, id)
-  wall = survey.paired(db, saved, access.quarter(db, saved.quarter_id).year())
+  year = access.quarter(db, saved.quarter_id).year()
+  wall = survey.paired(db, saved, year)
   WallSheet {
     near: face_sheet(db, user, wall, wall.near),
     far: face_sheet(db, user, wall, wall.far),
+    earlier: history(db, saved, year),
   }
+}
+
+fn history(db: State, wall: Wall, open_year: Int) -> List<ShownWall> {
+  List
+    .filled_by(years_of_history, i => survey.paired(db, wall, open_year - 1 - i))
+    .filter(past => past.verdict is not :unseen)
 }
 
 pub fn face_sheet(db: State, user: User, wall: ShownWall, face: ShownFace) -> FaceSheet {

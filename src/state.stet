@@ -46,6 +46,10 @@ pub fn State.report_count(self, face: FaceId) -> Int {
   @reports.count_by(it => it.face, face.key())
 }
 
+fn State.is_open(self, quarter_id: Str, year: Int) -> Bool {
+  @quarters.get(quarter_id) is some(quarter) and quarter.year() == year
+}
+
 pub fn State.is_reported_this_year(self, wall: Wall) -> Bool {
   year = @quarters.get(wall.quarter_id)?.year() else return false
   @report_count(wall.face(year, :near)) > 0 or @report_count(wall.face(year, :far)) > 0
@@ -108,6 +112,26 @@ pub State is saved_state.Stored {
 
     kept_duplicates = tx.keeps_rule("a duplicate isn't withdrawn", duplicates_stay)
     proved require kept_duplicates
+
+    only_open_years = reports.all_old_rows(
+      before.reports,
+      report => after.is_open(report.quarter_id, report.face.year),
+    )
+      and reports.all_new_values(
+        before.reports,
+        report => (report.quarter_id, report.face.year),
+        ((id, year)) => after.is_open(id, year),
+      )
+    kept_history = tx.keeps_rule("an earlier year's reports never change", only_open_years)
+    proved require kept_history
+
+    years_go_on = quarters.all_changes(before.quarters, (_, old_quarter, new_quarter) => {
+      (some(was), some(now)) = (old_quarter, new_quarter) else return true
+      was.year() <= now.year()
+    })
+
+    kept_years = tx.keeps_rule("an earlier year isn't reopened", years_go_on)
+    proved require kept_years
 
     reported_walls_stay =
       walls.all_old_rows(before.walls, wall => not before.is_reported_this_year(wall))

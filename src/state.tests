@@ -23,6 +23,7 @@ fn sample_state() -> State {
   db.houses.insert("a", House { quarter_id: "q", number: 1, household: "Cissé" })
   db.houses.insert("b", House { quarter_id: "q", number: 2, household: "Touré" })
   db.walls.insert("a~b", shared_wall)
+  db.reports.insert("old", report_by(:member("awa"), :near, 2026))
   db.reports.insert("alone", report_by(:member("awa"), :near))
   db.reports.insert("first", report_by(:member("awa"), :far))
   db.reports.insert("second", report_by(:member("sidi"), :far))
@@ -109,4 +110,14 @@ test "nobody says where someone else is going" {
   expect broken_rule("awa", db => db.errands.put("a", errand)) == ""
   expect broken_rule("sidi", db => db.errands.put("a", errand))
     == "nobody says where someone else is going"
+}
+
+test "an earlier year's reports never change, and it isn't reopened" {
+  rule = "an earlier year's reports never change"
+  expect broken_rule("awa", db => db.reports.remove("old")) == rule
+  expect broken_rule("sidi", db => db.reports.put("new", report_by(:member("sidi"), :near, 2026)))
+    == rule
+  last_year = Quarter { name: "Sankoré", replastering: day("2026-04-10") }
+  expect broken_rule("mason", db => db.quarters.put("q", last_year))
+    == "an earlier year isn't reopened"
 }

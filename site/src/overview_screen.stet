@@ -11,7 +11,7 @@ import ./badges { VerdictBadge }
 import ./errand_buttons { ErrandButtons }
 import ./plan { Legend, Plan }
 import ./progress { Progress }
-import ./quarter_forms { Countdown, QuarterMenu }
+import ./quarter_forms { Countdown, NextSurvey, QuarterMenu }
 import ./shell { QuarterShell }
 import ./visit_reason { VisitReason }
 
@@ -32,6 +32,7 @@ view OverviewScreen(quarter_id: Text) at "/quarters/{quarter_id}" in QuarterShel
     </hgroup>
     if @me.is_head_mason { <QuarterMenu quarter={@quarter}/> }
   </header>
+  if @me.is_head_mason and @quarter.days_left <= 0 { <NextSurvey quarter={@quarter}/> }
   if @walls.is_empty() {
     <div class="empty">
       <p>"The survey can begin once the head mason has listed the houses and their walls."</p>

@@ -1,4 +1,5 @@
 // One wall, with its two faces side by side.
+import ../../share/findings { describe }
 import ../../share/verdicts { Verdict }
 import ../../src/sheets { FaceSheet }
 import ../../src/survey { ShownWall }
@@ -29,6 +30,7 @@ view WallScreen(
     <FaceColumn sheet={@sheet.near}/>
     <FaceColumn sheet={@sheet.far}/>
   </div>
+  if not @sheet.earlier.is_empty() { <History earlier={@sheet.earlier}/> }
 }
 
 view Summary(wall: ShownWall) {
@@ -67,5 +69,24 @@ view FaceColumn(sheet: FaceSheet) {
     <a href="/quarters/{sheet.wall.quarter_id}/visits/{sheet.face.house_id}">
       "Open this house's sheet"
     </a>
+  </section>
+}
+
+view History(earlier: List<ShownWall>) {
+  <section>
+    <h2>"Earlier years"</h2>
+    <ul class="list">
+      for wall in earlier key wall.near.id.year {
+        <li>
+          <div>
+            <b>"{wall.near.id.year}"</b>
+            <small>"From {wall.near.label}: {describe(wall.near.findings)}"</small>
+            <small>"From {wall.far.label}: {describe(wall.far.findings)}"</small>
+          </div>
+          <RepairedBadge at={wall.repaired_at}/>
+          <VerdictBadge verdict={wall.verdict}/>
+        </li>
+      }
+    </ul>
   </section>
 }

@@ -3,9 +3,11 @@
 import calls
 import time
 import server/backend { Tx, User }
+import server/backend_uploads { SavedFile }
+import server/private_rows { Private }
 import ./account
 import ./faces { Face, Repair, Sighting }
-import ./roles
+import ./roles { Role }
 import ./rows { Errand, FaceId, House, Quarter, Report, Wall }
 import ./state { State }
 
@@ -75,6 +77,29 @@ pub fn check_open(db: State, quarter_id: Str, year: Int) {
       "The survey of {year} isn't open. This quarter is now surveyed for {open_year}."
     )
   }
+}
+
+pub fn photo(db: State, user: User, report_id: Str, id: Str) -> SavedFile? {
+  stored = try db.photos.get((report_id, id))
+  copy try open_photo(user, stored)
+}
+
+// Returns the ids of those photos of a report that `user` may see.
+pub fn photo_ids(db: State, user: User, report_id: Str) -> List<Text> {
+  db.photos.all()
+    .under(report_id)
+    .keys()
+    .map(((_, id)) => id)
+    .filter(id => photo(db, user, report_id, id) is not none)
+}
+
+pub fn open_photo(user: User, stored: Private<SavedFile>) -> read SavedFile? {
+  from stored
+
+  claim (result is not none) == (stored.owner == user.id or user.role >= Role.head_mason.rank)
+
+  if stored.owner != user.id and not is_head_mason(user) { return none }
+  stored.read(private_rows.read_as(stored.owner))
 }
 
 // Mali keeps UTC all year, so that's the day in the town too.

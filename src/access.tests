@@ -4,6 +4,7 @@ import server/two_worlds
 import ./account { head_mason }
 import ./main { play }
 import ./people { invited, surveyor }
+import ./photos { picture }
 import ./reports { cracked, report }
 import ./walls { add_street }
 
@@ -41,13 +42,26 @@ test "only head masons can tell what someone's email address is" with scenarios 
   })
 }
 
+test "another surveyor can't tell that a report has a photo" with scenarios {
+  set_time_limit(10m)
+  two_worlds.run(play, worlds => {
+    (street, awa, sidi) = (add_street(head_mason()), surveyor("Awa"), surveyor("Sidi"))
+    id = report(awa, street.cisse_toure, :near, cracked(:severe))
+    _ = worlds.secretly(
+      owner: awa,
+      outsiders: [sidi, anonymous()],
+      () => awa.post_call(Server.photos.add(id, picture())),
+    )
+  })
+}
+
 // This is called for each of two users, on one server.
 fn set_up_users(name: Str) -> Customer {
   (user, signed_out, mason) = (surveyor(name), surveyor("old-{name}"), head_mason())
   expect signed_out.post("/_calls/sign_out", "").status() == 204
   (leaver, leaver_id) = invited("left-{name}", :head_mason)
   street = add_street(mason, "Quarter {name}")
-  _ = report(user, street.cisse_toure, :near, cracked(:slight))
+  user.send(Server.photos.add(report(user, street.cisse_toure, :near, cracked(:slight)), picture()))
   Customer {
     people: [user],
     staff: [copy mason],

@@ -70,4 +70,5 @@ export mutation withdraw(
   }
 
   db.reports.remove(id)
+  _ = db.photos.remove_range(:under(id))
 }

@@ -8,6 +8,7 @@ import ./duplicates
 import ./errands
 import ./houses
 import ./people
+import ./photos
 import ./quarters
 import ./repairs
 import ./reports
@@ -33,6 +34,7 @@ pub fn add(edit router: backend.Router) {
   errands.add_routes(edit router)
   houses.add_routes(edit router)
   people.add_routes(edit router)
+  photos.add_routes(edit router)
   quarters.add_routes(edit router)
   repairs.add_routes(edit router)
   reports.add_routes(edit router)
@@ -43,6 +45,7 @@ pub fn add(edit router: backend.Router) {
   visits.add_routes(edit router)
   walls.add_routes(edit router)
   router.read("GET /repair-lists/:id", repairs.download)
+  router.stream("GET /photos/:report_id/:id", photos.send)
   backend.add_sign_out(edit router, database)
   router.background(() => account_mail.send_links(database))
 }

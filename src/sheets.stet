@@ -19,6 +19,7 @@ pub data ShownReport {
   saved_at: Moment,
   is_mine: Bool,
   standing: Standing,
+  photo_ids: List<Text>,
 }
 
 // One face of a wall, and every report on it.
@@ -72,6 +73,7 @@ pub fn face_sheet(db: State, user: User, wall: ShownWall, face: ShownFace) -> Fa
     saved_at: report.saved_at,
     is_mine: report.is_by(user.id),
     standing: standing(saved, id),
+    photo_ids: access.photo_ids(db, user, id),
   })
 
   FaceSheet { wall, face, reports }

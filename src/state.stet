@@ -1,6 +1,8 @@
 // What the server saves, and the rules that every change has to follow. Rows are held in memory,
 // and each change is synced to a log on disk before the reply is sent.
+import server/backend_uploads { SavedFile }
 import server/members
+import server/private_rows { Private }
 import server/saved_state
 import server/store
 import ./faces { Choice, Repair }
@@ -16,6 +18,9 @@ pub type State {
   pub choices: store.Table<FaceKey, Choice> = store.Table(),
   pub repairs: store.Table<(Text, Int), Repair> = store.Table(),  // by wall id and year
   pub errands: store.Table<Text, Errand> = store.Table(),         // by house id
+
+  // The key is the report's id and then the photo's, and the owner is the report's author.
+  pub photos: store.Table<(Text, Text), Private<SavedFile>> = store.Table(),
 }
 
 pub State is store.Tables
@@ -69,12 +74,13 @@ pub const store_options: saved_state.Options = saved_state.Options {
 pub State is saved_state.Stored {
   keeps_members = true
   keeps_jobs = true
+  keeps_files = true
   staff_role = Role.head_mason.rank
 
   // This runs after every change. If a rule is broken, nothing is saved.
   fn rules(before: State, after: State, edit tx: saved_state.Tx) {
     // A new table won't compile until it's listed here.
-    State { names, quarters, houses, walls, reports, choices, repairs, errands } = after
+    State { names, quarters, houses, walls, reports, choices, repairs, errands, photos } = after
     is_head_mason = tx.role >= Role.head_mason.rank
 
     only_own_name = names.all_changes(before.names, (id, _, _) => id == tx.user_id)
@@ -141,6 +147,10 @@ pub State is saved_state.Stored {
     own_errands =
       errands.all_new_values(before.errands, it => it.surveyor_id, id => id == tx.user_id)
     tx.guard_rule("nobody says where someone else is going", own_errands)
+
+    own_photos = photos.all_old_rows(before.photos, it => it.owner == tx.user_id)
+      and photos.all_new_values(before.photos, it => it.owner, id => id == tx.user_id)
+    tx.guard_rule("only its owner adds or removes a photo", own_photos)
   }
 
   // These hold for all the rows, so a new release also tests them on the rows that it starts with.

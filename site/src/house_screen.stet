@@ -1,5 +1,6 @@
 // The sheet for a visit, which has every face that can be seen from one house.
 import calls
+import uploads
 import widgets/dialog
 import ../../src/reports
 import ../../src/sheets { FaceSheet, ShownReport }
@@ -7,6 +8,7 @@ import ./badges { VerdictBadge }
 import ./drawing { FaceDrawing }
 import ./report_card { ReportCard }
 import ./report_form { NewReport, ReportEditor }
+import ./report_photos { AddPhotos }
 import ./shell { QuarterShell }
 
 view HouseScreen(
@@ -101,12 +103,14 @@ view OwnButtons(title: Str, report: ShownReport, may_withdraw: Bool) {
     <button class="small" aria-label="Correct: {title}" on.click={@is_editing = true}>
       "Correct"
     </button>
+    <AddPhotos report_id={report.id}/>
     if may_withdraw {
       <button class="small ghost" aria-label="Withdraw: {title}" on.click={withdraw()}>
         "Withdraw"
       </button>
     }
   </div>
+  <uploads.UploadList group={report.id}/>
   if @is_editing {
     <ReportEditor title={title} report={report} on.close={@is_editing = false}/>
   }

@@ -1,0 +1,59 @@
+// A report's photos. The server lists them only for its author and the head masons.
+import icons { Icon }
+import uploads
+import extra/zoomable { Zoomable }
+import widgets/dialog
+import ../../src/photos
+import ../../src/sheets { ShownReport }
+
+pub view Photos(report: ShownReport) {
+  var open_id = ""
+
+  if not report.photo_ids.is_empty() {
+    <div class="row">
+      for i, id in report.photo_ids key id {
+        <button class="plain thumbnail" aria-label="Photo {i + 1}" on.click={@open_id = id}>
+          <img src="/photos/{report.id}/{id}" alt="" loading="lazy"/>
+        </button>
+      }
+    </div>
+  }
+  if report.photo_ids.has(@open_id) {
+    <Viewer report={report} id={@open_id} on.close={@open_id = ""}/>
+  }
+}
+
+view Viewer(report: ShownReport, id: Text, on.close) {
+  <dialog.Dialog class="viewer" aria-label="Photo" on.close={on.close()}>
+    <div class="frame">
+      <Zoomable label="Photo of the wall" fills={true}>
+        <img src="/photos/{report.id}/{id}" alt="The wall, as {report.author} saw it"/>
+      </Zoomable>
+    </div>
+    <p class="muted">"Only {report.author} and the head masons can see this."</p>
+    <footer>
+      if report.is_mine {
+        <button class="ghost danger" on.click={await Server.photos.remove(report.id, id)}>
+          "Remove this photo"
+        </button>
+      }
+      <button autofocus on.click={on.close()}>"Close"</button>
+    </footer>
+  </dialog.Dialog>
+}
+
+action attach(file: File, report_id: Text) {
+  overlap if running
+
+  _ = await uploads.send(file, () => await Server.photos.add(report_id, file), group: report_id)
+}
+
+pub view AddPhotos(report_id: Text) {
+  <uploads.FileButton
+    class="small"
+    accept="image/*"
+    on.files={for file in value { attach(file, report_id) }}
+  >
+    <Icon name={icons.camera}/>"Add photo"
+  </uploads.FileButton>
+}

@@ -1,0 +1,53 @@
+// Photos of the damage. They show the inside of people's homes, so access.stet guards them.
+import calls
+import server/backend { After, Request, Tx, User }
+import server/backend_uploads { SavedFile }
+import server/http
+import server/private_rows { Private }
+import ./access
+import ./state { database, State }
+
+const most_per_report = 4
+
+data NewPhoto { report_id: Text, photo: calls.Upload<8_000_000> }
+
+NewPhoto is backend_uploads.Change {
+  fn save(self, _user: User, edit db: State, edit tx: Tx, file: SavedFile) {
+    _ = access.own_report(db, tx, @report_id)
+    if not file.is_picture() { fail calls.invalid("That file isn't a picture.") }
+    if db.photos.count_under(@report_id) >= most_per_report {
+      fail calls.invalid("A report can have up to {most_per_report} photos. Remove one first.")
+    }
+
+    db.photos.insert((@report_id, tx.new_id()), Private(tx.user_id, file))
+  }
+}
+
+export mutation add(
+  _user: User,
+  report_id: Text,
+  photo: calls.Upload<8_000_000>,
+) -> After<NewPhoto, ()> {
+  // On a slow connection, the surveyor can go on to the next face meanwhile.
+  run in background
+
+  After(NewPhoto { report_id, photo })
+}
+
+export mutation remove(_user: User, edit db: State, edit tx: Tx, report_id: Text, id: Text) {
+  _ = access.own_report(db, tx, report_id)
+  db.photos.remove((report_id, id))
+}
+
+pub fn send(
+  caller: http.SignedIn<Text>,
+  edit out: http.Stream,
+  request: Request,
+  report_id: Str,
+  id: Str,
+) {
+  folder = database.upload_folder()
+  backend_uploads.send(request, caller, database.state(), folder, edit out, (db, user) => {
+    access.photo(db, user, report_id, id) else fail calls.not_found()
+  })
+}

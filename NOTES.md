@@ -35,5 +35,6 @@
 - A repaired wall goes back on the list if a report that shows damage is added or corrected afterwards, or if one that had been set aside comes to count.
 - House numbers are unique within a quarter. A house needn't be on the plan, and two can't overlap there.
 - A survey belongs to the year of its replastering day. That day is set for this year or next, never in the past, and can be moved within its year. Reports are still taken after it, until the next survey is opened, which can't be done before that day. A wall's screen shows its findings from the last ten years.
+- An archived quarter is folded away on the first screen, and otherwise works as before.
 - A report has up to four photos, of up to 8 MB each. They go when it's withdrawn.
 - The sample quarter can be loaded only while there are no quarters. Its reports are by made-up surveyors who have no accounts, and are the one exception to filing in another's name.

@@ -18,6 +18,9 @@ pub fn quarter(db: State, id: Str) -> Quarter {
     else fail calls.not_found("That quarter isn't listed. It may have been removed.")
 }
 
+// Returns each quarter, after its id.
+pub fn quarters(db: State) -> List<(Text, Quarter)> { db.quarters.all().to_list() }
+
 pub fn house(db: State, id: Str) -> House {
   db.houses.get(id) else fail calls.not_found("That house isn't listed. It may have been removed.")
 }

@@ -39,7 +39,8 @@ test "a quarter can't be removed until its houses are" with scenarios {
     id = add_quarter(mason)
     _ = add_house(mason, id, 1, "Cissé")
     removing = Server.quarters.remove(id, Seen.of(mason.send(Server.quarters.one(id)).details))
-    expect mason.send(removing) fails e and e.message == "Remove this quarter's houses first."
+    expect mason.send(removing) fails e
+      and e.message == "Remove this quarter's houses first, or archive it instead."
     mason.send(Server.houses.remove(Seen.of(mason.send(Server.houses.list(id))[0])))
     mason.send(removing)
     expect add_house(mason, id, 1, "Cissé") fails e and e.kind is :not_found

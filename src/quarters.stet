@@ -3,14 +3,21 @@ import calls { Edit, Seen }
 import time
 import unicode
 import server/backend { Now, Staff, Tx, User }
+import ../share/verdicts { Verdict }
 import ./access
 import ./rows { Name, Quarter }
 import ./state { State }
+import ./survey
 
 pub data QuarterDetails { name: Name, replastering: time.Date }
 
 // `days_left` is negative once the replastering day has passed.
-pub data ShownQuarter { key id: Text, details: QuarterDetails, days_left: Int }
+pub data ShownQuarter { key id: Text, details: QuarterDetails, days_left: Int, is_archived: Bool }
+
+pub data Tally { key verdict: Verdict, walls: Int }
+
+// `tallies` leaves out the verdicts that no wall has.
+pub data ListedQuarter { quarter: ShownQuarter, tallies: List<Tally> }
 
 fn QuarterDetails.new(quarter: Quarter) -> QuarterDetails {
   QuarterDetails { name: quarter.name, replastering: quarter.replastering }
@@ -18,11 +25,21 @@ fn QuarterDetails.new(quarter: Quarter) -> QuarterDetails {
 
 fn ShownQuarter.new(id: Str, quarter: Quarter, now: Moment) -> ShownQuarter {
   days_left = Int(quarter.replastering.day_number()) - time.date(now).day_number()
-  ShownQuarter { id, details: QuarterDetails(quarter), days_left }
+  ShownQuarter { id, details: QuarterDetails(quarter), days_left, is_archived: quarter.is_archived }
 }
 
-export query list(_user: User, db: State, now: Now) -> List<ShownQuarter> {
-  db.quarters.all().map(row => ShownQuarter(row.key(), row.value(), now))
+export query list(_user: User, db: State, now: Now) -> List<ListedQuarter> {
+  access.quarters(db).map(((id, quarter)) => ListedQuarter {
+    quarter: ShownQuarter(id, quarter, now),
+    tallies: tally(db, id),
+  })
+}
+
+fn tally(db: State, id: Str) -> List<Tally> {
+  walls = survey.in_quarter(db, id)
+  Verdict.all
+    .map(verdict => Tally { verdict, walls: walls.count(wall => wall.verdict == verdict) })
+    .filter(it => it.walls > 0)
 }
 
 export query one(_user: User, db: State, now: Now, id: Text) -> ShownQuarter {
@@ -56,7 +73,7 @@ export mutation update(
     )
   }
 
-  db.quarters.put(id, Quarter { name, replastering })
+  db.quarters.put(id, Quarter { ..saved, name, replastering })
   QuarterDetails { name, replastering }
 }
 
@@ -83,18 +100,22 @@ export mutation open_next_survey(
   db.quarters.put(id, Quarter { ..saved, replastering })
 }
 
+export mutation set_archived(_: Staff, edit db: State, id: Text, is_archived: Bool) {
+  db.quarters.put(id, Quarter { ..access.quarter(db, id), is_archived })
+}
+
 export mutation remove(_: Staff, edit db: State, id: Text, seen: Seen<QuarterDetails>) {
   seen.check_unchanged(QuarterDetails(access.quarter(db, id)))
   if db.houses.count_by(it => it.quarter, id) > 0 {
-    fail calls.invalid("Remove this quarter's houses first.")
+    fail calls.invalid("Remove this quarter's houses first, or archive it instead.")
   }
 
   db.quarters.remove(id)
 }
 
 fn check_name_is_free(db: State, id: Str, name: Str) {
-  for row in db.quarters.all() {
-    if row.key() != id and unicode.name_key(row.value().name) == unicode.name_key(name) {
+  for (other_id, other) in access.quarters(db) {
+    if other_id != id and unicode.name_key(other.name) == unicode.name_key(name) {
       fail calls.invalid("There's already a quarter with that name.", field: "name")
     }
   }

@@ -121,3 +121,22 @@ test "a new year starts every face afresh, and keeps the old one as it was"
     ]
   })
 }
+
+test "the first screen counts each quarter's walls, and folds archived ones away"
+    with scenarios, test_tabs {
+  play(() => {
+    (mason, awa) = (head_mason(), surveyor("Awa"))
+    (street, _) = (add_street(mason), add_street(mason, "Konofia"))
+    _ = report(awa, street.cisse_toure, :near, cracked(:serious))
+    expect awa.send(Server.quarters.set_archived(street.quarter, true)) fails e
+      and e.kind is :forbidden
+    tab = mason.open_tab("/")
+    expect tab.texts(css(".tallies li"))
+      == ["Half-told (1)", "Not inspected (2)", "Not inspected (3)"]
+
+    for step in ["Sankoré", "Manage", "Archive this quarter"] { tab.click(step) }
+    expect tab.is_visible("Konofia") and not tab.is_visible("Sankoré")
+    for step in ["Archived (1)", "Sankoré", "Manage", "Take out of the archive"] { tab.click(step) }
+    expect tab.is_visible("Sankoré") and not tab.is_visible("Archived (1)")
+  })
+}

@@ -11,7 +11,8 @@ pub type Note = Text where it.char_count() <= 500, "Keep the note to 500 charact
 pub type HouseNumber = Int where 1 <= it <= 9_999, "Enter a number from 1 to 9,999."
 
 // A quarter has one open survey, which belongs to the year of its replastering day.
-pub data Quarter { name: Name, replastering: time.Date }
+// Archiving it only moves it out of the way on the first screen.
+pub data Quarter { name: Name, replastering: time.Date, is_archived: Bool = false }
 
 pub fn Quarter.year(self) -> Int { @replastering.year }
 

@@ -40,6 +40,13 @@ pub view QuarterMenu(quarter: ShownQuarter) {
   live decision = calls.deciding_on(quarter.details)
   var is_editing = false
 
+  action set_archived(is_archived: Bool) {
+    skip if running
+
+    await Server.quarters.set_archived(quarter.id, is_archived)
+    router.push("/")
+  }
+
   action remove() {
     skip if running
 
@@ -56,6 +63,9 @@ pub view QuarterMenu(quarter: ShownQuarter) {
   <menus.Menu>
     view label() { <Icon name={icons.settings}/>"Manage" }
     <menus.MenuItem on.click={@is_editing = true}>"Change the name or day"</menus.MenuItem>
+    <menus.MenuItem on.click={set_archived(not quarter.is_archived)}>
+      if quarter.is_archived { "Take out of the archive" } else { "Archive this quarter" }
+    </menus.MenuItem>
     <menus.MenuItem on.click={remove()}>"Remove this quarter"</menus.MenuItem>
   </menus.Menu>
   if @is_editing {

@@ -3,6 +3,7 @@
 ## Open questions
 - **Which language?** The screens are in English, as the brief is. A team in Mali would probably want French, Bambara or Songhay.
 - **Does "the most worrying half-told reports" mean the worst one, or the most of them?** Both count: a house's score is the sum of the worry of every report that a visit would complete. A mason should check the weights, which are below.
+- **Should a hairline on both faces really come before severe damage on one?** The brief says so, and it does. Since that could bury a dangerous wall, the repair list also names every wall with severe damage in a warning at its top.
 - **Can a wall stand between two quarters?** Here it can't, since lanes part the quarters.
 - **Must a head mason choose between duplicates that all say "no damage"?** They're listed for a choice, but the face already counts as free of damage.
 

@@ -42,6 +42,8 @@ pub fn Findings.has_damage(self) -> Bool {
   @worry() > 0
 }
 
+pub fn Findings.is_severe(self) -> Bool { [@cracks, @damp, @lean].has(:severe) }
+
 // Takes the higher grade of each kind of damage, along with where that was seen.
 pub fn Findings.worsen(edit self, other: Findings) {
   if other.cracks.worry > @cracks.worry {

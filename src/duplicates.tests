@@ -47,6 +47,8 @@ test "a surveyor sees the duplicates, but can't choose" with scenarios, test_tab
     Scene { sidi, street, cracked_id, .. } = disagree()
     tab = sidi.open_tab("/quarters/{street.quarter}/duplicates")
     expect tab.is_visible("Waiting for the head mason") and not tab.is_visible("Keep Sidi's report")
+    tab.click("1 Cissé / 2 Touré")
+    expect tab.has_text(css(".summary"), "The head mason has duplicates to choose between.")
     expect sidi.send(Server.duplicates.choose(look(sidi, street), cracked_id)) fails e
       and e.kind is :forbidden
   })

@@ -25,6 +25,7 @@ test "each damaged wall is listed once, with damage on both sides first" with sc
 
     tab.reload()
     expect tab.texts(css("h2")) == ["2 Touré / 3 Maïga", "3 Maïga / east lane", "1 Cissé / 2 Touré"]
+    expect tab.texts(css(".severe a")) == ["3 Maïga / east lane"]
     expect tab.texts(css(".worry")) == ["Worry 2", "Worry 16", "Worry 4"]
     expect tab.texts(css(".verdict"))
       == ["Damaged on both sides", "Half-told", "Damaged on one side"]

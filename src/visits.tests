@@ -57,5 +57,11 @@ test "the sample's visits are shown in order, each with its reasons" with scenar
     left = tab.texts(css(".left"))
     expect left[0] == "Not visited · 6 faces to inspect"
       and left[7] == "Partly surveyed · 1 face to inspect"
+
+    tab.click("Survey 7 Nientao")
+    expect tab.texts(css(".hint")) == [
+      "On the other side: Slight cracks on the right",
+      "On the other side: Serious cracks in the middle",
+    ]
   })
 }

@@ -2,8 +2,10 @@
 import calls
 import uploads
 import widgets/dialog
+import ../../share/findings { describe }
 import ../../src/reports
 import ../../src/sheets { FaceSheet, ShownReport }
+import ../../src/survey { ShownFace }
 import ./badges { VerdictBadge }
 import ./drawing { FaceDrawing }
 import ./report_card { ReportCard }
@@ -47,7 +49,11 @@ fn title_of(sheet: FaceSheet) -> Text {
     return "{if is_near { "Inside" } else { "Outside" }} of the {compass.name} wall"
   }
 
-  "Wall shared with {if is_near { sheet.wall.far.label } else { sheet.wall.near.label }}"
+  "Wall shared with {other_face(sheet).label}"
+}
+
+fn other_face(sheet: FaceSheet) -> ShownFace {
+  if sheet.face.id.side is :near { sheet.wall.far } else { sheet.wall.near }
 }
 
 view FaceCard(sheet: FaceSheet) {
@@ -68,6 +74,9 @@ view FaceCard(sheet: FaceSheet) {
       </ReportCard>
     }
     if sheet.reports.is_empty() {
+      if sheet.wall.verdict is :half_told {
+        <p class="hint"><b>"On the other side: "</b>{describe(other_face(sheet).findings)}</p>
+      }
       <button class="primary" aria-label="Inspect: {@title}" on.click={@is_filing = true}>
         "Inspect"
       </button>

@@ -1,4 +1,4 @@
-.overview { display: grid; gap: 2rem; align-items: start }
+.overview { display: grid; gap: 2rem; align-items: start; margin-top: 2rem }
 .overview > *, .advice > * { min-width: 0; margin: 0 }
 .advice { display: grid; gap: 1.75rem }
 .next-visit { --gap: .6rem }

@@ -80,7 +80,7 @@ view Figures(walls: List<ShownWall>) {
 }
 
 view NextVisit(quarter_id: Str, best: Visit?, today: List<ShownErrand>) {
-  <section class="next-visit stack">
+  <section class="next-visit card stack">
     <h2>"Visit next"</h2>
     if best is some(visit) {
       <hgroup><h3>{visit.house.name}</h3><p>{visit.house.details.landmark}</p></hgroup>

@@ -7,6 +7,7 @@ import ../../src/repairs { ListedRepair }
 import ../../src/survey { ShownFace }
 import ./badges { FindingsList, RepairedBadge, VerdictBadge }
 import ./drawing { FaceDrawing }
+import ./severe_warning { SevereWarning }
 import ./shell { QuarterShell }
 
 view RepairsScreen(quarter_id: Text) at "/quarters/{quarter_id}/repairs" in QuarterShell {
@@ -30,6 +31,7 @@ view RepairsScreen(quarter_id: Text) at "/quarters/{quarter_id}/repairs" in Quar
       </div>
     }
   </header>
+  <SevereWarning listed={@listed}/>
   if @listed.is_empty() {
     <p class="empty">"No damage has been reported in this year's survey."</p>
   } else {

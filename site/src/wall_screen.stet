@@ -55,6 +55,12 @@ table explanation(verdict: Verdict) -> Str {
 }
 
 fn remarks(wall: ShownWall) -> List<Text> {
+  if wall.near.awaits_choice or wall.far.awaits_choice {
+    return [
+      "The head mason has duplicates to choose between. Until then, the worst of them counts.",
+    ]
+  }
+
   near = Account { label: wall.near.label, found: wall.near.findings else return [] }
   far = Account { label: wall.far.label, found: wall.far.findings else return [] }
   comparison.compare(near, far)

@@ -37,6 +37,9 @@
 .findings { display: grid; gap: .15rem; margin: 0; padding: 0; list-style: none }
 .findings .status { white-space: normal }
 
+/* Names are typed by people, and one long word mustn't widen the page. */
+main :is(h1, h2, h3, p, li) { overflow-wrap: anywhere }
+
 h2 > a { color: inherit; text-decoration-color: color-mix(in srgb, currentColor 30%, transparent) }
 
 /* A place in an order is ringed, so that it isn't taken for a house's number. */

@@ -2,6 +2,7 @@ import test_tabs { BrowserTab, css }
 import server/scenarios { becomes_true }
 import ../share/findings { no_damage }
 import ./account { head_mason }
+import ./houses { add_house }
 import ./main { play }
 import ./people { surveyor }
 import ./reports { cracked, report }
@@ -53,4 +54,34 @@ test "the overview counts and draws each wall, and follows the reports" with sce
 
 fn drawn(tab: BrowserTab, verdict: Verdict) -> Text? {
   tab.attribute(css(".plan .verdict-{verdict.name} .stroke"), "d")
+}
+
+test "every screen fits a phone, even with the longest names" with scenarios, test_tabs {
+  play(() => {
+    mason = head_mason()
+    street = add_street(mason, "Q".repeat(60))
+    house_id = add_house(mason, street.quarter, 4, "M".repeat(60))
+    wall_id = mason.send(Server.walls.add(street.maiga, :house(house_id)))
+    for client in [copy mason, surveyor("Awa")] {
+      _ = report(client, wall_id, :near, cracked(:severe))
+    }
+
+    tab = mason.open_tab("/")
+    tab.resize(360, 740)
+    expect not tab.overflows_horizontally(css("html"))
+    for screen in [
+      "",
+      "/visits",
+      "/visits/{house_id}",
+      "/visits/{street.maiga}",
+      "/walls/{wall_id}",
+      "/repairs",
+      "/duplicates",
+      "/register",
+    ] {
+      address: Text = "/quarters/{street.quarter}{screen}"
+      tab.visit(address)
+      expect tab.is_visible("Overview") and not tab.overflows_horizontally(css("html"))
+    }
+  })
 }

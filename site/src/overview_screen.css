@@ -7,3 +7,9 @@
 @media (min-width: 60rem) {
   .overview { grid-template-columns: 1fr 22rem }
 }
+
+/* Someone on a phone is most likely in the lane, and wants the next house before anything else. */
+@media (width < 60rem) {
+  .advice { display: contents }
+  .next-visit { order: -1 }
+}

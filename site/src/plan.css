@@ -4,7 +4,7 @@ a { text-decoration: none }
 .house rect { fill: light-dark(#fffcf6, #1b1613); stroke: light-dark(#cdb99c, #54463a); stroke-width: 1.5 }
 .house-partly_surveyed rect { fill: light-dark(#f0dcbc, #372b21) }
 .house-surveyed rect { fill: light-dark(#e5c9a0, #493726) }
-.house:hover rect { fill: light-dark(#dbb887, #5c4530) }
+.house:hover rect { stroke: var(--primary); stroke-width: 3 }
 .house text { fill: var(--foreground); font-size: 17px; text-anchor: middle }
 .house .house-number { font: 700 24px var(--font-heading) }
 

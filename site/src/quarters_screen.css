@@ -8,5 +8,5 @@
 
 .bar { display: flex; gap: 2px; height: .7rem; overflow: hidden; border-radius: 1rem; background: var(--muted) }
 .bar span { background: var(--verdict) }
-.tallies { display: grid; gap: .15rem; margin: 0; padding-inline-start: 1.1rem; font-size: .9rem }
+.tallies { display: grid; gap: .15rem; margin: 0; padding-inline-start: 1.1rem; list-style: "■  "; font-size: .9rem }
 .tallies li::marker { color: var(--verdict) }

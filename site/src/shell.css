@@ -1,3 +1,4 @@
+.quarter-name { max-width: min(38vw, 14rem); overflow: hidden; text-overflow: ellipsis; white-space: nowrap }
 nav a { position: relative }
 
 .count {
@@ -12,4 +13,8 @@ nav a { position: relative }
   font-size: .7rem;
   line-height: 1.1rem;
   text-align: center;
+}
+
+@media (width < 42rem) {
+  .count { inset-block-start: .1rem; inset-inline-end: calc(50% - 1.7rem) }
 }

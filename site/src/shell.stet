@@ -34,7 +34,8 @@ pub view QuarterShell(quarter_id: Text, children: view()) at "/quarters/{quarter
     <header>
       <a class="brand" href="/" title="All quarters">
         <Icon name={icons.brick_wall}/>
-        "{@quarter.details.name} {@quarter.details.replastering.year}"
+        <span class="quarter-name">{@quarter.details.name}</span>
+        "{@quarter.details.replastering.year}"
       </a>
       <nav>
         <a href="/quarters/{quarter_id}" aria-current={if is_open("") { "page" }}>

@@ -1,0 +1,127 @@
+// The rules that every change has to follow, whichever mutation makes it. If one is broken, nothing
+// is saved. Those that end in `proved require` are also proved never to be broken.
+part of state
+
+pub State is saved_state.Stored {
+  keeps_members = true
+  keeps_jobs = true
+  keeps_files = true
+  staff_role = Role.head_mason.rank
+
+  fn rules(before: State, after: State, edit tx: saved_state.Tx) {
+    is_head_mason = tx.role >= Role.head_mason.rank
+
+    only_own = after.reports.all_old_rows(before.reports, it => it.author == :member(tx.user_id))
+    kept_own = tx.keeps_rule("only its author changes or withdraws a report", only_own)
+    proved require kept_own
+
+    are_signed = reports_are_signed(before, after, tx.user_id, is_head_mason)
+    kept_name = tx.keeps_rule("nobody files a report in another's name", are_signed)
+    proved require kept_name
+
+    may_choose = is_head_mason or after.choices.all_changes(before.choices, (_, _, _) => false)
+    kept_choices = tx.keeps_rule("only a head mason chooses between duplicates", may_choose)
+    proved require kept_choices
+
+    // To withdraw one of two reports would be to choose the other.
+    duplicates_stay = after.reports.all_changes(before.reports, (_, old_report, new_report) => {
+      face = old_report?.face else return true
+      new_report?.face == face or before.report_count(face) <= 1
+    })
+
+    kept_duplicates = tx.keeps_rule("a duplicate isn't withdrawn", duplicates_stay)
+    proved require kept_duplicates
+
+    may_list = is_head_mason or lists_are_unchanged(before, after)
+    kept_lists = tx.keeps_rule("only a head mason keeps the lists", may_list)
+    proved require kept_lists
+
+    only_this_year = reports_are_in_open_years(before, after)
+    kept_history = tx.keeps_rule("an earlier year's reports never change", only_this_year)
+    proved require kept_history
+
+    kept_years = tx.keeps_rule("an earlier year isn't reopened", years_go_forward(before, after))
+    proved require kept_years
+
+    walls_stay = after.walls.all_old_rows(before.walls, it => not before.is_reported_this_year(it))
+    kept_walls = tx.keeps_rule("a wall that has a report this year stays", walls_stay)
+    proved require kept_walls
+
+    own_name = after.names.all_changes(before.names, (id, _, _) => id == tx.user_id)
+    tx.guard_rule("only a head mason sets someone else's name", is_head_mason or own_name)
+    guard_own_rows(before, after, edit tx)
+  }
+
+  // These hold for all the rows, so a new release also tests them on the rows that it starts with.
+  fn invariants(before: State, after: State, edit checks: saved_state.Checks) {
+    under_own_id = after.walls.all_changes(before.walls, (id, _, saved) => {
+      wall = saved else return true
+      id == wall.id()
+    })
+
+    kept_once = checks.keeps_rule("a wall is listed once", under_own_id)
+    proved require kept_once
+
+    guard_removals(before, after, edit checks)
+  }
+}
+
+fn reports_are_signed(before: State, after: State, user_id: Text, is_head_mason: Bool) -> Bool {
+  may_load_sample = is_head_mason and before.quarters.size() == 0
+  after.reports.all_new_values(
+    before.reports,
+    report => report.author,
+    author => author == :member(user_id) or (author is :made_up(_) and may_load_sample),
+  )
+}
+
+fn lists_are_unchanged(before: State, after: State) -> Bool {
+  after.quarters.all_changes(before.quarters, (_, _, _) => false)
+    and after.houses.all_changes(before.houses, (_, _, _) => false)
+    and after.walls.all_changes(before.walls, (_, _, _) => false)
+    and after.repairs.all_changes(before.repairs, (_, _, _) => false)
+}
+
+fn reports_are_in_open_years(before: State, after: State) -> Bool {
+  after.reports.all_old_rows(before.reports, it => after.is_open(it.quarter_id, it.face.year))
+    and after.reports.all_new_values(
+      before.reports,
+      report => (report.quarter_id, report.face.year),
+      ((id, year)) => after.is_open(id, year),
+    )
+}
+
+fn State.is_open(self, quarter_id: Str, year: Int) -> Bool {
+  @quarters.get(quarter_id) is some(quarter) and quarter.year() == year
+}
+
+fn years_go_forward(before: State, after: State) -> Bool {
+  after.quarters.all_changes(before.quarters, (_, old_quarter, new_quarter) => {
+    (some(was), some(now)) = (old_quarter, new_quarter) else return true
+    was.year() <= now.year()
+  })
+}
+
+fn guard_own_rows(before: State, after: State, edit tx: saved_state.Tx) {
+  own_errands =
+    after.errands.all_new_values(before.errands, it => it.surveyor_id, id => id == tx.user_id)
+  tx.guard_rule("nobody says where someone else is going", own_errands)
+
+  own_photos = after.photos.all_old_rows(before.photos, it => it.owner == tx.user_id)
+    and after.photos.all_new_values(before.photos, it => it.owner, id => id == tx.user_id)
+  tx.guard_rule("only its owner adds or removes a photo", own_photos)
+}
+
+fn guard_removals(before: State, after: State, edit checks: saved_state.Checks) {
+  quarters_stay = after.quarters.all_changes(before.quarters, (id, _, quarter) => {
+    quarter is not none or after.houses.count_by(it => it.quarter, id) == 0
+  })
+
+  checks.guard_rule("a quarter that has houses stays", quarters_stay)
+
+  houses_stay = after.houses.all_changes(before.houses, (id, _, house) => {
+    house is not none or after.walls.count_by(it => it.house, id) == 0
+  })
+
+  checks.guard_rule("a house that has walls stays", houses_stay)
+}

@@ -5,7 +5,7 @@ import ./account { head_mason }
 import ./main { play }
 import ./people { invited, surveyor }
 import ./photos { picture }
-import ./reports { cracked, report }
+import ./reports { cracked, report, take_back }
 import ./walls { add_street }
 
 // This finds each export by itself, and fails if a surveyor can see or change what's another's, or
@@ -62,6 +62,7 @@ fn set_up_users(name: Str) -> Customer {
   (leaver, leaver_id) = invited("left-{name}", :head_mason)
   street = add_street(mason, "Quarter {name}")
   user.send(Server.photos.add(report(user, street.cisse_toure, :near, cracked(:slight)), picture()))
+  take_back(user, report(user, street.maiga_lane, :near, cracked(:slight)), cracked(:slight))
   Customer {
     people: [user],
     staff: [copy mason],

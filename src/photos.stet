@@ -1,5 +1,6 @@
 // Photos of the damage. They show the inside of people's homes, so access.stet guards them.
 import calls
+import codec
 import server/backend { After, Request, Tx, User }
 import server/backend_uploads { SavedFile }
 import server/http
@@ -9,7 +10,7 @@ import ./state { database, State }
 
 const most_per_report = 4
 
-data NewPhoto { report_id: Text, photo: calls.Upload<8_000_000> }
+data NewPhoto { report_id: Text, id: Text, photo: calls.Upload<8_000_000> }
 
 NewPhoto is backend_uploads.Change {
   fn save(self, _user: User, edit db: State, edit tx: Tx, file: SavedFile) {
@@ -19,7 +20,7 @@ NewPhoto is backend_uploads.Change {
       fail calls.invalid("A report can have up to {most_per_report} photos. Remove one first.")
     }
 
-    db.photos.insert((@report_id, tx.new_id()), Private(tx.user_id, file))
+    db.photos.insert((@report_id, @id), Private(tx.user_id, file))
   }
 }
 
@@ -31,7 +32,8 @@ export mutation add(
   // On a slow connection, the surveyor can go on to the next face meanwhile.
   run in background
 
-  After(NewPhoto { report_id, photo })
+  // The store's ids are counted, so a gap in them could give away that someone has added a photo.
+  After(NewPhoto { report_id, id: codec.hex(Random.bytes(16)), photo })
 }
 
 export mutation remove(_user: User, edit db: State, edit tx: Tx, report_id: Text, id: Text) {

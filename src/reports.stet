@@ -15,7 +15,11 @@ export mutation file(
 ) -> Text {
   quarter_id = access.wall(db, face.wall_id).quarter_id
   access.check_open(db, quarter_id, face.year)
-  if access.reports(db, face).any(((_, report)) => report.is_by(tx.user_id)) {
+  for (id, report) in access.reports(db, face) {
+    if not report.is_by(tx.user_id) { continue }
+
+    // Someone who isn't sure that their report went through may well send the same one again.
+    if report.observation == observation { return id }
     fail calls.invalid("You've already reported on this face. Correct that report instead.")
   }
 

@@ -84,6 +84,7 @@ test "a phone that's behind can't file again, or undo its owner's correction" wi
   play(() => {
     (street, awa) = (add_street(head_mason()), surveyor("Awa"))
     id = report(awa, street.cisse_toure, :near, no_damage)
+    expect report(awa, street.cisse_toure, :near, no_damage) == id
     amend(awa, id, no_damage, cracked(:severe))
     expect report(awa, street.cisse_toure, :near, no_damage) fails e
       and e.message.contains("already reported")

@@ -65,7 +65,9 @@ view FaceCard(sheet: FaceSheet) {
       <h2><a href="/quarters/{sheet.wall.quarter_id}/walls/{sheet.wall.id}">{@title}</a></h2>
       <VerdictBadge verdict={sheet.wall.verdict}/>
     </div>
-    <div class="picture" class.blank={sheet.reports.is_empty()}><FaceDrawing face={sheet.face.findings}/></div>
+    <div class="picture" class.blank={sheet.reports.is_empty()}>
+      <FaceDrawing face={sheet.face.findings}/>
+    </div>
     for report in sheet.reports {
       <ReportCard report={report}>
         if report.is_mine {

@@ -1,5 +1,5 @@
 import codec
-import test_tabs
+import test_tabs { css }
 import server/scenarios { TestClient, anonymous, becomes_true }
 import ./account { head_mason }
 import ./main { play }
@@ -63,6 +63,8 @@ test "a surveyor adds a photo, opens it and removes it" with scenarios, test_tab
     tab.type("Add photo", "crack.png")
     expect becomes_true(15s, () => tab.is_visible("Photo 1"))
     tab.click("Photo 1")
+    expect awa.get(tab.attribute(css("dialog img"), "src") else "").header("content-type")
+      == "image/png"
     tab.click("Remove this photo")
     expect not tab.is_visible("Photo 1") and photo_ids(awa, street).is_empty()
   })

@@ -6,15 +6,14 @@ import widgets/dialog
 import ../../src/photos
 import ../../src/sheets { ShownReport }
 
+// A photo is fetched only when it's opened, since it may be several megabytes of mobile data.
 pub view Photos(report: ShownReport) {
   var open_id = ""
 
   if not report.photo_ids.is_empty() {
     <div class="row">
       for i, id in report.photo_ids key id {
-        <button class="plain thumbnail" aria-label="Photo {i + 1}" on.click={@open_id = id}>
-          <img src="/photos/{report.id}/{id}" alt="" loading="lazy"/>
-        </button>
+        <button class="small" on.click={@open_id = id}><Icon name={icons.image}/>"Photo {i + 1}"</button>
       }
     </div>
   }

@@ -101,3 +101,14 @@ test "of two head masons who choose at once, one is asked to look again" with sc
     })
   })
 }
+
+test "each disputed face is counted, and each report has its own drawing"
+    with scenarios, test_tabs {
+  play(() => {
+    Scene { mason, street, .. } = disagree()
+    _ = report(mason, street.cisse_toure, :near, no_damage)
+    tab = mason.open_tab("/quarters/{street.quarter}/duplicates")
+    expect tab.texts(css("nav .count")) == ["2"]
+    expect tab.count(css(".tick")) == 3 and tab.count(css(".crack")) == 1
+  })
+}

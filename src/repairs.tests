@@ -76,3 +76,21 @@ test "only a head mason marks a repair, and only of damage that they've seen"
     expect mason.send(marking) fails e and e.message.starts_with("There's news about this wall.")
   })
 }
+
+test "a repaired wall is no longer urged, and the spreadsheet has its date"
+    with scenarios, test_tabs {
+  play(() => {
+    mason = head_mason()
+    street = add_street(mason)
+    _ = report(mason, street.cisse_toure, :near, cracked(:severe))
+    _ = report(mason, street.maiga_lane, :near, cracked(:severe))
+    tab = mason.open_tab("/quarters/{street.quarter}/repairs")
+    tab.click("Mark repaired: 1 Cissé / 2 Touré")
+    expect tab.texts(css(".severe a")) == ["3 Maïga / east lane"]
+    expect mason.get(tab.attribute("Spreadsheet", "href") else "").body
+      .lines()[1]
+      .ends_with(",16,2027-03-01")
+    tab.click("Overview")
+    expect tab.texts(css(".list a")) == ["3 Maïga / east lane"]
+  })
+}

@@ -1,12 +1,13 @@
 import test_tabs { css }
 import server/scenarios { TestClient }
-import ../share/findings { no_damage }
+import ../share/findings { Findings, no_damage }
+import ../share/plots { Compass }
 import ./account { head_mason }
 import ./main { play }
 import ./people { surveyor }
 import ./reports { cracked, report }
-import ./walls { Street, add_street }
 import ./sample
+import ./walls { Street, add_street }
 
 fn order(client: TestClient, street: Street) -> Text {
   client.send(Server.visits.next(street.quarter))
@@ -28,6 +29,21 @@ test "each report moves the next visit to where it would tell most" with scenari
     expect order(awa, street) == "Maïga 1"
     _ = report(awa, street.maiga_lane, :near, no_damage)
     expect order(awa, street) == ""
+  })
+}
+
+test "of two equally worrying visits, the one that completes more is first" with scenarios {
+  play(() => {
+    mason = head_mason()
+    street = add_street(mason)
+    for compass in Compass.all {
+      _ = mason.send(Server.walls.add(street.cisse, :lane(compass)))
+    }
+
+    _ = report(mason, street.cisse_toure, :far, Findings { ..cracked(:slight), damp: :slight })
+    _ = report(mason, street.toure_maiga, :near, cracked(:slight))
+    _ = report(mason, street.maiga_lane, :far, cracked(:slight))
+    expect order(mason, street) == "Maïga 2, Cissé 2"
   })
 }
 

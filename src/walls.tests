@@ -102,6 +102,7 @@ test "a head mason lists a wall in the register, and removes another" with scena
     tab.click("Add wall")
     tab.click("Remove 3 Maïga / east lane")
     tab.click("Remove wall")
+    expect tab.texts(css("tbody tr > :nth-child(2)")) == ["Shared", "Shared", "Lane"]
     expect tab.texts(css("tbody tr > :first-child"))
       == ["1 Cissé / 2 Touré", "2 Touré / 3 Maïga", "2 Touré / north lane"]
   })

@@ -48,7 +48,10 @@ test "a report takes only pictures, and only four" with scenarios {
     script = calls.Upload<8_000_000> { ..picture(), bytes: "<script>".bytes }
     expect mason.send(Server.photos.add(id, script)) fails e
       and e.message == "That file isn't a picture."
-    for _ in 0..4 { mason.send(Server.photos.add(id, picture())) }
+    var largest = picture().bytes
+    largest.grow_by(8_000_000 - largest.size, 0)
+    mason.send(Server.photos.add(id, calls.Upload { ..picture(), bytes: largest }))
+    for _ in 0..3 { mason.send(Server.photos.add(id, picture())) }
     expect mason.send(Server.photos.add(id, picture())) fails e
       and e.message.contains("up to 4 photos")
   })

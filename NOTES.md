@@ -30,6 +30,7 @@
 - A lane wall has a house on one side only. Both its faces, inside and lane, are inspected on the visit to that house.
 - Cracks, damp and lean are each graded. Slight is worth 1 point of worry, serious 4 and severe 16, and a wall's worry is the sum over both faces.
 - Until a head mason chooses between duplicates, the worst grade of each kind counts.
+- Each person has one report on a face in a year. Sending the same one again changes nothing, and a different one has to be made as a correction.
 - A report is half-told when it shows damage and nobody has inspected the other face.
 - The next visit is the house with the highest score. Ties go to the one that completes more reports, then to the one with more faces left, and then to the lower number. A house that was only partly surveyed stays in the list.
 - "I'm going" and "Nobody home" last until midnight in Mali, which keeps UTC. Only one person at a time can be going to a house, though anyone may still report on it.

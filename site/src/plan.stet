@@ -35,6 +35,7 @@ pub view Plan(
   </svg>
 }
 
+// Each link is inside a <g>, since one that's at the top of a view isn't drawn in an <svg>.
 view HouseShape(quarter_id: Str, house: ShownHouse, plot: Plot, stage: Stage, is_next: Bool) {
   (width, height) = ((plot.right - plot.left) * square, (plot.bottom - plot.top) * square)
   (x, y) = (plot.left * square + width / 2, plot.top * square + height / 2)

@@ -13,7 +13,9 @@ pub view Photos(report: ShownReport) {
   if not report.photo_ids.is_empty() {
     <div class="row">
       for i, id in report.photo_ids key id {
-        <button class="small" on.click={@open_id = id}><Icon name={icons.image}/>"Photo {i + 1}"</button>
+        <button class="small" on.click={@open_id = id}>
+          <Icon name={icons.image}/>"Photo {i + 1}"
+        </button>
       }
     </div>
   }

@@ -56,7 +56,9 @@ fn drawn(tab: BrowserTab, verdict: Verdict) -> Text? {
   tab.attribute(css(".plan .verdict-{verdict.name} .stroke"), "d")
 }
 
-test "every screen fits a phone, even with the longest names" with scenarios, test_tabs {
+test "every screen fits a phone or a tablet, even with the longest names"
+    with scenarios, test_tabs {
+  set_time_limit(3m)
   play(() => {
     mason = head_mason()
     street = add_street(mason, "Q".repeat(60))
@@ -67,7 +69,7 @@ test "every screen fits a phone, even with the longest names" with scenarios, te
     }
 
     tab = mason.open_tab("/")
-    tab.resize(360, 740)
+    tab.resize(each(360, 700, 800, 1100), 740)
     expect not tab.overflows_horizontally(css("html"))
     for screen in [
       "",

@@ -4,6 +4,10 @@
 .next-visit { --gap: .6rem }
 .next-visit h3 { font: 700 1.6rem var(--font-heading) }
 
+@media (min-width: 42rem) {
+  .stats { display: grid; grid-template-columns: repeat(4, minmax(max-content, 1fr)); column-gap: 1.5rem }
+}
+
 @media (min-width: 60rem) {
   .overview { grid-template-columns: 1fr 22rem }
 }

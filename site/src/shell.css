@@ -18,3 +18,9 @@ nav a { position: relative }
 @media (width < 42rem) {
   .count { inset-block-start: .1rem; inset-inline-end: calc(50% - 1.7rem) }
 }
+
+/* A tablet has the whole bar in one row, so there's only room for its words. */
+@media (42rem <= width < 68rem) {
+  .quarter-name { max-width: 15vw }
+  nav :global(svg), .user-name { display: none }
+}

@@ -78,7 +78,7 @@ view AccountMenu(me: Me) {
   <div class="row end">
     <menus.Menu class="ghost" aria-label="Menu for {me.name}">
       view label() {
-        <Avatar name={me.name}/><span class="wide-only">{me.name}</span>
+        <Avatar name={me.name}/><span class="wide-only user-name">{me.name}</span>
       }
       <menus.MenuLink href="/">"All quarters"</menus.MenuLink>
       if me.is_head_mason { <menus.MenuLink href="/people">"The team"</menus.MenuLink> }

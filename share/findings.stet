@@ -34,7 +34,13 @@ pub data Findings {
 
 pub const no_damage = Findings { cracks: :clear, damp: :clear, lean: :clear }
 
-pub fn Findings.worry(self) -> Int { @cracks.worry + @damp.worry + @lean.worry }
+pub fn Findings.worry(self) -> Int {
+  spec grades = [@cracks, @damp, @lean]
+  claim result
+    == grades.count_of(:slight) + 4 * grades.count_of(:serious) + 16 * grades.count_of(:severe)
+
+  @cracks.worry + @damp.worry + @lean.worry
+}
 
 pub fn Findings.has_damage(self) -> Bool {
   claim result == (@cracks != :clear or @damp != :clear or @lean != :clear)
@@ -43,6 +49,12 @@ pub fn Findings.has_damage(self) -> Bool {
 }
 
 pub fn Findings.is_severe(self) -> Bool { [@cracks, @damp, @lean].has(:severe) }
+
+pub spec fn Findings.is_as_bad_as(self, other: Findings) -> Bool {
+  Int(@cracks) >= Int(other.cracks)
+    and Int(@damp) >= Int(other.damp)
+    and Int(@lean) >= Int(other.lean)
+}
 
 // Takes the higher grade of each kind of damage, along with where that was seen.
 pub fn Findings.worsen(edit self, other: Findings) {

@@ -1,5 +1,5 @@
 // Which reports count for a face, and so what a wall is called. Nothing here knows of the store.
-import ../share/findings { Findings, no_damage }
+import ../share/findings { Findings, Grade, no_damage }
 import ../share/verdicts { Verdict }
 
 // A report as it stood at one revision.
@@ -11,35 +11,110 @@ pub data Choice { report_id: Text, among: List<Sighting>, mason_id: Text }
 // All that's been said about one face of a wall in one year.
 pub data Face { sightings: List<Sighting>, choice: Choice? = none }
 
+// ## The rules, as NOTES.md gives them
+// These are only for claims. They call none of the code below, so that a slip there is noticed.
+
+// A choice stands if it picked one of the face's reports, and was made among just those.
+pub spec fn Face.is_settled(self) -> Bool {
+  @choice is some(choice)
+    and choice.among == @sightings
+    and any it in @sightings { it.report_id == choice.report_id }
+}
+
+pub spec fn Face.counts(self, sighting: Sighting) -> Bool {
+  not @is_settled() or @choice?.report_id == sighting.report_id
+}
+
+pub spec fn Face.shows_damage(self) -> Bool {
+  any it in @sightings { @counts(it) and it.findings.has_damage() }
+}
+
+// The worst grade that a counting report gives to one kind of damage.
+spec fn Face.worst(self, kind: fn(Findings) -> Grade) -> Grade {
+  if any it in @sightings { @counts(it) and kind(it.findings) == :severe } { return :severe }
+  if any it in @sightings { @counts(it) and kind(it.findings) == :serious } { return :serious }
+  if any it in @sightings { @counts(it) and kind(it.findings) == :slight } { return :slight }
+  :clear
+}
+
+pub spec fn Face.is_shown_as(self, shown: Findings?) -> Bool {
+  found = shown else return @sightings.is_empty()
+  not @sightings.is_empty()
+    and found.cracks == @worst(it => it.cracks)
+    and found.damp == @worst(it => it.damp)
+    and found.lean == @worst(it => it.lean)
+}
+
+pub spec fn is_verdict_of(verdict: Verdict, near: Face, far: Face) -> Bool {
+  are_both_seen = not near.sightings.is_empty() and not far.sightings.is_empty()
+  is_one_seen = near.sightings.is_empty() != far.sightings.is_empty()
+  is_damaged = near.shows_damage() or far.shows_damage()
+  match verdict {
+    :sound => are_both_seen and not is_damaged
+    :both_sides => near.shows_damage() and far.shows_damage()
+    :one_side => are_both_seen and near.shows_damage() != far.shows_damage()
+    :half_told => is_one_seen and is_damaged
+    :half_seen => is_one_seen and not is_damaged
+    :unseen => near.sightings.is_empty() and far.sightings.is_empty()
+  }
+}
+
+// Says that a head mason had this very report in front of them, and chose another.
+pub spec fn Face.was_passed_over(self, sighting: Sighting) -> Bool {
+  @choice is some(choice) and choice.among.has(sighting) and choice.report_id != sighting.report_id
+}
+
+spec fn Face.hides_nothing(self) -> Bool {
+  every it in @sightings {
+    if it.findings.has_damage() { @was_passed_over(it) and not @counts(it) }
+  }
+}
+
+// ## Verdicts
+
 // A choice lapses as soon as the reports differ from those that it was made among. So a surveyor
 // never has to touch it, and it can't hide news.
 pub fn Face.chosen(self) -> Sighting? {
+  claim (result is not none) == @is_settled()
+  claim if result is some(kept) { @sightings.has(kept) and @counts(kept) }
+
   choice = try @choice
   if choice.among != @sightings { return none }
   @sightings.first_where(it => it.report_id == choice.report_id)
 }
 
-pub fn Face.awaits_choice(self) -> Bool { @sightings.size > 1 and @chosen() is none }
+pub fn Face.awaits_choice(self) -> Bool {
+  claim result == (@sightings.size >= 2 and not @is_settled())
+
+  @sightings.size > 1 and @chosen() is none
+}
 
 pub fn Face.counted(self) -> List<Sighting> {
-  if @chosen() is some(sighting) { [sighting] } else { @sightings }
+  kept = @chosen() else return @sightings
+  @sightings.filter(it => it.report_id == kept.report_id)
 }
 
 // Returns the worst that any counted report found, or none if the face hasn't been inspected.
 pub fn Face.findings(self) -> Findings? {
-  claim (result is none) == @sightings.is_empty()
+  claim @is_shown_as(result)
   claim if result is some(found) { found.has_damage() == @shows_damage() }
+
+  // The harm to rule out is that a face looks better than someone found it, and no head mason
+  // knows.
+  claim every it in @sightings {
+    @was_passed_over(it) or (result is some(found) and found.is_as_bad_as(it.findings))
+  }
 
   if @sightings.is_empty() { return none }
   worst_of(@counted())
 }
 
 fn worst_of(sightings: [Sighting]) -> Findings {
-  claim result.has_damage() == any it in sightings { it.findings.has_damage() }
+  claim is_worst_of(result, sightings)
 
   var worst = no_damage
   for done, sighting in sightings {
-    invariant worst.has_damage() == any it in sightings[..done] { it.findings.has_damage() }
+    invariant is_worst_of(worst, sightings[..done])
 
     worst.worsen(sighting.findings)
   }
@@ -47,20 +122,23 @@ fn worst_of(sightings: [Sighting]) -> Findings {
   worst
 }
 
-spec fn Face.shows_damage(self) -> Bool {
-  any it in @counted() { it.findings.has_damage() }
-}
-
-// Says that no report shows damage, unless a head mason saw that very report and chose another.
-spec fn Face.hides_nothing(self) -> Bool {
-  every it in @sightings {
-    if it.findings.has_damage() {
-      @choice is some(choice) and choice.among.has(it) and @chosen() != it
-    }
-  }
+// Says that none of them found worse, and that one of them found each damage, in that same place.
+spec fn is_worst_of(worst: Findings, sightings: [Sighting]) -> Bool {
+  (every it in sightings { worst.is_as_bad_as(it.findings) })
+    and (worst.cracks == :clear or any it in sightings {
+      it.findings.cracks == worst.cracks and it.findings.crack_place == worst.crack_place
+    })
+    and (worst.damp == :clear or any it in sightings {
+      it.findings.damp == worst.damp and it.findings.damp_place == worst.damp_place
+    })
+    and (worst.lean == :clear or any it in sightings {
+      it.findings.lean == worst.lean and it.findings.tilt == worst.tilt
+    })
 }
 
 pub fn judge(near: Face, far: Face) -> Verdict {
+  claim is_verdict_of(result, near, far)
+
   spec are_inspected = not near.sightings.is_empty() and not far.sightings.is_empty()
   claim (result is :sound) == (are_inspected and not near.shows_damage() and not far.shows_damage())
   claim (result is :both_sides) == (near.shows_damage() and far.shows_damage())

@@ -50,3 +50,13 @@ test "a choice stands only among the reports that it was made among" {
   expect added.awaits_choice() and corrected.awaits_choice()
   expect corrected.findings() == cracked.findings
 }
+
+test "an old choice of a slight report doesn't hide a later severe one" {
+  slight = Sighting { ..cracked, findings: Findings { ..no_damage, damp: :slight } }
+  choice = Choice { report_id: slight.report_id, among: [clean, slight], mason_id: "mason" }
+  expect Face { sightings: [clean, slight], choice }.findings() == slight.findings
+
+  corrected = Sighting { ..clean, revision: 2, findings: wet.findings }
+  expect Face { sightings: [clean, slight, wet], choice }.findings() == wet.findings
+  expect Face { sightings: [corrected, slight], choice }.findings() == wet.findings
+}

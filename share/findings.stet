@@ -48,7 +48,11 @@ pub fn Findings.has_damage(self) -> Bool {
   @worry() > 0
 }
 
-pub fn Findings.is_severe(self) -> Bool { [@cracks, @damp, @lean].has(:severe) }
+pub fn Findings.is_severe(self) -> Bool {
+  claim result == (@cracks == :severe or @damp == :severe or @lean == :severe)
+
+  [@cracks, @damp, @lean].has(:severe)
+}
 
 pub spec fn Findings.is_as_bad_as(self, other: Findings) -> Bool {
   Int(@cracks) >= Int(other.cracks)

@@ -35,3 +35,8 @@ table pair(near: Condition, far: Condition) -> Verdict {
   :unseen  | :unseen  => :unseen
   :clean   | :clean   => :sound
 }
+
+// Whether the warning at the top of the repair list names this wall.
+pub fn needs_warning(near: Findings?, far: Findings?, repaired_at: Moment?) -> Bool {
+  repaired_at is none and (near?.is_severe() == true or far?.is_severe() == true)
+}

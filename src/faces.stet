@@ -1,6 +1,6 @@
 // Which reports count for a face, and so what a wall is called. Nothing here knows of the store.
 import ../share/findings { Findings, Grade, no_damage }
-import ../share/verdicts { Verdict }
+import ../share/verdicts { Verdict, needs_warning }
 
 // A report as it stood at one revision.
 pub data Sighting { report_id: Text, revision: Int, findings: Findings }
@@ -155,12 +155,50 @@ pub fn judge(near: Face, far: Face) -> Verdict {
 // A head mason's record that a wall was repaired. `covers` is the damage that they knew of.
 pub data Repair { covers: List<Sighting>, done_at: Moment }
 
+// Says that the repair knew of every counting report of damage on this face, as it now reads.
+spec fn Repair.answers(self, face: Face) -> Bool {
+  every it in face.sightings {
+    if face.counts(it) and it.findings.has_damage() { @covers.has(it) }
+  }
+}
+
+pub spec fn is_repair_date_of(shown: Moment?, repair: Repair?, near: Face, far: Face) -> Bool {
+  if repair is some(done) and done.answers(near) and done.answers(far) {
+    shown == done.done_at
+  } else {
+    shown is none
+  }
+}
+
 pub fn damage(near: Face, far: Face) -> List<Sighting> {
+  claim every it: Sighting {
+    result.has(it)
+      == (it.findings.has_damage()
+        and ((near.sightings.has(it) and near.counts(it))
+          or (far.sightings.has(it) and far.counts(it))))
+  }
+
   (near.counted() + far.counted()).filter(it => it.findings.has_damage())
 }
 
 // Returns none if there was no repair, or if there's been news of damage since.
-pub fn repaired_at(repair: Repair?, known: [Sighting]) -> Moment? {
+pub fn repaired_at(repair: Repair?, near: Face, far: Face) -> Moment? {
+  claim is_repair_date_of(result, repair, near, far)
+
   done = try repair
-  if known.all(it => done.covers.has(it)) { done.done_at } else { none }
+  if damage(near, far).all(it => done.covers.has(it)) { done.done_at } else { none }
+}
+
+// The harm to rule out is that a wall passes for repaired, or drops out of the warning, while it
+// has damage that no head mason has dealt with.
+pub proof fn news_puts_a_wall_back(near: Face, far: Face, repair: Repair?, report: Sighting) {
+  require any face in [near, far] {
+    face.sightings.has(report) and not face.was_passed_over(report)
+  }
+
+  require not (repair is some(done) and done.covers.has(report))
+
+  spec date = repaired_at(repair, near, far)
+  claim if report.findings.has_damage() { judge(near, far).has_damage() and date is none }
+  claim if report.findings.is_severe() { needs_warning(near.findings(), far.findings(), date) }
 }

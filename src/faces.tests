@@ -60,3 +60,21 @@ test "an old choice of a slight report doesn't hide a later severe one" {
   expect Face { sightings: [clean, slight, wet], choice }.findings() == wet.findings
   expect Face { sightings: [corrected, slight], choice }.findings() == wet.findings
 }
+
+test "a repair lasts until damage is added, corrected or no longer set aside" {
+  repair = Repair { covers: [cracked], done_at: Moment.epoch() }
+  choice = Choice { report_id: "cracked", among: [cracked, wet], mason_id: "mason" }
+  settled = Face { sightings: [cracked, wet], choice }
+  for (changed, is_repaired) in [
+    (face([cracked]), true),
+    (face([cracked, clean]), true),
+    (settled, true),
+    (face([cracked, wet]), false),
+    (face([Sighting { ..cracked, revision: 2 }]), false),
+    (Face { ..settled, choice: Choice { ..choice, report_id: "wet" } }, false),
+    (Face { ..settled, sightings: [cracked, wet, clean] }, false),
+  ] {
+    expect (repaired_at(repair, changed, face([])) is not none) == is_repaired
+    expect (repaired_at(repair, face([]), changed) is not none) == is_repaired
+  }
+}

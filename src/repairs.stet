@@ -20,9 +20,8 @@ pub data ListedRepair { wall: ShownWall, job: Job }
 fn Job.new(db: State, wall_id: Str, year: Int) -> Job {
   wall = access.wall(db, wall_id)
   (near, far) = (access.face(db, wall.face(year, :near)), access.face(db, wall.face(year, :far)))
-  damage = faces.damage(near, far)
-  repaired_at = faces.repaired_at(access.repair(db, wall_id, year), damage)
-  Job { wall_id, year, damage, repaired_at }
+  repaired_at = faces.repaired_at(access.repair(db, wall_id, year), near, far)
+  Job { wall_id, year, damage: faces.damage(near, far), repaired_at }
 }
 
 export query list(_user: User, db: State, quarter_id: Text) -> List<ListedRepair> {

@@ -1,10 +1,11 @@
 import test_tabs { css }
 import server/scenarios { TestClient, anonymous, becomes_true }
-import ../share/findings { no_damage }
+import ../share/findings { Findings, no_damage }
 import ./account { head_mason }
 import ./main { play }
 import ./people { surveyor }
 import ./reports { amend, cracked, first_wall, report }
+import ./rows { Side }
 import ./walls { Street, add_street }
 
 pub fn first_job(client: TestClient, street: Street) -> Seen<Job> {
@@ -92,5 +93,25 @@ test "a repaired wall is no longer urged, and the spreadsheet has its date"
       .ends_with(",16,2027-03-01")
     tab.click("Overview")
     expect tab.texts(css(".list a")) == ["3 Maïga / east lane"]
+  })
+}
+
+test "news of severe damage of any kind puts a repaired wall in the warning"
+    with scenarios, test_tabs {
+  play(() => {
+    mason = head_mason()
+    street = add_street(mason)
+    _ = report(mason, street.cisse_toure, :near, cracked(:slight))
+    mason.send(Server.repairs.set_done(first_job(mason, street), true))
+    (side, news) = each(
+      (Side.near, cracked(:severe)),
+      (Side.near, Findings { ..no_damage, damp: :severe }),
+      (Side.far, Findings { ..no_damage, lean: :severe }),
+    )
+
+    _ = report(surveyor("Awa"), street.cisse_toure, side, news)
+    tab = mason.open_tab("/quarters/{street.quarter}/repairs")
+    expect tab.texts(css(".severe a")) == ["1 Cissé / 2 Touré"]
+    expect tab.is_visible("0 of 1 wall repaired")
   })
 }

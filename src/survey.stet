@@ -50,10 +50,7 @@ pub fn paired(db: State, wall: Wall, year: Int) -> ShownWall {
     lane: if wall.beyond is :lane(compass) { compass } else { none },
     verdict: faces.judge(near_face, far_face),
     worry: (near.findings?.worry() else 0) + (far.findings?.worry() else 0),
-    repaired_at: faces.repaired_at(
-      access.repair(db, wall.id(), year),
-      faces.damage(near_face, far_face),
-    ),
+    repaired_at: faces.repaired_at(access.repair(db, wall.id(), year), near_face, far_face),
     near,
     far,
   }

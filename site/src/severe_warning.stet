@@ -1,5 +1,6 @@
 // A hairline on both faces comes before a wall that's about to fall on one, so the order of the
 // repair list isn't enough to bring such a wall to the head mason's notice.
+import ../../share/verdicts { needs_warning }
 import ../../src/repairs { ListedRepair }
 import ../../src/survey { ShownWall }
 
@@ -20,5 +21,5 @@ pub view SevereWarning(listed: List<ListedRepair>) {
 }
 
 fn is_dangerous(wall: ShownWall) -> Bool {
-  wall.repaired_at is none and [wall.near, wall.far].any(face => face.findings?.is_severe() == true)
+  needs_warning(wall.near.findings, wall.far.findings, wall.repaired_at)
 }

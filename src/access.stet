@@ -36,6 +36,14 @@ pub fn wall(db: State, id: Str) -> Wall {
 }
 
 pub fn walls(db: State, quarter_id: Str) -> List<Wall> {
+  claim every wall in result {
+    wall.quarter_id == quarter_id and any id: Text { db.walls.row(id) == wall }
+  }
+
+  claim every id: Text {
+    if db.walls.row(id) is some(wall) and wall.quarter_id == quarter_id { result.has(wall) }
+  }
+
   db.walls.all_with_key(it => it.quarter, quarter_id).values()
 }
 
@@ -49,6 +57,10 @@ pub fn reports(db: State, id: FaceId) -> List<(Text, Report)> {
 }
 
 pub fn face(db: State, id: FaceId) -> Face {
+  // It has each report that's saved for this face and year, as it now reads, and nothing else.
+  claim every it: Sighting { result.sightings.has(it) == is_saved_on(db, id, it) }
+  claim result.choice == db.choices.row((id.wall_id, id.year, Int(id.side)))
+
   sightings = reports(db, id).map(((report_id, report)) => Sighting {
     report_id,
     revision: report.revision,
@@ -56,6 +68,13 @@ pub fn face(db: State, id: FaceId) -> Face {
   })
 
   Face { sightings, choice: db.choices.get(id.key()) }
+}
+
+pub spec fn is_saved_on(db: State, id: FaceId, sighting: Sighting) -> Bool {
+  db.reports.row(sighting.report_id) is some(report)
+    and report.face == id
+    and report.revision == sighting.revision
+    and report.observation.findings == sighting.findings
 }
 
 pub fn repair(db: State, wall_id: Str, year: Int) -> Repair? { db.repairs.get((wall_id, year)) }

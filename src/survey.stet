@@ -31,15 +31,49 @@ pub data ShownWall {
 }
 
 export query walls(_user: User, db: State, quarter_id: Text) -> List<ShownWall> {
+  claim if succeeds { is_survey_of(result, db, quarter_id) }
+
   in_quarter(db, quarter_id)
 }
 
 pub fn in_quarter(db: State, quarter_id: Str) -> List<ShownWall> {
+  claim if succeeds { is_survey_of(result, db, quarter_id) }
+
   year = access.quarter(db, quarter_id).year()
   access.walls(db, quarter_id).map(wall => paired(db, wall, year))
 }
 
+// Says that these are the quarter's walls, one for one, as they stand in its open year.
+pub spec fn is_survey_of(shown: [ShownWall], db: State, quarter_id: Str) -> Bool {
+  quarter = db.quarters.row(quarter_id) else return false
+  saved = access.walls(db, quarter_id)
+  shown.size == saved.size
+    and every i in 0..saved.size { shown[i].is_true_to(db, saved[i], quarter.replastering.year) }
+}
+
+// Says that this is what the rows saved for that wall's own two faces in that year come to.
+pub spec fn ShownWall.is_true_to(self, db: State, wall: Wall, year: Int) -> Bool {
+  near_id = FaceId { wall_id: @id, year, side: :near }
+  far_id = FaceId { wall_id: @id, year, side: :far }
+  (near, far) = (access.face(db, near_id), access.face(db, far_id))
+  @id == wall.id()
+    and @near.id == near_id
+    and @far.id == far_id
+    and @near.house_id == wall.house_id
+    and @far.house_id
+      == (if wall.beyond is :house(neighbor_id) { neighbor_id } else { wall.house_id })
+    and near.is_shown_as(@near.findings)
+    and far.is_shown_as(@far.findings)
+    and @near.awaits_choice == near.awaits_choice()
+    and @far.awaits_choice == far.awaits_choice()
+    and faces.is_verdict_of(@verdict, near, far)
+    and @worry == (@near.findings?.worry() else 0) + (@far.findings?.worry() else 0)
+    and faces.is_repair_date_of(@repaired_at, db.repairs.row((@id, year)), near, far)
+}
+
 pub fn paired(db: State, wall: Wall, year: Int) -> ShownWall {
+  claim if succeeds { result.is_true_to(db, wall, year) }
+
   (near_id, far_id) = (wall.face(year, :near), wall.face(year, :far))
   (near_face, far_face) = (access.face(db, near_id), access.face(db, far_id))
   (near, far) = (shown_face(db, wall, near_id, near_face), shown_face(db, wall, far_id, far_face))

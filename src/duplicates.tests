@@ -20,7 +20,7 @@ fn disagree() -> Scene {
   Scene { mason, sidi, street, clean_id, cracked_id }
 }
 
-fn look(client: TestClient, street: Street) -> Seen<Dispute> {
+pub fn look(client: TestClient, street: Street) -> Seen<Dispute> {
   Seen.of(client.send(Server.duplicates.list(street.quarter))[0].dispute)
 }
 

@@ -2,11 +2,13 @@ import test_tabs { css }
 import server/scenarios { TestClient, anonymous, wait }
 import ../share/findings { no_damage }
 import ./account { head_mason }
+import ./duplicates { look }
 import ./main { play }
 import ./people { surveyor }
 import ./repairs { first_job }
 import ./reports { amend, cracked, first_wall, report, take_back }
 import ./walls { add_street }
+import ./sheets
 
 pub fn day(text: Str) -> time.Date { time.Date.parse(text) else panic("not a date") }
 
@@ -119,6 +121,40 @@ test "a new year starts every face afresh, and keeps the old one as it was"
       "From 2 Touré: Not inspected",
       "Half-told",
     ]
+  })
+}
+
+test "a wall's history keeps its choice and its repair, which don't carry over" with scenarios {
+  play(() => {
+    (mason, awa) = (head_mason(), surveyor("Awa"))
+    street = add_street(mason)
+    kept_id = report(mason, street.cisse_toure, :near, cracked(:slight))
+    other_id = report(awa, street.cisse_toure, :near, cracked(:severe))
+    mason.send(Server.duplicates.choose(look(mason, street), kept_id))
+    mason.send(Server.repairs.set_done(first_job(mason, street), true))
+    late_calls = [
+      Server.duplicates.choose(look(mason, street), other_id),
+      Server.repairs.set_done(first_job(mason, street), false),
+    ]
+
+    as_left = first_wall(mason, street)
+    expect as_left.worry == 1 and as_left.repaired_at is not none
+
+    details = mason.send(Server.quarters.one(street.quarter)).details
+    today = QuarterDetails { ..details, replastering: day("2027-03-01") }
+    _ = mason.send(Server.quarters.update(street.quarter, Edit.of(details, today)))
+    mason.send(Server.quarters.open_next_survey(street.quarter, Seen.of(today), day("2028-04-08")))
+    for call in late_calls {
+      expect mason.send(call) fails e and e.message.starts_with("The survey of 2027 isn't open.")
+    }
+
+    // The history is still there if the wall is removed by mistake, and listed again.
+    mason.send(Server.walls.remove(street.cisse_toure))
+    sheet = mason.send(
+      Server.sheets.of_wall(mason.send(Server.walls.add(street.toure, :house(street.cisse))))
+    )
+    expect sheet.earlier == [as_left]
+    expect sheet.near.wall.verdict == :unseen and sheet.near.wall.repaired_at is none
   })
 }
 

@@ -40,6 +40,39 @@ pub State is saved_state.Stored {
     kept_history = tx.keeps_rule("an earlier year's reports never change", only_this_year)
     proved require kept_history
 
+    // Otherwise a report could name a quarter in which its year is still open.
+    on_own_wall = after.reports.all_new_values(
+      before.reports,
+      report => (report.face.wall_id, report.quarter_id),
+      ((wall_id, quarter_id)) => after.walls.get(wall_id)?.quarter_id == quarter_id,
+    )
+
+    kept_on_wall = tx.keeps_rule("a report is on a listed wall of its quarter", on_own_wall)
+    proved require kept_on_wall
+
+    choices_are_open = after.choices.all_changes(
+      before.choices,
+      ((wall_id, year, _), _, _) => after.is_open_for_wall(wall_id, year),
+    )
+    kept_old_choices = tx.keeps_rule("an earlier year's choices never change", choices_are_open)
+    proved require kept_old_choices
+
+    repairs_are_open = after.repairs.all_changes(
+      before.repairs,
+      ((wall_id, year), _, _) => after.is_open_for_wall(wall_id, year),
+    )
+    kept_old_repairs = tx.keeps_rule("an earlier year's repairs never change", repairs_are_open)
+    proved require kept_old_repairs
+
+    photos_are_open = after.photos.all_changes(before.photos, ((report_id, _), _, _) => {
+      report = before.reports.get(report_id) else return false
+      report.author == :member(tx.user_id) and after.is_open(report.quarter_id, report.face.year)
+    })
+
+    kept_photos =
+      tx.keeps_rule("photos change only on one's own report of this year", photos_are_open)
+    proved require kept_photos
+
     kept_years = tx.keeps_rule("an earlier year isn't reopened", years_go_forward(before, after))
     proved require kept_years
 
@@ -93,6 +126,10 @@ fn reports_are_in_open_years(before: State, after: State) -> Bool {
 
 fn State.is_open(self, quarter_id: Str, year: Int) -> Bool {
   @quarters.get(quarter_id) is some(quarter) and quarter.year() == year
+}
+
+fn State.is_open_for_wall(self, wall_id: Str, year: Int) -> Bool {
+  @walls.get(wall_id) is some(wall) and @is_open(wall.quarter_id, year)
 }
 
 fn years_go_forward(before: State, after: State) -> Bool {

@@ -62,6 +62,7 @@ fn add_report(
   }
 
   wall = Wall.between(quarter_id, house_id, beyond) else panic("no house is its own neighbor")
+  if db.walls.get(wall.id()) != wall { panic("the sample only reports on walls that it lists") }
   side: Side = if wall.house_id == house_id and report.facing is not :front_outside {
     :near
   } else {

@@ -1,5 +1,6 @@
 // These tests break each rule on purpose. The mutations never do, so nothing else would notice if
 // one were weakened.
+import server/attachments { fake_file }
 import ../share/findings { no_damage }
 import ./quarters { day }
 import ./rows { Author, Observation, Side }
@@ -16,6 +17,13 @@ fn report_by(author: Author, side: Side, year: Int = 2027) -> Report {
   }
 }
 
+fn photo_by(owner: Str) -> Private<SavedFile> {
+  Private(owner, SavedFile { file: fake_file(), name: "crack.png", media_type: "image/png" })
+}
+
+const old_choice = Choice { report_id: "old", among: [], mason_id: "mason" }
+const old_repair = Repair { covers: [], done_at: Moment.epoch() }
+
 // Awa has reported on both faces of one wall, and Sidi on its far face too.
 fn sample_state() -> State {
   var db = State {}
@@ -27,6 +35,10 @@ fn sample_state() -> State {
   db.reports.insert("alone", report_by(:member("awa"), :near))
   db.reports.insert("first", report_by(:member("awa"), :far))
   db.reports.insert("second", report_by(:member("sidi"), :far))
+  db.choices.insert(shared_wall.face(2026, :near).key(), old_choice)
+  db.repairs.insert(("a~b", 2026), old_repair)
+  db.photos.insert(("old", "1"), photo_by("awa"))
+  db.photos.insert(("first", "1"), photo_by("awa"))
   db
 }
 
@@ -120,4 +132,48 @@ test "an earlier year's reports never change, and it isn't reopened" {
   last_year = Quarter { name: "Sankoré", replastering: day("2026-04-10") }
   expect broken_rule("mason", db => db.quarters.put("q", last_year))
     == "an earlier year isn't reopened"
+}
+
+test "an earlier year's choices and repairs are never added, edited or removed" {
+  (near, far) = (shared_wall.face(2026, :near).key(), shared_wall.face(2026, :far).key())
+  choices_rule = "an earlier year's choices never change"
+  other_choice = Choice { ..old_choice, report_id: "other" }
+  expect broken_rule("mason", db => db.choices.remove(near)) == choices_rule
+  expect broken_rule("mason", db => db.choices.put(each(near, far), other_choice)) == choices_rule
+
+  repairs_rule = "an earlier year's repairs never change"
+  later = Repair { ..old_repair, done_at: Moment.epoch() + 24h }
+  expect broken_rule("mason", db => db.repairs.remove(("a~b", 2026))) == repairs_rule
+  expect broken_rule("mason", db => db.repairs.put(("a~b", each(2025, 2026)), later))
+    == repairs_rule
+}
+
+test "a report can't reach an earlier year by naming another quarter" {
+  rule = "a report is on a listed wall of its quarter"
+  late = Report { ..report_by(:member("mason"), :far, 2026), quarter_id: "behind" }
+  expect broken_rule("mason", db => {
+    db.quarters.put("behind", Quarter { name: "Konofia", replastering: day("2026-04-10") })
+    db.reports.put("new", late)
+  }) == rule
+
+  unlisted = Report {
+    ..report_by(:member("awa"), :near),
+    face: FaceId { wall_id: "a~west", year: 2027, side: :near },
+  }
+
+  expect broken_rule("awa", db => db.reports.put("new", unlisted)) == rule
+}
+
+test "photos change only on one's own report of this year" {
+  rule = "photos change only on one's own report of this year"
+  expect broken_rule("awa", db => db.photos.put(("first", "2"), photo_by("awa"))) == ""
+  expect broken_rule("awa", db => db.photos.remove(("first", "1"))) == ""
+  expect broken_rule("awa", db => db.photos.remove(("old", "1"))) == rule
+  expect broken_rule("mason", db => db.photos.remove(("first", "1"))) == rule
+  expect broken_rule(
+    "awa",
+    db => db.photos.put((each("old", "second", "gone"), "2"), photo_by("awa")),
+  ) == rule
+  expect broken_rule("awa", db => db.photos.put(("first", "2"), photo_by("sidi")))
+    == "only its owner adds or removes a photo"
 }

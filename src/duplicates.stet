@@ -54,6 +54,13 @@ export mutation choose(
   seen: Seen<Dispute>,
   report_id: Text,
 ) {
+  // What's saved as having been in front of the head mason is what their screen showed.
+  claim if succeeds {
+    db.choices.row(seen.value.face.key()) is some(choice)
+      and choice.report_id == report_id
+      and choice.among == seen.value.sightings
+  }
+
   id = seen.value.face
   access.check_open(db, access.wall(db, id.wall_id).quarter_id, id.year)
   face = access.face(db, id)

@@ -47,6 +47,14 @@ fn by_urgency(walls: [ShownWall]) -> List<ShownWall> {
 }
 
 export mutation set_done(_: Staff, edit db: State, edit tx: Tx, seen: Seen<Job>, is_done: Bool) {
+  // A repair covers just the damage that was on the head mason's screen.
+  claim if succeeds {
+    match db.repairs.row((seen.value.wall_id, seen.value.year)) {
+      some(repair) => is_done and repair.covers == seen.value.damage
+      none => not is_done
+    }
+  }
+
   Job { wall_id, year, .. } = seen.value
   access.check_open(db, access.wall(db, wall_id).quarter_id, year)
   job = Job(db, wall_id, year)

@@ -13,6 +13,16 @@ export mutation file(
   face: FaceId,
   observation: Observation,
 ) -> Text {
+  claim if succeeds {
+    db.reports.row(result) is some(saved)
+      and saved.face == face
+      and saved.author == :member(tx.user_id)
+      and saved.observation == observation
+  }
+
+  // The store's rules would all be kept by a server that refused everything.
+  claim if may_file(old db, old tx.user_id, face) { succeeds }
+
   quarter_id = access.wall(db, face.wall_id).quarter_id
   access.check_open(db, quarter_id, face.year)
   for (id, report) in access.reports(db, face) {
@@ -35,6 +45,17 @@ export mutation file(
   id
 }
 
+// Says that it's a listed wall's face in the open year, on which this person has no report yet.
+spec fn may_file(db: State, user_id: Text, face: FaceId) -> Bool {
+  wall = db.walls.row(face.wall_id) else return false
+  quarter = db.quarters.row(wall.quarter_id) else return false
+  quarter.replastering.year == face.year and every id: Text {
+    if db.reports.row(id) is some(report) and report.face == face {
+      report.author != :member(user_id)
+    }
+  }
+}
+
 export mutation correct(
   _user: User,
   edit db: State,
@@ -42,6 +63,8 @@ export mutation correct(
   id: Text,
   change: Edit<Observation>,
 ) -> Observation {
+  claim if succeeds { db.reports.row(id)?.observation == result }
+
   saved = access.own_report(db, tx, id)
   observation = change.over(saved.observation)
 

@@ -76,6 +76,27 @@ pub State is saved_state.Stored {
     kept_years = tx.keeps_rule("an earlier year isn't reopened", years_go_forward(before, after))
     proved require kept_years
 
+    // Otherwise a report that's corrected and then put back would revive a choice or a repair.
+    revisions_rise = after.reports.all_changes(before.reports, (_, old_report, new_report) => {
+      (some(was), some(now)) = (old_report, new_report) else return true
+      now.revision > was.revision
+    })
+
+    kept_revisions = tx.keeps_rule("a correction is a new revision", revisions_rise)
+    proved require kept_revisions
+
+    are_informed = choices_are_informed(before, after, tx.user_id)
+    kept_informed = tx.keeps_rule("a choice is its maker's own, among saved reports", are_informed)
+    proved require kept_informed
+
+    covers_saved = after.repairs.all_new_values(
+      before.repairs,
+      repair => repair.covers,
+      covers => covers.all(it => after.has_report(it)),
+    )
+    kept_covers = tx.keeps_rule("a repair covers only saved reports", covers_saved)
+    proved require kept_covers
+
     walls_stay = after.walls.all_old_rows(before.walls, it => not before.is_reported_this_year(it))
     kept_walls = tx.keeps_rule("a wall that has a report this year stays", walls_stay)
     proved require kept_walls
@@ -137,6 +158,20 @@ fn years_go_forward(before: State, after: State) -> Bool {
     (some(was), some(now)) = (old_quarter, new_quarter) else return true
     was.year() <= now.year()
   })
+}
+
+fn choices_are_informed(before: State, after: State, user_id: Text) -> Bool {
+  after.choices.all_changes(before.choices, (_, _, saved) => {
+    choice = saved else return true
+    choice.mason_id == user_id and choice.among.all(it => after.has_report(it))
+  })
+}
+
+// Whether that report is saved, and now reads just so.
+fn State.has_report(self, sighting: Sighting) -> Bool {
+  @reports.get(sighting.report_id) is some(report)
+    and report.revision == sighting.revision
+    and report.observation.findings == sighting.findings
 }
 
 fn guard_own_rows(before: State, after: State, edit tx: saved_state.Tx) {

@@ -7,7 +7,7 @@ import server/members
 import server/private_rows { Private }
 import server/saved_state
 import server/store
-import ./faces { Choice, Repair }
+import ./faces { Choice, Repair, Sighting }
 import ./roles { Role }
 import ./rows { Errand, FaceId, FaceKey, House, Name, Quarter, Report, Wall }
 

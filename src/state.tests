@@ -1,7 +1,7 @@
 // These tests break each rule on purpose. The mutations never do, so nothing else would notice if
 // one were weakened.
 import server/attachments { fake_file }
-import ../share/findings { no_damage }
+import ../share/findings { Findings, no_damage }
 import ./quarters { day }
 import ./rows { Author, Observation, Side }
 
@@ -176,4 +176,46 @@ test "photos change only on one's own report of this year" {
   ) == rule
   expect broken_rule("awa", db => db.photos.put(("first", "2"), photo_by("sidi")))
     == "only its owner adds or removes a photo"
+}
+
+test "a correction is a new revision, even of a note" {
+  noted = Report {
+    ..report_by(:member("awa"), :near),
+    observation: Observation { findings: no_damage, note: "Dark." },
+  }
+
+  expect broken_rule("awa", db => db.reports.put("alone", Report { ..noted, revision: 2 })) == ""
+  expect broken_rule("awa", db => db.reports.put("alone", Report { ..noted, revision: each(0, 1) }))
+    == "a correction is a new revision"
+}
+
+test "a choice or a repair names only reports that are saved, as they now read" {
+  saved = Sighting { report_id: "first", revision: 1, findings: no_damage }
+  unsaved = each(
+    Sighting { ..saved, report_id: "third" },
+    Sighting { ..saved, revision: 2 },
+    Sighting { ..saved, findings: Findings { ..no_damage, lean: :severe } },
+  )
+
+  key = shared_wall.face(2027, :far).key()
+  choice = Choice {
+    report_id: "first",
+    among: [saved, Sighting { ..saved, report_id: "second" }],
+    mason_id: "mason",
+  }
+
+  expect broken_rule("mason", db => db.choices.put(key, choice)) == ""
+  for forged in [
+    Choice { ..choice, among: [saved, unsaved] },
+    Choice { ..choice, mason_id: "fanta" },
+  ] {
+    expect broken_rule("mason", db => db.choices.put(key, forged))
+      == "a choice is its maker's own, among saved reports"
+  }
+
+  repair = Repair { covers: [saved], done_at: Moment.epoch() }
+  expect broken_rule("mason", db => db.repairs.put(("a~b", 2027), repair)) == ""
+  too_wide = Repair { ..repair, covers: [saved, unsaved] }
+  expect broken_rule("mason", db => db.repairs.put(("a~b", 2027), too_wide))
+    == "a repair covers only saved reports"
 }

@@ -35,16 +35,15 @@ pub fn wall(db: State, id: Str) -> Wall {
   db.walls.get(id) else fail calls.not_found("That wall isn't listed. It may have been removed.")
 }
 
-pub fn walls(db: State, quarter_id: Str) -> List<Wall> {
-  claim every wall in result {
-    wall.quarter_id == quarter_id and any id: Text { db.walls.row(id) == wall }
-  }
-
+// Returns each wall of a quarter, after its id.
+pub fn walls(db: State, quarter_id: Str) -> List<(Text, Wall)> {
+  claim every (id, wall) in result { db.walls.row(id) == wall and wall.quarter_id == quarter_id }
+  claim result.all_distinct(((id, _)) => id)
   claim every id: Text {
-    if db.walls.row(id) is some(wall) and wall.quarter_id == quarter_id { result.has(wall) }
+    if db.walls.row(id) is some(wall) and wall.quarter_id == quarter_id { result.has((id, wall)) }
   }
 
-  db.walls.all_with_key(it => it.quarter, quarter_id).values()
+  db.walls.all_with_key(it => it.quarter, quarter_id).to_list()
 }
 
 pub fn walls_of_house(db: State, house_id: Str) -> List<Wall> {

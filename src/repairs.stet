@@ -9,6 +9,7 @@ import server/sheets
 import ../share/findings { describe }
 import ./access
 import ./faces { Repair, Sighting }
+import ./rows { FaceId }
 import ./state { database, State }
 import ./survey { ShownWall }
 
@@ -25,21 +26,65 @@ fn Job.new(db: State, wall_id: Str, year: Int) -> Job {
 }
 
 export query list(_user: User, db: State, quarter_id: Text) -> List<ListedRepair> {
-  by_urgency(survey.in_quarter(db, quarter_id))
+  claim if succeeds and db.is_valid() { is_repair_list(result.map(it => it.wall), db, quarter_id) }
+  claim if db.is_valid() and survey.is_whole(db, quarter_id) { succeeds }
+
+  // The button and the badge on a wall's card are about that same wall.
+  claim if succeeds and db.is_valid() {
+    every it in result {
+      it.job.wall_id == it.wall.id and it.job.repaired_at == it.wall.repaired_at
+    }
+  }
+
+  in_quarter(db, quarter_id)
     .map(wall => ListedRepair { wall, job: Job(db, wall.id, wall.near.id.year) })
+}
+
+fn in_quarter(db: State, quarter_id: Str) -> List<ShownWall> {
+  claim if succeeds and db.is_valid() { is_repair_list(result, db, quarter_id) }
+
+  by_urgency(survey.in_quarter(db, quarter_id))
+}
+
+// Says that each saved wall of the quarter is listed once if a report of damage counts on it this
+// year, and that nothing else is listed.
+spec fn is_repair_list(listed: [ShownWall], db: State, quarter_id: Str) -> Bool {
+  year = db.quarters.row(quarter_id)?.replastering.year else return false
+  are_damaged = every shown in listed {
+    shown.is_current_in(db, quarter_id) and shown.verdict.has_damage()
+  }
+
+  are_all = every id: Text {
+    if db.walls.row(id)?.quarter_id == quarter_id and is_damaged(db, id, year) {
+      any shown in listed { shown.id == id }
+    }
+  }
+
+  are_damaged and are_all and listed.all_distinct(wall => wall.id) and is_by_urgency(listed)
+}
+
+spec fn is_damaged(db: State, wall_id: Text, year: Int) -> Bool {
+  access.face(db, FaceId { wall_id, year, side: :near }).shows_damage()
+    or access.face(db, FaceId { wall_id, year, side: :far }).shows_damage()
+}
+
+// Damage on both sides comes first, and then the most worrying.
+spec fn is_by_urgency(walls: [ShownWall]) -> Bool {
+  every i in 1..walls.size {
+    (above, below) = (walls[i - 1], walls[i])
+    if (above.verdict is :both_sides) == (below.verdict is :both_sides) {
+      above.worry >= below.worry
+    } else {
+      above.verdict is :both_sides
+    }
+  }
 }
 
 fn by_urgency(walls: [ShownWall]) -> List<ShownWall> {
   // No damaged wall is dropped or repeated, and no other is added.
   claim is_permutation(result, walls.filter(wall => wall.verdict.has_damage()))
-  claim every i in 1..result.size {
-    if result[i].verdict is :both_sides { result[i - 1].verdict is :both_sides }
-  }
-
-  claim every i in 1..result.size {
-    result[i - 1].worry >= result[i].worry
-      or (result[i - 1].verdict is :both_sides and result[i].verdict is not :both_sides)
-  }
+  claim if walls.all_distinct(wall => wall.id) { result.all_distinct(wall => wall.id) }
+  claim is_by_urgency(result)
 
   walls
     .filter(wall => wall.verdict.has_damage())
@@ -72,12 +117,12 @@ export mutation set_done(_: Staff, edit db: State, edit tx: Tx, seen: Seen<Job>,
 
 pub fn download(_caller: http.SignedIn<Text>, request: Request, id: Str) -> http.Response {
   database.read(request, db => {
-    walls = survey.in_quarter(db, id) catch _ { fail error.not_found() }
+    walls = in_quarter(db, id) catch _ { fail error.not_found() }
     var sheet = csv.Writer.for_people(',', [:words, :words, :words, :words, :words])
     sheet.write_row([
       "One side", "Found there", "Other side", "Found there", "Verdict", "Worry", "Repaired",
     ])
-    for wall in by_urgency(walls) { sheet.write_row(cells(wall)) }
+    for wall in walls { sheet.write_row(cells(wall)) }
     sheets.download("repairs.csv", sheet)
   })
 }

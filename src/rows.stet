@@ -48,9 +48,18 @@ pub fn Wall.between(quarter_id: Str, house_id: Str, beyond: Beyond) -> Wall? {
 
 // A wall is saved under an id that's made from its two sides, so it can't be listed twice.
 pub fn Wall.id(self) -> Text {
+  claim @has_id(result)
+
   match @beyond {
     :house(neighbor_id) => "{@house_id}~{neighbor_id}"
     :lane(compass) => "{@house_id}~{compass.name}"
+  }
+}
+
+pub spec fn Wall.has_id(self, id: Str) -> Bool {
+  match @beyond {
+    :house(neighbor_id) => id == "{@house_id}~{neighbor_id}"
+    :lane(compass) => id == "{@house_id}~{compass.name}"
   }
 }
 

@@ -116,8 +116,34 @@ pub State is saved_state.Stored {
     kept_once = checks.keeps_rule("a wall is listed once", under_own_id)
     proved require kept_once
 
-    guard_removals(before, after, edit checks)
+    guard_references(before, after, edit checks)
+
+    // A start has an empty `before`, and its proof needs to see each saved wall tested.
+    checks.guard_rule("a wall is listed once", before.walls.size() > 0 or after.has_valid_walls())
+    proved require if before.is_valid() and checks.have_passed() { after.is_valid() }
   }
+}
+
+// What the proofs about a whole quarter rest on. It's true of every State that the server holds.
+pub spec fn State.is_valid(self) -> Bool {
+  every id: Text {
+    if @walls.row(id) is some(wall) { wall.has_id(id) }
+  }
+}
+
+pub proof fn new_state_is_valid() { claim State {}.is_valid() }
+
+fn State.has_valid_walls(self) -> Bool {
+  claim if result { @is_valid() }
+
+  saved = @walls.all().to_list()
+  for done, (id, wall) in saved {
+    invariant every (earlier_id, earlier) in saved[..done] { earlier.has_id(earlier_id) }
+
+    if id != wall.id() { return false }
+  }
+
+  true
 }
 
 fn reports_are_signed(before: State, after: State, user_id: Text, is_head_mason: Bool) -> Bool {
@@ -184,16 +210,32 @@ fn guard_own_rows(before: State, after: State, edit tx: saved_state.Tx) {
   tx.guard_rule("only its owner adds or removes a photo", own_photos)
 }
 
-fn guard_removals(before: State, after: State, edit checks: saved_state.Checks) {
+fn guard_references(before: State, after: State, edit checks: saved_state.Checks) {
   quarters_stay = after.quarters.all_changes(before.quarters, (id, _, quarter) => {
     quarter is not none or after.houses.count_by(it => it.quarter, id) == 0
   })
 
   checks.guard_rule("a quarter that has houses stays", quarters_stay)
 
-  houses_stay = after.houses.all_changes(before.houses, (id, _, house) => {
-    house is not none or after.walls.count_by(it => it.house, id) == 0
+  houses_stay = after.houses.all_changes(before.houses, (id, old_house, new_house) => {
+    was = old_house else return true
+    new_house?.quarter_id == was.quarter_id or after.walls.count_by(it => it.house, id) == 0
   })
 
   checks.guard_rule("a house that has walls stays", houses_stay)
+
+  have_quarters =
+    after.houses.all_new_values(before.houses, it => it.quarter_id, id => after.quarters.has(id))
+  checks.guard_rule("a house's quarter is listed", have_quarters)
+
+  have_houses = after.walls.all_changes(before.walls, (_, _, saved) => {
+    after.has_houses_of(saved else return true)
+  })
+
+  checks.guard_rule("a wall's houses are in its quarter", have_houses)
+}
+
+pub fn State.has_houses_of(self, wall: Wall) -> Bool {
+  if wall.beyond is :house(id) and @houses.get(id)?.quarter_id != wall.quarter_id { return false }
+  @houses.get(wall.house_id)?.quarter_id == wall.quarter_id
 }

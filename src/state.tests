@@ -76,6 +76,26 @@ test "a row stays while others depend on it" {
   expect broken_rule("mason", db => db.quarters.remove("q")) == "a quarter that has houses stays"
   expect broken_rule("mason", db => db.houses.remove(each("a", "b")))
     == "a house that has walls stays"
+  expect broken_rule("mason", db => {
+    db.quarters.put("other", Quarter { name: "Konofia", replastering: day("2027-04-10") })
+    _ = db.houses.update("b", it => { it.quarter_id = "other" })
+  }) == "a house that has walls stays"
+}
+
+test "a house or a wall refers only to what's listed" {
+  stray = House { quarter_id: "other", number: 3, household: "Maïga" }
+  expect broken_rule("mason", db => db.houses.put("c", stray)) == "a house's quarter is listed"
+
+  lane_wall = Wall { ..shared_wall, beyond: :lane(:west) }
+  expect broken_rule("mason", db => db.walls.put(lane_wall.id(), lane_wall)) == ""
+  for wall in [
+    Wall { ..lane_wall, house_id: "c" },
+    Wall { ..lane_wall, beyond: :house("c") },
+    Wall { ..lane_wall, quarter_id: "other" },
+  ] {
+    expect broken_rule("mason", db => db.walls.put(wall.id(), wall))
+      == "a wall's houses are in its quarter"
+  }
 }
 
 test "only its author changes or withdraws a report" {

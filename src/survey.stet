@@ -31,24 +31,41 @@ pub data ShownWall {
 }
 
 export query walls(_user: User, db: State, quarter_id: Text) -> List<ShownWall> {
-  claim if succeeds { is_survey_of(result, db, quarter_id) }
+  claim if succeeds and db.is_valid() { is_survey_of(result, db, quarter_id) }
 
   in_quarter(db, quarter_id)
 }
 
 pub fn in_quarter(db: State, quarter_id: Str) -> List<ShownWall> {
-  claim if succeeds { is_survey_of(result, db, quarter_id) }
+  claim if succeeds and db.is_valid() { is_survey_of(result, db, quarter_id) }
+  claim if is_whole(db, quarter_id) { succeeds }
 
   year = access.quarter(db, quarter_id).year()
-  access.walls(db, quarter_id).map(wall => paired(db, wall, year))
+  access.walls(db, quarter_id).map(((_, wall)) => paired(db, wall, year))
 }
 
-// Says that these are the quarter's walls, one for one, as they stand in its open year.
+// Says that the quarter is listed, and so are its walls' houses, which the store checks on each
+// save.
+pub spec fn is_whole(db: State, quarter_id: Str) -> Bool {
+  db.quarters.has(quarter_id)
+    and every (_, wall) in access.walls(db, quarter_id) { db.has_houses_of(wall) }
+}
+
+// Says that these are the quarter's walls, each once, as they stand in its open year.
 pub spec fn is_survey_of(shown: [ShownWall], db: State, quarter_id: Str) -> Bool {
+  (every wall in shown { wall.is_current_in(db, quarter_id) })
+    and shown.all_distinct(wall => wall.id)
+    and every id: Text {
+      if db.walls.row(id)?.quarter_id == quarter_id {
+        any wall in shown { wall.id == id }
+      }
+    }
+}
+
+pub spec fn ShownWall.is_current_in(self, db: State, quarter_id: Str) -> Bool {
   quarter = db.quarters.row(quarter_id) else return false
-  saved = access.walls(db, quarter_id)
-  shown.size == saved.size
-    and every i in 0..saved.size { shown[i].is_true_to(db, saved[i], quarter.replastering.year) }
+  saved = db.walls.row(@id) else return false
+  saved.quarter_id == quarter_id and @is_true_to(db, saved, quarter.replastering.year)
 }
 
 // Says that this is what the rows saved for that wall's own two faces in that year come to.

@@ -26,8 +26,27 @@ pub fn ShownHouse.new(id: Str, house: House) -> ShownHouse {
   ShownHouse { id, name: house.name(), details: HouseDetails(house) }
 }
 
+pub spec fn ShownHouse.is_listed_in(self, db: State, quarter_id: Str) -> Bool {
+  saved = db.houses.row(@id) else return false
+  saved.quarter_id == quarter_id and saved.number == @details.number
+}
+
 // Returns them in the order of their numbers.
 pub fn in_quarter(db: State, quarter_id: Str) -> List<ShownHouse> {
+  claim succeeds == db.quarters.has(quarter_id)
+  claim if succeeds {
+    every it in result { it.is_listed_in(db, quarter_id) }
+  }
+
+  claim if succeeds { result.all_distinct(it => it.id) }
+  claim if succeeds {
+    every id: Text {
+      if db.houses.row(id)?.quarter_id == quarter_id {
+        any it in result { it.id == id }
+      }
+    }
+  }
+
   access.houses(db, quarter_id)
     .map(((id, house)) => ShownHouse(id, house))
     .sorted_by(house => house.details.number)

@@ -3,6 +3,7 @@ import server/scenarios { TestClient }
 import ../share/findings { Findings, no_damage }
 import ../share/plots { Compass }
 import ./account { head_mason }
+import ./houses { add_house }
 import ./main { play }
 import ./people { surveyor }
 import ./reports { cracked, report }
@@ -44,6 +45,17 @@ test "of two equally worrying visits, the one that completes more is first" with
     _ = report(mason, street.toure_maiga, :near, cracked(:slight))
     _ = report(mason, street.maiga_lane, :far, cracked(:slight))
     expect order(mason, street) == "Maïga 2, Cissé 2"
+  })
+}
+
+test "a full tie goes to the lower number, whichever house was listed first" with scenarios {
+  play(() => {
+    mason = head_mason()
+    street = add_street(mason)
+    sow = add_house(mason, street.quarter, 9, "Sow")
+    yaro = add_house(mason, street.quarter, 8, "Yaro")
+    _ = mason.send(Server.walls.add(sow, :house(yaro)))
+    expect order(mason, street) == "Maïga 0, Touré 0, Cissé 0, Yaro 0, Sow 0"
   })
 }
 

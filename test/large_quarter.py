@@ -1,13 +1,20 @@
 #!/usr/bin/env python3
-"""Surveys a quarter of 300 houses through the built server, kills it, and starts it again.
+"""Has four people survey a quarter of 300 houses through the built server.
 
-The verdicts, the repair list and the visits are then compared with ones that are worked out here.
+They file at the same time, and then correct, withdraw, choose and repair at random. Every wall, the
+repair list, the duplicates and the visits are compared with a plain model of NOTES.md as they go,
+after the server is killed, and in the next year's survey.
 """
+import collections
+import concurrent.futures
+import csv
 import datetime
 import http.client
 import json
 import os
+import pathlib
 import random
+import re
 import subprocess
 import tempfile
 import time
@@ -15,33 +22,56 @@ import uuid
 
 COLUMNS, ROWS = 20, 15
 WORRY = {"clear": 0, "slight": 1, "serious": 4, "severe": 16}
-LOGIN = {"email": "mason@example.com", "password": "a-long-password"}
+KINDS = ["cracks", "damp", "lean"]
+PASSWORD = "a-long-password"
+rng = random.Random(1)
+
+
+# ## The server and its users
 
 
 class Server:
-    def __init__(self, data):
-        self.data, self.cookie = data, ""
+    def __init__(self, folder):
+        self.data, self.log = f"{folder}/data", pathlib.Path(folder, "log")
 
     def __enter__(self):
-        settings = {"DATA": self.data, "ADMIN_EMAIL": LOGIN["email"], "ADMIN_PASSWORD": LOGIN["password"]}
-        self.process = subprocess.Popen(
-            [os.environ["PROGRAM"]], env=os.environ | settings, stderr=subprocess.DEVNULL
-        )
+        settings = {"DATA": self.data, "ADMIN_EMAIL": mason.email, "ADMIN_PASSWORD": PASSWORD, "SMTP": "log"}
+        with self.log.open("w") as log:
+            self.process = subprocess.Popen([os.environ["PROGRAM"]], env=os.environ | settings, stderr=log)
         return self
 
     def __exit__(self, *_):
         self.process.kill()
         self.process.wait()
 
-    def sign_in(self):
+    def wait_for(self, pattern):
         for _ in range(300):
-            try:
-                return self.call("account/sign_in", **LOGIN)
-            except ConnectionError:
-                time.sleep(0.1)
-        raise SystemExit("The server didn't start.")
+            if found := re.search(pattern, self.log.read_text(errors="replace")):
+                return found
+            time.sleep(0.1)
+        raise SystemExit(f"The server never logged {pattern}.")
 
-    def call(self, name, **arguments):
+    def invite(self, person):
+        mason.call("people/invite", name=person.name, email=person.email, role="surveyor")
+        code = self.wait_for(rf'to "{person.email}"[^#]*/reset#(\w+)"')[1]
+        person.call("reset/set_password", code=code, password=PASSWORD)
+        person.sign_in()
+
+
+class Person:
+    def __init__(self, name):
+        self.name, self.email, self.cookie = name, f"{name}@example.com", ""
+
+    def sign_in(self):
+        self.call("account/sign_in", email=self.email, password=PASSWORD)
+
+    def call(self, export, refusal=None, **arguments):
+        status, body = self.request("POST", f"/_calls/{export}", json.dumps(arguments))
+        answer = json.loads(body or "null")
+        assert (None if status == 200 else answer["kind"]) == refusal, (export, arguments, status, body)
+        return answer
+
+    def request(self, method, path, body=None):
         connection = http.client.HTTPConnection("127.0.0.1", int(os.environ["PORT"]), timeout=30)
         headers = {
             "content-type": "application/json",
@@ -49,84 +79,341 @@ class Server:
             "idempotency-key": str(uuid.uuid4()),
             "origin": os.environ["URL"],
         }
-        connection.request("POST", f"/_calls/{name}", json.dumps(arguments), headers)
+        connection.request(method, path, body, headers)
         reply = connection.getresponse()
-        body = reply.read()
+        text = reply.read().decode()
         connection.close()
-        assert reply.status == 200, (name, reply.status, body)
         self.cookie = reply.getheader("set-cookie", self.cookie).split(";")[0]
-        return json.loads(body or "null")
+        return reply.status, text
 
 
-def add_houses(server, quarter):
-    houses = {}
-    for y in range(ROWS):
-        for x in range(COLUMNS):
-            plot = {"left": x, "top": y, "right": x + 1, "bottom": y + 1}
-            details = {"number": len(houses) + 1, "household": "Touré", "plot": plot}
-            houses[x, y] = server.call("houses/add", quarter_id=quarter, details=details)
-    return houses
+mason = Person("mason")
+team = [mason, Person("awa"), Person("sidi"), Person("oumar")]
 
 
-def inspect(server, face, rng):
-    """Returns the worry of the report that it files, or None if it leaves the face unseen."""
-    if rng.random() < 0.3:
-        return None
-    findings = {kind: rng.choices(list(WORRY), [16, 2, 1, 1])[0] for kind in ["cracks", "damp", "lean"]}
-    server.call("reports/file", face=face, observation={"findings": findings})
-    return sum(WORRY[grade] for grade in findings.values())
+# ## The model
 
 
-def survey(server, houses, year):
-    """Returns what each wall's two houses saw, by the wall's id and then the house's."""
-    rng, walls = random.Random(1), {}
-    for (x, y), house in houses.items():
-        for neighbor in filter(None, [houses.get((x + 1, y)), houses.get((x, y - 1))]):
-            wall = server.call("walls/add", house_id=house, beyond={"house": neighbor})
-            walls[wall] = {
-                seen_from: inspect(server, {"wall_id": wall, "year": year, "side": side}, rng)
-                for side, seen_from in zip(["near", "far"], sorted([house, neighbor]))
-            }
-    return walls
+class Report:
+    """A correction is a new Report with the same id, so no earlier repair knows of it."""
+
+    def __init__(self, report_id=None):
+        self.id = report_id
+        self.grades = {kind: rng.choices(list(WORRY), [16, 2, 1, 1])[0] for kind in KINDS}
+        self.observation = {"findings": self.grades, "note": rng.choice(["", "", "It was dark."])}
 
 
-def check_sound_walls(shown, walls):
-    sound = {wall for wall, seen in walls.items() if list(seen.values()) == [0, 0]}
-    assert sound and {wall["id"] for wall in shown if wall["verdict"] == "sound"} == sound
+class Face:
+    def __init__(self, face_id, house):
+        self.id, self.house = face_id, house
+        self.reports = {}  # by author
+        self.kept = None  # the report that the head mason chose, until the reports change
+
+    def counted(self):
+        return [self.kept] if self.kept else list(self.reports.values())
+
+    def grades(self):
+        if not self.reports:
+            return None
+        return {kind: max((it.grades[kind] for it in self.counted()), key=WORRY.get) for kind in KINDS}
+
+    def worry(self):
+        return sum(WORRY[grade] for grade in (self.grades() or {}).values())
+
+    def awaits_choice(self):
+        return len(self.reports) > 1 and not self.kept
 
 
-def check_repairs(shown, walls):
-    urgency = {
-        wall: (all(seen.values()), sum(filter(None, seen.values())))
-        for wall, seen in walls.items()
-        if any(seen.values())
-    }
-    listed = [repair["wall"]["id"] for repair in shown]
-    assert sorted(listed) == sorted(urgency)
-    assert [urgency[wall] for wall in listed] == sorted(urgency.values(), reverse=True)
+class Wall:
+    def __init__(self, wall_id, year, near_house, far_house):
+        self.id = wall_id
+        self.faces = [
+            Face({"wall_id": wall_id, "year": year, "side": side}, house)
+            for side, house in [("near", near_house), ("far", far_house)]
+        ]
+        self.mended = None  # the reports of damage that counted when it was marked as repaired
+
+    def verdict(self):
+        inspected = sum(bool(face.reports) for face in self.faces)
+        damaged = sum(face.worry() > 0 for face in self.faces)
+        return [["unseen"], ["half_seen", "half_told"], ["sound", "one_side", "both_sides"]][inspected][damaged]
+
+    def worry(self):
+        return sum(face.worry() for face in self.faces)
+
+    def damage(self):
+        return {it for face in self.faces for it in face.counted() if set(it.grades.values()) != {"clear"}}
+
+    def is_repaired(self):
+        return self.mended is not None and self.damage() <= self.mended
 
 
-def check_visits(shown, walls):
-    scores = {}
-    for seen in walls.values():
-        for house in [house for house, worry in seen.items() if worry is None]:
-            scores[house] = scores.get(house, 0) + sum(filter(None, seen.values()))
-    assert {visit["house"]["id"]: visit["worry"] for visit in shown} == scores
-    assert [visit["worry"] for visit in shown] == sorted(scores.values(), reverse=True)
+class Quarter:
+    def __init__(self, name, columns, rows):
+        # Its replastering is today, so that the next survey can be opened. Midnight mustn't come first.
+        while time.time() % 86400 > 86390:
+            time.sleep(1)
+        today = datetime.datetime.now(datetime.timezone.utc).date()
+        self.year, self.details = today.year, {"name": name, "replastering": str(today)}
+        self.id = mason.call("quarters/add", details=self.details)
+        self.numbers, self.walls = {}, {}  # by house id, and by wall id
+
+        numbers = rng.sample(range(1, 1000), columns * rows)
+        grid = {(x, y): self.add_house(x, y, numbers.pop()) for y in range(rows) for x in range(columns)}
+        for (x, y), house in grid.items():
+            around = {"east": (x + 1, y), "north": (x, y - 1), "west": (x - 1, y), "south": (x, y + 1)}
+            for compass, square in around.items():
+                if square not in grid:
+                    self.add_wall(house, {"lane": compass}, [house, house])
+                elif compass in ["east", "north"]:
+                    self.add_wall(house, {"house": grid[square]}, sorted([house, grid[square]]))
+
+    def add_house(self, x, y, number):
+        plot = {"left": x, "top": y, "right": x + 1, "bottom": y + 1}
+        details = {"number": number, "household": "Touré", "plot": plot}
+        house = mason.call("houses/add", quarter_id=self.id, details=details)
+        self.numbers[house] = number
+        return house
+
+    def add_wall(self, house, beyond, seen_from):
+        wall_id = mason.call("walls/add", house_id=house, beyond=beyond)
+        self.walls[wall_id] = Wall(wall_id, self.year, *seen_from)
+
+    def open_next_survey(self):
+        self.year += 1
+        mason.call("quarters/open_next_survey", id=self.id, seen=self.details, replastering=f"{self.year}-12-31")
+        self.walls = {it.id: Wall(it.id, self.year, *(face.house for face in it.faces)) for it in self.walls.values()}
+
+    def faces(self):
+        return [face for wall in self.walls.values() for face in wall.faces]
+
+    def face(self, face_id):
+        return next(face for face in self.walls[face_id["wall_id"]].faces if face.id == face_id)
+
+    def read(self, query):
+        started = time.monotonic()
+        answer = mason.call(query, quarter_id=self.id)
+        slowest[query] = max(slowest[query], time.monotonic() - started)
+        return answer
 
 
-with tempfile.TemporaryDirectory() as folder:
-    next_year = datetime.date.today().year + 1
-    with Server(f"{folder}/data") as first:
-        first.sign_in()
-        quarter_id = first.call("quarters/add", details={"name": "Large", "replastering": f"{next_year}-04-01"})
-        surveyed = survey(first, add_houses(first, quarter_id), next_year)
+slowest = collections.defaultdict(float)  # in seconds, by query
+happened = collections.Counter()
 
-    with Server(f"{folder}/data") as second:
-        second.sign_in()
-        checks = {"survey/walls": check_sound_walls, "repairs/list": check_repairs, "visits/next": check_visits}
-        for query, check in checks.items():
-            started = time.monotonic()
-            answer = second.call(query, quarter_id=quarter_id)
-            print(f"{query}: {len(answer)} rows in {time.monotonic() - started:.3f} s")
-            check(answer, surveyed)
+
+# ## What people do, to the server and to the model
+
+
+def visit_houses(quarter):
+    """Everyone goes to some of the houses at the same time, without telling the others which."""
+    for person in team:
+        houses = {house for house in quarter.numbers if rng.random() < 0.2}
+        for face in quarter.faces():
+            if face.house in houses and rng.random() < 0.9:
+                face.reports[person] = Report()
+
+    def send_reports(person):
+        for face in quarter.faces():
+            if report := face.reports.get(person):
+                report.id = person.call("reports/file", face=face.id, observation=report.observation)
+
+    with concurrent.futures.ThreadPoolExecutor(len(team)) as pool:
+        list(pool.map(send_reports, team))
+
+
+def file(face):
+    person, report = rng.choice(team), Report()
+    if own := face.reports.get(person):
+        refusal = None if own.observation == report.observation else "invalid"
+        person.call("reports/file", refusal, face=face.id, observation=report.observation)
+        return "second report" if refusal else "same report"
+    report.id = person.call("reports/file", face=face.id, observation=report.observation)
+    outcome = "report after a choice" if face.kept else "report"
+    face.reports[person], face.kept = report, None
+    return outcome
+
+
+def correct(face):
+    author, old = rng.choice(list(face.reports.items()))
+    person, new = rng.choice([author, rng.choice(team)]), Report(old.id)
+    change = {"was": old.observation, "now": new.observation}
+    person.call("reports/correct", None if person is author else "forbidden", id=old.id, change=change)
+    if person is not author:
+        return "another's correction"
+    if new.observation == old.observation:
+        return "empty correction"
+    outcome = "correction after a choice" if face.kept else "correction"
+    face.reports[author], face.kept = new, None
+    return outcome
+
+
+def withdraw(face):
+    author, report = rng.choice(list(face.reports.items()))
+    person = rng.choice([author, rng.choice(team)])
+    refusal = None if person is author and len(face.reports) == 1 else "forbidden"
+    person.call("reports/withdraw", refusal, id=report.id, seen=report.observation)
+    if refusal:
+        return "duplicate's withdrawal" if person is author else "another's withdrawal"
+    del face.reports[author]
+    return "withdrawal"
+
+
+def change_reports(quarter, count):
+    faces = quarter.faces()
+    reported = [face for face in faces if face.reports]
+    for _ in range(count):
+        face = rng.choice(faces if rng.random() < 0.2 else reported)
+        happened[rng.choice([file, correct, withdraw] if face.reports else [file])(face)] += 1
+
+
+def choose_some(quarter):
+    disputes = {quarter.face(it["dispute"]["face"]): it["dispute"] for it in quarter.read("duplicates/list")}
+    for face in quarter.faces():
+        if len(face.reports) > 1 and rng.random() < 0.4:
+            report = rng.choice(list(face.reports.values()))
+            mason.call("duplicates/choose", seen=disputes[face], report_id=report.id)
+            happened["choice" if face.kept in [None, report] else "changed choice"] += 1
+            face.kept = report
+
+
+def repair_some(quarter):
+    jobs = {it["wall"]["id"]: it["job"] for it in quarter.read("repairs/list")}
+    for wall in quarter.walls.values():
+        if wall.damage() and rng.random() < 0.3:
+            is_done = not wall.is_repaired()
+            mason.call("repairs/set_done", seen=jobs[wall.id], is_done=is_done)
+            happened["undone repair" if not is_done else "repair after news" if wall.mended else "repair"] += 1
+            wall.mended = wall.damage() if is_done else None
+
+
+# ## Comparing the two
+
+
+def check_wall(shown, wall):
+    assert (shown["id"], shown["verdict"], shown["worry"]) == (wall.id, wall.verdict(), wall.worry()), shown
+    assert bool(shown.get("repaired_at")) == wall.is_repaired(), shown
+    for side, face in zip([shown["near"], shown["far"]], wall.faces):
+        grades = side.get("findings") and {kind: side["findings"][kind] for kind in KINDS}
+        assert (side["id"], side["house_id"], grades) == (face.id, face.house, face.grades()), shown
+        assert side["awaits_choice"] == face.awaits_choice(), shown
+    happened[wall.verdict()] += 1
+
+
+def check_walls(quarter):
+    shown = quarter.read("survey/walls")
+    assert sorted(wall["id"] for wall in shown) == sorted(quarter.walls)
+    for wall in shown:
+        check_wall(wall, quarter.walls[wall["id"]])
+
+    listed = next(it for it in mason.call("quarters/list") if it["quarter"]["id"] == quarter.id)
+    tallies = {it["verdict"]: it["walls"] for it in listed["tallies"]}
+    assert tallies == collections.Counter(wall.verdict() for wall in quarter.walls.values())
+
+
+def check_duplicates(quarter):
+    shown = quarter.read("duplicates/list")
+    disputed = [quarter.face(it["dispute"]["face"]) for it in shown]
+    assert collections.Counter(disputed) == {face: 1 for face in quarter.faces() if len(face.reports) > 1}
+    for duplicate, face in zip(shown, disputed):
+        assert {it["id"]: it["standing"] for it in duplicate["sheet"]["reports"]} == {
+            it.id: "duplicate" if not face.kept else "chosen" if it is face.kept else "set_aside"
+            for it in face.reports.values()
+        }, duplicate
+    assert quarter.read("duplicates/count_waiting") == sum(face.awaits_choice() for face in disputed)
+
+
+def check_repairs(quarter):
+    shown = quarter.read("repairs/list")
+    listed = [quarter.walls[repair["wall"]["id"]] for repair in shown]
+    assert collections.Counter(listed) == {wall: 1 for wall in quarter.walls.values() if wall.damage()}
+    urgency = [(wall.verdict() == "both_sides", wall.worry()) for wall in listed]
+    assert urgency == sorted(urgency, reverse=True)
+    for repair, wall in zip(shown, listed):
+        check_wall(repair["wall"], wall)
+
+    status, sheet = mason.request("GET", f"/repair-lists/{quarter.id}")
+    rows = [(f"{row[0]} / {row[2]}", int(row[5]), bool(row[6])) for row in csv.reader(sheet.splitlines()[1:])]
+    assert status == 200
+    assert rows == [(it["wall"]["name"], wall.worry(), wall.is_repaired()) for it, wall in zip(shown, listed)]
+
+
+def check_visits(quarter):
+    left, begun = collections.defaultdict(list), set()  # `left` has a wall for each face left, by house
+    for wall in quarter.walls.values():
+        for face in wall.faces:
+            if face.reports:
+                begun.add(face.house)
+            else:
+                left[face.house].append(wall)
+
+    expected = [
+        {
+            "house": house,
+            "worry": sum(wall.worry() for wall in walls),
+            "completes": sorted(wall.id for wall in walls if wall.damage()),
+            "faces_left": len(walls),
+            "is_begun": house in begun,
+        }
+        for house, walls in left.items()
+    ]
+    expected.sort(key=lambda it: (-it["worry"], -len(it["completes"]), -it["faces_left"], quarter.numbers[it["house"]]))
+    shown = quarter.read("visits/next")
+    assert len(shown) == len(expected)
+    for visit, model in zip(shown, expected):
+        completes = sorted(wall["id"] for wall in visit["completes"])
+        assert visit | {"house": visit["house"]["id"], "completes": completes} == model, (visit, model)
+        worries = [wall["worry"] for wall in visit["completes"]]
+        assert worries == sorted(worries, reverse=True), visit
+
+
+def check(*quarters):
+    for quarter in quarters:
+        for check_part in [check_walls, check_duplicates, check_repairs, check_visits]:
+            check_part(quarter)
+
+
+def survey(quarter, rounds):
+    visit_houses(quarter)
+    for _ in range(rounds):
+        choose_some(quarter)
+        repair_some(quarter)
+        check(quarter)
+        change_reports(quarter, len(quarter.walls) // 2)
+        check(quarter)
+
+
+with tempfile.TemporaryDirectory() as scratch:
+    with Server(scratch) as server:
+        server.wait_for("listening on")
+        mason.sign_in()
+        for surveyor in team[1:]:
+            server.invite(surveyor)
+        large, small = Quarter("Large", COLUMNS, ROWS), Quarter("Small", 4, 3)
+        survey(large, rounds=3)
+        survey(small, rounds=20)
+
+    with Server(scratch) as server:
+        server.wait_for("listening on")
+        check(large, small)
+        last_year = large.walls
+        large.open_next_survey()
+        check(large)
+        survey(large, rounds=1)
+        check(small)
+        for past in last_year.values():
+            earlier = mason.call("sheets/of_wall", id=past.id)["earlier"]
+            assert len(earlier) == (past.verdict() != "unseen"), earlier
+            for as_left in earlier:
+                check_wall(as_left, past)
+
+# A change to the odds above mustn't leave one of these cases untried.
+for case in [
+    *["unseen", "half_seen", "half_told", "sound", "one_side", "both_sides"],
+    *["report", "same report", "second report", "report after a choice"],
+    *["correction", "empty correction", "another's correction", "correction after a choice"],
+    *["withdrawal", "duplicate's withdrawal", "another's withdrawal"],
+    *["choice", "changed choice", "repair", "undone repair", "repair after news"],
+]:
+    assert happened[case] >= 10, (case, happened)
+for name, seconds in slowest.items():
+    print(f"{name}: at most {seconds:.3f} s")

@@ -1,12 +1,18 @@
 import server/access_test { Customer }
-import server/scenarios { anonymous }
+import server/scenarios { Reply, TestClient, anonymous, checkpoint }
 import server/two_worlds
-import ./account { head_mason }
+import ../share/findings { Findings, Grade, Place, Tilt, no_damage }
+import ./account { head_mason, mailed_code, signed_in }
+import ./duplicates { look }
 import ./main { play }
 import ./people { invited, surveyor }
 import ./photos { picture }
-import ./reports { cracked, report, take_back }
-import ./walls { add_street }
+import ./repairs { first_job }
+import ./reports { amend, cracked, report, take_back }
+import ./walls { Street, add_street }
+import ./sample
+import ./errands
+import ./reset
 
 // This finds each export by itself, and fails if a surveyor can see or change what's another's, or
 // use what's only for head masons. What the whole team is meant to share is listed here.
@@ -30,16 +36,43 @@ test "each route keeps users apart" with scenarios {
 }
 
 test "only head masons can tell what someone's email address is" with scenarios {
-  set_time_limit(5m)
+  set_time_limit(10m)
   two_worlds.run(play, worlds => {
     (mason, sidi) = (head_mason(), surveyor("Sidi"))
+    street = add_street(mason)
+    report_id = report(sidi, street.cisse_toure, :near, cracked(:slight))
     _ = worlds.secretly_either(
       owner: mason,
       outsiders: [sidi, anonymous()],
-      () => mason.post_call(Server.people.invite("Awa", "awa@example.com", :surveyor)),
-      () => mason.post_call(Server.people.invite("Awa", "eva@example.com", :surveyor)),
+      () => invite_two(mason, street, "awa", "oumar"),
+      () => invite_two(mason, street, "eva", "omari"),
     )
+
+    // two_worlds can't make up these calls by itself.
+    for outsider in [copy sidi, anonymous()] {
+      _ = outsider.post_call(Server.sample.load())
+      _ = outsider.post_call(Server.duplicates.choose(look(sidi, street), report_id))
+      _ = outsider.post_call(Server.repairs.set_done(first_job(sidi, street), false))
+      _ = outsider.post_call(Server.photos.add(report_id, picture()))
+      _ = outsider.post_call(Server.errands.announce(street.toure, :going))
+    }
   })
+}
+
+// One of them never accepts. The other joins, and does everything that shows others her name.
+fn invite_two(mason: TestClient, street: Street, mailbox: Str, idle_mailbox: Str) -> Reply {
+  since = checkpoint()
+  mason.send(Server.people.invite("Awa", "{mailbox}@example.com", :head_mason))
+  anonymous().send(Server.reset.set_password(mailed_code(mailbox, since), "a-password"))
+  awa = signed_in(mailbox)
+  report_id = report(awa, street.cisse_toure, :near, cracked(:severe))
+  awa.send(Server.duplicates.choose(look(awa, street), report_id))
+  awa.send(Server.repairs.set_done(first_job(awa, street), true))
+  awa.send(Server.errands.announce(street.toure, :going))
+
+  // The outsiders replay the scene's calls, so they'd otherwise sign in with her own password.
+  awa.send(Server.account.change_password("a-password", "another-password"))
+  mason.post_call(Server.people.invite("Oumar", "{idle_mailbox}@example.com", :surveyor))
 }
 
 test "another surveyor can't tell that a report has a photo" with scenarios {
@@ -63,6 +96,7 @@ fn set_up_users(name: Str) -> Customer {
   street = add_street(mason, "Quarter {name}")
   user.send(Server.photos.add(report(user, street.cisse_toure, :near, cracked(:slight)), picture()))
   take_back(user, report(user, street.maiga_lane, :near, cracked(:slight)), cracked(:slight))
+  send_every_answer(user, street.maiga_lane)
   Customer {
     people: [user],
     staff: [copy mason],
@@ -77,5 +111,25 @@ fn set_up_users(name: Str) -> Customer {
     ],
     refused: [(signed_out, "/_calls/account/me")],
     leavers: [(leaver, mason.new_call(Server.people.set_disabled(leaver_id, true)))],
+  }
+}
+
+// The access test can't find these by itself, since a person has only one report on a face.
+fn send_every_answer(user: TestClient, wall_id: Str) {
+  for i, grade in Grade.all {
+    (place, tilt) = (Place.all[i], Tilt.all[i % 2])
+    findings = Findings {
+      cracks: grade,
+      crack_place: place,
+      damp: grade,
+      damp_place: place,
+      lean: grade,
+      tilt,
+    }
+
+    id = report(user, wall_id, :far, findings)
+    amend(user, id, findings, no_damage)
+    amend(user, id, no_damage, findings)
+    take_back(user, id, findings)
   }
 }

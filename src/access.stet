@@ -100,7 +100,14 @@ pub fn check_open(db: State, quarter_id: Str, year: Int) {
   }
 }
 
+pub spec fn may_see_photo(db: State, user: User, report_id: Str, id: Str) -> Bool {
+  stored = db.photos.row((report_id, id)) else return false
+  stored.owner == user.id or user.role >= Role.head_mason.rank
+}
+
 pub fn photo(db: State, user: User, report_id: Str, id: Str) -> SavedFile? {
+  claim (result is not none) == may_see_photo(db, user, report_id, id)
+
   stored = try db.photos.get((report_id, id))
   copy try open_photo(user, stored)
 }

@@ -13,6 +13,7 @@ import ./walls { Street, add_street }
 import ./sample
 import ./errands
 import ./reset
+import ./sheets
 
 // This finds each export by itself, and fails if a surveyor can see or change what's another's, or
 // use what's only for head masons. What the whole team is meant to share is listed here.
@@ -80,11 +81,19 @@ test "another surveyor can't tell that a report has a photo" with scenarios {
   two_worlds.run(play, worlds => {
     (street, awa, sidi) = (add_street(head_mason()), surveyor("Awa"), surveyor("Sidi"))
     id = report(awa, street.cisse_toure, :near, cracked(:severe))
-    _ = worlds.secretly(
-      owner: awa,
-      outsiders: [sidi, anonymous()],
-      () => awa.post_call(Server.photos.add(id, picture())),
-    )
+    _ = report(sidi, street.cisse_toure, :near, no_damage)  // so that it's among the duplicates too
+    sheet = worlds.secretly(owner: awa, outsiders: [sidi, anonymous()], () => {
+      // The report is then full, which a refusal could give away.
+      for _ in 0..4 { awa.send(Server.photos.add(id, picture())) }
+      awa.post_call(Server.sheets.of_wall(street.cisse_toure))
+    })
+
+    photo_id = sheet.text_at("near.reports.0.photo_ids.0")
+    for outsider in [copy sidi, anonymous()] {
+      _ = outsider.get("/photos/{id}/{photo_id}")
+      _ = outsider.post_call(Server.photos.add(id, picture()))
+      _ = outsider.post_call(Server.photos.remove(id, photo_id))
+    }
   })
 }
 

@@ -19,6 +19,10 @@ fn Dispute.new(id: FaceId, face: Face) -> Dispute {
 }
 
 export query list(user: User, db: State, quarter_id: Text) -> List<Duplicate> {
+  claim if succeeds {
+    every it in result { it.sheet.is_fit_for(db, user) }
+  }
+
   var found = List<Duplicate>()
   for wall in survey.in_quarter(db, quarter_id) {
     for shown in [wall.near, wall.far] {

@@ -34,12 +34,21 @@ pub data HouseSheet { house: ShownHouse, faces: List<FaceSheet> }
 
 // The shared walls come first, since a neighbor's report may be waiting on them.
 export query of_house(user: User, db: State, id: Text) -> HouseSheet {
+  claim if succeeds and db.is_valid() { are_seen_from(result.faces, db, id) }
+
+  claim if succeeds {
+    every sheet in result.faces { sheet.is_fit_for(db, user) }
+  }
+
   house = access.house(db, id)
-  year = access.quarter(db, house.quarter_id).year()
   var visible = List<FaceSheet>()
   for saved in access.walls_of_house(db, id).sorted_by(wall => wall.beyond is :lane(_)) {
-    wall = survey.paired(db, saved, year)
+    invariant if db.is_valid() { are_seen_from(visible, db, id) }
+
+    wall = survey.paired(db, saved, access.quarter(db, saved.quarter_id).year())
     for face in [wall.near, wall.far] {
+      invariant if db.is_valid() { are_seen_from(visible, db, id) }
+
       if face.house_id == id { visible.push(face_sheet(db, user, wall, face)) }
     }
   }
@@ -48,6 +57,14 @@ export query of_house(user: User, db: State, id: Text) -> HouseSheet {
 }
 
 export query of_wall(user: User, db: State, id: Text) -> WallSheet {
+  claim if succeeds and db.is_valid() {
+    every sheet in [result.near, result.far] { sheet.is_current(db) and sheet.wall.id == id }
+  }
+
+  claim if succeeds {
+    result.near.is_fit_for(db, user) and result.far.is_fit_for(db, user)
+  }
+
   saved = access.wall(db, id)
   year = access.quarter(db, saved.quarter_id).year()
   wall = survey.paired(db, saved, year)
@@ -65,6 +82,8 @@ fn history(db: State, wall: Wall, open_year: Int) -> List<ShownWall> {
 }
 
 pub fn face_sheet(db: State, user: User, wall: ShownWall, face: ShownFace) -> FaceSheet {
+  claim result.is_fit_for(db, user)
+
   saved = access.face(db, face.id)
   reports = access.reports(db, face.id).map(((id, report)) => ShownReport {
     id,
@@ -77,6 +96,22 @@ pub fn face_sheet(db: State, user: User, wall: ShownWall, face: ShownFace) -> Fa
   })
 
   FaceSheet { wall, face, reports }
+}
+
+// Says that it's one of a wall's faces, as that wall stands in its quarter's open year.
+spec fn FaceSheet.is_current(self, db: State) -> Bool {
+  @wall.is_current_in(db, @wall.quarter_id) and (@face == @wall.near or @face == @wall.far)
+}
+
+spec fn are_seen_from(sheets: [FaceSheet], db: State, house_id: Str) -> Bool {
+  every sheet in sheets { sheet.is_current(db) and sheet.face.house_id == house_id }
+}
+
+// Says that it names no photo that this person may not see.
+pub spec fn FaceSheet.is_fit_for(self, db: State, user: User) -> Bool {
+  every report in @reports {
+    every id in report.photo_ids { access.may_see_photo(db, user, report.id, id) }
+  }
 }
 
 fn author_name(db: State, report: Report) -> Text {

@@ -1,7 +1,9 @@
+import tasks
 import test_tabs { css }
 import server/scenarios { TestClient, anonymous, becomes_true }
 import ../share/findings { Findings, no_damage }
 import ./account { head_mason }
+import ./duplicates { look }
 import ./main { play }
 import ./people { surveyor }
 import ./reports { amend, cracked, first_wall, report }
@@ -113,5 +115,31 @@ test "news of severe damage of any kind puts a repaired wall in the warning"
     tab = mason.open_tab("/quarters/{street.quarter}/repairs")
     expect tab.texts(css(".severe a")) == ["1 Cissé / 2 Touré"]
     expect tab.is_visible("0 of 1 wall repaired")
+  })
+}
+
+test "a severe report counts, even if it lands during a choice and a repair" with scenarios {
+  play(() => {
+    (mason, awa, sidi) = (head_mason(), surveyor("Awa"), surveyor("Sidi"))
+    street = add_street(mason)
+    slight_id = report(mason, street.cisse_toure, :near, cracked(:slight))
+    _ = report(awa, street.cisse_toure, :near, no_damage)
+    decisions = [
+      Server.duplicates.choose(look(mason, street), slight_id),
+      Server.repairs.set_done(first_job(mason, street), true),
+    ]
+
+    simulate(only: [], () => {
+      _ = tasks.map_index(3, i => {
+        if decisions.get(i) is some(decision) {
+          mason.send(decision) catch e { expect e.code == "changed_elsewhere" }
+        } else {
+          _ = report(sidi, street.cisse_toure, :near, cracked(:severe))
+        }
+      })
+
+      wall = first_wall(mason, street)
+      expect wall.worry == 16 and wall.near.awaits_choice and wall.repaired_at is none
+    })
   })
 }

@@ -1,0 +1,66 @@
+import calls { Edit, Seen }
+import server/access_test { Customer }
+import server/request_search
+import server/scenarios { TestClient }
+import ../share/findings { no_damage }
+import ./account { head_mason }
+import ./duplicates { look }
+import ./houses { HouseDetails, add_house }
+import ./main { play }
+import ./people { surveyor }
+import ./photos { picture }
+import ./quarters { QuarterDetails, add_quarter, day }
+import ./repairs { first_job }
+import ./reports { amend, cracked, report, take_back }
+import ./walls { add_street }
+
+// Some of the store's rules are only checked on each save, and a route that breaks one gets a 500.
+test "no generated request breaks a rule or panics" with scenarios {
+  set_time_limit(10m)
+  seed: request_search.Seed = each(0, 1)  // Each takes about half a minute.
+  request_search.run(play, seed, set_up_team, except: [
+    // The search can't get these to save anything, so scenes test them.
+    "POST /_calls/people/set_disabled",
+    "POST /_calls/people/set_role",
+    "POST /_calls/people/withdraw",
+    "POST /_calls/photos/remove",
+    "POST /_calls/reset/set_password",
+    "POST /_calls/sample/load",
+  ])
+}
+
+// The search replays these calls as other people, in other orders and with other values.
+fn set_up_team(name: Str) -> Customer {
+  (mason, user) = (head_mason(), surveyor(name))
+  street = add_street(mason, "Quarter {name}")
+  take_back(user, report(user, street.maiga_lane, :far, no_damage), no_damage)
+  id = report(user, street.cisse_toure, :near, cracked(:slight))
+  amend(user, id, cracked(:slight), cracked(:severe))
+  _ = report(mason, street.cisse_toure, :near, no_damage)
+  mason.send(Server.duplicates.choose(look(mason, street), id))
+  mason.send(Server.repairs.set_done(first_job(mason, street), true))
+  user.send(Server.photos.add(id, picture()))
+  change_houses(mason, street.quarter)
+  close_and_remove(mason, add_quarter(mason, "Spare {name}"))
+  Customer { people: [mason, user] }
+}
+
+fn change_houses(mason: TestClient, quarter_id: Str) {
+  _ = add_house(mason, quarter_id, 4, "Kontao")
+  _ = add_house(mason, quarter_id, 7, "Yaro")
+  unlisted = mason.send(Server.walls.unlisted(quarter_id))
+  mason.send(Server.walls.add_unlisted(quarter_id, Seen.of(unlisted)))
+  listed = mason.send(Server.houses.list(quarter_id))
+  renumbered = HouseDetails { ..listed[0].details, number: 9 }
+  _ = mason.send(Server.houses.update(listed[0].id, Edit.of(listed[0].details, renumbered)))
+  mason.send(Server.houses.remove(Seen.of(listed[4])))
+}
+
+fn close_and_remove(mason: TestClient, quarter_id: Str) {
+  details = mason.send(Server.quarters.one(quarter_id)).details
+  today = QuarterDetails { ..details, replastering: day("2027-03-01") }
+  next_year = QuarterDetails { ..details, replastering: day("2028-04-08") }
+  _ = mason.send(Server.quarters.update(quarter_id, Edit.of(details, today)))
+  mason.send(Server.quarters.open_next_survey(quarter_id, Seen.of(today), next_year.replastering))
+  mason.send(Server.quarters.remove(quarter_id, Seen.of(next_year)))
+}

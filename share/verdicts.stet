@@ -38,5 +38,9 @@ table pair(near: Condition, far: Condition) -> Verdict {
 
 // Whether the warning at the top of the repair list names this wall.
 pub fn needs_warning(near: Findings?, far: Findings?, repaired_at: Moment?) -> Bool {
+  // No lesser damage adds up to the worry of one severe finding.
+  spec is_severe = any face in [near, far] { face is some(found) and found.worry() >= 16 }
+  claim result == (is_severe and repaired_at is none)
+
   repaired_at is none and (near?.is_severe() == true or far?.is_severe() == true)
 }

@@ -58,6 +58,7 @@ pub fn reports(db: State, id: FaceId) -> List<(Text, Report)> {
 pub fn face(db: State, id: FaceId) -> Face {
   // It has each report that's saved for this face and year, as it now reads, and nothing else.
   claim every it: Sighting { result.sightings.has(it) == is_saved_on(db, id, it) }
+  claim result.sightings.all_distinct(it => it.report_id)
   claim result.choice == db.choices.row((id.wall_id, id.year, Int(id.side)))
 
   sightings = reports(db, id).map(((report_id, report)) => Sighting {

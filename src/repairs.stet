@@ -95,7 +95,7 @@ export mutation set_done(_: Staff, edit db: State, edit tx: Tx, seen: Seen<Job>,
   // A repair covers just the damage that was on the head mason's screen.
   claim if succeeds {
     match db.repairs.row((seen.value.wall_id, seen.value.year)) {
-      some(repair) => is_done and repair.covers == seen.value.damage
+      some(repair) => is_done and repair.covers == seen.value.damage and repair.done_at == tx.now
       none => not is_done
     }
   }

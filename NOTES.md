@@ -18,12 +18,13 @@
 - Nobody overwrites or withdraws another person's report, or files one in their name. Not even a head mason can.
 - Only a head mason chooses between duplicates, which are two people's reports on the same face in the same year. So nobody can withdraw a report that has a duplicate, since that would be choosing the other.
 - A choice never hides a report that the head mason hadn't seen. If a report on that face is added or corrected, the choice has to be made again.
-- Once the next year's survey is open, the earlier reports never change.
+- Once the next year's survey is open, the earlier reports never change, and nor do their photos, choices and repairs.
 
 ### Walls
 - Two houses share at most one listed wall, whichever is named first, and it appears at most once in the repair list.
 - A wall is called sound only when both faces have been inspected this year and found free of damage. A repair doesn't make it sound.
 - Damage seen on both faces comes before any that's seen on one.
+- A repaired wall goes back on the list if a report that shows damage is added or corrected afterwards, or if one that had been set aside comes to count.
 - A wall that has a report this year can't be removed, and nor can a house that has a wall, or a quarter that has a house.
 
 ## Other rules
@@ -34,7 +35,8 @@
 - A report is half-told when it shows damage and nobody has inspected the other face.
 - The next visit is the house with the highest score. Ties go to the one that completes more reports, then to the one with more faces left, and then to the lower number. A house that was only partly surveyed stays in the list.
 - "I'm going" and "Nobody home" last until midnight in Mali, which keeps UTC. Only one person at a time can be going to a house, though anyone may still report on it.
-- A repaired wall goes back on the list if a report that shows damage is added or corrected afterwards, or if one that had been set aside comes to count.
+- A wall that went back on the list shows as repaired again, with its old date, if the news is withdrawn, corrected to no damage or set aside.
+- A wall with only earlier years' reports can be removed. Its history comes back if it's listed again.
 - House numbers are unique within a quarter. A house needn't be on the plan, and two can't overlap there.
 - A survey belongs to the year of its replastering day. That day is set for this year or next, never in the past, and can be moved within its year. Reports are still taken after it, until the next survey is opened, which can't be done before that day. A wall's screen shows its findings from the last ten years.
 - An archived quarter is folded away on the first screen, and otherwise works as before.

@@ -12,18 +12,31 @@ Open http://127.0.0.1:8080, sign in as that head mason, and load the sample quar
 Start reading at src/rows.stet for the data, src/rules.stet for how it may change, and src/faces.stet for how reports become a verdict. The screens are in site/src/.
 
 ## What's proved, and what's only tested
-| Proved | Only tested |
-|-|-|
-| No call changes or withdraws another person's report, or files one in another's name, apart from the sample's made-up surveyors | That your own report is saved as you wrote it |
-| Only a head mason saves a choice between duplicates, and a report that has a duplicate is never withdrawn | That the choice is among the reports that were on their screen, and lapses when those change |
-| Given the reports on its two faces, a wall is sound exactly when both have one and none that counts shows damage. If a wall isn't called damaged, any report of damage on it is one that a head mason's choice set aside | Fetching the right reports for each face, and merging duplicates into the worst of each kind |
-| Every wall is saved under an id made from its sides, which is the same whichever house is named first | That the repair list is given each of the quarter's walls once |
-| The repair list keeps each damaged wall that it's given exactly once, with damage on both sides first and then the most worrying | Adding up a wall's worry |
-| The visits are in order of worry, and none with a face left is dropped | Which half-told reports a visit completes, and their sum |
-| Only a head mason changes quarters, houses, walls or repairs. A wall with a report this year stays, and an earlier year's reports never change | That a house with walls and a quarter with houses stay, which is also checked on every save |
-| One function alone opens a saved photo, and only for its owner or a head mason | That it's asked about the real caller, and that no reply gives away a photo or an email address |
+These are proved of every change that the server makes, and checked on each save too (src/rules.stet):
+- Nobody changes or withdraws another person's report or its photos, or files one in another's name, apart from the sample's made-up surveyors. A report that has a duplicate is never withdrawn.
+- Only a head mason saves a choice, or changes quarters, houses, walls or repairs.
+- A choice or a repair names only reports that are saved, as they then read, and each correction is a new revision.
+- An earlier year's reports, photos, choices and repairs never change, and a quarter's year never goes back.
+- Every wall is saved under an id made from its sides, which is the same whichever house is named first. A wall with a report this year stays, and a report is only filed on a listed wall. The sample checks that last rule as it loads.
 
-The proofs take Stet's store and sign-in on trust, and nothing about the page is proved. Its tests read back the lists, figures and drawings, with several people at once, lost replies and restarts. test/large_quarter.py checks a quarter of 300 houses against a plain model.
+These are proved of particular calls:
+
+| Proved | Where it stops, and the rest is only tested |
+|-|-|
+| A person's first report on a listed wall's face in the open year is accepted, and saved as they wrote it | That a valid correction, withdrawal, choice or repair is accepted, and that a correction saves what was typed |
+| A face shows the worst grade of each kind among its reports, or else the grades of the one that was chosen among just those reports. It never looks better than a report says, unless a head mason saw that very report and chose another | Which place or tilt goes with a merged grade, and the list of duplicates with its badges |
+| A choice or a repair records just the reports that the head mason's page sent back | That the page sends back what it showed |
+| In a quarter's walls, the repair list and the sheets, a wall's verdict, grades, worry and repair date are what the rows saved for its own two faces in the open year come to. It's sound exactly when both faces have a report, and none that counts shows damage | Names and labels, that a sheet leaves out no face or report, a wall's earlier years, and the counts on the first screen |
+| The repair list has each of the quarter's damaged walls exactly once and no others, with damage on both sides first and then the most worrying | Writing that list as a spreadsheet |
+| A wall shows as repaired exactly while its repair covers every report of damage that counts. Any other report of damage that no head mason has passed over puts it back on the list, and a severe one makes it due a warning | That the page draws the warning for those walls |
+| The visits have each house with a face left, once. A visit completes just the walls that show damage on one face and have the other left in that house, and its worry is their sum. They go by worry, then walls completed, then faces left, and then the lower number | The order of the walls within a visit, and who is going where |
+| One function alone opens a saved photo, and only for its owner or a head mason. The sheets and the duplicates name only photos that their caller may see | That the photo's own route asks about the real caller. That no reply or refusal gives away a photo or an email address in another way, though timing isn't tested |
+
+A quarter's walls, repair list and visits are proved never to be refused while it and its walls' houses are listed.
+
+These are checked on each save, and aren't proved: a house's quarter and a wall's houses are listed and stay so, nobody says where someone else is going, a photo is saved as its sender's, and only a head mason sets another's name.
+
+The proofs take Stet's store and sign-in on trust, and say nothing of a call that panics. Nothing about the page is proved. Its tests read back the lists, figures and drawings, with several people at once, lost replies and restarts, though each race is tried in only about ten orders. test/large_quarter.py has four people survey 300 houses for two years on the built server, and compares it with a plain model.
 
 ## Limits
 Saving a report needs a connection, though the answers to an unsent one usually stay on the phone. Photos are kept as they were taken, at full size and with any location in them. The printed repair list hasn't been checked on paper.

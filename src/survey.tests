@@ -1,8 +1,10 @@
+import calls { Edit }
 import test_tabs { BrowserTab, css }
 import server/scenarios { becomes_true }
 import ../share/findings { no_damage }
+import ../share/plots { Plot }
 import ./account { head_mason }
-import ./houses { add_house }
+import ./houses { HouseDetails, add_house }
 import ./main { play }
 import ./people { surveyor }
 import ./reports { cracked, report }
@@ -49,6 +51,26 @@ test "the overview counts and draws each wall, and follows the reports" with sce
     tab.click("Register")
     expect tab.texts(css("tbody .status")) == ["Not visited", "Surveyed", "Partly surveyed"]
     expect tab.texts(css("tbody tr > :nth-child(4)")) == ["0 of 2", "2 of 2", "3 of 4"]
+  })
+}
+
+test "a sound lane wall isn't drawn over the shared wall on the same side of its house"
+    with scenarios, test_tabs {
+  play(() => {
+    mason = head_mason()
+    street = add_street(mason)
+
+    // The Cissé house now reaches past the Touré house, to the north and to the south.
+    was = mason.send(Server.houses.list(street.quarter))[0].details
+    longer = HouseDetails { ..was, plot: Plot { left: 3, top: 0, right: 6, bottom: 9 } }
+    _ = mason.send(Server.houses.update(street.cisse, Edit.of(was, longer)))
+    lane_wall = mason.send(Server.walls.add(street.cisse, :lane(:east)))
+    for side in Side.all { _ = report(mason, lane_wall, side, no_damage) }
+    _ = report(mason, street.cisse_toure, :near, no_damage)
+
+    tab = mason.open_tab("/quarters/{street.quarter}")
+    expect drawn(tab, :half_seen) == "M240 89L240 191"
+    expect drawn(tab, :sound) == "M240 9L240 71M240 209L240 351"
   })
 }
 

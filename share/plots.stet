@@ -26,7 +26,7 @@ pub fn Plot.joined(self, other: Plot) -> Plot {
 // A stretch of one of the grid's lines.
 pub data Line { x1: Int, y1: Int, x2: Int, y2: Int }
 
-pub fn Plot.edge(self, compass: Compass) -> Line {
+fn Plot.edge(self, compass: Compass) -> Line {
   match compass {
     :north => Line { x1: @left, y1: @top, x2: @right, y2: @top }
     :east => Line { x1: @right, y1: @top, x2: @right, y2: @bottom }
@@ -34,6 +34,9 @@ pub fn Plot.edge(self, compass: Compass) -> Line {
     :west => Line { x1: @left, y1: @top, x2: @left, y2: @bottom }
   }
 }
+
+// Returns the stretches of one side that face open ground, which is where a lane wall stands.
+pub fn Plot.frontage(self, compass: Compass, _placed: [Plot]) -> List<Line> { [@edge(compass)] }
 
 // Returns the line along which two plots touch. Meeting at a corner doesn't count.
 pub fn Plot.border(self, other: Plot) -> Line? {

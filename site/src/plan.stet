@@ -29,8 +29,8 @@ pub view Plan(
       />
     }
     for wall in walls {
-      line = line_of(wall, @placed) else continue
-      <WallLine wall={wall} line={line}/>
+      lines = lines_of(wall, @placed)
+      if not lines.is_empty() { <WallLines wall={wall} lines={lines}/> }
     }
   </svg>
 }
@@ -58,10 +58,8 @@ view HouseShape(quarter_id: Str, house: ShownHouse, plot: Plot, stage: Stage, is
   </g>
 }
 
-// A wall stops short of its corners, so that two in a row can be told apart.
-view WallLine(wall: ShownWall, line: Line) {
-  (dx, dy) = if line.x1 == line.x2 { (0, 9) } else { (9, 0) }
-  path: Text = "M{line.x1 * square + dx} {line.y1 * square + dy}L{line.x2 * square - dx} {line.y2 * square - dy}"
+view WallLines(wall: ShownWall, lines: List<Line>) {
+  path = lines.map(path_along).join("")
 
   <g class="wall verdict-{wall.verdict.name}">
     <a href="/quarters/{wall.quarter_id}/walls/{wall.id}">
@@ -72,9 +70,15 @@ view WallLine(wall: ShownWall, line: Line) {
   </g>
 }
 
+// A wall stops short of its corners, so that two in a row can be told apart.
+fn path_along(line: Line) -> Text {
+  (dx, dy) = if line.x1 == line.x2 { (0, 9) } else { (9, 0) }
+  "M{line.x1 * square + dx} {line.y1 * square + dy}L{line.x2 * square - dx} {line.y2 * square - dy}"
+}
+
 pub view Legend(all_houses: List<ShownHouse>, walls: List<ShownWall>) {
   live placed = plots_by_house(all_houses)
-  live undrawn = walls.count(wall => line_of(wall, @placed) is none)
+  live undrawn = walls.count(wall => lines_of(wall, @placed).is_empty())
 
   <ul class="legend">
     for verdict in Verdict.all {
@@ -103,11 +107,12 @@ fn plots_by_house(all_houses: [ShownHouse]) -> Map<Text, Plot> {
   placed
 }
 
-// Returns none if one of the wall's houses isn't on the plan, or the two don't touch there.
-fn line_of(wall: ShownWall, placed: Map<Text, Plot>) -> Line? {
-  near = try placed.get(wall.near.house_id)
-  if wall.lane is some(compass) { return near.edge(compass) }
-  near.border(try placed.get(wall.far.house_id))
+// There are none if one of the wall's houses isn't on the plan, or the two don't touch there.
+fn lines_of(wall: ShownWall, placed: Map<Text, Plot>) -> List<Line> {
+  near = placed.get(wall.near.house_id) else return []
+  if wall.lane is some(compass) { return near.frontage(compass, placed.values()) }
+  far = placed.get(wall.far.house_id) else return []
+  [near.border(far) else return []]
 }
 
 // Frames the houses, with enough ground around a small group that they aren't drawn huge.

@@ -38,6 +38,7 @@
 - A wall that went back on the list shows as repaired again, with its old date, if the news is withdrawn, corrected to no damage or set aside.
 - A wall with only earlier years' reports can be removed. Its history comes back if it's listed again.
 - House numbers are unique within a quarter. A house needn't be on the plan, and two can't overlap there.
+- The plan draws a lane wall only where its side of the house faces open ground. If other houses cover that whole side, the wall is in the register alone.
 - A survey belongs to the year of its replastering day. That day is set for this year or next, never in the past, and can be moved within its year. Reports are still taken after it, until the next survey is opened, which can't be done before that day. A wall's screen shows its findings from the last ten years.
 - An archived quarter is folded away on the first screen, and otherwise works as before.
 - A report has up to four photos, of up to 8 MB each. They go when it's withdrawn.

@@ -26,6 +26,17 @@ pub fn Plot.joined(self, other: Plot) -> Plot {
 // A stretch of one of the grid's lines.
 pub data Line { x1: Int, y1: Int, x2: Int, y2: Int }
 
+fn Line.has_length(self) -> Bool { (@x1 == @x2 and @y1 < @y2) or (@y1 == @y2 and @x1 < @x2) }
+
+// Returns what's left of it on either side of `gap`.
+fn Line.without(self, gap: Line) -> List<Line> {
+  (x1, x2) = (max(@x1, gap.x1), min(@x2, gap.x2))
+  (y1, y2) = (max(@y1, gap.y1), min(@y2, gap.y2))
+  if not Line { x1, y1, x2, y2 }.has_length() { return [copy self] }
+  ends = [Line { ..self, x2: x1, y2: y1 }, Line { ..self, x1: x2, y1: y2 }]
+  ends.filter(line => line.has_length())
+}
+
 fn Plot.edge(self, compass: Compass) -> Line {
   match compass {
     :north => Line { x1: @left, y1: @top, x2: @right, y2: @top }
@@ -36,13 +47,22 @@ fn Plot.edge(self, compass: Compass) -> Line {
 }
 
 // Returns the stretches of one side that face open ground, which is where a lane wall stands.
-pub fn Plot.frontage(self, compass: Compass, _placed: [Plot]) -> List<Line> { [@edge(compass)] }
+pub fn Plot.frontage(self, compass: Compass, placed: [Plot]) -> List<Line> {
+  var open: List<Line> = [@edge(compass)]
+  for other in placed {
+    shared = @border(other) else continue
+    open = open.flat_map(line => line.without(shared))
+  }
+
+  open
+}
 
 // Returns the line along which two plots touch. Meeting at a corner doesn't count.
 pub fn Plot.border(self, other: Plot) -> Line? {
   (x1, x2) = (max(@left, other.left), min(@right, other.right))
   (y1, y2) = (max(@top, other.top), min(@bottom, other.bottom))
-  if (x1 == x2 and y1 < y2) or (y1 == y2 and x1 < x2) { Line { x1, y1, x2, y2 } } else { none }
+  line = Line { x1, y1, x2, y2 }
+  if line.has_length() { line } else { none }
 }
 
 test "plots share a border only where they touch along a side" {

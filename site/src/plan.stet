@@ -107,7 +107,8 @@ fn plots_by_house(all_houses: [ShownHouse]) -> Map<Text, Plot> {
   placed
 }
 
-// There are none if one of the wall's houses isn't on the plan, or the two don't touch there.
+// There are none if one of the wall's houses isn't on the plan, or the two don't touch there. Nor
+// are there for a lane wall whose whole side is against other houses.
 fn lines_of(wall: ShownWall, placed: Map<Text, Plot>) -> List<Line> {
   near = placed.get(wall.near.house_id) else return []
   if wall.lane is some(compass) { return near.frontage(compass, placed.values()) }

@@ -43,3 +43,14 @@ test "a wall's screen pairs the neighbors' reports, and draws each" with scenari
     expect tab.attribute(css("section:first-child .lean rect"), "transform") == "rotate(-16 5 17)"
   })
 }
+
+test "a surveyor is warned that the wall leans toward her, if it leans away from next door"
+    with scenarios, test_tabs {
+  play(() => {
+    (street, awa) = (add_street(head_mason()), surveyor("Awa"))
+    found = Findings { ..cracked(:serious), crack_place: :left, lean: :severe, tilt: :away }
+    _ = report(surveyor("Sidi"), street.cisse_toure, :near, found)
+    tab = awa.open_tab("/quarters/{street.quarter}/visits/{street.toure}")
+    expect tab.has_text(css(".hint"), "Serious cracks on the right. Severe lean toward this side")
+  })
+}

@@ -1,10 +1,11 @@
 import test_tabs { css }
 import server/scenarios
-import ../share/findings { Findings, no_damage }
+import ../share/findings { Findings, Place, describe, no_damage }
 import ./account { head_mason }
 import ./main { play }
 import ./people { surveyor }
-import ./reports { cracked, report }
+import ./reports { cracked, report, take_back }
+import ./rows { Side }
 import ./walls { add_street }
 
 test "a wall's screen pairs the neighbors' reports, and draws each" with scenarios, test_tabs {
@@ -52,5 +53,57 @@ test "a surveyor is warned that the wall leans toward her, if it leans away from
     _ = report(surveyor("Sidi"), street.cisse_toure, :near, found)
     tab = awa.open_tab("/quarters/{street.quarter}/visits/{street.toure}")
     expect tab.has_text(css(".hint"), "Serious cracks on the right. Severe lean toward this side")
+  })
+}
+
+// Damage as it lies on the ground, whoever is looking. The street's walls all run from north to
+// south, and their near faces are on the west.
+type Spot = north_end | middle | south_end | whole_length
+data Damage { cracks: Spot, damp: Spot, leans_west: Bool }
+
+table place_from(side: Side, spot: Spot) -> Place {
+  _     | :middle       => :middle
+  _     | :whole_length => :all_along
+  :near | :north_end    => :left
+  :near | :south_end    => :right
+  :far  | :north_end    => :right
+  :far  | :south_end    => :left
+}
+
+fn Damage.seen_from(self, side: Side) -> Findings {
+  Findings {
+    cracks: :slight,
+    crack_place: place_from(side, @cracks),
+    damp: :serious,
+    damp_place: place_from(side, @damp),
+    lean: :severe,
+    tilt: if @leans_west == (side is :near) { :toward } else { :away },
+  }
+}
+
+test "a house's sheet puts the other face's damage where its reader would find it"
+    with scenarios, test_tabs {
+  play(() => {
+    mason = head_mason()
+    street = add_street(mason)
+    (wall_id, house_id, here, there) = each(
+      (street.cisse_toure, street.cisse, Side.near, Side.far),
+      (street.cisse_toure, street.toure, Side.far, Side.near),
+      (street.maiga_lane, street.maiga, Side.near, Side.far),
+      (street.maiga_lane, street.maiga, Side.far, Side.near),
+    )
+
+    tab = mason.open_tab("/quarters/{street.quarter}/visits/{house_id}")
+    for cracks in Spot.all {
+      for damp in Spot.all {
+        for leans_west in [true, false] {
+          damage = Damage { cracks, damp, leans_west }
+          id = report(mason, wall_id, there, damage.seen_from(there))
+          tab.reload()
+          expect tab.texts(css(".hint"))[0].cut_text(": ").1 == describe(damage.seen_from(here))
+          take_back(mason, id, damage.seen_from(there))
+        }
+      }
+    }
   })
 }

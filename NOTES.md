@@ -33,6 +33,7 @@
 - Until a head mason chooses between duplicates, the worst grade of each kind counts.
 - Each person has one report on a face in a year. Sending the same one again changes nothing, and a different one has to be made as a correction.
 - A report is half-told when it shows damage and nobody has inspected the other face.
+- Left, right and "this side" are those of the house or lane that a finding is listed under. So where a house's sheet tells of damage on the other side, it turns that round for the surveyor who is reading.
 - The next visit is the house with the highest score. Ties go to the one that completes more reports, then to the one with more faces left, and then to the lower number. A house that was only partly surveyed stays in the list.
 - "I'm going" and "Nobody home" last until midnight in Mali, which keeps UTC. Only one person at a time can be going to a house, though anyone may still report on it.
 - A wall that went back on the list shows as repaired again, with its old date, if the news is withdrawn, corrected to no damage or set aside.

@@ -70,6 +70,23 @@ pub fn Findings.worsen(edit self, other: Findings) {
   if other.lean.worry > @lean.worry { (@lean, @tilt) = (other.lean, other.tilt) }
 }
 
+// Returns the same damage as it lies for someone who is facing the wall's other side.
+pub fn Findings.from_behind(self) -> Findings {
+  Findings {
+    ..self,
+    crack_place: mirrored(@crack_place),
+    damp_place: mirrored(@damp_place),
+    tilt: if @tilt is :toward { :away } else { :toward },
+  }
+}
+
+table mirrored(place: Place) -> Place {
+  :left      => :right
+  :middle    => :middle
+  :right     => :left
+  :all_along => :all_along
+}
+
 // Returns a phrase for each kind of damage that was found, after its grade.
 pub fn Findings.damage(self) -> List<(Grade, Text)> {
   kinds: List<(Grade, Text)> = [

@@ -88,8 +88,8 @@ test "the sample's visits are shown in order, each with its reasons" with scenar
 
     tab.click("Survey 7 Nientao")
     expect tab.texts(css(".hint")) == [
-      "On the other side: Slight cracks on the right",
-      "On the other side: Serious cracks in the middle",
+      "On the other side, as you face the wall: Slight cracks on the left",
+      "On the other side, as you face the wall: Serious cracks in the middle",
     ]
   })
 }

@@ -77,7 +77,10 @@ view FaceCard(sheet: FaceSheet) {
     }
     if sheet.reports.is_empty() {
       if sheet.wall.verdict is :half_told {
-        <p class="hint"><b>"On the other side: "</b>{describe(other_face(sheet).findings)}</p>
+        <p class="hint">
+          <b>"On the other side, as you face the wall: "</b>
+          {describe(other_face(sheet).findings?.from_behind())}
+        </p>
       }
       <button class="primary" aria-label="Inspect: {@title}" on.click={@is_filing = true}>
         "Inspect"

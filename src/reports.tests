@@ -183,6 +183,24 @@ test "answers that couldn't be sent are still there after a reload" with scenari
   })
 }
 
+test "a correction that couldn't be sent is still there after a reload" with scenarios, test_tabs {
+  play(() => {
+    (street, awa) = (add_street(head_mason()), surveyor("Awa"))
+    _ = report(awa, street.cisse_toure, :far, cracked(:slight))
+    tab = awa.open_tab("/quarters/{street.quarter}/visits/{street.toure}")
+    tab.set_network(:offline)
+    for step in ["Correct: Wall shared with 1 Cissé", "Cracks: Severe", "Save report"] {
+      tab.click(step)
+    }
+
+    wait(1m)
+    tab.set_network(:ok)
+    tab.reload()
+    for step in ["Correct: Wall shared with 1 Cissé", "Save report"] { tab.click(step) }
+    expect tab.texts(css(".report li")) == ["Severe cracks in the middle"]
+  })
+}
+
 test "a report that arrives while the form is open isn't overwritten" with scenarios, test_tabs {
   play(() => {
     (street, sidi) = (add_street(head_mason()), surveyor("Sidi"))

@@ -1,0 +1,93 @@
+// What's been entered in a form isn't lost until it's saved or given up. The page keeps text by
+// itself, but not grades or a place on the plan, so list here each form that has more than text.
+import test_tabs { BrowserTab }
+import server/scenarios { TestClient, wait }
+import ../share/findings { describe }
+import ../share/plots { Plot }
+import ./account { head_mason }
+import ./houses
+import ./main { play }
+import ./reports { cracked, first_wall, report }
+import ./walls { Street, add_street }
+
+table Form      | opener: Str                         | submit: Str {
+  new_report    | "Inspect: Wall shared with 2 Touré" | "Save report"
+  correction    | "Correct: Wall shared with 2 Touré" | "Save report"
+  new_house     | "Add a house"                       | "Add house"
+  changed_house | "Change 3 Maïga"                    | "Save"
+}
+
+fn Form.is_for_report(self) -> Bool { self is :new_report | :correction }
+
+type Mishap = dismissed | reloaded | not_sent | tab_closed
+
+test "a form's answers outlast a mishap" with scenarios, test_tabs {
+  set_time_limit(3m)
+  play(() => {
+    (mason, form) = (head_mason(), each(Form.all))
+    street = add_street(mason)
+    var tab = fill_in(mason, street, form)
+    match each(Mishap.all) {
+      :dismissed => tab.press("escape")  // A tap beside the form does the same.
+      :reloaded => tab.reload()
+      :not_sent => {
+        tab.set_network(:offline)
+        tab.click(form.submit)
+        wait(1m)
+        tab.set_network(:ok)
+        tab.reload()
+      }
+      :tab_closed => {
+        address = tab.address()
+        tab.close()
+        tab = mason.open_tab(address)
+      }
+    }
+
+    tab.click(form.opener)
+    tab.click(form.submit)
+    if form.is_for_report() {
+      expect describe(first_wall(mason, street).near.findings) == "Severe cracks on the left"
+    } else {
+      house = mason.send(Server.houses.list(street.quarter)).last()?.details
+      expect house?.household == "Yaro"
+      expect house?.plot == Plot { left: 0, top: 0, right: 2, bottom: 1 }
+    }
+  })
+}
+
+// Otherwise it could be saved unnoticed, along with a later change.
+test "a canceled change doesn't come back" with scenarios, test_tabs {
+  play(() => {
+    (mason, form) = (head_mason(), each(Form.correction, Form.new_house, Form.changed_house))
+    tab = fill_in(mason, add_street(mason), form)
+    tab.click("Cancel")
+    if each(true, false) { tab.reload() }
+    tab.click(form.opener)
+    if form.is_for_report() {
+      expect tab.is_checked("Cracks: Slight")
+    } else {
+      expect tab.value("Household") == if form is :new_house { "" } else { "Maïga" }
+    }
+  })
+}
+
+fn fill_in(mason: TestClient, street: Street, form: Form) -> BrowserTab {
+  if form is :correction {
+    _ = report(mason, street.cisse_toure, :near, cracked(:slight))
+  }
+
+  screen: Text = if form.is_for_report() { "visits/{street.cisse}" } else { "register" }
+  tab = mason.open_tab("/quarters/{street.quarter}/{screen}")
+  tab.click(form.opener)
+  if form.is_for_report() {
+    for answer in ["Cracks: Severe", "Cracks: Left", "Damp: None", "Lean: None"] {
+      tab.click(answer)
+    }
+  } else {
+    tab.type("Household", "Yaro")
+    for key in ["enter", "right", "enter"] { tab.press_in("Place on the plan", key) }
+  }
+
+  tab
+}

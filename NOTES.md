@@ -32,6 +32,7 @@
 - Cracks, damp and lean are each graded. Slight is worth 1 point of worry, serious 4 and severe 16, and a wall's worry is the sum over both faces.
 - Until a head mason chooses between duplicates, the worst grade of each kind counts.
 - Each person has one report on a face in a year. Sending the same one again changes nothing, and a different one has to be made as a correction.
+- What's entered for a report, a correction or a house stays on the device until it's saved, and is listed at the foot of that screen. Cancel throws it away, except that a new report's answers stay until they're discarded there.
 - A report is half-told when it shows damage and nobody has inspected the other face.
 - Left, right and "this side" are those of the house or lane that a finding is listed under. So where a house's sheet tells of damage on the other side, it turns that round for the surveyor who is reading.
 - The next visit is the house with the highest score. Ties go to the one that completes more reports, then to the one with more faces left, and then to the lower number. A house that was only partly surveyed stays in the list.

@@ -72,6 +72,17 @@ test "a canceled change doesn't come back" with scenarios, test_tabs {
   })
 }
 
+test "a new report's answers outlast Cancel, until they're discarded" with scenarios, test_tabs {
+  play(() => {
+    mason = head_mason()
+    tab = fill_in(mason, add_street(mason), :new_report)
+    for step in ["Cancel", Form.new_report.opener] { tab.click(step) }
+    expect tab.is_checked("Cracks: Severe")
+    for step in ["Cancel", "Discard", Form.new_report.opener] { tab.click(step) }
+    expect not tab.is_checked("Cracks: Severe")
+  })
+}
+
 fn fill_in(mason: TestClient, street: Street, form: Form) -> BrowserTab {
   if form is :correction {
     _ = report(mason, street.cisse_toure, :near, cracked(:slight))

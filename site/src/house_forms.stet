@@ -1,5 +1,6 @@
 // The head mason's forms to add, change and remove a house.
 import calls
+import drafts
 import editing { Draft }
 import widgets/dialog
 import ../../src/houses { HouseDetails, ShownHouse }
@@ -21,6 +22,7 @@ pub view NewHouse(quarter_id: Text, others: List<ShownHouse>, on.close) {
       }
     >
       <HouseFields house={edit @draft} others={others}/>
+      <drafts.Autosave name="new house"/>
       <FormButtons submit="Add house" on.cancel={on.close()}/>
     </form>
   </FormDialog>
@@ -48,6 +50,7 @@ pub view HouseEditor(house: ShownHouse, others: List<ShownHouse>, on.close) {
       }
     >
       <HouseFields house={edit @draft} others={others}/>
+      <drafts.Autosave name="house {house.id}"/>
       <FormButtons submit="Save" on.cancel={on.close()}>
         <button type="button" class="ghost danger" on.click={remove()}>"Remove this house"</button>
       </FormButtons>

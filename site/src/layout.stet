@@ -33,10 +33,19 @@ pub view FormDialog(title: Str, on.close, children: view()) {
   </dialog.Dialog>
 }
 
-pub view FormButtons(submit: Str, on.cancel, children: view()) {
+// Cancel throws the form's draft away, unless it's told to keep that.
+pub view FormButtons(submit: Str, keeps_draft: Bool = false, on.cancel, children: view()) {
   <footer>
     children()
-    <button type="button" on.click={on.cancel()}>"Cancel"</button>
+    <button
+      type="button"
+      on.click={
+        if not keeps_draft { form.reset() }
+        on.cancel()
+      }
+    >
+      "Cancel"
+    </button>
     <button class="primary">{submit}</button>
   </footer>
 }

@@ -25,7 +25,8 @@ pub view NewReport(title: Str, sheet: FaceSheet, on.close) {
     >
       <Questions answers={edit @draft}/>
       <drafts.Autosave name={@name}/>
-      <FormButtons submit="Save report" on.cancel={on.close()}/>
+      // A surveyor who has no signal closes this to go on to the next face, and sends it later.
+      <FormButtons submit="Save report" keeps_draft={true} on.cancel={on.close()}/>
     </form>
   </FormDialog>
 }
@@ -43,6 +44,7 @@ pub view ReportEditor(title: Str, report: ShownReport, on.close) {
       }
     >
       <Questions answers={edit @draft}/>
+      <drafts.Autosave name="correction {report.id}"/>
       <FormButtons submit="Save report" on.cancel={on.close()}/>
     </form>
   </FormDialog>

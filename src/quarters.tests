@@ -176,3 +176,16 @@ test "the first screen counts each quarter's walls, and folds archived ones away
     expect tab.is_visible("Sankoré") and not tab.is_visible("Archived (1)")
   })
 }
+
+test "opening a survey whose replastering is today doesn't offer to close that one too"
+    with scenarios, test_tabs {
+  play(() => {
+    id = add_quarter(head_mason())
+    wait(24h * 366)
+    tab = head_mason().open_tab("/quarters/{id}")
+    tab.click("Open the next survey")
+    tab.type("Next replastering day", "2028-03-01")
+    tab.click("Close 2027 and begin")
+    expect tab.is_visible("Replastering is today") and not tab.is_visible("Close 2028 and begin")
+  })
+}

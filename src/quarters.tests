@@ -189,3 +189,28 @@ test "opening a survey whose replastering is today doesn't offer to close that o
     expect tab.is_visible("Replastering is today") and not tab.is_visible("Close 2028 and begin")
   })
 }
+
+test "the form to close a year goes with that year, whoever closes it and for whichever day"
+    with scenarios, test_tabs {
+  play(() => {
+    id = add_quarter(head_mason())
+    wait(24h * 366)
+    mason = head_mason()
+    tab = mason.open_tab("/quarters/{id}")
+    tab.click("Open the next survey")
+
+    // These are the first and the last days that are allowed, and those around a change of year.
+    next = each("2028-03-01", "2028-03-02", "2028-12-31", "2029-01-01", "2029-12-31")
+    if each(true, false) {
+      seen = Seen.of(mason.send(Server.quarters.one(id)).details)
+      mason.send(Server.quarters.open_next_survey(id, seen, day(next)))
+    } else {
+      tab.type("Next replastering day", next)
+      tab.click("Close 2027 and begin")
+    }
+
+    wait(15s)
+    expect mason.send(Server.quarters.one(id)).details.replastering == day(next)
+    expect tab.count(css("dialog")) == 0
+  })
+}

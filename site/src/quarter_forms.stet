@@ -96,20 +96,20 @@ view QuarterEditor(quarter: ShownQuarter, on.close) {
 pub view NextSurvey(quarter: ShownQuarter) {
   live decision = calls.deciding_on(quarter.details)
   live year = quarter.details.replastering.year
-  var is_asking = false
+  var year_to_close: Int? = none  // The form goes once that year is no longer the open one.
 
   <div class="alert notice">
     <p>"When the work of {@year} is all recorded, the next survey can begin."</p>
-    <button on.click={@is_asking = true}>"Open the next survey"</button>
+    <button on.click={@year_to_close = @year}>"Open the next survey"</button>
   </div>
-  if @is_asking {
-    <FormDialog title="Begin a new year" on.close={@is_asking = false}>
+  if @year_to_close == @year {
+    <FormDialog title="Begin a new year" on.close={@year_to_close = none}>
       <form on.submit={await Server.quarters.open_next_survey(quarter.id, @decision.seen, form)}>
         <p>
           "The houses and walls carry over, and every face has to be inspected again. The findings of {@year} move to each wall's history, so print the repair list first. This can't be undone."
         </p>
         <Field label="Next replastering day" name="replastering" type="date" required/>
-        <FormButtons submit="Close {@year} and begin" on.cancel={@is_asking = false}/>
+        <FormButtons submit="Close {@year} and begin" on.cancel={@year_to_close = none}/>
       </form>
     </FormDialog>
   }

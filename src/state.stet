@@ -49,11 +49,25 @@ pub ReportIndexes is store.Indexes<Text, Report> {
   fn add_keys(edit self, _id: Text, report: Report) { @face.add(report.face.key()) }
 }
 
+// The routes and the rules that judge them both call these two, so each has a claim of its own.
 pub fn State.report_count(self, face: FaceId) -> Int {
+  claim (result > 0) == any id: Text { @reports.row(id)?.face == face }
+  claim (result > 1) == any id: Text {
+    any other: Text {
+      id != other and @reports.row(id)?.face == face and @reports.row(other)?.face == face
+    }
+  }
+
   @reports.count_by(it => it.face, face.key())
 }
 
 pub fn State.is_reported_this_year(self, wall: Wall) -> Bool {
+  claim result == any id: Text {
+    @reports.row(id) is some(report)
+      and wall.has_id(report.face.wall_id)
+      and @quarters.row(wall.quarter_id)?.replastering.year == report.face.year
+  }
+
   year = @quarters.get(wall.quarter_id)?.year() else return false
   @report_count(wall.face(year, :near)) > 0 or @report_count(wall.face(year, :far)) > 0
 }

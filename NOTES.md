@@ -1,9 +1,19 @@
 # Notes
 
 ## Open questions
+The rules allow each of these first four to hide a dangerous wall, so please settle them before a real survey.
+- **How does a surveyor say that a repair has failed?** If severe cracks reopen, saving her report again as it was changes nothing, so the wall stays "Repaired" and out of the warning. She has to change a grade or the note, and her sheet doesn't show the repair. It could show that, with a "Still damaged" button.
+- **Should unrepaired damage carry into the next year?** Opening the next survey empties the repair list and its warning, even of a severe wall that nobody has repaired. Only that wall's own screen still tells of it. It could stay listed until it's inspected again.
+- **May a correction undo a head mason's choice?** If he keeps a severe report over a clean one, and its author corrects it to no damage, the wall can turn sound before he has looked again. His choice could stand until he does. A photo that's added to a report that he set aside doesn't reopen the choice, and it could.
+- **Should a hairline on both faces really come before severe damage on one?** The brief says so, and it does. Since that could bury a dangerous wall, the repair list also names every wall with severe damage in a warning at its top. The overview's "Repair first" and the spreadsheet have no such warning, so four hairlines push a severe wall out of "Repair first".
+
+The others:
+- **How long should photos be kept, and with what in them?** They keep any location that the camera recorded. Once their year is closed, no screen shows them and nobody can delete them, even if the house is removed. There's no quota either, so one account can store 32 MB for each face.
+- **Should a repair outlast the damage that it was for?** If that report is withdrawn, the wall reads "Not inspected" and "Repaired", and the mark can't be taken back, since the wall has left the repair list.
+- **Should a house where nobody was home stay the next visit?** It does, with a badge that says so. It could move down for the day.
+- **Should a mistyped year be mendable?** A quarter's year can't be changed once it's saved, even before its first report, and a December replastering can't be put off to January.
 - **Which language?** The screens are in English, as the brief is. A team in Mali would probably want French, Bambara or Songhay.
 - **Does "the most worrying half-told reports" mean the worst one, or the most of them?** Both count: a house's score is the sum of the worry of every report that a visit would complete. A mason should check the weights, which are below.
-- **Should a hairline on both faces really come before severe damage on one?** The brief says so, and it does. Since that could bury a dangerous wall, the repair list also names every wall with severe damage in a warning at its top.
 - **Can a wall stand between two quarters?** Here it can't, since lanes part the quarters.
 - **Must a head mason choose between duplicates that all say "no damage"?** They're listed for a choice, but the face already counts as free of damage.
 
@@ -38,7 +48,7 @@
 - The next visit is the house with the highest score. Ties go to the one that completes more reports, then to the one with more faces left, and then to the lower number. A house that was only partly surveyed stays in the list.
 - "I'm going" and "Nobody home" last until midnight in Mali, which keeps UTC. Only one person at a time can be going to a house, though anyone may still report on it.
 - A wall that went back on the list shows as repaired again, with its old date, if the news is withdrawn, corrected to no damage or set aside.
-- A wall with only earlier years' reports can be removed. Its history comes back if it's listed again.
+- A wall with only earlier years' reports can be removed. Its history comes back if it's listed again, but not once one of its houses has been removed.
 - House numbers are unique within a quarter. A house needn't be on the plan, and two can't overlap there.
 - The plan draws a lane wall only where its side of the house faces open ground. If other houses cover that whole side, the wall is in the register alone.
 - A survey belongs to the year of its replastering day. That day is set for this year or next, never in the past, and can be moved within its year. Reports are still taken after it, until the next survey is opened, which can't be done before that day. A wall's screen shows its findings from the last ten years.

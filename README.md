@@ -39,7 +39,7 @@ These are checked on each save, and aren't proved: a house's quarter and a wall'
 The proofs take Stet's store and sign-in on trust, and say nothing of a call that panics. Nothing about the page is proved. Its tests read back the lists, figures and drawings, with several people at once, lost replies and restarts, though each race is tried in only about ten orders. test/large_quarter.py has four people survey 300 houses for two years on the built server, and compares it with a plain model.
 
 ## Limits
-Saving a report or a correction needs a connection. The answers to an unsent one usually stay on the phone, but they aren't sent by themselves, and only that house's sheet reminds the surveyor of them. An unsent photo is lost at a reload. Photos are kept as they were taken, at full size and with any location in them, and HEIC files are refused. The printed repair list has been checked as an A4 PDF from Chromium, but not on paper. The visits take about 0.04 s to work out for a quarter of 1,000 houses, 0.4 s for 3,000 and 4 s for 9,999.
+Saving a report or a correction needs a connection. The answers to an unsent one usually stay on the phone, but they aren't sent by themselves, and only that house's sheet reminds the surveyor of them. An unsent photo is lost at a reload. Photos are kept as they were taken, at full size and with any location in them, and HEIC files are refused. They have no quota, and once their year is closed no screen shows them and nobody can delete them. The screens are in English. The printed repair list has been checked as an A4 PDF from Chromium, but not on paper. The visits take about 0.04 s to work out for a quarter of 1,000 houses, 0.4 s for 3,000 and 4 s for 9,999.
 
 The page uses Stet's look, data tables, zoomable frame, uploads, dialogs, menus, tabs and toasts. It leaves out the combobox, since a phone's own select is quick for a list of numbered houses; tooltips, which a finger can't hover over; and sortable, since nobody orders a list by hand. The repair list is made of cards and isn't a data table, since its order is a rule.
 

@@ -6,9 +6,9 @@ import ./account { head_mason }
 import ./duplicates { look }
 import ./main { play }
 import ./people { surveyor }
-import ./reports { amend, cracked, first_wall, report }
+import ./reports { amend, cracked, first_wall, report, take_back }
 import ./rows { Side }
-import ./walls { Street, add_street }
+import ./walls { Street, add_row, add_street }
 
 pub fn first_job(client: TestClient, street: Street) -> Seen<Job> {
   Seen.of(client.send(Server.repairs.list(street.quarter))[0].job)
@@ -141,5 +141,26 @@ test "a severe report counts, even if it lands during a choice and a repair" wit
       wall = first_wall(mason, street)
       expect wall.worry == 16 and wall.near.awaits_choice and wall.repaired_at is none
     })
+  })
+}
+
+test "a repair's date goes when the damage is withdrawn" with scenarios, test_tabs {
+  play(() => {
+    (mason, awa, sidi) = (head_mason(), surveyor("Awa"), surveyor("Sidi"))
+    row = add_row(mason)
+    id = report(awa, row.wall(1), :near, cracked(:severe))
+    tab = mason.open_tab(row.at("/repairs"))
+    tab.click("Mark repaired: 1 A / 2 B")
+    take_back(awa, id, cracked(:severe))
+
+    for verdict in ["Not inspected", "Sound"] {
+      for screen in ["", "/repairs", "/visits/{row.house(1)}", "/walls/{row.wall(1)}"] {
+        tab.visit(row.at(screen))
+        expect not tab.screen().contains("Repaired on")
+      }
+
+      expect tab.texts(css(".summary .badge")) == [verdict]
+      for side in Side.all { _ = report(sidi, row.wall(1), side, no_damage) }
+    }
   })
 }

@@ -30,6 +30,30 @@ pub fn add_street(mason: TestClient, name: Str = "Sankoré") -> Street {
   Street { quarter, cisse, toure, maiga, cisse_toure, toure_maiga, maiga_lane }
 }
 
+// The ids of a quarter with houses 1 to 8 in a row.
+pub data Row { quarter: Text, houses: List<Text>, walls: List<Text> }
+
+pub fn Row.house(self, number: Int) -> Text { @houses[number - 1] }
+
+// Returns the wall between that house and the next, whose near face is in that house.
+pub fn Row.wall(self, number: Int) -> Text { @walls[number - 1] }
+
+pub fn Row.at(self, screen: Str) -> Text { "/quarters/{@quarter}{screen}" }
+
+pub fn add_row(mason: TestClient) -> Row {
+  var row = Row { quarter: add_quarter(mason), houses: [], walls: [] }
+  for i, household in ["A", "B", "C", "D", "E", "F", "G", "H"] {
+    house = add_house(mason, row.quarter, i + 1, household)
+    if row.houses.last() is some(neighbor) {
+      row.walls.push(mason.send(Server.walls.add(neighbor, :house(house))))
+    }
+
+    row.houses.push(house)
+  }
+
+  row
+}
+
 test "a wall is listed once, whichever house is named first" with scenarios {
   play(() => {
     mason = head_mason()

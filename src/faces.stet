@@ -184,6 +184,7 @@ pub fn damage(near: Face, far: Face) -> List<Sighting> {
 // Returns none if there was no repair, or if there's been news of damage since.
 pub fn repaired_at(repair: Repair?, near: Face, far: Face) -> Moment? {
   claim is_repair_date_of(result, repair, near, far)
+  claim if result is not none { near.shows_damage() or far.shows_damage() }
 
   done = try repair
   if damage(near, far).all(it => done.covers.has(it)) { done.done_at } else { none }

@@ -68,6 +68,20 @@ spec fn is_damaged(db: State, wall_id: Text, year: Int) -> Bool {
     or access.face(db, FaceId { wall_id, year, side: :far }).shows_damage()
 }
 
+// The harm to rule out is that a screen calls a wall repaired, and the mark can't be taken back,
+// since that's only done on the repair list.
+pub proof fn a_repaired_wall_is_listed(
+  wall: ShownWall,
+  listed: [ShownWall],
+  db: State,
+  quarter_id: Str,
+) {
+  require wall.is_current_in(db, quarter_id) and is_repair_list(listed, db, quarter_id)
+  claim if wall.repaired_at is not none {
+    any it in listed { it.id == wall.id }
+  }
+}
+
 // Damage on both sides comes first, and then the most worrying.
 spec fn is_by_urgency(walls: [ShownWall]) -> Bool {
   every i in 1..walls.size {

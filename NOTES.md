@@ -22,6 +22,7 @@
 - A wall is called sound only when both faces have been inspected this year and found free of damage. A repair doesn't make it sound.
 - Damage seen on both faces comes before any that's seen on one, however severe. So each wall that's waiting for repair with a severe finding is named in a warning, on the repair list, on the overview and in the spreadsheet.
 - Closing a year never takes a wall that's waiting for repair off the repair list or out of the warning.
+- A wall that isn't on the repair list never shows as repaired.
 - A repaired wall goes back on the list if a report that shows damage is added or corrected afterwards, or if one that had been set aside comes to count.
 - "Still damaged" answers only the repair that its sender saw. Arriving late or twice, it never undoes a later one.
 - A wall that has a report this year can't be removed, and nor can a house that has a wall, or a quarter that has a house.

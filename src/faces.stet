@@ -163,7 +163,8 @@ spec fn Repair.answers(self, face: Face) -> Bool {
 }
 
 pub spec fn is_repair_date_of(shown: Moment?, repair: Repair?, near: Face, far: Face) -> Bool {
-  if repair is some(done) and done.answers(near) and done.answers(far) {
+  is_damaged = near.shows_damage() or far.shows_damage()
+  if repair is some(done) and is_damaged and done.answers(near) and done.answers(far) {
     shown == done.done_at
   } else {
     shown is none
@@ -181,13 +182,15 @@ pub fn damage(near: Face, far: Face) -> List<Sighting> {
   (near.counted() + far.counted()).filter(it => it.findings.has_damage())
 }
 
-// Returns none if there was no repair, or if there's been news of damage since.
+// Returns none if there was no repair, if there's been news of damage since, or if no damage is
+// left for it to be a repair of.
 pub fn repaired_at(repair: Repair?, near: Face, far: Face) -> Moment? {
   claim is_repair_date_of(result, repair, near, far)
   claim if result is not none { near.shows_damage() or far.shows_damage() }
 
   done = try repair
-  if damage(near, far).all(it => done.covers.has(it)) { done.done_at } else { none }
+  found = damage(near, far)
+  if not found.is_empty() and found.all(it => done.covers.has(it)) { done.done_at } else { none }
 }
 
 // The harm to rule out is that a wall passes for repaired, or drops out of the warning, while it

@@ -61,7 +61,7 @@ test "an old choice of a slight report doesn't hide a later severe one" {
   expect Face { sightings: [corrected, slight], choice }.findings() == wet.findings
 }
 
-test "a repair lasts until damage is added, corrected or no longer set aside" {
+test "a repair lasts until damage is added, corrected, no longer set aside or gone" {
   repair = Repair { covers: [cracked], done_at: Moment.epoch() }
   choice = Choice { report_id: "cracked", among: [cracked, wet], mason_id: "mason" }
   settled = Face { sightings: [cracked, wet], choice }
@@ -69,6 +69,8 @@ test "a repair lasts until damage is added, corrected or no longer set aside" {
     (face([cracked]), true),
     (face([cracked, clean]), true),
     (settled, true),
+    (face([]), false),
+    (face([clean]), false),
     (face([cracked, wet]), false),
     (face([Sighting { ..cracked, revision: 2 }]), false),
     (Face { ..settled, choice: Choice { ..choice, report_id: "wet" } }, false),

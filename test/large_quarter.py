@@ -145,7 +145,7 @@ class Wall:
         return {it for face in self.faces for it in face.counted() if set(it.grades.values()) != {"clear"}}
 
     def is_repaired(self):
-        return self.mended is not None and self.damage() <= self.mended
+        return self.mended is not None and set() < self.damage() <= self.mended
 
 
 class Quarter:

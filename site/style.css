@@ -37,6 +37,9 @@
 .findings { display: grid; gap: .15rem; margin: 0; padding: 0; list-style: none }
 .findings .status { white-space: normal }
 
+/* Damage that counts, though none of the reports beside it need say so. */
+.aside { --gap: .35rem; padding: .8rem 1rem; border: 1px dashed var(--input); border-radius: var(--radius); overflow-wrap: anywhere }
+
 /* Names are typed by people, and one long word mustn't widen the page. */
 main :is(h1, h2, h3, p, li) { overflow-wrap: anywhere }
 

@@ -1,12 +1,13 @@
 import tasks
 import test_tabs { css }
 import server/scenarios { TestClient, becomes_true, kill, start }
-import ../share/findings { no_damage }
+import ../share/findings { Findings, no_damage }
 import ./account { head_mason }
 import ./main { play }
 import ./people { invited, surveyor }
+import ./repairs { first_job }
 import ./reports { amend, cracked, first_wall, report }
-import ./walls { Street, add_street }
+import ./walls { Street, add_row, add_street }
 
 data Scene { mason: TestClient, sidi: TestClient, street: Street, clean_id: Text, cracked_id: Text }
 
@@ -110,5 +111,56 @@ test "each disputed face is counted, and each report has its own drawing"
     tab = mason.open_tab("/quarters/{street.quarter}/duplicates")
     expect tab.texts(css("nav .count")) == ["2"]
     expect tab.count(css(".tick")) == 3 and tab.count(css(".crack")) == 1
+  })
+}
+
+test "the kept report counts as it read, until the head mason chooses again"
+    with scenarios, test_tabs {
+  play(() => {
+    (mason, awa, sidi) = (head_mason(), surveyor("Awa"), surveyor("Sidi"))
+    row = add_row(mason)
+    _ = report(sidi, row.wall(1), :far, no_damage)
+    id = report(awa, row.wall(1), :near, cracked(:severe))
+    _ = report(sidi, row.wall(1), :near, no_damage)
+    tab = mason.open_tab(row.at("/duplicates"))
+    tab.click("Keep Awa's report")
+    expect tab.count(css(".kept")) == 0
+
+    damp = Findings { ..no_damage, damp: :slight }
+    amend(awa, id, cracked(:severe), damp)
+    for screen in ["/duplicates", "/visits/{row.house(1)}", "/walls/{row.wall(1)}"] {
+      tab.visit(row.at(screen))
+      expect tab.texts(css(".report li"))[..2] == ["Slight damp all along", "No damage"]
+      expect tab.texts(css(".kept b, .kept li"))
+        == ["Boubacar had kept Awa's report, which then read:", "Severe cracks in the middle"]
+    }
+
+    tab.click("Repairs")
+    expect tab.texts(css(".findings li"))
+      == ["Severe cracks in the middle", "Slight damp all along", "No damage"]
+    expect tab.texts(css(".repair .badge, .worry"))
+      == ["Damaged on one side", "Worry 17", "Duplicates to settle"]
+    expect tab.texts(css(".severe a")) == ["1 A / 2 B"]
+
+    amend(awa, id, damp, no_damage)
+    tab.reload()
+    expect tab.texts(css(".worry, .severe a")) == ["1 A / 2 B", "Worry 16"]
+
+    tab.visit(row.at("/duplicates"))
+    tab.click("Keep Sidi's report")
+    tab.click("1 A / 2 B")
+    expect tab.texts(css(".summary .badge")) == ["Sound"] and tab.count(css(".kept")) == 0
+  })
+}
+
+test "a wall whose only damage is in what was kept can be marked repaired" with scenarios {
+  play(() => {
+    Scene { mason, sidi, street, cracked_id, .. } = disagree()
+    mason.send(Server.duplicates.choose(look(mason, street), cracked_id))
+    amend(sidi, cracked_id, cracked(:slight), no_damage)
+    expect first_wall(mason, street).repaired_at is none
+    mason.send(Server.repairs.set_done(first_job(mason, street), true))
+    wall = first_wall(mason, street)
+    expect wall.verdict == :one_side and wall.repaired_at is not none
   })
 }

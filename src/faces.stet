@@ -21,19 +21,27 @@ pub spec fn Face.is_settled(self) -> Bool {
     and any it in @sightings { it.report_id == choice.report_id }
 }
 
+// Says that it's the report that a head mason last kept, as it read then.
+pub spec fn Face.was_kept(self, sighting: Sighting) -> Bool {
+  @choice is some(choice) and choice.among.has(sighting) and choice.report_id == sighting.report_id
+}
+
+// What was kept always counts on an inspected face, and so do all its reports unless a choice
+// stands.
 pub spec fn Face.counts(self, sighting: Sighting) -> Bool {
-  not @is_settled() or @choice?.report_id == sighting.report_id
+  (not @sightings.is_empty() and @was_kept(sighting))
+    or (@sightings.has(sighting) and not @is_settled())
 }
 
 pub spec fn Face.shows_damage(self) -> Bool {
-  any it in @sightings { @counts(it) and it.findings.has_damage() }
+  any it: Sighting { @counts(it) and it.findings.has_damage() }
 }
 
 // The worst grade that a counting report gives to one kind of damage.
 spec fn Face.worst(self, kind: fn(Findings) -> Grade) -> Grade {
-  if any it in @sightings { @counts(it) and kind(it.findings) == :severe } { return :severe }
-  if any it in @sightings { @counts(it) and kind(it.findings) == :serious } { return :serious }
-  if any it in @sightings { @counts(it) and kind(it.findings) == :slight } { return :slight }
+  if any it: Sighting { @counts(it) and kind(it.findings) == :severe } { return :severe }
+  if any it: Sighting { @counts(it) and kind(it.findings) == :serious } { return :serious }
+  if any it: Sighting { @counts(it) and kind(it.findings) == :slight } { return :slight }
   :clear
 }
 
@@ -89,9 +97,15 @@ pub fn Face.awaits_choice(self) -> Bool {
   @sightings.size > 1 and @chosen() is none
 }
 
-pub fn Face.counted(self) -> List<Sighting> {
-  kept = @chosen() else return @sightings
-  @sightings.filter(it => it.report_id == kept.report_id)
+// Returns the report that was kept, as it read then. A saved choice has just one.
+pub fn Choice.kept(self) -> List<Sighting> { @among.filter(it => it.report_id == @report_id) }
+
+fn Face.counted(self) -> List<Sighting> {
+  claim every it: Sighting { result.has(it) == @counts(it) }
+
+  if @sightings.is_empty() { return [] }
+  kept = @choice?.kept() else []
+  if @chosen() is none { @sightings + kept } else { kept }
 }
 
 // Returns the worst that any counted report found, or none if the face hasn't been inspected.
@@ -103,6 +117,11 @@ pub fn Face.findings(self) -> Findings? {
   // knows.
   claim every it in @sightings {
     @was_passed_over(it) or (result is some(found) and found.is_as_bad_as(it.findings))
+  }
+
+  // Nor does it look better than what a head mason kept, whatever has been corrected since.
+  claim every it: Sighting {
+    if @was_kept(it) and result is some(found) { found.is_as_bad_as(it.findings) }
   }
 
   if @sightings.is_empty() { return none }
@@ -155,9 +174,9 @@ pub fn judge(near: Face, far: Face) -> Verdict {
 // A head mason's record that a wall was repaired. `covers` is the damage that they knew of.
 pub data Repair { covers: List<Sighting>, done_at: Moment }
 
-// Says that the repair knew of every counting report of damage on this face, as it now reads.
+// Says that the repair knew of every report of damage that counts on this face.
 spec fn Repair.answers(self, face: Face) -> Bool {
-  every it in face.sightings {
+  every it: Sighting {
     if face.counts(it) and it.findings.has_damage() { @covers.has(it) }
   }
 }
@@ -173,10 +192,7 @@ pub spec fn is_repair_date_of(shown: Moment?, repair: Repair?, near: Face, far: 
 
 pub fn damage(near: Face, far: Face) -> List<Sighting> {
   claim every it: Sighting {
-    result.has(it)
-      == (it.findings.has_damage()
-        and ((near.sightings.has(it) and near.counts(it))
-          or (far.sightings.has(it) and far.counts(it))))
+    result.has(it) == (it.findings.has_damage() and (near.counts(it) or far.counts(it)))
   }
 
   (near.counted() + far.counted()).filter(it => it.findings.has_damage())
@@ -197,7 +213,8 @@ pub fn repaired_at(repair: Repair?, near: Face, far: Face) -> Moment? {
 // has damage that no head mason has dealt with.
 pub proof fn news_puts_a_wall_back(near: Face, far: Face, repair: Repair?, report: Sighting) {
   require any face in [near, far] {
-    face.sightings.has(report) and not face.was_passed_over(report)
+    (face.sightings.has(report) and not face.was_passed_over(report))
+      or (face.was_kept(report) and not face.sightings.is_empty())
   }
 
   require not (repair is some(done) and done.covers.has(report))

@@ -61,6 +61,19 @@ test "an old choice of a slight report doesn't hide a later severe one" {
   expect Face { sightings: [corrected, slight], choice }.findings() == wet.findings
 }
 
+test "what was kept still counts once it's corrected, and a repair has to cover it" {
+  choice = Choice { report_id: "wet", among: [clean, wet], mason_id: "mason" }
+  corrected = Sighting { ..wet, revision: 2, findings: cracked.findings }
+  reopened = Face { sightings: [clean, corrected], choice }
+  expect reopened.awaits_choice()
+  expect reopened.findings() == Findings { ..wet.findings, cracks: :serious, crack_place: :left }
+
+  repair = Repair { covers: [corrected, wet], done_at: Moment.epoch() }
+  expect repaired_at(repair, reopened, face([])) is not none
+  expect repaired_at(Repair { ..repair, covers: [each(corrected, wet)] }, reopened, face([]))
+    is none
+}
+
 test "a repair lasts until damage is added, corrected, no longer set aside or gone" {
   repair = Repair { covers: [cracked], done_at: Moment.epoch() }
   choice = Choice { report_id: "cracked", among: [cracked, wet], mason_id: "mason" }

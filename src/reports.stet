@@ -68,7 +68,7 @@ export mutation correct(
   saved = access.own_report(db, tx, id)
   observation = change.over(saved.observation)
 
-  // A new revision undoes the head mason's choice, so saving the form as it was mustn't make one.
+  // A new revision reopens the head mason's choice, so saving the form as it was mustn't make one.
   if observation != saved.observation {
     db.reports.put(id, Report {
       ..saved,

@@ -89,11 +89,11 @@ pub State is saved_state.Stored {
     kept_informed = tx.keeps_rule("a choice is its maker's own, among saved reports", are_informed)
     proved require kept_informed
 
-    covers_saved = after.repairs.all_new_values(
-      before.repairs,
-      repair => repair.covers,
-      covers => covers.all(it => after.has_report(it)),
-    )
+    covers_saved = after.repairs.all_changes(before.repairs, ((wall_id, _), _, saved) => {
+      repair = saved else return true
+      repair.covers.all(it => after.has_report(it) or after.has_kept(wall_id, it))
+    })
+
     kept_covers = tx.keeps_rule("a repair covers only saved reports", covers_saved)
     proved require kept_covers
 
@@ -198,6 +198,11 @@ fn State.has_report(self, sighting: Sighting) -> Bool {
   @reports.get(sighting.report_id) is some(report)
     and report.revision == sighting.revision
     and report.observation.findings == sighting.findings
+}
+
+// Whether a saved choice on that wall kept that report, when it read just so.
+fn State.has_kept(self, wall_id: Text, sighting: Sighting) -> Bool {
+  @choices.all().under(wall_id).values().any(choice => choice.kept().has(sighting))
 }
 
 fn guard_own_rows(before: State, after: State, edit tx: saved_state.Tx) {

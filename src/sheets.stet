@@ -1,5 +1,6 @@
 // The reports themselves, for the screens that show one wall or one house.
 import server/backend { User }
+import ../share/findings { Findings }
 import ./access
 import ./account
 import ./faces { Face }
@@ -22,8 +23,11 @@ pub data ShownReport {
   photo_ids: List<Text>,
 }
 
+// The report that a head mason had kept before the choice was reopened, as it read then.
+pub data Kept { mason: Text, author: Text, findings: Findings }
+
 // One face of a wall, and every report on it.
-pub data FaceSheet { wall: ShownWall, face: ShownFace, reports: List<ShownReport> }
+pub data FaceSheet { wall: ShownWall, face: ShownFace, reports: List<ShownReport>, kept: Kept? }
 
 // `earlier` is the wall as each past survey left it, with the latest first.
 pub data WallSheet { near: FaceSheet, far: FaceSheet, earlier: List<ShownWall> }
@@ -95,7 +99,18 @@ pub fn face_sheet(db: State, user: User, wall: ShownWall, face: ShownFace) -> Fa
     photo_ids: access.photo_ids(db, user, id),
   })
 
-  FaceSheet { wall, face, reports }
+  kept = kept_earlier(db, saved, reports)
+  FaceSheet { wall, face, reports, kept }
+}
+
+fn kept_earlier(db: State, face: Face, reports: [ShownReport]) -> Kept? {
+  if not face.awaits_choice() { return none }
+  choice = try face.choice
+  Kept {
+    mason: account.name_of(db, choice.mason_id),
+    author: try reports.first_where(it => it.id == choice.report_id)?.author,
+    findings: try choice.kept().first()?.findings,
+  }
 }
 
 // Says that it's one of a wall's faces, as that wall stands in its quarter's open year.

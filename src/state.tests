@@ -44,8 +44,11 @@ fn sample_state() -> State {
 
 // Returns the rule that this edit would break, or "". Only "mason" is a head mason.
 fn broken_rule(user_id: Str, make_edit: fn(edit State)) -> Text {
+  broken_rule_from(sample_state(), user_id, make_edit)
+}
+
+fn broken_rule_from(before: State, user_id: Str, make_edit: fn(edit State)) -> Text {
   role: Role = if user_id == "mason" { :head_mason } else { :surveyor }
-  before = sample_state()
   var after = copy before, tx = saved_state.fake_tx(user_id, Moment.epoch(), role.rank)
   make_edit(edit after)
   saved_state.run_rules(before, after, edit tx)
@@ -238,4 +241,30 @@ test "a choice or a repair names only reports that are saved, as they now read" 
   too_wide = Repair { ..repair, covers: [saved, unsaved] }
   expect broken_rule("mason", db => db.repairs.put(("a~b", 2027), too_wide))
     == "a repair covers only saved reports"
+}
+
+test "a repair may also cover what was kept on its own wall, as it read then" {
+  kept = Sighting {
+    report_id: "first",
+    revision: 0,
+    findings: Findings { ..no_damage, lean: :severe },
+  }
+
+  set_aside = Sighting { ..kept, report_id: "second" }
+  rule = "a repair covers only saved reports"
+  for (wall_id, covered, broken) in [
+    ("a~b", kept, ""),
+    ("a~b", set_aside, rule),
+    ("a~c", kept, rule),
+  ] {
+    var before = sample_state()
+    before.choices.put((wall_id, 2027, 1), Choice {
+      report_id: "first",
+      among: [kept, set_aside],
+      mason_id: "mason",
+    })
+
+    repair = Repair { covers: [covered], done_at: Moment.epoch() }
+    expect broken_rule_from(before, "mason", db => db.repairs.put(("a~b", 2027), repair)) == broken
+  }
 }

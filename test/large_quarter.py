@@ -108,9 +108,10 @@ class Face:
         self.id, self.house = face_id, house
         self.reports = {}  # by author
         self.kept = None  # the report that the head mason chose, until the reports change
+        self.last_kept = None  # the same as it read then, until he chooses again
 
     def counted(self):
-        return [self.kept] if self.kept else list(self.reports.values())
+        return [self.kept] if self.kept else [it for it in [*self.reports.values(), self.last_kept] if it]
 
     def grades(self):
         if not self.reports:
@@ -273,7 +274,7 @@ def choose_some(quarter):
             report = rng.choice(list(face.reports.values()))
             mason.call("duplicates/choose", seen=disputes[face], report_id=report.id)
             happened["choice" if face.kept in [None, report] else "changed choice"] += 1
-            face.kept = report
+            face.kept = face.last_kept = report
 
 
 def repair_some(quarter):
@@ -319,6 +320,11 @@ def check_duplicates(quarter):
             it.id: "duplicate" if not face.kept else "chosen" if it is face.kept else "set_aside"
             for it in face.reports.values()
         }, duplicate
+        reopened = face.last_kept if not face.kept else None
+        kept = duplicate["sheet"].get("kept")
+        assert (kept and {kind: kept["findings"][kind] for kind in KINDS}) == (reopened and reopened.grades), duplicate
+        if reopened and reopened not in face.reports.values():
+            happened["kept and then corrected"] += 1
     assert quarter.read("duplicates/count_waiting") == sum(face.awaits_choice() for face in disputed)
 
 
@@ -412,7 +418,8 @@ for case in [
     *["report", "same report", "second report", "report after a choice"],
     *["correction", "empty correction", "another's correction", "correction after a choice"],
     *["withdrawal", "duplicate's withdrawal", "another's withdrawal"],
-    *["choice", "changed choice", "repair", "undone repair", "repair after news"],
+    *["choice", "changed choice", "kept and then corrected"],
+    *["repair", "undone repair", "repair after news"],
 ]:
     assert happened[case] >= 10, (case, happened)
 for name, seconds in slowest.items():

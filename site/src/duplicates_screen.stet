@@ -3,7 +3,7 @@ import calls
 import ../../src/account
 import ../../src/duplicates { Duplicate }
 import ./drawing { FaceDrawing }
-import ./report_card { ReportCard }
+import ./report_card { KeptNote, ReportCard }
 import ./shell { QuarterShell }
 
 view DuplicatesScreen(quarter_id: Text) at "/quarters/{quarter_id}/duplicates" in QuarterShell {
@@ -42,6 +42,7 @@ view DuplicateSection(duplicate: Duplicate, may_choose: Bool) {
         <span class="status warning">"Waiting for the head mason"</span>
       }
     </header>
+    <KeptNote kept={duplicate.sheet.kept}/>
     <div class="candidates">
       for report in duplicate.sheet.reports {
         <div class="candidate">

@@ -8,7 +8,7 @@ import ../../src/sheets { FaceSheet, ShownReport }
 import ../../src/survey { ShownFace }
 import ./badges { VerdictBadge }
 import ./drawing { FaceDrawing }
-import ./report_card { ReportCard }
+import ./report_card { KeptNote, ReportCard }
 import ./report_form { NewReport, ReportEditor }
 import ./report_photos { AddPhotos }
 import ./shell { QuarterShell }
@@ -75,6 +75,7 @@ view FaceCard(sheet: FaceSheet) {
         }
       </ReportCard>
     }
+    <KeptNote kept={sheet.kept}/>
     if sheet.reports.is_empty() {
       if sheet.wall.verdict is :half_told {
         <p class="hint">

@@ -1,7 +1,7 @@
 // One person's report on a face.
 import avatar { Avatar }
 import locale
-import ../../src/sheets { ShownReport }
+import ../../src/sheets { Kept, ShownReport }
 import ./badges { FindingsList }
 import ./report_photos { Photos }
 
@@ -22,4 +22,15 @@ pub view ReportCard(report: ShownReport, children: view()) {
     </div>
     children()
   </article>
+}
+
+// This goes with a face's reports, since the face may look worse than any of them now says.
+pub view KeptNote(kept: Kept?) {
+  if kept is some(report) {
+    <div class="kept aside stack">
+      <b>"{report.mason} had kept {report.author}'s report, which then read:"</b>
+      <FindingsList face={report.findings}/>
+      <span class="muted">"That counts too, until a head mason chooses again."</span>
+    </div>
+  }
 }

@@ -6,7 +6,7 @@ import ../../src/survey { ShownWall }
 import ./badges { RepairedBadge, VerdictBadge }
 import ./comparison { Account }
 import ./drawing { FaceDrawing }
-import ./report_card { ReportCard }
+import ./report_card { KeptNote, ReportCard }
 import ./shell { QuarterShell }
 
 view WallScreen(
@@ -71,6 +71,7 @@ view FaceColumn(sheet: FaceSheet) {
     <h2>"Seen from {sheet.face.label}"</h2>
     <div class="picture"><FaceDrawing face={sheet.face.findings}/></div>
     for report in sheet.reports { <ReportCard report={report}/> }
+    <KeptNote kept={sheet.kept}/>
     if sheet.reports.is_empty() { <p class="muted">"Nobody has inspected this face."</p> }
     <a href="/quarters/{sheet.wall.quarter_id}/visits/{sheet.face.house_id}">
       "Open this house's sheet"

@@ -7,8 +7,8 @@ import ./duplicates { look }
 import ./main { play }
 import ./people { invited, surveyor }
 import ./photos { picture }
-import ./repairs { first_job }
-import ./reports { amend, cracked, report, take_back }
+import ./repairs { first_job, mark_first }
+import ./reports { amend, cracked, press_of, report, take_back }
 import ./walls { Street, add_street }
 import ./sample
 import ./errands
@@ -104,6 +104,9 @@ fn set_up_users(name: Str) -> Customer {
   (leaver, leaver_id) = invited("left-{name}", :head_mason)
   street = add_street(mason, "Quarter {name}")
   user.send(Server.photos.add(report(user, street.cisse_toure, :near, cracked(:slight)), picture()))
+  mark_first(mason, street.quarter, true)
+  user.send(Server.reports.still_damaged(press_of(user, street.cisse_toure)))
+  mark_first(mason, street.quarter, true)
   take_back(user, report(user, street.maiga_lane, :near, cracked(:slight)), cracked(:slight))
   send_every_answer(user, street.maiga_lane)
   Customer {

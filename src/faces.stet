@@ -171,8 +171,9 @@ pub fn judge(near: Face, far: Face) -> Verdict {
 
 // ## Repairs
 
-// A head mason's record that a wall was repaired. `covers` is the damage that they knew of.
-pub data Repair { covers: List<Sighting>, done_at: Moment }
+// A head mason's record that a wall was repaired. `covers` is the damage that they knew of. `id`
+// tells it from any later repair of that wall, and is "" in those saved before repairs had ids.
+pub data Repair { covers: List<Sighting>, done_at: Moment, id: Text = "" }
 
 // Says that the repair knew of every report of damage that counts on this face.
 spec fn Repair.answers(self, face: Face) -> Bool {

@@ -123,7 +123,7 @@ export mutation set_done(_: Staff, edit db: State, edit tx: Tx, seen: Seen<Job>,
   }
 
   if is_done {
-    db.repairs.put((wall_id, year), Repair { covers: job.damage, done_at: tx.now })
+    db.repairs.put((wall_id, year), Repair { covers: job.damage, done_at: tx.now, id: tx.new_id() })
   } else {
     db.repairs.remove((wall_id, year))
   }

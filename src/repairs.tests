@@ -14,6 +14,12 @@ pub fn first_job(client: TestClient, street: Street) -> Seen<Job> {
   Seen.of(client.send(Server.repairs.list(street.quarter))[0].job)
 }
 
+// Marks the first wall of the list as repaired, or takes that back.
+pub fn mark_first(mason: TestClient, quarter_id: Str, is_done: Bool) {
+  job = mason.send(Server.repairs.list(quarter_id))[0].job
+  mason.send(Server.repairs.set_done(Seen.of(job), is_done))
+}
+
 test "each damaged wall is listed once, with damage on both sides first" with scenarios, test_tabs {
   play(() => {
     (street, awa, sidi) = (add_street(head_mason()), surveyor("Awa"), surveyor("Sidi"))

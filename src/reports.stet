@@ -69,16 +69,48 @@ export mutation correct(
   observation = change.over(saved.observation)
 
   // A new revision reopens the head mason's choice, so saving the form as it was mustn't make one.
-  if observation != saved.observation {
-    db.reports.put(id, Report {
-      ..saved,
-      observation,
-      revision: saved.revision + 1,
-      saved_at: tx.now,
-    })
-  }
+  if observation != saved.observation { db.reports.put(id, saved.corrected(observation, tx.now)) }
 
   observation
+}
+
+// What a surveyor sees when she says that a repair has failed.
+pub data RepairedReport { report_id: Text, revision: Int, repair_id: Text }
+
+// This is a correction with the same findings, which no repair covers yet.
+export mutation still_damaged(
+  _user: User,
+  edit db: State,
+  edit tx: Tx,
+  seen: Seen<RepairedReport>,
+) {
+  claim if succeeds {
+    (old db).reports.row(seen.value.report_id) is some(was)
+      and was.revision == seen.value.revision
+      and was.observation.findings.has_damage()
+      and db.reports.row(seen.value.report_id)
+        == Report { ..was, revision: was.revision + 1, saved_at: tx.now }
+  }
+
+  // The harm to rule out is that a press arrives late, and undoes a repair that she never saw.
+  claim if succeeds {
+    db.reports.row(seen.value.report_id) is some(report)
+      and db.repairs.row((report.face.wall_id, report.face.year))?.id == seen.value.repair_id
+  }
+
+  report_id = seen.value.report_id
+  saved = access.own_report(db, tx, report_id)
+  repair = access.repair(db, saved.face.wall_id, saved.face.year)
+    else fail calls.invalid("This wall isn't marked as repaired.")
+  seen.check_unchanged(
+    RepairedReport { report_id, revision: saved.revision, repair_id: repair.id },
+    message: "There's news about this wall. Read it, and then try again.",
+  )
+  if not saved.observation.findings.has_damage() {
+    fail calls.invalid("Your report shows no damage. Correct it instead.")
+  }
+
+  db.reports.put(report_id, saved.corrected(saved.observation, tx.now))
 }
 
 export mutation withdraw(

@@ -3,11 +3,14 @@ import test_tabs { BrowserTab, css }
 import server/scenarios { TestClient, anonymous, kill, start, wait }
 import ../share/findings { Findings, Grade, no_damage }
 import ./account { head_mason }
+import ./duplicates { look }
 import ./main { play }
 import ./people { surveyor }
+import ./repairs { first_job, mark_first }
 import ./rows { Side }
+import ./sheets
 import ./survey { ShownWall }
-import ./walls { Street, add_street }
+import ./walls { Street, add_row, add_street }
 
 pub fn cracked(grade: Grade) -> Findings { Findings { ..no_damage, cracks: grade } }
 
@@ -222,5 +225,119 @@ test "both faces of a lane wall are on its house's sheet" with scenarios, test_t
     tab.click("3 Maïga")
     expect tab.texts(css("h2"))
       == ["Wall shared with 2 Touré", "Inside of the east wall", "Outside of the east wall"]
+  })
+}
+
+// ## A repair that fails
+
+// Returns what this person's "Still damaged" button on that wall would send.
+pub fn press_of(client: TestClient, wall_id: Str) -> Seen<RepairedReport> {
+  sheet = client.send(Server.sheets.of_wall(wall_id))
+  offered = (sheet.near.reports + sheet.far.reports).filter_map(it => it.repaired)
+  Seen.of(offered.first() else panic("there's no button"))
+}
+
+test "its author says that a wall is still damaged, and that answers just one repair"
+    with scenarios, test_tabs {
+  play(() => {
+    (mason, awa, sidi) = (head_mason(), surveyor("Awa"), surveyor("Sidi"))
+    row = add_row(mason)
+    (sheet, button) = (row.at("/visits/{row.house(1)}"), "Still damaged: Wall shared with 2 B")
+    _ = report(awa, row.wall(1), :near, cracked(:severe))
+    tab = awa.open_tab(sheet)
+    expect not tab.is_visible(button)
+    mark_first(mason, row.quarter, true)
+    for other in [sidi.open_tab(sheet), mason.open_tab(sheet)] {
+      expect other.is_visible("Repaired on Mar 1, 2027") and not other.is_visible(button)
+    }
+
+    press = Server.reports.still_damaged(press_of(awa, row.wall(1)))
+    for other in [copy sidi, copy mason] {
+      expect other.send(press) fails e and e.kind is :forbidden
+    }
+
+    tab.reload()
+    expect tab.is_visible("Repaired on Mar 1, 2027")
+    tab.click(button)
+    expect not tab.is_visible("Repaired on Mar 1, 2027") and not tab.is_visible(button)
+    expect tab.texts(css(".report li")) == ["Severe cracks in the middle"]
+    tab.click("Repairs")
+    expect tab.is_visible("0 of 1 wall repaired")
+    expect tab.texts(css(".severe a, .worry")) == ["1 A / 2 B", "Worry 16"]
+
+    mark_first(mason, row.quarter, true)
+    expect awa.send(press) fails e and e.code == "changed_elsewhere"
+    tab.reload()
+    expect tab.is_visible("1 of 1 wall repaired")
+  })
+}
+
+test "a late press doesn't undo a later repair, even one of the same damage" with scenarios {
+  play(() => {
+    (mason, awa) = (head_mason(), surveyor("Awa"))
+    street = add_street(mason)
+    _ = report(awa, street.cisse_toure, :near, cracked(:severe))
+    mark_first(mason, street.quarter, true)
+    press = Server.reports.still_damaged(press_of(awa, street.cisse_toure))
+    if each(true, false) {
+      mark_first(mason, street.quarter, false)
+      expect awa.send(press) fails e and e.message == "This wall isn't marked as repaired."
+    } else {
+      _ = report(mason, street.cisse_toure, :far, cracked(:slight))
+    }
+
+    mark_first(mason, street.quarter, true)
+    expect awa.send(press) fails e and e.code == "changed_elsewhere"
+    expect first_wall(awa, street).repaired_at is not none
+  })
+}
+
+test "the author of damage that was set aside can reopen the choice, but only once" with scenarios {
+  play(() => {
+    (mason, awa, sidi) = (head_mason(), surveyor("Awa"), surveyor("Sidi"))
+    street = add_street(mason)
+    slight_id = report(mason, street.cisse_toure, :near, cracked(:slight))
+    _ = report(awa, street.cisse_toure, :near, cracked(:severe))
+    clean_id = report(sidi, street.cisse_toure, :near, no_damage)
+    mason.send(Server.duplicates.choose(look(mason, street), slight_id))
+    mark_first(mason, street.quarter, true)
+
+    seen = press_of(awa, street.cisse_toure)
+    sidis = sidi.send(Server.sheets.of_wall(street.cisse_toure)).near.reports
+    expect sidis.all(it => it.repaired is none)
+    made_up = Seen.of(RepairedReport { ..seen.value, report_id: clean_id })
+    expect sidi.send(Server.reports.still_damaged(made_up)) fails e and e.kind is :invalid
+
+    awa.send(Server.reports.still_damaged(seen))
+    wall = first_wall(awa, street)
+    expect wall.near.awaits_choice and wall.worry == 16 and wall.repaired_at is none
+
+    // Her news is set aside again, so the same repair shows.
+    mason.send(Server.duplicates.choose(look(mason, street), slight_id))
+    expect awa.send(Server.reports.still_damaged(seen)) fails e and e.code == "changed_elsewhere"
+    expect first_wall(awa, street).repaired_at is not none
+  })
+}
+
+test "when two presses race a new repair, either both count or the repair does" with scenarios {
+  play(() => {
+    (mason, team) = (head_mason(), [surveyor("Awa"), surveyor("Sidi")])
+    street = add_street(mason)
+    for i, side in Side.all {
+      _ = report(team[i], street.cisse_toure, side, cracked(:severe))
+    }
+
+    mark_first(mason, street.quarter, true)
+    presses = team.map(it => Server.reports.still_damaged(press_of(it, street.cisse_toure)))
+    marking = Server.repairs.set_done(first_job(mason, street), true)
+    simulate(only: [], () => {
+      are_saved = tasks.map_index(3, i => {
+        reply = if i < 2 { team[i].post_call(presses[i]) } else { mason.post_call(marking) }
+        reply.status() < 300
+      })
+
+      expect are_saved[0] == are_saved[1] and are_saved[0] != are_saved[2]
+      expect (first_wall(mason, street).repaired_at is not none) == are_saved[2]
+    })
   })
 }

@@ -11,7 +11,7 @@ import ./people { surveyor }
 import ./photos { picture }
 import ./quarters { QuarterDetails, add_quarter, day }
 import ./repairs { first_job }
-import ./reports { amend, cracked, report, take_back }
+import ./reports { amend, cracked, press_of, report, take_back }
 import ./walls { add_street }
 
 // Some of the store's rules are only checked on each save, and a route that breaks one gets a 500.
@@ -24,6 +24,7 @@ test "no generated request breaks a rule or panics" with scenarios {
     "POST /_calls/people/set_role",
     "POST /_calls/people/withdraw",
     "POST /_calls/photos/remove",
+    "POST /_calls/reports/still_damaged",
     "POST /_calls/reset/set_password",
     "POST /_calls/sample/load",
   ])
@@ -39,6 +40,7 @@ fn set_up_team(name: Str) -> Customer {
   _ = report(mason, street.cisse_toure, :near, no_damage)
   mason.send(Server.duplicates.choose(look(mason, street), id))
   mason.send(Server.repairs.set_done(first_job(mason, street), true))
+  user.send(Server.reports.still_damaged(press_of(user, street.cisse_toure)))
   user.send(Server.photos.add(id, picture()))
   change_houses(mason, street.quarter)
   close_and_remove(mason, add_quarter(mason, "Spare {name}"))

@@ -107,6 +107,10 @@ pub data Report {
 
 pub fn Report.is_by(self, user_id: Str) -> Bool { @author is :member(id) and id == user_id }
 
+pub fn Report.corrected(self, observation: Observation, now: Moment) -> Report {
+  Report { ..self, observation, revision: @revision + 1, saved_at: now }
+}
+
 // ## Errands
 
 pub type ErrandStatus = going | nobody_home

@@ -5,6 +5,7 @@ import ./access
 import ./account
 import ./faces { Face }
 import ./houses { ShownHouse }
+import ./reports { RepairedReport }
 import ./rows { Report, Wall }
 import ./state { State }
 import ./survey { ShownFace, ShownWall }
@@ -13,6 +14,7 @@ pub type Observation = rows.Observation
 
 pub type Standing = alone | duplicate | chosen | set_aside
 
+// `repaired` is there if the reader may say that this damage has outlasted the wall's repair.
 pub data ShownReport {
   key id: Text,
   author: Text,
@@ -21,6 +23,7 @@ pub data ShownReport {
   is_mine: Bool,
   standing: Standing,
   photo_ids: List<Text>,
+  repaired: RepairedReport?,
 }
 
 // The report that a head mason had kept before the choice was reopened, as it read then.
@@ -89,7 +92,7 @@ pub fn face_sheet(db: State, user: User, wall: ShownWall, face: ShownFace) -> Fa
   claim result.is_fit_for(db, user)
 
   saved = access.face(db, face.id)
-  reports = access.reports(db, face.id).map(((id, report)) => ShownReport {
+  shown = access.reports(db, face.id).map(((id, report)) => ShownReport {
     id,
     author: author_name(db, report),
     observation: report.observation,
@@ -97,18 +100,25 @@ pub fn face_sheet(db: State, user: User, wall: ShownWall, face: ShownFace) -> Fa
     is_mine: report.is_by(user.id),
     standing: standing(saved, id),
     photo_ids: access.photo_ids(db, user, id),
+    repaired: if report.is_by(user.id) { repaired(db, wall, id, report) } else { none },
   })
 
-  kept = kept_earlier(db, saved, reports)
-  FaceSheet { wall, face, reports, kept }
+  kept = kept_earlier(db, saved, shown)
+  FaceSheet { wall, face, reports: shown, kept }
 }
 
-fn kept_earlier(db: State, face: Face, reports: [ShownReport]) -> Kept? {
+fn repaired(db: State, wall: ShownWall, report_id: Str, report: Report) -> RepairedReport? {
+  if wall.repaired_at is none or not report.observation.findings.has_damage() { return none }
+  repair = try access.repair(db, wall.id, report.face.year)
+  RepairedReport { report_id, revision: report.revision, repair_id: repair.id }
+}
+
+fn kept_earlier(db: State, face: Face, shown: [ShownReport]) -> Kept? {
   if not face.awaits_choice() { return none }
   choice = try face.choice
   Kept {
     mason: account.name_of(db, choice.mason_id),
-    author: try reports.first_where(it => it.id == choice.report_id)?.author,
+    author: try shown.first_where(it => it.id == choice.report_id)?.author,
     findings: try choice.kept().first()?.findings,
   }
 }

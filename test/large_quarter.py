@@ -1,12 +1,13 @@
 #!/usr/bin/env python3
 """Has four people survey a quarter of 300 houses through the built server.
 
-They file at the same time, and then correct, withdraw, choose and repair at random. Every wall, the
-repair list, the duplicates and the visits are compared with a plain model of NOTES.md as they go,
-after the server is killed, and in the next year's survey.
+They file at the same time, and then correct, withdraw, choose, repair and doubt repairs at random.
+Every wall, the repair list, the duplicates and the visits are compared with a plain model of NOTES.md
+as they go, after the server is killed, and in the next year's survey.
 """
 import collections
 import concurrent.futures
+import copy
 import csv
 import datetime
 import http.client
@@ -102,6 +103,9 @@ class Report:
         self.grades = {kind: rng.choices(list(WORRY), [16, 2, 1, 1])[0] for kind in KINDS}
         self.observation = {"findings": self.grades, "note": rng.choice(["", "", "It was dark."])}
 
+    def has_damage(self):
+        return set(self.grades.values()) != {"clear"}
+
 
 class Face:
     def __init__(self, face_id, house):
@@ -143,7 +147,7 @@ class Wall:
         return sum(face.worry() for face in self.faces)
 
     def damage(self):
-        return {it for face in self.faces for it in face.counted() if set(it.grades.values()) != {"clear"}}
+        return {it for face in self.faces for it in face.counted() if it.has_damage()}
 
     def is_repaired(self):
         return self.mended is not None and set() < self.damage() <= self.mended
@@ -158,6 +162,7 @@ class Quarter:
         self.year, self.details = today.year, {"name": name, "replastering": str(today)}
         self.id = mason.call("quarters/add", details=self.details)
         self.numbers, self.walls = {}, {}  # by house id, and by wall id
+        self.presses = []  # each "Still damaged" that has been sent, after its author
 
         numbers = rng.sample(range(1, 1000), columns * rows)
         grid = {(x, y): self.add_house(x, y, numbers.pop()) for y in range(rows) for x in range(columns)}
@@ -287,6 +292,24 @@ def repair_some(quarter):
             wall.mended = wall.damage() if is_done else None
 
 
+def doubt_some(quarter):
+    """Authors say that repaired walls are still damaged, and an earlier round's presses arrive again."""
+    for author, press in quarter.presses:
+        status, body = author.request("POST", "/_calls/reports/still_damaged", json.dumps({"seen": press}))
+        assert 400 <= status < 500, body
+    for wall in quarter.walls.values():
+        damaged = [(face, *it) for face in wall.faces for it in face.reports.items() if it[1].has_damage()]
+        if wall.is_repaired() and damaged and rng.random() < 0.3:
+            face, author, old = rng.choice(damaged)
+            shown = author.call("sheets/of_wall", id=wall.id)[face.id["side"]]["reports"]
+            [press] = [it["repaired"] for it in shown if it.get("repaired")]
+            author.call("reports/still_damaged", seen=press)
+            face.reports[author], face.kept = copy.copy(old), None
+            assert not wall.is_repaired()
+            quarter.presses.append((author, press))
+            happened["still damaged"] += 1
+
+
 # ## Comparing the two
 
 
@@ -383,6 +406,7 @@ def survey(quarter, rounds):
     for _ in range(rounds):
         choose_some(quarter)
         repair_some(quarter)
+        doubt_some(quarter)
         check(quarter)
         change_reports(quarter, len(quarter.walls) // 2)
         check(quarter)
@@ -419,7 +443,7 @@ for case in [
     *["correction", "empty correction", "another's correction", "correction after a choice"],
     *["withdrawal", "duplicate's withdrawal", "another's withdrawal"],
     *["choice", "changed choice", "kept and then corrected"],
-    *["repair", "undone repair", "repair after news"],
+    *["repair", "undone repair", "repair after news", "still damaged"],
 ]:
     assert happened[case] >= 10, (case, happened)
 for name, seconds in slowest.items():

@@ -3,10 +3,10 @@ import calls
 import uploads
 import widgets/dialog
 import ../../share/findings { describe }
-import ../../src/reports
+import ../../src/reports { RepairedReport }
 import ../../src/sheets { FaceSheet, ShownReport }
 import ../../src/survey { ShownFace }
-import ./badges { VerdictBadge }
+import ./badges { RepairedBadge, VerdictBadge }
 import ./drawing { FaceDrawing }
 import ./report_card { KeptNote, ReportCard }
 import ./report_form { NewReport, ReportEditor }
@@ -63,7 +63,10 @@ view FaceCard(sheet: FaceSheet) {
   <div class="card stack">
     <div class="heading">
       <h2><a href="/quarters/{sheet.wall.quarter_id}/walls/{sheet.wall.id}">{@title}</a></h2>
-      <VerdictBadge verdict={sheet.wall.verdict}/>
+      <div class="row">
+        <VerdictBadge verdict={sheet.wall.verdict}/>
+        <RepairedBadge at={sheet.wall.repaired_at}/>
+      </div>
     </div>
     <div class="picture" class.blank={sheet.reports.is_empty()}>
       <FaceDrawing face={sheet.face.findings}/>
@@ -118,6 +121,7 @@ view OwnButtons(title: Str, report: ShownReport, may_withdraw: Bool) {
     <button class="small" aria-label="Correct: {title}" on.click={@is_editing = true}>
       "Correct"
     </button>
+    if report.repaired is some(repaired) { <StillDamaged title={title} repaired={repaired}/> }
     <AddPhotos report_id={report.id}/>
     if may_withdraw {
       <button class="small ghost" aria-label="Withdraw: {title}" on.click={withdraw()}>
@@ -129,4 +133,16 @@ view OwnButtons(title: Str, report: ShownReport, may_withdraw: Bool) {
   if @is_editing {
     <ReportEditor title={title} report={report} on.close={@is_editing = false}/>
   }
+}
+
+view StillDamaged(title: Str, repaired: RepairedReport) {
+  live decision = calls.deciding_on(repaired)
+
+  <button
+    class="small"
+    aria-label="Still damaged: {title}"
+    on.click={await Server.reports.still_damaged(@decision.seen)}
+  >
+    "Still damaged"
+  </button>
 }

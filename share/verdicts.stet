@@ -36,7 +36,7 @@ table pair(near: Condition, far: Condition) -> Verdict {
   :clean   | :clean   => :sound
 }
 
-// Whether the warning at the top of the repair list names this wall.
+// Whether the warning of severe damage names this wall.
 pub fn needs_warning(near: Findings?, far: Findings?, repaired_at: Moment?) -> Bool {
   // No lesser damage adds up to the worry of one severe finding.
   spec is_severe = any face in [near, far] { face is some(found) and found.worry() >= 16 }

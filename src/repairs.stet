@@ -7,6 +7,7 @@ import server/backend { Request, Staff, Tx, User }
 import server/http
 import server/sheets
 import ../share/findings { describe }
+import ../share/verdicts { needs_warning }
 import ./access
 import ./faces { Repair, Sighting }
 import ./rows { FaceId }
@@ -16,7 +17,7 @@ import ./survey { ShownWall }
 // What a head mason sees when they mark a wall as repaired, or take that back.
 pub data Job { wall_id: Text, year: Int, damage: List<Sighting>, repaired_at: Moment? }
 
-pub data ListedRepair { wall: ShownWall, job: Job }
+pub data ListedRepair { wall: ShownWall, job: Job, is_in_warning: Bool }
 
 fn Job.new(db: State, wall_id: Str, year: Int) -> Job {
   wall = access.wall(db, wall_id)
@@ -36,8 +37,19 @@ export query list(_user: User, db: State, quarter_id: Text) -> List<ListedRepair
     }
   }
 
-  in_quarter(db, quarter_id)
-    .map(wall => ListedRepair { wall, job: Job(db, wall.id, wall.near.id.year) })
+  claim if succeeds {
+    every it in result { it.is_in_warning == is_dangerous(it.wall) }
+  }
+
+  in_quarter(db, quarter_id).map(wall => ListedRepair {
+    wall,
+    job: Job(db, wall.id, wall.near.id.year),
+    is_in_warning: is_dangerous(wall),
+  })
+}
+
+fn is_dangerous(wall: ShownWall) -> Bool {
+  needs_warning(wall.near.findings, wall.far.findings, wall.repaired_at)
 }
 
 fn in_quarter(db: State, quarter_id: Str) -> List<ShownWall> {
@@ -135,6 +147,7 @@ pub fn download(_caller: http.SignedIn<Text>, request: Request, id: Str) -> http
     var sheet = csv.Writer.for_people(',', [:words, :words, :words, :words, :words])
     sheet.write_row([
       "One side", "Found there", "Other side", "Found there", "Verdict", "Worry", "Repaired",
+      "Warning",
     ])
     for wall in walls { sheet.write_row(cells(wall)) }
     sheets.download("repairs.csv", sheet)
@@ -150,5 +163,6 @@ fn cells(wall: ShownWall) -> List<Text> {
     wall.verdict.title,
     "{wall.worry}",
     if wall.repaired_at is some(moment) { "{time.date(moment)}" } else { "" },
+    if is_dangerous(wall) { "Severe" } else { "" },
   ]
 }

@@ -20,6 +20,10 @@ pub fn mark_first(mason: TestClient, quarter_id: Str, is_done: Bool) {
   mason.send(Server.repairs.set_done(Seen.of(job), is_done))
 }
 
+pub fn spreadsheet(client: TestClient, quarter_id: Str) -> List<List<Text>> {
+  csv.rows(client.get("/repair-lists/{quarter_id}").body, ',')
+}
+
 test "each damaged wall is listed once, with damage on both sides first" with scenarios, test_tabs {
   play(() => {
     (street, awa, sidi) = (add_street(head_mason()), surveyor("Awa"), surveyor("Sidi"))
@@ -43,9 +47,9 @@ test "each damaged wall is listed once, with damage on both sides first" with sc
     expect tab.texts(css(".face-summary .badge")) == ["Duplicates to settle"]
 
     expect awa.get("/repair-lists/{street.quarter}").body.lines()[1..] == [
-      "2 Touré,Slight cracks in the middle,3 Maïga,Slight cracks in the middle,Damaged on both sides,2,",
-      "3 Maïga,Not inspected,east lane,Severe cracks in the middle,Half-told,16,",
-      "1 Cissé,Serious cracks in the middle,2 Touré,No damage,Damaged on one side,4,",
+      "2 Touré,Slight cracks in the middle,3 Maïga,Slight cracks in the middle,Damaged on both sides,2,,",
+      "3 Maïga,Not inspected,east lane,Severe cracks in the middle,Half-told,16,,Severe",
+      "1 Cissé,Serious cracks in the middle,2 Touré,No damage,Damaged on one side,4,,",
     ]
     expect anonymous().get("/repair-lists/{street.quarter}").status() == 401
   })
@@ -98,7 +102,7 @@ test "a repaired wall is no longer urged, and the spreadsheet has its date"
     expect tab.texts(css(".severe a")) == ["3 Maïga / east lane"]
     expect mason.get(tab.attribute("Spreadsheet", "href") else "").body
       .lines()[1]
-      .ends_with(",16,2027-03-01")
+      .ends_with(",16,2027-03-01,")
     tab.click("Overview")
     expect tab.texts(css(".list a")) == ["3 Maïga / east lane"]
   })
@@ -168,5 +172,29 @@ test "a repair's date goes when the damage is withdrawn" with scenarios, test_ta
       expect tab.texts(css(".summary .badge")) == [verdict]
       for side in Side.all { _ = report(sidi, row.wall(1), side, no_damage) }
     }
+  })
+}
+
+test "the overview and the spreadsheet warn of a severe wall that hairlines push down the list"
+    with scenarios, test_tabs {
+  play(() => {
+    mason = head_mason()
+    row = add_row(mason)
+    for number in 4..=7 {
+      for side in Side.all { _ = report(mason, row.wall(number), side, cracked(:slight)) }
+    }
+
+    _ = report(mason, row.wall(1), :near, Findings { ..no_damage, lean: :severe })
+    tab = mason.open_tab(row.at(""))
+    expect tab.texts(css(".severe a")) == ["1 A / 2 B"]
+    expect tab.texts(css(".list a")) == ["4 D / 5 E", "5 E / 6 F", "6 F / 7 G", "7 G / 8 H"]
+    sheet = spreadsheet(mason, row.quarter)
+    expect sheet.map(cells => cells[7]) == ["Warning", "", "", "", "", "Severe"]
+    expect sheet[5][1..]
+      == ["Severe lean toward this side", "2 B", "Not inspected", "Half-told", "16", "", "Severe"]
+
+    for step in ["Repairs", "Mark repaired: 1 A / 2 B", "Overview"] { tab.click(step) }
+    expect tab.is_visible("Repair first") and tab.count(css(".severe")) == 0
+    expect spreadsheet(mason, row.quarter)[5][5..] == ["16", "2027-03-01", ""]
   })
 }

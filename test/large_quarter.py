@@ -152,6 +152,9 @@ class Wall:
     def is_repaired(self):
         return self.mended is not None and set() < self.damage() <= self.mended
 
+    def is_in_warning(self):
+        return not self.is_repaired() and any("severe" in it.grades.values() for it in self.damage())
+
 
 class Quarter:
     def __init__(self, name, columns, rows):
@@ -359,11 +362,15 @@ def check_repairs(quarter):
     assert urgency == sorted(urgency, reverse=True)
     for repair, wall in zip(shown, listed):
         check_wall(repair["wall"], wall)
+        assert repair["is_in_warning"] == wall.is_in_warning(), repair
 
     status, sheet = mason.request("GET", f"/repair-lists/{quarter.id}")
-    rows = [(f"{row[0]} / {row[2]}", int(row[5]), bool(row[6])) for row in csv.reader(sheet.splitlines()[1:])]
+    rows = [(f"{it[0]} / {it[2]}", int(it[5]), bool(it[6]), it[7]) for it in csv.reader(sheet.splitlines()[1:])]
     assert status == 200
-    assert rows == [(it["wall"]["name"], wall.worry(), wall.is_repaired()) for it, wall in zip(shown, listed)]
+    assert rows == [
+        (it["wall"]["name"], wall.worry(), wall.is_repaired(), "Severe" if wall.is_in_warning() else "")
+        for it, wall in zip(shown, listed)
+    ]
 
 
 def check_visits(quarter):

@@ -12,6 +12,7 @@ import ./errand_buttons { ErrandButtons }
 import ./plan { Legend, Plan }
 import ./progress { Progress }
 import ./quarter_forms { Countdown, NextSurvey, QuarterMenu }
+import ./severe_warning { SevereWarning }
 import ./shell { QuarterShell }
 import ./visit_reason { VisitReason }
 
@@ -23,6 +24,7 @@ view OverviewScreen(quarter_id: Text) at "/quarters/{quarter_id}" in QuarterShel
   live to_visit = await Server.visits.next(quarter_id)
   live today = await Server.errands.today(quarter_id)
   live to_repair = await Server.repairs.list(quarter_id)
+  live best = @to_visit.first_where(visit => is_free(visit.house.id, @today))
 
   <title>{@quarter.details.name}</title>
   <header>
@@ -32,6 +34,7 @@ view OverviewScreen(quarter_id: Text) at "/quarters/{quarter_id}" in QuarterShel
     </hgroup>
     if @me.is_head_mason { <QuarterMenu quarter={@quarter}/> }
   </header>
+  <SevereWarning listed={@to_repair}/>
   if @me.is_head_mason and @quarter.days_left <= 0 { <NextSurvey quarter={@quarter}/> }
   if @walls.is_empty() {
     <div class="empty">
@@ -46,7 +49,7 @@ view OverviewScreen(quarter_id: Text) at "/quarters/{quarter_id}" in QuarterShel
         <Zoomable label="Plan of the quarter">
           <Plan
             quarter_id={quarter_id}
-            next_id={@to_visit.first()?.house.id}
+            next_id={@best?.house.id}
             all_houses={@all_houses}
             walls={@walls}
           />
@@ -54,11 +57,17 @@ view OverviewScreen(quarter_id: Text) at "/quarters/{quarter_id}" in QuarterShel
         <Legend all_houses={@all_houses} walls={@walls}/>
       </section>
       <div class="advice">
-        <NextVisit quarter_id={quarter_id} best={@to_visit.first()} today={@today}/>
+        <NextVisit quarter_id={quarter_id} best={@best} are_any_left={not @to_visit.is_empty()} today={@today}/>
         <FirstRepairs quarter_id={quarter_id} listed={@to_repair}/>
       </div>
     </div>
   }
+}
+
+// Whether it's worth this person's while to knock there today.
+fn is_free(house_id: Str, today: [ShownErrand]) -> Bool {
+  errand = today.first_where(it => it.house_id == house_id) else return true
+  errand.status is :going and errand.is_mine
 }
 
 view Figures(walls: List<ShownWall>) {
@@ -79,7 +88,7 @@ view Figures(walls: List<ShownWall>) {
   </dl>
 }
 
-view NextVisit(quarter_id: Str, best: Visit?, today: List<ShownErrand>) {
+view NextVisit(quarter_id: Str, best: Visit?, are_any_left: Bool, today: List<ShownErrand>) {
   <section class="next-visit card stack">
     <h2>"Visit next"</h2>
     if best is some(visit) {
@@ -89,6 +98,10 @@ view NextVisit(quarter_id: Str, best: Visit?, today: List<ShownErrand>) {
         "Survey this house"
       </a>
       <ErrandButtons house={visit.house} today={today}/>
+    } else if are_any_left {
+      <p class="muted">
+        "No house is left for today. At each one still to survey, nobody was home or someone else is going."
+      </p>
     } else {
       <p class="muted">"Every face has been inspected."</p>
     }

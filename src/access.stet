@@ -77,6 +77,17 @@ pub spec fn is_saved_on(db: State, id: FaceId, sighting: Sighting) -> Bool {
     and report.observation.findings == sighting.findings
 }
 
+// Returns the earliest year in which anyone reported on that wall.
+pub fn first_year(db: State, wall_id: Str) -> Int? {
+  claim every id: Text {
+    if db.reports.row(id) is some(report) and report.face.wall_id == wall_id {
+      result is some(first) and first <= report.face.year
+    }
+  }
+
+  db.reports.all_by(it => it.face).under(wall_id).limit(1).values().first()?.face.year
+}
+
 pub fn repair(db: State, wall_id: Str, year: Int) -> Repair? { db.repairs.get((wall_id, year)) }
 
 // Returns a report that the caller may change.

@@ -191,6 +191,10 @@ pub spec fn is_repair_date_of(shown: Moment?, repair: Repair?, near: Face, far: 
   }
 }
 
+pub spec fn is_waiting(repair: Repair?, near: Face, far: Face) -> Bool {
+  (near.shows_damage() or far.shows_damage()) and is_repair_date_of(none, repair, near, far)
+}
+
 pub fn damage(near: Face, far: Face) -> List<Sighting> {
   claim every it: Sighting {
     result.has(it) == (it.findings.has_damage() and (near.counts(it) or far.counts(it)))

@@ -6,22 +6,22 @@ import time
 import server/backend { Request, Staff, Tx, User }
 import server/http
 import server/sheets
-import ../share/findings { describe }
-import ../share/verdicts { needs_warning }
+import ../share/findings { describe_with }
+import ../share/verdicts { Verdict, needs_warning }
 import ./access
+import ./carry
 import ./faces { Repair, Sighting }
-import ./rows { FaceId }
 import ./state { database, State }
 import ./survey { ShownWall }
 
 // What a head mason sees when they mark a wall as repaired, or take that back.
 pub data Job { wall_id: Text, year: Int, damage: List<Sighting>, repaired_at: Moment? }
 
-pub data ListedRepair { wall: ShownWall, job: Job, is_in_warning: Bool }
+// `worry` includes carried damage, which the wall's own doesn't.
+pub data ListedRepair { wall: ShownWall, job: Job, worry: Int, is_in_warning: Bool }
 
 fn Job.new(db: State, wall_id: Str, year: Int) -> Job {
-  wall = access.wall(db, wall_id)
-  (near, far) = (access.face(db, wall.face(year, :near)), access.face(db, wall.face(year, :far)))
+  (near, far) = carry.years(db, wall_id, year).faces(db, wall_id)
   repaired_at = faces.repaired_at(access.repair(db, wall_id, year), near, far)
   Job { wall_id, year, damage: faces.damage(near, far), repaired_at }
 }
@@ -38,18 +38,28 @@ export query list(_user: User, db: State, quarter_id: Text) -> List<ListedRepair
   }
 
   claim if succeeds {
-    every it in result { it.is_in_warning == is_dangerous(it.wall) }
+    every it in result {
+      it.worry == worry_of(it.wall) and it.is_in_warning == is_dangerous(it.wall)
+    }
   }
 
   in_quarter(db, quarter_id).map(wall => ListedRepair {
     wall,
     job: Job(db, wall.id, wall.near.id.year),
+    worry: due_worry(wall),
     is_in_warning: is_dangerous(wall),
   })
 }
 
+// These three count a carried face with its old findings.
+fn due_verdict(wall: ShownWall) -> Verdict { Verdict(wall.near.due(), wall.far.due()) }
+
+fn due_worry(wall: ShownWall) -> Int {
+  (wall.near.due()?.worry() else 0) + (wall.far.due()?.worry() else 0)
+}
+
 fn is_dangerous(wall: ShownWall) -> Bool {
-  needs_warning(wall.near.findings, wall.far.findings, wall.repaired_at)
+  needs_warning(wall.near.due(), wall.far.due(), wall.repaired_at)
 }
 
 fn in_quarter(db: State, quarter_id: Str) -> List<ShownWall> {
@@ -59,11 +69,11 @@ fn in_quarter(db: State, quarter_id: Str) -> List<ShownWall> {
 }
 
 // Says that each saved wall of the quarter is listed once if a report of damage counts on it this
-// year, and that nothing else is listed.
+// year or is carried, and that nothing else is listed.
 spec fn is_repair_list(listed: [ShownWall], db: State, quarter_id: Str) -> Bool {
   year = db.quarters.row(quarter_id)?.replastering.year else return false
   are_damaged = every shown in listed {
-    shown.is_current_in(db, quarter_id) and shown.verdict.has_damage()
+    shown.is_current_in(db, quarter_id) and is_damaged(db, shown.id, year)
   }
 
   are_all = every id: Text {
@@ -76,8 +86,8 @@ spec fn is_repair_list(listed: [ShownWall], db: State, quarter_id: Str) -> Bool 
 }
 
 spec fn is_damaged(db: State, wall_id: Text, year: Int) -> Bool {
-  access.face(db, FaceId { wall_id, year, side: :near }).shows_damage()
-    or access.face(db, FaceId { wall_id, year, side: :far }).shows_damage()
+  carry.due_face(db, wall_id, year, :near).shows_damage()
+    or carry.due_face(db, wall_id, year, :far).shows_damage()
 }
 
 // The harm to rule out is that a screen calls a wall repaired, and the mark can't be taken back,
@@ -98,23 +108,31 @@ pub proof fn a_repaired_wall_is_listed(
 spec fn is_by_urgency(walls: [ShownWall]) -> Bool {
   every i in 1..walls.size {
     (above, below) = (walls[i - 1], walls[i])
-    if (above.verdict is :both_sides) == (below.verdict is :both_sides) {
-      above.worry >= below.worry
+    if is_damaged_twice(above) == is_damaged_twice(below) {
+      worry_of(above) >= worry_of(below)
     } else {
-      above.verdict is :both_sides
+      is_damaged_twice(above)
     }
   }
 }
 
+spec fn is_damaged_twice(wall: ShownWall) -> Bool {
+  wall.near.due()?.has_damage() == true and wall.far.due()?.has_damage() == true
+}
+
+spec fn worry_of(wall: ShownWall) -> Int {
+  (wall.near.due()?.worry() else 0) + (wall.far.due()?.worry() else 0)
+}
+
 fn by_urgency(walls: [ShownWall]) -> List<ShownWall> {
   // No damaged wall is dropped or repeated, and no other is added.
-  claim is_permutation(result, walls.filter(wall => wall.verdict.has_damage()))
+  claim is_permutation(result, walls.filter(wall => due_verdict(wall).has_damage()))
   claim if walls.all_distinct(wall => wall.id) { result.all_distinct(wall => wall.id) }
   claim is_by_urgency(result)
 
   walls
-    .filter(wall => wall.verdict.has_damage())
-    .sorted_by(wall => (wall.verdict is not :both_sides, -wall.worry))
+    .filter(wall => due_verdict(wall).has_damage())
+    .sorted_by(wall => (due_verdict(wall) is not :both_sides, -due_worry(wall)))
 }
 
 export mutation set_done(_: Staff, edit db: State, edit tx: Tx, seen: Seen<Job>, is_done: Bool) {
@@ -157,11 +175,11 @@ pub fn download(_caller: http.SignedIn<Text>, request: Request, id: Str) -> http
 fn cells(wall: ShownWall) -> List<Text> {
   [
     wall.near.label,
-    describe(wall.near.findings),
+    describe_with(wall.near.findings, wall.near.carried),
     wall.far.label,
-    describe(wall.far.findings),
+    describe_with(wall.far.findings, wall.far.carried),
     wall.verdict.title,
-    "{wall.worry}",
+    "{due_worry(wall)}",
     if wall.repaired_at is some(moment) { "{time.date(moment)}" } else { "" },
     if is_dangerous(wall) { "Severe" } else { "" },
   ]

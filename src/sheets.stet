@@ -85,7 +85,7 @@ export query of_wall(user: User, db: State, id: Text) -> WallSheet {
 fn history(db: State, wall: Wall, open_year: Int) -> List<ShownWall> {
   List
     .filled_by(years_of_history, i => survey.paired(db, wall, open_year - 1 - i))
-    .filter(past => past.verdict is not :unseen)
+    .filter(past => past.verdict is not :unseen or past.repaired_at is not none)
 }
 
 pub fn face_sheet(db: State, user: User, wall: ShownWall, face: ShownFace) -> FaceSheet {

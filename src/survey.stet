@@ -1,23 +1,32 @@
 // Each wall with its two faces paired, which is what most screens are drawn from. None of it is
 // saved, so it can't fall behind the reports.
 import server/backend { User }
-import ../share/findings { Findings }
+import ../share/findings { Carried, Findings }
 import ../share/plots { Compass }
 import ../share/verdicts { Verdict }
 import ./access
+import ./carry
 import ./faces { Face }
 import ./rows { FaceId, Side, Wall }
 import ./state { State }
 
-// `house_id` is the house to visit to see this face, and `label` is what it looks onto.
+// `house_id` is the house to visit to see this face, and `label` is what it looks onto. `findings`
+// are this year's, and only a face that has none can have `carried` damage.
 pub data ShownFace {
   id: FaceId,
   house_id: Text,
   label: Text,
   findings: Findings?,
+  carried: Carried?,
   awaits_choice: Bool,
 }
 
+// Returns the findings that count for repairs.
+pub fn ShownFace.due(self) -> Findings? {
+  if @carried is some(earlier) { earlier.findings } else { @findings }
+}
+
+// `verdict` and `worry` go by this year's reports alone, but a repair may be of carried damage.
 pub data ShownWall {
   key id: Text,
   quarter_id: Text,
@@ -85,7 +94,20 @@ pub spec fn ShownWall.is_true_to(self, db: State, wall: Wall, year: Int) -> Bool
     and @far.awaits_choice == far.awaits_choice()
     and faces.is_verdict_of(@verdict, near, far)
     and @worry == (@near.findings?.worry() else 0) + (@far.findings?.worry() else 0)
-    and faces.is_repair_date_of(@repaired_at, db.repairs.row((@id, year)), near, far)
+    and @near.carries_truly(db)
+    and @far.carries_truly(db)
+    and faces.is_repair_date_of(
+      @repaired_at,
+      db.repairs.row((@id, year)),
+      carry.due_face(db, @id, year, :near),
+      carry.due_face(db, @id, year, :far),
+    )
+}
+
+spec fn ShownFace.carries_truly(self, db: State) -> Bool {
+  source = carry.source_year(db, @id.wall_id, @id.year, @id.side)
+  (if source == @id.year { @carried is none } else { @carried?.year == source })
+    and carry.due_face(db, @id.wall_id, @id.year, @id.side).is_shown_as(@due())
 }
 
 pub fn paired(db: State, wall: Wall, year: Int) -> ShownWall {
@@ -93,7 +115,9 @@ pub fn paired(db: State, wall: Wall, year: Int) -> ShownWall {
 
   (near_id, far_id) = (wall.face(year, :near), wall.face(year, :far))
   (near_face, far_face) = (access.face(db, near_id), access.face(db, far_id))
-  (near, far) = (shown_face(db, wall, near_id, near_face), shown_face(db, wall, far_id, far_face))
+  years = carry.years(db, near_id.wall_id, year)
+  near = shown_face(db, wall, near_id, near_face, years.near)
+  far = shown_face(db, wall, far_id, far_face, years.far)
   ShownWall {
     id: wall.id(),
     quarter_id: wall.quarter_id,
@@ -101,13 +125,19 @@ pub fn paired(db: State, wall: Wall, year: Int) -> ShownWall {
     lane: if wall.beyond is :lane(compass) { compass } else { none },
     verdict: faces.judge(near_face, far_face),
     worry: (near.findings?.worry() else 0) + (far.findings?.worry() else 0),
-    repaired_at: faces.repaired_at(access.repair(db, wall.id(), year), near_face, far_face),
+    repaired_at: repaired_at(db, near_id.wall_id, year, years),
     near,
     far,
   }
 }
 
-fn shown_face(db: State, wall: Wall, id: FaceId, face: Face) -> ShownFace {
+fn repaired_at(db: State, wall_id: Str, year: Int, years: carry.Years) -> Moment? {
+  repair = try access.repair(db, wall_id, year)
+  (near, far) = years.faces(db, wall_id)
+  faces.repaired_at(repair, near, far)
+}
+
+fn shown_face(db: State, wall: Wall, id: FaceId, face: Face, source_year: Int) -> ShownFace {
   house_id = wall.seen_from(id.side)
   label = if id.side is :far and wall.beyond is :lane(compass) {
     "{compass.name} lane"
@@ -115,5 +145,10 @@ fn shown_face(db: State, wall: Wall, id: FaceId, face: Face) -> ShownFace {
     access.house(db, house_id).name()
   }
 
-  ShownFace { id, house_id, label, findings: face.findings(), awaits_choice: face.awaits_choice() }
+  ShownFace { id, house_id, label, findings: face.findings(), carried: carried(db, id, source_year), awaits_choice: face.awaits_choice() }
+}
+
+fn carried(db: State, id: FaceId, year: Int) -> Carried? {
+  if year == id.year { return none }
+  Carried { year, findings: try access.face(db, FaceId { ..id, year }).findings() }
 }

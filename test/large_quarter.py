@@ -107,23 +107,40 @@ class Report:
         return set(self.grades.values()) != {"clear"}
 
 
+def worst(reports):
+    return {kind: max((it.grades[kind] for it in reports), key=WORRY.get) for kind in KINDS} if reports else None
+
+
+def worry_of(reports):
+    return sum(WORRY[grade] for grade in (worst(reports) or {}).values())
+
+
+def grades_in(shown):
+    return shown and shown.get("findings") and {kind: shown["findings"][kind] for kind in KINDS}
+
+
 class Face:
     def __init__(self, face_id, house):
         self.id, self.house = face_id, house
         self.reports = {}  # by author
         self.kept = None  # the report that the head mason chose, until the reports change
         self.last_kept = None  # the same as it read then, until he chooses again
+        self.left_over = None  # the year and the reports of damage that it had when the last year closed
 
     def counted(self):
         return [self.kept] if self.kept else [it for it in [*self.reports.values(), self.last_kept] if it]
 
     def grades(self):
-        if not self.reports:
-            return None
-        return {kind: max((it.grades[kind] for it in self.counted()), key=WORRY.get) for kind in KINDS}
+        return worst(self.counted())
 
     def worry(self):
-        return sum(WORRY[grade] for grade in (self.grades() or {}).values())
+        return worry_of(self.counted())
+
+    def carried(self):
+        return None if self.reports else self.left_over
+
+    def damage(self):
+        return self.carried()[1] if self.carried() else [it for it in self.counted() if it.has_damage()]
 
     def awaits_choice(self):
         return len(self.reports) > 1 and not self.kept
@@ -147,7 +164,17 @@ class Wall:
         return sum(face.worry() for face in self.faces)
 
     def damage(self):
-        return {it for face in self.faces for it in face.counted() if it.has_damage()}
+        return {it for face in self.faces for it in face.damage()}
+
+    def urgency(self):
+        return all(face.damage() for face in self.faces), sum(worry_of(face.damage()) for face in self.faces)
+
+    def in_year(self, year):
+        following = Wall(self.id, year, *(face.house for face in self.faces))
+        for old, new in zip(self.faces, following.faces):
+            if old.damage() and not self.is_repaired():
+                new.left_over = old.carried() or (old.id["year"], old.damage())
+        return following
 
     def is_repaired(self):
         return self.mended is not None and set() < self.damage() <= self.mended
@@ -191,7 +218,7 @@ class Quarter:
     def open_next_survey(self):
         self.year += 1
         mason.call("quarters/open_next_survey", id=self.id, seen=self.details, replastering=f"{self.year}-12-31")
-        self.walls = {it.id: Wall(it.id, self.year, *(face.house for face in it.faces)) for it in self.walls.values()}
+        self.walls = {it.id: it.in_year(self.year) for it in self.walls.values()}
 
     def faces(self):
         return [face for wall in self.walls.values() for face in wall.faces]
@@ -320,8 +347,12 @@ def check_wall(shown, wall):
     assert (shown["id"], shown["verdict"], shown["worry"]) == (wall.id, wall.verdict(), wall.worry()), shown
     assert bool(shown.get("repaired_at")) == wall.is_repaired(), shown
     for side, face in zip([shown["near"], shown["far"]], wall.faces):
-        grades = side.get("findings") and {kind: side["findings"][kind] for kind in KINDS}
-        assert (side["id"], side["house_id"], grades) == (face.id, face.house, face.grades()), shown
+        assert (side["id"], side["house_id"], grades_in(side)) == (face.id, face.house, face.grades()), shown
+        if carried := face.carried():
+            assert (side["carried"]["year"], grades_in(side["carried"])) == (carried[0], worst(carried[1])), shown
+            happened["carried and repaired" if wall.is_repaired() else "carried"] += 1
+        else:
+            assert not side.get("carried"), shown
         assert side["awaits_choice"] == face.awaits_choice(), shown
     happened[wall.verdict()] += 1
 
@@ -347,8 +378,7 @@ def check_duplicates(quarter):
             for it in face.reports.values()
         }, duplicate
         reopened = face.last_kept if not face.kept else None
-        kept = duplicate["sheet"].get("kept")
-        assert (kept and {kind: kept["findings"][kind] for kind in KINDS}) == (reopened and reopened.grades), duplicate
+        assert grades_in(duplicate["sheet"].get("kept")) == (reopened and reopened.grades), duplicate
         if reopened and reopened not in face.reports.values():
             happened["kept and then corrected"] += 1
     assert quarter.read("duplicates/count_waiting") == sum(face.awaits_choice() for face in disputed)
@@ -358,17 +388,17 @@ def check_repairs(quarter):
     shown = quarter.read("repairs/list")
     listed = [quarter.walls[repair["wall"]["id"]] for repair in shown]
     assert collections.Counter(listed) == {wall: 1 for wall in quarter.walls.values() if wall.damage()}
-    urgency = [(wall.verdict() == "both_sides", wall.worry()) for wall in listed]
+    urgency = [wall.urgency() for wall in listed]
     assert urgency == sorted(urgency, reverse=True)
     for repair, wall in zip(shown, listed):
         check_wall(repair["wall"], wall)
-        assert repair["is_in_warning"] == wall.is_in_warning(), repair
+        assert (repair["worry"], repair["is_in_warning"]) == (wall.urgency()[1], wall.is_in_warning()), repair
 
     status, sheet = mason.request("GET", f"/repair-lists/{quarter.id}")
     rows = [(f"{it[0]} / {it[2]}", int(it[5]), bool(it[6]), it[7]) for it in csv.reader(sheet.splitlines()[1:])]
     assert status == 200
     assert rows == [
-        (it["wall"]["name"], wall.worry(), wall.is_repaired(), "Severe" if wall.is_in_warning() else "")
+        (it["wall"]["name"], wall.urgency()[1], wall.is_repaired(), "Severe" if wall.is_in_warning() else "")
         for it, wall in zip(shown, listed)
     ]
 
@@ -386,7 +416,7 @@ def check_visits(quarter):
         {
             "house": house,
             "worry": sum(wall.worry() for wall in walls),
-            "completes": sorted(wall.id for wall in walls if wall.damage()),
+            "completes": sorted(wall.id for wall in walls if wall.worry()),
             "faces_left": len(walls),
             "is_begun": house in begun,
         }
@@ -435,7 +465,7 @@ with tempfile.TemporaryDirectory() as scratch:
         last_year = large.walls
         large.open_next_survey()
         check(large)
-        survey(large, rounds=1)
+        survey(large, rounds=2)
         check(small)
         for past in last_year.values():
             earlier = mason.call("sheets/of_wall", id=past.id)["earlier"]
@@ -451,6 +481,7 @@ for case in [
     *["withdrawal", "duplicate's withdrawal", "another's withdrawal"],
     *["choice", "changed choice", "kept and then corrected"],
     *["repair", "undone repair", "repair after news", "still damaged"],
+    *["carried", "carried and repaired"],
 ]:
     assert happened[case] >= 10, (case, happened)
 for name, seconds in slowest.items():

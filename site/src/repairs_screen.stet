@@ -62,7 +62,7 @@ view RepairRow(rank: Int, repair: ListedRepair, may_mark: Bool) {
         <h2><a href="/quarters/{@wall.quarter_id}/walls/{@wall.id}">{@wall.name}</a></h2>
         <div class="row">
           <VerdictBadge verdict={@wall.verdict}/>
-          <span class="muted worry">"Worry {@wall.worry}"</span>
+          <span class="muted worry">"Worry {repair.worry}"</span>
         </div>
         <RepairedBadge at={repair.job.repaired_at}/>
       </div>
@@ -83,11 +83,14 @@ view RepairRow(rank: Int, repair: ListedRepair, may_mark: Bool) {
 }
 
 view FaceSummary(face: ShownFace) {
+  found = if face.carried is some(earlier) { some(earlier.findings) } else { face.findings }
+
   <div class="face-summary">
-    <FaceDrawing face={face.findings}/>
+    <FaceDrawing face={found}/>
     <div>
       <b>"From {face.label}"</b>
-      <FindingsList face={face.findings}/>
+      <FindingsList face={found}/>
+      if face.carried is some(earlier) { <span class="badge warning">"Carried from {earlier.year}"</span> }
       if face.awaits_choice { <span class="badge warning">"Duplicates to settle"</span> }
     </div>
   </div>

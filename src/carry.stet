@@ -1,0 +1,69 @@
+// Damage that's carried into a later year's repair list. Nothing is copied when a year closes, so
+// a carried face is just that face as an earlier year left it.
+import ./access
+import ./faces { Face }
+import ./rows { FaceId, Side }
+import ./state { State }
+
+// The year that each of a wall's faces is taken from, for repairs.
+pub data Years { near: Int, far: Int }
+
+pub fn years(db: State, wall_id: Str, year: Int) -> Years {
+  claim result.near == source_year(db, wall_id, year, :near)
+  claim result.far == source_year(db, wall_id, year, :far)
+  claim terminates
+  decreases max(year - (access.first_year(db, wall_id) else year), 0)
+
+  none_carried = Years { near: year, far: year }
+  first = access.first_year(db, wall_id) else return none_carried
+  if year <= first { return none_carried }
+
+  is_near_seen = db.report_count(FaceId { wall_id, year, side: :near }) > 0
+  is_far_seen = db.report_count(FaceId { wall_id, year, side: :far }) > 0
+  if is_near_seen and is_far_seen { return none_carried }
+
+  // A year that had no survey has no rows, so it passes everything on.
+  // allow(deep-input): it goes back one calendar year at a time, to the wall's first report
+  last = years(db, wall_id, year - 1)
+  (near, far) = last.faces(db, wall_id)
+  if faces.repaired_at(access.repair(db, wall_id, year - 1), near, far) is not none {
+    return none_carried
+  }
+
+  Years {
+    near: if not is_near_seen and near.findings()?.has_damage() == true { last.near } else { year },
+    far: if not is_far_seen and far.findings()?.has_damage() == true { last.far } else { year },
+  }
+}
+
+pub fn Years.faces(self, db: State, wall_id: Str) -> (Face, Face) {
+  (
+    access.face(db, FaceId { wall_id, year: @near, side: :near }),
+    access.face(db, FaceId { wall_id, year: @far, side: :far }),
+  )
+}
+
+// ## The rules, as NOTES.md gives them
+
+// A face that has no report is carried if it was damaged as the year before closed, and its wall
+// was then waiting for repair.
+pub spec fn source_year(db: State, wall_id: Text, year: Int, side: Side) -> Int {
+  decreases max(year - (access.first_year(db, wall_id) else year), 0)
+
+  if year <= (access.first_year(db, wall_id) else year) { return year }
+  if not access.face(db, FaceId { wall_id, year, side }).sightings.is_empty() { return year }
+  near_year = source_year(db, wall_id, year - 1, :near)
+  far_year = source_year(db, wall_id, year - 1, :far)
+  near = access.face(db, FaceId { wall_id, year: near_year, side: :near })
+  far = access.face(db, FaceId { wall_id, year: far_year, side: :far })
+  if not faces.is_waiting(db.repairs.row((wall_id, year - 1)), near, far) { return year }
+  match side {
+    :near => if near.shows_damage() { near_year } else { year }
+    :far => if far.shows_damage() { far_year } else { year }
+  }
+}
+
+// The face that counts for repairs in that year, whether it's that year's own or carried.
+pub spec fn due_face(db: State, wall_id: Text, year: Int, side: Side) -> Face {
+  access.face(db, FaceId { wall_id, year: source_year(db, wall_id, year, side), side })
+}

@@ -1,0 +1,149 @@
+import calls { Edit, Seen }
+import test_tabs { BrowserTab, css }
+import server/scenarios { TestClient, move_clock }
+import ../share/findings { Findings, no_damage }
+import ./account { head_mason, signed_in }
+import ./duplicates
+import ./main { play }
+import ./people { surveyor }
+import ./quarters { QuarterDetails, day }
+import ./repairs { mark_first, spreadsheet }
+import ./reports { amend, cracked, report, take_back }
+import ./rows { Observation }
+import ./visits
+import ./walls { Row, add_row }
+
+// Moves the clock on to the replastering day, and opens the survey of that year. Everyone has to
+// sign in again afterwards.
+fn open_year(row: Row, year: Int) {
+  shown = head_mason().send(Server.quarters.one(row.quarter))
+  move_clock(24h * shown.days_left)
+  seen = Seen.of(shown.details)
+  head_mason().send(Server.quarters.open_next_survey(row.quarter, seen, day("{year}-04-10")))
+}
+
+fn report_in(year: Int, wall_id: Str, side: Side, findings: Findings) -> Text {
+  signed_in("Awa")
+    .send(Server.reports.file(FaceId { wall_id, year, side }, Observation { findings }))
+}
+
+// Returns what the repair list says of each wall, apart from its findings, and then its warning.
+fn read_list(row: Row) -> (List<Text>, List<Text>) {
+  tab = head_mason().open_tab(row.at("/repairs"))
+  read = (tab.texts(css(".repair h2, .repair .badge, .worry")), tab.texts(css(".severe a")))
+  tab.close()
+  read
+}
+
+// In 2027, 1/2 is damaged on both sides, and 2/3 is damaged and repaired.
+fn row_in_2028() -> Row {
+  (mason, awa) = (head_mason(), surveyor("Awa"))
+  row = add_row(mason)
+  _ = report(awa, row.wall(2), :far, cracked(:serious))
+  mark_first(mason, row.quarter, true)
+  _ = report(awa, row.wall(1), :near, cracked(:severe))
+  _ = report(awa, row.wall(1), :far, Findings { ..no_damage, damp: :slight })
+  open_year(row, 2028)
+  row
+}
+
+test "a wall that's waiting stays on the list, face by face and year after year"
+    with scenarios, test_tabs {
+  play(() => {
+    row = row_in_2028()
+    (first, second, carried) = ("1 A / 2 B", "3 C / 4 D", "Carried from 2027")
+    expect read_list(row) == ([first, "Not inspected", "Worry 17", carried, carried], [first])
+    expect head_mason().send(Server.visits.next(row.quarter)).map(it => it.worry) == [0; 8]
+    expect spreadsheet(head_mason(), row.quarter)[1][1..] == [
+      "Severe cracks in the middle (carried from 2027)",
+      "2 B",
+      "Slight damp all along (carried from 2027)",
+      "Not inspected",
+      "17",
+      "",
+      "Severe",
+    ]
+
+    _ = report_in(2028, row.wall(3), :far, Findings { ..cracked(:severe), damp: :serious })
+    expect read_list(row).0
+      == [first, "Not inspected", "Worry 17", carried, carried, second, "Half-told", "Worry 20"]
+
+    _ = report_in(2028, row.wall(1), :far, no_damage)
+    expect read_list(row)
+      == (
+        [second, "Half-told", "Worry 20", first, "One face to see", "Worry 16", carried],
+        [second, first],
+      )
+
+    mark_first(head_mason(), row.quarter, true)
+    open_year(row, 2029)
+    expect read_list(row) == ([first, "Not inspected", "Worry 16", carried], [first])
+    id = report_in(2029, row.wall(1), :near, no_damage)
+    expect read_list(row) == ([], [])
+    take_back(signed_in("Awa"), id, no_damage)
+    expect read_list(row) == ([first, "Not inspected", "Worry 16", carried], [first])
+
+    mark_first(head_mason(), row.quarter, true)
+    expect read_list(row)
+      == ([first, "Not inspected", "Worry 16", "Repaired on Apr 10, 2028", carried], [])
+    open_year(row, 2030)
+    expect read_list(row) == ([], [])
+  })
+}
+
+test "damage is carried for longer than a wall's history shows, and over years with no survey"
+    with scenarios {
+  play(() => {
+    row = row_in_2028()
+    move_clock(24h * 366 * 12)
+    shown = head_mason().send(Server.quarters.one(row.quarter))
+    head_mason().send(
+      Server.quarters.open_next_survey(row.quarter, Seen.of(shown.details), day("2040-04-10"))
+    )
+    listed = head_mason().send(Server.repairs.list(row.quarter))
+    expect listed.map(it => (it.worry, it.wall.near.carried?.year, it.is_in_warning))
+      == [(17, some(2027), true)]
+  })
+}
+
+test "a repair that was overtaken by news doesn't stop either face from being carried"
+    with scenarios, test_tabs {
+  play(() => {
+    row = row_in_2028()
+    mark_first(head_mason(), row.quarter, true)
+    _ = report_in(2028, row.wall(1), :far, cracked(:serious))
+    open_year(row, 2029)
+    expect read_list(row).0
+      == ["1 A / 2 B", "Not inspected", "Worry 20", "Carried from 2027", "Carried from 2028"]
+  })
+}
+
+test "a kept report is carried as it read, and can be repaired in a later year" with scenarios {
+  play(() => {
+    (mason, awa) = (head_mason(), surveyor("Awa"))
+    row = add_row(mason)
+    id = report(awa, row.wall(1), :near, cracked(:severe))
+    _ = report(mason, row.wall(1), :near, no_damage)
+    dispute = mason.send(Server.duplicates.list(row.quarter))[0].dispute
+    mason.send(Server.duplicates.choose(Seen.of(dispute), id))
+    amend(awa, id, cracked(:severe), no_damage)
+    open_year(row, 2028)
+
+    expect head_mason().send(Server.duplicates.count_waiting(row.quarter)) == 0
+    mark_first(head_mason(), row.quarter, true)
+    listed = head_mason().send(Server.repairs.list(row.quarter))[0]
+    expect listed.worry == 16 and listed.job.repaired_at is not none
+  })
+}
+
+test "a wall that carries damage can be removed, and has it again if it's listed again"
+    with scenarios, test_tabs {
+  play(() => {
+    row = row_in_2028()
+    as_carried = read_list(row)
+    head_mason().send(Server.walls.remove(row.wall(1)))
+    expect read_list(row) == ([], [])
+    _ = head_mason().send(Server.walls.add(row.house(2), :house(row.house(1))))
+    expect read_list(row) == as_carried
+  })
+}

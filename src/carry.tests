@@ -1,12 +1,12 @@
-import calls { Edit, Seen }
-import test_tabs { BrowserTab, css }
-import server/scenarios { TestClient, move_clock }
+import calls { Seen }
+import test_tabs { css }
+import server/scenarios { move_clock }
 import ../share/findings { Findings, no_damage }
 import ./account { head_mason, signed_in }
 import ./duplicates
 import ./main { play }
 import ./people { surveyor }
-import ./quarters { QuarterDetails, day }
+import ./quarters { day }
 import ./repairs { mark_first, spreadsheet }
 import ./reports { amend, cracked, report, take_back }
 import ./rows { Observation }
@@ -145,5 +145,61 @@ test "a wall that carries damage can be removed, and has it again if it's listed
     expect read_list(row) == ([], [])
     _ = head_mason().send(Server.walls.add(row.house(2), :house(row.house(1))))
     expect read_list(row) == as_carried
+  })
+}
+
+// ## The other screens
+
+test "the overview labels carried damage with its year, and counts only this year's reports"
+    with scenarios, test_tabs {
+  play(() => {
+    row = row_in_2028()
+    _ = report_in(2028, row.wall(1), :far, cracked(:serious))
+    _ = report_in(2028, row.wall(3), :near, cracked(:slight))
+    open_year(row, 2029)
+    _ = report_in(2029, row.wall(3), :far, cracked(:severe))
+    tab = head_mason().open_tab(row.at(""))
+    expect tab.texts(css(".list li > div"))
+      == ["1 A / 2 B (carried from 2027 and 2028)", "3 C / 4 D (carried from 2028)"]
+    expect tab.texts(css(".severe p"))
+      == ["Severe damage is waiting for repair: 1 A / 2 B (carried from 2027), 3 C / 4 D"]
+    expect tab.texts(css(".stats dt + dd")) == ["1 of 14", "0", "1", "0 of 7"]
+    expect tab.count(css(".plan .verdict-unseen")) == 6
+    expect tab.texts(css(".next-visit .reason")) == ["Completes 1 half-told report · worry 16"]
+  })
+}
+
+test "the sheets and the wall's screen tell of carried damage, and of its repair"
+    with scenarios, test_tabs {
+  play(() => {
+    (mason, awa) = (head_mason(), surveyor("Awa"))
+    row = add_row(mason)
+    _ = report(awa, row.wall(1), :near, Findings { ..cracked(:severe), crack_place: :left })
+    open_year(row, 2028)
+    mark_first(head_mason(), row.quarter, true)
+
+    tab = signed_in("Awa").open_tab("/")
+    for screen in ["/visits/{row.house(1)}", "/walls/{row.wall(1)}"] {
+      tab.visit(row.at(screen))
+      expect tab.texts(css(".carried b, .carried li"))
+        == ["Carried from 2027:", "Severe cracks on the left"]
+      expect tab.is_visible("Not inspected") and tab.is_visible("Repaired on Apr 10, 2027")
+      expect not tab.screen().contains("Still damaged")
+    }
+
+    tab.visit(row.at("/visits/{row.house(2)}"))
+    expect tab.texts(css(".hint"))
+      == ["On the other side in 2027, as you face the wall: Severe cracks on the right"]
+
+    open_year(row, 2029)
+    later = head_mason().open_tab(row.at("/walls/{row.wall(1)}"))
+    expect later.count(css(".carried")) == 0
+    expect later.texts(css(".list li:first-child :is(b, small, .badge)")) == [
+      "2028",
+      "From 1 A: Severe cracks on the left (carried from 2027)",
+      "From 2 B: Not inspected",
+      "Repaired on Apr 10, 2027",
+      "Not inspected",
+    ]
   })
 }

@@ -145,7 +145,14 @@ fn shown_face(db: State, wall: Wall, id: FaceId, face: Face, source_year: Int) -
     access.house(db, house_id).name()
   }
 
-  ShownFace { id, house_id, label, findings: face.findings(), carried: carried(db, id, source_year), awaits_choice: face.awaits_choice() }
+  ShownFace {
+    id,
+    house_id,
+    label,
+    findings: face.findings(),
+    carried: carried(db, id, source_year),
+    awaits_choice: face.awaits_choice(),
+  }
 }
 
 fn carried(db: State, id: FaceId, year: Int) -> Carried? {

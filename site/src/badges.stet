@@ -1,6 +1,6 @@
 // The marks that say the same thing in the same way on every screen.
 import locale
-import ../../share/findings { Findings, describe }
+import ../../share/findings { Carried, Findings, describe }
 import ../../share/verdicts { Verdict }
 
 pub view VerdictBadge(verdict: Verdict) {
@@ -10,6 +10,15 @@ pub view VerdictBadge(verdict: Verdict) {
 pub view RepairedBadge(at: Moment?) {
   if at is some(moment) {
     <span class="badge success">"Repaired on {locale.moment_date(moment)}"</span>
+  }
+}
+
+// Labels a wall's name with the years of its carried damage, if it has any.
+pub view CarriedLabel(carried: List<Carried>) {
+  years = Set.of(carried.map(it => it.year).sorted()).into_list()
+
+  if not years.is_empty() {
+    <span class="carried-from">" (carried from {years.map(year => "{year}").join(" and ")})"</span>
   }
 }
 

@@ -8,7 +8,7 @@ import ../../src/sheets { FaceSheet, ShownReport }
 import ../../src/survey { ShownFace }
 import ./badges { RepairedBadge, VerdictBadge }
 import ./drawing { FaceDrawing }
-import ./report_card { KeptNote, ReportCard }
+import ./report_card { CarriedNote, KeptNote, ReportCard }
 import ./report_form { NewReport, ReportEditor }
 import ./report_photos { AddPhotos }
 import ./shell { QuarterShell }
@@ -79,6 +79,13 @@ view FaceCard(sheet: FaceSheet) {
       </ReportCard>
     }
     <KeptNote kept={sheet.kept}/>
+    <CarriedNote carried={sheet.face.carried}/>
+    if other_face(sheet).carried is some(earlier) {
+      <p class="hint">
+        <b>"On the other side in {earlier.year}, as you face the wall: "</b>
+        {describe(earlier.findings.from_behind())}
+      </p>
+    }
     if sheet.reports.is_empty() {
       if sheet.wall.verdict is :half_told {
         <p class="hint">

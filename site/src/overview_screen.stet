@@ -7,7 +7,7 @@ import ../../src/quarters
 import ../../src/repairs { ListedRepair }
 import ../../src/survey { ShownWall }
 import ../../src/visits { Visit }
-import ./badges { VerdictBadge }
+import ./badges { CarriedLabel, VerdictBadge }
 import ./errand_buttons { ErrandButtons }
 import ./plan { Legend, Plan }
 import ./progress { Progress }
@@ -57,7 +57,12 @@ view OverviewScreen(quarter_id: Text) at "/quarters/{quarter_id}" in QuarterShel
         <Legend all_houses={@all_houses} walls={@walls}/>
       </section>
       <div class="advice">
-        <NextVisit quarter_id={quarter_id} best={@best} are_any_left={not @to_visit.is_empty()} today={@today}/>
+        <NextVisit
+          quarter_id={quarter_id}
+          best={@best}
+          are_any_left={not @to_visit.is_empty()}
+          today={@today}
+        />
         <FirstRepairs quarter_id={quarter_id} listed={@to_repair}/>
       </div>
     </div>
@@ -119,7 +124,10 @@ view FirstRepairs(quarter_id: Str, listed: List<ListedRepair>) {
       <ol class="list">
         for wall in waiting[..min(waiting.size, 4)] {
           <li>
-            <div><a href="/quarters/{quarter_id}/walls/{wall.id}">{wall.name}</a></div>
+            <div>
+              <a href="/quarters/{quarter_id}/walls/{wall.id}">{wall.name}</a>
+              <CarriedLabel carried={[wall.near, wall.far].filter_map(face => face.carried)}/>
+            </div>
             <VerdictBadge verdict={wall.verdict}/>
           </li>
         }

@@ -106,7 +106,7 @@ pub view NextSurvey(quarter: ShownQuarter) {
     <FormDialog title="Begin a new year" on.close={@year_to_close = none}>
       <form on.submit={await Server.quarters.open_next_survey(quarter.id, @decision.seen, form)}>
         <p>
-          "The houses and walls carry over, and every face has to be inspected again. The findings of {@year} move to each wall's history, so print the repair list first. This can't be undone."
+          "The houses and walls carry over, and every face has to be inspected again. The findings of {@year} move to each wall's history, and only the walls that are waiting for repair stay on the repair list. This can't be undone."
         </p>
         <Field label="Next replastering day" name="replastering" type="date" required/>
         <FormButtons submit="Close {@year} and begin" on.cancel={@year_to_close = none}/>

@@ -90,7 +90,9 @@ view FaceSummary(face: ShownFace) {
     <div>
       <b>"From {face.label}"</b>
       <FindingsList face={found}/>
-      if face.carried is some(earlier) { <span class="badge warning">"Carried from {earlier.year}"</span> }
+      if face.carried is some(earlier) {
+        <span class="badge warning">"Carried from {earlier.year}"</span>
+      }
       if face.awaits_choice { <span class="badge warning">"Duplicates to settle"</span> }
     </div>
   </div>

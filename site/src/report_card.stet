@@ -1,6 +1,7 @@
 // One person's report on a face.
 import avatar { Avatar }
 import locale
+import ../../share/findings { Carried }
 import ../../src/sheets { Kept, ShownReport }
 import ./badges { FindingsList }
 import ./report_photos { Photos }
@@ -31,6 +32,16 @@ pub view KeptNote(kept: Kept?) {
       <b>"{report.mason} had kept {report.author}'s report, which then read:"</b>
       <FindingsList face={report.findings}/>
       <span class="muted">"That counts too, until a head mason chooses again."</span>
+    </div>
+  }
+}
+
+pub view CarriedNote(carried: Carried?) {
+  if carried is some(earlier) {
+    <div class="carried aside stack">
+      <b>"Carried from {earlier.year}:"</b>
+      <FindingsList face={earlier.findings}/>
+      <span class="muted">"This counts in the repair list until the face is inspected again."</span>
     </div>
   }
 }

@@ -1,12 +1,12 @@
 // One wall, with its two faces side by side.
-import ../../share/findings { describe }
+import ../../share/findings { describe_with }
 import ../../share/verdicts { Verdict }
 import ../../src/sheets { FaceSheet }
 import ../../src/survey { ShownWall }
 import ./badges { RepairedBadge, VerdictBadge }
 import ./comparison { Account }
 import ./drawing { FaceDrawing }
-import ./report_card { KeptNote, ReportCard }
+import ./report_card { CarriedNote, KeptNote, ReportCard }
 import ./shell { QuarterShell }
 
 view WallScreen(
@@ -72,7 +72,10 @@ view FaceColumn(sheet: FaceSheet) {
     <div class="picture"><FaceDrawing face={sheet.face.findings}/></div>
     for report in sheet.reports { <ReportCard report={report}/> }
     <KeptNote kept={sheet.kept}/>
-    if sheet.reports.is_empty() { <p class="muted">"Nobody has inspected this face."</p> }
+    if sheet.reports.is_empty() {
+      <p class="muted">"Nobody has inspected this face this year."</p>
+    }
+    <CarriedNote carried={sheet.face.carried}/>
     <a href="/quarters/{sheet.wall.quarter_id}/visits/{sheet.face.house_id}">
       "Open this house's sheet"
     </a>
@@ -87,8 +90,12 @@ view History(earlier: List<ShownWall>) {
         <li>
           <div>
             <b>"{wall.near.id.year}"</b>
-            <small>"From {wall.near.label}: {describe(wall.near.findings)}"</small>
-            <small>"From {wall.far.label}: {describe(wall.far.findings)}"</small>
+            <small>
+              "From {wall.near.label}: {describe_with(wall.near.findings, wall.near.carried)}"
+            </small>
+            <small>
+              "From {wall.far.label}: {describe_with(wall.far.findings, wall.far.carried)}"
+            </small>
           </div>
           <RepairedBadge at={wall.repaired_at}/>
           <VerdictBadge verdict={wall.verdict}/>

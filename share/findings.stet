@@ -104,13 +104,5 @@ pub fn describe(face: Findings?) -> Text {
   findings.damage().map(((_, phrase)) => phrase).join(". ")
 }
 
-// A face's damage that was still waiting for repair when its year closed.
-pub data Carried { year: Int, findings: Findings }
-
-pub fn describe_with(face: Findings?, carried: Carried?) -> Text {
-  earlier = carried else return describe(face)
-  "{describe(earlier.findings)} (carried from {earlier.year})"
-}
-
 expect describe(Findings { ..no_damage, cracks: :severe, lean: :slight, tilt: :away })
   == "Severe cracks in the middle. Slight lean away from this side"

@@ -1,14 +1,37 @@
 // Damage that's carried into a later year's repair list. Nothing is copied when a year closes, so
 // a carried face is just that face as an earlier year left it.
+import ../share/due { Due, DueFace }
 import ./access
 import ./faces { Face }
 import ./rows { FaceId, Side }
 import ./state { State }
 
-// The year that each of a wall's faces is taken from, for repairs.
-pub data Years { near: Int, far: Int }
+pub fn due(db: State, wall_id: Str, year: Int) -> Due {
+  claim is_due(result, db, wall_id, year)
 
-pub fn years(db: State, wall_id: Str, year: Int) -> Years {
+  sources = years(db, wall_id, year)
+  (near, far) = sources.faces(db, wall_id)
+  Due {
+    near: DueFace {
+      findings: near.findings(),
+      carried_from: if sources.near != year { sources.near } else { none },
+    },
+    far: DueFace {
+      findings: far.findings(),
+      carried_from: if sources.far != year { sources.far } else { none },
+    },
+  }
+}
+
+// Returns the near and the far face that count for repairs in that year.
+pub fn due_faces(db: State, wall_id: Str, year: Int) -> (Face, Face) {
+  years(db, wall_id, year).faces(db, wall_id)
+}
+
+// The year that each of a wall's faces is taken from.
+data Years { near: Int, far: Int }
+
+fn years(db: State, wall_id: Str, year: Int) -> Years {
   claim result.near == source_year(db, wall_id, year, :near)
   claim result.far == source_year(db, wall_id, year, :far)
   claim terminates
@@ -36,7 +59,7 @@ pub fn years(db: State, wall_id: Str, year: Int) -> Years {
   }
 }
 
-pub fn Years.faces(self, db: State, wall_id: Str) -> (Face, Face) {
+fn Years.faces(self, db: State, wall_id: Str) -> (Face, Face) {
   (
     access.face(db, FaceId { wall_id, year: @near, side: :near }),
     access.face(db, FaceId { wall_id, year: @far, side: :far }),
@@ -47,7 +70,7 @@ pub fn Years.faces(self, db: State, wall_id: Str) -> (Face, Face) {
 
 // A face that has no report is carried if it was damaged as the year before closed, and its wall
 // was then waiting for repair.
-pub spec fn source_year(db: State, wall_id: Text, year: Int, side: Side) -> Int {
+spec fn source_year(db: State, wall_id: Text, year: Int, side: Side) -> Int {
   decreases max(year - (access.first_year(db, wall_id) else year), 0)
 
   if year <= (access.first_year(db, wall_id) else year) { return year }
@@ -66,4 +89,14 @@ pub spec fn source_year(db: State, wall_id: Text, year: Int, side: Side) -> Int 
 // The face that counts for repairs in that year, whether it's that year's own or carried.
 pub spec fn due_face(db: State, wall_id: Text, year: Int, side: Side) -> Face {
   access.face(db, FaceId { wall_id, year: source_year(db, wall_id, year, side), side })
+}
+
+pub spec fn is_due(shown: Due, db: State, wall_id: Text, year: Int) -> Bool {
+  is_due_on(shown.near, db, wall_id, year, :near) and is_due_on(shown.far, db, wall_id, year, :far)
+}
+
+pub spec fn is_due_on(shown: DueFace, db: State, wall_id: Text, year: Int, side: Side) -> Bool {
+  source = source_year(db, wall_id, year, side)
+  due_face(db, wall_id, year, side).is_shown_as(shown.findings)
+    and (if source == year { shown.carried_from is none } else { shown.carried_from == source })
 }

@@ -101,7 +101,7 @@ test "damage is carried for longer than a wall's history shows, and over years w
       Server.quarters.open_next_survey(row.quarter, Seen.of(shown.details), day("2040-04-10"))
     )
     listed = head_mason().send(Server.repairs.list(row.quarter))
-    expect listed.map(it => (it.worry, it.wall.near.carried?.year, it.is_in_warning))
+    expect listed.map(it => (it.due.worry(), it.due.near.carried_from, it.is_in_warning))
       == [(17, some(2027), true)]
   })
 }
@@ -132,7 +132,7 @@ test "a kept report is carried as it read, and can be repaired in a later year" 
     expect head_mason().send(Server.duplicates.count_waiting(row.quarter)) == 0
     mark_first(head_mason(), row.quarter, true)
     listed = head_mason().send(Server.repairs.list(row.quarter))[0]
-    expect listed.worry == 16 and listed.job.repaired_at is not none
+    expect listed.due.worry() == 16 and listed.job.repaired_at is not none
   })
 }
 
@@ -196,7 +196,7 @@ test "the sheets and the wall's screen tell of carried damage, and of its repair
     expect later.count(css(".carried")) == 0
     expect later.texts(css(".list li:first-child :is(b, small, .badge)")) == [
       "2028",
-      "From 1 A: Severe cracks on the left (carried from 2027)",
+      "From 1 A: Not inspected",
       "From 2 B: Not inspected",
       "Repaired on Apr 10, 2027",
       "Not inspected",

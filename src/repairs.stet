@@ -6,8 +6,8 @@ import time
 import server/backend { Request, Staff, Tx, User }
 import server/http
 import server/sheets
-import ../share/findings { describe_with }
-import ../share/verdicts { Verdict, needs_warning }
+import ../share/due { Due }
+import ../share/verdicts { needs_warning }
 import ./access
 import ./carry
 import ./faces { Repair, Sighting }
@@ -17,72 +17,63 @@ import ./survey { ShownWall }
 // What a head mason sees when they mark a wall as repaired, or take that back.
 pub data Job { wall_id: Text, year: Int, damage: List<Sighting>, repaired_at: Moment? }
 
-// `worry` includes carried damage, which the wall's own doesn't.
-pub data ListedRepair { wall: ShownWall, job: Job, worry: Int, is_in_warning: Bool }
+pub data ListedRepair { wall: ShownWall, due: Due, job: Job, is_in_warning: Bool }
 
 fn Job.new(db: State, wall_id: Str, year: Int) -> Job {
-  (near, far) = carry.years(db, wall_id, year).faces(db, wall_id)
+  (near, far) = carry.due_faces(db, wall_id, year)
   repaired_at = faces.repaired_at(access.repair(db, wall_id, year), near, far)
   Job { wall_id, year, damage: faces.damage(near, far), repaired_at }
 }
 
+fn ListedRepair.new(db: State, wall: ShownWall) -> ListedRepair {
+  due = carry.due(db, wall.id, wall.near.id.year)
+  ListedRepair {
+    job: Job(db, wall.id, wall.near.id.year),
+    is_in_warning: needs_warning(due.near.findings, due.far.findings, wall.repaired_at),
+    wall,
+    due,
+  }
+}
+
 export query list(_user: User, db: State, quarter_id: Text) -> List<ListedRepair> {
-  claim if succeeds and db.is_valid() { is_repair_list(result.map(it => it.wall), db, quarter_id) }
+  claim if succeeds and db.is_valid() { is_repair_list(result, db, quarter_id) }
   claim if db.is_valid() and survey.is_whole(db, quarter_id) { succeeds }
 
-  // The button and the badge on a wall's card are about that same wall.
-  claim if succeeds and db.is_valid() {
-    every it in result {
-      it.job.wall_id == it.wall.id and it.job.repaired_at == it.wall.repaired_at
-    }
-  }
-
-  claim if succeeds {
-    every it in result {
-      it.worry == worry_of(it.wall) and it.is_in_warning == is_dangerous(it.wall)
-    }
-  }
-
-  in_quarter(db, quarter_id).map(wall => ListedRepair {
-    wall,
-    job: Job(db, wall.id, wall.near.id.year),
-    worry: due_worry(wall),
-    is_in_warning: is_dangerous(wall),
-  })
+  in_quarter(db, quarter_id)
 }
 
-// These three count a carried face with its old findings.
-fn due_verdict(wall: ShownWall) -> Verdict { Verdict(wall.near.due(), wall.far.due()) }
-
-fn due_worry(wall: ShownWall) -> Int {
-  (wall.near.due()?.worry() else 0) + (wall.far.due()?.worry() else 0)
-}
-
-fn is_dangerous(wall: ShownWall) -> Bool {
-  needs_warning(wall.near.due(), wall.far.due(), wall.repaired_at)
-}
-
-fn in_quarter(db: State, quarter_id: Str) -> List<ShownWall> {
+fn in_quarter(db: State, quarter_id: Str) -> List<ListedRepair> {
   claim if succeeds and db.is_valid() { is_repair_list(result, db, quarter_id) }
+  claim if db.is_valid() and survey.is_whole(db, quarter_id) { succeeds }
 
-  by_urgency(survey.in_quarter(db, quarter_id))
+  by_urgency(survey.in_quarter(db, quarter_id).map(wall => ListedRepair(db, wall)))
+}
+
+// Says that its findings, its button and its warning are all about its own wall, in that year.
+spec fn ListedRepair.is_true_to(self, db: State, year: Int) -> Bool {
+  carry.is_due(@due, db, @wall.id, year)
+    and @job.wall_id == @wall.id
+    and @job.repaired_at == @wall.repaired_at
+    and @is_in_warning == needs_warning(@due.near.findings, @due.far.findings, @wall.repaired_at)
 }
 
 // Says that each saved wall of the quarter is listed once if a report of damage counts on it this
 // year or is carried, and that nothing else is listed.
-spec fn is_repair_list(listed: [ShownWall], db: State, quarter_id: Str) -> Bool {
+spec fn is_repair_list(listed: [ListedRepair], db: State, quarter_id: Str) -> Bool {
   year = db.quarters.row(quarter_id)?.replastering.year else return false
-  are_damaged = every shown in listed {
-    shown.is_current_in(db, quarter_id) and is_damaged(db, shown.id, year)
+  are_damaged = every it in listed {
+    it.wall.is_current_in(db, quarter_id)
+      and it.is_true_to(db, year)
+      and is_damaged(db, it.wall.id, year)
   }
 
   are_all = every id: Text {
     if db.walls.row(id)?.quarter_id == quarter_id and is_damaged(db, id, year) {
-      any shown in listed { shown.id == id }
+      any it in listed { it.wall.id == id }
     }
   }
 
-  are_damaged and are_all and listed.all_distinct(wall => wall.id) and is_by_urgency(listed)
+  are_damaged and are_all and listed.all_distinct(it => it.wall.id) and is_by_urgency(listed)
 }
 
 spec fn is_damaged(db: State, wall_id: Text, year: Int) -> Bool {
@@ -94,20 +85,20 @@ spec fn is_damaged(db: State, wall_id: Text, year: Int) -> Bool {
 // since that's only done on the repair list.
 pub proof fn a_repaired_wall_is_listed(
   wall: ShownWall,
-  listed: [ShownWall],
+  listed: [ListedRepair],
   db: State,
   quarter_id: Str,
 ) {
   require wall.is_current_in(db, quarter_id) and is_repair_list(listed, db, quarter_id)
   claim if wall.repaired_at is not none {
-    any it in listed { it.id == wall.id }
+    any it in listed { it.wall.id == wall.id }
   }
 }
 
 // Damage on both sides comes first, and then the most worrying.
-spec fn is_by_urgency(walls: [ShownWall]) -> Bool {
-  every i in 1..walls.size {
-    (above, below) = (walls[i - 1], walls[i])
+spec fn is_by_urgency(listed: [ListedRepair]) -> Bool {
+  every i in 1..listed.size {
+    (above, below) = (listed[i - 1].due, listed[i].due)
     if is_damaged_twice(above) == is_damaged_twice(below) {
       worry_of(above) >= worry_of(below)
     } else {
@@ -116,23 +107,23 @@ spec fn is_by_urgency(walls: [ShownWall]) -> Bool {
   }
 }
 
-spec fn is_damaged_twice(wall: ShownWall) -> Bool {
-  wall.near.due()?.has_damage() == true and wall.far.due()?.has_damage() == true
+spec fn is_damaged_twice(due: Due) -> Bool {
+  due.near.findings?.has_damage() == true and due.far.findings?.has_damage() == true
 }
 
-spec fn worry_of(wall: ShownWall) -> Int {
-  (wall.near.due()?.worry() else 0) + (wall.far.due()?.worry() else 0)
+spec fn worry_of(due: Due) -> Int {
+  (due.near.findings?.worry() else 0) + (due.far.findings?.worry() else 0)
 }
 
-fn by_urgency(walls: [ShownWall]) -> List<ShownWall> {
+fn by_urgency(walls: [ListedRepair]) -> List<ListedRepair> {
   // No damaged wall is dropped or repeated, and no other is added.
-  claim is_permutation(result, walls.filter(wall => due_verdict(wall).has_damage()))
-  claim if walls.all_distinct(wall => wall.id) { result.all_distinct(wall => wall.id) }
+  claim is_permutation(result, walls.filter(it => it.due.verdict().has_damage()))
+  claim if walls.all_distinct(it => it.wall.id) { result.all_distinct(it => it.wall.id) }
   claim is_by_urgency(result)
 
   walls
-    .filter(wall => due_verdict(wall).has_damage())
-    .sorted_by(wall => (due_verdict(wall) is not :both_sides, -due_worry(wall)))
+    .filter(it => it.due.verdict().has_damage())
+    .sorted_by(it => (it.due.verdict() is not :both_sides, -it.due.worry()))
 }
 
 export mutation set_done(_: Staff, edit db: State, edit tx: Tx, seen: Seen<Job>, is_done: Bool) {
@@ -161,26 +152,27 @@ export mutation set_done(_: Staff, edit db: State, edit tx: Tx, seen: Seen<Job>,
 
 pub fn download(_caller: http.SignedIn<Text>, request: Request, id: Str) -> http.Response {
   database.read(request, db => {
-    walls = in_quarter(db, id) catch _ { fail error.not_found() }
+    listed = in_quarter(db, id) catch _ { fail error.not_found() }
     var sheet = csv.Writer.for_people(',', [:words, :words, :words, :words, :words])
     sheet.write_row([
       "One side", "Found there", "Other side", "Found there", "Verdict", "Worry", "Repaired",
       "Warning",
     ])
-    for wall in walls { sheet.write_row(cells(wall)) }
+    for repair in listed { sheet.write_row(cells(repair)) }
     sheets.download("repairs.csv", sheet)
   })
 }
 
-fn cells(wall: ShownWall) -> List<Text> {
+fn cells(repair: ListedRepair) -> List<Text> {
+  ListedRepair { wall, due, is_in_warning, .. } = repair
   [
     wall.near.label,
-    describe_with(wall.near.findings, wall.near.carried),
+    due.near.describe(),
     wall.far.label,
-    describe_with(wall.far.findings, wall.far.carried),
+    due.far.describe(),
     wall.verdict.title,
-    "{due_worry(wall)}",
+    "{due.worry()}",
     if wall.repaired_at is some(moment) { "{time.date(moment)}" } else { "" },
-    if is_dangerous(wall) { "Severe" } else { "" },
+    if is_in_warning { "Severe" } else { "" },
   ]
 }

@@ -1,8 +1,10 @@
 // The reports themselves, for the screens that show one wall or one house.
 import server/backend { User }
+import ../share/due { DueFace }
 import ../share/findings { Findings }
 import ./access
 import ./account
+import ./carry
 import ./faces { Face }
 import ./houses { ShownHouse }
 import ./reports { RepairedReport }
@@ -29,8 +31,16 @@ pub data ShownReport {
 // The report that a head mason had kept before the choice was reopened, as it read then.
 pub data Kept { mason: Text, author: Text, findings: Findings }
 
-// One face of a wall, and every report on it.
-pub data FaceSheet { wall: ShownWall, face: ShownFace, reports: List<ShownReport>, kept: Kept? }
+// One face of a wall, and every report on it. `due` is how it counts for repairs, and `other_due`
+// is how the wall's other face does.
+pub data FaceSheet {
+  wall: ShownWall,
+  face: ShownFace,
+  reports: List<ShownReport>,
+  kept: Kept?,
+  due: DueFace,
+  other_due: DueFace,
+}
 
 // `earlier` is the wall as each past survey left it, with the latest first.
 pub data WallSheet { near: FaceSheet, far: FaceSheet, earlier: List<ShownWall> }
@@ -104,7 +114,14 @@ pub fn face_sheet(db: State, user: User, wall: ShownWall, face: ShownFace) -> Fa
   })
 
   kept = kept_earlier(db, saved, shown)
-  FaceSheet { wall, face, reports: shown, kept }
+  both = carry.due(db, face.id.wall_id, face.id.year)
+  (due, other_due) = if face.id.side is :near {
+    (both.near, both.far)
+  } else {
+    (both.far, both.near)
+  }
+
+  FaceSheet { wall, face, reports: shown, kept, due, other_due }
 }
 
 fn repaired(db: State, wall: ShownWall, report_id: Str, report: Report) -> RepairedReport? {

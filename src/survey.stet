@@ -1,7 +1,7 @@
 // Each wall with its two faces paired, which is what most screens are drawn from. None of it is
 // saved, so it can't fall behind the reports.
 import server/backend { User }
-import ../share/findings { Carried, Findings }
+import ../share/findings { Findings }
 import ../share/plots { Compass }
 import ../share/verdicts { Verdict }
 import ./access
@@ -10,23 +10,16 @@ import ./faces { Face }
 import ./rows { FaceId, Side, Wall }
 import ./state { State }
 
-// `house_id` is the house to visit to see this face, and `label` is what it looks onto. `findings`
-// are this year's, and only a face that has none can have `carried` damage.
+// `house_id` is the house to visit to see this face, and `label` is what it looks onto.
 pub data ShownFace {
   id: FaceId,
   house_id: Text,
   label: Text,
   findings: Findings?,
-  carried: Carried?,
   awaits_choice: Bool,
 }
 
-// Returns the findings that count for repairs.
-pub fn ShownFace.due(self) -> Findings? {
-  if @carried is some(earlier) { earlier.findings } else { @findings }
-}
-
-// `verdict` and `worry` go by this year's reports alone, but a repair may be of carried damage.
+// All of this goes by the year's own reports, except that its repair may be of carried damage.
 pub data ShownWall {
   key id: Text,
   quarter_id: Text,
@@ -94,8 +87,6 @@ pub spec fn ShownWall.is_true_to(self, db: State, wall: Wall, year: Int) -> Bool
     and @far.awaits_choice == far.awaits_choice()
     and faces.is_verdict_of(@verdict, near, far)
     and @worry == (@near.findings?.worry() else 0) + (@far.findings?.worry() else 0)
-    and @near.carries_truly(db)
-    and @far.carries_truly(db)
     and faces.is_repair_date_of(
       @repaired_at,
       db.repairs.row((@id, year)),
@@ -104,20 +95,12 @@ pub spec fn ShownWall.is_true_to(self, db: State, wall: Wall, year: Int) -> Bool
     )
 }
 
-spec fn ShownFace.carries_truly(self, db: State) -> Bool {
-  source = carry.source_year(db, @id.wall_id, @id.year, @id.side)
-  (if source == @id.year { @carried is none } else { @carried?.year == source })
-    and carry.due_face(db, @id.wall_id, @id.year, @id.side).is_shown_as(@due())
-}
-
 pub fn paired(db: State, wall: Wall, year: Int) -> ShownWall {
   claim if succeeds { result.is_true_to(db, wall, year) }
 
   (near_id, far_id) = (wall.face(year, :near), wall.face(year, :far))
   (near_face, far_face) = (access.face(db, near_id), access.face(db, far_id))
-  years = carry.years(db, near_id.wall_id, year)
-  near = shown_face(db, wall, near_id, near_face, years.near)
-  far = shown_face(db, wall, far_id, far_face, years.far)
+  (near, far) = (shown_face(db, wall, near_id, near_face), shown_face(db, wall, far_id, far_face))
   ShownWall {
     id: wall.id(),
     quarter_id: wall.quarter_id,
@@ -125,19 +108,19 @@ pub fn paired(db: State, wall: Wall, year: Int) -> ShownWall {
     lane: if wall.beyond is :lane(compass) { compass } else { none },
     verdict: faces.judge(near_face, far_face),
     worry: (near.findings?.worry() else 0) + (far.findings?.worry() else 0),
-    repaired_at: repaired_at(db, near_id.wall_id, year, years),
+    repaired_at: repaired_at(db, near_id.wall_id, year),
     near,
     far,
   }
 }
 
-fn repaired_at(db: State, wall_id: Str, year: Int, years: carry.Years) -> Moment? {
+fn repaired_at(db: State, wall_id: Str, year: Int) -> Moment? {
   repair = try access.repair(db, wall_id, year)
-  (near, far) = years.faces(db, wall_id)
+  (near, far) = carry.due_faces(db, wall_id, year)
   faces.repaired_at(repair, near, far)
 }
 
-fn shown_face(db: State, wall: Wall, id: FaceId, face: Face, source_year: Int) -> ShownFace {
+fn shown_face(db: State, wall: Wall, id: FaceId, face: Face) -> ShownFace {
   house_id = wall.seen_from(id.side)
   label = if id.side is :far and wall.beyond is :lane(compass) {
     "{compass.name} lane"
@@ -145,17 +128,5 @@ fn shown_face(db: State, wall: Wall, id: FaceId, face: Face, source_year: Int) -
     access.house(db, house_id).name()
   }
 
-  ShownFace {
-    id,
-    house_id,
-    label,
-    findings: face.findings(),
-    carried: carried(db, id, source_year),
-    awaits_choice: face.awaits_choice(),
-  }
-}
-
-fn carried(db: State, id: FaceId, year: Int) -> Carried? {
-  if year == id.year { return none }
-  Carried { year, findings: try access.face(db, FaceId { ..id, year }).findings() }
+  ShownFace { id, house_id, label, findings: face.findings(), awaits_choice: face.awaits_choice() }
 }

@@ -116,7 +116,8 @@ def worry_of(reports):
 
 
 def grades_in(shown):
-    return shown and shown.get("findings") and {kind: shown["findings"][kind] for kind in KINDS}
+    findings = (shown or {}).get("findings")
+    return findings and {kind: findings[kind] for kind in KINDS}
 
 
 class Face:
@@ -348,11 +349,6 @@ def check_wall(shown, wall):
     assert bool(shown.get("repaired_at")) == wall.is_repaired(), shown
     for side, face in zip([shown["near"], shown["far"]], wall.faces):
         assert (side["id"], side["house_id"], grades_in(side)) == (face.id, face.house, face.grades()), shown
-        if carried := face.carried():
-            assert (side["carried"]["year"], grades_in(side["carried"])) == (carried[0], worst(carried[1])), shown
-            happened["carried and repaired" if wall.is_repaired() else "carried"] += 1
-        else:
-            assert not side.get("carried"), shown
         assert side["awaits_choice"] == face.awaits_choice(), shown
     happened[wall.verdict()] += 1
 
@@ -392,7 +388,13 @@ def check_repairs(quarter):
     assert urgency == sorted(urgency, reverse=True)
     for repair, wall in zip(shown, listed):
         check_wall(repair["wall"], wall)
-        assert (repair["worry"], repair["is_in_warning"]) == (wall.urgency()[1], wall.is_in_warning()), repair
+        assert repair["is_in_warning"] == wall.is_in_warning(), repair
+        for face in wall.faces:
+            due = repair["due"][face.id["side"]]
+            year, reports = face.carried() or (None, face.counted())
+            assert (due.get("carried_from"), grades_in(due)) == (year, worst(reports)), repair
+            if year:
+                happened["carried and repaired" if wall.is_repaired() else "carried"] += 1
 
     status, sheet = mason.request("GET", f"/repair-lists/{quarter.id}")
     rows = [(f"{it[0]} / {it[2]}", int(it[5]), bool(it[6]), it[7]) for it in csv.reader(sheet.splitlines()[1:])]

@@ -1,6 +1,7 @@
 // The marks that say the same thing in the same way on every screen.
 import locale
-import ../../share/findings { Carried, Findings, describe }
+import ../../share/due { DueFace }
+import ../../share/findings { Findings, describe }
 import ../../share/verdicts { Verdict }
 
 pub view VerdictBadge(verdict: Verdict) {
@@ -13,12 +14,12 @@ pub view RepairedBadge(at: Moment?) {
   }
 }
 
-// Labels a wall's name with the years of its carried damage, if it has any.
-pub view CarriedLabel(carried: List<Carried>) {
-  years = Set.of(carried.map(it => it.year).sorted()).into_list()
+// Labels a wall's name with the years that these faces are carried from, if any are.
+pub view CarriedLabel(faces: List<DueFace>) {
+  years = Set.of(faces.filter_map(it => it.carried_from).sorted()).into_list()
 
   if not years.is_empty() {
-    <span class="carried-from">" (carried from {years.map(year => "{year}").join(" and ")})"</span>
+    <span>" (carried from {years.map(year => "{year}").join(" and ")})"</span>
   }
 }
 

@@ -79,11 +79,11 @@ view FaceCard(sheet: FaceSheet) {
       </ReportCard>
     }
     <KeptNote kept={sheet.kept}/>
-    <CarriedNote carried={sheet.face.carried}/>
-    if other_face(sheet).carried is some(earlier) {
+    <CarriedNote face={sheet.due}/>
+    if sheet.other_due.carried_from is some(year) {
       <p class="hint">
-        <b>"On the other side in {earlier.year}, as you face the wall: "</b>
-        {describe(earlier.findings.from_behind())}
+        <b>"On the other side in {year}, as you face the wall: "</b>
+        {describe(sheet.other_due.findings?.from_behind())}
       </p>
     }
     if sheet.reports.is_empty() {

@@ -114,7 +114,7 @@ view NextVisit(quarter_id: Str, best: Visit?, are_any_left: Bool, today: List<Sh
 }
 
 view FirstRepairs(quarter_id: Str, listed: List<ListedRepair>) {
-  waiting = listed.map(it => it.wall).filter(wall => wall.repaired_at is none)
+  waiting = listed.filter(it => it.wall.repaired_at is none)
 
   <section class="stack">
     <h2>"Repair first"</h2>
@@ -122,11 +122,12 @@ view FirstRepairs(quarter_id: Str, listed: List<ListedRepair>) {
       <p class="muted">"No wall is waiting for a repair."</p>
     } else {
       <ol class="list">
-        for wall in waiting[..min(waiting.size, 4)] {
+        for repair in waiting[..min(waiting.size, 4)] key repair.wall.id {
+          ListedRepair { wall, due, .. } = repair
           <li>
             <div>
               <a href="/quarters/{quarter_id}/walls/{wall.id}">{wall.name}</a>
-              <CarriedLabel carried={[wall.near, wall.far].filter_map(face => face.carried)}/>
+              <CarriedLabel faces={[due.near, due.far]}/>
             </div>
             <VerdictBadge verdict={wall.verdict}/>
           </li>

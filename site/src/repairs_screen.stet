@@ -1,6 +1,7 @@
 // The repair list, to work from on a screen or on paper.
 import calls
 import icons { Icon }
+import ../../share/due { DueFace }
 import ../../src/account
 import ../../src/quarters
 import ../../src/repairs { ListedRepair }
@@ -62,13 +63,13 @@ view RepairRow(rank: Int, repair: ListedRepair, may_mark: Bool) {
         <h2><a href="/quarters/{@wall.quarter_id}/walls/{@wall.id}">{@wall.name}</a></h2>
         <div class="row">
           <VerdictBadge verdict={@wall.verdict}/>
-          <span class="muted worry">"Worry {repair.worry}"</span>
+          <span class="muted worry">"Worry {repair.due.worry()}"</span>
         </div>
         <RepairedBadge at={repair.job.repaired_at}/>
       </div>
     </div>
-    <FaceSummary face={@wall.near}/>
-    <FaceSummary face={@wall.far}/>
+    <FaceSummary face={@wall.near} due={repair.due.near}/>
+    <FaceSummary face={@wall.far} due={repair.due.far}/>
     if may_mark {
       verb = if @is_done { "Not repaired" } else { "Mark repaired" }
       <button
@@ -82,16 +83,14 @@ view RepairRow(rank: Int, repair: ListedRepair, may_mark: Bool) {
   </li>
 }
 
-view FaceSummary(face: ShownFace) {
-  found = if face.carried is some(earlier) { some(earlier.findings) } else { face.findings }
-
+view FaceSummary(face: ShownFace, due: DueFace) {
   <div class="face-summary">
-    <FaceDrawing face={found}/>
+    <FaceDrawing face={due.findings}/>
     <div>
       <b>"From {face.label}"</b>
-      <FindingsList face={found}/>
-      if face.carried is some(earlier) {
-        <span class="badge warning">"Carried from {earlier.year}"</span>
+      <FindingsList face={due.findings}/>
+      if due.carried_from is some(year) {
+        <span class="badge warning">"Carried from {year}"</span>
       }
       if face.awaits_choice { <span class="badge warning">"Duplicates to settle"</span> }
     </div>

@@ -1,7 +1,7 @@
 // One person's report on a face.
 import avatar { Avatar }
 import locale
-import ../../share/findings { Carried }
+import ../../share/due { DueFace }
 import ../../src/sheets { Kept, ShownReport }
 import ./badges { FindingsList }
 import ./report_photos { Photos }
@@ -36,11 +36,11 @@ pub view KeptNote(kept: Kept?) {
   }
 }
 
-pub view CarriedNote(carried: Carried?) {
-  if carried is some(earlier) {
+pub view CarriedNote(face: DueFace) {
+  if face.carried_from is some(year) {
     <div class="carried aside stack">
-      <b>"Carried from {earlier.year}:"</b>
-      <FindingsList face={earlier.findings}/>
+      <b>"Carried from {year}:"</b>
+      <FindingsList face={face.findings}/>
       <span class="muted">"This counts in the repair list until the face is inspected again."</span>
     </div>
   }

@@ -4,17 +4,17 @@ import ../../src/repairs { ListedRepair }
 import ./badges { CarriedLabel }
 
 pub view SevereWarning(listed: List<ListedRepair>) {
-  walls = listed.filter(it => it.is_in_warning).map(it => it.wall)
+  dangerous = listed.filter(it => it.is_in_warning)
 
-  if not walls.is_empty() {
+  if not dangerous.is_empty() {
     <div class="alert danger severe">
       <p>
         <strong>"Severe damage is waiting for repair: "</strong>
-        for i, wall in walls {
+        for i, repair in dangerous key repair.wall.id {
+          ListedRepair { wall, due, .. } = repair
           if i > 0 { ", " }
           <a href="/quarters/{wall.quarter_id}/walls/{wall.id}">{wall.name}</a>
-          carried = [wall.near, wall.far].filter_map(face => face.carried)
-          <CarriedLabel carried={carried.filter(it => it.findings.is_severe())}/>
+          <CarriedLabel faces={[due.near, due.far].filter(it => it.findings?.is_severe() == true)}/>
         }
       </p>
     </div>

@@ -1,5 +1,5 @@
 // One wall, with its two faces side by side.
-import ../../share/findings { describe_with }
+import ../../share/findings { describe }
 import ../../share/verdicts { Verdict }
 import ../../src/sheets { FaceSheet }
 import ../../src/survey { ShownWall }
@@ -75,7 +75,7 @@ view FaceColumn(sheet: FaceSheet) {
     if sheet.reports.is_empty() {
       <p class="muted">"Nobody has inspected this face this year."</p>
     }
-    <CarriedNote carried={sheet.face.carried}/>
+    <CarriedNote face={sheet.due}/>
     <a href="/quarters/{sheet.wall.quarter_id}/visits/{sheet.face.house_id}">
       "Open this house's sheet"
     </a>
@@ -90,12 +90,8 @@ view History(earlier: List<ShownWall>) {
         <li>
           <div>
             <b>"{wall.near.id.year}"</b>
-            <small>
-              "From {wall.near.label}: {describe_with(wall.near.findings, wall.near.carried)}"
-            </small>
-            <small>
-              "From {wall.far.label}: {describe_with(wall.far.findings, wall.far.carried)}"
-            </small>
+            <small>"From {wall.near.label}: {describe(wall.near.findings)}"</small>
+            <small>"From {wall.far.label}: {describe(wall.far.findings)}"</small>
           </div>
           <RepairedBadge at={wall.repaired_at}/>
           <VerdictBadge verdict={wall.verdict}/>

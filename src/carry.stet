@@ -71,10 +71,11 @@ fn Years.faces(self, db: State, wall_id: Str) -> (Face, Face) {
 // A face that has no report is carried if it was damaged as the year before closed, and its wall
 // was then waiting for repair.
 spec fn source_year(db: State, wall_id: Text, year: Int, side: Side) -> Int {
+  claim result == year or (access.first_year(db, wall_id) is some(first) and first <= result < year)
   decreases max(year - (access.first_year(db, wall_id) else year), 0)
 
   if year <= (access.first_year(db, wall_id) else year) { return year }
-  if not access.face(db, FaceId { wall_id, year, side }).sightings.is_empty() { return year }
+  if is_reported(db, FaceId { wall_id, year, side }) { return year }
   near_year = source_year(db, wall_id, year - 1, :near)
   far_year = source_year(db, wall_id, year - 1, :far)
   near = access.face(db, FaceId { wall_id, year: near_year, side: :near })
@@ -84,6 +85,10 @@ spec fn source_year(db: State, wall_id: Text, year: Int, side: Side) -> Int {
     :near => if near.shows_damage() { near_year } else { year }
     :far => if far.shows_damage() { far_year } else { year }
   }
+}
+
+spec fn is_reported(db: State, face: FaceId) -> Bool {
+  any id: Text { db.reports.row(id)?.face == face }
 }
 
 // The face that counts for repairs in that year, whether it's that year's own or carried.

@@ -202,6 +202,13 @@ fn State.has_report(self, sighting: Sighting) -> Bool {
 
 // Whether a saved choice on that wall kept that report, when it read just so.
 fn State.has_kept(self, wall_id: Text, sighting: Sighting) -> Bool {
+  claim result == any key: FaceKey {
+    key.0 == wall_id
+      and @choices.row(key) is some(choice)
+      and choice.report_id == sighting.report_id
+      and choice.among.has(sighting)
+  }
+
   @choices.all().under(wall_id).values().any(choice => choice.kept().has(sighting))
 }
 

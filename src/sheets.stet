@@ -100,6 +100,7 @@ fn history(db: State, wall: Wall, open_year: Int) -> List<ShownWall> {
 
 pub fn face_sheet(db: State, user: User, wall: ShownWall, face: ShownFace) -> FaceSheet {
   claim result.is_fit_for(db, user)
+  claim carry.is_due_on(result.due, db, face.id.wall_id, face.id.year, face.id.side)
 
   saved = access.face(db, face.id)
   shown = access.reports(db, face.id).map(((id, report)) => ShownReport {

@@ -87,16 +87,19 @@ pub spec fn ShownWall.is_true_to(self, db: State, wall: Wall, year: Int) -> Bool
     and @far.awaits_choice == far.awaits_choice()
     and faces.is_verdict_of(@verdict, near, far)
     and @worry == (@near.findings?.worry() else 0) + (@far.findings?.worry() else 0)
-    and faces.is_repair_date_of(
-      @repaired_at,
-      db.repairs.row((@id, year)),
-      carry.due_face(db, @id, year, :near),
-      carry.due_face(db, @id, year, :far),
-    )
+    and is_repair_date_in(@repaired_at, db, @id, year)
+}
+
+spec fn is_repair_date_in(shown: Moment?, db: State, wall_id: Text, year: Int) -> Bool {
+  repair = db.repairs.row((wall_id, year)) else return shown is none
+  near = carry.due_face(db, wall_id, year, :near)
+  far = carry.due_face(db, wall_id, year, :far)
+  faces.is_repair_date_of(shown, repair, near, far)
 }
 
 pub fn paired(db: State, wall: Wall, year: Int) -> ShownWall {
   claim if succeeds { result.is_true_to(db, wall, year) }
+  claim if db.has_houses_of(wall) { succeeds }
 
   (near_id, far_id) = (wall.face(year, :near), wall.face(year, :far))
   (near_face, far_face) = (access.face(db, near_id), access.face(db, far_id))
@@ -115,6 +118,8 @@ pub fn paired(db: State, wall: Wall, year: Int) -> ShownWall {
 }
 
 fn repaired_at(db: State, wall_id: Str, year: Int) -> Moment? {
+  claim is_repair_date_in(result, db, wall_id, year)
+
   repair = try access.repair(db, wall_id, year)
   (near, far) = carry.due_faces(db, wall_id, year)
   faces.repaired_at(repair, near, far)

@@ -105,3 +105,87 @@ pub spec fn is_due_on(shown: DueFace, db: State, wall_id: Text, year: Int, side:
   due_face(db, wall_id, year, side).is_shown_as(shown.findings)
     and (if source == year { shown.carried_from is none } else { shown.carried_from == source })
 }
+
+// ## Closing a year
+
+// Says that the wall has no rows for a later year. That's so of the open one, as rows are only ever
+// saved in it.
+pub spec fn has_nothing_after(db: State, wall_id: Text, closed: Int) -> Bool {
+  every year: Int {
+    if year > closed {
+      db.repairs.row((wall_id, year)) is none
+        and not is_reported(db, FaceId { wall_id, year, side: :near })
+        and not is_reported(db, FaceId { wall_id, year, side: :far })
+    }
+  }
+}
+
+// The prover won't take it for granted that the store's lookups don't panic.
+pub spec fn can_read(db: State, wall_id: Text) -> Bool {
+  (access.first_year(db, wall_id) returns _) and every id: FaceId { access.face(db, id) returns _ }
+}
+
+pub spec fn is_waiting_in(db: State, wall_id: Text, year: Int) -> Bool {
+  near = due_face(db, wall_id, year, :near)
+  far = due_face(db, wall_id, year, :far)
+  faces.is_waiting(db.repairs.row((wall_id, year)), near, far)
+}
+
+spec fn carries(db: State, wall_id: Text, closed: Int, year: Int, side: Side) -> Bool {
+  if due_face(db, wall_id, closed, side).shows_damage() {
+    source_year(db, wall_id, year, side) == source_year(db, wall_id, closed, side)
+  } else {
+    true
+  }
+}
+
+pub proof fn damage_is_carried(db: State, wall_id: Text, closed: Int, year: Int) {
+  require closed <= year and has_nothing_after(db, wall_id, closed)
+  require can_read(db, wall_id) and is_waiting_in(db, wall_id, closed)
+  claim carries(db, wall_id, closed, year, :near) and carries(db, wall_id, closed, year, :far)
+  claim is_waiting_in(db, wall_id, year)
+  decreases year - closed
+
+  if year > closed {
+    damage_is_carried(db, wall_id, closed, year - 1)
+    is_after_first(db, FaceId {
+      wall_id,
+      year: source_year(db, wall_id, closed, :near),
+      side: :near,
+    })
+
+    is_after_first(db, FaceId { wall_id, year: source_year(db, wall_id, closed, :far), side: :far })
+    prove access.first_year(db, wall_id) is some(first) and first <= closed
+    prove not is_reported(db, FaceId { wall_id, year, side: :near })
+    prove not is_reported(db, FaceId { wall_id, year, side: :far })
+    prove db.repairs.row((wall_id, year)) is none
+    prove carries(db, wall_id, closed, year, :near)
+    prove carries(db, wall_id, closed, year, :far)
+    prove if due_face(db, wall_id, closed, :near).shows_damage() {
+      due_face(db, wall_id, year, :near).shows_damage()
+    }
+
+    prove if due_face(db, wall_id, closed, :far).shows_damage() {
+      due_face(db, wall_id, year, :far).shows_damage()
+    }
+  }
+}
+
+proof fn is_after_first(db: State, id: FaceId) {
+  claim if access.face(db, id).shows_damage() {
+    access.first_year(db, id.wall_id) is some(first) and first <= id.year
+  }
+
+  if access.face(db, id).sightings.first() is some(it) { prove access.is_saved_on(db, id, it) }
+}
+
+pub proof fn quarters_change_nothing(before: State, after: State, wall_id: Text, year: Int) {
+  require identical(after, State { ..before, quarters: after.quarters })
+  claim source_year(after, wall_id, year, :near) == source_year(before, wall_id, year, :near)
+  claim source_year(after, wall_id, year, :far) == source_year(before, wall_id, year, :far)
+  decreases max(year - (access.first_year(before, wall_id) else year), 0)
+
+  if year > (access.first_year(before, wall_id) else year) {
+    quarters_change_nothing(before, after, wall_id, year - 1)
+  }
+}

@@ -86,6 +86,9 @@ export mutation open_next_survey(
   seen: Seen<QuarterDetails>,
   replastering: time.Date,
 ) {
+  // What's carried into the new year is worked out from the old one's rows, which stay as they are.
+  claim identical(db, State { ..old db, quarters: db.quarters })
+
   saved = access.quarter(db, id)
   seen.check_unchanged(QuarterDetails(saved))
   if time.date(tx.now) < saved.replastering {

@@ -7,10 +7,11 @@ import server/backend { Request, Staff, Tx, User }
 import server/http
 import server/sheets
 import ../share/due { Due }
+import ../share/findings { Findings }
 import ../share/verdicts { needs_warning }
 import ./access
 import ./carry
-import ./faces { Repair, Sighting }
+import ./faces { Face, Repair, Sighting }
 import ./state { database, State }
 import ./survey { ShownWall }
 
@@ -93,6 +94,67 @@ pub proof fn a_repaired_wall_is_listed(
   claim if wall.repaired_at is not none {
     any it in listed { it.wall.id == wall.id }
   }
+}
+
+// The harm to rule out is that closing a year takes a waiting wall off the list, or out of the
+// warning.
+pub proof fn a_waiting_wall_outlasts_its_year(
+  before: State,
+  after: State,
+  quarter_id: Str,
+  waiting: ListedRepair,
+  old_list: [ListedRepair],
+  new_list: [ListedRepair],
+) {
+  require is_repair_list(old_list, before, quarter_id)
+    and is_repair_list(new_list, after, quarter_id)
+  require old_list.has(waiting) and waiting.wall.repaired_at is none
+  require after.quarters.row(quarter_id) is some(opened)
+    and opened.year() > waiting.wall.near.id.year
+  require identical(after, State { ..before, quarters: after.quarters })
+  require carry.has_nothing_after(before, waiting.wall.id, waiting.wall.near.id.year)
+  require carry.can_read(before, waiting.wall.id) and carry.can_read(after, waiting.wall.id)
+  claim any it in new_list {
+    it.wall.id == waiting.wall.id
+      and it.wall.repaired_at is none
+      and (it.is_in_warning or not waiting.is_in_warning)
+  }
+
+  (id, closed) = (waiting.wall.id, waiting.wall.near.id.year)
+  if after.quarters.row(quarter_id)?.replastering.year is some(year) {
+    prove carry.is_waiting_in(before, id, closed)
+    carry.damage_is_carried(before, id, closed, year)
+    carry.quarters_change_nothing(before, after, id, year)
+    prove carry.due_face(after, id, year, :near) == carry.due_face(before, id, year, :near)
+    prove carry.due_face(after, id, year, :far) == carry.due_face(before, id, year, :far)
+    prove is_damaged(after, id, year)
+    prove after.walls.row(id)?.quarter_id == quarter_id
+    prove any it in new_list { it.wall.id == id }
+    prove after.repairs.row((id, year)) is none
+    if new_list.first_where(it => it.wall.id == id) is some(now) {
+      prove now.wall.repaired_at is none
+      prove now.is_true_to(after, year) and waiting.is_true_to(before, closed)
+      stays_severe(
+        carry.due_face(before, id, closed, :near),
+        carry.due_face(after, id, year, :near),
+        waiting.due.near.findings,
+        now.due.near.findings,
+      )
+      stays_severe(
+        carry.due_face(before, id, closed, :far),
+        carry.due_face(after, id, year, :far),
+        waiting.due.far.findings,
+        now.due.far.findings,
+      )
+      prove now.is_in_warning or not waiting.is_in_warning
+    }
+  }
+}
+
+proof fn stays_severe(old_face: Face, new_face: Face, was: Findings?, now: Findings?) {
+  require old_face.is_shown_as(was) and new_face.is_shown_as(now)
+  require new_face == old_face or not old_face.shows_damage()
+  claim if was is some(found) and found.worry() >= 16 { now is some(kept) and kept.worry() >= 16 }
 }
 
 // Damage on both sides comes first, and then the most worrying.

@@ -156,18 +156,8 @@ pub proof fn damage_is_carried(db: State, wall_id: Text, closed: Int, year: Int)
 
     is_after_first(db, FaceId { wall_id, year: source_year(db, wall_id, closed, :far), side: :far })
     prove access.first_year(db, wall_id) is some(first) and first <= closed
-    prove not is_reported(db, FaceId { wall_id, year, side: :near })
-    prove not is_reported(db, FaceId { wall_id, year, side: :far })
-    prove db.repairs.row((wall_id, year)) is none
     prove carries(db, wall_id, closed, year, :near)
     prove carries(db, wall_id, closed, year, :far)
-    prove if due_face(db, wall_id, closed, :near).shows_damage() {
-      due_face(db, wall_id, year, :near).shows_damage()
-    }
-
-    prove if due_face(db, wall_id, closed, :far).shows_damage() {
-      due_face(db, wall_id, year, :far).shows_damage()
-    }
   }
 }
 

@@ -128,7 +128,6 @@ pub proof fn a_waiting_wall_outlasts_its_year(
     prove carry.due_face(after, id, year, :near) == carry.due_face(before, id, year, :near)
     prove carry.due_face(after, id, year, :far) == carry.due_face(before, id, year, :far)
     prove is_damaged(after, id, year)
-    prove after.walls.row(id)?.quarter_id == quarter_id
     prove any it in new_list { it.wall.id == id }
     prove after.repairs.row((id, year)) is none
     if new_list.first_where(it => it.wall.id == id) is some(now) {
@@ -146,7 +145,6 @@ pub proof fn a_waiting_wall_outlasts_its_year(
         waiting.due.far.findings,
         now.due.far.findings,
       )
-      prove now.is_in_warning or not waiting.is_in_warning
     }
   }
 }

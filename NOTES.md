@@ -43,12 +43,12 @@
 - A house's sheet shows when a wall was repaired. While it does, the author of a report of damage on that wall this year has a "Still damaged" button, even if her report was set aside. It counts as a correction with the same findings, so it reopens any choice on her face.
 - A wall that went back on the list shows as repaired again, with its old date, if the news is withdrawn, corrected to no damage or set aside.
 - If a wall is waiting for repair when its year closes, each damaged face is carried forward, year after year, for as long as that face has no newer report. A wall that's repaired when a year closes carries nothing.
-- A carried face counts with its old findings, labeled with their year, in the repair list, its order, "Repair first", the warning and the spreadsheet. The house's sheet and the wall's screen tell of it. Otherwise it's uninspected: verdicts, the plan, the counts, the register and the visits go by this year's reports alone.
+- A carried face counts with its old findings, labeled with their year, in the repair list, its order, "Repair first", the warning and the spreadsheet. The wall's screen and the sheets of the houses on both sides tell of it. The warning gives a year only where the severe damage itself is carried. Otherwise it's uninspected: verdicts, the plan, the counts, the register and the visits go by this year's reports alone.
 - An earlier year's report can't be corrected, so it has no "Still damaged" button. If the repair of carried damage fails, a new report says so.
 - A wall with only earlier years' reports can be removed, even if it carries damage. Its history and that damage come back if it's listed again, but not once one of its houses has been removed.
 - House numbers are unique within a quarter. A house needn't be on the plan, and two can't overlap there.
 - The plan draws a lane wall only where its side of the house faces open ground. If other houses cover that whole side, the wall is in the register alone.
-- A survey belongs to the year of its replastering day. That day is set for this year or next, never in the past, and can be moved within its year. A saved year can't be changed. Reports are still taken after it, until the next survey is opened, which can't be done before that day. A wall's screen shows its findings from the last ten years.
+- A survey belongs to the year of its replastering day. That day is set for this year or next, never in the past, and can be moved within its year. A saved year can't be changed. Reports are still taken after it, until the next survey is opened, which can't be done before that day. A wall's screen shows its findings and repairs from the last ten years, though damage can be carried for longer.
 - An archived quarter is folded away on the first screen, and otherwise works as before.
 - A report has up to four photos, of up to 8 MB each. They go when it's withdrawn.
 - The sample quarter can be loaded only while there are no quarters. Its reports are by made-up surveyors who have no accounts, and are the one exception to filing in another's name.

@@ -9,13 +9,13 @@ Open http://127.0.0.1:8080, sign in as that head mason, and load the sample quar
     stet prove --thorough
     stet test --thorough --scripts    # needs Node 22.15 or later, Chromium and Python 3.9 or later
 
-Start reading at src/rows.stet for the data, src/rules.stet for how it may change, and src/faces.stet for how reports become a verdict. The screens are in site/src/.
+Start reading at src/rows.stet for the data, src/rules.stet for how it may change, src/faces.stet for how reports become a verdict, and src/carry.stet for how damage outlasts its year. The screens are in site/src/.
 
 ## What's proved, and what's only tested
 These are proved of every change that the server makes, and checked on each save too (src/rules.stet):
 - Nobody changes or withdraws another person's report or its photos, or files one in another's name, apart from the sample's made-up surveyors. A report that has a duplicate is never withdrawn.
 - Only a head mason saves a choice, or changes quarters, houses, walls or repairs.
-- A choice or a repair names only reports that are saved, as they then read, and each correction is a new revision.
+- A choice names only reports that are saved, as they then read. So does a repair, which may also name one as a head mason had kept it on that wall. Each correction is a new revision.
 - An earlier year's reports, photos, choices and repairs never change, and a quarter's year never goes back.
 - Every wall is saved under an id made from its sides, which is the same whichever house is named first. A wall with a report this year stays, and a report is only filed on a listed wall. The sample checks that last rule as it loads.
 
@@ -24,12 +24,14 @@ These are proved of particular calls:
 | Proved | Where it stops, and the rest is only tested |
 |-|-|
 | A person's first report on a listed wall's face in the open year is accepted, and saved as they wrote it | That a valid correction, withdrawal, choice or repair is accepted, and that a correction saves what was typed |
-| A face shows the worst grade of each kind among its reports, or else the grades of the one that was chosen among just those reports. It never looks better than a report says, unless a head mason saw that very report and chose another | Which place or tilt goes with a merged grade, and the list of duplicates with its badges |
+| A face shows the grades of the report that was chosen among just its present reports, or else the worst grade of each kind among those and the one last kept, as it read then. It never looks better than the one last kept, nor than any report, unless a head mason saw that very report and chose another | Which place or tilt goes with a merged grade, the list of duplicates with its badges, and the note of what was kept |
 | A choice or a repair records just the reports that the head mason's page sent back | That the page sends back what it showed |
-| In a quarter's walls, the repair list and the sheets, a wall's verdict, grades, worry and repair date are what the rows saved for its own two faces in the open year come to. It's sound exactly when both faces have a report, and none that counts shows damage | Names and labels, that a sheet leaves out no face or report, a wall's earlier years, and the counts on the first screen |
-| The repair list has each of the quarter's damaged walls exactly once and no others, with damage on both sides first and then the most worrying | Writing that list as a spreadsheet |
-| A wall shows as repaired exactly while its repair covers every report of damage that counts. Any other report of damage that no head mason has passed over puts it back on the list, and a severe one makes it due a warning | That the page draws the warning for those walls |
-| The visits have each house with a face left, once. A visit completes just the walls that show damage on one face and have the other left in that house, and its worry is their sum. They go by worry, then walls completed, then faces left, and then the lower number | The order of the walls within a visit, and who is going where |
+| In a quarter's walls, the repair list and the sheets, a wall's verdict, grades and own worry are what the rows saved for its own two faces in the open year come to. It's sound exactly when both faces have a report, and none that counts shows damage | Names and labels, that a sheet leaves out no face or report, a wall's earlier years, and the counts on the first screen |
+| The repair list has each of the quarter's walls with damage, this year's or carried, exactly once and no others, with damage on both sides first and then the most worrying. It marks for the warning just those that are severe and not repaired | Writing that list as a spreadsheet, and that the page draws the warning for those walls |
+| A face is carried, with its old grades and their year, exactly while it has no newer report and its wall was waiting for repair at each close since. A wall that's waiting when a year closes is waiting on the next list, and stays in the warning if it was there | The second sentence takes it as given that nothing was saved for a year before it opened, which the rules above see to one change at a time. What a sheet says of the other face |
+| A wall shows as repaired exactly while it has damage that counts or is carried, and this year's repair covers all of it. So only a wall on the repair list does. Any other report of damage that no head mason has passed over puts it back on the list, and a severe one makes it due a warning | That each screen draws the date |
+| "Still damaged" is saved only while the repair and the report are those that its sender names, and gives that report a new revision with the same findings | That it's offered to the right person and accepted, that the wall is then waiting, and that each repair gets a new id |
+| The visits have each house with a face left, once. A visit completes just the walls that show damage on one face and have the other left in that house, and its worry is their sum. They go by worry, then walls completed, then faces left, and then the lower number | The order of the walls within a visit, who is going where, and which houses "Visit next" passes over |
 | One function alone opens a saved photo, and only for its owner or a head mason. The sheets and the duplicates name only photos that their caller may see | That the photo's own route asks about the real caller. That no reply or refusal gives away a photo or an email address in another way, though timing isn't tested |
 
 A quarter's walls, repair list and visits are proved never to be refused while it and its walls' houses are listed.
@@ -39,7 +41,7 @@ These are checked on each save, and aren't proved: a house's quarter and a wall'
 The proofs take Stet's store and sign-in on trust, and say nothing of a call that panics. Nothing about the page is proved. Its tests read back the lists, figures and drawings, with several people at once, lost replies and restarts, though each race is tried in only about ten orders. test/large_quarter.py has four people survey 300 houses for two years on the built server, and compares it with a plain model.
 
 ## Limits
-Saving a report or a correction needs a connection. The answers to an unsent one usually stay on the phone, but they aren't sent by themselves, and only that house's sheet reminds the surveyor of them. An unsent photo is lost at a reload. Photos are kept as they were taken, at full size and with any location in them, and HEIC files are refused. They have no quota, and once their year is closed no screen shows them and nobody can delete them. The screens are in English. The printed repair list has been checked as an A4 PDF from Chromium, but not on paper. The visits take about 0.04 s to work out for a quarter of 1,000 houses, 0.4 s for 3,000 and 4 s for 9,999.
+Saving a report or a correction needs a connection. The answers to an unsent one usually stay on the phone, but they aren't sent by themselves, and only that house's sheet reminds the surveyor of them. An unsent photo is lost at a reload. Photos are kept as they were taken, at full size and with any location in them, and HEIC files are refused. They have no quota, and once their year is closed no screen shows them and nobody can delete them. The screens are in English. The printed repair list has been checked as an A4 PDF from Chromium, but not on paper. The visits take about 0.04 s to work out for a quarter of 1,000 houses, 0.4 s for 3,000 and 4 s for 9,999. In a quarter's second year, the repair list takes about 0.05 s for 1,000 houses and 0.7 s for 9,999, and it takes longer for each year that a face goes uninspected.
 
 The page uses Stet's look, data tables, zoomable frame, uploads, dialogs, menus, tabs and toasts. It leaves out the combobox, since a phone's own select is quick for a list of numbered houses; tooltips, which a finger can't hover over; and sortable, since nobody orders a list by hand. The repair list is made of cards and isn't a data table, since its order is a rule.
 

@@ -1,7 +1,7 @@
 # Notes
 
 ## Open questions
-- **Should a choice that a correction had already undone count again in a closed year?** It does, since verdicts are worked out from the saved reports and choices, which haven't changed. So a wall that turned sound unseen reads as damaged in its history, and is carried forward. A wall that was marked repaired while the kept report was out of sight is waiting again too, until a head mason marks it once more.
+None.
 
 ## Rules that always hold
 ### Who may do what
@@ -16,6 +16,13 @@
 - A choice never hides a report that the head mason hadn't seen. If a report on that face is added or corrected, the choice has to be made again.
 - A face never looks better than the report that a head mason last kept for it this year, until a head mason chooses again.
 - Once the next year's survey is open, the earlier reports never change, and nor do their photos, choices and repairs.
+
+### With no signal
+- A report or photo that the phone has kept is saved exactly once, for the face and year that she gave, or stays there until she deals with it.
+- A copy that arrives twice or late never adds a second report or photo, undoes a correction, or brings back something that was withdrawn, removed or discarded.
+- Even on a shared phone, nobody files in another's name, and no surveyor sees another's photos. What's unsent outlasts a sign-out, and only its author sees it or sends it.
+- No wall is called sound on a report that the server hasn't got. Verdicts, the repair list and the warning count only what the server has.
+- The rules go by when a report arrives, and never by the phone's clock.
 
 ### Walls
 - Two houses share at most one listed wall, whichever is named first, and it appears at most once in the repair list.
@@ -32,9 +39,18 @@
 - No wall stands between two quarters.
 - Cracks, damp and lean are each graded. Slight is worth 1 point of worry, serious 4 and severe 16, and a wall's worry is the sum over both faces.
 - Until a head mason chooses between duplicates, the worst grade of each kind counts. Duplicates that all say "no damage" are listed for a choice too, but already count as clean.
-- While a choice is reopened, the report that was kept counts beside the others, with the findings that it had then, even if they're all clean now. Each screen that shows that face's reports says what was kept. Adding a photo doesn't reopen a choice.
+- While a choice is reopened, the report that was kept counts beside the others, with the findings that it had then, even if they're all clean now. Each screen that shows that face's reports says what was kept. Adding a photo doesn't reopen a choice. This goes for closed years too.
 - Each person has one report on a face in a year. Sending the same one again changes nothing, and a different one has to be made as a correction.
 - What's entered for a report, a correction or a house stays on the device until it's saved, and is listed at the foot of that screen. Cancel throws it away, except that a new report's answers stay until they're discarded there.
+- Once a quarter has been opened with a connection, its Visits and sheets open without one, as last fetched, with "No signal" and when that was. Other screens say that they need a connection, and lead to Visits. One that was already showing stays, under that message. Signing out erases the copy.
+- The copy is fetched when a quarter is opened, when its overview, Visits or a sheet has news, after sending, and every two minutes while it's on screen. "No signal" means that the server isn't answering, whatever the cause.
+- A new report, and a photo for any report of hers, is kept on the phone as "Waiting to send" until the server has it. If the phone can't keep it, it's sent at once, or else she's told. Every other change needs a connection, and says so.
+- What's waiting goes by itself within a minute of the signal's return, while the app is open: reports first, oldest first, and then photos. Every screen says how much is unsent, if anything is, and leads to the list. Signing out warns of it.
+- She can change or discard what's waiting. If it had in fact arrived, and only the answer was lost, a change corrects it and a discard withdraws it. That's unless it has been corrected or withdrawn since, or the rules above forbid it, and then she's told.
+- While she has no signal or a report is waiting, her Visits is ranked as if her waiting reports had arrived. The sheets count those faces as inspected, and the neighbor's tells of the damage.
+- A report that was written on an earlier day than it arrived shows both days, and still does after a correction. The first is the phone's day in Mali when she first saved it.
+- A report is "Not accepted" if its wall is gone, its year has closed, or she already has a different report on that face. It stays on her phone with its photos and the reason, and so does a refused photo. Neither holds up the rest, or counts in her Visits. The form that closes a year warns of this.
+- She can discard such a report. If she has another on that face in its year, she can send it as a correction of that one, as she was shown it. If the wall is listed and she has none there in the open year, she can begin one from its answers, which is dated that day. Either way its photos go with it.
 - A report is half-told when it shows damage and nobody has inspected the other face.
 - Left, right and "this side" are those of the house or lane that a finding is listed under. So where a house's sheet tells of damage on the other side, it turns that round for the surveyor who is reading.
 - A house's score is the sum of the worry of every half-told report that a visit would complete, and the Visits list has the highest first. Ties go to the one that completes more reports, then to the one with more faces left, and then to the lower number. A house that was only partly surveyed stays in the list.

@@ -45,18 +45,6 @@ main :is(h1, h2, h3, p, li) { overflow-wrap: anywhere }
 
 h2 > a { color: inherit; text-decoration-color: color-mix(in srgb, currentColor 30%, transparent) }
 
-/* A place in an order is ringed, so that it isn't taken for a house's number. */
-.rank {
-  display: grid;
-  flex: none;
-  place-items: center;
-  width: 1.9rem;
-  height: 1.9rem;
-  border: 1px solid var(--input);
-  border-radius: 50%;
-  color: var(--muted-foreground);
-}
-
 @media print {
   .screen-only { display: none }
 }

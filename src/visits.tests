@@ -93,3 +93,17 @@ test "the sample's visits are shown in order, each with its reasons" with scenar
     ]
   })
 }
+
+test "a rank can't be read as part of an address" with scenarios, test_tabs {
+  play(() => {
+    mason = head_mason()
+    tab = mason.open_tab("/quarters/{mason.send(Server.sample.load())}")
+    tab.resize(390, 800)
+    for (screen, first) in [("Visits", "1st to visit"), ("Repairs", "1st on the list")] {
+      tab.click(screen)
+      expect tab.texts(css(".rank"))[0] == first
+      (rank, name) = (tab.bounding_boxes(css(".rank"))[0], tab.bounding_boxes(css("li h2"))[0])
+      expect rank.y + rank.height <= name.y
+    }
+  })
+}

@@ -13,8 +13,7 @@
 
 .repair.verdict-both_sides { border-color: color-mix(in srgb, var(--verdict) 45%, var(--card)) }
 .repair.done { border-color: var(--border); background: none }
-.heading { display: flex; gap: .75rem; align-items: start }
-.heading .stack { --gap: .3rem; justify-items: start }
+.heading { --gap: .3rem; justify-items: start }
 .face-summary { display: grid; grid-template-columns: 5.5rem 1fr; gap: .75rem; align-items: center; font-size: .85rem }
 
 @media print, (min-width: 64rem) {

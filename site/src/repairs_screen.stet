@@ -8,6 +8,7 @@ import ../../src/repairs { ListedRepair }
 import ../../src/survey { ShownFace }
 import ./badges { FindingsList, RepairedBadge, VerdictBadge }
 import ./drawing { FaceDrawing }
+import ./rank { Rank }
 import ./severe_warning { SevereWarning }
 import ./shell { QuarterShell }
 
@@ -57,16 +58,14 @@ view RepairRow(rank: Int, repair: ListedRepair, may_mark: Bool) {
   live is_done = repair.job.repaired_at is not none
 
   <li class="repair verdict-{@wall.verdict.name}" class.done={@is_done}>
-    <div class="heading">
-      <span class="rank">"{rank}"</span>
-      <div class="stack">
-        <h2><a href="/quarters/{@wall.quarter_id}/walls/{@wall.id}">{@wall.name}</a></h2>
-        <div class="row">
-          <VerdictBadge verdict={@wall.verdict}/>
-          <span class="muted worry">"Worry {repair.due.worry()}"</span>
-        </div>
-        <RepairedBadge at={repair.job.repaired_at}/>
+    <div class="heading stack">
+      <Rank place={rank} words="on the list"/>
+      <h2><a href="/quarters/{@wall.quarter_id}/walls/{@wall.id}">{@wall.name}</a></h2>
+      <div class="row">
+        <VerdictBadge verdict={@wall.verdict}/>
+        <span class="muted worry">"Worry {repair.due.worry()}"</span>
       </div>
+      <RepairedBadge at={repair.job.repaired_at}/>
     </div>
     <FaceSummary face={@wall.near} due={repair.due.near}/>
     <FaceSummary face={@wall.far} due={repair.due.far}/>

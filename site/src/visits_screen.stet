@@ -2,6 +2,7 @@
 import ../../src/errands { ShownErrand }
 import ../../src/visits { Visit }
 import ./errand_buttons { ErrandButtons }
+import ./rank { Rank }
 import ./shell { QuarterShell }
 import ./visit_reason { VisitReason }
 
@@ -33,15 +34,13 @@ view VisitRow(quarter_id: Str, rank: Int, visit: Visit, today: List<ShownErrand>
 
   <li class="visit" class.best={rank == 1 and visit.worry > 0}>
     <div class="heading">
-      <span class="rank">"{rank}"</span>
-      <div>
-        <h2>{house.name}</h2>
-        <p>{house.details.landmark}</p>
-        <p class="muted left">
-          if visit.is_begun { "Partly surveyed" } else { "Not visited" }
-          " · {visit.faces_left.with_noun("face", "faces")} to inspect"
-        </p>
-      </div>
+      <Rank place={rank} words="to visit"/>
+      <h2>{house.name}</h2>
+      <p>{house.details.landmark}</p>
+      <p class="muted left">
+        if visit.is_begun { "Partly surveyed" } else { "Not visited" }
+        " · {visit.faces_left.with_noun("face", "faces")} to inspect"
+      </p>
     </div>
     <div class="stack"><VisitReason visit={visit}/></div>
     <div class="stack buttons">

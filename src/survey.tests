@@ -9,6 +9,7 @@ import ./main { play }
 import ./people { surveyor }
 import ./reports { cracked, report }
 import ./walls { add_street }
+import ./sample
 
 test "the overview counts and draws each wall, and follows the reports" with scenarios, test_tabs {
   play(() => {
@@ -106,6 +107,17 @@ test "every screen fits a phone or a tablet, even with the longest names"
       address: Text = "/quarters/{street.quarter}{screen}"
       tab.visit(address)
       expect tab.is_visible("Overview") and not tab.overflows_horizontally(css("html"))
+    }
+  })
+}
+
+test "the plan's zoom buttons cover none of it on a phone" with scenarios, test_tabs {
+  play(() => {
+    mason = head_mason()
+    tab = mason.open_tab("/quarters/{mason.send(Server.sample.load())}")
+    tab.resize(360, 740)
+    for button in ["Zoom in", "Zoom out", "Show all"] {
+      expect not tab.bounding_box(button).overlaps(tab.bounding_box(css(".plan")))
     }
   })
 }

@@ -4,6 +4,9 @@
 .next-visit { --gap: .6rem }
 .next-visit h3 { font: 700 1.6rem var(--font-heading) }
 
+/* The zoom buttons go under the plan, since they'd cover houses in its corner. */
+.overview :global(.zoomable-buttons) { position: static; display: flex; flex-direction: row; width: fit-content; margin: .5rem 0 0 auto }
+
 @media (min-width: 42rem) {
   .stats { display: grid; grid-template-columns: repeat(4, minmax(max-content, 1fr)); column-gap: 1.5rem }
 }

@@ -1,4 +1,5 @@
 // What a surveyor records about one face of a wall.
+import json { Json }
 
 // Each grade is worth more than all three kinds of damage at the grade below it.
 pub table Grade | worry: Int | title: Str {
@@ -23,7 +24,7 @@ pub table Tilt | title: Str     | phrase: Str {
 
 // A place or a tilt means nothing while its grade is clear. The grades have no defaults, so a face
 // is never passed as undamaged by leaving a question out.
-pub data Findings {
+pub data Findings is Json {
   cracks: Grade,
   crack_place: Place = :middle,
   damp: Grade,

@@ -8,7 +8,7 @@ import server/private_rows { Private }
 import ./account
 import ./faces { Face, Repair, Sighting }
 import ./roles { Role }
-import ./rows { Errand, FaceId, House, Quarter, Report, Wall }
+import ./rows { Errand, FaceId, House, Quarter, Receipt, Report, Wall }
 import ./state { State }
 
 pub fn is_head_mason(user: User) -> Bool { roles.with_rank(user.role) is :head_mason }
@@ -102,6 +102,14 @@ pub fn own_report(db: State, tx: Tx, id: Str) -> Report {
   check_open(db, report.quarter_id, report.face.year)
   report
 }
+
+// On a shared phone, what one person kept mustn't go out under the next one's sign-in.
+pub fn check_sender(tx: Tx, author_id: Str) {
+  if author_id != tx.user_id { fail calls.refusal(:signed_out) }
+}
+
+// Returns what became of whatever the caller's phone kept under that id.
+pub fn receipt(db: State, tx: Tx, id: Str) -> Receipt? { db.receipts.get((tx.user_id, id)) }
 
 pub fn check_open(db: State, quarter_id: Str, year: Int) {
   open_year = quarter(db, quarter_id).year()

@@ -3,6 +3,7 @@ import server/scenarios { Reply, TestClient, anonymous, checkpoint }
 import server/two_worlds
 import ../share/findings { Findings, Grade, Place, Tilt, no_damage }
 import ./account { head_mason, mailed_code, signed_in }
+import ./arrivals { deliver, kept }
 import ./duplicates { look }
 import ./main { play }
 import ./people { invited, surveyor }
@@ -33,6 +34,7 @@ test "each route keeps users apart" with scenarios {
     :shared("/_calls/duplicates/list"),
     :shared("/_calls/duplicates/count_waiting"),
     :shared_input("POST /_calls/reports/file", "wall_id"),  // Anyone may report on any wall.
+    :shared_input("POST /_calls/arrivals/report", "wall_id"),
   ])
 }
 
@@ -109,6 +111,7 @@ fn set_up_users(name: Str) -> Customer {
   mark_first(mason, street.quarter, true)
   take_back(user, report(user, street.maiga_lane, :near, cracked(:slight)), cracked(:slight))
   send_every_answer(user, street.maiga_lane)
+  deliver(user, kept(user, street.toure_maiga, cracked(:slight)))
   Customer {
     people: [user],
     staff: [copy mason],

@@ -3,12 +3,12 @@ import server/backend { Password, Session, User }
 import ./access
 import ./state { database, State }
 
-pub data Me { name: Text, is_head_mason: Bool }
+pub data Me { id: Text, name: Text, is_head_mason: Bool }
 
 pub fn name_of(db: State, user_id: Str) -> Text { db.names.get(user_id) else "" }
 
 export query me(user: User, db: State) -> Me {
-  Me { name: name_of(db, user.id), is_head_mason: access.is_head_mason(user) }
+  Me { id: user.id, name: name_of(db, user.id), is_head_mason: access.is_head_mason(user) }
 }
 
 export mutation sign_in(edit session: Session, email: Text, password: Password) by anyone {

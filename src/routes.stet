@@ -4,6 +4,7 @@ import server/http
 import server/verbs { Verbs }
 import ./account
 import ./account_mail
+import ./arrivals
 import ./duplicates
 import ./errands
 import ./houses
@@ -30,6 +31,7 @@ pub fn config() -> http.Config {
 // A file's add_routes serves its queries and mutations.
 pub fn add(edit router: backend.Router) {
   account.add_routes(edit router)
+  arrivals.add_routes(edit router)
   duplicates.add_routes(edit router)
   errands.add_routes(edit router)
   houses.add_routes(edit router)

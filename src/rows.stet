@@ -1,4 +1,5 @@
 // The rows that the server saves. A form shows the message that follows each `where`.
+import json { Json }
 import time
 import ../share/findings { Findings }
 import ../share/plots { Compass, Plot }
@@ -77,7 +78,7 @@ pub proof fn two_houses_have_one_wall(first: Wall, second: Wall, one: Text, othe
 pub type Side = near | far
 
 // One face of a wall, in one year's survey.
-pub data FaceId { wall_id: Text, year: Int, side: Side }
+pub data FaceId is Json { wall_id: Text, year: Int, side: Side }
 
 pub type FaceKey = (Text, Int, Int)
 
@@ -94,7 +95,17 @@ pub fn Wall.seen_from(self, side: Side) -> Text {
 pub type Author = member(id: Text) | made_up(name: Text)
 
 // The part of a report that its author writes.
-pub data Observation { findings: Findings, note: Note = "" }
+pub data Observation is Json { findings: Findings, note: Note = "" }
+
+// The two days of a report that waited on a phone. `written` is by the phone's clock, so it's only
+// shown, and no rule goes by it.
+pub data Delay { written: time.Date, arrived: time.Date }
+
+// Returns none unless it was written on an earlier day.
+pub fn Delay.of(written: time.Date, now: Moment) -> Delay? {
+  arrived = time.date(now)
+  if written < arrived { Delay { written, arrived } } else { none }
+}
 
 pub data Report {
   quarter_id: Text,
@@ -103,6 +114,7 @@ pub data Report {
   observation: Observation,
   revision: Int = 1,
   saved_at: Moment,
+  delay: Delay? = none,
 }
 
 pub fn Report.is_by(self, user_id: Str) -> Bool { @author is :member(id) and id == user_id }
@@ -110,6 +122,15 @@ pub fn Report.is_by(self, user_id: Str) -> Bool { @author is :member(id) and id 
 pub fn Report.corrected(self, observation: Observation, now: Moment) -> Report {
   Report { ..self, observation, revision: @revision + 1, saved_at: now }
 }
+
+// ## Receipts
+
+// The latest version to arrive of a report that a phone kept, and the revision that it left.
+// `is_origin` says that nothing else had a hand in the saved report.
+pub data Filed { version: Int, report_id: Text, revision: Int, is_origin: Bool }
+
+// What became of something that a phone kept.
+pub type Receipt = report(Filed) | discarded
 
 // ## Errands
 

@@ -101,6 +101,14 @@ pub State is saved_state.Stored {
     kept_walls = tx.keeps_rule("a wall that has a report this year stays", walls_stay)
     proved require kept_walls
 
+    // Without its receipt, a late copy would be taken for news.
+    receipts_stay = after.receipts.all_changes(before.receipts, ((sender_id, _), _, saved) => {
+      sender_id == tx.user_id and saved is not none
+    })
+
+    kept_receipts = tx.keeps_rule("a receipt is its sender's, and stays", receipts_stay)
+    proved require kept_receipts
+
     own_name = after.names.all_changes(before.names, (id, _, _) => id == tx.user_id)
     tx.guard_rule("only a head mason sets someone else's name", is_head_mason or own_name)
     guard_own_rows(before, after, edit tx)

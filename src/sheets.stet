@@ -8,7 +8,7 @@ import ./carry
 import ./faces { Face }
 import ./houses { ShownHouse }
 import ./reports { RepairedReport }
-import ./rows { Report, Wall }
+import ./rows { Delay, Report, Wall }
 import ./state { State }
 import ./survey { ShownFace, ShownWall }
 
@@ -22,6 +22,7 @@ pub data ShownReport {
   author: Text,
   observation: Observation,
   saved_at: Moment,
+  delay: Delay?,
   is_mine: Bool,
   standing: Standing,
   photo_ids: List<Text>,
@@ -108,6 +109,7 @@ pub fn face_sheet(db: State, user: User, wall: ShownWall, face: ShownFace) -> Fa
     author: author_name(db, report),
     observation: report.observation,
     saved_at: report.saved_at,
+    delay: report.delay,
     is_mine: report.is_by(user.id),
     standing: standing(saved, id),
     photo_ids: access.photo_ids(db, user, id),

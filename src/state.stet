@@ -9,7 +9,7 @@ import server/saved_state
 import server/store
 import ./faces { Choice, Repair, Sighting }
 import ./roles { Role }
-import ./rows { Errand, FaceId, FaceKey, House, Name, Quarter, Report, Wall }
+import ./rows { Errand, FaceId, FaceKey, House, Name, Quarter, Receipt, Report, Wall }
 
 pub type State {
   pub names: store.Table<Text, Name> = store.Table(),  // by user id
@@ -23,6 +23,9 @@ pub type State {
 
   // The key is the report's id and then the photo's, and the owner is the report's author.
   pub photos: store.Table<(Text, Text), Private<SavedFile>> = store.Table(),
+
+  // The key is the sender's id, and then the id that her phone gave to what it kept.
+  pub receipts: store.Table<(Text, Text), Receipt> = store.Table(),
 }
 
 pub State is store.Tables

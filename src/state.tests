@@ -268,3 +268,13 @@ test "a repair may also cover what was kept on its own wall, as it read then" {
     expect broken_rule_from(before, "mason", db => db.repairs.put(("a~b", 2027), repair)) == broken
   }
 }
+
+test "a receipt is its sender's, and stays" {
+  rule = "a receipt is its sender's, and stays"
+  expect broken_rule("awa", db => db.receipts.put(("awa", "1"), :discarded)) == ""
+  expect broken_rule("mason", db => db.receipts.put(("awa", "1"), :discarded)) == rule
+
+  var before = sample_state()
+  before.receipts.insert(("awa", "1"), :discarded)
+  expect broken_rule_from(before, "awa", db => db.receipts.remove(("awa", "1"))) == rule
+}

@@ -21,6 +21,11 @@ pub view ReportCard(report: ShownReport, children: view()) {
         :set_aside => <span class="badge end">"Set aside"</span>
       }
     </div>
+    if report.delay is some(delay) {
+      <p class="delay warning">
+        "Written on {locale.date(delay.written)}, and arrived on {locale.date(delay.arrived)}"
+      </p>
+    }
     children()
   </article>
 }

@@ -1,0 +1,130 @@
+import tasks
+import test_tabs { css }
+import server/scenarios { TestClient, kill, move_clock, start }
+import ../share/findings { Findings, no_damage }
+import ./account { head_mason }
+import ./main { play }
+import ./people { surveyor }
+import ./quarters { day }
+import ./reports { amend, cracked, face_of, first_wall, take_back }
+import ./sheets { ShownReport }
+import ./walls { Street, add_street }
+
+// A report on a wall's near face, as this person's phone would have kept it on the first day.
+pub fn kept(
+  client: TestClient,
+  wall_id: Str,
+  findings: Findings,
+  id: PhoneId = "one",
+) -> SentReport {
+  SentReport {
+    id,
+    version: 1,
+    author_id: client.send(Server.account.me()).id,
+    face: face_of(wall_id, :near),
+    observation: Observation { findings },
+    written: day("2027-03-01"),
+  }
+}
+
+pub fn deliver(client: TestClient, sent: SentReport) { client.send(Server.arrivals.report(sent)) }
+
+fn changed(sent: SentReport, findings: Findings) -> SentReport {
+  SentReport { ..sent, version: sent.version + 1, observation: Observation { findings } }
+}
+
+pub fn reports_on(client: TestClient, wall_id: Str) -> List<ShownReport> {
+  copy client.send(Server.sheets.of_wall(wall_id)).near.reports
+}
+
+fn worries(client: TestClient, street: Street) -> List<Int> {
+  reports_on(client, street.cisse_toure).map(it => it.observation.findings.worry())
+}
+
+test "a delayed copy doesn't bring back a withdrawn report, but the same answers can be filed anew"
+    with scenarios {
+  play(() => {
+    (street, awa) = (add_street(head_mason()), surveyor("Awa"))
+    damp = Findings { ..no_damage, damp: :serious }
+    sent = kept(awa, street.cisse_toure, damp)
+    deliver(awa, sent)
+    take_back(awa, reports_on(awa, street.cisse_toure)[0].id, damp)
+    kill()
+    start([])
+    deliver(awa, sent)
+    expect deliver(awa, changed(sent, cracked(:severe))) fails e and e.message.contains("withdrawn")
+    expect first_wall(awa, street).verdict == :unseen
+    deliver(awa, SentReport { ..sent, id: "two" })
+    expect worries(awa, street) == [4]
+  })
+}
+
+test "a delayed copy neither undoes a correction nor is refused" with scenarios {
+  play(() => {
+    (street, awa) = (add_street(head_mason()), surveyor("Awa"))
+    sent = kept(awa, street.cisse_toure, cracked(:serious))
+    deliver(awa, sent)
+    amend(awa, reports_on(awa, street.cisse_toure)[0].id, cracked(:serious), cracked(:slight))
+    deliver(awa, sent)
+    expect deliver(awa, changed(sent, no_damage)) fails e and e.message.contains("different report")
+    expect worries(awa, street) == [1]
+  })
+}
+
+test "in whatever order its versions arrive, a report is saved once, as she last left it"
+    with scenarios {
+  play(() => {
+    (street, awa) = (add_street(head_mason()), surveyor("Awa"))
+    first = kept(awa, street.cisse_toure, cracked(:slight))
+    copies = [copy first, changed(first, cracked(:serious)), copy first]
+    simulate(only: [], () => {
+      _ = tasks.map_index(3, i => deliver(awa, copies[i]))
+      expect worries(awa, street) == [4]
+    })
+  })
+}
+
+test "a report replaces her other one only if she chose that, as it now reads" with scenarios {
+  play(() => {
+    (street, awa) = (add_street(head_mason()), surveyor("Awa"))
+    report_id = reports.report(awa, street.cisse_toure, :near, cracked(:slight))
+    deliver(awa, kept(awa, street.cisse_toure, cracked(:slight), "same"))
+    sent = kept(awa, street.cisse_toure, cracked(:severe))
+    amend(awa, report_id, cracked(:slight), cracked(:serious))
+    for corrects in [none, some(Revision { report_id, number: 1 })] {
+      expect deliver(awa, SentReport { ..sent, corrects }) fails e and e.kind is :invalid
+    }
+
+    expect worries(awa, street) == [4]
+    deliver(awa, SentReport { ..sent, corrects: Revision { report_id, number: 2 } })
+    expect worries(awa, street) == [16]
+  })
+}
+
+test "nobody sends another's report, or uses up its id" with scenarios {
+  play(() => {
+    (street, awa, sidi) = (add_street(head_mason()), surveyor("Awa"), surveyor("Sidi"))
+    sent = kept(awa, street.cisse_toure, cracked(:severe))
+    expect deliver(sidi, sent) fails e and e.kind is :signed_out
+    deliver(sidi, kept(sidi, street.cisse_toure, no_damage, sent.id))
+    deliver(awa, sent)
+    expect reports_on(awa, street.cisse_toure).map(it => it.author) == ["Sidi", "Awa"]
+  })
+}
+
+test "a report shows both days only if it was written on an earlier one" with scenarios, test_tabs {
+  play(() => {
+    (street, awa) = (add_street(head_mason()), surveyor("Awa"))
+    (written, shown) = each(
+      ("2027-03-02", "Written on Mar 2, 2027, and arrived on Mar 3, 2027"),
+      ("2027-03-03", ""),
+      ("2099-01-01", ""),
+    )
+
+    move_clock(48h)
+    sent = kept(awa, street.cisse_toure, no_damage)
+    deliver(awa, SentReport { ..sent, written: day(written) })
+    tab = head_mason().open_tab("/quarters/{street.quarter}/walls/{street.cisse_toure}")
+    expect tab.texts(css(".delay")).join("") == shown and tab.is_visible("Awa · Mar 3, 2027")
+  })
+}

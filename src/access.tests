@@ -3,7 +3,7 @@ import server/scenarios { Reply, TestClient, anonymous, checkpoint }
 import server/two_worlds
 import ../share/findings { Findings, Grade, Place, Tilt, no_damage }
 import ./account { head_mason, mailed_code, signed_in }
-import ./arrivals { deliver, kept }
+import ./arrivals { SentPhoto, deliver, deliver_photo, kept, photo_of }
 import ./duplicates { look }
 import ./main { play }
 import ./people { invited, surveyor }
@@ -44,6 +44,7 @@ test "only head masons can tell what someone's email address is" with scenarios 
     (mason, sidi) = (head_mason(), surveyor("Sidi"))
     street = add_street(mason)
     report_id = report(sidi, street.cisse_toure, :near, cracked(:slight))
+    sent = kept(sidi, street.toure_maiga, cracked(:slight))
     _ = worlds.secretly_either(
       owner: mason,
       outsiders: [sidi, anonymous()],
@@ -58,6 +59,7 @@ test "only head masons can tell what someone's email address is" with scenarios 
       _ = outsider.post_call(Server.repairs.set_done(first_job(sidi, street), false))
       _ = outsider.post_call(Server.photos.add(report_id, picture()))
       _ = outsider.post_call(Server.errands.announce(street.toure, :going))
+      _ = outsider.post_call(Server.arrivals.photo(photo_of(sent), picture()))
     }
   })
 }
@@ -84,9 +86,12 @@ test "another surveyor can't tell that a report has a photo" with scenarios {
     (street, awa, sidi) = (add_street(head_mason()), surveyor("Awa"), surveyor("Sidi"))
     id = report(awa, street.cisse_toure, :near, cracked(:severe))
     _ = report(sidi, street.cisse_toure, :near, no_damage)  // so that it's among the duplicates too
+    (awas, sidis) = (photo_for(awa, id), photo_for(sidi, id))
+    sent = kept(sidi, street.cisse_toure, no_damage)
     sheet = worlds.secretly(owner: awa, outsiders: [sidi, anonymous()], () => {
       // The report is then full, which a refusal could give away.
-      for _ in 0..4 { awa.send(Server.photos.add(id, picture())) }
+      for _ in 0..3 { awa.send(Server.photos.add(id, picture())) }
+      deliver_photo(awa, awas)
       awa.post_call(Server.sheets.of_wall(street.cisse_toure))
     })
 
@@ -95,8 +100,19 @@ test "another surveyor can't tell that a report has a photo" with scenarios {
       _ = outsider.get("/photos/{id}/{photo_id}")
       _ = outsider.post_call(Server.photos.add(id, picture()))
       _ = outsider.post_call(Server.photos.remove(id, photo_id))
+      _ = outsider.post_call(Server.arrivals.report(sent))
+      _ = outsider.post_call(Server.arrivals.photo(sidis, picture()))
+      _ = outsider.post_call(Server.arrivals.discard(awas.id))
     }
   })
+}
+
+fn photo_for(client: TestClient, report_id: Str) -> SentPhoto {
+  SentPhoto {
+    id: "photo",
+    author_id: client.send(Server.account.me()).id,
+    report: :saved(report_id),
+  }
 }
 
 // This is called for each of two users, on one server.
@@ -111,7 +127,9 @@ fn set_up_users(name: Str) -> Customer {
   mark_first(mason, street.quarter, true)
   take_back(user, report(user, street.maiga_lane, :near, cracked(:slight)), cracked(:slight))
   send_every_answer(user, street.maiga_lane)
-  deliver(user, kept(user, street.toure_maiga, cracked(:slight)))
+  sent = kept(user, street.toure_maiga, cracked(:slight))
+  deliver(user, sent)
+  deliver_photo(user, photo_of(sent))
   Customer {
     people: [user],
     staff: [copy mason],

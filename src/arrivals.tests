@@ -1,3 +1,4 @@
+import calls { Edit, Seen }
 import tasks
 import test_tabs { css }
 import server/scenarios { TestClient, kill, move_clock, start }
@@ -5,7 +6,9 @@ import ../share/findings { Findings, no_damage }
 import ./account { head_mason }
 import ./main { play }
 import ./people { surveyor }
-import ./quarters { day }
+import ./photos { picture }
+import ./quarters { QuarterDetails, day }
+import ./repairs
 import ./reports { amend, cracked, face_of, first_wall, take_back }
 import ./sheets { ShownReport }
 import ./walls { Street, add_street }
@@ -127,4 +130,89 @@ test "a report shows both days only if it was written on an earlier one" with sc
     tab = head_mason().open_tab("/quarters/{street.quarter}/walls/{street.cisse_toure}")
     expect tab.texts(css(".delay")).join("") == shown and tab.is_visible("Awa · Mar 3, 2027")
   })
+}
+
+// ## Photos
+
+// A photo of the report that was kept as `sent`.
+pub fn photo_of(sent: SentReport, id: PhoneId = "photo") -> SentPhoto {
+  SentPhoto { id, author_id: sent.author_id, report: :kept(sent.id) }
+}
+
+pub fn deliver_photo(client: TestClient, sent: SentPhoto) {
+  client.send(Server.arrivals.photo(sent, picture()))
+}
+
+test "a photo is saved once, and a delayed copy doesn't bring it back" with scenarios {
+  play(() => {
+    (street, awa, sidi) = (add_street(head_mason()), surveyor("Awa"), surveyor("Sidi"))
+    sent = kept(awa, street.cisse_toure, cracked(:severe))
+    expect deliver_photo(awa, photo_of(sent)) fails e and e.kind is :not_found
+    deliver(awa, sent)
+    _ = tasks.map_index(2, _ => deliver_photo(awa, photo_of(sent)))
+    saved = reports_on(awa, street.cisse_toure)[0]
+    expect saved.photo_ids.size == 1
+
+    expect deliver_photo(sidi, photo_of(sent, "other")) fails e and e.kind is :signed_out
+    sidis = photo_of(kept(sidi, street.cisse_toure, no_damage))
+    expect deliver_photo(sidi, SentPhoto { ..sidis, report: :saved(saved.id) }) fails e
+      and e.kind is :forbidden
+
+    awa.send(Server.photos.remove(saved.id, saved.photo_ids[0]))
+    deliver_photo(awa, photo_of(sent))
+    expect reports_on(awa, street.cisse_toure)[0].photo_ids.is_empty()
+  })
+}
+
+// ## Discarding
+
+test "what she discards isn't saved, whether it arrives before or after that" with scenarios {
+  play(() => {
+    (street, awa) = (add_street(head_mason()), surveyor("Awa"))
+    sent = kept(awa, street.cisse_toure, cracked(:severe))
+    deliver(awa, sent)
+    if each(true, false) { deliver_photo(awa, photo_of(sent)) }
+    expect awa.send(Server.arrivals.discard("photo"))
+    deliver_photo(awa, photo_of(sent))
+    expect reports_on(awa, street.cisse_toure)[0].photo_ids.is_empty()
+
+    unsent = kept(awa, street.cisse_toure, cracked(:slight), "two")
+    for it in [sent, unsent] {
+      expect awa.send(Server.arrivals.discard(it.id))
+      deliver(awa, changed(it, no_damage))
+    }
+
+    expect first_wall(awa, street).verdict == :unseen
+  })
+}
+
+type Obstacle = duplicate | corrected | filed_elsewhere | year_closed
+
+test "a discard doesn't withdraw a report that has to stay, or that's more than she discarded"
+    with scenarios {
+  play(() => {
+    (mason, awa, obstacle) = (head_mason(), surveyor("Awa"), each(Obstacle.all))
+    street = add_street(mason)
+    sent = kept(awa, street.cisse_toure, cracked(:severe))
+    if obstacle is :filed_elsewhere { deliver(awa, SentReport { ..sent, id: "elsewhere" }) }
+    deliver(awa, sent)
+    report_id = reports_on(awa, street.cisse_toure)[0].id
+    match obstacle {
+      :duplicate => deliver(mason, kept(mason, street.cisse_toure, no_damage))
+      :corrected => amend(awa, report_id, cracked(:severe), cracked(:slight))
+      :filed_elsewhere => {}
+      :year_closed => close_year_today(mason, street.quarter)
+    }
+
+    expect not awa.send(Server.arrivals.discard(sent.id))
+    expect mason.send(Server.repairs.list(street.quarter)).size == 1
+  })
+}
+
+// Brings the replastering day forward to the scene's first, and opens 2028.
+pub fn close_year_today(mason: TestClient, quarter_id: Str) {
+  details = mason.send(Server.quarters.one(quarter_id)).details
+  today = QuarterDetails { ..details, replastering: day("2027-03-01") }
+  _ = mason.send(Server.quarters.update(quarter_id, Edit.of(details, today)))
+  mason.send(Server.quarters.open_next_survey(quarter_id, Seen.of(today), day("2028-04-08")))
 }

@@ -5,24 +5,30 @@ import server/backend { After, Request, Tx, User }
 import server/backend_uploads { SavedFile }
 import server/http
 import server/private_rows { Private }
+import ../share/photo_limits
 import ./access
 import ./state { database, State }
-
-const most_per_report = 4
 
 data NewPhoto { report_id: Text, id: Text, photo: calls.Upload<8_000_000> }
 
 NewPhoto is backend_uploads.Change {
   fn save(self, _user: User, edit db: State, edit tx: Tx, file: SavedFile) {
-    _ = access.own_report(db, tx, @report_id)
-    if not file.is_picture() { fail calls.invalid("That file isn't a picture.") }
-    if db.photos.count_under(@report_id) >= most_per_report {
-      fail calls.invalid("A report can have up to {most_per_report} photos. Remove one first.")
-    }
-
-    db.photos.insert((@report_id, @id), Private(tx.user_id, file))
+    attach(edit db, tx, @report_id, @id, file)
   }
 }
+
+pub fn attach(edit db: State, tx: Tx, report_id: Str, id: Str, file: SavedFile) {
+  _ = access.own_report(db, tx, report_id)
+  if not file.is_picture() { fail calls.invalid(photo_limits.not_a_picture) }
+  if db.photos.count_under(report_id) >= photo_limits.most_per_report {
+    fail calls.invalid(photo_limits.too_many())
+  }
+
+  db.photos.insert((report_id, id), Private(tx.user_id, file))
+}
+
+// The store's ids are counted, so a gap in them could give away that someone has added a photo.
+pub fn new_id() -> Text { codec.hex(Random.bytes(16)) }
 
 export mutation add(
   _user: User,
@@ -32,8 +38,7 @@ export mutation add(
   // On a slow connection, the surveyor can go on to the next face meanwhile.
   run in background
 
-  // The store's ids are counted, so a gap in them could give away that someone has added a photo.
-  After(NewPhoto { report_id, id: codec.hex(Random.bytes(16)), photo })
+  After(NewPhoto { report_id, id: new_id(), photo })
 }
 
 export mutation remove(_user: User, edit db: State, edit tx: Tx, report_id: Text, id: Text) {

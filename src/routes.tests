@@ -4,7 +4,7 @@ import server/request_search
 import server/scenarios { TestClient }
 import ../share/findings { no_damage }
 import ./account { head_mason }
-import ./arrivals { deliver, kept }
+import ./arrivals { deliver, deliver_photo, kept, photo_of }
 import ./duplicates { look }
 import ./houses { HouseDetails, add_house }
 import ./main { play }
@@ -43,7 +43,9 @@ fn set_up_team(name: Str) -> Customer {
   mason.send(Server.repairs.set_done(first_job(mason, street), true))
   user.send(Server.reports.still_damaged(press_of(user, street.cisse_toure)))
   user.send(Server.photos.add(id, picture()))
-  deliver(user, kept(user, street.toure_maiga, cracked(:slight)))
+  sent = kept(user, street.toure_maiga, cracked(:slight))
+  deliver(user, sent)
+  deliver_photo(user, photo_of(sent))
   change_houses(mason, street.quarter)
   close_and_remove(mason, add_quarter(mason, "Spare {name}"))
   Customer { people: [mason, user] }

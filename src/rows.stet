@@ -130,7 +130,7 @@ pub fn Report.corrected(self, observation: Observation, now: Moment) -> Report {
 pub data Filed { version: Int, report_id: Text, revision: Int, is_origin: Bool }
 
 // What became of something that a phone kept.
-pub type Receipt = report(Filed) | discarded
+pub type Receipt = report(Filed) | photo(report_id: Text, id: Text) | discarded
 
 // ## Errands
 

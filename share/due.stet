@@ -1,9 +1,10 @@
 // A wall's faces as they count for repairs, where one that has no report may still carry damage.
+import json { Json }
 import ./findings { Findings, describe }
 import ./verdicts { Verdict }
 
 // `carried_from` is the year of the findings, if that's an earlier one.
-pub data DueFace { findings: Findings?, carried_from: Int? }
+pub data DueFace is Json { findings: Findings?, carried_from: Int? }
 
 pub data Due { near: DueFace, far: DueFace }
 

@@ -1,4 +1,5 @@
 // Where houses stand on a quarter's plan, which is a grid of squares with north at the top.
+import json { Json }
 
 pub const plan_columns = 30
 pub const plan_rows = 20
@@ -6,7 +7,7 @@ pub const plan_rows = 20
 pub type Compass = north | east | south | west
 
 // A rectangle, by the grid lines along its edges.
-pub data Plot { left: Int, top: Int, right: Int, bottom: Int }
+pub data Plot is Json { left: Int, top: Int, right: Int, bottom: Int }
   where 0 <= left < right <= plan_columns and 0 <= top < bottom <= plan_rows
 
 pub fn Plot.overlaps(self, other: Plot) -> Bool {

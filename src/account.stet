@@ -1,9 +1,10 @@
 // Signing in, and a user's own account.
+import json { Json }
 import server/backend { Password, Session, User }
 import ./access
 import ./state { database, State }
 
-pub data Me { id: Text, name: Text, is_head_mason: Bool }
+pub data Me is Json { id: Text, name: Text, is_head_mason: Bool }
 
 pub fn name_of(db: State, user_id: Str) -> Text { db.names.get(user_id) else "" }
 

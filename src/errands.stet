@@ -1,4 +1,5 @@
 // Who is going to which house today, so that two surveyors don't knock on the same door.
+import json { Json }
 import time
 import server/backend { Now, Tx, User }
 import ./access
@@ -8,7 +9,7 @@ import ./state { State }
 
 pub type ErrandStatus = rows.ErrandStatus
 
-pub data ShownErrand { house_id: Text, status: ErrandStatus, surveyor: Text, is_mine: Bool }
+pub data ShownErrand is Json { house_id: Text, status: ErrandStatus, surveyor: Text, is_mine: Bool }
 
 export query today(user: User, db: State, now: Now, quarter_id: Text) -> List<ShownErrand> {
   access.houses(db, quarter_id).filter_map(((house_id, _)) => {

@@ -1,5 +1,6 @@
 // The houses of a quarter, which a head mason lists.
 import calls { Edit, Seen }
+import json { Json }
 import server/backend { Staff, Tx, User }
 import ../share/plots { Plot }
 import ./access
@@ -8,14 +9,14 @@ import ./state { State }
 
 pub type HouseNumber = rows.HouseNumber
 
-pub data HouseDetails {
+pub data HouseDetails is Json {
   number: HouseNumber,
   household: Name,
   landmark: Landmark = "",
   plot: Plot? = none,
 }
 
-pub data ShownHouse { key id: Text, name: Text, details: HouseDetails }
+pub data ShownHouse is Json { key id: Text, name: Text, details: HouseDetails }
 
 fn HouseDetails.new(house: House) -> HouseDetails {
   House { number, household, landmark, plot, .. } = house

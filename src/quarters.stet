@@ -1,5 +1,6 @@
 // The town's quarters, and the day on which each is replastered.
 import calls { Edit, Seen }
+import json { Json }
 import time
 import unicode
 import server/backend { Now, Staff, Tx, User }
@@ -9,10 +10,15 @@ import ./rows { Name, Quarter }
 import ./state { State }
 import ./survey
 
-pub data QuarterDetails { name: Name, replastering: time.Date }
+pub data QuarterDetails is Json { name: Name, replastering: time.Date }
 
 // `days_left` is negative once the replastering day has passed.
-pub data ShownQuarter { key id: Text, details: QuarterDetails, days_left: Int, is_archived: Bool }
+pub data ShownQuarter is Json {
+  key id: Text,
+  details: QuarterDetails,
+  days_left: Int,
+  is_archived: Bool,
+}
 
 pub data Tally { key verdict: Verdict, walls: Int }
 

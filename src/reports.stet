@@ -1,5 +1,6 @@
 // Filing, correcting and withdrawing one's own report on a face.
 import calls { Edit, Seen }
+import json { Json }
 import server/backend { Tx, User }
 import ./access
 import ./rows { FaceId, Observation, Report }
@@ -75,7 +76,7 @@ export mutation correct(
 }
 
 // What a surveyor sees when she says that a repair has failed.
-pub data RepairedReport { report_id: Text, revision: Int, repair_id: Text }
+pub data RepairedReport is Json { report_id: Text, revision: Int, repair_id: Text }
 
 // This is a correction with the same findings, which no repair covers yet.
 export mutation still_damaged(

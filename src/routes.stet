@@ -5,6 +5,7 @@ import server/verbs { Verbs }
 import ./account
 import ./account_mail
 import ./arrivals
+import ./copies
 import ./duplicates
 import ./errands
 import ./houses
@@ -32,6 +33,7 @@ pub fn config() -> http.Config {
 pub fn add(edit router: backend.Router) {
   account.add_routes(edit router)
   arrivals.add_routes(edit router)
+  copies.add_routes(edit router)
   duplicates.add_routes(edit router)
   errands.add_routes(edit router)
   houses.add_routes(edit router)

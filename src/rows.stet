@@ -99,7 +99,7 @@ pub data Observation is Json { findings: Findings, note: Note = "" }
 
 // The two days of a report that waited on a phone. `written` is by the phone's clock, so it's only
 // shown, and no rule goes by it.
-pub data Delay { written: time.Date, arrived: time.Date }
+pub data Delay is Json { written: time.Date, arrived: time.Date }
 
 // Returns none unless it was written on an earlier day.
 pub fn Delay.of(written: time.Date, now: Moment) -> Delay? {

@@ -1,4 +1,5 @@
 // The reports themselves, for the screens that show one wall or one house.
+import json { Json }
 import server/backend { User }
 import ../share/due { DueFace }
 import ../share/findings { Findings }
@@ -17,7 +18,7 @@ pub type Observation = rows.Observation
 pub type Standing = alone | duplicate | chosen | set_aside
 
 // `repaired` is there if the reader may say that this damage has outlasted the wall's repair.
-pub data ShownReport {
+pub data ShownReport is Json {
   key id: Text,
   author: Text,
   observation: Observation,
@@ -30,7 +31,7 @@ pub data ShownReport {
 }
 
 // The report that a head mason had kept before the choice was reopened, as it read then.
-pub data Kept { mason: Text, author: Text, findings: Findings }
+pub data Kept is Json { mason: Text, author: Text, findings: Findings }
 
 // One face of a wall, and every report on it. `due` is how it counts for repairs, and `other_due`
 // is how the wall's other face does.

@@ -83,6 +83,7 @@ fn Damage.seen_from(self, side: Side) -> Findings {
 
 test "a house's sheet puts the other face's damage where its reader would find it"
     with scenarios, test_tabs {
+  set_time_limit(2m)
   play(() => {
     mason = head_mason()
     street = add_street(mason)

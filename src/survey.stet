@@ -1,5 +1,6 @@
 // Each wall with its two faces paired, which is what most screens are drawn from. None of it is
 // saved, so it can't fall behind the reports.
+import json { Json }
 import server/backend { User }
 import ../share/findings { Findings }
 import ../share/plots { Compass }
@@ -11,7 +12,7 @@ import ./rows { FaceId, Side, Wall }
 import ./state { State }
 
 // `house_id` is the house to visit to see this face, and `label` is what it looks onto.
-pub data ShownFace {
+pub data ShownFace is Json {
   id: FaceId,
   house_id: Text,
   label: Text,
@@ -20,7 +21,7 @@ pub data ShownFace {
 }
 
 // All of this goes by the year's own reports, except that its repair may be of carried damage.
-pub data ShownWall {
+pub data ShownWall is Json {
   key id: Text,
   quarter_id: Text,
   name: Text,

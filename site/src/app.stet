@@ -8,25 +8,19 @@ import ./layout { Layout }
 import ./overview_screen
 import ./people_screen
 import ./quarters_screen
+import ./refusal { Refusal }
 import ./register_screen
 import ./repairs_screen
 import ./reset_screens
-import ./sign_in { SignInForm }
+import ./signal
 import ./visits_screen
 import ./wall_screen
 
-const config = site.Config {}
+const config = site.Config { offline: site.Offline { files: ["skyline.svg"] } }
 
 // This takes a screen's place if there's no such address, or if a query that the screen awaits is
 // refused.
 view ErrorPage(error: CallError) at else in Layout {
-  <div class="error-page stack">
-    // If a session has just ended, the layout is already offering a sign-in.
-    if error.kind is :signed_out and not Server.session_ended {
-      <SignInForm/>
-    } else {
-      <h1>{error.message}</h1>
-      <a href="/">"Go to the quarters"</a>
-    }
-  </div>
+  // With no signal, the frame around it says that it needs a connection.
+  if not (signal.is_lost and signal.is_outage(error)) { <Refusal error={error}/> }
 }

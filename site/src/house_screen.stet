@@ -4,39 +4,63 @@ import uploads
 import widgets/dialog
 import ../../share/findings { describe }
 import ../../src/reports { RepairedReport }
-import ../../src/sheets { FaceSheet, ShownReport }
+import ../../src/sheets { FaceSheet, HouseSheet, ShownReport }
 import ../../src/survey { ShownFace }
 import ./badges { RepairedBadge, VerdictBadge }
 import ./drawing { FaceDrawing }
+import ./kept_quarters
+import ./no_signal { NoSignal, NothingYet }
+import ./refusal
 import ./report_card { CarriedNote, KeptNote, ReportCard }
 import ./report_form { NewReport, ReportEditor }
 import ./report_photos { AddPhotos }
+import ./round
 import ./shell { QuarterShell }
+import ./signal
 
 view HouseScreen(
   quarter_id: Text,
   house_id: Text,
 ) at "/quarters/{quarter_id}/visits/{house_id}" in QuarterShell {
-  live sheet = await Server.sheets.of_house(house_id)
-  live inspected = @sheet.faces.count(it => not it.reports.is_empty())
+  live fresh = Server.sheets.of_house(house_id)
+  live kept = round.sheet(try kept_quarters.all.get(quarter_id)?.contents, house_id)
+  live shown = if signal.is_lost { @kept else @fresh } else { @fresh else @kept }
+  live refused = refusal.of(@fresh.failure)
 
-  <title>{@sheet.house.name}</title>
+  task keep_news {
+    restart on @fresh
+
+    if @fresh is not none and @fresh != @kept { kept_quarters.refresh(quarter_id) }
+  }
+
+  if @refused is none and @shown is some(sheet) {
+    <NoSignal quarter_id={quarter_id}/>
+    <Sheet sheet={sheet}/>
+  } else {
+    <NothingYet refused={@refused}/>
+  }
+}
+
+view Sheet(sheet: HouseSheet) {
+  live inspected = sheet.faces.count(it => not it.reports.is_empty())
+
+  <title>{sheet.house.name}</title>
   <header>
     <hgroup>
-      <h1>{@sheet.house.name}</h1>
-      <p>{@sheet.house.details.landmark}</p>
+      <h1>{sheet.house.name}</h1>
+      <p>{sheet.house.details.landmark}</p>
     </hgroup>
   </header>
-  if @sheet.faces.is_empty() {
+  if sheet.faces.is_empty() {
     <p class="empty">"The head mason hasn't listed this house's walls yet."</p>
   } else {
     <label>
-      "{@inspected} of {@sheet.faces.size.with_noun("face", "faces")} inspected"
-      <progress value={@inspected} max={@sheet.faces.size}></progress>
+      "{@inspected} of {sheet.faces.size.with_noun("face", "faces")} inspected"
+      <progress value={@inspected} max={sheet.faces.size}></progress>
     </label>
   }
   <div class="faces">
-    for face in @sheet.faces key "{face.wall.id} {face.face.id.side.name}" {
+    for face in sheet.faces key "{face.wall.id} {face.face.id.side.name}" {
       <FaceCard sheet={face}/>
     }
   </div>

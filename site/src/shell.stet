@@ -1,68 +1,110 @@
-// The frames around the screens that need an account.
+// The frames around the screens that need an account. They await nothing, so that they're still
+// drawn with no signal.
 import avatar { Avatar }
 import drafts
 import icons { Icon }
 import router
+import tab
 import widgets/menus
 import ../../src/account { Me }
 import ../../src/duplicates
-import ../../src/quarters
+import ../../src/quarters { ShownQuarter }
+import ./kept_quarters
 import ./layout { Layout }
+import ./no_signal { NeedsConnection }
+import ./refusal { Refusal }
+import ./signal
 
 pub view TownShell(children: view()) in Layout {
-  live me = await Server.account.me()
+  live me = Server.account.me()
 
   task live { await Server.follow_changes() }
+
+  if refusal.of(@me.failure) is some(error) {
+    <Refusal error={error}/>
+    return
+  }
 
   <div class="shell">
     <header>
       <a class="brand" href="/"><Icon name={icons.brick_wall}/>"Both Sides of the Wall"</a>
-      <AccountMenu me={@me}/>
+      if (@me else kept_quarters.me) is some(known) { <AccountMenu me={known}/> }
     </header>
-    <main class="flow">children()</main>
+    <main class="flow">
+      if signal.is_lost { <NeedsConnection/> }
+      children()
+    </main>
   </div>
 }
 
 pub view QuarterShell(quarter_id: Text, children: view()) at "/quarters/{quarter_id}" in Layout {
-  live me = await Server.account.me()
-  live quarter = await Server.quarters.one(quarter_id)
-  live waiting = await Server.duplicates.count_waiting(quarter_id)
+  live me = Server.account.me()
+  live quarter = Server.quarters.one(quarter_id)
+  live waiting = Server.duplicates.count_waiting(quarter_id)
+  live shown_me = @me else kept_quarters.me
+  live shown_quarter = @quarter else kept_quarters.all.get(quarter_id)?.contents.quarter
 
   task live { await Server.follow_changes() }
 
+  task keep_copy {
+    run while tab.visible and signal.is_found
+
+    loop {
+      kept_quarters.refresh(quarter_id)
+      await sleep(2m)
+    }
+  }
+
+  if refusal.of(@quarter.failure) is some(error) {
+    <Refusal error={error}/>
+    return
+  }
+
   <div class="shell">
-    <header>
-      <a class="brand" href="/" title="All quarters">
-        <Icon name={icons.brick_wall}/>
-        <span class="quarter-name">{@quarter.details.name}</span>
-        "{@quarter.details.replastering.year}"
-      </a>
-      <nav>
-        <a href="/quarters/{quarter_id}" aria-current={if is_open("") { "page" }}>
-          <Icon name={icons.map}/>"Overview"
-        </a>
-        <Section quarter_id={quarter_id} name="visits">
-          <Icon name={icons.footprints}/>"Visits"
-        </Section>
-        <Section quarter_id={quarter_id} name="repairs">
-          <Icon name={icons.hammer}/>"Repairs"
-        </Section>
-        <Section quarter_id={quarter_id} name="duplicates">
-          <Icon name={icons.scale}/>
-          "Duplicates"
-          if @waiting > 0 { <span class="count">"{@waiting}"</span> }
-        </Section>
-        <Section quarter_id={quarter_id} name="register">
-          <Icon name={icons.book_open}/>"Register"
-        </Section>
-      </nav>
-      <AccountMenu me={@me}/>
-    </header>
+    if (@shown_me, @shown_quarter) is (some(known), some(shown)) {
+      <QuarterBar me={known} quarter={shown} waiting={@waiting else 0}/>
+    }
     <main class="flow">
+      if signal.is_lost and not is_open("visits") { <NeedsConnection/> }
+      if kept_quarters.has_failed {
+        <p class="alert warning">
+          "This phone couldn't keep a copy of the quarter, so it may not open without a signal."
+        </p>
+      }
       children()
       <drafts.UnsavedDrafts/>
     </main>
   </div>
+}
+
+view QuarterBar(me: Me, quarter: ShownQuarter, waiting: Int) {
+  <header>
+    <a class="brand" href="/" title="All quarters">
+      <Icon name={icons.brick_wall}/>
+      <span class="quarter-name">{quarter.details.name}</span>
+      "{quarter.details.replastering.year}"
+    </a>
+    <nav>
+      <a href="/quarters/{quarter.id}" aria-current={if is_open("") { "page" }}>
+        <Icon name={icons.map}/>"Overview"
+      </a>
+      <Section quarter_id={quarter.id} name="visits">
+        <Icon name={icons.footprints}/>"Visits"
+      </Section>
+      <Section quarter_id={quarter.id} name="repairs">
+        <Icon name={icons.hammer}/>"Repairs"
+      </Section>
+      <Section quarter_id={quarter.id} name="duplicates">
+        <Icon name={icons.scale}/>
+        "Duplicates"
+        if waiting > 0 { <span class="count">"{waiting}"</span> }
+      </Section>
+      <Section quarter_id={quarter.id} name="register">
+        <Icon name={icons.book_open}/>"Register"
+      </Section>
+    </nav>
+    <AccountMenu me={me}/>
+  </header>
 }
 
 view Section(quarter_id: Str, name: Str, children: view()) {

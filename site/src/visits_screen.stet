@@ -2,15 +2,40 @@
 import ../../src/errands { ShownErrand }
 import ../../src/visits { Visit }
 import ./errand_buttons { ErrandButtons }
+import ./kept_quarters
+import ./no_signal { NoSignal, NothingYet }
 import ./rank { Rank }
+import ./refusal
+import ./round
 import ./shell { QuarterShell }
+import ./signal
 import ./visit_reason { VisitReason }
 
 view VisitsScreen(quarter_id: Text) at "/quarters/{quarter_id}/visits" in QuarterShell {
-  live listed = await Server.visits.next(quarter_id)
-  live today = await Server.errands.today(quarter_id)
+  live fresh = Server.visits.next(quarter_id)
+  live fresh_errands = Server.errands.today(quarter_id)
+  live kept = kept_quarters.all.get(quarter_id)
+  live is_from_copy = @kept is not none and (signal.is_lost or @fresh is none)
+  live listed = if @is_from_copy { @kept.map(it => round.to_visit(it.contents)) } else { @fresh }
+  live kept_errands = @kept.map(it => it.errands_at(signal.checked_at)) else []
+  live today = if signal.is_lost { @kept_errands } else { @fresh_errands else @kept_errands }
+
+  task keep_news {
+    restart on @fresh, @fresh_errands
+
+    if @fresh is not none { kept_quarters.refresh(quarter_id) }
+  }
 
   <title>"Where to go next"</title>
+  if @listed is some(found) {
+    <NoSignal quarter_id={quarter_id}/>
+    <VisitList quarter_id={quarter_id} listed={found} today={@today}/>
+  } else {
+    <NothingYet refused={refusal.of(@fresh.failure)}/>
+  }
+}
+
+view VisitList(quarter_id: Str, listed: List<Visit>, today: List<ShownErrand>) {
   <header>
     <hgroup>
       <h1>"Where to go next"</h1>
@@ -19,12 +44,12 @@ view VisitsScreen(quarter_id: Text) at "/quarters/{quarter_id}/visits" in Quarte
       </p>
     </hgroup>
   </header>
-  if @listed.is_empty() {
+  if listed.is_empty() {
     <p class="empty">"No listed wall has a face left to inspect."</p>
   }
   <ol class="visits">
-    for i, visit in @listed key visit.house.id {
-      <VisitRow quarter_id={quarter_id} rank={i + 1} visit={visit} today={@today}/>
+    for i, visit in listed key visit.house.id {
+      <VisitRow quarter_id={quarter_id} rank={i + 1} visit={visit} today={today}/>
     }
   </ol>
 }

@@ -1,0 +1,58 @@
+// The visits and the sheets, as a phone works them out from its copy of a quarter.
+import ../../src/copies { CopiedFace, CopiedWall, QuarterCopy }
+import ../../src/houses { ShownHouse }
+import ../../src/sheets { FaceSheet, HouseSheet }
+import ../../src/survey { ShownFace, ShownWall }
+import ../../src/visits { Visit }
+
+pub fn sheet(quarter: QuarterCopy, house_id: Str) -> HouseSheet? {
+  house = try quarter.houses.first_where(it => it.id == house_id)
+  faces = quarter.walls
+    .filter(it => it.shown.near.house_id == house_id or it.shown.far.house_id == house_id)
+    .sorted_by(it => it.shown.lane is not none)
+    .flat_map(sheets_of)
+    .filter(it => it.face.house_id == house_id)
+  HouseSheet { house, faces }
+}
+
+pub fn sheets_of(wall: CopiedWall) -> List<FaceSheet> {
+  [
+    face_sheet(wall.shown, wall.shown.near, wall.near, wall.far),
+    face_sheet(wall.shown, wall.shown.far, wall.far, wall.near),
+  ]
+}
+
+fn face_sheet(wall: ShownWall, face: ShownFace, own: CopiedFace, other: CopiedFace) -> FaceSheet {
+  FaceSheet { wall, face, reports: own.reports, kept: own.kept, due: own.due, other_due: other.due }
+}
+
+pub fn to_visit(quarter: QuarterCopy) -> List<Visit> {
+  rank(quarter.houses, quarter.walls.map(it => it.shown))
+}
+
+// This gives the same answer as the server's src/visits.stet.
+fn rank(all_houses: [ShownHouse], walls: [ShownWall]) -> List<Visit> {
+  var by_house = Map.of(all_houses, house => {
+    (house.id, Visit { house, completes: [], worry: 0, faces_left: 0, is_begun: false })
+  })
+
+  for wall in walls.sorted_by(it => -it.worry) {
+    for (face, other) in [(wall.near, wall.far), (wall.far, wall.near)] {
+      edit visit = by_house.get(face.house_id) else panic("a wall's houses are in its quarter")
+      if face.findings is not none {
+        visit.is_begun = true
+        continue
+      }
+
+      visit.faces_left += 1
+      if other.findings?.has_damage() == true {
+        visit.completes.push(wall)
+        visit.worry += wall.worry
+      }
+    }
+  }
+
+  by_house.values()
+    .filter(it => it.faces_left > 0)
+    .sorted_by(it => (-it.worry, -it.completes.size, -it.faces_left, it.house.details.number))
+}

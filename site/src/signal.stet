@@ -1,0 +1,63 @@
+// Whether the server is answering. A phone's own word for that isn't enough, since it counts a
+// signal that's too weak to carry anything.
+import calls { CallError }
+import notices
+import tab
+import ../../src/account
+
+type Signal = unknown | found | lost
+
+var signal = Signal.unknown
+
+pub live is_found = @signal is :found
+pub live is_lost = @signal is :lost
+
+// The phone's time, which is kept up to date while there's no signal.
+pub var checked_at = Clock.now()
+
+live is_in_doubt = not tab.online or notices.all.any(it => it.kind is :out_of_date)
+
+task notice_loss {
+  run while @is_in_doubt
+
+  @signal = :lost
+}
+
+task give_up_waiting {
+  run while @signal is :unknown
+
+  await sleep(5s)
+  @signal = :lost
+}
+
+task listen {
+  run while not @is_found
+  restart on tab.online
+
+  loop {
+    @checked_at = Clock.now()
+    if @is_lost { await sleep(if tab.online { 2s } else { 20s }) }
+    if await is_answered() { break }
+    @signal = :lost
+  }
+
+  if @is_lost { Server.refresh() }
+  @signal = :found
+}
+
+fn is_answered() -> Bool {
+  _ = await Server.account.me() catch e { return not is_outage(e) }
+  true
+}
+
+pub fn is_outage(error: CallError) -> Bool { error.kind is :unreachable | :uncertain }
+
+// For a call that has failed while nobody was waiting for it.
+pub fn hear_of(error: CallError) {
+  if is_outage(error) { @signal = :lost }
+}
+
+// Refuses a change at once, where the call itself would keep her waiting for half a minute.
+pub fn check() {
+  if @is_lost { fail calls.unreachable("This needs a connection, and there's no signal.") }
+}

@@ -1,0 +1,138 @@
+import test_server
+import test_tabs { BrowserTab, css }
+import server/scenarios { TestClient, anonymous, becomes_true, wait }
+import ./account { head_mason }
+import ./main { play }
+import ./people { surveyor }
+import ./reports { cracked, report }
+import ./sample
+import ./walls { Row, add_row }
+
+// Opens the quarter's overview on this person's phone, and then loses the signal.
+pub fn set_out(client: TestClient, row: Row) -> BrowserTab {
+  tab = client.open_tab(row.at(""))
+  wait(2s)
+  tab.set_network(:offline)
+  tab
+}
+
+// Returns the numbers of the houses in Visits, with each one's worry if it has any.
+pub fn read_visits(tab: BrowserTab) -> Text {
+  tab.click("Visits")
+  reasons = tab.texts(css(".reason"))
+  var listed = List<Text>()
+  for i, name in tab.texts(css(".visit h2")) {
+    worry = reasons[i].cut_text("· ").1
+    listed.push("{name.cut(' ').0}{if worry is some(words) { " ({words})" } else { "" }}")
+  }
+
+  listed.join(", ")
+}
+
+test "Visits and the sheets open with no signal, even after the browser was closed"
+    with scenarios, test_tabs {
+  play(() => {
+    (row, awa) = (add_row(head_mason()), surveyor("Awa"))
+    set_out(awa, row).close()
+    wait(1h)
+    tab = awa.open_tab(each("/", row.at("")))
+    wait(5s)
+    tab.click("Visits in Sankoré")
+    expect read_visits(tab) == "2, 3, 4, 5, 6, 7, 1, 8"
+    fetched = "No signal. This is the quarter as it was fetched on Mar 1, 2027, 9:00 AM."
+    expect tab.texts(css(".no-signal")) == [fetched]
+
+    tab.click("Survey 5 E")
+    tab.reload()
+    expect tab.texts(css("h2")) == ["Wall shared with 4 D", "Wall shared with 6 F"]
+    expect tab.texts(css(".no-signal")) == [fetched]
+
+    tab.click("Repairs")
+    wait(5s)
+    expect tab.is_visible("No signal. This screen needs a connection.")
+    tab.click("Visits in Sankoré")
+    expect tab.address() == row.at("/visits")
+
+    tab.set_network(:ok)
+    expect becomes_true(10s, () => tab.count(css(".no-signal")) == 0)
+  })
+}
+
+test "a signal that carries nothing counts as none" with scenarios, test_tabs {
+  play(() => {
+    row = add_row(head_mason())
+    tab = set_out(surveyor("Awa"), row)
+    tab.set_network(:ok)
+    wait(10s)
+    tab.set_network(:lost_request(test_server.every_time), only: "/_calls/")
+    if each(true, false) { tab.visit(row.at("/visits")) }
+    expect read_visits(tab) == "2, 3, 4, 5, 6, 7, 1, 8"
+    expect becomes_true(15s, () => tab.is_visible("No signal"))
+  })
+}
+
+test "a screen that was showing says that it needs a connection" with scenarios, test_tabs {
+  play(() => {
+    tab = set_out(surveyor("Awa"), add_row(head_mason()))
+    expect tab.is_visible("No signal. This screen needs a connection.")
+    tab.click("Visits in Sankoré")
+    expect tab.count(css(".visit")) == 8
+  })
+}
+
+test "the copy shows the sample's visits and sheets just as the server does"
+    with scenarios, test_tabs {
+  set_time_limit(3m)
+  play(() => {
+    mason = head_mason()
+    quarter_id = mason.send(Server.sample.load())
+    ids = mason.send(Server.houses.list(quarter_id)).map(it => it.id)
+    mason.send(Server.errands.announce(ids[4], :going))
+    tab = mason.open_tab("/quarters/{quarter_id}")
+    wait(2s)
+    read = [test_server.NetworkMode.ok, :offline].map(mode => {
+      tab.set_network(mode)
+      ([""] + ids.map(id => "/{id}")).map(screen => {
+        tab.visit("/quarters/{quarter_id}/visits{screen}")
+        tab.texts(css(".visit, h1, .faces > *"))
+      })
+    })
+
+    expect read[0] == read[1] and read[0].all(it => it.size > 2)
+  })
+}
+
+test "the copy has the news that she last saw, but not yesterday's errands"
+    with scenarios, test_tabs {
+  play(() => {
+    (row, awa, sidi) = (add_row(head_mason()), surveyor("Awa"), surveyor("Sidi"))
+    tab = awa.open_tab(row.at(each("", "/visits", "/visits/{row.house(8)}")))
+    wait(5s)
+    sidi.send(Server.errands.announce(row.house(1), :going))
+    _ = report(sidi, row.wall(7), :near, cracked(:serious))
+    wait(5s)
+    tab.set_network(:offline)
+    expect read_visits(tab) == "8 (worry 4), 2, 3, 4, 5, 6, 1, 7"
+    expect tab.is_visible("Sidi is going today")
+
+    tab.close()
+    wait(16h)
+    next_day = awa.open_tab(row.at("/visits"))
+    expect next_day.count(css(".visit")) == 8 and not next_day.is_visible("Sidi is going today")
+  })
+}
+
+test "Visits and the sheets still turn away a visitor, and a house that isn't listed"
+    with scenarios, test_tabs {
+  play(() => {
+    mason = head_mason()
+    row = add_row(mason)
+    for screen in ["/visits", "/visits/{row.house(1)}"] {
+      tab = anonymous().open_tab(row.at(screen))
+      expect tab.is_visible("Sign in") and not tab.is_visible("Overview")
+    }
+
+    expect mason.open_tab(row.at("/visits/none"))
+      .is_visible("That house isn't listed. It may have been removed.")
+  })
+}

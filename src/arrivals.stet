@@ -29,9 +29,6 @@ pub data SentReport is Json {
 }
 
 export mutation report(_user: User, edit db: State, edit tx: Tx, sent: SentReport) {
-  // Nobody is waiting at a form, so a weak signal mustn't hold up the screens.
-  run in background
-
   access.check_sender(tx, sent.author_id)
   earlier: Filed? = match access.receipt(db, tx, sent.id) {
     none => none
@@ -131,8 +128,6 @@ export mutation photo(
   sent: SentPhoto,
   file: calls.Upload<8_000_000>,
 ) -> After<ArrivedPhoto, ()> {
-  run in background
-
   After(ArrivedPhoto { sent, saved_id: photos.new_id(), file })
 }
 
@@ -141,8 +136,6 @@ export mutation photo(
 // A phone can't tell whether what she discards has arrived, or is still on its way. This sees to
 // both, and returns false if it has arrived and has to stay.
 export mutation discard(_user: User, edit db: State, edit tx: Tx, id: PhoneId) -> Bool {
-  run in background
-
   receipt = access.receipt(db, tx, id) else :discarded
   db.receipts.put((tx.user_id, id), :discarded)
   match receipt {

@@ -172,7 +172,7 @@ test "a report is filed once, whatever the network does" with scenarios, test_ta
   })
 }
 
-test "answers that couldn't be sent are still there after a reload" with scenarios, test_tabs {
+test "answers that couldn't be sent go by themselves after a reload" with scenarios, test_tabs {
   play(() => {
     street = add_street(head_mason())
     tab = surveyor("Awa").open_tab("/quarters/{street.quarter}/visits/{street.toure}")
@@ -181,7 +181,6 @@ test "answers that couldn't be sent are still there after a reload" with scenari
     wait(1m)
     tab.set_network(:ok)
     tab.reload()
-    inspect(tab, ["Save report"])
     expect tab.texts(css(".report li")) == ["Severe damp all along"]
   })
 }

@@ -27,7 +27,8 @@ test "a form's answers outlast a mishap" with scenarios, test_tabs {
     (mason, form) = (head_mason(), each(Form.all))
     street = add_street(mason)
     var tab = fill_in(mason, street, form)
-    match each(Mishap.all) {
+    mishap = each(Mishap.all)
+    match mishap {
       :dismissed => tab.press("escape")  // A tap beside the form does the same.
       :reloaded => tab.reload()
       :not_sent => {
@@ -44,8 +45,12 @@ test "a form's answers outlast a mishap" with scenarios, test_tabs {
       }
     }
 
-    tab.click(form.opener)
-    tab.click(form.submit)
+    // A new report that was saved with no signal goes by itself.
+    if (form, mishap) != (:new_report, :not_sent) {
+      tab.click(form.opener)
+      tab.click(form.submit)
+    }
+
     if form.is_for_report() {
       expect describe(first_wall(mason, street).near.findings) == "Severe cracks on the left"
     } else {

@@ -12,7 +12,9 @@ import ./refusal { Refusal }
 import ./register_screen
 import ./repairs_screen
 import ./reset_screens
+import ./sender
 import ./signal
+import ./unsent_screen
 import ./visits_screen
 import ./wall_screen
 

@@ -1,6 +1,7 @@
 // What's been said about a house today, and the buttons to say something else.
 import ../../src/errands { ErrandStatus, ShownErrand }
 import ../../src/houses { ShownHouse }
+import ./signal
 
 pub view ErrandButtons(house: ShownHouse, today: List<ShownErrand>) {
   live errand = today.first_where(it => it.house_id == house.id)
@@ -16,7 +17,7 @@ pub view ErrandButtons(house: ShownHouse, today: List<ShownErrand>) {
       <button
         class="small ghost"
         aria-label="Not going: {house.name}"
-        on.click={await Server.errands.cancel(house.id)}
+        on.click={signal.check(); await Server.errands.cancel(house.id)}
       >
         "Not going"
       </button>
@@ -28,7 +29,7 @@ view Announce(house: ShownHouse, status: ErrandStatus, label: Str) {
   <button
     class="small"
     aria-label="{label}: {house.name}"
-    on.click={await Server.errands.announce(house.id, status)}
+    on.click={signal.check(); await Server.errands.announce(house.id, status)}
   >
     {label}
   </button>

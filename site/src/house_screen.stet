@@ -3,6 +3,8 @@ import calls
 import uploads
 import widgets/dialog
 import ../../share/findings { describe }
+import ../../src/account
+import ../../src/houses { ShownHouse }
 import ../../src/reports { RepairedReport }
 import ../../src/sheets { FaceSheet, HouseSheet, ShownReport }
 import ../../src/survey { ShownFace }
@@ -10,6 +12,7 @@ import ./badges { RepairedBadge, VerdictBadge }
 import ./drawing { FaceDrawing }
 import ./kept_quarters
 import ./no_signal { NoSignal, NothingYet }
+import ./outbox
 import ./refusal
 import ./report_card { CarriedNote, KeptNote, ReportCard }
 import ./report_form { NewReport, ReportEditor }
@@ -17,11 +20,14 @@ import ./report_photos { AddPhotos }
 import ./round
 import ./shell { QuarterShell }
 import ./signal
+import ./unsent { Whereabouts }
+import ./unsent_card { UnsentCard }
 
 view HouseScreen(
   quarter_id: Text,
   house_id: Text,
 ) at "/quarters/{quarter_id}/visits/{house_id}" in QuarterShell {
+  live me = Server.account.me()
   live fresh = Server.sheets.of_house(house_id)
   live kept = round.sheet(try kept_quarters.all.get(quarter_id)?.contents, house_id)
   live shown = if signal.is_lost { @kept else @fresh } else { @fresh else @kept }
@@ -33,16 +39,16 @@ view HouseScreen(
     if @fresh is not none and @fresh != @kept { kept_quarters.refresh(quarter_id) }
   }
 
-  if @refused is none and @shown is some(sheet) {
+  if @refused is none and (@shown, @me else kept_quarters.me) is (some(sheet), some(reader)) {
     <NoSignal quarter_id={quarter_id}/>
-    <Sheet sheet={sheet}/>
+    <Sheet author_id={reader.id} sheet={sheet}/>
   } else {
     <NothingYet refused={@refused}/>
   }
 }
 
-view Sheet(sheet: HouseSheet) {
-  live inspected = sheet.faces.count(it => not it.reports.is_empty())
+view Sheet(author_id: Text, sheet: HouseSheet) {
+  live inspected = sheet.faces.count(it => not it.reports.is_empty() or outbox.all.waiting_on(it.face.id) is not none)
 
   <title>{sheet.house.name}</title>
   <header>
@@ -61,7 +67,7 @@ view Sheet(sheet: HouseSheet) {
   }
   <div class="faces">
     for face in sheet.faces key "{face.wall.id} {face.face.id.side.name}" {
-      <FaceCard sheet={face}/>
+      <FaceCard author_id={author_id} house={sheet.house} sheet={face}/>
     }
   </div>
 }
@@ -80,8 +86,10 @@ fn other_face(sheet: FaceSheet) -> ShownFace {
   if sheet.face.id.side is :near { sheet.wall.far } else { sheet.wall.near }
 }
 
-view FaceCard(sheet: FaceSheet) {
+view FaceCard(author_id: Text, house: ShownHouse, sheet: FaceSheet) {
   live title = title_of(sheet)
+  live place = Whereabouts { quarter_id: sheet.wall.quarter_id, house_id: house.id, house: house.name, title: @title }
+  live waiting = outbox.all.waiting_on(sheet.face.id)
   var is_filing = false
 
   <div class="card stack">
@@ -92,8 +100,8 @@ view FaceCard(sheet: FaceSheet) {
         <RepairedBadge at={sheet.wall.repaired_at}/>
       </div>
     </div>
-    <div class="picture" class.blank={sheet.reports.is_empty()}>
-      <FaceDrawing face={sheet.face.findings}/>
+    <div class="picture" class.blank={sheet.reports.is_empty() and @waiting is none}>
+      <FaceDrawing face={sheet.face.findings else @waiting?.sent.observation.findings}/>
     </div>
     for report in sheet.reports {
       <ReportCard report={report}>
@@ -102,6 +110,7 @@ view FaceCard(sheet: FaceSheet) {
         }
       </ReportCard>
     }
+    for report in outbox.all.on(sheet.face.id) key report.sent.id { <UnsentCard report={report}/> }
     <KeptNote kept={sheet.kept}/>
     <CarriedNote face={sheet.due}/>
     if sheet.other_due.carried_from is some(year) {
@@ -110,7 +119,7 @@ view FaceCard(sheet: FaceSheet) {
         {describe(sheet.other_due.findings?.from_behind())}
       </p>
     }
-    if sheet.reports.is_empty() {
+    if @waiting is none and sheet.reports.is_empty() {
       if sheet.wall.verdict is :half_told {
         <p class="hint">
           <b>"On the other side, as you face the wall: "</b>
@@ -120,14 +129,14 @@ view FaceCard(sheet: FaceSheet) {
       <button class="primary" aria-label="Inspect: {@title}" on.click={@is_filing = true}>
         "Inspect"
       </button>
-    } else if not sheet.reports.any(report => report.is_mine) {
+    } else if @waiting is none and not sheet.reports.any(report => report.is_mine) {
       <button aria-label="Add my own report: {@title}" on.click={@is_filing = true}>
         "Add my own report"
       </button>
     }
   </div>
   if @is_filing {
-    <NewReport title={@title} sheet={sheet} on.close={@is_filing = false}/>
+    <NewReport author_id={author_id} face={sheet.face.id} place={@place} on.close={@is_filing = false}/>
   }
 }
 
@@ -138,6 +147,7 @@ view OwnButtons(title: Str, report: ShownReport, may_withdraw: Bool) {
   action withdraw() {
     skip if running
 
+    signal.check()
     if await dialog.confirm(
       "Withdraw your report?",
       detail: "This face will have to be inspected again.",
@@ -172,7 +182,7 @@ view StillDamaged(title: Str, repaired: RepairedReport) {
   <button
     class="small"
     aria-label="Still damaged: {title}"
-    on.click={await Server.reports.still_damaged(@decision.seen)}
+    on.click={signal.check(); await Server.reports.still_damaged(@decision.seen)}
   >
     "Still damaged"
   </button>

@@ -23,7 +23,7 @@ pub live has_failed = @stored.has_failed or @stored.is_unavailable
 // Returns false if the server couldn't be reached.
 pub fn fetch(quarter_id: Text) -> Bool {
   contents = await Server.copies.of_quarter(quarter_id) catch e {
-    signal.hear_of(e)
+    if signal.is_outage(e) { signal.lose() }
     if e.kind is :not_found { @stored.remove(quarter_id) }
     return not signal.is_outage(e)
   }

@@ -31,20 +31,25 @@ pub view NothingYet(refused: CallError?) {
   }
 }
 
-// For any other. It leads to this quarter's Visits, or else to those of each that the phone has.
+// For any other.
 pub view NeedsConnection() {
+  <div class="alert warning stack">
+    <p><b>"No signal"</b>". This screen needs a connection."</p>
+    <VisitsLinks/>
+  </div>
+}
+
+// Leads to this quarter's Visits, or else to those of each that the phone has.
+pub view VisitsLinks() {
   live all = kept_quarters.all.map((_, it) => it.contents.quarter)
   live own = @all.filter(it => it.id == router.segments().get(1))
   live offered = if @own.is_empty() { @all } else { @own }
 
-  <div class="needs-connection alert warning stack">
-    <p><b>"No signal"</b>". This screen needs a connection."</p>
-    <div class="row">
-      for quarter in @offered {
-        <a class="button" href="/quarters/{quarter.id}/visits">
-          <Icon name={icons.footprints}/>"Visits in {quarter.details.name}"
-        </a>
-      }
-    </div>
+  <div class="row">
+    for quarter in @offered {
+      <a class="button" href="/quarters/{quarter.id}/visits">
+        <Icon name={icons.footprints}/>"Visits in {quarter.details.name}"
+      </a>
+    }
   </div>
 }

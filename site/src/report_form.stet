@@ -1,34 +1,58 @@
 // The form that a surveyor fills in, standing in front of a wall.
+import calls
 import drafts
 import editing { Draft }
+import page
 import widgets/toasts
 import ../../share/findings { Findings, Grade, Place, Tilt }
 import ../../src/reports
-import ../../src/sheets { FaceSheet, Observation, ShownReport }
+import ../../src/rows { FaceId }
+import ../../src/sheets { Observation, ShownReport }
 import ./drawing { FaceDrawing }
 import ./layout { FormButtons, FormDialog }
+import ./outbox
+import ./signal
+import ./unsent { Whereabouts }
 
-pub view NewReport(title: Str, sheet: FaceSheet, on.close) {
-  live face = sheet.face.id
-  live name: Text = "{@face.wall_id} {@face.side.name} {@face.year}"
+pub view NewReport(author_id: Text, face: FaceId, place: Whereabouts, on.close) {
+  live name: Text = "{face.wall_id} {face.side.name} {face.year}"
   var draft = Draft<Observation>.blank()
 
-  <FormDialog title={title} on.close={on.close()}>
+  fn save(observation: Observation) {
+    if outbox.add_report(unsent.first_version(page.uuid(), author_id, face, observation, Clock.now()), place) { return }
+
+    // A phone that can't keep it can still send it at once.
+    if signal.is_lost { fail outbox.not_kept() }
+    _ = await Server.reports.file(face, observation)
+    toasts.show("Your report is saved.", kind: :success)
+  }
+
+  <FormDialog title={place.title} on.close={on.close()}>
     <form
       edits={edit @draft}
       key={@name}
       on.submit={
-        _ = await Server.reports.file(@face, form)
-        toasts.show("Your report is saved.", kind: :success)
+        await save(answers_in(@draft))
+        form.reset()
         on.close()
       }
     >
       <Questions answers={edit @draft}/>
       <drafts.Autosave name={@name}/>
-      // A surveyor who has no signal closes this to go on to the next face, and sends it later.
       <FormButtons submit="Save report" keeps_draft={true} on.cancel={on.close()}/>
     </form>
   </FormDialog>
+}
+
+// This takes the place of `form`, which isn't sent while any of the screen's queries is unanswered.
+fn answers_in(draft: Draft<Observation>) -> Observation {
+  if draft.value() is some(observation) { return observation }
+  found = draft.findings
+  for (kind, grade) in [(Kind.cracks, found.cracks), (Kind.damp, found.damp), (Kind.lean, found.lean)] {
+    if grade.value() is none { fail calls.invalid("Choose a grade for {kind.name}.", field: "findings.{kind.name}") }
+  }
+
+  fail calls.invalid("Keep the note to 500 characters.", field: "note")
 }
 
 pub view ReportEditor(title: Str, report: ShownReport, on.close) {
@@ -39,6 +63,7 @@ pub view ReportEditor(title: Str, report: ShownReport, on.close) {
       edits={edit @draft}
       key={report.id}
       on.submit={
+        signal.check()
         await Server.reports.correct(report.id, form)
         on.close()
       }

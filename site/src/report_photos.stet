@@ -5,6 +5,7 @@ import extra/zoomable { Zoomable }
 import widgets/dialog
 import ../../src/photos
 import ../../src/sheets { ShownReport }
+import ./signal
 
 // A photo is fetched only when it's opened, since it may be several megabytes of mobile data.
 pub view Photos(report: ShownReport) {
@@ -31,10 +32,11 @@ view Viewer(report: ShownReport, id: Text, on.close) {
         <img src="/photos/{report.id}/{id}" alt="The wall, as {report.author} saw it"/>
       </Zoomable>
     </div>
+    if signal.is_lost { <p class="alert warning">"No signal. A saved photo needs a connection."</p> }
     <p class="muted">"Only {report.author} and the head masons can see this."</p>
     <footer>
       if report.is_mine {
-        <button class="ghost danger" on.click={await Server.photos.remove(report.id, id)}>
+        <button class="ghost danger" on.click={signal.check(); await Server.photos.remove(report.id, id)}>
           "Remove this photo"
         </button>
       }

@@ -11,7 +11,8 @@ import ../../src/duplicates
 import ../../src/quarters { ShownQuarter }
 import ./kept_quarters
 import ./layout { Layout }
-import ./no_signal { NeedsConnection }
+import ./no_signal { NeedsConnection, VisitsLinks }
+import ./outbox
 import ./refusal { Refusal }
 import ./signal
 
@@ -31,8 +32,14 @@ pub view TownShell(children: view()) in Layout {
       if (@me else kept_quarters.me) is some(known) { <AccountMenu me={known}/> }
     </header>
     <main class="flow">
-      if signal.is_lost { <NeedsConnection/> }
-      children()
+      if router.segments() == ["unsent"] {
+        children()
+        <VisitsLinks/>
+      } else {
+        <UnsentNote/>
+        if signal.is_lost { <NeedsConnection/> }
+        children()
+      }
     </main>
   </div>
 }
@@ -65,6 +72,7 @@ pub view QuarterShell(quarter_id: Text, children: view()) at "/quarters/{quarter
       <QuarterBar me={known} quarter={shown} waiting={@waiting else 0}/>
     }
     <main class="flow">
+      <UnsentNote/>
       if signal.is_lost and not is_open("visits") { <NeedsConnection/> }
       if kept_quarters.has_failed {
         <p class="alert warning">
@@ -75,6 +83,12 @@ pub view QuarterShell(quarter_id: Text, children: view()) at "/quarters/{quarter
       <drafts.UnsavedDrafts/>
     </main>
   </div>
+}
+
+view UnsentNote() {
+  if not outbox.all.is_empty() {
+    <a class="unsent-note alert screen-only" href="/unsent">{outbox.all.summary()}</a>
+  }
 }
 
 view QuarterBar(me: Me, quarter: ShownQuarter, waiting: Int) {

@@ -15,12 +15,22 @@ pub live is_lost = @signal is :lost
 // The phone's time, which is kept up to date while there's no signal.
 pub var checked_at = Clock.now()
 
-live is_in_doubt = not tab.online or notices.all.any(it => it.kind is :out_of_date)
-
-task notice_loss {
-  run while @is_in_doubt
+task hear_phone {
+  run while not tab.online
 
   @signal = :lost
+}
+
+live warnings = notices.all.filter(it => it.kind is :out_of_date)
+
+// The screens say "No signal" in place of these, which could cover a form's buttons.
+task hear_queries {
+  restart on @warnings
+
+  for warning in @warnings {
+    @signal = :lost
+    warning.choose(:dismiss)
+  }
 }
 
 task give_up_waiting {
@@ -52,10 +62,8 @@ fn is_answered() -> Bool {
 
 pub fn is_outage(error: CallError) -> Bool { error.kind is :unreachable | :uncertain }
 
-// For a call that has failed while nobody was waiting for it.
-pub fn hear_of(error: CallError) {
-  if is_outage(error) { @signal = :lost }
-}
+// For a call that got no answer.
+pub fn lose() { @signal = :lost }
 
 // Refuses a change at once, where the call itself would keep her waiting for half a minute.
 pub fn check() {

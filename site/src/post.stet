@@ -1,0 +1,57 @@
+// Sends one thing to an export of src/arrivals.stet, as a plain request. Through `Server`, each try
+// that a weak signal cut short would leave a notice that her change wasn't saved, though it's safe
+// on the phone and goes again.
+import calls { RefusalBody }
+import json
+import page
+import web
+import ../../src/arrivals { SentReport }
+import ./signal
+
+// After `later` it may or may not have been saved, and another try may work.
+pub type Answer = taken(result: Text) | refused(reason: Text) | later
+
+pub fn report(sent: SentReport) -> Answer {
+  await send("/_calls/arrivals/report", :json(json.fill(`{"sent": ?}`, sent)), 20s)
+}
+
+fn send(url: Url, body: web.Body, timeout: Duration?) -> Answer {
+  key = page.uuid()
+  request = web.Request {
+    method: "POST",
+    headers: [("idempotency-key", key)],
+    body,
+    timeout,
+    abort_ok: true,
+  }
+
+  :response(reply) = await web.send(url, request) else {
+    signal.lose()
+    return :later
+  }
+
+  // The screen's queries then find that the session has ended, and it asks her to sign in.
+  if reply.status == 401 { Server.refresh() }
+  answer_in(reply.status, reply.header("content-type") else "", reply.lossy_text())
+}
+
+// Only the server's own words count, and not those of a proxy or a network's sign-in page.
+fn answer_in(status: u16, content_type: Str, body: Str) -> Answer {
+  if not content_type.starts_with("application/json") { return :later }
+  if status == 200 { return :taken(body) }
+  refusal = json.try_decode<RefusalBody>(body) else return :later
+  if refusal.kind is "invalid" | "not_found" | "forbidden" {
+    :refused(refusal.message)
+  } else {
+    :later
+  }
+}
+
+test "nothing but the server's own answer settles what was sent" {
+  expect answer_in(200, "application/json", "null") == :taken("null")
+  expect answer_in(404, "application/json", `{"kind":"not_found","message":"Gone."}`)
+    == :refused("Gone.")
+  expect answer_in(each(200, 403, 404), "text/html", "<h1>Buy more data</h1>") == :later
+  expect answer_in(503, "application/json", `{"kind":"unreachable","message":"Busy."}`) == :later
+  expect answer_in(401, "application/json", `{"kind":"signed_out","message":"Sign in."}`) == :later
+}

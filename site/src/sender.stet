@@ -1,0 +1,57 @@
+// Sends what's waiting, on whatever screen, whenever there's a signal. The server takes each thing
+// only once, so whatever is in doubt is just sent again, even by two tabs at a time.
+import widgets/toasts
+import ./kept_quarters
+import ./outbox
+import ./post
+import ./signal
+import ./unsent { UnsentReport }
+
+live may_send = signal.is_found and not Server.session_ended
+
+task keep_sending {
+  restart on @may_send, outbox.all
+
+  while @may_send and outbox.all.has_work() {
+    send_reports()
+    await sleep(15s)
+  }
+}
+
+// The server has these. Each stays in the outbox until the phone's copy of its quarter has it too,
+// or she'd be sent back to that house if the signal went in between.
+var arrived = List<UnsentReport>()
+
+action send_reports() {
+  skip if running
+
+  var tried = copy @arrived
+  while @may_send and outbox.all.waiting().first_where(it => not tried.has(it)) is some(next) {
+    report = copy next
+    tried.push(report)
+    await send_report(report)
+  }
+
+  for quarter_id in Set.of(@arrived.map(it => it.place.quarter_id)) {
+    if @may_send and await kept_quarters.fetch(quarter_id) { settle_arrived(quarter_id) }
+  }
+}
+
+fn send_report(report: UnsentReport) {
+  match await post.report(report.sent) {
+    :taken(_) => @arrived.push(report)
+    :refused(reason) => outbox.settle_report(report.sent, reason)
+    :later => {}
+  }
+}
+
+fn settle_arrived(quarter_id: Str) {
+  Server.refresh()
+  settled = @arrived.filter(it => it.place.quarter_id == quarter_id)
+  @arrived.retain(it => it.place.quarter_id != quarter_id)
+  for report in settled { outbox.settle_report(report.sent, none) }
+  toasts.show(
+    if settled.size == 1 { "Your report is saved." } else { "{settled.size} reports are saved." },
+    kind: :success,
+  )
+}

@@ -1,0 +1,2 @@
+.unsent { --gap: .5rem }
+q { font-style: italic }

@@ -1,0 +1,31 @@
+// All that this person has on this phone that the server hasn't got.
+import ./outbox
+import ./shell { TownShell }
+import ./unsent { Whereabouts }
+import ./unsent_card { UnsentCard }
+
+view UnsentScreen() at "/unsent" in TownShell {
+  <title>"Unsent"</title>
+  <header>
+    <hgroup>
+      <h1>"Unsent"</h1>
+      <p>
+        "What's waiting goes by itself when there's a signal and the app is open. What wasn't accepted stays here until you deal with it."
+      </p>
+    </hgroup>
+  </header>
+  if outbox.all.is_empty() { <p class="empty">"Nothing is unsent."</p> }
+  for report in outbox.all.reports key report.sent.id {
+    <div class="stack">
+      <Heading place={report.place} year={report.sent.face.year}/>
+      <UnsentCard report={report}/>
+    </div>
+  }
+}
+
+view Heading(place: Whereabouts, year: Int) {
+  <hgroup>
+    <h2><a href="/quarters/{place.quarter_id}/visits/{place.house_id}">{place.house}</a></h2>
+    <p>"{place.title} · {year}"</p>
+  </hgroup>
+}

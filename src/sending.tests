@@ -1,0 +1,164 @@
+// A day's round with no signal, through the page.
+import test_server
+import test_tabs { BrowserTab, css }
+import server/scenarios { TestClient, becomes_true, kill, start, wait }
+import ./account { head_mason }
+import ./arrivals { reports_on }
+import ./copies { read_visits, set_out }
+import ./main { play }
+import ./people { surveyor }
+import ./reports { cracked, report }
+import ./walls { Row, add_row }
+import ./repairs
+
+fn name_of(number: Int) -> Text { "{number} {"ABCDEFGH"[number - 1..number]}" }
+
+pub fn open_house(tab: BrowserTab, row: Row, number: Int) {
+  tab.visit(row.at("/visits/{row.house(number)}"))
+}
+
+// Fills in and saves a report on the wall that this sheet's house shares with `neighbor`. Every
+// question that `answers` leaves out is answered "None".
+pub fn inspect(tab: BrowserTab, neighbor: Int, answers: [Str]) {
+  tab.click("Inspect: Wall shared with {name_of(neighbor)}")
+  for kind in ["Cracks", "Damp", "Lean"] { tab.click("{kind}: None") }
+  for answer in answers { tab.click(answer) }
+  tab.click("Save report")
+}
+
+// Returns what the screen says is unsent, or "".
+pub fn unsent_note(tab: BrowserTab) -> Text { tab.texts(css(".unsent-note")).join("") }
+
+pub fn regain_signal(tab: BrowserTab, still_unsent: Str = "") {
+  tab.set_network(:ok)
+  expect becomes_true(1m, () => unsent_note(tab) == still_unsent)
+}
+
+pub fn read_repairs(client: TestClient, row: Row) -> List<Text> {
+  client.send(Server.repairs.list(row.quarter)).map(it => "{it.wall.name}: {it.due.worry()}")
+}
+
+test "reports wait on the phone, and go by themselves from any screen, oldest first"
+    with scenarios, test_tabs {
+  play(() => {
+    (mason, awa) = (head_mason(), surveyor("Awa"))
+    row = add_row(mason)
+    tab = set_out(awa, row)
+    open_house(tab, row, 5)
+    inspect(tab, 6, ["Cracks: Severe"])
+    open_house(tab, row, 1)
+    inspect(tab, 2, ["Damp: Slight"])
+    expect tab.texts(css(".unsent .badge, .unsent li"))
+      == ["Waiting to send", "Slight damp all along"]
+    expect tab.is_visible("1 of 1 face inspected") and tab.is_visible("Not inspected")
+
+    tab.click("2 reports unsent")
+    expect tab.texts(css("h2")) == ["5 E", "1 A"]
+    tab.visit(each("/", "/account", row.at("/repairs"), row.at("/visits")))
+    wait(5s)
+    expect unsent_note(tab) == "2 reports unsent" and read_repairs(mason, row).is_empty()
+
+    regain_signal(tab)
+    expect read_repairs(mason, row) == ["5 E / 6 F: 16", "1 A / 2 B: 1"]
+    expect reports_on(awa, row.wall(5))[0].id < reports_on(awa, row.wall(1))[0].id
+  })
+}
+
+test "a report that has gone is in the phone's copy, whichever screen it went from"
+    with scenarios, test_tabs {
+  play(() => {
+    row = add_row(head_mason())
+    tab = set_out(surveyor("Awa"), row)
+    open_house(tab, row, 1)
+    inspect(tab, 2, ["Cracks: Serious"])
+    tab.visit("/account")
+    regain_signal(tab)
+    tab.set_network(:offline)
+    open_house(tab, row, 1)
+    expect tab.texts(css(".report li")) == ["Serious cracks in the middle"]
+  })
+}
+
+type Trouble = replies_lost | all_lost | repeated | server_down
+
+test "two tabs send a report once, through any trouble" with scenarios, test_tabs {
+  set_time_limit(2m)
+  play(() => {
+    (row, awa) = (add_row(head_mason()), surveyor("Awa"))
+    tab = set_out(awa, row)
+    other = awa.open_tab("/unsent")
+    open_house(tab, row, 1)
+    inspect(tab, 2, ["Cracks: Serious"])
+    expect other.is_visible("Waiting to send")
+
+    trouble = each(Trouble.all)
+    if trouble is :server_down { kill() }
+    match trouble {
+      :replies_lost => tab.set_network(:lost_reply(test_server.every_time))
+      :all_lost => tab.set_network(:lost_request(test_server.every_time), only: "/_calls/")
+      :repeated => tab.set_network(:repeat(30s))
+      :server_down => tab.set_network(:ok)
+    }
+
+    wait(90s)
+    if trouble is :server_down { start([]) }
+    regain_signal(tab)
+    expect reports_on(awa, row.wall(1)).size == 1
+    expect becomes_true(30s, () => other.is_visible("Nothing is unsent."))
+    expect not (tab.screen() + other.screen()).contains("may not have been saved")
+  })
+}
+
+test "a phone that can't keep a report says so, or sends it if it can" with scenarios, test_tabs {
+  play(() => {
+    (row, awa) = (add_row(head_mason()), surveyor("Awa"))
+    tab = set_out(awa, row)
+    open_house(tab, row, 1)
+    tab.resize(390, 1200)  // so that Stet's own warning about the draft covers no button
+    tab.set_storage_full(true)
+    inspect(tab, 2, ["Cracks: Serious"])
+    expect tab.has_text(css("dialog"), "This phone couldn't keep that") and unsent_note(tab) == ""
+
+    tab.set_network(:ok)
+    wait(5s)
+    tab.click("Save report")
+    expect tab.texts(css(".report li")) == ["Serious cracks in the middle"]
+    expect becomes_true(5s, () => tab.has_text(css("main"), "couldn't keep a copy of the quarter"))
+  })
+}
+
+test "with no signal, a report still has to answer every question" with scenarios, test_tabs {
+  play(() => {
+    row = add_row(head_mason())
+    tab = set_out(surveyor("Awa"), row)
+    open_house(tab, row, 1)
+    for step in ["Inspect: Wall shared with 2 B", "Cracks: None", "Lean: None", "Save report"] {
+      tab.click(step)
+    }
+
+    expect tab.texts(css(".field-error")) == ["Choose a grade for damp."]
+    tab.click("Damp: None")
+    tab.type("Note", "n".repeat(501))
+    tab.click("Save report")
+    expect tab.texts(css(".field-error")) == ["Keep the note to 500 characters."]
+    expect unsent_note(tab) == ""
+  })
+}
+
+test "any other change says that it needs a connection" with scenarios, test_tabs {
+  play(() => {
+    (row, awa) = (add_row(head_mason()), surveyor("Awa"))
+    _ = report(awa, row.wall(2), :near, cracked(:slight))
+    tab = set_out(awa, row)
+    tab.click("Visits")
+    steps: List<Str> = each(
+      ["I'm going: 2 B"],
+      ["Survey 2 B", "Withdraw: Wall shared with 3 C"],
+      ["Survey 2 B", "Correct: Wall shared with 3 C", "Cracks: Severe", "Save report"],
+    )
+
+    for step in steps { tab.click(step) }
+    expect tab.is_visible("This needs a connection, and there's no signal.")
+    expect unsent_note(tab) == ""
+  })
+}

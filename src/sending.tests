@@ -1,13 +1,16 @@
 // A day's round with no signal, through the page.
+import calls { Seen }
 import test_server
 import test_tabs { BrowserTab, css }
 import server/scenarios { TestClient, becomes_true, kill, start, wait }
+import ../share/findings { Findings, no_damage }
 import ./account { head_mason }
 import ./arrivals { reports_on }
 import ./copies { read_visits, set_out }
 import ./main { play }
 import ./people { surveyor }
-import ./reports { cracked, report }
+import ./duplicates
+import ./reports { amend, cracked, report }
 import ./walls { Row, add_row }
 import ./repairs
 
@@ -160,5 +163,45 @@ test "any other change says that it needs a connection" with scenarios, test_tab
     for step in steps { tab.click(step) }
     expect tab.is_visible("This needs a connection, and there's no signal.")
     expect unsent_note(tab) == ""
+  })
+}
+
+// ## Where to go next
+
+test "her Visits and the neighbor's sheet count her waiting reports, and no verdict does"
+    with scenarios, test_tabs {
+  play(() => {
+    (row, awa) = (add_row(head_mason()), surveyor("Awa"))
+    _ = report(awa, row.wall(1), :near, no_damage)
+    tab = set_out(awa, row)
+    open_house(tab, row, 2)
+    inspect(tab, 1, [])
+    inspect(tab, 3, ["Cracks: Severe", "Cracks: Left"])
+    expect tab.texts(css(".verdict")) == ["One face to see", "Not inspected"]
+    expect read_visits(tab) == "3 (worry 16), 4, 5, 6, 7, 8"
+    tab.click("Survey 3 C")
+    expect tab.texts(css(".hint"))
+      == ["On the other side, as you face the wall: Severe cracks on the right"]
+  })
+}
+
+test "a waiting report reopens a choice in her Visits, as it will on the server"
+    with scenarios, test_tabs {
+  play(() => {
+    (mason, awa, sidi) = (head_mason(), surveyor("Awa"), surveyor("Sidi"))
+    row = add_row(mason)
+    kept_id = report(sidi, row.wall(1), :near, cracked(:serious))
+    _ = report(mason, row.wall(1), :near, Findings { ..no_damage, lean: :severe })
+    dispute = mason.send(Server.duplicates.list(row.quarter))[0].dispute
+    mason.send(Server.duplicates.choose(Seen.of(dispute), kept_id))
+    if each(true, false) { amend(sidi, kept_id, cracked(:serious), no_damage) }
+
+    tab = set_out(awa, row)
+    open_house(tab, row, 1)
+    tab.click("Add my own report: Wall shared with 2 B")
+    for step in ["Cracks: None", "Damp: Slight", "Lean: None", "Save report"] { tab.click(step) }
+    expect read_visits(tab) == "2 (worry 21), 3, 4, 5, 6, 7, 8"
+    regain_signal(tab)
+    expect read_visits(tab) == "2 (worry 21), 3, 4, 5, 6, 7, 8"
   })
 }

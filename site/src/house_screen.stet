@@ -90,6 +90,14 @@ view FaceCard(author_id: Text, house: ShownHouse, sheet: FaceSheet) {
   live title = title_of(sheet)
   live place = Whereabouts { quarter_id: sheet.wall.quarter_id, house_id: house.id, house: house.name, title: @title }
   live waiting = outbox.all.waiting_on(sheet.face.id)
+  live kept = kept_quarters.all.get(sheet.wall.quarter_id)
+  live other = other_face(sheet)
+  live behind = if outbox.all.waiting_on(@other.id) is not none and @kept is some(kept) {
+    round.findings_on(kept.contents, outbox.all, @other.id)
+  } else {
+    @other.findings
+  }
+
   var is_filing = false
 
   <div class="card stack">
@@ -120,10 +128,10 @@ view FaceCard(author_id: Text, house: ShownHouse, sheet: FaceSheet) {
       </p>
     }
     if @waiting is none and sheet.reports.is_empty() {
-      if sheet.wall.verdict is :half_told {
+      if @behind is some(found) and found.has_damage() {
         <p class="hint">
           <b>"On the other side, as you face the wall: "</b>
-          {describe(other_face(sheet).findings?.from_behind())}
+          {describe(found.from_behind())}
         </p>
       }
       <button class="primary" aria-label="Inspect: {@title}" on.click={@is_filing = true}>

@@ -1,9 +1,12 @@
 // The visits and the sheets, as a phone works them out from its copy of a quarter.
+import ../../share/findings { Findings, no_damage }
 import ../../src/copies { CopiedFace, CopiedWall, QuarterCopy }
 import ../../src/houses { ShownHouse }
+import ../../src/rows { FaceId }
 import ../../src/sheets { FaceSheet, HouseSheet }
 import ../../src/survey { ShownFace, ShownWall }
 import ../../src/visits { Visit }
+import ./unsent { Unsent, UnsentReport }
 
 pub fn sheet(quarter: QuarterCopy, house_id: Str) -> HouseSheet? {
   house = try quarter.houses.first_where(it => it.id == house_id)
@@ -26,8 +29,43 @@ fn face_sheet(wall: ShownWall, face: ShownFace, own: CopiedFace, other: CopiedFa
   FaceSheet { wall, face, reports: own.reports, kept: own.kept, due: own.due, other_due: other.due }
 }
 
-pub fn to_visit(quarter: QuarterCopy) -> List<Visit> {
-  rank(quarter.houses, quarter.walls.map(it => it.shown))
+// Ranks the houses as if her waiting reports had arrived.
+pub fn to_visit(quarter: QuarterCopy, held: Unsent) -> List<Visit> {
+  waiting = held.waiting()
+  rank(quarter.houses, quarter.walls.map(wall => once_arrived(wall, waiting)))
+}
+
+// Returns what that face will show once her waiting reports have arrived.
+pub fn findings_on(quarter: QuarterCopy, held: Unsent, face: FaceId) -> Findings? {
+  wall = once_arrived(try quarter.walls.first_where(it => it.shown.id == face.wall_id), held.waiting())
+  if face.side is :near { wall.near.findings } else { wall.far.findings }
+}
+
+fn once_arrived(wall: CopiedWall, waiting: [UnsentReport]) -> ShownWall {
+  // A verdict goes only by what the server has.
+  claim result.verdict == wall.shown.verdict
+
+  var shown = copy wall.shown
+  for report in waiting {
+    found = report.sent.observation.findings
+    if report.sent.face == shown.near.id { shown.near.findings = beside(wall.near, found) }
+    if report.sent.face == shown.far.id { shown.far.findings = beside(wall.far, found) }
+  }
+
+  shown.worry = (shown.near.findings?.worry() else 0) + (shown.far.findings?.worry() else 0)
+  shown
+}
+
+// Her report reopens any choice, so every other counts beside it, and so does the one that was kept.
+fn beside(face: CopiedFace, own: Findings) -> Findings {
+  var worst = no_damage
+  for report in face.reports {
+    if not report.is_mine or report.standing is :chosen { worst.worsen(report.observation.findings) }
+  }
+
+  worst.worsen(own)
+  if face.kept is some(kept) { worst.worsen(kept.findings) }
+  worst
 }
 
 // This gives the same answer as the server's src/visits.stet.

@@ -4,6 +4,7 @@ import ../../src/visits { Visit }
 import ./errand_buttons { ErrandButtons }
 import ./kept_quarters
 import ./no_signal { NoSignal, NothingYet }
+import ./outbox
 import ./rank { Rank }
 import ./refusal
 import ./round
@@ -15,8 +16,9 @@ view VisitsScreen(quarter_id: Text) at "/quarters/{quarter_id}/visits" in Quarte
   live fresh = Server.visits.next(quarter_id)
   live fresh_errands = Server.errands.today(quarter_id)
   live kept = kept_quarters.all.get(quarter_id)
-  live is_from_copy = @kept is not none and (signal.is_lost or @fresh is none)
-  live listed = if @is_from_copy { @kept.map(it => round.to_visit(it.contents)) } else { @fresh }
+  live has_waiting = outbox.all.waiting().any(it => it.place.quarter_id == quarter_id)
+  live is_from_copy = @kept is not none and (signal.is_lost or @has_waiting or @fresh is none)
+  live listed = if @is_from_copy { @kept.map(it => round.to_visit(it.contents, outbox.all)) } else { @fresh }
   live kept_errands = @kept.map(it => it.errands_at(signal.checked_at)) else []
   live today = if signal.is_lost { @kept_errands } else { @fresh_errands else @kept_errands }
 

@@ -32,8 +32,8 @@ export mutation report(_user: User, edit db: State, edit tx: Tx, sent: SentRepor
   access.check_sender(tx, sent.author_id)
   earlier: Filed? = match access.receipt(db, tx, sent.id) {
     none => none
-    some(:report(filed)) if filed.version < sent.version => filed
-    else => return
+    some(:report(filed)) => if filed.version < sent.version { filed } else { return }
+    else => fail calls.invalid("You've discarded this report.")
   }
 
   quarter_id = access.wall(db, sent.face.wall_id).quarter_id

@@ -179,7 +179,7 @@ test "what she discards isn't saved, whether it arrives before or after that" wi
     unsent = kept(awa, street.cisse_toure, cracked(:slight), "two")
     for it in [sent, unsent] {
       expect awa.send(Server.arrivals.discard(it.id))
-      deliver(awa, changed(it, no_damage))
+      expect deliver(awa, changed(it, no_damage)) fails e and e.message.contains("discarded")
     }
 
     expect first_wall(awa, street).verdict == :unseen

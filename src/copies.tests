@@ -8,9 +8,9 @@ import ./reports { cracked, report }
 import ./sample
 import ./walls { Row, add_row }
 
-// Opens the quarter's overview on this person's phone, and then loses the signal.
-pub fn set_out(client: TestClient, row: Row) -> BrowserTab {
-  tab = client.open_tab(row.at(""))
+// Opens one of the quarter's screens on this person's phone, and then loses the signal.
+pub fn set_out(client: TestClient, row: Row, screen: Str = "/visits") -> BrowserTab {
+  tab = client.open_tab(row.at(screen))
   wait(2s)
   tab.set_network(:offline)
   tab
@@ -33,7 +33,7 @@ test "Visits and the sheets open with no signal, even after the browser was clos
     with scenarios, test_tabs {
   play(() => {
     (row, awa) = (add_row(head_mason()), surveyor("Awa"))
-    set_out(awa, row).close()
+    set_out(awa, row, "").close()
     wait(1h)
     tab = awa.open_tab(each("/", row.at("")))
     wait(5s)
@@ -73,7 +73,7 @@ test "a signal that carries nothing counts as none" with scenarios, test_tabs {
 
 test "a screen that was showing says that it needs a connection" with scenarios, test_tabs {
   play(() => {
-    tab = set_out(surveyor("Awa"), add_row(head_mason()))
+    tab = set_out(surveyor("Awa"), add_row(head_mason()), each("", "/repairs"))
     expect tab.is_visible("No signal. This screen needs a connection.")
     tab.click("Visits in Sankoré")
     expect tab.count(css(".visit")) == 8

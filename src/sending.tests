@@ -11,6 +11,9 @@ import ./main { play }
 import ./people { surveyor }
 import ./duplicates
 import ./reports { amend, cracked, report }
+import ./rows { Side }
+import ./sheets
+import ./survey { ShownWall }
 import ./walls { Row, add_row }
 import ./repairs
 
@@ -141,7 +144,7 @@ test "with no signal, a report still has to answer every question" with scenario
 
     expect tab.texts(css(".field-error")) == ["Choose a grade for damp."]
     tab.click("Damp: None")
-    tab.type("Note", "n".repeat(501))
+    tab.paste("Note", "n".repeat(501))
     tab.click("Save report")
     expect tab.texts(css(".field-error")) == ["Keep the note to 500 characters."]
     expect unsent_note(tab) == ""
@@ -203,5 +206,94 @@ test "a waiting report reopens a choice in her Visits, as it will on the server"
     expect read_visits(tab) == "2 (worry 21), 3, 4, 5, 6, 7, 8"
     regain_signal(tab)
     expect read_visits(tab) == "2 (worry 21), 3, 4, 5, 6, 7, 8"
+  })
+}
+
+// ## Changing and discarding
+
+pub fn label(verb: Str, house: Int, neighbor: Int) -> Text {
+  "{verb}: {name_of(house)}, Wall shared with {name_of(neighbor)}"
+}
+
+pub fn wall_of(client: TestClient, row: Row, number: Int) -> ShownWall {
+  copy client.send(Server.sheets.of_wall(row.wall(number))).near.wall
+}
+
+test "she changes one waiting report and discards another, and the first arrives as a duplicate"
+    with scenarios, test_tabs {
+  play(() => {
+    (row, awa, sidi) = (add_row(head_mason()), surveyor("Awa"), surveyor("Sidi"))
+    tab = set_out(awa, row)
+    open_house(tab, row, 1)
+    inspect(tab, 2, ["Cracks: Slight"])
+    for step in [label("Change", 1, 2), "Cracks: Serious", "Save report"] { tab.click(step) }
+    open_house(tab, row, 2)
+    inspect(tab, 3, [])
+    for step in [label("Discard", 2, 3), "Discard it"] { tab.click(step) }
+    expect unsent_note(tab) == "1 report unsent"
+
+    for side in Side.all { _ = report(sidi, row.wall(1), side, no_damage) }
+    expect wall_of(sidi, row, 1).verdict == :sound
+    regain_signal(tab)
+    wall = wall_of(sidi, row, 1)
+    expect reports_on(sidi, row.wall(1)).size == 2 and wall.near.awaits_choice
+    expect wall.verdict == :one_side and wall.worry == 4
+    expect wall_of(sidi, row, 2).verdict == :unseen
+  })
+}
+
+// Leaves her with no signal and a waiting report of slight cracks on 1/2, which the server may get.
+fn send_in_doubt(awa: TestClient, row: Row, mode: test_server.NetworkMode) -> BrowserTab {
+  tab = awa.open_tab(row.at("/visits/{row.house(1)}"))
+  wait(2s)
+  tab.set_network(mode)
+  inspect(tab, 2, ["Cracks: Slight"])
+  tab.set_network(:offline)
+  tab.click("1 report unsent")
+  tab
+}
+
+test "a change or a discard counts, even if the first try got through" with scenarios, test_tabs {
+  set_time_limit(2m)
+  play(() => {
+    (row, awa) = (add_row(head_mason()), surveyor("Awa"))
+    tab = send_in_doubt(awa, row, each(:lost_reply(1), :late_request(2m)))
+    (steps, worry): (List<Text>, Int) = each(
+      ([label("Change", 1, 2), "Cracks: Severe", "Save report"], 16),
+      ([label("Discard", 1, 2), "Discard it"], 0),
+    )
+
+    for step in steps { tab.click(step) }
+    tab.set_network(:ok)
+    wait(3m)
+    expect wall_of(awa, row, 1).worry == worry and tab.is_visible("Nothing is unsent.")
+  })
+}
+
+test "she's told if what she discarded had arrived, and has to stay" with scenarios, test_tabs {
+  play(() => {
+    (row, awa) = (add_row(head_mason()), surveyor("Awa"))
+    tab = send_in_doubt(awa, row, :lost_reply(1))
+    _ = report(surveyor("Sidi"), row.wall(1), :near, no_damage)
+    for step in [label("Discard", 1, 2), "Discard it"] { tab.click(step) }
+    tab.set_network(:ok)
+    wait(1m)
+    expect tab.has_text(css("body"), "had already reached the server, and it stays")
+    expect reports_on(awa, row.wall(1)).size == 2
+  })
+}
+
+test "a change isn't lost if the report goes while its form is open" with scenarios, test_tabs {
+  play(() => {
+    (row, awa) = (add_row(head_mason()), surveyor("Awa"))
+    tab = set_out(awa, row)
+    open_house(tab, row, 1)
+    inspect(tab, 2, ["Cracks: Slight"])
+    for step in [label("Change", 1, 2), "Cracks: Severe"] { tab.click(step) }
+    regain_signal(tab)
+    wait(10s)
+    tab.click("Save report")
+    expect tab.texts(css(".report li")) == ["Severe cracks in the middle"]
+      and unsent_note(tab) == ""
   })
 }

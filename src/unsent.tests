@@ -5,10 +5,12 @@ import server/scenarios { TestClient, wait }
 import ../share/findings { describe }
 import ../share/plots { Plot }
 import ./account { head_mason }
+import ./copies { set_out }
 import ./houses
 import ./main { play }
 import ./reports { cracked, first_wall, report }
-import ./walls { Street, add_street }
+import ./sending { inspect, label, open_house }
+import ./walls { Street, add_row, add_street }
 
 table Form      | opener: Str                         | submit: Str {
   new_report    | "Inspect: Wall shared with 2 Touré" | "Save report"
@@ -106,4 +108,20 @@ fn fill_in(mason: TestClient, street: Street, form: Form) -> BrowserTab {
   }
 
   tab
+}
+
+test "a change to a waiting report outlasts a reload, but not Cancel" with scenarios, test_tabs {
+  play(() => {
+    mason = head_mason()
+    row = add_row(mason)
+    tab = set_out(mason, row)
+    open_house(tab, row, 1)
+    inspect(tab, 2, ["Cracks: Slight"])
+    for step in [label("Change", 1, 2), "Cracks: Severe"] { tab.click(step) }
+    tab.reload()
+    tab.click(label("Change", 1, 2))
+    expect tab.is_checked("Cracks: Severe")
+    for step in ["Cancel", label("Change", 1, 2)] { tab.click(step) }
+    expect tab.is_checked("Cracks: Slight")
+  })
 }

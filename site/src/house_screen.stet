@@ -22,6 +22,7 @@ import ./shell { QuarterShell }
 import ./signal
 import ./unsent { Whereabouts }
 import ./unsent_card { UnsentCard }
+import ./unsent_form { OpenForm, UnsentForm }
 
 view HouseScreen(
   quarter_id: Text,
@@ -99,6 +100,7 @@ view FaceCard(author_id: Text, house: ShownHouse, sheet: FaceSheet) {
   }
 
   var is_filing = false
+  var open_form: OpenForm? = none
 
   <div class="card stack">
     <div class="heading">
@@ -118,7 +120,7 @@ view FaceCard(author_id: Text, house: ShownHouse, sheet: FaceSheet) {
         }
       </ReportCard>
     }
-    for report in outbox.all.on(sheet.face.id) key report.sent.id { <UnsentCard report={report}/> }
+    for report in outbox.all.on(sheet.face.id) key report.sent.id { <UnsentCard report={report} open_form={edit @open_form}/> }
     <KeptNote kept={sheet.kept}/>
     <CarriedNote face={sheet.due}/>
     if sheet.other_due.carried_from is some(year) {
@@ -143,6 +145,7 @@ view FaceCard(author_id: Text, house: ShownHouse, sheet: FaceSheet) {
       </button>
     }
   </div>
+  <UnsentForm open_form={edit @open_form}/>
   if @is_filing {
     <NewReport author_id={author_id} face={sheet.face.id} place={@place} on.close={@is_filing = false}/>
   }

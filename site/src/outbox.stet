@@ -3,17 +3,19 @@
 import calls { CallError }
 import json { Json }
 import storage
-import ../../src/arrivals { SentReport }
-import ./unsent { Unsent, UnsentReport, Whereabouts }
+import ../../src/arrivals { PhoneId, SentReport }
+import ../../src/rows { Observation }
+import ./unsent { Discard, Unsent, UnsentReport, Whereabouts }
 
 const report_prefix = "outbox/report/"
+const discard_prefix = "outbox/discard/"
 
 pub var all = read()
 
 live other_tabs = storage.watch("outbox/", on.outside_change: @all = read())
 
 fn read() -> Unsent {
-  Unsent { reports: read_each<UnsentReport>(report_prefix).sorted_by(it => it.number) }
+  Unsent { reports: read_each<UnsentReport>(report_prefix).sorted_by(it => it.number), discards: read_each<Discard>(discard_prefix) }
 }
 
 // One that can't be read was saved by a newer release, and is left for that.
@@ -41,6 +43,23 @@ fn put_report(report: UnsentReport) -> Bool {
 pub fn add_report(sent: SentReport, place: Whereabouts) -> Bool {
   put_report(UnsentReport { sent, place, number: read().next_number() })
 }
+
+// If the report has been sent since she began, this puts it back, and the server takes it as a change.
+pub fn change_report(report: UnsentReport, observation: Observation) {
+  latest = read().reports.first_where(it => it.sent.id == report.sent.id) else report
+  sent = SentReport { ..latest.sent, version: latest.sent.version + 1, observation }
+  if not put_report(UnsentReport { ..latest, sent, refusal: none }) { fail not_kept() }
+}
+
+pub fn discard_report(report: UnsentReport) { discard(report_prefix, report.sent.id, report.place) }
+
+// Removing it makes room for the note to the server.
+fn discard(prefix: Str, id: PhoneId, place: Whereabouts) {
+  _ = write(prefix, id, none)
+  _ = write(discard_prefix, id, json.encode(Discard { id, place }))
+}
+
+pub fn settle_discard(id: Str) { _ = write(discard_prefix, id, none) }
 
 // Notes the server's answer, unless she has changed the report since it was sent. If that can't be
 // noted, the report is only sent again.

@@ -15,6 +15,10 @@ pub fn report(sent: SentReport) -> Answer {
   await send("/_calls/arrivals/report", :json(json.fill(`{"sent": ?}`, sent)), 20s)
 }
 
+pub fn discard(id: Str) -> Answer {
+  await send("/_calls/arrivals/discard", :json(json.fill(`{"id": ?}`, id)), 20s)
+}
+
 fn send(url: Url, body: web.Body, timeout: Duration?) -> Answer {
   key = page.uuid()
   request = web.Request {

@@ -45,7 +45,7 @@ pub view NewReport(author_id: Text, face: FaceId, place: Whereabouts, on.close) 
 }
 
 // This takes the place of `form`, which isn't sent while any of the screen's queries is unanswered.
-fn answers_in(draft: Draft<Observation>) -> Observation {
+pub fn answers_in(draft: Draft<Observation>) -> Observation {
   if draft.value() is some(observation) { return observation }
   found = draft.findings
   for (kind, grade) in [(Kind.cracks, found.cracks), (Kind.damp, found.damp), (Kind.lean, found.lean)] {
@@ -75,7 +75,7 @@ pub view ReportEditor(title: Str, report: ShownReport, on.close) {
   </FormDialog>
 }
 
-view Questions(edit answers: Draft<Observation>) {
+pub view Questions(edit answers: Draft<Observation>) {
   live so_far = sketch(@answers.findings)
 
   <div class="preview">

@@ -5,7 +5,7 @@ import ./kept_quarters
 import ./outbox
 import ./post
 import ./signal
-import ./unsent { UnsentReport }
+import ./unsent { Discard, UnsentReport }
 
 live may_send = signal.is_found and not Server.session_ended
 
@@ -26,8 +26,14 @@ action send_reports() {
   skip if running
 
   var tried = copy @arrived
-  while @may_send and outbox.all.waiting().first_where(it => not tried.has(it)) is some(next) {
-    report = copy next
+  while @may_send {
+    // A discard goes first, since a newer report may be for the same face.
+    if outbox.all.discards.first() is some(discard) {
+      if not await send_discard(copy discard) { return }
+      continue
+    }
+
+    report = copy outbox.all.waiting().first_where(it => not tried.has(it)) else break
     tried.push(report)
     await send_report(report)
   }
@@ -35,6 +41,23 @@ action send_reports() {
   for quarter_id in Set.of(@arrived.map(it => it.place.quarter_id)) {
     if @may_send and await kept_quarters.fetch(quarter_id) { settle_arrived(quarter_id) }
   }
+}
+
+// Returns false if it has to be sent again.
+fn send_discard(discard: Discard) -> Bool {
+  answer = await post.discard(discard.id)
+  if answer is :later { return false }
+  outbox.settle_discard(discard.id)
+  kept_quarters.refresh(discard.place.quarter_id)
+  if answer != :taken("true") {
+    toasts.show(
+      "What you discarded at {discard.place.name()} had already reached the server, and it stays.",
+      kind: :warning,
+      duration: 0s,
+    )
+  }
+
+  true
 }
 
 fn send_report(report: UnsentReport) {

@@ -3,8 +3,11 @@ import ./outbox
 import ./shell { TownShell }
 import ./unsent { Whereabouts }
 import ./unsent_card { UnsentCard }
+import ./unsent_form { OpenForm, UnsentForm }
 
 view UnsentScreen() at "/unsent" in TownShell {
+  var open_form: OpenForm? = none
+
   <title>"Unsent"</title>
   <header>
     <hgroup>
@@ -18,9 +21,10 @@ view UnsentScreen() at "/unsent" in TownShell {
   for report in outbox.all.reports key report.sent.id {
     <div class="stack">
       <Heading place={report.place} year={report.sent.face.year}/>
-      <UnsentCard report={report}/>
+      <UnsentCard report={report} open_form={edit @open_form}/>
     </div>
   }
+  <UnsentForm open_form={edit @open_form}/>
 }
 
 view Heading(place: Whereabouts, year: Int) {

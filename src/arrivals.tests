@@ -209,10 +209,14 @@ test "a discard doesn't withdraw a report that has to stay, or that's more than 
   })
 }
 
-// Brings the replastering day forward to the scene's first, and opens 2028.
-pub fn close_year_today(mason: TestClient, quarter_id: Str) {
+// Brings the replastering day forward to the scene's first.
+pub fn replaster_today(mason: TestClient, quarter_id: Str) -> QuarterDetails {
   details = mason.send(Server.quarters.one(quarter_id)).details
   today = QuarterDetails { ..details, replastering: day("2027-03-01") }
-  _ = mason.send(Server.quarters.update(quarter_id, Edit.of(details, today)))
-  mason.send(Server.quarters.open_next_survey(quarter_id, Seen.of(today), day("2028-04-08")))
+  mason.send(Server.quarters.update(quarter_id, Edit.of(details, today)))
+}
+
+pub fn close_year_today(mason: TestClient, quarter_id: Str) {
+  seen = Seen.of(replaster_today(mason, quarter_id))
+  mason.send(Server.quarters.open_next_survey(quarter_id, seen, day("2028-04-08")))
 }

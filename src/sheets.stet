@@ -22,6 +22,7 @@ pub data ShownReport is Json {
   key id: Text,
   author: Text,
   observation: Observation,
+  revision: Int,
   saved_at: Moment,
   delay: Delay?,
   is_mine: Bool,
@@ -109,6 +110,7 @@ pub fn face_sheet(db: State, user: User, wall: ShownWall, face: ShownFace) -> Fa
     id,
     author: author_name(db, report),
     observation: report.observation,
+    revision: report.revision,
     saved_at: report.saved_at,
     delay: report.delay,
     is_mine: report.is_by(user.id),

@@ -3,7 +3,7 @@
 import calls { CallError }
 import json { Json }
 import storage
-import ../../src/arrivals { PhoneId, SentReport }
+import ../../src/arrivals { PhoneId, Revision, SentReport }
 import ../../src/rows { Observation }
 import ./unsent { Discard, Unsent, UnsentReport, Whereabouts }
 
@@ -49,6 +49,17 @@ pub fn change_report(report: UnsentReport, observation: Observation) {
   latest = read().reports.first_where(it => it.sent.id == report.sent.id) else report
   sent = SentReport { ..latest.sent, version: latest.sent.version + 1, observation }
   if not put_report(UnsentReport { ..latest, sent, refusal: none }) { fail not_kept() }
+}
+
+pub fn send_as_correction(report: UnsentReport, corrects: Revision) {
+  sent = SentReport { ..report.sent, version: report.sent.version + 1, corrects }
+  if not put_report(UnsentReport { ..report, sent, refusal: none }) { fail not_kept() }
+}
+
+// Puts a new report in the place of one that wasn't accepted.
+pub fn begin_again(refused: UnsentReport, sent: SentReport) {
+  if not add_report(sent, refused.place) { fail not_kept() }
+  _ = write(report_prefix, refused.sent.id, none)
 }
 
 pub fn discard_report(report: UnsentReport) { discard(report_prefix, report.sent.id, report.place) }

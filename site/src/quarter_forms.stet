@@ -108,6 +108,9 @@ pub view NextSurvey(quarter: ShownQuarter) {
         <p>
           "The houses and walls carry over, and every face has to be inspected again. The findings of {@year} move to each wall's history, and only the walls that are waiting for repair stay on the repair list. This can't be undone."
         </p>
+        <p class="alert warning">
+          "Reports of {@year} that are still on surveyors' phones will be refused. Ask everyone to send theirs first."
+        </p>
         <Field label="Next replastering day" name="replastering" type="date" required/>
         <FormButtons submit="Close {@year} and begin" on.cancel={@year_to_close = none}/>
       </form>

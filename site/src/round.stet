@@ -18,7 +18,13 @@ pub fn sheet(quarter: QuarterCopy, house_id: Str) -> HouseSheet? {
   HouseSheet { house, faces }
 }
 
-pub fn sheets_of(wall: CopiedWall) -> List<FaceSheet> {
+// Returns that side of that wall in the open year, or none if the wall isn't listed.
+pub fn open_face(quarter: QuarterCopy, face: FaceId) -> FaceSheet? {
+  wall = try quarter.walls.first_where(it => it.shown.id == face.wall_id)
+  copy sheets_of(wall)[Int(face.side)]
+}
+
+fn sheets_of(wall: CopiedWall) -> List<FaceSheet> {
   [
     face_sheet(wall.shown, wall.shown.near, wall.near, wall.far),
     face_sheet(wall.shown, wall.shown.far, wall.far, wall.near),

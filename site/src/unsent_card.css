@@ -1,2 +1,3 @@
 .unsent { --gap: .5rem }
 q { font-style: italic }
+.unsent > button { height: auto; padding-block: .35rem; white-space: normal }

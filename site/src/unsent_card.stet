@@ -1,8 +1,13 @@
 // A report that's still on the phone, and what she can do with it.
 import locale
 import widgets/dialog
+import ../../share/findings { describe }
+import ../../src/arrivals { Revision }
 import ./badges { FindingsList }
+import ./kept_quarters
 import ./outbox
+import ./round
+import ./signal
 import ./unsent { UnsentReport }
 import ./unsent_form { OpenForm }
 
@@ -29,6 +34,7 @@ pub view UnsentCard(report: UnsentReport, edit open_form: OpenForm?) {
     <FindingsList face={@observation.findings}/>
     if not @observation.note.is_blank() { <q>{@observation.note}</q> }
     <span class="muted">"Written on {locale.date(report.sent.written)}"</span>
+    if report.refusal is not none { <WayOn report={report} open_form={edit @open_form}/> }
     <div class="row">
       if report.refusal is none {
         <button class="small" aria-label="Change: {@name}" on.click={@open_form = :change(report)}>
@@ -40,10 +46,41 @@ pub view UnsentCard(report: UnsentReport, edit open_form: OpenForm?) {
   </article>
 }
 
+// What else a report that wasn't accepted can become, as its face now stands.
+view WayOn(report: UnsentReport, edit open_form: OpenForm?) {
+  live kept = kept_quarters.all.get(report.place.quarter_id)
+  live current = round.open_face(try @kept?.contents, report.sent.face)
+  live name = report.place.name()
+
+  task keep_news { kept_quarters.refresh(report.place.quarter_id) }
+
+  sheet = @current else return
+  face = sheet.face.id
+  if outbox.all.waiting_on(face) is not none { return }
+  match sheet.reports.first_where(it => it.is_mine) {
+    none => <button class="small" aria-label="Begin a report for {face.year}: {@name}" on.click={@open_form = :begin(report, face)}>
+      "Begin a report for {face.year} from these answers"
+    </button>
+    some(other) => if face == report.sent.face {
+      <p class="other">"Your other report: {describe(other.observation.findings)}"</p>
+      <button
+        class="small"
+        aria-label="Send as a correction: {@name}"
+        on.click={
+          signal.check()
+          outbox.send_as_correction(report, Revision { report_id: other.id, number: other.revision })
+        }
+      >
+        "Send this as a correction of it"
+      </button>
+    }
+  }
+}
+
 view Status(refusal: Text?) {
   <div class="row">
     if refusal is some(reason) {
-      <span class="badge danger">"Not accepted"</span><span class="reason">{reason}</span>
+      <span class="badge danger">"Not accepted"</span><span class="refusal">{reason}</span>
     } else {
       <span class="badge warning">"Waiting to send"</span>
     }

@@ -1,33 +1,46 @@
 // The form that starts from an unsent report's answers.
 import drafts
 import editing { Draft }
+import page
+import ../../src/rows { FaceId, Observation }
 import ./layout { FormButtons, FormDialog }
 import ./outbox
 import ./report_form { Questions, answers_in }
 import ./unsent { UnsentReport }
 
-pub type OpenForm = | change(UnsentReport)
+// `begin` makes a new report on `face` out of one that wasn't accepted.
+pub type OpenForm = change(UnsentReport) | begin(refused: UnsentReport, face: FaceId)
 
 pub view UnsentForm(edit open_form: OpenForm?) {
   match @open_form {
     none => {}
-    some(:change(report)) => <Form report={report} on.close={@open_form = none}/>
+    some(:change(report)) => <Form report={report} new_face={none} on.close={@open_form = none}/>
+    some(:begin(report, face)) => <Form report={report} new_face={face} on.close={@open_form = none}/>
   }
 }
 
-view Form(report: UnsentReport, on.close) {
+view Form(report: UnsentReport, new_face: FaceId?, on.close) {
   var draft = Draft.of(report.sent.observation)
+
+  fn save(observation: Observation) {
+    face = new_face else return outbox.change_report(report, observation)
+    sent = unsent.first_version(page.uuid(), report.sent.author_id, face, observation, Clock.now())
+    outbox.begin_again(report, sent)
+  }
 
   <FormDialog title={report.place.title} on.close={on.close()}>
     <form
       edits={edit @draft}
       key={report.sent.id}
       on.submit={
-        outbox.change_report(report, answers_in(@draft))
+        save(answers_in(@draft))
         form.reset()
         on.close()
       }
     >
+      if new_face is some(face) {
+        <p>"This is a new report for {face.year}. It takes the place of the one that wasn't accepted, and its photos."</p>
+      }
       <Questions answers={edit @draft}/>
       <drafts.Autosave name="unsent {report.sent.id}"/>
       <FormButtons submit="Save report" on.cancel={on.close()}/>

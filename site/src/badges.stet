@@ -14,6 +14,14 @@ pub view RepairedBadge(at: Moment?) {
   }
 }
 
+pub view UnsentBadge(refusal: Text?) {
+  if refusal is some(reason) {
+    <span class="badge danger">"Not accepted"</span><span class="refusal">{reason}</span>
+  } else {
+    <span class="badge warning">"Waiting to send"</span>
+  }
+}
+
 // Labels a wall's name with the years that these faces are carried from, if any are.
 pub view CarriedLabel(faces: List<DueFace>) {
   years = Set.of(faces.filter_map(it => it.carried_from).sorted()).into_list()

@@ -17,7 +17,10 @@ pub view ErrandButtons(house: ShownHouse, today: List<ShownErrand>) {
       <button
         class="small ghost"
         aria-label="Not going: {house.name}"
-        on.click={signal.check(); await Server.errands.cancel(house.id)}
+        on.click={
+          signal.check()
+          await Server.errands.cancel(house.id)
+        }
       >
         "Not going"
       </button>
@@ -29,7 +32,10 @@ view Announce(house: ShownHouse, status: ErrandStatus, label: Str) {
   <button
     class="small"
     aria-label="{label}: {house.name}"
-    on.click={signal.check(); await Server.errands.announce(house.id, status)}
+    on.click={
+      signal.check()
+      await Server.errands.announce(house.id, status)
+    }
   >
     {label}
   </button>

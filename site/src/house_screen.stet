@@ -1,9 +1,9 @@
 // The sheet for a visit, which has every face that can be seen from one house.
 import calls
-import uploads
 import widgets/dialog
 import ../../share/findings { describe }
 import ../../src/account
+import ../../src/arrivals { ReportRef }
 import ../../src/houses { ShownHouse }
 import ../../src/reports { RepairedReport }
 import ../../src/sheets { FaceSheet, HouseSheet, ShownReport }
@@ -16,13 +16,13 @@ import ./outbox
 import ./refusal
 import ./report_card { CarriedNote, KeptNote, ReportCard }
 import ./report_form { NewReport, ReportEditor }
-import ./report_photos { AddPhotos }
 import ./round
 import ./shell { QuarterShell }
 import ./signal
 import ./unsent { Whereabouts }
 import ./unsent_card { UnsentCard }
 import ./unsent_form { OpenForm, UnsentForm }
+import ./unsent_photos { AddPhotos, OwnReport, UnsentPhotos }
 
 view HouseScreen(
   quarter_id: Text,
@@ -49,7 +49,9 @@ view HouseScreen(
 }
 
 view Sheet(author_id: Text, sheet: HouseSheet) {
-  live inspected = sheet.faces.count(it => not it.reports.is_empty() or outbox.all.waiting_on(it.face.id) is not none)
+  live inspected = sheet.faces.count(
+    it => not it.reports.is_empty() or outbox.all.waiting_on(it.face.id) is not none
+  )
 
   <title>{sheet.house.name}</title>
   <header>
@@ -89,8 +91,21 @@ fn other_face(sheet: FaceSheet) -> ShownFace {
 
 view FaceCard(author_id: Text, house: ShownHouse, sheet: FaceSheet) {
   live title = title_of(sheet)
-  live place = Whereabouts { quarter_id: sheet.wall.quarter_id, house_id: house.id, house: house.name, title: @title }
+  live place = Whereabouts {
+    quarter_id: sheet.wall.quarter_id,
+    house_id: house.id,
+    house: house.name,
+    title: @title,
+  }
+
   live waiting = outbox.all.waiting_on(sheet.face.id)
+  live saved = sheet.reports.first_where(it => it.is_mine)
+  live own: ReportRef? = if @waiting is some(report) {
+    :kept(report.sent.id)
+  } else {
+    :saved(try @saved?.id)
+  }
+
   live kept = kept_quarters.all.get(sheet.wall.quarter_id)
   live other = other_face(sheet)
   live behind = if outbox.all.waiting_on(@other.id) is not none and @kept is some(kept) {
@@ -120,7 +135,22 @@ view FaceCard(author_id: Text, house: ShownHouse, sheet: FaceSheet) {
         }
       </ReportCard>
     }
-    for report in outbox.all.on(sheet.face.id) key report.sent.id { <UnsentCard report={report} open_form={edit @open_form}/> }
+    for report in outbox.all.on(sheet.face.id) key report.sent.id {
+      <UnsentCard report={report} open_form={edit @open_form}/>
+    }
+    <UnsentPhotos listed={outbox.all.photos_left().filter(it => it.face == sheet.face.id)}/>
+    // It's outside the report's card, so that it stays if that is sent while the camera is open.
+    if @own is some(report) {
+      <AddPhotos
+        own={OwnReport {
+          report,
+          author_id,
+          face: sheet.face.id,
+          place: @place,
+          photos_saved: @saved?.photo_ids.size else 0,
+        }}
+      />
+    }
     <KeptNote kept={sheet.kept}/>
     <CarriedNote face={sheet.due}/>
     if sheet.other_due.carried_from is some(year) {
@@ -139,7 +169,7 @@ view FaceCard(author_id: Text, house: ShownHouse, sheet: FaceSheet) {
       <button class="primary" aria-label="Inspect: {@title}" on.click={@is_filing = true}>
         "Inspect"
       </button>
-    } else if @waiting is none and not sheet.reports.any(report => report.is_mine) {
+    } else if @own is none {
       <button aria-label="Add my own report: {@title}" on.click={@is_filing = true}>
         "Add my own report"
       </button>
@@ -147,7 +177,12 @@ view FaceCard(author_id: Text, house: ShownHouse, sheet: FaceSheet) {
   </div>
   <UnsentForm open_form={edit @open_form}/>
   if @is_filing {
-    <NewReport author_id={author_id} face={sheet.face.id} place={@place} on.close={@is_filing = false}/>
+    <NewReport
+      author_id={author_id}
+      face={sheet.face.id}
+      place={@place}
+      on.close={@is_filing = false}
+    />
   }
 }
 
@@ -174,14 +209,12 @@ view OwnButtons(title: Str, report: ShownReport, may_withdraw: Bool) {
       "Correct"
     </button>
     if report.repaired is some(repaired) { <StillDamaged title={title} repaired={repaired}/> }
-    <AddPhotos report_id={report.id}/>
     if may_withdraw {
       <button class="small ghost" aria-label="Withdraw: {title}" on.click={withdraw()}>
         "Withdraw"
       </button>
     }
   </div>
-  <uploads.UploadList group={report.id}/>
   if @is_editing {
     <ReportEditor title={title} report={report} on.close={@is_editing = false}/>
   }
@@ -193,7 +226,10 @@ view StillDamaged(title: Str, repaired: RepairedReport) {
   <button
     class="small"
     aria-label="Still damaged: {title}"
-    on.click={signal.check(); await Server.reports.still_damaged(@decision.seen)}
+    on.click={
+      signal.check()
+      await Server.reports.still_damaged(@decision.seen)
+    }
   >
     "Still damaged"
   </button>

@@ -3,11 +3,13 @@
 import calls { CallError }
 import json { Json }
 import storage
-import ../../src/arrivals { PhoneId, Revision, SentReport }
-import ../../src/rows { Observation }
-import ./unsent { Discard, Unsent, UnsentReport, Whereabouts }
+import ../../src/arrivals { PhoneId, Revision, SentPhoto, SentReport }
+import ../../src/rows { FaceId, Observation }
+import ./photo_files
+import ./unsent { Discard, Unsent, UnsentPhoto, UnsentReport, Whereabouts }
 
 const report_prefix = "outbox/report/"
+const photo_prefix = "outbox/photo/"
 const discard_prefix = "outbox/discard/"
 
 pub var all = read()
@@ -15,7 +17,11 @@ pub var all = read()
 live other_tabs = storage.watch("outbox/", on.outside_change: @all = read())
 
 fn read() -> Unsent {
-  Unsent { reports: read_each<UnsentReport>(report_prefix).sorted_by(it => it.number), discards: read_each<Discard>(discard_prefix) }
+  Unsent {
+    reports: read_each<UnsentReport>(report_prefix).sorted_by(it => it.number),
+    photos: read_each<UnsentPhoto>(photo_prefix).sorted_by(it => it.number),
+    discards: read_each<Discard>(discard_prefix),
+  }
 }
 
 // One that can't be read was saved by a newer release, and is left for that.
@@ -36,6 +42,8 @@ pub fn not_kept() -> CallError {
   calls.unreachable("This phone couldn't keep that, so it isn't saved. Its storage may be full.")
 }
 
+// ## Reports
+
 fn put_report(report: UnsentReport) -> Bool {
   write(report_prefix, report.sent.id, json.encode(report))
 }
@@ -44,7 +52,8 @@ pub fn add_report(sent: SentReport, place: Whereabouts) -> Bool {
   put_report(UnsentReport { sent, place, number: read().next_number() })
 }
 
-// If the report has been sent since she began, this puts it back, and the server takes it as a change.
+// If the report has been sent since she began, this puts it back, and the server takes it as a
+// change.
 pub fn change_report(report: UnsentReport, observation: Observation) {
   latest = read().reports.first_where(it => it.sent.id == report.sent.id) else report
   sent = SentReport { ..latest.sent, version: latest.sent.version + 1, observation }
@@ -59,18 +68,13 @@ pub fn send_as_correction(report: UnsentReport, corrects: Revision) {
 // Puts a new report in the place of one that wasn't accepted.
 pub fn begin_again(refused: UnsentReport, sent: SentReport) {
   if not add_report(sent, refused.place) { fail not_kept() }
+  for photo in read().photos_of(refused.sent.id) {
+    moved = SentPhoto { ..photo.sent, report: :kept(sent.id) }
+    if not put_photo(UnsentPhoto { ..photo, sent: moved, face: sent.face }) { fail not_kept() }
+  }
+
   _ = write(report_prefix, refused.sent.id, none)
 }
-
-pub fn discard_report(report: UnsentReport) { discard(report_prefix, report.sent.id, report.place) }
-
-// Removing it makes room for the note to the server.
-fn discard(prefix: Str, id: PhoneId, place: Whereabouts) {
-  _ = write(prefix, id, none)
-  _ = write(discard_prefix, id, json.encode(Discard { id, place }))
-}
-
-pub fn settle_discard(id: Str) { _ = write(discard_prefix, id, none) }
 
 // Notes the server's answer, unless she has changed the report since it was sent. If that can't be
 // noted, the report is only sent again.
@@ -82,3 +86,50 @@ pub fn settle_report(sent: SentReport, refusal: Text?) {
     put_report(UnsentReport { ..report, refusal })
   }
 }
+
+// ## Photos
+
+fn put_photo(photo: UnsentPhoto) -> Bool { write(photo_prefix, photo.sent.id, json.encode(photo)) }
+
+// Returns false if the phone couldn't keep it.
+pub fn add_photo(sent: SentPhoto, face: FaceId, place: Whereabouts, file: File) -> Bool {
+  if not await photo_files.put(sent.id, file) { return false }
+  if put_photo(UnsentPhoto { sent, face, place, number: read().next_number() }) { return true }
+  forget_file(sent.id)
+  false
+}
+
+pub fn settle_photo(sent: SentPhoto, refusal: Text?) {
+  photo = read().photos.first_where(it => it.sent == sent) else return
+  if refusal is not none {
+    _ = put_photo(UnsentPhoto { ..photo, refusal })
+  } else if write(photo_prefix, sent.id, none) {
+    forget_file(sent.id)
+  }
+}
+
+action forget_file(id: Text) {
+  overlap if running
+
+  await photo_files.remove(id)
+}
+
+// ## Discarding
+
+pub fn discard_report(report: UnsentReport) {
+  for photo in read().photos_of(report.sent.id) { discard_photo(photo) }
+  discard(report_prefix, report.sent.id, report.place)
+}
+
+pub fn discard_photo(photo: UnsentPhoto) {
+  discard(photo_prefix, photo.sent.id, photo.place)
+  forget_file(photo.sent.id)
+}
+
+// Removing it makes room for the note to the server.
+fn discard(prefix: Str, id: PhoneId, place: Whereabouts) {
+  _ = write(prefix, id, none)
+  _ = write(discard_prefix, id, json.encode(Discard { id, place }))
+}
+
+pub fn settle_discard(id: Str) { _ = write(discard_prefix, id, none) }

@@ -5,7 +5,7 @@ import calls { RefusalBody }
 import json
 import page
 import web
-import ../../src/arrivals { SentReport }
+import ../../src/arrivals { SentPhoto, SentReport }
 import ./signal
 
 // After `later` it may or may not have been saved, and another try may work.
@@ -13,6 +13,13 @@ pub type Answer = taken(result: Text) | refused(reason: Text) | later
 
 pub fn report(sent: SentReport) -> Answer {
   await send("/_calls/arrivals/report", :json(json.fill(`{"sent": ?}`, sent)), 20s)
+}
+
+// A large one may take many minutes, so it has only the usual limit on silence.
+pub fn photo(sent: SentPhoto, file: File) -> Answer {
+  arguments = json.fill(`{"sent": ?, "file": 1}`, sent)
+  form = Files.multipart([("arguments", arguments)], [("file", file)])
+  await send("/_calls/arrivals/photo", :file(form), none)
 }
 
 pub fn discard(id: Str) -> Answer {
@@ -39,8 +46,10 @@ fn send(url: Url, body: web.Body, timeout: Duration?) -> Answer {
   answer_in(reply.status, reply.header("content-type") else "", reply.lossy_text())
 }
 
-// Only the server's own words count, and not those of a proxy or a network's sign-in page.
+// Only the server's own words count, and not those of a proxy or a network's sign-in page. But a
+// photo that's too large for a proxy would hold up the rest for ever.
 fn answer_in(status: u16, content_type: Str, body: Str) -> Answer {
+  if status == 413 { return :refused("It's too large for the server.") }
   if not content_type.starts_with("application/json") { return :later }
   if status == 200 { return :taken(body) }
   refusal = json.try_decode<RefusalBody>(body) else return :later
@@ -56,6 +65,7 @@ test "nothing but the server's own answer settles what was sent" {
   expect answer_in(404, "application/json", `{"kind":"not_found","message":"Gone."}`)
     == :refused("Gone.")
   expect answer_in(each(200, 403, 404), "text/html", "<h1>Buy more data</h1>") == :later
+  expect answer_in(413, "text/html", "") is :refused(_)
   expect answer_in(503, "application/json", `{"kind":"unreachable","message":"Busy."}`) == :later
   expect answer_in(401, "application/json", `{"kind":"signed_out","message":"Sign in."}`) == :later
 }

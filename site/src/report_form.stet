@@ -19,7 +19,12 @@ pub view NewReport(author_id: Text, face: FaceId, place: Whereabouts, on.close) 
   var draft = Draft<Observation>.blank()
 
   fn save(observation: Observation) {
-    if outbox.add_report(unsent.first_version(page.uuid(), author_id, face, observation, Clock.now()), place) { return }
+    if outbox.add_report(
+      unsent.first_version(page.uuid(), author_id, face, observation, Clock.now()),
+      place,
+    ) {
+      return
+    }
 
     // A phone that can't keep it can still send it at once.
     if signal.is_lost { fail outbox.not_kept() }
@@ -48,8 +53,14 @@ pub view NewReport(author_id: Text, face: FaceId, place: Whereabouts, on.close) 
 pub fn answers_in(draft: Draft<Observation>) -> Observation {
   if draft.value() is some(observation) { return observation }
   found = draft.findings
-  for (kind, grade) in [(Kind.cracks, found.cracks), (Kind.damp, found.damp), (Kind.lean, found.lean)] {
-    if grade.value() is none { fail calls.invalid("Choose a grade for {kind.name}.", field: "findings.{kind.name}") }
+  for (kind, grade) in [
+    (Kind.cracks, found.cracks),
+    (Kind.damp, found.damp),
+    (Kind.lean, found.lean),
+  ] {
+    if grade.value() is none {
+      fail calls.invalid("Choose a grade for {kind.name}.", field: "findings.{kind.name}")
+    }
   }
 
   fail calls.invalid("Keep the note to 500 characters.", field: "note")

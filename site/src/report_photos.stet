@@ -1,6 +1,5 @@
 // A report's photos. The server lists them only for its author and the head masons.
 import icons { Icon }
-import uploads
 import extra/zoomable { Zoomable }
 import widgets/dialog
 import ../../src/photos
@@ -32,31 +31,23 @@ view Viewer(report: ShownReport, id: Text, on.close) {
         <img src="/photos/{report.id}/{id}" alt="The wall, as {report.author} saw it"/>
       </Zoomable>
     </div>
-    if signal.is_lost { <p class="alert warning">"No signal. A saved photo needs a connection."</p> }
+    if signal.is_lost {
+      <p class="alert warning">"No signal. A saved photo needs a connection."</p>
+    }
     <p class="muted">"Only {report.author} and the head masons can see this."</p>
     <footer>
       if report.is_mine {
-        <button class="ghost danger" on.click={signal.check(); await Server.photos.remove(report.id, id)}>
+        <button
+          class="ghost danger"
+          on.click={
+            signal.check()
+            await Server.photos.remove(report.id, id)
+          }
+        >
           "Remove this photo"
         </button>
       }
       <button autofocus on.click={on.close()}>"Close"</button>
     </footer>
   </dialog.Dialog>
-}
-
-action attach(file: File, report_id: Text) {
-  overlap if running
-
-  _ = await uploads.send(file, () => await Server.photos.add(report_id, file), group: report_id)
-}
-
-pub view AddPhotos(report_id: Text) {
-  <uploads.FileButton
-    class="small"
-    accept="image/*"
-    on.files={for file in value { attach(file, report_id) }}
-  >
-    <Icon name={icons.camera}/>"Add photo"
-  </uploads.FileButton>
 }

@@ -43,7 +43,8 @@ pub fn to_visit(quarter: QuarterCopy, held: Unsent) -> List<Visit> {
 
 // Returns what that face will show once her waiting reports have arrived.
 pub fn findings_on(quarter: QuarterCopy, held: Unsent, face: FaceId) -> Findings? {
-  wall = once_arrived(try quarter.walls.first_where(it => it.shown.id == face.wall_id), held.waiting())
+  wall =
+    once_arrived(try quarter.walls.first_where(it => it.shown.id == face.wall_id), held.waiting())
   if face.side is :near { wall.near.findings } else { wall.far.findings }
 }
 
@@ -62,11 +63,14 @@ fn once_arrived(wall: CopiedWall, waiting: [UnsentReport]) -> ShownWall {
   shown
 }
 
-// Her report reopens any choice, so every other counts beside it, and so does the one that was kept.
+// Her report reopens any choice, so every other counts beside it, and so does the one that was
+// kept.
 fn beside(face: CopiedFace, own: Findings) -> Findings {
   var worst = no_damage
   for report in face.reports {
-    if not report.is_mine or report.standing is :chosen { worst.worsen(report.observation.findings) }
+    if not report.is_mine or report.standing is :chosen {
+      worst.worsen(report.observation.findings)
+    }
   }
 
   worst.worsen(own)

@@ -3,9 +3,10 @@
 import widgets/toasts
 import ./kept_quarters
 import ./outbox
+import ./photo_files
 import ./post
 import ./signal
-import ./unsent { Discard, UnsentReport }
+import ./unsent { Discard, UnsentPhoto, UnsentReport }
 
 live may_send = signal.is_found and not Server.session_ended
 
@@ -77,4 +78,34 @@ fn settle_arrived(quarter_id: Str) {
     if settled.size == 1 { "Your report is saved." } else { "{settled.size} reports are saved." },
     kind: :success,
   )
+}
+
+// ## Photos
+
+live next_photo = outbox.all.next_photo()
+
+// Starting again cuts off the upload. That makes way for a new report, and for a fresh try after an
+// outage, which may have left the last one hanging.
+task send_photos {
+  restart on @next_photo, signal.long_outages
+
+  while @next_photo is some(photo) {
+    await until @may_send
+    await send_photo(photo)
+    await sleep(15s)
+  }
+}
+
+fn send_photo(photo: UnsentPhoto) {
+  found = await photo_files.get(photo.sent.id) catch _ { return }
+  file = found else return outbox.settle_photo(photo.sent, "This phone's browser has cleared it.")
+  match await post.photo(photo.sent, file) {
+    :taken(_) => {
+      Server.refresh()
+      kept_quarters.refresh(photo.place.quarter_id)
+      outbox.settle_photo(photo.sent, none)
+    }
+    :refused(reason) => outbox.settle_photo(photo.sent, reason)
+    :later => {}
+  }
 }

@@ -15,6 +15,18 @@ pub live is_lost = @signal is :lost
 // The phone's time, which is kept up to date while there's no signal.
 pub var checked_at = Clock.now()
 
+// How many times the signal has come back after half a minute or more.
+pub var long_outages = 0
+
+task count_outages {
+  loop {
+    await until @is_lost
+    lost_at = Clock.monotonic()
+    await until @is_found
+    if Clock.monotonic() - lost_at >= 30s { @long_outages += 1 }
+  }
+}
+
 task hear_phone {
   run while not tab.online
 
@@ -46,7 +58,10 @@ task listen {
 
   loop {
     @checked_at = Clock.now()
-    if @is_lost { await sleep(if tab.online { 2s } else { 20s }) }
+    if @is_lost {
+      await sleep(if tab.online { 2s } else { 20s })
+    }
+
     if await is_answered() { break }
     @signal = :lost
   }
@@ -67,5 +82,7 @@ pub fn lose() { @signal = :lost }
 
 // Refuses a change at once, where the call itself would keep her waiting for half a minute.
 pub fn check() {
-  if @is_lost { fail calls.unreachable("This needs a connection, and there's no signal.") }
+  if @is_lost {
+    fail calls.unreachable("This needs a connection, and there's no signal.")
+  }
 }

@@ -3,13 +3,14 @@ import locale
 import widgets/dialog
 import ../../share/findings { describe }
 import ../../src/arrivals { Revision }
-import ./badges { FindingsList }
+import ./badges { FindingsList, UnsentBadge }
 import ./kept_quarters
 import ./outbox
 import ./round
 import ./signal
 import ./unsent { UnsentReport }
 import ./unsent_form { OpenForm }
+import ./unsent_photos { UnsentPhotos }
 
 // The form is drawn by the caller, so that it stays if the report is sent meanwhile.
 pub view UnsentCard(report: UnsentReport, edit open_form: OpenForm?) {
@@ -30,9 +31,10 @@ pub view UnsentCard(report: UnsentReport, edit open_form: OpenForm?) {
   }
 
   <article class="unsent aside stack">
-    <Status refusal={report.refusal}/>
+    <div class="row"><UnsentBadge refusal={report.refusal}/></div>
     <FindingsList face={@observation.findings}/>
     if not @observation.note.is_blank() { <q>{@observation.note}</q> }
+    <UnsentPhotos listed={outbox.all.photos_of(report.sent.id)}/>
     <span class="muted">"Written on {locale.date(report.sent.written)}"</span>
     if report.refusal is not none { <WayOn report={report} open_form={edit @open_form}/> }
     <div class="row">
@@ -41,7 +43,9 @@ pub view UnsentCard(report: UnsentReport, edit open_form: OpenForm?) {
           "Change"
         </button>
       }
-      <button class="small ghost" aria-label="Discard: {@name}" on.click={discard()}>"Discard"</button>
+      <button class="small ghost" aria-label="Discard: {@name}" on.click={discard()}>
+        "Discard"
+      </button>
     </div>
   </article>
 }
@@ -56,9 +60,14 @@ view WayOn(report: UnsentReport, edit open_form: OpenForm?) {
 
   sheet = @current else return
   face = sheet.face.id
+
   if outbox.all.waiting_on(face) is not none { return }
   match sheet.reports.first_where(it => it.is_mine) {
-    none => <button class="small" aria-label="Begin a report for {face.year}: {@name}" on.click={@open_form = :begin(report, face)}>
+    none => <button
+      class="small"
+      aria-label="Begin a report for {face.year}: {@name}"
+      on.click={@open_form = :begin(report, face)}
+    >
       "Begin a report for {face.year} from these answers"
     </button>
     some(other) => if face == report.sent.face {
@@ -68,21 +77,14 @@ view WayOn(report: UnsentReport, edit open_form: OpenForm?) {
         aria-label="Send as a correction: {@name}"
         on.click={
           signal.check()
-          outbox.send_as_correction(report, Revision { report_id: other.id, number: other.revision })
+          outbox.send_as_correction(report, Revision {
+            report_id: other.id,
+            number: other.revision,
+          })
         }
       >
         "Send this as a correction of it"
       </button>
     }
   }
-}
-
-view Status(refusal: Text?) {
-  <div class="row">
-    if refusal is some(reason) {
-      <span class="badge danger">"Not accepted"</span><span class="refusal">{reason}</span>
-    } else {
-      <span class="badge warning">"Waiting to send"</span>
-    }
-  </div>
 }

@@ -15,11 +15,16 @@ pub view UnsentForm(edit open_form: OpenForm?) {
   match @open_form {
     none => {}
     some(:change(report)) => <Form report={report} new_face={none} on.close={@open_form = none}/>
-    some(:begin(report, face)) => <Form report={report} new_face={face} on.close={@open_form = none}/>
+    some(:begin(report, face)) => <Form
+      report={report}
+      new_face={face}
+      on.close={@open_form = none}
+    />
   }
 }
 
 view Form(report: UnsentReport, new_face: FaceId?, on.close) {
+  // allow(unchecked-edit): these answers are on her own phone, where nobody else changes them
   var draft = Draft.of(report.sent.observation)
 
   fn save(observation: Observation) {
@@ -39,7 +44,9 @@ view Form(report: UnsentReport, new_face: FaceId?, on.close) {
       }
     >
       if new_face is some(face) {
-        <p>"This is a new report for {face.year}. It takes the place of the one that wasn't accepted, and its photos."</p>
+        <p>
+          "This is a new report for {face.year}. It takes the place of the one that wasn't accepted, and its photos."
+        </p>
       }
       <Questions answers={edit @draft}/>
       <drafts.Autosave name="unsent {report.sent.id}"/>

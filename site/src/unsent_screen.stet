@@ -4,6 +4,7 @@ import ./shell { TownShell }
 import ./unsent { Whereabouts }
 import ./unsent_card { UnsentCard }
 import ./unsent_form { OpenForm, UnsentForm }
+import ./unsent_photos { UnsentPhotos }
 
 view UnsentScreen() at "/unsent" in TownShell {
   var open_form: OpenForm? = none
@@ -22,6 +23,17 @@ view UnsentScreen() at "/unsent" in TownShell {
     <div class="stack">
       <Heading place={report.place} year={report.sent.face.year}/>
       <UnsentCard report={report} open_form={edit @open_form}/>
+    </div>
+  }
+
+  left = outbox.all.photos_left()
+
+  for i, photo in left key photo.sent.id {
+    // A face's photos are listed together, under its first.
+    if left[..i].any(it => it.face == photo.face) { continue }
+    <div class="stack">
+      <Heading place={photo.place} year={photo.face.year}/>
+      <UnsentPhotos listed={left.filter(it => it.face == photo.face)}/>
     </div>
   }
   <UnsentForm open_form={edit @open_form}/>

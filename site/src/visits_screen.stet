@@ -18,7 +18,12 @@ view VisitsScreen(quarter_id: Text) at "/quarters/{quarter_id}/visits" in Quarte
   live kept = kept_quarters.all.get(quarter_id)
   live has_waiting = outbox.all.waiting().any(it => it.place.quarter_id == quarter_id)
   live is_from_copy = @kept is not none and (signal.is_lost or @has_waiting or @fresh is none)
-  live listed = if @is_from_copy { @kept.map(it => round.to_visit(it.contents, outbox.all)) } else { @fresh }
+  live listed = if @is_from_copy {
+    @kept.map(it => round.to_visit(it.contents, outbox.all))
+  } else {
+    @fresh
+  }
+
   live kept_errands = @kept.map(it => it.errands_at(signal.checked_at)) else []
   live today = if signal.is_lost { @kept_errands } else { @fresh_errands else @kept_errands }
 

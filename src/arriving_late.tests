@@ -1,6 +1,6 @@
 // What becomes of a report when the quarter has changed while it waited on a phone.
 import test_tabs { css }
-import server/scenarios { wait }
+import server/scenarios { becomes_true, wait }
 import ../share/findings { Findings, no_damage }
 import ./account { head_mason }
 import ./arrivals { replaster_today, reports_on }
@@ -9,7 +9,7 @@ import ./main { play }
 import ./people { surveyor }
 import ./repairs { mark_first }
 import ./reports { amend, cracked, report }
-import ./sending { inspect, label, open_house, read_repairs, regain_signal, wall_of }
+import ./sending { inspect, label, open_house, read_repairs, regain_signal, unsent_note, wall_of }
 import ./walls { add_row }
 import ./sheets
 
@@ -123,5 +123,32 @@ test "a report whose year has closed can begin the open year's" with scenarios, 
     tab.click("Save report")
     expect tab.is_visible("Nothing is unsent.") and read_repairs(mason, row) == ["1 A / 2 B: 16"]
     expect mason.send(Server.repairs.list(row.quarter))[0].due.near.carried_from is none
+  })
+}
+
+test "a delayed copy from her phone changes nothing that she has done since"
+    with scenarios, test_tabs {
+  play(() => {
+    (row, awa, is_withdrawn) = (add_row(head_mason()), surveyor("Awa"), each(true, false))
+    tab = set_out(awa, row, "/visits/{row.house(1)}")
+    inspect(tab, 2, ["Damp: Serious"])
+    tab.set_network(:repeat(2m))
+    expect becomes_true(1m, () => unsent_note(tab) == "")
+    wait(10s)
+    steps: List<Str> = if is_withdrawn {
+      ["Withdraw: Wall shared with 2 B", "Withdraw it"]
+    } else {
+      ["Correct: Wall shared with 2 B", "Damp: Slight", "Save report"]
+    }
+
+    for step in steps { tab.click(step) }
+    wait(3m)
+    expect wall_of(awa, row, 1).worry == (if is_withdrawn { 0 } else { 1 })
+      and unsent_note(tab) == ""
+    if is_withdrawn {
+      expect tab.is_visible("Not inspected")
+      inspect(tab, 2, ["Damp: Serious"])
+      expect wall_of(awa, row, 1).worry == 4
+    }
   })
 }

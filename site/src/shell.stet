@@ -5,6 +5,7 @@ import drafts
 import icons { Icon }
 import router
 import tab
+import widgets/dialog
 import widgets/menus
 import ../../src/account { Me }
 import ../../src/duplicates
@@ -131,6 +132,18 @@ view Section(quarter_id: Str, name: Str, children: view()) {
 fn is_open(section: Str) -> Bool { (router.segments().get(2) else "") == section }
 
 view AccountMenu(me: Me) {
+  action sign_out() {
+    skip if running
+
+    if outbox.all.is_empty() or await dialog.confirm(
+      "Sign out with something unsent?",
+      detail: "{outbox.all.summary()}. It all stays on this phone, and what's waiting goes when you next sign in here.",
+      accept: "Sign out anyway",
+    ) {
+      Server.sign_out("/")
+    }
+  }
+
   <div class="row end">
     <menus.Menu class="ghost" aria-label="Menu for {me.name}">
       view label() {
@@ -139,7 +152,7 @@ view AccountMenu(me: Me) {
       <menus.MenuLink href="/">"All quarters"</menus.MenuLink>
       if me.is_head_mason { <menus.MenuLink href="/people">"The team"</menus.MenuLink> }
       <menus.MenuLink href="/account">"Your account"</menus.MenuLink>
-      <menus.MenuItem on.click={Server.sign_out("/")}>"Sign out"</menus.MenuItem>
+      <menus.MenuItem on.click={sign_out()}>"Sign out"</menus.MenuItem>
     </menus.Menu>
   </div>
 }

@@ -60,7 +60,7 @@ test "reports wait on the phone, and go by themselves from any screen, oldest fi
 
     tab.click("2 reports unsent")
     expect tab.texts(css("h2")) == ["5 E", "1 A"]
-    tab.visit(each("/", "/account", row.at("/repairs"), row.at("/visits")))
+    tab.visit(each("/", "/account", "/quarters/none", row.at("/repairs"), row.at("/visits")))
     wait(5s)
     expect unsent_note(tab) == "2 reports unsent" and read_repairs(mason, row).is_empty()
 

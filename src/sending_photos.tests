@@ -76,7 +76,11 @@ test "a photo is held to the limits at once, and can be seen and discarded while
     tab.visit("/unsent")
     tab.click("Unsent photo 2")
     expect becomes_true(10s, () => tab.is_visible(css("dialog img")))
-    for step in ["Close", "Discard: Unsent photo 2, 1 A, Wall shared with 2 B", "Discard it"] {
+    for step in [
+      "Close",
+      "Discard photo: Unsent photo 2, 1 A, Wall shared with 2 B",
+      "Discard it",
+    ] {
       tab.click(step)
     }
 

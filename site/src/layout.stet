@@ -1,6 +1,7 @@
 // What the screens share.
 import widgets/dialog
 import widgets/toasts
+import ./outbox
 import ./sign_in { SignInAgain }
 
 // Goes around every screen.
@@ -10,6 +11,9 @@ pub view Layout(children: view()) {
 
   // An invisible screen keeps its typing and its scroll position.
   <div class.signed-out={Server.session_ended}>
+    if not outbox.all.is_empty() {
+      <a class="unsent-note screen-only" href="/unsent">{outbox.all.summary()}</a>
+    }
     children()
     <dialog.ConfirmDialog/>
     <toasts.ToastList/>

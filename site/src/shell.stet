@@ -37,7 +37,6 @@ pub view TownShell(children: view()) in Layout {
         children()
         <VisitsLinks/>
       } else {
-        <UnsentNote/>
         if signal.is_lost { <NeedsConnection/> }
         children()
       }
@@ -73,7 +72,6 @@ pub view QuarterShell(quarter_id: Text, children: view()) at "/quarters/{quarter
       <QuarterBar me={known} quarter={shown} waiting={@waiting else 0}/>
     }
     <main class="flow">
-      <UnsentNote/>
       if signal.is_lost and not is_open("visits") { <NeedsConnection/> }
       if kept_quarters.has_failed {
         <p class="alert warning">
@@ -84,12 +82,6 @@ pub view QuarterShell(quarter_id: Text, children: view()) at "/quarters/{quarter
       <drafts.UnsavedDrafts/>
     </main>
   </div>
-}
-
-view UnsentNote() {
-  if not outbox.all.is_empty() {
-    <a class="unsent-note alert screen-only" href="/unsent">{outbox.all.summary()}</a>
-  }
 }
 
 view QuarterBar(me: Me, quarter: ShownQuarter, waiting: Int) {
@@ -135,11 +127,12 @@ view AccountMenu(me: Me) {
   action sign_out() {
     skip if running
 
-    if outbox.all.is_empty() or await dialog.confirm(
-      "Sign out with something unsent?",
-      detail: "{outbox.all.summary()}. It all stays on this phone, and what's waiting goes when you next sign in here.",
-      accept: "Sign out anyway",
-    ) {
+    if outbox.all.is_empty()
+        or await dialog.confirm(
+          "Sign out with something unsent?",
+          detail: "{outbox.all.summary()}. It all stays on this phone, and what's waiting goes when you next sign in here.",
+          accept: "Sign out anyway",
+        ) {
       Server.sign_out("/")
     }
   }

@@ -97,10 +97,10 @@ view PhotoRow(photo: UnsentPhoto, name: Str) {
     }
     <button
       class="small ghost"
-      aria-label="Discard: {name}, {photo.place.name()}"
+      aria-label="Discard photo: {name}, {photo.place.name()}"
       on.click={discard()}
     >
-      "Discard"
+      "Discard photo"
     </button>
   </div>
   if @shown is some(file) {

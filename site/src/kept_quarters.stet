@@ -20,14 +20,22 @@ pub live me = @all.map((_, it) => it.contents.me).first()
 pub live is_loading = @stored.is_loading
 pub live has_failed = @stored.has_failed or @stored.is_unavailable
 
+// Fetches are numbered, so that a slow answer doesn't replace a newer one.
+var fetches = 0
+var stored_fetch = Map<Text, Int>()  // by quarter id
+
 // Returns false if the server couldn't be reached.
 pub fn fetch(quarter_id: Text) -> Bool {
+  @fetches += 1
+  number = @fetches
   contents = await Server.copies.of_quarter(quarter_id) catch e {
     if signal.is_outage(e) { signal.lose() }
     if e.kind is :not_found { @stored.remove(quarter_id) }
     return not signal.is_outage(e)
   }
 
+  if number < (@stored_fetch.get(quarter_id) else 0) { return true }
+  @stored_fetch[quarter_id] = number
   @stored.set(quarter_id, KeptQuarter { fetched_at: Clock.now(), contents })
   true
 }

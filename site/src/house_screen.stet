@@ -32,7 +32,6 @@ view HouseScreen(
   live fresh = Server.sheets.of_house(house_id)
   live kept = round.sheet(try kept_quarters.all.get(quarter_id)?.contents, house_id)
   live shown = if signal.is_lost { @kept else @fresh } else { @fresh else @kept }
-  live refused = refusal.of(@fresh.failure)
 
   task keep_news {
     restart on @fresh
@@ -40,11 +39,14 @@ view HouseScreen(
     if @fresh is not none and @fresh != @kept { kept_quarters.refresh(quarter_id) }
   }
 
-  if @refused is none and (@shown, @me else kept_quarters.me) is (some(sheet), some(reader)) {
+  // As a live value, this would stop the server from drawing the screen.
+  refused = refusal.of(@fresh.failure)
+
+  if refused is none and (@shown, @me else kept_quarters.me) is (some(sheet), some(reader)) {
     <NoSignal quarter_id={quarter_id}/>
     <Sheet author_id={reader.id} sheet={sheet}/>
   } else {
-    <NothingYet refused={@refused}/>
+    <NothingYet refused={refused}/>
   }
 }
 

@@ -1,7 +1,8 @@
 #!/usr/bin/env python3
 """Has four people survey a quarter of 300 houses through the built server.
 
-They file at the same time, and then correct, withdraw, choose, repair and doubt repairs at random.
+Their phones send a round's reports at the same time. Then they correct, withdraw, choose, repair and
+doubt repairs at random, while the phones send late copies, changes and discards.
 Every wall, the repair list, the duplicates and the visits are compared with a plain model of NOTES.md
 as they go, after the server is killed, and in the next year's survey.
 """
@@ -10,6 +11,7 @@ import concurrent.futures
 import copy
 import csv
 import datetime
+import functools
 import http.client
 import json
 import os
@@ -65,6 +67,10 @@ class Person:
 
     def sign_in(self):
         self.call("account/sign_in", email=self.email, password=PASSWORD)
+
+    @functools.cached_property
+    def id(self):
+        return self.call("account/me")["id"]
 
     def call(self, export, refusal=None, **arguments):
         status, body = self.request("POST", f"/_calls/{export}", json.dumps(arguments))
@@ -184,6 +190,16 @@ class Wall:
         return not self.is_repaired() and any("severe" in it.grades.values() for it in self.damage())
 
 
+class Kept:
+    """A report on a phone. `left` is the saved Report as this last left it."""
+
+    def __init__(self, person, face, report):
+        self.person, self.face, self.left, self.is_discarded = person, face, report, False
+        self.sent = {"id": str(uuid.uuid4()), "version": 1, "author_id": person.id, "face": face.id}
+        self.sent |= {"observation": report.observation, "written": "2020-01-01"}
+        self.copies = [self.sent]
+
+
 class Quarter:
     def __init__(self, name, columns, rows):
         # Its replastering is today, so that the next survey can be opened. Midnight mustn't come first.
@@ -194,6 +210,7 @@ class Quarter:
         self.id = mason.call("quarters/add", details=self.details)
         self.numbers, self.walls = {}, {}  # by house id, and by wall id
         self.presses = []  # each "Still damaged" that has been sent, after its author
+        self.kept = []  # each report that a phone has sent, in any year
 
         numbers = rng.sample(range(1, 1000), columns * rows)
         grid = {(x, y): self.add_house(x, y, numbers.pop()) for y in range(rows) for x in range(columns)}
@@ -248,11 +265,14 @@ def visit_houses(quarter):
         for face in quarter.faces():
             if face.house in houses and rng.random() < 0.9:
                 face.reports[person] = Report()
+                quarter.kept.append(Kept(person, face, face.reports[person]))
 
     def send_reports(person):
-        for face in quarter.faces():
-            if report := face.reports.get(person):
-                report.id = person.call("reports/file", face=face.id, observation=report.observation)
+        for kept in quarter.kept:
+            if kept.person is person and kept.left.id is None:
+                person.call("arrivals/report", sent=kept.sent)
+                saved = person.call("sheets/of_wall", id=kept.face.id["wall_id"])[kept.face.id["side"]]["reports"]
+                [kept.left.id] = [it["id"] for it in saved if it["is_mine"]]
 
     with concurrent.futures.ThreadPoolExecutor(len(team)) as pool:
         list(pool.map(send_reports, team))
@@ -293,6 +313,43 @@ def withdraw(face):
         return "duplicate's withdrawal" if person is author else "another's withdrawal"
     del face.reports[author]
     return "withdrawal"
+
+
+def send_copy(quarter, kept):
+    kept.person.call("arrivals/report", "invalid" if kept.is_discarded else None, sent=rng.choice(kept.copies))
+    own = kept.face.reports.get(kept.person)
+    return "copy" if own is kept.left else "copy after a correction" if own else "copy after a withdrawal"
+
+
+def send_change(quarter, kept):
+    own, new = kept.face.reports.get(kept.person), Report(kept.left.id)
+    if own and own.observation == new.observation:
+        return "empty change"
+    is_taken = own is kept.left and not kept.is_discarded and kept.face.id["year"] == quarter.year
+    kept.sent = kept.sent | {"version": kept.sent["version"] + 1, "observation": new.observation}
+    kept.person.call("arrivals/report", None if is_taken else "invalid", sent=kept.sent)
+    if not is_taken:
+        return "refused change"
+    kept.face.reports[kept.person], kept.face.kept, kept.left = new, None, new
+    kept.copies.append(kept.sent)
+    return "change"
+
+
+def send_discard(quarter, kept):
+    reports = kept.face.reports
+    is_saved = not kept.is_discarded and any(it.id == kept.left.id for it in reports.values())
+    may_go = is_saved and list(reports.values()) == [kept.left] and kept.face.id["year"] == quarter.year
+    assert kept.person.call("arrivals/discard", id=kept.sent["id"]) == (may_go or not is_saved)
+    kept.is_discarded = True
+    if may_go:
+        reports.clear()
+    return "discard" if may_go else "discard that stays" if is_saved else "needless discard"
+
+
+def send_late(quarter, count):
+    for _ in range(count):
+        send = rng.choices([send_copy, send_change, send_discard], [6, 3, 1])[0]
+        happened[send(quarter, rng.choice(quarter.kept))] += 1
 
 
 def change_reports(quarter, count):
@@ -434,9 +491,19 @@ def check_visits(quarter):
         assert worries == sorted(worries, reverse=True), visit
 
 
+def check_copy(quarter):
+    walls = quarter.read("copies/of_quarter")["walls"]
+    assert sorted(it["shown"]["id"] for it in walls) == sorted(quarter.walls)
+    for copied in walls:
+        wall = quarter.walls[copied["shown"]["id"]]
+        check_wall(copied["shown"], wall)
+        for side, face in zip(["near", "far"], wall.faces):
+            assert {it["id"] for it in copied[side]["reports"]} == {it.id for it in face.reports.values()}
+
+
 def check(*quarters):
     for quarter in quarters:
-        for check_part in [check_walls, check_duplicates, check_repairs, check_visits]:
+        for check_part in [check_walls, check_duplicates, check_repairs, check_visits, check_copy]:
             check_part(quarter)
 
 
@@ -448,6 +515,7 @@ def survey(quarter, rounds):
         doubt_some(quarter)
         check(quarter)
         change_reports(quarter, len(quarter.walls) // 2)
+        send_late(quarter, len(quarter.walls) // 4)
         check(quarter)
 
 
@@ -481,6 +549,8 @@ for case in [
     *["report", "same report", "second report", "report after a choice"],
     *["correction", "empty correction", "another's correction", "correction after a choice"],
     *["withdrawal", "duplicate's withdrawal", "another's withdrawal"],
+    *["copy", "copy after a correction", "copy after a withdrawal"],
+    *["change", "refused change", "discard", "discard that stays"],
     *["choice", "changed choice", "kept and then corrected"],
     *["repair", "undone repair", "repair after news", "still damaged"],
     *["carried", "carried and repaired"],

@@ -7,6 +7,7 @@ import server/backend { After, Tx, User }
 import server/backend_uploads { SavedFile }
 import ./access
 import ./photos
+import ./reports
 import ./rows { Delay, FaceId, Filed, Observation, Report }
 import ./state { State }
 
@@ -29,6 +30,44 @@ pub data SentReport is Json {
 }
 
 export mutation report(_user: User, edit db: State, edit tx: Tx, sent: SentReport) {
+  spec receipt = (old db).receipts.row((old tx.user_id, sent.id))
+  spec is_copy = receipt is some(:report(filed)) and sent.version <= filed.version
+
+  // The phone lets go of a report when this succeeds, so by then it has to have been saved.
+  claim if succeeds { sent.author_id == tx.user_id }
+  claim if succeeds and not is_copy {
+    db.receipts.row((tx.user_id, sent.id)) is some(:report(filed))
+      and filed.version == sent.version
+      and db.reports.row(filed.report_id) is some(saved)
+      and saved.face == sent.face
+      and saved.author == :member(sent.author_id)
+      and saved.observation == sent.observation
+  }
+
+  claim if is_copy and sent.author_id == old tx.user_id { succeeds and identical(db, old db) }
+  claim if receipt is some(:discarded) { fails }
+
+  // The harms to rule out are that it adds a second report or brings one back, and that it replaces
+  // something that she hadn't seen.
+  claim if succeeds and receipt is not none {
+    every id: Text { db.reports.has(id) == (old db).reports.has(id) }
+  }
+
+  claim if succeeds {
+    every id: Text {
+      if (old db).reports.row(id) is some(was) and db.reports.row(id) != was {
+        sent.corrects == Revision { report_id: id, number: was.revision }
+          or (receipt is some(:report(filed))
+            and filed.report_id == id
+            and filed.revision == was.revision)
+      }
+    }
+  }
+
+  // Whatever the phone's clock said, a first report on a listed wall in the open year is accepted.
+  spec is_first = receipt is none and sent.corrects is none and sent.author_id == old tx.user_id
+  claim if is_first and reports.may_file(old db, sent.author_id, sent.face) { succeeds }
+
   access.check_sender(tx, sent.author_id)
   earlier: Filed? = match access.receipt(db, tx, sent.id) {
     none => none
@@ -39,7 +78,7 @@ export mutation report(_user: User, edit db: State, edit tx: Tx, sent: SentRepor
   quarter_id = access.wall(db, sent.face.wall_id).quarter_id
   access.check_open(db, quarter_id, sent.face.year)
   filed = if access.reports(db, sent.face).first_where(it => it.1.is_by(tx.user_id)) is some(own) {
-    revise(edit db, tx.now, sent, earlier, own.0, own.1)
+    revise(edit db, tx.now, sent, earlier, own.0, access.own_report(db, tx, own.0))
   } else {
     if earlier is not none or sent.corrects is not none {
       fail calls.invalid("You've withdrawn the report that this would change.")
@@ -103,6 +142,16 @@ data ArrivedPhoto { sent: SentPhoto, saved_id: Text, file: calls.Upload<8_000_00
 
 ArrivedPhoto is backend_uploads.Change {
   fn save(self, _user: User, edit db: State, edit tx: Tx, file: SavedFile) {
+    claim if succeeds {
+      @sent.author_id == tx.user_id and db.receipts.has((tx.user_id, @sent.id))
+    }
+
+    claim if (old db).receipts.has((old tx.user_id, @sent.id)) { identical(db, old db) }
+    claim if succeeds and not (old db).receipts.has((tx.user_id, @sent.id)) {
+      saved_id(old db, tx, @sent.report) is some(report_id)
+        and db.photos.has((report_id, @saved_id))
+    }
+
     access.check_sender(tx, @sent.author_id)
     if access.receipt(db, tx, @sent.id) is not none { return }
 
@@ -136,6 +185,17 @@ export mutation photo(
 // A phone can't tell whether what she discards has arrived, or is still on its way. This sees to
 // both, and returns false if it has arrived and has to stay.
 export mutation discard(_user: User, edit db: State, edit tx: Tx, id: PhoneId) -> Bool {
+  claim succeeds and db.receipts.row((tx.user_id, id)) == some(:discarded)
+
+  // It withdraws only the report that was saved under that id, and only as that left it.
+  claim every report_id: Text {
+    if (old db).reports.row(report_id) is some(was) and db.reports.row(report_id) != was {
+      (old db).receipts.row((tx.user_id, id)) is some(:report(filed))
+        and filed.is_origin
+        and (filed.report_id, filed.revision) == (report_id, was.revision)
+    }
+  }
+
   receipt = access.receipt(db, tx, id) else :discarded
   db.receipts.put((tx.user_id, id), :discarded)
   match receipt {

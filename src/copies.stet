@@ -2,6 +2,7 @@
 import json { Json }
 import server/backend { Now, User }
 import ../share/due { DueFace }
+import ./access
 import ./account { Me }
 import ./errands { ShownErrand }
 import ./houses { ShownHouse }
@@ -24,6 +25,16 @@ pub data QuarterCopy is Json {
 }
 
 export query of_quarter(user: User, db: State, now: Now, quarter_id: Text) -> QuarterCopy {
+  claim if succeeds and db.is_valid() {
+    every wall in result.walls { wall.shown.is_current_in(db, quarter_id) }
+  }
+
+  claim if succeeds {
+    every wall in result.walls {
+      wall.near.is_fit_for(db, user) and wall.far.is_fit_for(db, user)
+    }
+  }
+
   QuarterCopy {
     me: account.me(user, db),
     quarter: quarters.one(user, db, now, quarter_id),
@@ -38,6 +49,15 @@ export query of_quarter(user: User, db: State, now: Now, quarter_id: Text) -> Qu
 }
 
 fn CopiedFace.new(db: State, user: User, wall: ShownWall, face: ShownFace) -> CopiedFace {
+  claim result.is_fit_for(db, user)
+
   sheet = sheets.face_sheet(db, user, wall, face)
   CopiedFace { reports: sheet.reports, kept: sheet.kept, due: sheet.due }
+}
+
+// Says that it names no photo that this person may not see.
+spec fn CopiedFace.is_fit_for(self, db: State, user: User) -> Bool {
+  every report in @reports {
+    every id in report.photo_ids { access.may_see_photo(db, user, report.id, id) }
+  }
 }

@@ -47,7 +47,7 @@ export mutation file(
 }
 
 // Says that it's a listed wall's face in the open year, on which this person has no report yet.
-spec fn may_file(db: State, user_id: Text, face: FaceId) -> Bool {
+pub spec fn may_file(db: State, user_id: Text, face: FaceId) -> Bool {
   wall = db.walls.row(face.wall_id) else return false
   quarter = db.quarters.row(wall.quarter_id) else return false
   quarter.replastering.year == face.year and every id: Text {

@@ -102,8 +102,8 @@ pub State is saved_state.Stored {
     proved require kept_walls
 
     // Without its receipt, a late copy would be taken for news.
-    receipts_stay = after.receipts.all_changes(before.receipts, ((sender_id, _), _, saved) => {
-      sender_id == tx.user_id and saved is not none
+    receipts_stay = after.receipts.all_changes(before.receipts, ((sender_id, _), was, now) => {
+      sender_id == tx.user_id and moves_on(was, now)
     })
 
     kept_receipts = tx.keeps_rule("a receipt is its sender's, and stays", receipts_stay)
@@ -152,6 +152,15 @@ fn State.has_valid_walls(self) -> Bool {
   }
 
   true
+}
+
+// A receipt can only give way to one for a later version, or to a discard.
+fn moves_on(was: Receipt?, now: Receipt?) -> Bool {
+  match (was, now) {
+    (none, _) | (_, some(:discarded)) => true
+    (some(:report(earlier)), some(:report(later))) => earlier.version < later.version
+    else => false
+  }
 }
 
 fn reports_are_signed(before: State, after: State, user_id: Text, is_head_mason: Bool) -> Bool {

@@ -3,7 +3,7 @@
 import server/attachments { fake_file }
 import ../share/findings { Findings, no_damage }
 import ./quarters { day }
-import ./rows { Author, Observation, Side }
+import ./rows { Author, Filed, Observation, Side }
 
 const shared_wall = Wall { quarter_id: "q", house_id: "a", beyond: :house("b") }
 
@@ -269,6 +269,10 @@ test "a repair may also cover what was kept on its own wall, as it read then" {
   }
 }
 
+fn filed(version: Int) -> Receipt {
+  :report(Filed { version, report_id: "alone", revision: 1, is_origin: true })
+}
+
 test "a receipt is its sender's, and stays" {
   rule = "a receipt is its sender's, and stays"
   expect broken_rule("awa", db => db.receipts.put(("awa", "1"), :discarded)) == ""
@@ -277,4 +281,9 @@ test "a receipt is its sender's, and stays" {
   var before = sample_state()
   before.receipts.insert(("awa", "1"), :discarded)
   expect broken_rule_from(before, "awa", db => db.receipts.remove(("awa", "1"))) == rule
+  expect broken_rule_from(before, "awa", db => db.receipts.put(("awa", "1"), filed(1))) == rule
+
+  before.receipts.put(("awa", "1"), filed(2))
+  expect broken_rule_from(before, "awa", db => db.receipts.put(("awa", "1"), filed(1))) == rule
+  expect broken_rule_from(before, "awa", db => db.receipts.put(("awa", "1"), filed(3))) == ""
 }

@@ -88,6 +88,13 @@ pub fn Unsent.photos_waiting_on(self, face: FaceId) -> Int {
 }
 
 pub fn Unsent.next_photo(self) -> UnsentPhoto? {
+  // Reports go first, and a photo never goes while its own is still on the phone.
+  claim if result is some(photo) {
+    photo.refusal is none and every it in @reports {
+      it.refusal is not none and photo.sent.report != :kept(it.sent.id)
+    }
+  }
+
   if @has_work() { return none }
   @photos.first_where(it => not @is_stopped(it))
 }

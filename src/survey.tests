@@ -1,6 +1,6 @@
 import calls { Edit }
 import test_tabs { BrowserTab, css }
-import server/scenarios { becomes_true }
+import server/scenarios { becomes_true, wait }
 import ../share/findings { no_damage }
 import ../share/plots { Plot }
 import ./account { head_mason }
@@ -107,6 +107,37 @@ test "every screen fits a phone or a tablet, even with the longest names"
       address: Text = "/quarters/{street.quarter}{screen}"
       tab.visit(address)
       expect tab.is_visible("Overview") and not tab.overflows_horizontally(css("html"))
+    }
+  })
+}
+
+test "the screens with no signal fit a phone, even with the longest names"
+    with scenarios, test_tabs {
+  set_time_limit(2m)
+  play(() => {
+    mason = head_mason()
+    street = add_street(mason, "Q".repeat(60))
+    house_id = add_house(mason, street.quarter, 4, "M".repeat(60))
+    _ = mason.send(Server.walls.add(street.maiga, :house(house_id)))
+    sheet: Text = "/quarters/{street.quarter}/visits/{house_id}"
+    tab = mason.open_tab(sheet)
+    tab.resize(360, 740)
+    wait(2s)
+    tab.set_network(:offline)
+    for step in [
+      "Inspect: Wall shared with 3 Maïga",
+      "Cracks: Severe",
+      "Damp: None",
+      "Lean: None",
+      "Save report",
+    ] {
+      tab.click(step)
+    }
+
+    for address in [sheet, "/unsent", "/"] {
+      tab.visit(address)
+      wait(5s)
+      expect tab.is_visible("1 report unsent") and not tab.overflows_horizontally(css("html"))
     }
   })
 }

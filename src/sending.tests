@@ -133,6 +133,20 @@ test "a phone that can't keep a report says so, or sends it if it can" with scen
   })
 }
 
+test "a phone that can't keep a report says so, if it finds only then that there's no signal"
+    with scenarios, test_tabs {
+  play(() => {
+    row = add_row(head_mason())
+    tab = surveyor("Awa").open_tab(row.at("/visits/{row.house(1)}"))
+    tab.set_storage_full(true)
+    kill()
+    inspect(tab, 2, ["Cracks: Serious"])
+    wait(40s)
+    start([])
+    expect becomes_true(1m, () => tab.has_text(css("dialog"), "This phone couldn't keep that"))
+  })
+}
+
 test "with no signal, a report still has to answer every question" with scenarios, test_tabs {
   play(() => {
     row = add_row(head_mason())

@@ -28,7 +28,10 @@ pub view NewReport(author_id: Text, face: FaceId, place: Whereabouts, on.close) 
 
     // A phone that can't keep it can still send it at once.
     if signal.is_lost { fail outbox.not_kept() }
-    _ = await Server.reports.file(face, observation)
+    _ = await Server.reports.file(face, observation) catch e {
+      fail if e.kind is :unreachable { outbox.not_kept() } else { e }
+    }
+
     toasts.show("Your report is saved.", kind: :success)
   }
 

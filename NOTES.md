@@ -50,7 +50,7 @@ None.
 - While she has no signal or a report is waiting, her Visits is ranked as if her waiting reports had arrived. The sheets count those faces as inspected, and the neighbor's tells of the damage.
 - A report that was written on an earlier day than it arrived shows both days, and still does after a correction. The first is the phone's day in Mali when she first saved it.
 - A report is "Not accepted" if its wall is gone, its year has closed, or she already has a different report on that face. It stays on her phone with its photos and the reason, and so does a refused photo. Neither holds up the rest, or counts in her Visits. The form that closes a year warns of this.
-- She can discard such a report. If she has another on that face in its year, she can send it as a correction of that one, as she was shown it. If the wall is listed and she has none there in the open year, she can begin one from its answers, which is dated that day. Either way its photos go with it.
+- She can discard such a report. If she has another on that face in its year, she can send it as a correction of that one, as she was shown it, which needs a connection. If the wall is listed and she has none there in the open year, she can begin one from its answers, which is dated that day. Either way its photos go with it.
 - A report is half-told when it shows damage and nobody has inspected the other face.
 - Left, right and "this side" are those of the house or lane that a finding is listed under. So where a house's sheet tells of damage on the other side, it turns that round for the surveyor who is reading.
 - A house's score is the sum of the worry of every half-told report that a visit would complete, and the Visits list has the highest first. Ties go to the one that completes more reports, then to the one with more faces left, and then to the lower number. A house that was only partly surveyed stays in the list.

@@ -138,6 +138,7 @@ test "a phone that can't keep a report says so, if it finds only then that there
   play(() => {
     row = add_row(head_mason())
     tab = surveyor("Awa").open_tab(row.at("/visits/{row.house(1)}"))
+    tab.resize(390, 1200)
     tab.set_storage_full(true)
     kill()
     inspect(tab, 2, ["Cracks: Serious"])

@@ -6,6 +6,7 @@ import ./account { head_mason, mailed_code, signed_in }
 import ./arrivals { SentPhoto, deliver, deliver_photo, kept, photo_of }
 import ./duplicates { look }
 import ./main { play }
+import ./moves { move_to }
 import ./people { invited, surveyor }
 import ./photos { picture }
 import ./repairs { first_job, mark_first }
@@ -126,7 +127,9 @@ fn set_up_users(name: Str) -> Customer {
   mark_first(mason, street.quarter, true)
   user.send(Server.reports.still_damaged(press_of(user, street.cisse_toure)))
   mark_first(mason, street.quarter, true)
-  take_back(user, report(user, street.maiga_lane, :near, cracked(:slight)), cracked(:slight))
+  stray = report(user, street.toure_maiga, :far, cracked(:slight))
+  move_to(user, stray, street.maiga_lane, :near)
+  take_back(user, stray, cracked(:slight))
   send_every_answer(user, street.maiga_lane)
   sent = kept(user, street.toure_maiga, cracked(:slight))
   deliver(user, sent)

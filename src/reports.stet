@@ -1,4 +1,4 @@
-// Filing, correcting and withdrawing one's own report on a face.
+// Filing, correcting, moving and withdrawing one's own report on a face.
 import calls { Edit, Seen }
 import json { Json }
 import server/backend { Tx, User }
@@ -114,6 +114,72 @@ export mutation still_damaged(
   db.reports.put(report_id, saved.corrected(saved.observation, tx.now))
 }
 
+// A report as its author saw it when she chose to move it. Its face alone wouldn't do, since it may
+// have been moved away and back since.
+pub data MovingReport { report_id: Text, revision: Int }
+
+// The report keeps its id, which is how its photos and its phone's receipts find it. It gets a new
+// revision, so no repair or choice on its new face has allowed for it.
+export mutation move(
+  _user: User,
+  edit db: State,
+  edit tx: Tx,
+  seen: Seen<MovingReport>,
+  to: FaceId,
+) {
+  spec id = seen.value.report_id
+  claim succeeds == may_move(old db, old tx.user_id, seen.value, to)
+  claim if succeeds {
+    (old db).reports.row(id) is some(was)
+      and db.reports.row(id)
+        == Report { ..was, face: to, revision: was.revision + 1, saved_at: tx.now }
+  }
+
+  // The harms to rule out are that it loses or doubles a report or a photo, and that a copy of it
+  // arrives late and undoes what she has done since.
+  claim identical(db, State { ..old db, reports: db.reports })
+  claim every other: Text {
+    db.reports.has(other) == (old db).reports.has(other)
+      and (other == id or db.reports.row(other) == (old db).reports.row(other))
+  }
+
+  claim if (old db).reports.row(id)?.revision != seen.value.revision { fails }
+  claim if fails { identical(db, old db) }
+
+  report_id = seen.value.report_id
+  saved = access.own_report(db, tx, report_id)
+  if saved.face == to { fail calls.invalid("This report is already on that face.") }
+  seen.check_unchanged(
+    MovingReport { report_id, revision: saved.revision },
+    message: "This report has been corrected or moved meanwhile. Cancel, and look at it again.",
+  )
+  check_no_duplicate(db, saved.face)
+  if access.wall(db, to.wall_id).quarter_id != saved.quarter_id {
+    fail calls.invalid("A report can only be moved within its quarter.")
+  }
+
+  access.check_open(db, saved.quarter_id, to.year)
+  if access.reports(db, to).any(it => it.1.is_by(tx.user_id)) {
+    fail calls.invalid("You already have a report on that face.")
+  }
+
+  db.reports.put(report_id, Report { ..saved.corrected(saved.observation, tx.now), face: to })
+}
+
+// Says that it's this person's report as it now reads, that it's alone on its face, and that she
+// could file one on the other face, which is in the same quarter and year.
+spec fn may_move(db: State, user_id: Text, seen: MovingReport, to: FaceId) -> Bool {
+  report = db.reports.row(seen.report_id) else return false
+  report.author == :member(user_id)
+    and report.revision == seen.revision
+    and (every id: Text {
+      id == seen.report_id or db.reports.row(id)?.face != report.face
+    })
+    and may_file(db, user_id, to)
+    and db.walls.row(to.wall_id)?.quarter_id == report.quarter_id
+    and to.year == report.face.year
+}
+
 export mutation withdraw(
   _user: User,
   edit db: State,
@@ -123,12 +189,16 @@ export mutation withdraw(
 ) {
   saved = access.own_report(db, tx, id)
   seen.check_unchanged(saved.observation)
-  if db.report_count(saved.face) > 1 {
+  check_no_duplicate(db, saved.face)
+  db.reports.remove(id)
+  _ = db.photos.remove_range(:under(id))
+}
+
+// To take one of two reports off a face would be to choose the other.
+fn check_no_duplicate(db: State, face: FaceId) {
+  if db.report_count(face) > 1 {
     fail calls.forbidden(
       "Someone else has reported on this face too, and only the head mason chooses between duplicates."
     )
   }
-
-  db.reports.remove(id)
-  _ = db.photos.remove_range(:under(id))
 }

@@ -8,6 +8,7 @@ import ./arrivals { deliver, deliver_photo, kept, photo_of }
 import ./duplicates { look }
 import ./houses { HouseDetails, add_house }
 import ./main { play }
+import ./moves { move_to }
 import ./people { surveyor }
 import ./photos { picture }
 import ./quarters { QuarterDetails, add_quarter, day }
@@ -36,7 +37,8 @@ fn set_up_team(name: Str) -> Customer {
   (mason, user) = (head_mason(), surveyor(name))
   street = add_street(mason, "Quarter {name}")
   take_back(user, report(user, street.maiga_lane, :far, no_damage), no_damage)
-  id = report(user, street.cisse_toure, :near, cracked(:slight))
+  id = report(user, street.toure_maiga, :far, cracked(:slight))
+  move_to(user, id, street.cisse_toure, :near)
   amend(user, id, cracked(:slight), cracked(:severe))
   _ = report(mason, street.cisse_toure, :near, no_damage)
   mason.send(Server.duplicates.choose(look(mason, street), id))

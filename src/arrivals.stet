@@ -64,6 +64,11 @@ export mutation report(_user: User, edit db: State, edit tx: Tx, sent: SentRepor
     }
   }
 
+  // Nor does it put a report back on a face that she has moved it from.
+  claim every id: Text {
+    if (old db).reports.row(id) is some(was) { db.reports.row(id)?.face == was.face }
+  }
+
   // Whatever the phone's clock said, a first report on a listed wall in the open year is accepted.
   spec is_first = receipt is none and sent.corrects is none and sent.author_id == old tx.user_id
   claim if is_first and reports.may_file(old db, sent.author_id, sent.face) { succeeds }
@@ -80,8 +85,9 @@ export mutation report(_user: User, edit db: State, edit tx: Tx, sent: SentRepor
   filed = if access.reports(db, sent.face).first_where(it => it.1.is_by(tx.user_id)) is some(own) {
     revise(edit db, tx.now, sent, earlier, own.0, access.own_report(db, tx, own.0))
   } else {
-    if earlier is not none or sent.corrects is not none {
-      fail calls.invalid("You've withdrawn the report that this would change.")
+    if (earlier?.report_id else sent.corrects?.report_id) is some(report_id) {
+      done = if db.reports.has(report_id) { "moved" } else { "withdrawn" }
+      fail calls.invalid("You've {done} the report that this would change.")
     }
 
     add(edit db, edit tx, sent, quarter_id)

@@ -32,7 +32,7 @@ pub fn kept(
 
 pub fn deliver(client: TestClient, sent: SentReport) { client.send(Server.arrivals.report(sent)) }
 
-fn changed(sent: SentReport, findings: Findings) -> SentReport {
+pub fn changed(sent: SentReport, findings: Findings) -> SentReport {
   SentReport { ..sent, version: sent.version + 1, observation: Observation { findings } }
 }
 

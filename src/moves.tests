@@ -2,10 +2,14 @@
 // one in house 2.
 import calls { Seen }
 import tasks
-import server/scenarios { TestClient, anonymous, kill, move_clock, start }
+import test_tabs { css }
+import server/scenarios { TestClient, anonymous, kill, move_clock, start, wait }
 import ../share/findings { Findings, Grade, no_damage }
 import ./account { head_mason }
-import ./arrivals { close_year_today, deliver, kept, reports_on }
+import ./arrivals {
+  Revision, SentReport, changed, close_year_today, deliver, deliver_photo, kept, photo_of,
+  reports_on,
+}
 import ./duplicates
 import ./main { play }
 import ./people { surveyor }
@@ -233,5 +237,47 @@ test "of moves that race for one report or one face, each report ends up in one 
           ["Awa on 5 E / 6 F from 5 E: 4", "Awa on 6 F / 7 G from 6 F: 1"]
         }
     })
+  })
+}
+
+// ## What arrives after a move
+
+test "a phone's late copy, change or discard leaves a moved report where it is, with its photos"
+    with scenarios {
+  play(() => {
+    (row, awa) = (add_row(head_mason()), surveyor("Awa"))
+    sent = kept(awa, row.wall(1), cracked(:serious))
+    deliver(awa, sent)
+    deliver_photo(awa, photo_of(sent, "before"))
+    report_id = copy reports_on(awa, row.wall(1))[0].id
+    move_to(awa, report_id, row.wall(2), :near)
+
+    deliver(awa, sent)
+    for id in ["before", "after", "after"] { deliver_photo(awa, photo_of(sent, id)) }
+    correction = SentReport { ..sent, id: "two", corrects: Revision { report_id, number: 1 } }
+    for late in [changed(sent, no_damage), correction] {
+      expect deliver(awa, late) fails e
+        and e.message == "You've moved the report that this would change."
+    }
+
+    expect not awa.send(Server.arrivals.discard(sent.id))
+    expect read_reports(awa, row) == ["Awa on 2 B / 3 C from 2 B: 4"]
+    expect reports_on(awa, row.wall(2))[0].photo_ids.size == 2
+  })
+}
+
+test "a late withdrawal doesn't take a report off the face that it was moved to"
+    with scenarios, test_tabs {
+  play(() => {
+    (row, awa) = (add_row(head_mason()), surveyor("Awa"))
+    id = report(awa, row.wall(1), :near, cracked(:serious))
+    tab = awa.open_tab(row.at("/visits/{row.house(1)}"))
+    tab.click("Withdraw: Wall shared with 2 B")
+    tab.set_network(:late_request(2s), only: "reports/withdraw")
+    tab.click("Withdraw it")
+    move_to(awa, id, row.wall(2), :near)
+    wait(5s)
+    expect read_reports(awa, row) == ["Awa on 2 B / 3 C from 2 B: 4"]
+    expect tab.has_text(css("body"), "This report has been moved to another face.")
   })
 }

@@ -65,6 +65,7 @@ export mutation correct(
   change: Edit<Observation>,
 ) -> Observation {
   claim if succeeds { db.reports.row(id)?.observation == result }
+  claim db.reports.row(id)?.face == (old db).reports.row(id)?.face
 
   saved = access.own_report(db, tx, id)
   observation = change.over(saved.observation)
@@ -180,15 +181,24 @@ spec fn may_move(db: State, user_id: Text, seen: MovingReport, to: FaceId) -> Bo
     and to.year == report.face.year
 }
 
+// `from` is the face that she saw it on, which a page from an earlier release doesn't say.
 export mutation withdraw(
   _user: User,
   edit db: State,
   edit tx: Tx,
   id: Text,
   seen: Seen<Observation>,
+  from: FaceId? = none,
 ) {
+  // The harm to rule out is that she takes it off the wrong wall, when it's now on the right one.
+  claim if succeeds and from is some(face) { (old db).reports.row(id)?.face == face }
+
   saved = access.own_report(db, tx, id)
   seen.check_unchanged(saved.observation)
+  if from is some(face) and face != saved.face {
+    fail calls.invalid("This report has been moved to another face.")
+  }
+
   check_no_duplicate(db, saved.face)
   db.reports.remove(id)
   _ = db.photos.remove_range(:under(id))

@@ -6,6 +6,7 @@ import ../../src/account
 import ../../src/arrivals { ReportRef }
 import ../../src/houses { ShownHouse }
 import ../../src/reports { RepairedReport }
+import ../../src/rows { FaceId }
 import ../../src/sheets { FaceSheet, HouseSheet, ShownReport }
 import ../../src/survey { ShownFace }
 import ./badges { RepairedBadge, VerdictBadge }
@@ -133,7 +134,7 @@ view FaceCard(author_id: Text, house: ShownHouse, sheet: FaceSheet) {
     for report in sheet.reports {
       <ReportCard report={report}>
         if report.is_mine {
-          <OwnButtons title={@title} report={report} may_withdraw={sheet.reports.size == 1}/>
+          <OwnButtons title={@title} face={sheet.face.id} report={report} may_withdraw={sheet.reports.size == 1}/>
         }
       </ReportCard>
     }
@@ -188,7 +189,7 @@ view FaceCard(author_id: Text, house: ShownHouse, sheet: FaceSheet) {
   }
 }
 
-view OwnButtons(title: Str, report: ShownReport, may_withdraw: Bool) {
+view OwnButtons(title: Str, face: FaceId, report: ShownReport, may_withdraw: Bool) {
   live decision = calls.deciding_on(report.observation)
   var is_editing = false
 
@@ -202,7 +203,7 @@ view OwnButtons(title: Str, report: ShownReport, may_withdraw: Bool) {
       accept: "Withdraw it",
       is_destructive: true,
     ) {
-      await Server.reports.withdraw(report.id, @decision.seen)
+      await Server.reports.withdraw(report.id, @decision.seen, from: face)
     }
   }
 

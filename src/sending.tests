@@ -17,7 +17,7 @@ import ./survey { ShownWall }
 import ./walls { Row, add_row }
 import ./repairs
 
-fn name_of(number: Int) -> Text { "{number} {"ABCDEFGH"[number - 1..number]}" }
+pub fn name_of(number: Int) -> Text { "{number} {"ABCDEFGH"[number - 1..number]}" }
 
 pub fn open_house(tab: BrowserTab, row: Row, number: Int) {
   tab.visit(row.at("/visits/{row.house(number)}"))

@@ -8,10 +8,11 @@ import ../../src/houses { ShownHouse }
 import ../../src/reports { RepairedReport }
 import ../../src/rows { FaceId }
 import ../../src/sheets { FaceSheet, HouseSheet, ShownReport }
-import ../../src/survey { ShownFace }
 import ./badges { RepairedBadge, VerdictBadge }
 import ./drawing { FaceDrawing }
+import ./face_names { other_face, place_of, title_of }
 import ./kept_quarters
+import ./move_form { MoveForm, Moving }
 import ./no_signal { NoSignal, NothingYet }
 import ./outbox
 import ./refusal
@@ -20,7 +21,6 @@ import ./report_form { NewReport, ReportEditor }
 import ./round
 import ./shell { QuarterShell }
 import ./signal
-import ./unsent { Whereabouts }
 import ./unsent_card { UnsentCard }
 import ./unsent_form { OpenForm, UnsentForm }
 import ./unsent_photos { AddPhotos, OwnReport, UnsentPhotos }
@@ -78,29 +78,9 @@ view Sheet(author_id: Text, sheet: HouseSheet) {
   </div>
 }
 
-// Names a face as someone who is in the house would.
-fn title_of(sheet: FaceSheet) -> Text {
-  is_near = sheet.face.id.side is :near
-  if sheet.wall.lane is some(compass) {
-    return "{if is_near { "Inside" } else { "Outside" }} of the {compass.name} wall"
-  }
-
-  "Wall shared with {other_face(sheet).label}"
-}
-
-fn other_face(sheet: FaceSheet) -> ShownFace {
-  if sheet.face.id.side is :near { sheet.wall.far } else { sheet.wall.near }
-}
-
 view FaceCard(author_id: Text, house: ShownHouse, sheet: FaceSheet) {
   live title = title_of(sheet)
-  live place = Whereabouts {
-    quarter_id: sheet.wall.quarter_id,
-    house_id: house.id,
-    house: house.name,
-    title: @title,
-  }
-
+  live place = place_of(house, sheet)
   live waiting = outbox.all.waiting_on(sheet.face.id)
   live saved = sheet.reports.first_where(it => it.is_mine)
   live own: ReportRef? = if @waiting is some(report) {
@@ -119,6 +99,13 @@ view FaceCard(author_id: Text, house: ShownHouse, sheet: FaceSheet) {
 
   var is_filing = false
   var open_form: OpenForm? = none
+  var moving: Moving? = none
+
+  fn begin_move(report: ShownReport) {
+    begun = Moving { report, face: sheet.face.id, place: @place }
+    begun.check()
+    @moving = begun
+  }
 
   <div class="card stack">
     <div class="heading">
@@ -134,7 +121,7 @@ view FaceCard(author_id: Text, house: ShownHouse, sheet: FaceSheet) {
     for report in sheet.reports {
       <ReportCard report={report}>
         if report.is_mine {
-          <OwnButtons title={@title} face={sheet.face.id} report={report} may_withdraw={sheet.reports.size == 1}/>
+          <OwnButtons title={@title} face={sheet.face.id} report={report} may_withdraw={sheet.reports.size == 1} on.move={begin_move(report)}/>
         }
       </ReportCard>
     }
@@ -179,6 +166,8 @@ view FaceCard(author_id: Text, house: ShownHouse, sheet: FaceSheet) {
     }
   </div>
   <UnsentForm open_form={edit @open_form}/>
+  // It's outside the report's card too, so that she's told why if that goes while it's open.
+  if @moving is some(moving) { <MoveForm moving={moving} on.close={@moving = none}/> }
   if @is_filing {
     <NewReport
       author_id={author_id}
@@ -189,7 +178,7 @@ view FaceCard(author_id: Text, house: ShownHouse, sheet: FaceSheet) {
   }
 }
 
-view OwnButtons(title: Str, face: FaceId, report: ShownReport, may_withdraw: Bool) {
+view OwnButtons(title: Str, face: FaceId, report: ShownReport, may_withdraw: Bool, on.move) {
   live decision = calls.deciding_on(report.observation)
   var is_editing = false
 
@@ -211,6 +200,7 @@ view OwnButtons(title: Str, face: FaceId, report: ShownReport, may_withdraw: Boo
     <button class="small" aria-label="Correct: {title}" on.click={@is_editing = true}>
       "Correct"
     </button>
+    <button class="small" aria-label="Move: {title}" on.click={on.move()}>"Move"</button>
     if report.repaired is some(repaired) { <StillDamaged title={title} repaired={repaired}/> }
     if may_withdraw {
       <button class="small ghost" aria-label="Withdraw: {title}" on.click={withdraw()}>

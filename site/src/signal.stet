@@ -81,8 +81,8 @@ pub fn is_outage(error: CallError) -> Bool { error.kind is :unreachable | :uncer
 pub fn lose() { @signal = :lost }
 
 // Refuses a change at once, where the call itself would keep her waiting for half a minute.
-pub fn check() {
+pub fn check(subject: Str = "This") {
   if @is_lost {
-    fail calls.unreachable("This needs a connection, and there's no signal.")
+    fail calls.unreachable("{subject} needs a connection, and there's no signal.")
   }
 }

@@ -17,7 +17,6 @@ import ./repairs { mark_first }
 import ./reports { MovingReport, amend, cracked, face_of, report }
 import ./rows { FaceId, Observation, Side }
 import ./sending { read_repairs, wall_of }
-import ./sheets
 import ./visits
 import ./walls { Row, add_row, add_street }
 import ./copies

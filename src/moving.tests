@@ -3,15 +3,17 @@ import test_tabs { BrowserTab, css }
 import server/scenarios { TestClient, becomes_true, wait }
 import ../share/findings { no_damage }
 import ./account { head_mason }
-import ./arrivals { close_year_today }
-import ./copies { read_visits }
+import ./arrivals { close_year_today, reports_on }
+import ./copies { read_visits, set_out }
 import ./houses { add_house }
 import ./main { play }
-import ./moves { damp, read_reports }
+import ./moves { damp, move_to, read_reports }
 import ./people { surveyor }
+import ./photos { picture }
 import ./reports { amend, cracked, report }
-import ./sending { inspect, name_of, open_house, read_repairs, unsent_note }
-import ./sending_photos { add_photo }
+import ./rows { Side }
+import ./sending { inspect, name_of, open_house, read_repairs, regain_signal, unsent_note }
+import ./sending_photos { add_photo, photo_counts }
 import ./walls { Row, add_row, add_street }
 import ./sheets
 
@@ -230,5 +232,52 @@ test "the form fits a phone, even with the longest names" with scenarios, test_t
     tab.click("Move: Inside of the east wall")
     tab.click("To: Wall shared with 4 {"M".repeat(60)}")
     expect not tab.overflows_horizontally(css("dialog"))
+  })
+}
+
+// ## Photos that are waiting
+
+test "waiting photos go with a moved report, and count toward its four" with scenarios, test_tabs {
+  set_time_limit(3m)
+  play(() => {
+    (row, awa) = (add_row(head_mason()), surveyor("Awa"))
+    tab = set_out(awa, row, "/visits/{row.house(1)}")
+
+    // The first names the report by the phone's id, and the second by the server's.
+    inspect(tab, 2, ["Cracks: Severe"])
+    add_photo(tab, "1 report and 1 photo unsent")
+    tab.set_network(:ok)
+    tab.set_network(:late_request(3m), only: "arrivals/photo")
+    expect becomes_true(1m, () => unsent_note(tab) == "1 photo unsent")
+    add_photo(tab, "2 photos unsent")
+    id = copy reports_on(awa, row.wall(1))[0].id
+    for _ in 0..2 { awa.send(Server.photos.add(id, picture())) }
+
+    (is_from_this_phone, side) = each((true, Side.near), (false, Side.far))
+    (house, neighbor) = if side is :near { (3, 4) } else { (4, 3) }
+    if is_from_this_phone {
+      pick(tab, 2, house, neighbor)
+      tab.click("Move report")
+    } else {
+      move_to(awa, id, row.wall(3), side)
+    }
+
+    expect becomes_true(10s, () => tab.count(css(".unsent-photo")) == 0)
+    tab.set_network(:offline)
+    tab.visit("/unsent")
+    expect tab.texts(css("h2, h2 + p"))
+      == [name_of(house), "Wall shared with {name_of(neighbor)} · 2027"]
+    tab.click(name_of(house))
+    expect tab.count(css(".unsent-photo")) == 2
+    add_photo(tab, "A report can have up to 4 photos. Remove one first.")
+
+    // The face that it left starts afresh.
+    open_house(tab, row, 1)
+    inspect(tab, 2, [])
+    regain_signal(tab)
+    wait(4m)
+    wall = awa.send(Server.sheets.of_wall(row.wall(3)))
+    expect (wall.near.reports + wall.far.reports).map(it => it.photo_ids.size) == [4]
+    expect photo_counts(awa, row, 1) == [0]
   })
 }

@@ -121,7 +121,13 @@ view FaceCard(author_id: Text, house: ShownHouse, sheet: FaceSheet) {
     for report in sheet.reports {
       <ReportCard report={report}>
         if report.is_mine {
-          <OwnButtons title={@title} face={sheet.face.id} report={report} may_withdraw={sheet.reports.size == 1} on.move={begin_move(report)}/>
+          <OwnButtons
+            title={@title}
+            face={sheet.face.id}
+            report={report}
+            may_withdraw={sheet.reports.size == 1}
+            on.move={begin_move(report)}
+          />
         }
       </ReportCard>
     }
@@ -166,6 +172,7 @@ view FaceCard(author_id: Text, house: ShownHouse, sheet: FaceSheet) {
     }
   </div>
   <UnsentForm open_form={edit @open_form}/>
+
   // It's outside the report's card too, so that she's told why if that goes while it's open.
   if @moving is some(moving) { <MoveForm moving={moving} on.close={@moving = none}/> }
   if @is_filing {

@@ -4,6 +4,7 @@ import storage
 import time
 import ../../src/copies { QuarterCopy }
 import ../../src/errands { ShownErrand }
+import ./outbox
 import ./signal
 
 pub data KeptQuarter is Json { fetched_at: Moment, contents: QuarterCopy }
@@ -36,6 +37,7 @@ pub fn fetch(quarter_id: Text) -> Bool {
 
   if number < (@stored_fetch.get(quarter_id) else 0) { return true }
   @stored_fetch[quarter_id] = number
+  outbox.follow_moves(@all.get(quarter_id)?.contents, contents)
   @stored.set(quarter_id, KeptQuarter { fetched_at: Clock.now(), contents })
   true
 }

@@ -42,6 +42,7 @@ pub view MoveForm(moving: Moving, on.close) {
       fail calls.invalid("You already have a report on that face, which is waiting to send.")
     }
 
+    // allow(unchecked-edit): `moving` is the report as she saw it, and no refresh changes that
     seen = Seen.of(MovingReport { report_id: moving.report.id, revision: moving.report.revision })
     await Server.reports.move(seen, to.face)
     kept_quarters.refresh(to.place.quarter_id)
@@ -74,7 +75,10 @@ pub view MoveForm(moving: Moving, on.close) {
               sheet={face}
               is_current={face.face.id == moving.face}
               is_chosen={face.face.id == @target?.face}
-              on.choose={@target = Target { face: face.face.id, place: place_of(shown.house, face) }}
+              on.choose={@target = Target {
+                face: face.face.id,
+                place: place_of(shown.house, face),
+              }}
             />
           }
           if shown.faces.is_empty() {
@@ -90,7 +94,9 @@ pub view MoveForm(moving: Moving, on.close) {
           "Someone else has reported on that face. Yours will be a duplicate, so you won't be able to move it again or withdraw it."
         </p>
       }
-      if signal.is_lost { <p class="alert warning">"No signal. Moving needs a connection."</p> }
+      if signal.is_lost {
+        <p class="alert warning">"No signal. Moving needs a connection."</p>
+      }
       <FormButtons submit="Move report" on.cancel={on.close()}/>
     </form>
   </FormDialog>

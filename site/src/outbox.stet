@@ -4,8 +4,10 @@ import calls { CallError }
 import json { Json }
 import storage
 import ../../src/arrivals { PhoneId, Revision, SentPhoto, SentReport }
+import ../../src/copies { QuarterCopy }
 import ../../src/rows { FaceId, Observation }
 import ./photo_files
+import ./round
 import ./unsent { Discard, Unsent, UnsentPhoto, UnsentReport, Whereabouts }
 
 const report_prefix = "outbox/report/"
@@ -97,6 +99,14 @@ pub fn add_photo(sent: SentPhoto, face: FaceId, place: Whereabouts, file: File) 
   if put_photo(UnsentPhoto { sent, face, place, number: read().next_number() }) { return true }
   forget_file(sent.id)
   false
+}
+
+// Lists each photo under the face that its report has been moved to, from this phone or another.
+// It's sent to its report either way.
+pub fn follow_moves(was: QuarterCopy?, now: QuarterCopy) {
+  for photo in read().photos_left() {
+    if round.after_move(photo, was, now) is some(moved) { _ = put_photo(moved) }
+  }
 }
 
 pub fn settle_photo(sent: SentPhoto, refusal: Text?) {

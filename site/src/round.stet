@@ -6,7 +6,8 @@ import ../../src/rows { FaceId }
 import ../../src/sheets { FaceSheet, HouseSheet }
 import ../../src/survey { ShownFace, ShownWall }
 import ../../src/visits { Visit }
-import ./unsent { Unsent, UnsentReport }
+import ./face_names { place_of }
+import ./unsent { Unsent, UnsentPhoto, UnsentReport }
 
 pub fn sheet(quarter: QuarterCopy, house_id: Str) -> HouseSheet? {
   house = try quarter.houses.first_where(it => it.id == house_id)
@@ -22,6 +23,37 @@ pub fn sheet(quarter: QuarterCopy, house_id: Str) -> HouseSheet? {
 pub fn open_face(quarter: QuarterCopy, face: FaceId) -> FaceSheet? {
   wall = try quarter.walls.first_where(it => it.shown.id == face.wall_id)
   copy sheets_of(wall)[Int(face.side)]
+}
+
+// Returns the photo as it's to be listed, if `now` has its report on another face. `was` is the
+// copy that `now` replaces.
+pub fn after_move(photo: UnsentPhoto, was: QuarterCopy?, now: QuarterCopy) -> UnsentPhoto? {
+  report_id = match photo.sent.report {
+    :saved(id) => id
+
+    // The phone isn't told the server's id, but it lets go of a report only when its copy has it.
+    :kept(_) => try own_report_on(try was, photo.face)
+  }
+
+  moved_to = try sheet_with(now, report_id)
+  if moved_to.face.id == photo.face { return none }
+  house = try now.houses.first_where(it => it.id == moved_to.face.house_id)
+  UnsentPhoto { ..photo, face: moved_to.face.id, place: place_of(house, moved_to) }
+}
+
+fn sheet_with(quarter: QuarterCopy, report_id: Str) -> FaceSheet? {
+  for wall in quarter.walls {
+    if wall.near.reports.any(it => it.id == report_id) { return copy sheets_of(wall)[0] }
+    if wall.far.reports.any(it => it.id == report_id) { return copy sheets_of(wall)[1] }
+  }
+
+  none
+}
+
+fn own_report_on(quarter: QuarterCopy, face: FaceId) -> Text? {
+  open = try open_face(quarter, face)
+  if open.face.id != face { return none }
+  open.reports.first_where(it => it.is_mine)?.id
 }
 
 fn sheets_of(wall: CopiedWall) -> List<FaceSheet> {

@@ -83,11 +83,12 @@ fn settle_arrived(quarter_id: Str) {
 // ## Photos
 
 live next_photo = outbox.all.next_photo()
+live next_sent = @next_photo?.sent  // This stays the same if its report is moved.
 
 // Starting again cuts off the upload. That makes way for a new report, and for a fresh try after an
 // outage, which may have left the last one hanging.
 task send_photos {
-  restart on @next_photo, signal.long_outages
+  restart on @next_sent, signal.long_outages
 
   while @next_photo is some(photo) {
     await until @may_send

@@ -1,8 +1,8 @@
 #!/usr/bin/env python3
 """Has four people survey a quarter of 300 houses through the built server.
 
-Their phones send a round's reports at the same time. Then they correct, withdraw, choose, repair and
-doubt repairs at random, while the phones send late copies, changes and discards.
+Their phones send a round's reports at the same time. Then they correct, move, withdraw, choose, repair
+and doubt repairs at random, while the phones send late copies, changes and discards.
 Every wall, the repair list, the duplicates and the visits are compared with a plain model of NOTES.md
 as they go, after the server is killed, and in the next year's survey.
 """
@@ -102,7 +102,7 @@ team = [mason, Person("awa"), Person("sidi"), Person("oumar")]
 
 
 class Report:
-    """A correction is a new Report with the same id, so no earlier repair knows of it."""
+    """A correction or a move is a new Report with the same id, so no earlier repair knows of it."""
 
     def __init__(self, report_id=None):
         self.id = report_id
@@ -210,6 +210,8 @@ class Quarter:
         self.id = mason.call("quarters/add", details=self.details)
         self.numbers, self.walls = {}, {}  # by house id, and by wall id
         self.presses = []  # each "Still damaged" that has been sent, after its author
+        self.moves = []  # each move that has been made, after its author
+        self.moved_to = {}  # the face that a report was last moved to, by its id
         self.kept = []  # each report that a phone has sent, in any year
 
         numbers = rng.sample(range(1, 1000), columns * rows)
@@ -315,8 +317,46 @@ def withdraw(face):
     return "withdrawal"
 
 
+def move(quarter, face, target):
+    author, report = rng.choice(list(face.reports.items()))
+    person = rng.choices([author, rng.choice(team)], [3, 1])[0]
+    shown = author.call("sheets/of_wall", id=face.id["wall_id"])[face.id["side"]]["reports"]
+    [revision] = [it["revision"] for it in shown if it["is_mine"]]
+    arguments = {"seen": {"report_id": report.id, "revision": revision}, "to": target.id}
+    for applies, refusal, outcome in [
+        (person is not author, "forbidden", "another's move"),
+        (target is face, "invalid", "needless move"),
+        (len(face.reports) > 1, "forbidden", "duplicate's move"),
+        (author in target.reports, "invalid", "move onto her own"),
+    ]:
+        if applies:
+            person.call("reports/move", refusal, **arguments)
+            return outcome
+
+    author.call("reports/move", **arguments)
+    outcome = "move after a choice" if target.kept else "move"
+    target.reports[author], target.kept = copy.copy(face.reports.pop(author)), None
+    quarter.moves.append((author, arguments))
+    quarter.moved_to[report.id] = target
+    return "move that uncovers damage" if face.carried() else outcome
+
+
+def move_some(quarter, count):
+    """Some go to a face of the same wall, and some of the earlier moves arrive again."""
+    faces = quarter.faces()
+    for _ in range(count):
+        face = rng.choice([it for it in faces if it.reports])
+        target = rng.choice(quarter.walls[face.id["wall_id"]].faces if rng.random() < 0.3 else faces)
+        happened[move(quarter, face, target)] += 1
+    for author, arguments in rng.sample(quarter.moves, min(count, len(quarter.moves))):
+        status, body = author.request("POST", "/_calls/reports/move", json.dumps(arguments))
+        assert 400 <= status < 500, body
+
+
 def send_copy(quarter, kept):
     kept.person.call("arrivals/report", "invalid" if kept.is_discarded else None, sent=rng.choice(kept.copies))
+    if kept.left.id in quarter.moved_to:
+        return "copy after a move"
     own = kept.face.reports.get(kept.person)
     return "copy" if own is kept.left else "copy after a correction" if own else "copy after a withdrawal"
 
@@ -336,7 +376,7 @@ def send_change(quarter, kept):
 
 
 def send_discard(quarter, kept):
-    reports = kept.face.reports
+    reports = quarter.moved_to.get(kept.left.id, kept.face).reports
     is_saved = not kept.is_discarded and any(it.id == kept.left.id for it in reports.values())
     may_go = is_saved and list(reports.values()) == [kept.left] and kept.face.id["year"] == quarter.year
     assert kept.person.call("arrivals/discard", id=kept.sent["id"]) == (may_go or not is_saved)
@@ -348,7 +388,7 @@ def send_discard(quarter, kept):
 
 def send_late(quarter, count):
     for _ in range(count):
-        send = rng.choices([send_copy, send_change, send_discard], [6, 3, 1])[0]
+        send = rng.choices([send_copy, send_change, send_discard], [6, 3, 2])[0]
         happened[send(quarter, rng.choice(quarter.kept))] += 1
 
 
@@ -515,7 +555,8 @@ def survey(quarter, rounds):
         doubt_some(quarter)
         check(quarter)
         change_reports(quarter, len(quarter.walls) // 2)
-        send_late(quarter, len(quarter.walls) // 4)
+        move_some(quarter, len(quarter.walls) // 3)
+        send_late(quarter, len(quarter.walls) // 3)
         check(quarter)
 
 
@@ -549,7 +590,9 @@ for case in [
     *["report", "same report", "second report", "report after a choice"],
     *["correction", "empty correction", "another's correction", "correction after a choice"],
     *["withdrawal", "duplicate's withdrawal", "another's withdrawal"],
-    *["copy", "copy after a correction", "copy after a withdrawal"],
+    *["move", "move after a choice", "move that uncovers damage"],
+    *["another's move", "needless move", "duplicate's move", "move onto her own"],
+    *["copy", "copy after a correction", "copy after a withdrawal", "copy after a move"],
     *["change", "refused change", "discard", "discard that stays"],
     *["choice", "changed choice", "kept and then corrected"],
     *["repair", "undone repair", "repair after news", "still damaged"],

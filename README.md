@@ -1,6 +1,6 @@
 # Both Sides of the Wall
 
-A survey of an earthen town's mud-brick walls, before the yearly replastering. A head mason lists a quarter's houses and walls, and lays them out on a plan. Surveyors go from house to house with their phones, and record the cracks, damp and lean on each face. The app pairs the two sides of every wall, puts damage seen on both at the top of the repair list, and says which house to visit next. A whole day's round works without a signal, and is sent when one returns. NOTES.md has the rules and the open questions.
+A survey of an earthen town's mud-brick walls, before the yearly replastering. A head mason lists a quarter's houses and walls, and lays them out on a plan. Surveyors go from house to house with their phones, and record the cracks, damp and lean on each face. The app pairs the two sides of every wall, puts damage seen on both at the top of the repair list, and says which house to visit next. A report that's on the wrong wall can be moved, with its photos. A whole day's round works without a signal, and is sent when one returns. NOTES.md has the rules and the open questions.
 
     ADMIN_NAME=Boubacar ADMIN_EMAIL=mason@example.com ADMIN_PASSWORD=choose-a-password stet run
 
@@ -13,18 +13,19 @@ Start reading at src/rows.stet for the data, src/rules.stet for how it may chang
 
 ## What's proved, and what's only tested
 These are proved of every change that the server makes, and checked on each save too (src/rules.stet):
-- Nobody changes or withdraws another person's report or its photos, or files one in another's name, apart from the sample's made-up surveyors. A report that has a duplicate is never withdrawn.
+- Nobody changes, moves or withdraws another person's report or its photos, or files one in another's name, apart from the sample's made-up surveyors. A report that has a duplicate is never withdrawn or moved.
 - Only a head mason saves a choice, or changes quarters, houses, walls or repairs.
-- A choice names only reports that are saved, as they then read. So does a repair, which may also name one as a head mason had kept it on that wall. Each correction is a new revision.
+- A choice names only reports that are saved, as they then read. So does a repair, which may also name one as a head mason had kept it on that wall. Each correction or move is a new revision.
 - An earlier year's reports, photos, choices and repairs never change, and a quarter's year never goes back.
 - The record that something from a phone has arrived, or was discarded, is its sender's own. It's never removed, and never goes back to an earlier version.
-- Every wall is saved under an id made from its sides, which is the same whichever house is named first. A wall with a report this year stays, and a report is only filed on a listed wall. The sample checks that last rule as it loads.
+- Every wall is saved under an id made from its sides, which is the same whichever house is named first. A wall with a report this year stays, and a report is only filed on a listed wall, or moved to one. The sample checks that last rule as it loads.
 
 These are proved of particular calls:
 
 | Proved | Where it stops, and the rest is only tested |
 |-|-|
 | A person's first report on a listed wall's face in the open year is accepted, and saved as they wrote it | That a valid correction, withdrawal, choice or repair is accepted, and that a correction saves what was typed |
+| A move is accepted exactly when its author sends it, of the revision that's saved, the report has no duplicate, and the new face is on a listed wall of the same quarter, in the report's year while that's open, with no report of hers. It changes that report's face, date and revision, and no other row of the survey, so no report or photo is lost or doubled. Once the report has a new revision, a copy of that move is refused. No correction or copy from a phone changes a report's face, and a withdrawal that names a face takes it off no other | All that the page does: naming the faces, sending the one that she picked and the revision that she saw, holding back while a report is waiting, and listing waiting photos under the new face. The reason that's given for a refusal |
 | When the server takes a report from a phone, it's saved as written, for that face and year, and only under its author's sign-in. A first report on a listed wall in the open year is taken, whatever the phone's clock said. A copy of one that has arrived changes nothing, and a discarded one is refused. A later version adds no report, and nothing is replaced except a revision that she named or that an earlier version left | All that the phone does: keeping it, giving it an id, sending it in order, and letting go of it only when it's taken. That a valid change or correction is taken, and the two days that are shown |
 | A photo from a phone is taken only under its author's sign-in, and is saved under the report that it names. A copy of one that has arrived or was discarded changes nothing. A discard withdraws no report but the one that it's about, as that left it | That a valid photo is taken, and that a discard does withdraw a report, or removes only its own photo |
 | A face shows the grades of the report that was chosen among just its present reports, or else the worst grade of each kind among those and the one last kept, as it read then. It never looks better than the one last kept, nor than any report, unless a head mason saw that very report and chose another | Which place or tilt goes with a merged grade, the list of duplicates with its badges, and the note of what was kept |
@@ -41,15 +42,16 @@ A quarter's walls, repair list and visits are proved never to be refused while i
 
 These are checked on each save, and aren't proved: a house's quarter and a wall's houses are listed and stay so, nobody says where someone else is going, a photo is saved as its sender's, and only a head mason sets another's name.
 
-The proofs take Stet's store and sign-in on trust, and say nothing of a call that panics. Two small things are proved of the page: counting a waiting report for Visits changes no verdict, and the next photo to send is never one that's ahead of a waiting report, or of its own. The rest is only tested, and that includes keeping accounts apart on a shared phone. Its tests read back the lists, figures and drawings, with several people at once, lost replies and restarts, though each race is tried in only about ten orders. test/large_quarter.py has four people survey 300 houses for two years on the built server, with late copies from their phones, and compares it with a plain model.
+The proofs take Stet's store and sign-in on trust, and say nothing of a call that panics. Two small things are proved of the page: counting a waiting report for Visits changes no verdict, and the next photo to send is never one that's ahead of a waiting report, or of its own. The rest is only tested, and that includes keeping accounts apart on a shared phone. Its tests read back the lists, figures and drawings, with several people at once, lost replies and restarts, though each race is tried in only about ten orders. test/large_quarter.py has four people survey 300 houses for two years on the built server, with moves, and late copies from their phones, and compares it with a plain model.
 
 ## Limits
-Photos are kept as they were taken, at full size and with any location in them, and HEIC files are refused. They have no quota, and once their year is closed no screen shows them and nobody can delete them. The screens are in English. The printed repair list has been checked as an A4 PDF from Chromium, but not on paper. The visits take about 0.04 s to work out for a quarter of 1,000 houses, 0.4 s for 3,000 and 4 s for 9,999. In a quarter's second year, the repair list takes about 0.05 s for 1,000 houses and 0.7 s for 9,999, and it takes longer for each year that a face goes uninspected.
+Photos are kept as they were taken, at full size and with any location in them, and HEIC files are refused. They have no quota, and once their year is closed no screen shows them and nobody can delete them. The screens are in English. The printed repair list has been checked as an A4 PDF from Chromium, but not on paper. The visits take about 0.04 s to work out for a quarter of 1,000 houses, 0.4 s for 3,000 and 4 s for 9,999. In a quarter's second year, the repair list takes about 0.05 s for 1,000 houses and 0.7 s for 9,999, and it takes longer for each year that a face goes uninspected. A move takes about 2 ms, and its form fetches the quarter's houses, which takes 0.04 s for 9,999.
 
 Working without a signal has limits of its own:
 - **Hosting.** The app reopens without a signal only over https, or on localhost. Over plain http, as on a local network, a tab that's already open goes on working and keeps what's saved in it, but it can't be reloaded or reopened until the signal is back. What a phone keeps belongs to the address that it used, so have everything sent before that changes.
 - **The browser's storage is the only copy** of what's unsent. It's lost if she clears the site's data, closes a private window or loses the phone. A browser may also clear it by itself when the phone is short of room, and Safari does after a week of use without opening the app. Reports share about 5 MB, which is a few thousand, and photos take what the browser allows.
 - **Setting out.** The app and the quarter have to finish downloading first, which takes a few seconds on a good line. Signing in needs a connection, so after signing out with no signal she can't go on. Saved photos aren't in the copy.
+- **A waiting photo may be listed under its report's old face,** if the report was moved from another device while this phone had no copy of the quarter with that report in it. It's still sent to the right report.
 - **Nothing is sent while the app is closed,** and a phone may pause it when the screen is off. Only her own phone knows what's unsent, so a head mason has to ask before closing a year. If her account is disabled, it stays there.
 - **A signal that carries nothing** takes up to 40 seconds to notice, and a screen other than Visits or a sheet may wait half a minute before saying so. A photo that's cut off starts again from its beginning.
 - **A shared phone isn't a safe.** The app shows one person's unsent work to nobody else, but it isn't encrypted, and the browser's developer tools can read it. The quarter's copy stays readable without a signal until she signs out or someone else signs in, even if her sign-in has run out.

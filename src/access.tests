@@ -1,3 +1,4 @@
+import calls { Seen }
 import server/access_test { Customer }
 import server/scenarios { Reply, TestClient, anonymous, checkpoint }
 import server/two_worlds
@@ -10,7 +11,8 @@ import ./moves { move_to }
 import ./people { invited, surveyor }
 import ./photos { picture }
 import ./repairs { first_job, mark_first }
-import ./reports { amend, cracked, press_of, report, take_back }
+import ./reports { amend, cracked, face_of, press_of, report, take_back }
+import ./rows { Observation }
 import ./walls { Street, add_street }
 import ./sample
 import ./errands
@@ -129,7 +131,8 @@ fn set_up_users(name: Str) -> Customer {
   mark_first(mason, street.quarter, true)
   stray = report(user, street.toure_maiga, :far, cracked(:slight))
   move_to(user, stray, street.maiga_lane, :near)
-  take_back(user, stray, cracked(:slight))
+  seen = Seen.of(Observation { findings: cracked(:slight) })
+  user.send(Server.reports.withdraw(stray, seen, from: face_of(street.maiga_lane, :near)))
   send_every_answer(user, street.maiga_lane)
   sent = kept(user, street.toure_maiga, cracked(:slight))
   deliver(user, sent)

@@ -82,9 +82,10 @@ test "she picks another house, and one of its faces as its sheet names them"
     tab = awa.open_tab("/quarters/{street.quarter}/visits/{street.cisse}")
     tab.click("Move: Wall shared with 2 Touré")
     tab.type("House", "3 Maïga")
-    tab.press("escape")
+    tab.click("To: Inside of the east wall")
+    if each(true, false) { tab.press("escape") } else { tab.reload() }
     tab.click("Move: Wall shared with 2 Touré")
-    expect tab.value("House") == street.cisse
+    expect tab.value("House") == street.cisse and tab.count(css("dialog input:checked")) == 0
     expect tab.texts(css("dialog option")) == ["1 Cissé", "2 Touré", "3 Maïga"]
     tab.type("House", "2 Touré")
     tab.click("To: Wall shared with 1 Cissé")

@@ -6,6 +6,7 @@ import ../share/findings { no_damage }
 import ./account { head_mason }
 import ./arrivals { deliver, deliver_photo, kept, photo_of }
 import ./duplicates { look }
+import ./errands
 import ./houses { HouseDetails, add_house }
 import ./main { play }
 import ./moves { move_to }
@@ -48,6 +49,8 @@ fn set_up_team(name: Str) -> Customer {
   sent = kept(user, street.toure_maiga, cracked(:slight))
   deliver(user, sent)
   deliver_photo(user, photo_of(sent))
+  user.send(Server.errands.announce(street.toure, :going))
+  user.send(Server.errands.cancel(street.toure))
   change_houses(mason, street.quarter)
   close_and_remove(mason, add_quarter(mason, "Spare {name}"))
   Customer { people: [mason, user] }

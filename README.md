@@ -12,37 +12,68 @@ Open http://127.0.0.1:8080, sign in as that head mason, and load the sample quar
 Start reading at src/rows.stet for the data, src/rules.stet for how it may change, src/faces.stet for how reports become a verdict, and src/carry.stet for how damage outlasts its year. The screens are in site/src/. For working without a signal, read site/src/outbox.stet and sender.stet for the phone's side, and src/arrivals.stet for the server's.
 
 ## What's proved, and what's only tested
-These are proved of every change that the server makes, and checked on each save too (src/rules.stet):
-- Nobody changes, moves or withdraws another person's report or its photos, or files one in another's name, apart from the sample's made-up surveyors. A report that has a duplicate is never withdrawn or moved.
-- Only a head mason saves a choice, or changes quarters, houses, walls or repairs.
-- A choice names only reports that are saved, as they then read. So does a repair, which may also name one as a head mason had kept it on that wall. Each correction or move is a new revision.
+The proofs are about the server. They take Stet's store and sign-in on trust, and say nothing of a call that panics.
+
+**The page is only tested.** That covers what each screen draws, including names, dates, badges and the warning, and that a button sends what was on the screen. It covers keeping, changing and sending reports and photos on a phone, keeping its copy of the quarter fresh, ranking Visits there, and keeping accounts apart on a shared phone. Just two things are proved of the page: counting a waiting report for Visits changes no verdict, and the next photo to send is never ahead of its own report or any waiting one. REVIEWS.md lists known bugs in what passes between a phone and the server.
+
+Everything in the lists below is proved, except where it says otherwise. Most of the rules say what can't happen. That a valid request does go through is only tested, unless a rule says so. The reason that's given for a refusal is only tested too.
+
+### Every change
+These are also checked on each save (src/rules.stet).
+- Nobody changes, moves or withdraws another person's report or its photos. Nobody files a report in another's name, apart from the sample's made-up surveyors.
+- A report that has a duplicate is never withdrawn or moved.
+- Only a head mason chooses between duplicates, or changes quarters, houses, walls or repairs.
+- Each correction or move gives a report a higher revision number. A choice or a repair records reports only as they then read, except that a repair may also cover one as a head mason had kept it.
 - An earlier year's reports, photos, choices and repairs never change, and a quarter's year never goes back.
-- The record that something from a phone has arrived, or was discarded, is its sender's own. It's never removed, and never goes back to an earlier version.
-- Every wall is saved under an id made from its sides, which is the same whichever house is named first. A wall with a report this year stays, and a report is only filed on a listed wall, or moved to one. The sample checks that last rule as it loads.
-
-These are proved of particular calls:
-
-| Proved | Where it stops, and the rest is only tested |
-|-|-|
-| A person's first report on a listed wall's face in the open year is accepted, and saved as they wrote it | That a valid correction, withdrawal, choice or repair is accepted, and that a correction saves what was typed |
-| A move is accepted exactly when its author sends it, of the revision that's saved, the report has no duplicate, and the new face is on a listed wall of the same quarter, in the report's year while that's open, with no report of hers. It changes that report's face, date and revision, and no other row of the survey, so no report or photo is lost or doubled. Once the report has a new revision, a copy of that move is refused. No correction or copy from a phone changes a report's face, and a withdrawal that names a face takes it off no other | All that the page does: naming the faces, sending the one that she picked and the revision that she saw, holding back while a report is waiting, and listing waiting photos under the new face. The reason that's given for a refusal |
-| When the server takes a report from a phone, it's saved as written, for that face and year, and only under its author's sign-in. A first report on a listed wall in the open year is taken, whatever the phone's clock said. A copy of one that has arrived changes nothing, and a discarded one is refused. A later version adds no report, and nothing is replaced except a revision that she named or that an earlier version left | All that the phone does: keeping it, giving it an id, sending it in order, and letting go of it only when it's taken. That a valid change or correction is taken, and the two days that are shown |
-| A photo from a phone is taken only under its author's sign-in, and is saved under the report that it names. A copy of one that has arrived or was discarded changes nothing. A discard withdraws no report but the one that it's about, as that left it | That a valid photo is taken, and that a discard does withdraw a report, or removes only its own photo |
-| A face shows the grades of the report that was chosen among just its present reports, or else the worst grade of each kind among those and the one last kept, as it read then. It never looks better than the one last kept, nor than any report, unless a head mason saw that very report and chose another | Which place or tilt goes with a merged grade, the list of duplicates with its badges, and the note of what was kept |
-| A choice or a repair records just the reports that the head mason's page sent back | That the page sends back what it showed |
-| In a quarter's walls, the repair list, the sheets and the copy that a phone fetches, a wall's verdict, grades and own worry are what the rows saved for its own two faces in the open year come to. It's sound exactly when both faces have a report, and none that counts shows damage | Names and labels, that a sheet or a copy leaves out no face or report, a wall's earlier years, and the counts on the first screen |
-| The repair list has each of the quarter's walls with damage, this year's or carried, exactly once and no others, with damage on both sides first and then the most worrying. It marks for the warning just those that are severe and not repaired | Writing that list as a spreadsheet, and that the page draws the warning for those walls |
-| A face is carried, with its old grades and their year, exactly while it has no newer report and its wall was waiting for repair at each close since. A wall that's waiting when a year closes is waiting on the next list, and stays in the warning if it was there | The second sentence takes it as given that nothing was saved for a year before it opened, which the rules above see to one change at a time. What a sheet says of the other face |
-| A wall shows as repaired exactly while it has damage that counts or is carried, and this year's repair covers all of it. So only a wall on the repair list does. Any other report of damage that no head mason has passed over puts it back on the list, and a severe one makes it due a warning | That each screen draws the date |
-| "Still damaged" is saved only while the repair and the report are those that its sender names, and gives that report a new revision with the same findings | That it's offered to the right person and accepted, that the wall is then waiting, and that each repair gets a new id |
-| The visits have each house with a face left, once. A visit completes just the walls that show damage on one face and have the other left in that house, and its worry is their sum. They go by worry, then walls completed, then faces left, and then the lower number | The same ranking as a phone does it, with her waiting reports. The order of the walls within a visit, who is going where, and which houses "Visit next" passes over |
-| One function alone opens a saved photo, and only for its owner or a head mason. The sheets, the duplicates and a phone's copy name only photos that their caller may see | That the photo's own route asks about the real caller. That no reply or refusal gives away a photo or an email address in another way, though timing isn't tested |
-
-A quarter's walls, repair list and visits are proved never to be refused while it and its walls' houses are listed.
+- The wall between two houses is listed only once, whichever house is named first. A wall with a report this year can't be removed.
+- A report is only filed on a listed wall, or moved to one. For the sample, that's checked as it loads.
+- The server never forgets what it has taken from someone's phone, or what she has told it to discard. Nobody else can change that record.
 
 These are checked on each save, and aren't proved: a house's quarter and a wall's houses are listed and stay so, nobody says where someone else is going, a photo is saved as its sender's, and only a head mason sets another's name.
 
-The proofs take Stet's store and sign-in on trust, and say nothing of a call that panics. Two small things are proved of the page: counting a waiting report for Visits changes no verdict, and the next photo to send is never one that's ahead of a waiting report, or of its own. The rest is only tested, and that includes keeping accounts apart on a shared phone. Its tests read back the lists, figures and drawings, with several people at once, lost replies and restarts, though each race is tried in only about ten orders. test/large_quarter.py has four people survey 300 houses for two years on the built server, with moves, and late copies from their phones, and compares it with a plain model.
+### Filing and moving a report
+- A person's first report on a face is accepted and saved as she wrote it, if the wall is listed and the year is open. That a correction saves what was typed is only tested.
+- A move is accepted exactly when all of these hold. Its author sends it, and its year is open. The report has no duplicate, and hasn't been corrected or moved since she saw it. The new face is on a listed wall of the same quarter and year, and she has no report there.
+- A move changes only that report's face, date and revision. So it loses or doubles no report or photo that the server has, and a late copy of the move is refused.
+- Neither a correction nor a report from a phone changes a saved report's face. A withdrawal that names a face takes the report off no other.
+
+### What a phone sends later
+A phone gives an id to each report and photo that it keeps, and raises a report's version each time that she changes it.
+- A report or photo is taken only under its author's sign-in. A first report on a listed wall in the open year is taken, whatever the phone's clock said.
+- When a new report or a higher version is taken, it's saved as written, for that face and year. The two days that a late report shows are only tested.
+- Once a report has been taken, no copy or later version of it adds another or brings it back. A discarded report is refused. **This leaves out a report that was refused:** a late copy of that may still be saved.
+- A version that's no higher than the last one taken changes nothing. **The phone is told that it was taken, even if its answers differ.**
+- A copy of a photo that was taken or discarded changes nothing. A new one is saved under a report, but finding the right report is only tested.
+- A saved report is replaced only if she chose to correct it as it now reads, or if it's still as an earlier version from that phone left it.
+- A discard withdraws no report but its own, and only while that's still as the phone left it. **Photos added since don't stop it, and go too.** That it does withdraw the report, and that discarding a photo removes no other, are only tested.
+
+The last two rules go by the server's record of how the phone left the report. That this record is right is only tested.
+
+### Verdicts
+- Where a head mason has chosen between duplicates and they haven't changed since, a face shows the chosen report's grades. Otherwise it shows the worst grade of each kind among its reports and the one last kept, as that read then. Which place or tilt goes with each grade is only tested.
+- A face never looks better than the report that was last kept. Nor does it look better than any of its reports, unless a head mason saw that very report and chose another.
+- A choice or a repair records just the reports that the head mason's page sent.
+- A wall's verdict, grades and worry come from its own two faces in the open year. That's so in a quarter's walls, the repair list, the sheets and a phone's copy as it's fetched.
+- A wall is sound exactly when both faces have a report, and none that counts shows damage.
+
+These are only tested: that a sheet or a copy leaves out no face or report, what a sheet says of the other face, the list of duplicates, a wall's earlier years, and the counts on the first screen.
+
+### Repairs
+- The repair list has each of the quarter's damaged walls once, and no others. That includes damage carried from earlier years. Damage on both sides comes first, and then the most worrying. Writing the list as a spreadsheet is only tested.
+- A wall is marked for the warning exactly when it has severe damage and isn't repaired.
+- A face's damage is carried, with its grades and year, exactly while the face has no newer report and its wall was waiting for repair each time that a year closed.
+- Closing a year takes no waiting wall off the list or out of the warning. This proof assumes that nothing was saved for a year before it opened, which is proved only of one change at a time.
+- A wall shows as repaired exactly while it's on the list and this year's repair covers all its damage. Any other report of damage makes it wait for repair again, unless a head mason has seen that report and chosen another.
+- "Still damaged" is saved only if the repair and the report are still those that she saw, and it keeps her findings. That it's offered to the right person, that the wall is then waiting, and that a later repair is told from an earlier one are only tested.
+
+### Visits and photos
+- Visits has each house with a face left to inspect, once. A visit completes just the walls that show damage on one face and have the other left in that house. Its worry is their sum.
+- Houses go by worry, then walls completed, then faces left, and then the lower number. The order of a visit's walls, who is going where, and which houses "Visit next" passes over are only tested.
+- A quarter's walls, repair list and Visits are never refused to someone who is signed in, while the quarter and its walls' houses are listed.
+- The server opens a saved photo only for its owner or a head mason, and the sheets, the duplicates and a phone's copy name no photo to anyone else. That the photo's address checks the real caller is only tested. So is that no other reply gives away a photo or an email address, and timing isn't tested.
+
+### The tests
+They read back the lists, figures and drawings, with several people at once, lost replies and restarts, though each race is tried in only about ten orders. test/large_quarter.py has four people survey 300 houses for two years on the built server, with moves, and late copies from their phones, and compares it with a plain model.
 
 ## Limits
 Photos are kept as they were taken, at full size and with any location in them, and HEIC files are refused. They have no quota, and once their year is closed no screen shows them and nobody can delete them. The screens are in English. The printed repair list has been checked as an A4 PDF from Chromium, but not on paper. The visits take about 0.04 s to work out for a quarter of 1,000 houses, 0.4 s for 3,000 and 4 s for 9,999. In a quarter's second year, the repair list takes about 0.05 s for 1,000 houses and 0.7 s for 9,999, and it takes longer for each year that a face goes uninspected. A move takes about 2 ms, and its form fetches the quarter's houses, which takes 0.04 s for 9,999.

@@ -38,3 +38,28 @@ I tried each of these. They follow the written rules, or gaps that README.md or 
 - **Disabling a surveyor strands what's on her phone.** Her waiting severe report never arrives, and the head mason isn't warned. It can still be read in the browser's storage.
 
 README.md's "Putting it online" also offers SMTP=log. With HOSTS set and STET_BEHIND_PROXY=none, the server refuses that setting, and nobody can be invited.
+
+## 2027-01-08, second review, at c94ce03
+The code is the same as above, so those five bugs stand. I looked elsewhere, on the built server with Chromium and in throwaway scenes. I tried the team screen, two head masons removing each other or editing one house, double presses, late repairs and corrections, errands at midnight, the register, the spreadsheet, listing 1,150 walls in one press, drafts and photos across a sign-out, a sign-out with no signal, photos of 3 and 8 MB on slow lines, stalled uploads, and an upgrade through three releases with a report and a photo unsent. I couldn't try a backup, since `stet deploy docker` needs a tool that this machine lacks.
+
+I found two bugs, both in the report forms. Neither gives a wrong verdict for the reports that the server has.
+
+### Bugs, worst first
+1. **A change that's begun on the Unsent screen can vanish without a word.**
+   - *Input:* With no signal, Awa saves slight cracks on 4/5 from house 5. She taps "1 report unsent", presses "Change", picks severe cracks and types a note. A tap beside the form closes it. The signal returns.
+   - *Right answer:* Her change is listed at the foot of that screen. NOTES.md says that what's entered "stays on the device until it's saved, and is listed at the foot of that screen". The same steps on the house's sheet leave "You typed this earlier, and it hasn't been saved.", with the severe cracks.
+   - *What it did:* Nothing was listed. The report went with slight cracks, and the screen said "Nothing is unsent." After that, neither Unsent, the sheet nor "Correct" showed the severe cracks or the note, and the wall wasn't in the warning.
+2. **An answer that she has taken back, and can't see, counts as a change.**
+   - *Input:* Awa has reported severe cracks on 1/2, and the head mason has marked it repaired. She presses "Correct", taps "Damp: Slight" and "Left", and then goes back to "Damp: None". Every answer on the form is now as it was, and she saves.
+   - *Right answer:* The wall stays repaired, as it does if she saves the form untouched. NOTES.md says that sending the same report again changes nothing.
+   - *What it did:* The wall lost its "Repaired" mark and went back into the severe warning, though her report reads just as before. The same taps on a report that had been set aside reopened the head mason's choice. On a waiting report, where another device had filed the same answers, they got "You already have a different report on this face.", with both shown as "Serious cracks in the middle".
+
+### For the owner to decide
+I tried each of these. They follow the written rules, or no rule covers them, but they could hurt someone.
+- **A disabled head mason can come back.** Hama invites his own second address as a head mason, under another name, and is then disabled. The link still works, and the new account disabled the head mason who had removed him. The team screen shows the invitation, but not who sent it.
+- **The repair of carried damage drops out of the wall's record.** Severe cracks are carried from 2027, and marked repaired in 2028. Once that face is inspected and found clean, the wall's screen shows the cracks of 2027 and no repair at all. NOTES.md says both that this screen shows a wall's repairs, and that a wall that's off the list never shows as repaired.
+- **Visits ignores carried severe damage.** A severe wall is half-told when 2027 closes. In 2028 the house that nobody has seen it from is seventh of eight, with "No report is waiting on this house."
+- **"Remove this photo" deletes it for good at one tap.** It's beside "Close", and doesn't ask, though discarding an unsent photo does.
+- **Saving a report restarts the photo that's being sent.** A 3 MB photo that was three quarters sent began again from nothing. One takes 8 minutes at 50 kbit/s, so on such a line it can't finish while she saves reports more often than that.
+- **Each report costs far more data than README.md suggests.** With 300 houses, four fifths surveyed and some notes, the copy is 70 KB where README.md says 35, and one report fetched it twice. At 20 kbit/s, a report that arrived in 2 s was "Waiting to send" for a minute, which gives the first review's bug 2 that much longer to happen.
+- **A very long backlog freezes the page.** README.md says that a phone holds a few thousand reports. With a fast line and a desktop, 150 went in 2 s, 1,000 froze the page for 11 s, and 3,000 for 107 s.

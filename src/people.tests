@@ -1,5 +1,5 @@
 import test_tabs
-import server/scenarios { TestClient, anonymous, checkpoint }
+import server/scenarios { TestClient, anonymous, checkpoint, wait }
 import ./account { head_mason, mailed_code, signed_in }
 import ./main { play }
 import ./people
@@ -56,5 +56,55 @@ test "a head mason can disable another, even the first, but not themselves" with
     awa.send(Server.people.set_disabled(id_of(awa, "Boubacar"), true))
     expect first.send(Server.people.list()) fails e and e.kind is :signed_out
     expect awa.send(Server.people.set_disabled(awa_id, true)) fails e and e.kind is :forbidden
+  })
+}
+
+// ## Invitations from someone who is no longer a head mason
+
+// Returns the code in the link that's mailed.
+fn send_invitation(mason: TestClient, name: Str, role: Role) -> Text {
+  since = checkpoint()
+  mason.send(Server.people.invite(name, "{name.lower_ascii()}@example.com", role))
+  mailed_code(name, since)
+}
+
+// Returns whether the link worked.
+fn join(code: Str) -> Bool {
+  anonymous().send(Server.reset.set_password(code, "a-password")) catch e {
+    expect e.code == "bad-link"
+    return false
+  }
+
+  true
+}
+
+test "a head mason's unused invitations end when he's disabled or made a surveyor" with scenarios {
+  play(() => {
+    (boubacar, (hama, hama_id)) = (head_mason(), invited("Hama", :head_mason))
+    expect join(send_invitation(hama, "Awa", :surveyor))
+    oumars = send_invitation(hama, "Oumar", :head_mason)
+    sidis = send_invitation(hama, "Sidi", :surveyor)
+    fantas = send_invitation(boubacar, "Fanta", :surveyor)
+    if each(true, false) {
+      boubacar.send(Server.people.set_disabled(hama_id, true))
+    } else {
+      boubacar.send(Server.people.set_role(hama_id, :surveyor))
+    }
+
+    expect not join(oumars) and not join(sidis)
+    wait(1h)
+    since = checkpoint()
+    for name in ["oumar", "sidi"] {
+      anonymous().send(Server.reset.send_link("{name}@example.com"))
+    }
+
+    wait(1m)
+    expect since.outgoing_calls("MAIL").is_empty()
+    expect join(fantas) and signed_in("Awa").send(Server.account.me()).name == "Awa"
+
+    boubacar.send(Server.people.set_disabled(hama_id, false))
+    boubacar.send(Server.people.set_role(hama_id, :head_mason))
+    afresh = send_invitation(boubacar, "Sidi", :surveyor)
+    expect not join(oumars) and not join(sidis) and join(afresh)
   })
 }

@@ -1,4 +1,5 @@
-import test_tabs
+import tasks
+import test_tabs { css }
 import server/scenarios { TestClient, anonymous, checkpoint, wait }
 import ./account { head_mason, mailed_code, signed_in }
 import ./main { play }
@@ -106,5 +107,86 @@ test "a head mason's unused invitations end when he's disabled or made a surveyo
     boubacar.send(Server.people.set_role(hama_id, :head_mason))
     afresh = send_invitation(boubacar, "Sidi", :surveyor)
     expect not join(oumars) and not join(sidis) and join(afresh)
+  })
+}
+
+test "the team screen says who invited each person, even once he's disabled"
+    with scenarios, test_tabs {
+  play(() => {
+    (boubacar, (hama, hama_id)) = (head_mason(), invited("Hama", :head_mason))
+    expect join(send_invitation(hama, "Awa", :surveyor))
+    for mason in [hama, boubacar] { _ = send_invitation(mason, "Fanta", :surveyor) }
+    _ = send_invitation(hama, "Oumar", :head_mason)
+    boubacar.send(Server.people.set_disabled(hama_id, true))
+    expect boubacar.open_tab("/people").texts(css("li small")) == [
+      "Head mason · boubacar@example.com",
+      "Head mason · hama@example.com",
+      "Invited by Boubacar",
+      "Surveyor · awa@example.com",
+      "Invited by Hama",
+      "Surveyor · fanta@example.com",
+      "Invited by Boubacar",
+    ]
+  })
+}
+
+test "an invitation that's sent just as its sender is removed doesn't stand" with scenarios {
+  play(() => {
+    (boubacar, (hama, hama_id)) = (head_mason(), invited("Hama", :head_mason))
+    is_disabled = each(true, false)
+    simulate(only: [], () => {
+      _ = tasks.map_index(2, i => if i == 0 {
+        _ = hama.post_call(Server.people.invite("Oumar", "oumar@example.com", :head_mason))
+      } else if is_disabled {
+        boubacar.send(Server.people.set_disabled(hama_id, true))
+      } else {
+        boubacar.send(Server.people.set_role(hama_id, :surveyor))
+      })
+
+      expect boubacar.send(Server.people.list()).map(it => it.name) == ["Boubacar", "Hama"]
+    })
+  })
+}
+
+type Sender = hama | ali
+type Guest = oumar | sidi
+type Step = invite(Sender, Guest, Role) | disable(Sender, Bool) | give_role(Sender, Role)
+type Steps = List<Step> where it.size <= 10
+
+test "a link works just while it's the latest, and its sender has been a head mason throughout" (
+  steps: Steps,
+) with scenarios {
+  set_time_limit(2m)
+  play(() => {
+    boubacar = head_mason()
+    ids = Sender.all.map(it => invited(it.name, :head_mason).1)
+    var links = List<(Text, Sender, Guest, Bool)>()  // The last part says whether it should work.
+    first: List<Step> = [:invite(:hama, :oumar, :head_mason), :invite(:ali, :sidi, :surveyor)]
+    for step in first + steps {
+      match step {
+        :invite(sender, guest, role) => {
+          shown = boubacar.send(Server.people.list())[Int(sender) + 1]
+          if shown.is_disabled or shown.role is :surveyor { continue }
+          for edit link in links {
+            if link.2 == guest { link.3 = false }
+          }
+
+          links.push(
+            (send_invitation(signed_in(sender.name), guest.name, role), sender, guest, true)
+          )
+        }
+        :disable(sender, is_disabled) =>
+          boubacar.send(Server.people.set_disabled(ids[Int(sender)], is_disabled))
+        :give_role(sender, role) => boubacar.send(Server.people.set_role(ids[Int(sender)], role))
+      }
+
+      if step is :disable(removed, true) | :give_role(removed, :surveyor) {
+        for edit link in links {
+          if link.1 == removed { link.3 = false }
+        }
+      }
+    }
+
+    for (code, _, _, should_work) in links { expect join(code) == should_work }
   })
 }

@@ -111,6 +111,8 @@ pub State is saved_state.Stored {
 
     own_name = after.names.all_changes(before.names, (id, _, _) => id == tx.user_id)
     tx.guard_rule("only a head mason sets someone else's name", is_head_mason or own_name)
+    are_backed = invitations_are_backed(after, tx.members)
+    tx.guard_rule("an unused invitation is from someone who is still a head mason", are_backed)
     guard_own_rows(before, after, edit tx)
   }
 
@@ -227,6 +229,14 @@ fn State.has_kept(self, wall_id: Text, sighting: Sighting) -> Bool {
   }
 
   @choices.all().under(wall_id).values().any(choice => choice.kept().has(sighting))
+}
+
+// The rules aren't told which accounts have changed, so this looks at the whole team.
+fn invitations_are_backed(db: State, team: members.Members) -> Bool {
+  db.inviters.all().to_list().all(((id, inviter_id)) => {
+    if team.get(id)?.invited != true { return true }
+    team.get(inviter_id) is some(it) and it.role >= Role.head_mason.rank and not it.disabled
+  })
 }
 
 fn guard_own_rows(before: State, after: State, edit tx: saved_state.Tx) {

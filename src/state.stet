@@ -13,6 +13,10 @@ import ./rows { Errand, FaceId, FaceKey, House, Name, Quarter, Receipt, Report, 
 
 pub type State {
   pub names: store.Table<Text, Name> = store.Table(),  // by user id
+
+  // Who last invited each person, by that person's id. Earlier releases didn't record it.
+  pub inviters: store.Table<Text, Text> = store.Table(),
+
   pub quarters: store.Table<Text, Quarter> = store.Table(),
   pub houses: store.Table<Text, House, store.InMemory, HouseIndexes> = store.Table(),
   pub walls: store.Table<Text, Wall, store.InMemory, WallIndexes> = store.Table(),

@@ -61,6 +61,23 @@ test "only a head mason sets someone else's name" {
     == "only a head mason sets someone else's name"
 }
 
+test "an unused invitation is from someone who is still a head mason" {
+  (role, is_disabled) = (each(Role.all), each(true, false))
+  var db = State {}, tx = saved_state.fake_tx("mason", Moment.epoch(), Role.head_mason.rank)
+  [hama, oumar] = ["hama", "oumar"].map(name => {
+    members.add_account(edit tx, "{name}@example.com", members.no_password(), database).id
+  }) else panic("two were added")
+
+  members.set_role(edit tx, hama, role.rank, members.allowed_by_app(), database)
+  if is_disabled {
+    members.disable(edit tx, hama, members.allowed_by_app(), database)
+  }
+
+  db.inviters.put(oumar, hama)
+  saved_state.run_rules(db, db, edit tx)
+  expect (tx.broken_rule is none) == (role is :head_mason and not is_disabled)
+}
+
 test "only a head mason keeps the lists" {
   rule = "only a head mason keeps the lists"
   expect broken_rule("awa", db => _ = db.quarters.update("q", it => { it.name = "Mine" })) == rule

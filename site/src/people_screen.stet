@@ -47,7 +47,11 @@ view InvitationForm() {
 view PersonRow(person: Person) {
   <li tabindex="-1">
     <Avatar name={person.name}/>
-    <div>{person.name}<small>"{person.role.title} · {person.email}"</small></div>
+    <div>
+      {person.name}
+      <small>"{person.role.title} · {person.email}"</small>
+      if person.invited_by is some(inviter) { <small>"Invited by {inviter}"</small> }
+    </div>
     if person.is_invited { <span class="badge">"Invited"</span> }
     if person.is_disabled { <span class="badge danger">"Disabled"</span> }
     if person.may_change {

@@ -6,6 +6,7 @@
 ## Rules that always hold
 ### Who may do what
 - A visitor sees nothing but the sign-in form. People join only when a head mason invites them.
+- Nobody joins on the invitation of someone who has since stopped being a head mason. Disabling him or making him a surveyor ends his unused invitations for good.
 - A **surveyor** sees every quarter, house, wall and report. They file, correct, move and withdraw their own reports, and say which house they're going to.
 - A **head mason** can do all that too. Only a head mason lists quarters, houses and walls, marks a wall as repaired, opens the next year's survey, and manages the team.
 - A photo shows the inside of someone's home, so only the person who added it and the head masons see it. Only head masons see email addresses.
@@ -36,6 +37,7 @@
 - A wall that has a report this year can't be removed, and nor can a house that has a wall, or a quarter that has a house.
 
 ## Other rules
+- An invitation belongs to the head mason who last sent it. One that has ended leaves the team screen, and its address can be invited afresh.
 - A lane wall has a house on one side only. Both its faces, inside and lane, are inspected on the visit to that house.
 - No wall stands between two quarters.
 - Cracks, damp and lean are each graded. Slight is worth 1 point of worry, serious 4 and severe 16, and a wall's worry is the sum over both faces.

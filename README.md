@@ -4,7 +4,7 @@ A survey of an earthen town's mud-brick walls, before the yearly replastering. A
 
     ADMIN_NAME=Boubacar ADMIN_EMAIL=mason@example.com ADMIN_PASSWORD=choose-a-password stet run
 
-Open http://127.0.0.1:8080, sign in as that head mason, and load the sample quarter or add your own. Invite surveyors under "The team". `stet run` prints each invitation's link instead of mailing it. Any head mason can demote or disable another. The server also starts with no settings, but then nobody can sign in.
+Open http://127.0.0.1:8080, sign in as that head mason, and load the sample quarter or add your own. Invite surveyors under "The team". `stet run` prints each invitation's link instead of mailing it. Any head mason can demote or disable another, which ends the other's unused invitations. The server also starts with no settings, but then nobody can sign in.
 
     stet prove --thorough
     stet test --thorough --scripts    # needs Node 22.15 or later, Chromium and Python 3.9 or later
@@ -29,7 +29,7 @@ These are also checked on each save (src/rules.stet).
 - A report is only filed on a listed wall, or moved to one. For the sample, that's checked as it loads.
 - The server never forgets what it has taken from someone's phone, or what she has told it to discard. Nobody else can change that record.
 
-These are checked on each save, and aren't proved: a house's quarter and a wall's houses are listed and stay so, nobody says where someone else is going, a photo is saved as its sender's, and only a head mason sets another's name.
+These are checked on each save, and aren't proved: a house's quarter and a wall's houses are listed and stay so, nobody says where someone else is going, a photo is saved as its sender's, an unused invitation's sender is still a head mason if he's known, and only a head mason sets another's name.
 
 ### Filing and moving a report
 - A person's first report on a face is accepted and saved as she wrote it, if the wall is listed and the year is open. That a correction saves what was typed is only tested.
@@ -76,6 +76,10 @@ These are only tested: that a sheet or a copy leaves out no face or report, what
 They read back the lists, figures and drawings, with several people at once, lost replies and restarts, though each race is tried in only about ten orders. test/large_quarter.py has four people survey 300 houses for two years on the built server, with moves, and late copies from their phones, and compares it with a plain model.
 
 ## Limits
+Disabling or demoting a head mason doesn't shut out everyone whom he invited:
+- **People who have already joined stay,** even if one is his own second address. The team screen says who invited each person, where that's known, so look there.
+- **An invitation whose sender isn't known stays too.** That's any from a release that didn't yet record senders. It has no "Invited by" on the team screen, where it can be deleted.
+
 Photos are kept as they were taken, at full size and with any location in them, and HEIC files are refused. They have no quota, and once their year is closed no screen shows them and nobody can delete them. The screens are in English. The printed repair list has been checked as an A4 PDF from Chromium, but not on paper. The visits take about 0.04 s to work out for a quarter of 1,000 houses, 0.4 s for 3,000 and 4 s for 9,999. In a quarter's second year, the repair list takes about 0.05 s for 1,000 houses and 0.7 s for 9,999, and it takes longer for each year that a face goes uninspected. A move takes about 2 ms, and its form fetches the quarter's houses, which takes 0.04 s for 9,999.
 
 Working without a signal has limits of its own:

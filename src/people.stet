@@ -73,27 +73,42 @@ Invitation is backend.Change {
   }
 }
 
-// Removes someone who hasn't accepted, which ends their link and frees their address.
 export mutation withdraw(staff: Staff, edit db: State, edit tx: Tx, id: Text) {
+  end_invitation(staff, edit db, edit tx, id)
+}
+
+// Removes someone who hasn't accepted, which ends their link and frees their address.
+fn end_invitation(staff: Staff, edit db: State, edit tx: Tx, id: Str) {
   members.withdraw_invitation(edit tx, id, members.as_staff(staff), database)
   db.names.remove(id)
   db.inviters.remove(id)
 }
 
-export mutation set_role(staff: Staff, edit _db: State, edit tx: Tx, id: Text, role: Role) {
+// Otherwise a head mason could come back by a link that he had sent to another address of his.
+fn end_invitations_from(staff: Staff, edit db: State, edit tx: Tx, inviter_id: Str) {
+  for (id, sender_id) in db.inviters.all().to_list() {
+    if sender_id == inviter_id and tx.members.get(id)?.invited == true {
+      end_invitation(staff, edit db, edit tx, id)
+    }
+  }
+}
+
+export mutation set_role(staff: Staff, edit db: State, edit tx: Tx, id: Text, role: Role) {
   members.set_role(edit tx, id, role.rank, members.as_staff(staff), database)
+  if role is not :head_mason { end_invitations_from(staff, edit db, edit tx, id) }
 }
 
 // For someone who has left. They're signed out and can't sign in, and their rows stay.
 export mutation set_disabled(
   staff: Staff,
-  edit _db: State,
+  edit db: State,
   edit tx: Tx,
   id: Text,
   is_disabled: Bool,
 ) {
   if is_disabled {
     members.disable(edit tx, id, members.as_staff(staff), database)
+    end_invitations_from(staff, edit db, edit tx, id)
   } else {
     members.enable(edit tx, id, members.as_staff(staff), database)
   }

@@ -1,13 +1,15 @@
 // What a sheet shows of a report that's on its way, and when she's told that it's saved.
+import test_server
 import test_tabs { BrowserTab, css }
-import server/scenarios { becomes_true, wait }
+import server/scenarios { TestClient, becomes_true, wait }
+import ../share/findings { describe }
 import ./account { head_mason }
 import ./arrivals { reports_on }
 import ./main { play }
 import ./moving { open_sheet }
 import ./people { surveyor }
 import ./sending { inspect, label, unsent_note, wall_of }
-import ./walls { add_row }
+import ./walls { Row, add_row }
 
 fn is_told_saved(tab: BrowserTab) -> Bool { tab.is_visible("Your report is saved.") }
 
@@ -40,5 +42,50 @@ test "a report that she discards before its reply comes is never shown or told a
     expect not becomes_true(40s, () => is_told_saved(tab) or not cards(tab).is_empty())
     expect tab.texts(css(".verdict")) == ["Not inspected", "Not inspected"]
     expect wall_of(awa, row, 1).verdict == :unseen
+  })
+}
+
+// Watches house 1's sheet for 40 seconds. `answers` is what she last saved there, if she hasn't
+// discarded it. Only that may show, and she may be told that it's saved only if the server has it.
+fn watch(tab: BrowserTab, awa: TestClient, row: Row, answers: List<Text>) {
+  for _ in 0..40 {
+    expect cards(tab) == answers
+    if is_told_saved(tab) {
+      expect not answers.is_empty() and on_server(awa, row) == answers
+    }
+
+    wait(1s)
+  }
+
+  expect on_server(awa, row) == answers and unsent_note(tab) == ""
+}
+
+fn on_server(awa: TestClient, row: Row) -> List<Text> {
+  reports_on(awa, row.wall(1)).map(it => describe(it.observation.findings))
+}
+
+test "whatever holds a report up, the sheet and its message go by what she did last"
+    with scenarios, test_tabs {
+  set_time_limit(4m)
+  play(() => {
+    (row, awa) = (add_row(head_mason()), surveyor("Awa"))
+    tab = open_sheet(awa, row, 1)
+    (delay, call): (test_server.NetworkMode, Str) = each(
+      (:late_request(10s), "arrivals/report"),
+      (:late_reply(10s), "arrivals/report"),
+      (:lost_reply(1), "arrivals/report"),
+      (:late_reply(2s), "copies/of_quarter"),
+    )
+
+    (steps, answers): (List<Text>, List<Text>) = each(
+      ([], ["Slight cracks in the middle"]),
+      ([label("Change", 1, 2), "Cracks: Severe", "Save report"], ["Severe cracks in the middle"]),
+      ([label("Discard", 1, 2), "Discard it"], []),
+    )
+
+    tab.set_network(delay, only: call)
+    inspect(tab, 2, ["Cracks: Slight"])
+    for step in steps { tab.click(step) }
+    watch(tab, awa, row, answers)
   })
 }

@@ -54,6 +54,7 @@
 - A new report, and a photo for any report of hers, is kept on the phone as "Waiting to send" until the server has it. If the phone can't keep it, it's sent at once, or else she's told. Every other change needs a connection, and says so.
 - What's waiting goes by itself within a minute of the signal's return, while the app is open: reports first, oldest first, and then photos. Every screen says how much is unsent, if anything is, and leads to the list. Signing out warns of it.
 - She can change or discard what's waiting. If it had in fact arrived, and only the answer was lost, a change corrects it and a discard withdraws it. That's unless it has been corrected, moved or withdrawn since, or the rules above forbid it, and then she's told.
+- A report shows once on its face, as "Waiting to send" until the phone knows that the server has it. One that she has discarded leaves her sheets and Visits at once, unless it has arrived and has to stay, and she's never told that it's saved.
 - While she has no signal or a report is waiting, her Visits is ranked as if her waiting reports had arrived. The sheets count those faces as inspected, and the neighbor's tells of the damage.
 - A report that was written on an earlier day than it arrived shows both days, and still does after a correction or a move. The first is the phone's day in Mali when she first saved it.
 - A report is "Not accepted" if its wall is gone, its year has closed, or she already has a different report on that face. It stays on her phone with its photos and the reason, and so does a refused photo. Neither holds up the rest, or counts in her Visits. The form that closes a year warns of this.

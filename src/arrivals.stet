@@ -136,6 +136,17 @@ fn revise(
   Filed { version: sent.version, report_id, revision: corrected.revision, is_origin }
 }
 
+// The id under which a phone sent a saved report, and whether discarding that would withdraw it.
+pub data SentAs is Json { id: Text, may_discard: Bool }
+
+// This is how a phone knows its own report in a sheet, before it has heard that it arrived.
+pub fn sent_as(db: State, report_id: Str, saved: Report) -> List<SentAs> {
+  db.receipts.all_with_key(it => it.report, report_id).to_list().filter_map((((_, id), receipt)) => {
+    :report(filed) = receipt else return none
+    SentAs { id, may_discard: may_take_back(db, filed, saved) }
+  })
+}
+
 // ## Photos
 
 // A report, by the server's id for it or by the phone's.
@@ -214,12 +225,15 @@ export mutation discard(_user: User, edit db: State, edit tx: Tx, id: PhoneId) -
 fn take_back_report(edit db: State, tx: Tx, filed: Filed) -> Bool {
   if not db.reports.has(filed.report_id) { return true }
   saved = access.own_report(db, tx, filed.report_id) catch _ { return false }
-  is_as_left = filed.is_origin and saved.revision == filed.revision
-  if not is_as_left or db.report_count(saved.face) > 1 { return false }
+  if not may_take_back(db, filed, saved) { return false }
 
   db.reports.remove(filed.report_id)
   _ = db.photos.remove_range(:under(filed.report_id))
   true
+}
+
+fn may_take_back(db: State, filed: Filed, saved: Report) -> Bool {
+  filed.is_origin and saved.revision == filed.revision and db.report_count(saved.face) <= 1
 }
 
 fn take_back_photo(edit db: State, tx: Tx, report_id: Str, id: Str) -> Bool {

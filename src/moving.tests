@@ -192,13 +192,25 @@ test "a waiting report can be moved once the phone knows that it has arrived"
     tab.set_network(:late_reply(15s), only: "arrivals/report")
     inspect(tab, 3, ["Damp: Serious"])
     wait(5s)
-    tab.click("Move: Wall shared with 3 C")
-    expect tab.is_visible("Your report is waiting to send. It can be moved once it has arrived.")
-
+    expect tab.is_visible("Waiting to send") and not tab.is_visible("Move: Wall shared with 3 C")
     expect becomes_true(1m, () => unsent_note(tab) == "")
     pick(tab, 3, 3, 2)
     tab.click("Move report")
     expect read_reports(awa, row) == ["Awa on 2 B / 3 C from 3 C: 4"]
+  })
+}
+
+test "a report isn't moved while another of hers is waiting on its face" with scenarios, test_tabs {
+  play(() => {
+    (row, awa) = (add_row(head_mason()), surveyor("Awa"))
+    tab = open_sheet(awa, row, 2)
+    tab.set_network(:late_request(15s), only: "arrivals/report")
+    inspect(tab, 3, ["Damp: Serious"])
+    _ = report(awa, row.wall(2), :near, cracked(:slight))
+    wait(5s)
+    tab.click("Move: Wall shared with 3 C")
+    expect tab.is_visible("Your report is waiting to send. It can be moved once it has arrived.")
+    expect becomes_true(1m, () => unsent_note(tab) == "1 report unsent · 1 not accepted")
   })
 }
 

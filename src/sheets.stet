@@ -5,6 +5,7 @@ import ../share/due { DueFace }
 import ../share/findings { Findings }
 import ./access
 import ./account
+import ./arrivals { SentAs }
 import ./carry
 import ./faces { Face }
 import ./houses { ShownHouse }
@@ -18,6 +19,7 @@ pub type Observation = rows.Observation
 pub type Standing = alone | duplicate | chosen | set_aside
 
 // `repaired` is there if the reader may say that this damage has outlasted the wall's repair.
+// Only its author is given `sent_as`.
 pub data ShownReport is Json {
   key id: Text,
   author: Text,
@@ -29,6 +31,7 @@ pub data ShownReport is Json {
   standing: Standing,
   photo_ids: List<Text>,
   repaired: RepairedReport?,
+  sent_as: List<SentAs> = [],
 }
 
 // The report that a head mason had kept before the choice was reopened, as it read then.
@@ -117,6 +120,7 @@ pub fn face_sheet(db: State, user: User, wall: ShownWall, face: ShownFace) -> Fa
     standing: standing(saved, id),
     photo_ids: access.photo_ids(db, user, id),
     repaired: if report.is_by(user.id) { repaired(db, wall, id, report) } else { none },
+    sent_as: if report.is_by(user.id) { arrivals.sent_as(db, id, report) } else { [] },
   })
 
   kept = kept_earlier(db, saved, shown)

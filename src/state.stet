@@ -29,7 +29,7 @@ pub type State {
   pub photos: store.Table<(Text, Text), Private<SavedFile>> = store.Table(),
 
   // The key is the sender's id, and then the id that her phone gave to what it kept.
-  pub receipts: store.Table<(Text, Text), Receipt> = store.Table(),
+  pub receipts: store.Table<(Text, Text), Receipt, store.InMemory, ReceiptIndexes> = store.Table(),
 }
 
 pub State is store.Tables
@@ -54,6 +54,14 @@ pub data ReportIndexes { face: store.Index<FaceKey> }
 
 pub ReportIndexes is store.Indexes<Text, Report> {
   fn add_keys(edit self, _id: Text, report: Report) { @face.add(report.face.key()) }
+}
+
+pub data ReceiptIndexes { report: store.Index<Text> }
+
+pub ReceiptIndexes is store.Indexes<(Text, Text), Receipt> {
+  fn add_keys(edit self, _key: (Text, Text), receipt: Receipt) {
+    if receipt is :report(filed) { @report.add(filed.report_id) }
+  }
 }
 
 // The routes and the rules that judge them both call these two, so each has a claim of its own.

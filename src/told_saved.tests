@@ -5,10 +5,12 @@ import server/scenarios { TestClient, becomes_true, wait }
 import ../share/findings { describe }
 import ./account { head_mason }
 import ./arrivals { reports_on }
+import ./copies { read_visits }
 import ./main { play }
 import ./moving { open_sheet }
 import ./people { surveyor }
-import ./sending { inspect, label, unsent_note, wall_of }
+import ./reports { amend, cracked }
+import ./sending { inspect, label, regain_signal, unsent_note, wall_of }
 import ./walls { Row, add_row }
 
 fn is_told_saved(tab: BrowserTab) -> Bool { tab.is_visible("Your report is saved.") }
@@ -42,6 +44,31 @@ test "a report that she discards before its reply comes is never shown or told a
     expect not becomes_true(40s, () => is_told_saved(tab) or not cards(tab).is_empty())
     expect tab.texts(css(".verdict")) == ["Not inspected", "Not inspected"]
     expect wall_of(awa, row, 1).verdict == :unseen
+  })
+}
+
+test "a discard that can't be sent yet hides the report, unless that will stay"
+    with scenarios, test_tabs {
+  play(() => {
+    (row, awa, is_corrected) = (add_row(head_mason()), surveyor("Awa"), each(true, false))
+    tab = open_sheet(awa, row, 1)
+    tab.set_network(:late_reply(15s), only: "arrivals/report")
+    inspect(tab, 2, ["Cracks: Severe"])
+    id = copy reports_on(awa, row.wall(1))[0].id
+    if is_corrected { amend(awa, id, cracked(:severe), cracked(:slight)) }
+    wait(5s)
+    tab.set_network(:offline)
+    for step in [label("Discard", 1, 2), "Discard it"] { tab.click(step) }
+    left: List<Text> = if is_corrected { ["Slight cracks in the middle"] } else { [] }
+    expect cards(tab) == left and tab.is_visible("Inspect: Wall shared with 2 B") != is_corrected
+    expect read_visits(tab)
+      == if is_corrected { "2 (worry 1), 3, 4, 5, 6, 7, 8" } else { "2, 3, 4, 5, 6, 7, 1, 8" }
+    tab.click("Survey 2 B")
+    expect tab.count(css(".hint")) == left.size
+
+    regain_signal(tab)
+    wait(1m)
+    expect on_server(awa, row) == left
   })
 }
 

@@ -45,7 +45,7 @@ view HouseScreen(
 
   if refused is none and (@shown, @me else kept_quarters.me) is (some(sheet), some(reader)) {
     <NoSignal quarter_id={quarter_id}/>
-    <Sheet author_id={reader.id} sheet={sheet}/>
+    <Sheet author_id={reader.id} sheet={round.without_discarded(sheet, outbox.all)}/>
   } else {
     <NothingYet refused={refused}/>
   }
@@ -91,7 +91,8 @@ view FaceCard(author_id: Text, house: ShownHouse, sheet: FaceSheet) {
 
   live kept = kept_quarters.all.get(sheet.wall.quarter_id)
   live other = other_face(sheet)
-  live behind = if outbox.all.waiting_on(@other.id) is not none and @kept is some(kept) {
+  live may_change = outbox.all.waiting_on(@other.id) is not none or not outbox.all.discards.is_empty()
+  live behind = if @may_change and @kept is some(kept) {
     round.findings_on(kept.contents, outbox.all, @other.id)
   } else {
     @other.findings
@@ -118,7 +119,7 @@ view FaceCard(author_id: Text, house: ShownHouse, sheet: FaceSheet) {
     <div class="picture" class.blank={sheet.reports.is_empty() and @waiting is none}>
       <FaceDrawing face={sheet.face.findings else @waiting?.sent.observation.findings}/>
     </div>
-    for report in sheet.reports {
+    for report in sheet.reports if not outbox.all.is_waiting_too(report, sheet.face.id) {
       <ReportCard report={report}>
         if report.is_mine {
           <OwnButtons

@@ -78,11 +78,11 @@ pub fn begin_again(refused: UnsentReport, sent: SentReport) {
   _ = write(report_prefix, refused.sent.id, none)
 }
 
-// Notes the server's answer, unless she has changed the report since it was sent. If that can't be
-// noted, the report is only sent again.
-pub fn settle_report(sent: SentReport, refusal: Text?) {
-  report = read().reports.first_where(it => it.sent == sent) else return
-  _ = if refusal is none {
+// Notes the server's answer. Returns false if she has changed or discarded the report since it was
+// sent, or if the answer can't be noted, in which case the report is only sent again.
+pub fn settle_report(sent: SentReport, refusal: Text?) -> Bool {
+  report = read().reports.first_where(it => it.sent == sent) else return false
+  if refusal is none {
     write(report_prefix, sent.id, none)
   } else {
     put_report(UnsentReport { ..report, refusal })

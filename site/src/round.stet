@@ -7,7 +7,7 @@ import ../../src/sheets { FaceSheet, HouseSheet }
 import ../../src/survey { ShownFace, ShownWall }
 import ../../src/visits { Visit }
 import ./face_names { place_of }
-import ./unsent { Unsent, UnsentPhoto, UnsentReport }
+import ./unsent { Unsent, UnsentPhoto }
 
 pub fn sheet(quarter: QuarterCopy, house_id: Str) -> HouseSheet? {
   house = try quarter.houses.first_where(it => it.id == house_id)
@@ -67,25 +67,39 @@ fn face_sheet(wall: ShownWall, face: ShownFace, own: CopiedFace, other: CopiedFa
   FaceSheet { wall, face, reports: own.reports, kept: own.kept, due: own.due, other_due: other.due }
 }
 
-// Ranks the houses as if her waiting reports had arrived.
-pub fn to_visit(quarter: QuarterCopy, held: Unsent) -> List<Visit> {
-  waiting = held.waiting()
-  rank(quarter.houses, quarter.walls.map(wall => once_arrived(wall, waiting)))
+// To her, a report that she has discarded is gone, even if the server still has it.
+pub fn without_discarded(take shown: HouseSheet, held: Unsent) -> HouseSheet {
+  for edit it in shown.faces {
+    if it.reports.any(report => held.withdraws(report)) {
+      it.reports.clear()
+      it.face.findings = none
+    }
+  }
+
+  shown
 }
 
-// Returns what that face will show once her waiting reports have arrived.
+// Ranks the houses as if her waiting reports and her discards had arrived.
+pub fn to_visit(quarter: QuarterCopy, held: Unsent) -> List<Visit> {
+  rank(quarter.houses, quarter.walls.map(wall => once_arrived(wall, held)))
+}
+
+// Returns what that face will show once they have arrived.
 pub fn findings_on(quarter: QuarterCopy, held: Unsent, face: FaceId) -> Findings? {
   wall =
-    once_arrived(try quarter.walls.first_where(it => it.shown.id == face.wall_id), held.waiting())
+    once_arrived(try quarter.walls.first_where(it => it.shown.id == face.wall_id), held)
   if face.side is :near { wall.near.findings } else { wall.far.findings }
 }
 
-fn once_arrived(wall: CopiedWall, waiting: [UnsentReport]) -> ShownWall {
+fn once_arrived(wall: CopiedWall, held: Unsent) -> ShownWall {
   // A verdict goes only by what the server has.
   claim result.verdict == wall.shown.verdict
 
   var shown = copy wall.shown
-  for report in waiting {
+  if wall.near.reports.any(it => held.withdraws(it)) { shown.near.findings = none }
+  if wall.far.reports.any(it => held.withdraws(it)) { shown.far.findings = none }
+  for report in held.reports {
+    if report.refusal is not none { continue }
     found = report.sent.observation.findings
     if report.sent.face == shown.near.id { shown.near.findings = beside(wall.near, found) }
     if report.sent.face == shown.far.id { shown.far.findings = beside(wall.far, found) }

@@ -48,8 +48,6 @@ action send_reports() {
 fn send_discard(discard: Discard) -> Bool {
   answer = await post.discard(discard.id)
   if answer is :later { return false }
-  outbox.settle_discard(discard.id)
-  kept_quarters.refresh(discard.place.quarter_id)
   if answer != :taken("true") {
     toasts.show(
       "What you discarded at {discard.place.name()} had already reached the server, and it stays.",
@@ -58,22 +56,32 @@ fn send_discard(discard: Discard) -> Bool {
     )
   }
 
+  // Until the sheet and the copy have the news, only the discard keeps its report off them.
+  Server.refresh()
+  if not await kept_quarters.fetch(discard.place.quarter_id) { return false }
+  outbox.settle_discard(discard.id)
   true
 }
 
 fn send_report(report: UnsentReport) {
   match await post.report(report.sent) {
     :taken(_) => @arrived.push(report)
-    :refused(reason) => outbox.settle_report(report.sent, reason)
+    :refused(reason) => _ = outbox.settle_report(report.sent, reason)
     :later => {}
   }
 }
 
 fn settle_arrived(quarter_id: Str) {
   Server.refresh()
-  settled = @arrived.filter(it => it.place.quarter_id == quarter_id)
+  var settled = List<UnsentReport>()
+  for report in @arrived {
+    if report.place.quarter_id == quarter_id and outbox.settle_report(report.sent, none) {
+      settled.push(report)
+    }
+  }
+
   @arrived.retain(it => it.place.quarter_id != quarter_id)
-  for report in settled { outbox.settle_report(report.sent, none) }
+  if settled.is_empty() { return }
   toasts.show(
     if settled.size == 1 { "Your report is saved." } else { "{settled.size} reports are saved." },
     kind: :success,

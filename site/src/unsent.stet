@@ -3,6 +3,7 @@ import json { Json }
 import time
 import ../../src/arrivals { PhoneId, SentPhoto, SentReport }
 import ../../src/rows { FaceId, Observation }
+import ../../src/sheets { ShownReport }
 
 // Where a face is, with names that still serve once its wall or house has been removed.
 pub data Whereabouts is Json { quarter_id: Text, house_id: Text, house: Text, title: Text }
@@ -61,6 +62,23 @@ pub fn Unsent.on(self, face: FaceId) -> List<UnsentReport> {
 
 pub fn Unsent.waiting_on(self, face: FaceId) -> UnsentReport? {
   @on(face).last_where(it => it.refusal is none)
+}
+
+// Whether a report that's saved on that face is also waiting there, as it is until the phone has
+// heard so, or if she has changed it since.
+pub fn Unsent.is_waiting_too(self, saved: ShownReport, face: FaceId) -> Bool {
+  saved.sent_as.any(sent => @on(face).any(it => it.sent.id == sent.id and it.refusal is none))
+}
+
+// Whether one of her discards will withdraw that report, which is then alone on its face.
+pub fn Unsent.withdraws(self, saved: ShownReport) -> Bool {
+  saved.sent_as.any(sent => sent.may_discard and @discards.any(it => it.id == sent.id))
+}
+
+// Whether a quarter will look different once what's on the phone has gone.
+pub fn Unsent.has_work_in(self, quarter_id: Str) -> Bool {
+  @waiting().any(it => it.place.quarter_id == quarter_id)
+    or @discards.any(it => it.place.quarter_id == quarter_id)
 }
 
 pub fn Unsent.photos_of(self, report_id: PhoneId) -> List<UnsentPhoto> {

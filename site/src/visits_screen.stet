@@ -16,8 +16,8 @@ view VisitsScreen(quarter_id: Text) at "/quarters/{quarter_id}/visits" in Quarte
   live fresh = Server.visits.next(quarter_id)
   live fresh_errands = Server.errands.today(quarter_id)
   live kept = kept_quarters.all.get(quarter_id)
-  live has_waiting = outbox.all.waiting().any(it => it.place.quarter_id == quarter_id)
-  live is_from_copy = @kept is not none and (signal.is_lost or @has_waiting or @fresh is none)
+  live has_work = outbox.all.has_work_in(quarter_id)
+  live is_from_copy = @kept is not none and (signal.is_lost or @has_work or @fresh is none)
   live listed = if @is_from_copy {
     @kept.map(it => round.to_visit(it.contents, outbox.all))
   } else {

@@ -5,10 +5,11 @@ import server/scenarios { TestClient, becomes_true, wait }
 import ../share/findings { describe }
 import ./account { head_mason }
 import ./arrivals { reports_on }
-import ./copies { read_visits }
+import ./copies { read_visits, set_out }
 import ./main { play }
 import ./moving { open_sheet }
 import ./people { surveyor }
+import ./repairs
 import ./reports { amend, cracked }
 import ./sending { inspect, label, regain_signal, unsent_note, wall_of }
 import ./walls { Row, add_row }
@@ -114,5 +115,35 @@ test "whatever holds a report up, the sheet and its message go by what she did l
     inspect(tab, 2, ["Cracks: Slight"])
     for step in steps { tab.click(step) }
     watch(tab, awa, row, answers)
+  })
+}
+
+// ## Two tabs
+
+// Leaves her with no signal, with slight cracks waiting on 1/2 and their form open in the first
+// tab.
+fn open_two_tabs(awa: TestClient, row: Row) -> (BrowserTab, BrowserTab) {
+  tab = set_out(awa, row, "/visits/{row.house(1)}")
+  inspect(tab, 2, ["Cracks: Slight"])
+  tab.click(label("Change", 1, 2))
+  (tab, awa.open_tab("/unsent"))
+}
+
+fn change(tab: BrowserTab, answer: Str) {
+  for step in [label("Change", 1, 2), answer, "Save report"] { tab.click(step) }
+}
+
+test "a change is saved, though another tab changed the report and sent it meanwhile"
+    with scenarios, test_tabs {
+  play(() => {
+    (row, awa) = (add_row(head_mason()), surveyor("Awa"))
+    (tab, other) = open_two_tabs(awa, row)
+    change(other, "Damp: Slight")
+    regain_signal(other)
+    wait(30s)
+    for step in ["Cracks: Severe", "Save report"] { tab.click(step) }
+    wait(30s)
+    expect on_server(awa, row) == ["Severe cracks in the middle"] and unsent_note(tab) == ""
+    expect awa.send(Server.repairs.list(row.quarter)).map(it => it.is_in_warning) == [true]
   })
 }

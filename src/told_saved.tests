@@ -7,10 +7,11 @@ import ./account { head_mason }
 import ./arrivals { reports_on }
 import ./copies { read_visits, set_out }
 import ./main { play }
+import ./moves { move_to }
 import ./moving { open_sheet }
 import ./people { surveyor }
 import ./repairs
-import ./reports { amend, cracked }
+import ./reports { amend, cracked, take_back }
 import ./sending { inspect, label, regain_signal, unsent_note, wall_of }
 import ./walls { Row, add_row }
 
@@ -145,5 +146,65 @@ test "a change is saved, though another tab changed the report and sent it meanw
     wait(30s)
     expect on_server(awa, row) == ["Severe cracks in the middle"] and unsent_note(tab) == ""
     expect awa.send(Server.repairs.list(row.quarter)).map(it => it.is_in_warning) == [true]
+  })
+}
+
+type Meanwhile = nothing | corrected | moved | withdrawn | discarded
+
+test "whatever has become of a report, a change to it is saved, or stays as not accepted"
+    with scenarios, test_tabs {
+  set_time_limit(4m)
+  play(() => {
+    (row, awa, meanwhile) = (add_row(head_mason()), surveyor("Awa"), each(Meanwhile.all))
+    (tab, other) = open_two_tabs(awa, row)
+    for answer in ["Damp: Slight", "Lean: Slight"][..each(0, 1, 2)] { change(other, answer) }
+    if meanwhile is :discarded {
+      for step in [label("Discard", 1, 2), "Discard it"] { other.click(step) }
+    }
+
+    regain_signal(other)
+    wait(30s)
+    other.close()
+    for saved in reports_on(awa, row.wall(1)) {
+      match meanwhile {
+        :corrected => amend(awa, saved.id, saved.observation.findings, cracked(:serious))
+        :moved => move_to(awa, saved.id, row.wall(5), :near)
+        :withdrawn => take_back(awa, saved.id, saved.observation.findings)
+        else => {}
+      }
+    }
+
+    wait(5s)
+    for step in ["Cracks: Severe", "Save report"] { tab.click(step) }
+    is_told = becomes_true(30s, () => is_told_saved(tab))
+    expect is_told == (meanwhile is :nothing)
+    if not is_told {
+      expect tab.texts(css(".unsent .badge, .unsent li"))
+        == ["Not accepted", "Severe cracks in the middle"]
+      if meanwhile is not :corrected { return }
+      tab.click(label("Send as a correction", 1, 2))
+    }
+
+    expect on_server(awa, row) == ["Severe cracks in the middle"]
+  })
+}
+
+test "an earlier report's arrival isn't told as that of the one that she saved last"
+    with scenarios, test_tabs {
+  play(() => {
+    (row, awa) = (add_row(head_mason()), surveyor("Awa"))
+    tab = open_sheet(awa, row, 2)
+    tab.set_network(:late_reply(10s), only: "arrivals/report")
+    inspect(tab, 1, ["Cracks: Slight"])
+    inspect(tab, 3, ["Cracks: Severe"])
+    if each(true, false) {
+      for step in [label("Discard", 2, 3), "Discard it"] { tab.click(step) }
+    } else {
+      _ = reports.report(awa, row.wall(2), :near, cracked(:serious))
+    }
+
+    expect becomes_true(15s, () => tab.has_text(css("body"), "is saved."))
+    expect tab.is_visible("Your report at 2 B, Wall shared with 1 A, is saved.")
+    expect not becomes_true(30s, () => is_told_saved(tab))
   })
 }

@@ -21,6 +21,7 @@
 
 ### With no signal
 - A report or photo that the phone has kept is saved exactly once, for the face and year that she gave, or stays there until she deals with it.
+- "Your report is saved." means that the server has taken the answers that she last saved. If she has saved another report since, the message names the face that it's about.
 - A copy that arrives twice or late never adds a second report or photo, undoes a correction or a move, or brings back something that was withdrawn, removed or discarded.
 - Even on a shared phone, nobody files in another's name, and no surveyor sees another's photos. What's unsent outlasts a sign-out, and only its author sees it or sends it.
 - No wall is called sound on a report that the server hasn't got. Verdicts, the repair list and the warning count only what the server has.
@@ -53,7 +54,7 @@
 - The copy is fetched when a quarter is opened, when its overview, Visits or a sheet has news, after sending, and every two minutes while it's on screen. "No signal" means that the server isn't answering, whatever the cause.
 - A new report, and a photo for any report of hers, is kept on the phone as "Waiting to send" until the server has it. If the phone can't keep it, it's sent at once, or else she's told. Every other change needs a connection, and says so.
 - What's waiting goes by itself within a minute of the signal's return, while the app is open: reports first, oldest first, and then photos. Every screen says how much is unsent, if anything is, and leads to the list. Signing out warns of it.
-- She can change or discard what's waiting. If it had in fact arrived, and only the answer was lost, a change corrects it and a discard withdraws it. That's unless it has been corrected, moved or withdrawn since, or the rules above forbid it, and then she's told.
+- She can change or discard what's waiting. If it had in fact arrived, and only the answer was lost, a change corrects it and a discard withdraws it. That's unless it has been corrected, moved or withdrawn since, or the rules above forbid it, and then she's told. Of changes in two tabs, the one that's saved last stands, as its form showed it.
 - A report shows once on its face, as "Waiting to send" until the phone knows that the server has it. One that she has discarded leaves her sheets and Visits at once, unless it has arrived and has to stay, and she's never told that it's saved.
 - While she has no signal or a report is waiting, her Visits is ranked as if her waiting reports had arrived. The sheets count those faces as inspected, and the neighbor's tells of the damage.
 - A report that was written on an earlier day than it arrived shows both days, and still does after a correction or a move. The first is the phone's day in Mali when she first saved it.

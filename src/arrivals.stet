@@ -17,7 +17,7 @@ pub type PhoneId = Text where 1 <= it.size <= 64
 
 pub data Revision is Json { report_id: Text, number: Int }
 
-// `version` rises each time that she changes it on the phone. `corrects` is her other report on
+// `version` rises each time that she changes it on the phone, which never uses one twice. `corrects` is her other report on
 // that face, if she has seen it and chosen to put this in its place.
 pub data SentReport is Json {
   id: PhoneId,

@@ -13,6 +13,7 @@ import ./unsent { Discard, Unsent, UnsentPhoto, UnsentReport, Whereabouts }
 const report_prefix = "outbox/report/"
 const photo_prefix = "outbox/photo/"
 const discard_prefix = "outbox/discard/"
+const version_key = "outbox/last-version"
 
 pub var all = read()
 
@@ -50,21 +51,32 @@ fn put_report(report: UnsentReport) -> Bool {
   write(report_prefix, report.sent.id, json.encode(report))
 }
 
+// The version of whichever report she last saved on this phone, in any tab.
+pub fn last_version() -> Int { Storage.get(:unsent, version_key)?.to_int() else 0 }
+
+// Keeps what she has just saved, to be sent. The server takes any version that's no higher than one
+// that it has had for a late copy, so the count has to outlast the report's place in the outbox.
+fn put_new_version(take report: UnsentReport) -> Bool {
+  report.sent.version = max(report.sent.version, last_version()) + 1
+  report.refusal = none
+  Storage.set(:unsent, version_key, "{report.sent.version}") and put_report(report)
+}
+
 pub fn add_report(sent: SentReport, place: Whereabouts) -> Bool {
-  put_report(UnsentReport { sent, place, number: read().next_number() })
+  put_new_version(UnsentReport { sent, place, number: read().next_number() })
 }
 
 // If the report has been sent since she began, this puts it back, and the server takes it as a
 // change.
 pub fn change_report(report: UnsentReport, observation: Observation) {
   latest = read().reports.first_where(it => it.sent.id == report.sent.id) else report
-  sent = SentReport { ..latest.sent, version: latest.sent.version + 1, observation }
-  if not put_report(UnsentReport { ..latest, sent, refusal: none }) { fail not_kept() }
+  sent = SentReport { ..latest.sent, observation }
+  if not put_new_version(UnsentReport { ..latest, sent }) { fail not_kept() }
 }
 
 pub fn send_as_correction(report: UnsentReport, corrects: Revision) {
-  sent = SentReport { ..report.sent, version: report.sent.version + 1, corrects }
-  if not put_report(UnsentReport { ..report, sent, refusal: none }) { fail not_kept() }
+  sent = SentReport { ..report.sent, corrects }
+  if not put_new_version(UnsentReport { ..report, sent }) { fail not_kept() }
 }
 
 // Puts a new report in the place of one that wasn't accepted.

@@ -20,7 +20,7 @@ pub view NewReport(author_id: Text, face: FaceId, place: Whereabouts, on.close) 
 
   fn save(observation: Observation) {
     if outbox.add_report(
-      unsent.first_version(page.uuid(), author_id, face, observation, Clock.now()),
+      unsent.new_report(page.uuid(), author_id, face, observation, Clock.now()),
       place,
     ) {
       return

@@ -81,11 +81,16 @@ fn settle_arrived(quarter_id: Str) {
   }
 
   @arrived.retain(it => it.place.quarter_id != quarter_id)
-  if settled.is_empty() { return }
-  toasts.show(
-    if settled.size == 1 { "Your report is saved." } else { "{settled.size} reports are saved." },
-    kind: :success,
-  )
+  message: Text = match settled {
+    [] => return
+    [report] if report.sent.version == outbox.last_version() => "Your report is saved."
+
+    // She'd take the short words to be about the one that she has saved since.
+    [report] => "Your report at {report.place.name()}, is saved."
+    else => "{settled.size} reports are saved."
+  }
+
+  toasts.show(message, kind: :success)
 }
 
 // ## Photos

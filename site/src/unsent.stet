@@ -27,14 +27,15 @@ pub UnsentPhoto is Json { is_saved = true }
 
 pub fn phone_id(uuid: Str) -> PhoneId { PhoneId.of(uuid) else panic("a UUID is short enough") }
 
-pub fn first_version(
+// The outbox gives it a version, as it keeps it.
+pub fn new_report(
   id: Str,
   author_id: Str,
   face: FaceId,
   observation: Observation,
   now: Moment,
 ) -> SentReport {
-  SentReport { id: phone_id(id), version: 1, author_id, face, observation, written: time.date(now) }
+  SentReport { id: phone_id(id), version: 0, author_id, face, observation, written: time.date(now) }
 }
 
 // Something that she has thrown away, which a try may have delivered all the same. The server is

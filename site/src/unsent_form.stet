@@ -29,7 +29,7 @@ view Form(report: UnsentReport, new_face: FaceId?, on.close) {
 
   fn save(observation: Observation) {
     face = new_face else return outbox.change_report(report, observation)
-    sent = unsent.first_version(page.uuid(), report.sent.author_id, face, observation, Clock.now())
+    sent = unsent.new_report(page.uuid(), report.sent.author_id, face, observation, Clock.now())
     outbox.begin_again(report, sent)
   }
 

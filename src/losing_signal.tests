@@ -3,9 +3,15 @@ import test_tabs { BrowserTab, css }
 import server/scenarios { TestClient, becomes_true, wait }
 import ./account { head_mason }
 import ./copies { read_visits }
+import ./duplicates
+import ./errands
 import ./main { play }
+import ./moves { move_to }
 import ./moving { open_sheet, pick }
 import ./people { surveyor }
+import ./photos { picture }
+import ./repairs { mark_first }
+import ./reports { cracked, report }
 import ./sending { inspect, open_house, unsent_note }
 import ./walls { Row, add_row }
 
@@ -69,5 +75,86 @@ test "a withdrawal stays when the signal goes" with scenarios, test_tabs {
     tab.set_network(:offline)
     expect read_sheet(tab) == ["Not inspected", "Not inspected"]
     expect tab.is_visible("No signal") and tab.is_visible("Inspect: Wall shared with 1 A")
+  })
+}
+
+// ## Every kind of change
+
+// Returns all that Visits and the first five sheets show.
+fn read_round(tab: BrowserTab, row: Row) -> List<List<Text>> {
+  ([""] + row.houses[..5].map(id => "/{id}")).map(screen => {
+    tab.visit(row.at("/visits{screen}"))
+    tab.texts(css(".visit, h1, .faces > *"))
+  })
+}
+
+type Change =
+  | corrected
+  | withdrawn
+  | still_damaged
+  | photo_removed
+  | moved_next_door
+  | moved_to_new_wall
+  | moved_twice
+  | moved_from_another_device
+  | going
+  | not_going
+  | chosen
+  | repair_undone
+
+fn make(change: Change, tab: BrowserTab, client: TestClient, row: Row, report_id: Str) {
+  match change {
+    :moved_next_door => pick(tab, 1, 1, 2)
+    :moved_twice => {
+      pick(tab, 1, 2, 3)
+      tab.click("Move report")
+      pick(tab, 3, 5, 4)
+    }
+    :moved_to_new_wall => {
+      _ = client.send(Server.walls.add(row.house(2), :house(row.house(5))))
+      pick(tab, 1, 5, 2)
+    }
+    :moved_from_another_device => {
+      move_to(client, report_id, row.wall(4), :far)
+      expect becomes_true(5s, () => tab.count(css(".report")) == 0)
+    }
+    else => {}
+  }
+
+  steps: List<Str> = match change {
+    :corrected => ["Correct: Wall shared with 1 A", "Damp: Severe", "Save report"]
+    :withdrawn => ["Withdraw: Wall shared with 1 A", "Withdraw it"]
+    :still_damaged => ["Still damaged: Wall shared with 1 A"]
+    :photo_removed => ["Photo 1", "Remove this photo"]
+    :moved_next_door | :moved_twice | :moved_to_new_wall => ["Move report"]
+    :moved_from_another_device => []
+    :going => ["Visits", "I'm going: 4 D"]
+    :not_going => ["Visits", "Not going: 5 E"]
+    :chosen => ["Duplicates", "Keep Awa's report"]
+    :repair_undone => ["Repairs", "Not repaired: 1 A / 2 B"]
+  }
+
+  for step in steps { tab.click(step) }
+}
+
+test "after any change of one's own, the phone shows with no signal just what the server would"
+    with scenarios, test_tabs {
+  set_time_limit(5m)
+  play(() => {
+    (mason, awa, change) = (head_mason(), surveyor("Awa"), each(Change.all))
+    row = add_row(mason)
+    id = report(mason, row.wall(1), :far, cracked(:serious))
+    mason.send(Server.photos.add(id, picture()))
+    mark_first(mason, row.quarter, true)
+    mason.send(Server.errands.announce(row.house(5), :going))
+    for client in [mason, awa] { _ = report(client, row.wall(3), :near, cracked(:clear)) }
+
+    tab = open_slowly(mason, row)
+    make(change, tab, mason, row, id)
+    tab.set_network(:offline)
+    without_signal = read_round(tab, row)
+    tab.set_network(:ok)
+    wait(1m)
+    expect without_signal == read_round(tab, row)
   })
 }

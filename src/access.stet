@@ -111,6 +111,16 @@ pub fn check_sender(tx: Tx, author_id: Str) {
 // Returns what became of whatever the caller's phone kept under that id.
 pub fn receipt(db: State, tx: Tx, id: Str) -> Receipt? { db.receipts.get((tx.user_id, id)) }
 
+// Returns the ids of the walls and houses that this person has changed after that touch of theirs.
+pub fn touched_since(db: State, user: User, quarter_id: Str, since: Int) -> List<Text> {
+  db.touches
+    .all_by(it => it.order)
+    .under((user.id, quarter_id))
+    .after((user.id, quarter_id, since))
+    .keys()
+    .map(((_, id)) => id)
+}
+
 pub fn check_open(db: State, quarter_id: Str, year: Int) {
   open_year = quarter(db, quarter_id).year()
   if year != open_year {

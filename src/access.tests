@@ -31,6 +31,7 @@ test "each route keeps users apart" with scenarios {
     :shared("/_calls/survey/walls"),
     :shared("/_calls/sheets/*"),
     :shared("/_calls/copies/of_quarter"),
+    :shared("/_calls/copies/own_changes"),
     :shared("/_calls/errands/*"),
     :shared("/_calls/visits/next"),
     :shared("/_calls/repairs/list"),

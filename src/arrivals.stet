@@ -17,8 +17,9 @@ pub type PhoneId = Text where 1 <= it.size <= 64
 
 pub data Revision is Json { report_id: Text, number: Int }
 
-// `version` rises each time that she changes it on the phone, which never uses one twice. `corrects` is her other report on
-// that face, if she has seen it and chosen to put this in its place.
+// `version` rises each time that she changes it on the phone, which never uses one twice.
+// `corrects` is her other report on that face, if she has seen it and chosen to put this in its
+// place.
 pub data SentReport is Json {
   id: PhoneId,
   version: Int,
@@ -94,6 +95,7 @@ export mutation report(_user: User, edit db: State, edit tx: Tx, sent: SentRepor
   }
 
   db.receipts.put((tx.user_id, sent.id), :report(filed))
+  db.touch(tx.user_id, quarter_id, sent.face.wall_id)
 }
 
 fn add(edit db: State, edit tx: Tx, sent: SentReport, quarter_id: Str) -> Filed {
@@ -141,10 +143,13 @@ pub data SentAs is Json { id: Text, may_discard: Bool }
 
 // This is how a phone knows its own report in a sheet, before it has heard that it arrived.
 pub fn sent_as(db: State, report_id: Str, saved: Report) -> List<SentAs> {
-  db.receipts.all_with_key(it => it.report, report_id).to_list().filter_map((((_, id), receipt)) => {
-    :report(filed) = receipt else return none
-    SentAs { id, may_discard: may_take_back(db, filed, saved) }
-  })
+  db.receipts
+    .all_with_key(it => it.report, report_id)
+    .to_list()
+    .filter_map((((_, id), receipt)) => {
+      :report(filed) = receipt else return none
+      SentAs { id, may_discard: may_take_back(db, filed, saved) }
+    })
 }
 
 // ## Photos
@@ -229,6 +234,7 @@ fn take_back_report(edit db: State, tx: Tx, filed: Filed) -> Bool {
 
   db.reports.remove(filed.report_id)
   _ = db.photos.remove_range(:under(filed.report_id))
+  db.touch_wall_of(tx.user_id, saved)
   true
 }
 
@@ -238,7 +244,8 @@ fn may_take_back(db: State, filed: Filed, saved: Report) -> Bool {
 
 fn take_back_photo(edit db: State, tx: Tx, report_id: Str, id: Str) -> Bool {
   if not db.photos.has((report_id, id)) { return true }
-  _ = access.own_report(db, tx, report_id) catch _ { return false }
+  saved = access.own_report(db, tx, report_id) catch _ { return false }
   db.photos.remove((report_id, id))
+  db.touch_wall_of(tx.user_id, saved)
   true
 }

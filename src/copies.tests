@@ -3,10 +3,11 @@ import test_tabs { BrowserTab, css }
 import server/scenarios { TestClient, anonymous, becomes_true, wait }
 import ./account { head_mason }
 import ./main { play }
+import ./moves { move_to }
 import ./people { surveyor }
-import ./reports { cracked, report }
+import ./reports { cracked, report, take_back }
 import ./sample
-import ./walls { Row, add_row }
+import ./walls { Row, add_row, add_street }
 
 // Opens one of the quarter's screens on this person's phone, and then loses the signal.
 pub fn set_out(client: TestClient, row: Row, screen: Str = "/visits") -> BrowserTab {
@@ -134,5 +135,24 @@ test "Visits and the sheets still turn away a visitor, and a house that isn't li
 
     expect mason.open_tab(row.at("/visits/none"))
       .is_visible("That house isn't listed. It may have been removed.")
+  })
+}
+
+test "her own changes are the walls that she has changed since, in that quarter" with scenarios {
+  play(() => {
+    (mason, awa) = (head_mason(), surveyor("Awa"))
+    (row, elsewhere) = (add_row(mason), add_street(mason, "Konofia"))
+    ids = [1, 3, 7].map(wall => report(awa, row.wall(wall), :near, cracked(:slight)))
+    since = awa.send(Server.copies.of_quarter(row.quarter)).last_touch
+    _ = report(mason, row.wall(7), :far, cracked(:severe))
+    _ = report(awa, elsewhere.cisse_toure, :near, cracked(:severe))
+    expect awa.send(Server.copies.own_changes(row.quarter, since)) is none
+
+    move_to(awa, ids[0], row.wall(2), :far)
+    take_back(awa, ids[1], cracked(:slight))
+    changes = awa.send(Server.copies.own_changes(row.quarter, since)) else panic("she made two")
+    whole = awa.send(Server.copies.of_quarter(row.quarter))
+    expect changes.walls == whole.walls[..3] and changes.houses == whole.houses[..4]
+    expect changes.last_touch == whole.last_touch
   })
 }

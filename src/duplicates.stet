@@ -66,7 +66,8 @@ export mutation choose(
   }
 
   id = seen.value.face
-  access.check_open(db, access.wall(db, id.wall_id).quarter_id, id.year)
+  quarter_id = access.wall(db, id.wall_id).quarter_id
+  access.check_open(db, quarter_id, id.year)
   face = access.face(db, id)
   seen.check_unchanged(
     Dispute(id, face),
@@ -77,4 +78,5 @@ export mutation choose(
   }
 
   db.choices.put(id.key(), Choice { report_id, among: face.sightings, mason_id: tx.user_id })
+  db.touch(tx.user_id, quarter_id, id.wall_id)
 }

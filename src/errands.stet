@@ -33,9 +33,12 @@ export mutation announce(
 ) {
   access.check_nobody_else_is_going(db, tx, house_id)
   db.errands.put(house_id, Errand { surveyor_id: tx.user_id, day: time.date(tx.now), status })
+  db.touch(tx.user_id, access.house(db, house_id).quarter_id, house_id)
 }
 
 // If the errand is already gone, or is now someone else's, there's nothing to take back.
 export mutation cancel(_user: User, edit db: State, edit tx: Tx, house_id: Text) {
-  if access.has_errand(db, tx, house_id) { db.errands.remove(house_id) }
+  if not access.has_errand(db, tx, house_id) { return }
+  db.errands.remove(house_id)
+  db.touch(tx.user_id, access.house(db, house_id).quarter_id, house_id)
 }

@@ -3,7 +3,6 @@ import test_tabs { BrowserTab, css }
 import server/scenarios { TestClient, becomes_true, wait }
 import ./account { head_mason }
 import ./copies { read_visits }
-import ./duplicates
 import ./errands
 import ./main { play }
 import ./moves { move_to }

@@ -18,13 +18,14 @@ NewPhoto is backend_uploads.Change {
 }
 
 pub fn attach(edit db: State, tx: Tx, report_id: Str, id: Str, file: SavedFile) {
-  _ = access.own_report(db, tx, report_id)
+  report = access.own_report(db, tx, report_id)
   if not file.is_picture() { fail calls.invalid(photo_limits.not_a_picture) }
   if db.photos.count_under(report_id) >= photo_limits.most_per_report {
     fail calls.invalid(photo_limits.too_many())
   }
 
   db.photos.insert((report_id, id), Private(tx.user_id, file))
+  db.touch_wall_of(tx.user_id, report)
 }
 
 // The store's ids are counted, so a gap in them could give away that someone has added a photo.
@@ -42,8 +43,9 @@ export mutation add(
 }
 
 export mutation remove(_user: User, edit db: State, edit tx: Tx, report_id: Text, id: Text) {
-  _ = access.own_report(db, tx, report_id)
+  report = access.own_report(db, tx, report_id)
   db.photos.remove((report_id, id))
+  db.touch_wall_of(tx.user_id, report)
 }
 
 pub fn send(

@@ -196,7 +196,8 @@ export mutation set_done(_: Staff, edit db: State, edit tx: Tx, seen: Seen<Job>,
   }
 
   Job { wall_id, year, .. } = seen.value
-  access.check_open(db, access.wall(db, wall_id).quarter_id, year)
+  quarter_id = access.wall(db, wall_id).quarter_id
+  access.check_open(db, quarter_id, year)
   job = Job(db, wall_id, year)
   seen.check_unchanged(job, message: "There's news about this wall. Read it, and then try again.")
   if job.damage.is_empty() {
@@ -208,6 +209,8 @@ export mutation set_done(_: Staff, edit db: State, edit tx: Tx, seen: Seen<Job>,
   } else {
     db.repairs.remove((wall_id, year))
   }
+
+  db.touch(tx.user_id, quarter_id, wall_id)
 }
 
 pub fn download(_caller: http.SignedIn<Text>, request: Request, id: Str) -> http.Response {

@@ -43,6 +43,7 @@ export mutation file(
     saved_at: tx.now,
   })
 
+  db.touch(tx.user_id, quarter_id, face.wall_id)
   id
 }
 
@@ -71,7 +72,10 @@ export mutation correct(
   observation = change.over(saved.observation)
 
   // A new revision reopens the head mason's choice, so saving the form as it was mustn't make one.
-  if observation != saved.observation { db.reports.put(id, saved.corrected(observation, tx.now)) }
+  if observation != saved.observation {
+    db.reports.put(id, saved.corrected(observation, tx.now))
+    db.touch_wall_of(tx.user_id, saved)
+  }
 
   observation
 }
@@ -113,6 +117,7 @@ export mutation still_damaged(
   }
 
   db.reports.put(report_id, saved.corrected(saved.observation, tx.now))
+  db.touch_wall_of(tx.user_id, saved)
 }
 
 // A report as its author saw it when she chose to move it. Its face alone wouldn't do, since it may
@@ -138,7 +143,7 @@ export mutation move(
 
   // The harms to rule out are that it loses or doubles a report or a photo, and that a copy of it
   // arrives late and undoes what she has done since.
-  claim identical(db, State { ..old db, reports: db.reports })
+  claim identical(db, State { ..old db, reports: db.reports, touches: db.touches })
   claim every other: Text {
     db.reports.has(other) == (old db).reports.has(other)
       and (other == id or db.reports.row(other) == (old db).reports.row(other))
@@ -165,6 +170,8 @@ export mutation move(
   }
 
   db.reports.put(report_id, Report { ..saved.corrected(saved.observation, tx.now), face: to })
+  db.touch_wall_of(tx.user_id, saved)
+  db.touch(tx.user_id, saved.quarter_id, to.wall_id)
 }
 
 // Says that it's this person's report as it now reads, that it's alone on its face, and that she
@@ -202,6 +209,7 @@ export mutation withdraw(
   check_no_duplicate(db, saved.face)
   db.reports.remove(id)
   _ = db.photos.remove_range(:under(id))
+  db.touch_wall_of(tx.user_id, saved)
 }
 
 // To take one of two reports off a face would be to choose the other.

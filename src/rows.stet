@@ -138,3 +138,10 @@ pub type ErrandStatus = going | nobody_home
 
 // The last thing that a surveyor said about visiting a house. It only counts on its own day.
 pub data Errand { surveyor_id: Text, day: time.Date, status: ErrandStatus }
+
+// ## Touches
+
+// Someone's latest change to a wall's reports, photos, choices or repair, or to a house's errand.
+// Each person's changes in a quarter are numbered from 1, so that her phone can ask for those that
+// its copy lacks.
+pub data Touch { quarter_id: Text, number: Int }

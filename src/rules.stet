@@ -114,6 +114,7 @@ pub State is saved_state.Stored {
     are_backed = invitations_are_backed(after, tx.members)
     tx.guard_rule("an unused invitation is from someone who is still a head mason", are_backed)
     guard_own_rows(before, after, edit tx)
+    guard_touches(before, after, edit tx)
   }
 
   // These hold for all the rows, so a new release also tests them on the rows that it starts with.
@@ -247,6 +248,50 @@ fn guard_own_rows(before: State, after: State, edit tx: saved_state.Tx) {
   own_photos = after.photos.all_old_rows(before.photos, it => it.owner == tx.user_id)
     and after.photos.all_new_values(before.photos, it => it.owner, id => id == tx.user_id)
   tx.guard_rule("only its owner adds or removes a photo", own_photos)
+}
+
+// A change that isn't numbered wouldn't reach its maker's copy, and would seem undone when the
+// signal went.
+fn guard_touches(before: State, after: State, edit tx: saved_state.Tx) {
+  user_id = copy tx.user_id
+  are_own = after.touches.all_changes(before.touches, ((id, _), _, now) => {
+    id == user_id and now is not none
+  })
+
+  tx.guard_rule("a touch is its maker's, and stays", are_own)
+
+  for_reports = after.reports.all_changes(before.reports, (_, was, now) => {
+    [was, now].all(saved => {
+      report = saved else return true
+      report.author is :made_up(_) or is_touched(before, after, user_id, report.face.wall_id)
+    })
+  })
+
+  for_photos = after.photos.all_changes(before.photos, ((report_id, _), _, _) => {
+    report = before.reports.get(report_id) else return false
+    is_touched(before, after, user_id, report.face.wall_id)
+  })
+
+  for_choices = after.choices.all_changes(before.choices, ((wall_id, _, _), _, _) => {
+    is_touched(before, after, user_id, wall_id)
+  })
+
+  for_repairs = after.repairs.all_changes(before.repairs, ((wall_id, _), _, _) => {
+    is_touched(before, after, user_id, wall_id)
+  })
+
+  for_errands = after.errands.all_changes(before.errands, (house_id, _, _) => {
+    not after.houses.has(house_id) or is_touched(before, after, user_id, house_id)
+  })
+
+  are_numbered = for_reports and for_photos and for_choices and for_repairs and for_errands
+  tx.guard_rule("a change is numbered for its maker's phone", are_numbered)
+}
+
+fn is_touched(before: State, after: State, user_id: Text, id: Text) -> Bool {
+  touch = after.touches.get((user_id, id)) else return false
+  quarter_id = after.walls.get(id)?.quarter_id else after.houses.get(id)?.quarter_id
+  quarter_id == touch.quarter_id and touch.number > before.last_touch(user_id, touch.quarter_id)
 }
 
 fn guard_references(before: State, after: State, edit checks: saved_state.Checks) {

@@ -9,7 +9,7 @@ import server/saved_state
 import server/store
 import ./faces { Choice, Repair, Sighting }
 import ./roles { Role }
-import ./rows { Errand, FaceId, FaceKey, House, Name, Quarter, Receipt, Report, Wall }
+import ./rows { Errand, FaceId, FaceKey, House, Name, Quarter, Receipt, Report, Touch, Wall }
 
 pub type State {
   pub names: store.Table<Text, Name> = store.Table(),  // by user id
@@ -30,6 +30,9 @@ pub type State {
 
   // The key is the sender's id, and then the id that her phone gave to what it kept.
   pub receipts: store.Table<(Text, Text), Receipt, store.InMemory, ReceiptIndexes> = store.Table(),
+
+  // The key is the person's id, and then the wall's or the house's.
+  pub touches: store.Table<(Text, Text), Touch, store.InMemory, TouchIndexes> = store.Table(),
 }
 
 pub State is store.Tables
@@ -62,6 +65,29 @@ pub ReceiptIndexes is store.Indexes<(Text, Text), Receipt> {
   fn add_keys(edit self, _key: (Text, Text), receipt: Receipt) {
     if receipt is :report(filed) { @report.add(filed.report_id) }
   }
+}
+
+pub data TouchIndexes { order: store.Index<(Text, Text, Int)> }
+
+pub TouchIndexes is store.Indexes<(Text, Text), Touch> {
+  fn add_keys(edit self, key: (Text, Text), touch: Touch) {
+    @order.add((key.0, touch.quarter_id, touch.number))
+  }
+}
+
+// Returns the number of this person's latest change in that quarter, or 0.
+pub fn State.last_touch(self, user_id: Str, quarter_id: Str) -> Int {
+  latest = @touches.all_by(it => it.order).under((user_id, quarter_id)).reversed().limit(1)
+  latest.values().first()?.number else 0
+}
+
+// Records that this person has changed that wall or house, for their phone.
+pub fn State.touch(edit self, user_id: Str, quarter_id: Str, id: Str) {
+  @touches.put((user_id, id), Touch { quarter_id, number: @last_touch(user_id, quarter_id) + 1 })
+}
+
+pub fn State.touch_wall_of(edit self, user_id: Str, report: Report) {
+  @touch(user_id, report.quarter_id, report.face.wall_id)
 }
 
 // The routes and the rules that judge them both call these two, so each has a claim of its own.

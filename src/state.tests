@@ -48,9 +48,15 @@ fn broken_rule(user_id: Str, make_edit: fn(edit State)) -> Text {
 }
 
 fn broken_rule_from(before: State, user_id: Str, make_edit: fn(edit State)) -> Text {
+  broken_by_touching(before, user_id, ["a~b", "a"], make_edit)
+}
+
+// `ids` are the walls and houses that the change says that it has touched.
+fn broken_by_touching(before: State, user_id: Str, ids: [Str], make_edit: fn(edit State)) -> Text {
   role: Role = if user_id == "mason" { :head_mason } else { :surveyor }
   var after = copy before, tx = saved_state.fake_tx(user_id, Moment.epoch(), role.rank)
   make_edit(edit after)
+  for id in ids { after.touch(user_id, "q", id) }
   saved_state.run_rules(before, after, edit tx)
   if tx.broken_rule is some(rule) { "{rule.text()}" } else { "" }
 }
@@ -303,4 +309,37 @@ test "a receipt is its sender's, and stays" {
   before.receipts.put(("awa", "1"), filed(2))
   expect broken_rule_from(before, "awa", db => db.receipts.put(("awa", "1"), filed(1))) == rule
   expect broken_rule_from(before, "awa", db => db.receipts.put(("awa", "1"), filed(3))) == ""
+}
+
+test "a change is numbered for its maker's phone" {
+  var before = sample_state()
+  before.walls.insert("a~west", Wall { ..shared_wall, beyond: :lane(:west) })
+  for user_id in ["awa", "mason"] {
+    for id in ["a~b", "a~west", "a"] { before.touch(user_id, "q", id) }
+  }
+
+  var moved = Report { ..report_by(:member("awa"), :near), revision: 2 }
+  moved.face.wall_id = "a~west"
+  errand = Errand { surveyor_id: "awa", day: day("2027-03-01"), status: :going }
+  rule = "a change is numbered for its maker's phone"
+  for ids in [["a~b"], ["a~west"]] {
+    expect broken_by_touching(before, "awa", ids, db => db.reports.put("alone", moved)) == rule
+  }
+
+  expect broken_by_touching(before, "awa", ["a~b", "a~west"], db => db.reports.put("alone", moved))
+    == ""
+  expect broken_by_touching(before, "awa", [], db => db.photos.remove(("first", "1"))) == rule
+  expect broken_by_touching(before, "awa", [], db => db.errands.put("a", errand)) == rule
+  expect broken_by_touching(before, "mason", [], db => db.repairs.put(("a~b", 2027), old_repair))
+    == rule
+  key = shared_wall.face(2027, :far).key()
+  expect broken_by_touching(before, "mason", [], db => db.choices.put(key, old_choice)) == rule
+}
+
+test "a touch is its maker's, and stays" {
+  var before = sample_state()
+  before.touch("awa", "q", "b")
+  rule = "a touch is its maker's, and stays"
+  expect broken_rule_from(before, "mason", db => db.touch("awa", "q", "b")) == rule
+  expect broken_rule_from(before, "awa", db => db.touches.remove(("awa", "b"))) == rule
 }

@@ -541,6 +541,19 @@ def check_copy(quarter):
             assert {it["id"] for it in copied[side]["reports"]} == {it.id for it in face.reports.values()}
 
 
+def check_own_changes(quarter, person, earlier):
+    """They bring each wall where her reports have changed since the `earlier` copy up to date."""
+    changes = person.call("copies/own_changes", quarter_id=quarter.id, since=earlier["last_touch"])
+    changed = {it["shown"]["id"]: it for it in changes["walls"]} if changes else {}
+    for wall in changed.values():
+        check_wall(wall["shown"], quarter.walls[wall["shown"]["id"]])
+    for wall in earlier["walls"]:
+        patched = changed.get(wall["shown"]["id"], wall)
+        for side, face in zip(["near", "far"], quarter.walls[wall["shown"]["id"]].faces):
+            shown = [(it["id"], grades_in(it["observation"])) for it in patched[side]["reports"] if it["is_mine"]]
+            assert shown == [(it.id, it.grades) for it in [face.reports.get(person)] if it], patched
+
+
 def check(*quarters):
     for quarter in quarters:
         for check_part in [check_walls, check_duplicates, check_repairs, check_visits, check_copy]:
@@ -549,15 +562,18 @@ def check(*quarters):
 
 def survey(quarter, rounds):
     visit_houses(quarter)
-    for _ in range(rounds):
+    for i in range(rounds):
         choose_some(quarter)
         repair_some(quarter)
         doubt_some(quarter)
         check(quarter)
+        person = team[i % len(team)]
+        earlier = person.call("copies/of_quarter", quarter_id=quarter.id)
         change_reports(quarter, len(quarter.walls) // 2)
         move_some(quarter, len(quarter.walls) // 3)
         send_late(quarter, len(quarter.walls) // 3)
         check(quarter)
+        check_own_changes(quarter, person, earlier)
 
 
 with tempfile.TemporaryDirectory() as scratch:

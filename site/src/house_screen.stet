@@ -91,7 +91,8 @@ view FaceCard(author_id: Text, house: ShownHouse, sheet: FaceSheet) {
 
   live kept = kept_quarters.all.get(sheet.wall.quarter_id)
   live other = other_face(sheet)
-  live may_change = outbox.all.waiting_on(@other.id) is not none or not outbox.all.discards.is_empty()
+  live may_change =
+    outbox.all.waiting_on(@other.id) is not none or not outbox.all.discards.is_empty()
   live behind = if @may_change and @kept is some(kept) {
     round.findings_on(kept.contents, outbox.all, @other.id)
   } else {

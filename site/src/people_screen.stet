@@ -39,7 +39,9 @@ view InvitationForm() {
         for role in Role.all { <option value={role}>{role.title}</option> }
       </select>
     </label>
-    <p class="muted">"A head mason can demote or disable any other, including you. That ends their unused invitations."</p>
+    <p class="muted">
+      "A head mason can demote or disable any other, including you. That ends their unused invitations."
+    </p>
     <button class="primary">"Invite"</button>
   </form>
 }

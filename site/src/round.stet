@@ -86,8 +86,7 @@ pub fn to_visit(quarter: QuarterCopy, held: Unsent) -> List<Visit> {
 
 // Returns what that face will show once they have arrived.
 pub fn findings_on(quarter: QuarterCopy, held: Unsent, face: FaceId) -> Findings? {
-  wall =
-    once_arrived(try quarter.walls.first_where(it => it.shown.id == face.wall_id), held)
+  wall = once_arrived(try quarter.walls.first_where(it => it.shown.id == face.wall_id), held)
   if face.side is :near { wall.near.findings } else { wall.far.findings }
 }
 

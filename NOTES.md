@@ -23,6 +23,7 @@
 - A report or photo that the phone has kept is saved exactly once, for the face and year that she gave, or stays there until she deals with it.
 - "Your report is saved." means that the server has taken the answers that she last saved. If she has saved another report since, the message names the face that it's about.
 - A copy that arrives twice or late never adds a second report or photo, undoes a correction or a move, or brings back something that was withdrawn, removed or discarded.
+- Losing the signal never takes back a change of hers that her phone has shown as done. That's any change to a report, a photo or where she's going, and a head mason's choice or repair.
 - Even on a shared phone, nobody files in another's name, and no surveyor sees another's photos. What's unsent outlasts a sign-out, and only its author sees it or sends it.
 - No wall is called sound on a report that the server hasn't got. Verdicts, the repair list and the warning count only what the server has.
 - The rules go by when a report arrives, and never by the phone's clock.
@@ -51,7 +52,7 @@
 - Photos that are waiting go to their report, wherever it has been moved. The phone lists them under the new face once its copy of the quarter shows the move.
 - What's entered for a report, a correction or a house stays on the device until it's saved, and is listed at the foot of that screen. Cancel throws it away, except that a new report's answers stay until they're discarded there.
 - Once a quarter has been opened with a connection, its Visits and sheets open without one, as last fetched, with "No signal" and when that was. Other screens say that they need a connection, and lead to Visits. One that was already showing stays, under that message. Signing out erases the copy.
-- The copy is fetched when a quarter is opened, when its overview, Visits or a sheet has news, after sending, and every two minutes while it's on screen. "No signal" means that the server isn't answering, whatever the cause.
+- The copy is fetched when a quarter is opened, when its overview, Visits or a sheet has news, after sending reports, and every two minutes while it's on screen. A slow line or a large quarter puts that off, but her own changes go into it at once. "No signal" means that the server isn't answering, whatever the cause.
 - A new report, and a photo for any report of hers, is kept on the phone as "Waiting to send" until the server has it. If the phone can't keep it, it's sent at once, or else she's told. Every other change needs a connection, and says so.
 - What's waiting goes by itself within a minute of the signal's return, while the app is open: reports first, oldest first, and then photos. Every screen says how much is unsent, if anything is, and leads to the list. Signing out warns of it.
 - She can change or discard what's waiting. If it had in fact arrived, and only the answer was lost, a change corrects it and a discard withdraws it. That's unless it has been corrected, moved or withdrawn since, or the rules above forbid it, and then she's told. Of changes in two tabs, the one that's saved last stands, as its form showed it.

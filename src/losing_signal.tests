@@ -1,4 +1,5 @@
 // What her phone has shown as done stays so, however soon the signal goes.
+import test_server
 import test_tabs { BrowserTab, css }
 import server/scenarios { TestClient, becomes_true, wait }
 import ./account { head_mason }
@@ -11,7 +12,8 @@ import ./people { surveyor }
 import ./photos { picture }
 import ./repairs { mark_first }
 import ./reports { cracked, report }
-import ./sending { inspect, open_house, unsent_note }
+import ./sending { inspect, label, open_house, unsent_note }
+import ./sending_photos { add_photo }
 import ./walls { Row, add_row }
 
 // Opens house 2's sheet, and has the next fetch of the whole quarter take two seconds. The phone
@@ -77,6 +79,57 @@ test "a withdrawal stays when the signal goes" with scenarios, test_tabs {
   })
 }
 
+test "a slow answer to an earlier question doesn't undo a change" with scenarios, test_tabs {
+  play(() => {
+    (row, awa) = (add_row(head_mason()), surveyor("Awa"))
+    _ = report(awa, row.wall(1), :far, cracked(:slight))
+    tab = open_slowly(awa, row)
+    if each(true, false) {
+      tab.set_network(:late_reply(1900ms), only: "copies/of_quarter")
+      _ = awa.open_tab(row.at("/visits"))
+    } else {
+      tab.set_network(:late_reply(1900ms), only: "copies/own_changes")
+      for step in ["Correct: Wall shared with 1 A", "Cracks: Severe", "Save report"] {
+        tab.click(step)
+      }
+    }
+
+    for step in ["Withdraw: Wall shared with 1 A", "Withdraw it"] { tab.click(step) }
+    tab.set_network(:lost_request(test_server.every_time), only: "/_calls/", optional: true)
+    wait(3s)
+    tab.set_network(:offline)
+    expect read_sheet(tab) == ["Not inspected", "Not inspected"] and tab.is_visible("No signal")
+  })
+}
+
+test "a photo that has gone, and a discard, stay so when the signal goes on another screen"
+    with scenarios, test_tabs {
+  set_time_limit(2m)
+  play(() => {
+    (row, awa) = (add_row(head_mason()), surveyor("Awa"))
+    tab = with_sent_report(awa, row, "Slight")
+    is_photo = each(true, false)
+    if is_photo {
+      tab.set_network(:late_request(3s), only: "arrivals/photo")
+      add_photo(tab, "1 photo unsent")
+      tab.click("1 photo unsent")
+    } else {
+      tab.set_network(:late_reply(3s), only: "arrivals/report")
+      inspect(tab, 3, ["Cracks: Severe"])
+      wait(1s)
+      for step in ["1 report unsent", label("Discard", 2, 3), "Discard it"] { tab.click(step) }
+    }
+
+    wait(4s)
+    expect tab.is_visible("Nothing is unsent.")
+    tab.set_network(:offline)
+    open_house(tab, row, 2)
+    expect becomes_true(5s, () => tab.is_visible("1 of 2 faces inspected"))
+    expect read_sheet(tab) == ["Half-told", "Slight cracks in the middle", "Not inspected"]
+    expect tab.is_visible("Photo 1") == is_photo
+  })
+}
+
 // ## Every kind of change
 
 // Returns all that Visits and the first five sheets show.
@@ -129,7 +182,7 @@ fn make(change: Change, tab: BrowserTab, client: TestClient, row: Row, report_id
     :moved_from_another_device => []
     :going => ["Visits", "I'm going: 4 D"]
     :not_going => ["Visits", "Not going: 5 E"]
-    :chosen => ["Duplicates", "Keep Awa's report"]
+    :chosen => ["Duplicates 1", "Keep Awa's report"]
     :repair_undone => ["Repairs", "Not repaired: 1 A / 2 B"]
   }
 

@@ -2,16 +2,18 @@
 import json { Json }
 import storage
 import time
-import ../../src/copies { QuarterCopy }
+import ../../src/copies { OwnChanges, QuarterCopy }
 import ../../src/errands { ShownErrand }
 import ./outbox
+import ./round
 import ./signal
 
-pub data KeptQuarter is Json { fetched_at: Moment, contents: QuarterCopy }
+// `changed_at` is when her own changes were last put in, if that's been done since it was fetched.
+pub data KeptQuarter is Json { fetched_at: Moment, contents: QuarterCopy, changed_at: Moment? = none }
 
 // Who was going where only counts on its own day.
 pub fn KeptQuarter.errands_at(self, now: Moment) -> List<ShownErrand> {
-  if time.date(now) > time.date(@fetched_at) { [] } else { copy @contents.errands }
+  if time.date(now) > time.date(@changed_at else @fetched_at) { [] } else { copy @contents.errands }
 }
 
 live stored = storage.records<KeptQuarter>("quarters", shows_notice: false)
@@ -28,7 +30,7 @@ var stored_fetch = Map<Text, Int>()  // by quarter id
 // Returns false if the server couldn't be reached.
 pub fn fetch(quarter_id: Text) -> Bool {
   @fetches += 1
-  number = @fetches
+  (number, touch_before) = (@fetches, last_touch(quarter_id))
   contents = await Server.copies.of_quarter(quarter_id) catch e {
     if signal.is_outage(e) { signal.lose() }
     if e.kind is :not_found { @stored.remove(quarter_id) }
@@ -36,11 +38,59 @@ pub fn fetch(quarter_id: Text) -> Bool {
   }
 
   if number < (@stored_fetch.get(quarter_id) else 0) { return true }
+
+  // Nor does it undo a change of hers that came in meanwhile. One from before may be missing, but
+  // only if the server has gone back to a backup.
+  if last_touch(quarter_id) > max(touch_before, contents.last_touch) {
+    refresh(quarter_id)
+    return true
+  }
+
   @stored_fetch[quarter_id] = number
-  outbox.follow_moves(@all.get(quarter_id)?.contents, contents)
-  @stored.set(quarter_id, KeptQuarter { fetched_at: Clock.now(), contents })
+  keep(quarter_id, KeptQuarter { fetched_at: Clock.now(), contents })
   true
 }
+
+fn last_touch(quarter_id: Str) -> Int { @all.get(quarter_id)?.contents.last_touch else 0 }
+
+fn keep(quarter_id: Str, take quarter: KeptQuarter) {
+  outbox.follow_moves(@all.get(quarter_id)?.contents, quarter.contents)
+  @stored.set(quarter_id, quarter)
+}
+
+// ## Her own changes
+
+// Draws nothing. The server answers a mutation along with every query that's on the screen, so her
+// change is in the copy as soon as anything shows it.
+pub view FollowOwnChanges(quarter_id: Text, since: Int) {
+  live changes = Server.copies.own_changes(quarter_id, since)
+
+  task keep_changes {
+    restart on @changes
+
+    if @changes is some(some(found)) { put_in(quarter_id, found) }
+  }
+}
+
+// Does the same for what the outbox has sent. Returns false if the server couldn't be reached.
+pub fn catch_up(quarter_id: Text) -> Bool {
+  if not @all.has(quarter_id) { return await fetch(quarter_id) }
+  changes = await Server.copies.own_changes(quarter_id, last_touch(quarter_id)) catch e {
+    if signal.is_outage(e) { signal.lose() }
+    return not signal.is_outage(e)
+  }
+
+  if changes is some(found) { put_in(quarter_id, found) }
+  true
+}
+
+fn put_in(quarter_id: Str, changes: OwnChanges) {
+  kept = @all.get(quarter_id) else return
+  contents = round.with_changes(kept.contents, changes) else return
+  keep(quarter_id, KeptQuarter { fetched_at: kept.fetched_at, contents, changed_at: Clock.now() })
+}
+
+// ## Fetching in the background
 
 var wanted = List<Text>()
 

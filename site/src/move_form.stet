@@ -6,7 +6,6 @@ import ../../src/reports { MovingReport }
 import ../../src/rows { FaceId }
 import ../../src/sheets { FaceSheet, ShownReport }
 import ./face_names { place_of, title_of }
-import ./kept_quarters
 import ./layout { FormButtons, FormDialog }
 import ./outbox
 import ./signal
@@ -45,7 +44,6 @@ pub view MoveForm(moving: Moving, on.close) {
     // allow(unchecked-edit): `moving` is the report as she saw it, and no refresh changes that
     seen = Seen.of(MovingReport { report_id: moving.report.id, revision: moving.report.revision })
     await Server.reports.move(seen, to.face)
-    kept_quarters.refresh(to.place.quarter_id)
     toasts.show("Your report is moved to {to.place.name()}.", kind: :success)
   }
 

@@ -1,6 +1,6 @@
 // The visits and the sheets, as a phone works them out from its copy of a quarter.
 import ../../share/findings { Findings, no_damage }
-import ../../src/copies { CopiedFace, CopiedWall, QuarterCopy }
+import ../../src/copies { CopiedFace, CopiedWall, OwnChanges, QuarterCopy }
 import ../../src/houses { ShownHouse }
 import ../../src/rows { FaceId }
 import ../../src/sheets { FaceSheet, HouseSheet }
@@ -8,6 +8,28 @@ import ../../src/survey { ShownFace, ShownWall }
 import ../../src/visits { Visit }
 import ./face_names { place_of }
 import ./unsent { Unsent, UnsentPhoto }
+
+// Returns none if the copy has those changes already, or lacks some that came before them.
+pub fn with_changes(quarter: QuarterCopy, changes: OwnChanges) -> QuarterCopy? {
+  claim (result is not none) == (changes.since <= quarter.last_touch < changes.last_touch)
+  claim if result is some(updated) {
+    updated.last_touch == changes.last_touch and every wall: CopiedWall {
+      updated.walls.has(wall) == (changes.walls.has(wall)
+        or (quarter.walls.has(wall) and every it in changes.walls { it.shown.id != wall.shown.id }))
+    }
+  }
+
+  if not (changes.since <= quarter.last_touch < changes.last_touch) { return none }
+  other_houses = quarter.houses.filter(house => changes.houses.all(it => it.id != house.id))
+  other_walls = quarter.walls.filter(wall => changes.walls.all(it => it.shown.id != wall.shown.id))
+  QuarterCopy {
+    ..quarter,
+    houses: other_houses + changes.houses,
+    walls: (other_walls + changes.walls).sorted_by(it => it.shown.id[..]),
+    errands: changes.errands,
+    last_touch: changes.last_touch,
+  }
+}
 
 pub fn sheet(quarter: QuarterCopy, house_id: Str) -> HouseSheet? {
   house = try quarter.houses.first_where(it => it.id == house_id)

@@ -58,7 +58,7 @@ fn send_discard(discard: Discard) -> Bool {
 
   // Until the sheet and the copy have the news, only the discard keeps its report off them.
   Server.refresh()
-  if not await kept_quarters.fetch(discard.place.quarter_id) { return false }
+  if not await kept_quarters.catch_up(discard.place.quarter_id) { return false }
   outbox.settle_discard(discard.id)
   true
 }
@@ -116,8 +116,9 @@ fn send_photo(photo: UnsentPhoto) {
   match await post.photo(photo.sent, file) {
     :taken(_) => {
       Server.refresh()
-      kept_quarters.refresh(photo.place.quarter_id)
-      outbox.settle_photo(photo.sent, none)
+      if await kept_quarters.catch_up(photo.place.quarter_id) {
+        outbox.settle_photo(photo.sent, none)
+      }
     }
     :refused(reason) => outbox.settle_photo(photo.sent, reason)
     :later => {}

@@ -67,6 +67,9 @@ pub view QuarterShell(quarter_id: Text, children: view()) at "/quarters/{quarter
     return
   }
 
+  if kept_quarters.all.get(quarter_id)?.contents.last_touch is some(since) {
+    <kept_quarters.FollowOwnChanges quarter_id={quarter_id} since={since}/>
+  }
   <div class="shell">
     if (@shown_me, @shown_quarter) is (some(known), some(shown)) {
       <QuarterBar me={known} quarter={shown} waiting={@waiting else 0}/>

@@ -1,6 +1,6 @@
 // What's been entered in a form isn't lost until it's saved or given up. The page keeps text by
 // itself, but not grades or a place on the plan, so list here each form that has more than text.
-import test_tabs { BrowserTab }
+import test_tabs { BrowserTab, css }
 import server/scenarios { TestClient, wait }
 import ../share/findings { describe }
 import ../share/plots { Plot }
@@ -9,7 +9,7 @@ import ./copies { set_out }
 import ./houses
 import ./main { play }
 import ./reports { cracked, first_wall, report }
-import ./sending { inspect, label, open_house }
+import ./sending { inspect, label, open_house, regain_signal, wall_of }
 import ./walls { Street, add_row, add_street }
 
 table Form      | opener: Str                         | submit: Str {
@@ -123,5 +123,35 @@ test "a change to a waiting report outlasts a reload, but not Cancel" with scena
     expect tab.is_checked("Cracks: Severe")
     for step in ["Cancel", label("Change", 1, 2)] { tab.click(step) }
     expect tab.is_checked("Cracks: Slight")
+  })
+}
+
+// ## What's listed as not saved
+
+fn is_listed(tab: BrowserTab, answers: [Str]) -> Bool {
+  (_, listed) = tab.screen().cut_text("You typed this earlier, and it hasn't been saved.")
+  listed is some(text) and answers.all(it => text.contains(it))
+}
+
+test "a change that's begun on the Unsent screen is listed there, even after its report has gone"
+    with scenarios, test_tabs {
+  play(() => {
+    mason = head_mason()
+    row = add_row(mason)
+    tab = set_out(mason, row, "/visits/{row.house(5)}")
+    inspect(tab, 4, ["Cracks: Slight"])
+    for step in ["1 report unsent", label("Change", 5, 4), "Cracks: Severe"] { tab.click(step) }
+    tab.type("Note", "By the door")
+    is_canceled = each(false, true)
+    if is_canceled { tab.click("Cancel") } else { tab.press("escape") }
+    expect is_listed(tab, ["Severe", "By the door"]) != is_canceled
+
+    regain_signal(tab)
+    expect wall_of(mason, row, 4).worry == 1
+    expect is_listed(tab, ["Severe", "By the door"]) != is_canceled
+    tab.reload()
+    expect is_listed(tab, ["Severe", "By the door"]) != is_canceled
+    if not is_canceled { tab.click("Discard") }
+    expect not is_listed(tab, [])
   })
 }

@@ -5,6 +5,7 @@ import server/scenarios { TestClient, wait }
 import ../share/findings { describe }
 import ../share/plots { Plot }
 import ./account { head_mason }
+import ./arrivals { close_year_today }
 import ./copies { set_out }
 import ./houses
 import ./main { play }
@@ -31,7 +32,10 @@ test "a form's answers outlast a mishap" with scenarios, test_tabs {
     var tab = fill_in(mason, street, form)
     mishap = each(Mishap.all)
     match mishap {
-      :dismissed => tab.press("escape")  // A tap beside the form does the same.
+      :dismissed => {
+        tab.press("escape")  // A tap beside the form does the same.
+        expect is_listed(tab, [if form.is_for_report() { "Severe" } else { "Yaro" }])
+      }
       :reloaded => tab.reload()
       :not_sent => {
         tab.set_network(:offline)
@@ -153,5 +157,28 @@ test "a change that's begun on the Unsent screen is listed there, even after its
     expect is_listed(tab, ["Severe", "By the door"]) != is_canceled
     if not is_canceled { tab.click("Discard") }
     expect not is_listed(tab, [])
+  })
+}
+
+test "each form for an unsent report lists its draft, on each screen that has it"
+    with scenarios, test_tabs {
+  play(() => {
+    (mason, is_refused) = (head_mason(), each(false, true))
+    row = add_row(mason)
+    sheet: Text = "/visits/{row.house(1)}"
+    tab = set_out(mason, row, sheet)
+    inspect(tab, 2, ["Cracks: Slight"])
+    if is_refused {
+      close_year_today(mason, row.quarter)
+      regain_signal(tab, still_unsent: "1 report unsent · 1 not accepted")
+    }
+
+    // A closed year's report isn't on the sheet.
+    tab.visit(if is_refused or each(true, false) { "/unsent" } else { row.at(sheet) })
+    wait(5s)
+    tab.click(label(if is_refused { "Begin a report for 2028" } else { "Change" }, 1, 2))
+    tab.click("Damp: Serious")
+    tab.press("escape")
+    expect is_listed(tab, ["Serious"])
   })
 }

@@ -50,7 +50,7 @@
 - A moved report keeps its author, note and photos, and its answers as she wrote them, with nothing turned round. It's dated as a correction is. It counts on its new face as if it had just arrived, and on the old one as if it had been withdrawn, so damage that was carried there comes back.
 - A move needs a connection. It's refused while the report or a change to it is waiting to send, or if the report has been corrected or moved since she pressed "Move". A withdrawal is refused if the report is no longer on the face where she saw it.
 - Photos that are waiting go to their report, wherever it has been moved. The phone lists them under the new face once its copy of the quarter shows the move.
-- What's entered for a report, a correction or a house stays on the device until it's saved, and is listed at the foot of that screen. Cancel throws it away, except that a new report's answers stay until they're discarded there.
+- What's entered for a report, a change, a correction or a house stays on the device until it's saved or discarded, and is listed at the foot of that screen, even after its report has gone. While the Unsent screen lists any, every other screen leads there. Cancel throws it away, except that a new report's answers stay until they're discarded there.
 - Once a quarter has been opened with a connection, its Visits and sheets open without one, as last fetched, with "No signal" and when that was. Other screens say that they need a connection, and lead to Visits. One that was already showing stays, under that message. Signing out erases the copy.
 - The copy is fetched when a quarter is opened, when its overview, Visits or a sheet has news, after sending reports, and every two minutes while it's on screen. A slow line or a large quarter puts that off, but her own changes go into it at once. "No signal" means that the server isn't answering, whatever the cause.
 - A new report, and a photo for any report of hers, is kept on the phone as "Waiting to send" until the server has it. If the phone can't keep it, it's sent at once, or else she's told. Every other change needs a connection, and says so.

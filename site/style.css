@@ -11,7 +11,7 @@
 
 .notice { display: flex; flex-wrap: wrap; align-items: center; gap: .75rem }
 .notice > :first-child { flex: 1 1 18rem }
-.unsent-note { display: block; padding: .6rem 1rem; background: var(--primary); color: var(--primary-foreground); text-align: center }
+.unsent-note, .draft-note { display: block; padding: .6rem 1rem; background: var(--primary); color: var(--primary-foreground); text-align: center }
 .form-dialog { width: 36rem }
 .short-form { max-width: 26rem }
 .error-page { max-width: 32rem; margin-inline: auto; padding: 8vh 1rem 2rem }

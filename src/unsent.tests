@@ -155,8 +155,15 @@ test "a change that's begun on the Unsent screen is listed there, even after its
     expect is_listed(tab, ["Severe", "By the door"]) != is_canceled
     tab.reload()
     expect is_listed(tab, ["Severe", "By the door"]) != is_canceled
-    if not is_canceled { tab.click("Discard") }
+    tab.click("Visits in Sankoré")
+    way_back = "A change to a report wasn't saved"
+    expect tab.is_visible(way_back) != is_canceled
+    if is_canceled { return }
+
+    for step in [way_back, "Discard"] { tab.click(step) }
     expect not is_listed(tab, [])
+    tab.click("Visits in Sankoré")
+    expect not tab.is_visible(way_back)
   })
 }
 

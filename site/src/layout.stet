@@ -1,4 +1,5 @@
 // What the screens share.
+import drafts
 import widgets/dialog
 import widgets/toasts
 import ./outbox
@@ -13,6 +14,9 @@ pub view Layout(children: view()) {
   <div class.signed-out={Server.session_ended}>
     if not outbox.all.is_empty() {
       <a class="unsent-note screen-only" href="/unsent">{outbox.all.summary()}</a>
+    } else if drafts.on_other_screens().any(it => it.path == "/unsent") {
+      // Nothing else leads there once the report has gone.
+      <a class="draft-note screen-only" href="/unsent">"A change to a report wasn't saved"</a>
     }
     children()
     <dialog.ConfirmDialog/>

@@ -40,6 +40,7 @@ pub view TownShell(children: view()) in Layout {
         if signal.is_lost { <NeedsConnection/> }
         children()
       }
+      <drafts.UnsavedDrafts/>
     </main>
   </div>
 }

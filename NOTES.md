@@ -1,7 +1,7 @@
 # Notes
 
 ## Open questions
-- **Should a report that has a duplicate be movable?** The ticket gives every report of hers a "Move" button, but taking one of two reports off a face would choose the other, which only a head mason may do. So that move is refused, and she's told why, even if her report was set aside. If she filed on the wrong face and someone else has reported there, she still has to inspect the right face afresh, and a head mason has to set the stray report aside.
+None.
 
 ## Rules that always hold
 ### Who may do what
@@ -47,6 +47,7 @@
 - While a choice is reopened, the report that was kept counts beside the others, with the findings that it had then, even if they're all clean now. Each screen that shows that face's reports says what was kept. Adding a photo doesn't reopen a choice. This goes for closed years too.
 - Each person has one report on a face in a year. Sending the same one again changes nothing, and a different one has to be made as a correction.
 - Its author can move a report to any other face in its quarter, in the open year, unless she has a report there, saved or waiting. She's shown both places first, and warned if it will become a duplicate.
+- A report that has a duplicate can't be moved, even if it was set aside. She's told so when she presses "Move", with the name of the face that it's on.
 - A moved report keeps its author, note and photos, and its answers as she wrote them, with nothing turned round. It's dated as a correction is. It counts on its new face as if it had just arrived, and on the old one as if it had been withdrawn, so damage that was carried there comes back.
 - A move needs a connection. It's refused while the report or a change to it is waiting to send, or if the report has been corrected or moved since she pressed "Move". A withdrawal is refused if the report is no longer on the face where she saw it.
 - Photos that are waiting go to their report, wherever it has been moved. The phone lists them under the new face once its copy of the quarter shows the move.

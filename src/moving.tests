@@ -1,10 +1,12 @@
 // Moving a report, through the page.
+import calls { Seen }
 import test_tabs { BrowserTab, css }
 import server/scenarios { TestClient, becomes_true, wait }
 import ../share/findings { no_damage }
 import ./account { head_mason }
 import ./arrivals { close_year_today, reports_on }
 import ./copies { read_visits, set_out }
+import ./duplicates
 import ./houses { add_house }
 import ./main { play }
 import ./moves { damp, move_to, read_reports }
@@ -136,10 +138,33 @@ test "only her own reports have the button, and neither moves onto the other, or
   })
 }
 
+test "she's told at once that a duplicate can't be moved, even if it was set aside"
+    with scenarios, test_tabs {
+  play(() => {
+    (mason, awa) = (head_mason(), surveyor("Awa"))
+    row = add_row(mason)
+    sidis = report(surveyor("Sidi"), row.wall(5), :far, cracked(:serious))
+    _ = report(awa, row.wall(5), :far, cracked(:slight))
+    if each(false, true) {
+      dispute = mason.send(Server.duplicates.list(row.quarter))[0].dispute
+      mason.send(Server.duplicates.choose(Seen.of(dispute), sidis))
+    }
+
+    before = awa.send(Server.sheets.of_wall(row.wall(5)))
+    tab = open_sheet(awa, row, 6)
+    tab.click("Move: Wall shared with 5 E")
+    expect tab.is_visible(
+      "Someone else has also reported on “Wall shared with 5 E”, so your report can't be moved. Only a head mason chooses between duplicates."
+    )
+    expect not tab.is_visible("Move report")
+    expect awa.send(Server.sheets.of_wall(row.wall(5))) == before
+  })
+}
+
 table Mishap   | reason: Str {
   wall_removed | "That wall isn't listed. It may have been removed."
   year_closed  | "The survey of 2027 isn't open. This quarter is now surveyed for 2028."
-  duplicated   | "Someone else has reported on this face too, and only the head mason chooses between duplicates."
+  duplicated   | "Someone else has also reported on “Wall shared with 2 B”, so your report can't be moved. Only a head mason chooses between duplicates."
   corrected    | "This report has been corrected or moved meanwhile. Cancel, and look at it again."
   signal_lost  | "Moving needs a connection, and there's no signal."
 }

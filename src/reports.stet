@@ -217,6 +217,6 @@ fn check_no_duplicate(db: State, face: FaceId) {
   if db.report_count(face) > 1 {
     fail calls.forbidden(
       "Someone else has reported on this face too, and only the head mason chooses between duplicates."
-    )
+    ).with_code("duplicate")
   }
 }

@@ -105,6 +105,7 @@ view FaceCard(author_id: Text, house: ShownHouse, sheet: FaceSheet) {
 
   fn begin_move(report: ShownReport) {
     begun = Moving { report, face: sheet.face.id, place: @place }
+    if sheet.reports.size > 1 { fail begun.duplicate_refusal() }
     begun.check()
     @moving = begun
   }

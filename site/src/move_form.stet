@@ -1,5 +1,5 @@
 // The form that moves her report to another face.
-import calls { Seen }
+import calls { CallError, Seen }
 import widgets/toasts
 import ../../src/houses
 import ../../src/reports { MovingReport }
@@ -13,6 +13,13 @@ import ./unsent { Whereabouts }
 
 // Her report and its face, as they were when she pressed "Move".
 pub data Moving { report: ShownReport, face: FaceId, place: Whereabouts }
+
+// The server's words for this don't say which face they mean.
+pub fn Moving.duplicate_refusal(self) -> CallError {
+  calls.forbidden(
+    "Someone else has also reported on “{@place.title}”, so your report can't be moved. Only a head mason chooses between duplicates."
+  )
+}
 
 pub fn Moving.check(self) {
   signal.check("Moving")
@@ -43,7 +50,10 @@ pub view MoveForm(moving: Moving, on.close) {
 
     // allow(unchecked-edit): `moving` is the report as she saw it, and no refresh changes that
     seen = Seen.of(MovingReport { report_id: moving.report.id, revision: moving.report.revision })
-    await Server.reports.move(seen, to.face)
+    await Server.reports.move(seen, to.face) catch e {
+      fail if e.code == "duplicate" { moving.duplicate_refusal() } else { e }
+    }
+
     toasts.show("Your report is moved to {to.place.name()}.", kind: :success)
   }
 

@@ -49,6 +49,20 @@ test "a report that she discards before its reply comes is never shown or told a
   })
 }
 
+test "she isn't told that it's saved while she's being asked whether to discard it"
+    with scenarios, test_tabs {
+  play(() => {
+    (row, awa) = (add_row(head_mason()), surveyor("Awa"))
+    tab = open_sheet(awa, row, 1)
+    tab.set_network(:late_reply(10s), only: "arrivals/report")
+    inspect(tab, 2, ["Cracks: Severe"])
+    tab.click(label("Discard", 1, 2))
+    wait(12s)
+    tab.click("Discard it")
+    watch(tab, awa, row, [])
+  })
+}
+
 test "a discard that can't be sent yet hides the report, unless that will stay"
     with scenarios, test_tabs {
   play(() => {

@@ -9,7 +9,11 @@ import ./round
 import ./signal
 
 // `changed_at` is when her own changes were last put in, if that's been done since it was fetched.
-pub data KeptQuarter is Json { fetched_at: Moment, contents: QuarterCopy, changed_at: Moment? = none }
+pub data KeptQuarter is Json {
+  fetched_at: Moment,
+  contents: QuarterCopy,
+  changed_at: Moment? = none,
+}
 
 // Who was going where only counts on its own day.
 pub fn KeptQuarter.errands_at(self, now: Moment) -> List<ShownErrand> {

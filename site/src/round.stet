@@ -14,8 +14,10 @@ pub fn with_changes(quarter: QuarterCopy, changes: OwnChanges) -> QuarterCopy? {
   claim (result is not none) == (changes.since <= quarter.last_touch < changes.last_touch)
   claim if result is some(updated) {
     updated.last_touch == changes.last_touch and every wall: CopiedWall {
-      updated.walls.has(wall) == (changes.walls.has(wall)
-        or (quarter.walls.has(wall) and every it in changes.walls { it.shown.id != wall.shown.id }))
+      updated.walls.has(wall)
+        == (changes.walls.has(wall)
+          or (quarter.walls.has(wall)
+            and every it in changes.walls { it.shown.id != wall.shown.id }))
     }
   }
 

@@ -7,6 +7,7 @@ import ./photo_files
 import ./post
 import ./signal
 import ./unsent { Discard, UnsentPhoto, UnsentReport }
+import ./unsent_card
 
 live may_send = signal.is_found and not Server.session_ended
 
@@ -81,6 +82,9 @@ fn settle_arrived(quarter_id: Str) {
   }
 
   @arrived.retain(it => it.place.quarter_id != quarter_id)
+
+  // The message would still be showing when she had discarded it.
+  settled.retain(it => it.sent.id != unsent_card.in_question)
   message: Text = match settled {
     [] => return
     [report] if report.sent.version == outbox.last_version() => "Your report is saved."

@@ -12,6 +12,9 @@ import ./unsent { UnsentReport }
 import ./unsent_form { OpenForm }
 import ./unsent_photos { UnsentPhotos }
 
+// The id of the report that she's being asked whether to discard.
+pub var in_question: Text? = none
+
 // The form is drawn by the caller, so that it stays if the report is sent meanwhile.
 pub view UnsentCard(report: UnsentReport, edit open_form: OpenForm?) {
   live observation = report.sent.observation
@@ -20,14 +23,16 @@ pub view UnsentCard(report: UnsentReport, edit open_form: OpenForm?) {
   action discard() {
     skip if running
 
-    if await dialog.confirm(
+    @in_question = report.sent.id
+    is_confirmed = await dialog.confirm(
       "Discard this report?",
       detail: "Its answers and photos will be lost.",
       accept: "Discard it",
       is_destructive: true,
-    ) {
-      outbox.discard_report(report)
-    }
+    )
+
+    @in_question = none
+    if is_confirmed { outbox.discard_report(report) }
   }
 
   <article class="unsent aside stack">

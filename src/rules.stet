@@ -130,7 +130,9 @@ pub State is saved_state.Stored {
     guard_references(before, after, edit checks)
 
     // A start has an empty `before`, and its proof needs to see each saved wall tested.
-    checks.guard_rule("a wall is listed once", before.walls.size() > 0 or after.has_valid_walls())
+    are_tested = before.walls.size() > 0 or after.has_valid_walls()
+    checks.guard_rule("a wall is listed once", are_tested)
+    prove if are_tested and before.walls.size() == 0 { after.is_valid() }
     proved require if before.is_valid() and checks.have_passed() { after.is_valid() }
   }
 }

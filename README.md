@@ -9,12 +9,12 @@ Open http://127.0.0.1:8080, sign in as that head mason, and load the sample quar
     stet prove --thorough
     stet test --thorough --scripts    # needs Node 22.15 or later, Chromium and Python 3.9 or later
 
-Start reading at src/rows.stet for the data, src/rules.stet for how it may change, src/faces.stet for how reports become a verdict, and src/carry.stet for how damage outlasts its year. The screens are in site/src/. For working without a signal, read site/src/outbox.stet and sender.stet for the phone's side, and src/arrivals.stet for the server's.
+Start reading at src/rows.stet for the data, src/rules.stet for how it may change, src/faces.stet for how reports become a verdict, and src/carry.stet for how damage outlasts its year. The screens are in site/src/. For working without a signal, read site/src/outbox.stet, sender.stet and kept_quarters.stet for the phone's side, and src/arrivals.stet and copies.stet for the server's.
 
 ## What's proved, and what's only tested
 The proofs are about the server. They take Stet's store and sign-in on trust, and say nothing of a call that panics.
 
-**The page is only tested.** That covers what each screen draws, including names, dates, badges and the warning, and that a button sends what was on the screen. It covers keeping, changing and sending reports and photos on a phone, keeping its copy of the quarter fresh, ranking Visits there, and keeping accounts apart on a shared phone. Just two things are proved of the page: counting a waiting report for Visits changes no verdict, and the next photo to send is never ahead of its own report or any waiting one. REVIEWS.md lists known bugs in what passes between a phone and the server.
+**The page is only tested.** That covers what each screen draws, including names, dates, badges and the warning, and that a button sends what was on the screen. It covers keeping, changing and sending reports and photos on a phone, when she's told that one is saved, keeping its copy of the quarter fresh and her own changes in it, ranking Visits there, and keeping accounts apart on a shared phone. Just three things are proved of the page: counting a waiting report or a discard for Visits changes no verdict, the next photo to send is never ahead of its own report or any waiting one, and putting her changes in the copy replaces just the walls that the server sent, and only if they're newer than the copy. Three bugs in REVIEWS.md still stand: the first review's third and fourth, and the second review's second.
 
 Everything in the lists below is proved, except where it says otherwise. Most of the rules say what can't happen. That a valid request does go through is only tested, unless a rule says so. The reason that's given for a refusal is only tested too.
 
@@ -29,12 +29,12 @@ These are also checked on each save (src/rules.stet).
 - A report is only filed on a listed wall, or moved to one. For the sample, that's checked as it loads.
 - The server never forgets what it has taken from someone's phone, or what she has told it to discard. Nobody else can change that record.
 
-These are checked on each save, and aren't proved: a house's quarter and a wall's houses are listed and stay so, nobody says where someone else is going, a photo is saved as its sender's, an unused invitation's sender is still a head mason if he's known, and only a head mason sets another's name.
+These are checked on each save, and aren't proved: a house's quarter and a wall's houses are listed and stay so, nobody says where someone else is going, a photo is saved as its sender's, an unused invitation's sender is still a head mason if he's known, each change to a report, photo, choice, repair or errand is numbered for its maker's phone, and only a head mason sets another's name.
 
 ### Filing and moving a report
 - A person's first report on a face is accepted and saved as she wrote it, if the wall is listed and the year is open. That a correction saves what was typed is only tested.
 - A move is accepted exactly when all of these hold. Its author sends it, and its year is open. The report has no duplicate, and hasn't been corrected or moved since she saw it. The new face is on a listed wall of the same quarter and year, and she has no report there.
-- A move changes only that report's face, date and revision. So it loses or doubles no report or photo that the server has, and a late copy of the move is refused.
+- A move changes only that report's face, date and revision, and the numbering of changes. So it loses or doubles no report or photo that the server has, and a late copy of the move is refused.
 - Neither a correction nor a report from a phone changes a saved report's face. A withdrawal that names a face takes the report off no other.
 
 ### What a phone sends later
@@ -42,7 +42,7 @@ A phone gives an id to each report and photo that it keeps, and raises a report'
 - A report or photo is taken only under its author's sign-in. A first report on a listed wall in the open year is taken, whatever the phone's clock said.
 - When a new report or a higher version is taken, it's saved as written, for that face and year. The two days that a late report shows are only tested.
 - Once a report has been taken, no copy or later version of it adds another or brings it back. A discarded report is refused. **This leaves out a report that was refused:** a late copy of that may still be saved.
-- A version that's no higher than the last one taken changes nothing. **The phone is told that it was taken, even if its answers differ.**
+- A version that's no higher than the last one taken changes nothing. The phone is told that it was taken, even if its answers differ. **That a phone gives each change a higher version than any before, in any tab, is only tested.**
 - A copy of a photo that was taken or discarded changes nothing. A new one is saved under a report, but finding the right report is only tested.
 - A saved report is replaced only if she chose to correct it as it now reads, or if it's still as an earlier version from that phone left it.
 - A discard withdraws no report but its own, and only while that's still as the phone left it. **Photos added since don't stop it, and go too.** That it does withdraw the report, and that discarding a photo removes no other, are only tested.
@@ -53,10 +53,10 @@ The last two rules go by the server's record of how the phone left the report. T
 - Where a head mason has chosen between duplicates and they haven't changed since, a face shows the chosen report's grades. Otherwise it shows the worst grade of each kind among its reports and the one last kept, as that read then. Which place or tilt goes with each grade is only tested.
 - A face never looks better than the report that was last kept. Nor does it look better than any of its reports, unless a head mason saw that very report and chose another.
 - A choice or a repair records just the reports that the head mason's page sent.
-- A wall's verdict, grades and worry come from its own two faces in the open year. That's so in a quarter's walls, the repair list, the sheets and a phone's copy as it's fetched.
+- A wall's verdict, grades and worry come from its own two faces in the open year. That's so in a quarter's walls, the repair list, the sheets and a phone's copy as it's fetched whole.
 - A wall is sound exactly when both faces have a report, and none that counts shows damage.
 
-These are only tested: that a sheet or a copy leaves out no face or report, what a sheet says of the other face, the list of duplicates, a wall's earlier years, and the counts on the first screen.
+These are only tested: that a sheet or a copy leaves out no face or report, the walls that are sent to a phone as her own changes, what a sheet says of the other face, the list of duplicates, a wall's earlier years, and the counts on the first screen.
 
 ### Repairs
 - The repair list has each of the quarter's damaged walls once, and no others. That includes damage carried from earlier years. Damage on both sides comes first, and then the most worrying. Writing the list as a spreadsheet is only tested.
@@ -90,7 +90,9 @@ Working without a signal has limits of its own:
 - **Nothing is sent while the app is closed,** and a phone may pause it when the screen is off. Only her own phone knows what's unsent, so a head mason has to ask before closing a year. If her account is disabled, it stays there.
 - **A signal that carries nothing** takes up to 40 seconds to notice, and a screen other than Visits or a sheet may wait half a minute before saying so. A photo that's cut off starts again from its beginning.
 - **A shared phone isn't a safe.** The app shows one person's unsent work to nobody else, but it isn't encrypted, and the browser's developer tools can read it. The quarter's copy stays readable without a signal until she signs out or someone else signs in, even if her sign-in has run out.
-- **The copy is fetched whole.** With two walls to a house, that's about 35 KB over the network for 300 houses, 115 KB for 1,000 and 1.1 MB for 9,999, and takes the server 0.04, 0.1 and 0.8 s. The server keeps a small record of each report and photo that a phone sends, for ever.
+- **Only her own changes reach the copy at once.** Other people's, and a head mason's own changes to the quarter, its houses or its list of walls, wait for the next fetch, which on a slow line can be minutes away. If the signal goes first, the sheets and Visits are without them.
+- **A change that wasn't saved is listed without its wall's name,** on the screen where it was begun. Once its report has gone, she has to enter it again as a correction.
+- **The copy is fetched whole.** With two walls to a house, that's about 35 KB over the network for 300 houses, 115 KB for 1,000 and 1.1 MB for 9,999, and takes the server 0.04, 0.1 and 0.8 s. Each report of her own adds a little to that, and its wall is also sent to her when it arrives, so 40 waiting reports take 11 to 14 s on a 50 kbit/s line. The server keeps a small record of each report and photo that a phone sends, and of each wall and house that each person has changed, for ever.
 - Reopening with no signal has been tried by hand in desktop Chromium, with the server stopped, and not on a phone or in Safari.
 
 The page uses Stet's look, data tables, zoomable frame, uploads, dialogs, menus, tabs and toasts. It leaves out the combobox, since a phone's own select is quick for a list of numbered houses; tooltips, which a finger can't hover over; and sortable, since nobody orders a list by hand. The repair list is made of cards and isn't a data table, since its order is a rule. The uploads list shows only a photo that the phone couldn't keep, since its queue doesn't outlast a reload.

@@ -1,7 +1,7 @@
 # Notes
 
 ## Open questions
-None.
+- **Does "a change of hers" cover a head mason's work on the register?** It's taken to mean the survey's own work, as listed under "With no signal". A change to the quarter, its houses or its list of walls reaches his phone's copy only at the next fetch, so his sheets can lack it if the signal goes first.
 
 ## Rules that always hold
 ### Who may do what

@@ -3,20 +3,25 @@ import server/access_test { Customer }
 import server/scenarios { Reply, TestClient, anonymous, checkpoint }
 import server/two_worlds
 import ../share/findings { Findings, Grade, Place, Tilt, no_damage }
-import ./account { head_mason, mailed_code, signed_in }
-import ./arrivals { SentPhoto, deliver, deliver_photo, kept, photo_of }
-import ./duplicates { look }
-import ./main { play }
-import ./moves { move_to }
-import ./people { invited, surveyor }
-import ./photos { picture }
-import ./repairs { first_job, mark_first }
-import ./reports { amend, cracked, face_of, press_of, report, take_back }
-import ./rows { Observation }
-import ./walls { Street, add_street }
-import ./sample
+import ./account
+import ./arrivals { SentPhoto }
+import ./duplicates
 import ./errands
+import ./helpers/changes {
+  amend, cracked, face_of, first_job, look, mark_first, move_to, picture, press_of, report,
+  take_back,
+}
+import ./helpers/deliveries { deliver, deliver_photo, kept, photo_of }
+import ./helpers/team { head_mason, invited, mailed_code, signed_in, surveyor }
+import ./helpers/town { Street, add_street }
+import ./main { play }
+import ./people
+import ./photos
+import ./repairs
+import ./reports
 import ./reset
+import ./rows { Observation }
+import ./sample
 import ./sheets
 
 // This finds each export by itself, and fails if a surveyor can see or change what's another's, or

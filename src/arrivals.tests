@@ -3,42 +3,14 @@ import tasks
 import test_tabs { css }
 import server/scenarios { TestClient, kill, move_clock, start }
 import ../share/findings { Findings, no_damage }
-import ./account { head_mason }
+import ./helpers/changes { amend, cracked, report, take_back }
+import ./helpers/deliveries { changed, deliver, deliver_photo, kept, photo_of }
+import ./helpers/readings { first_wall, reports_on }
+import ./helpers/team { head_mason, surveyor }
+import ./helpers/town { Street, add_street, close_year_today, day }
 import ./main { play }
-import ./people { surveyor }
-import ./photos { picture }
-import ./quarters { QuarterDetails, day }
+import ./photos
 import ./repairs
-import ./reports { amend, cracked, face_of, first_wall, take_back }
-import ./sheets { ShownReport }
-import ./walls { Street, add_street }
-
-// A report on a wall's near face, as this person's phone would have kept it on the first day.
-pub fn kept(
-  client: TestClient,
-  wall_id: Str,
-  findings: Findings,
-  id: PhoneId = "one",
-) -> SentReport {
-  SentReport {
-    id,
-    version: 1,
-    author_id: client.send(Server.account.me()).id,
-    face: face_of(wall_id, :near),
-    observation: Observation { findings },
-    written: day("2027-03-01"),
-  }
-}
-
-pub fn deliver(client: TestClient, sent: SentReport) { client.send(Server.arrivals.report(sent)) }
-
-pub fn changed(sent: SentReport, findings: Findings) -> SentReport {
-  SentReport { ..sent, version: sent.version + 1, observation: Observation { findings } }
-}
-
-pub fn reports_on(client: TestClient, wall_id: Str) -> List<ShownReport> {
-  copy client.send(Server.sheets.of_wall(wall_id)).near.reports
-}
 
 fn worries(client: TestClient, street: Street) -> List<Int> {
   reports_on(client, street.cisse_toure).map(it => it.observation.findings.worry())
@@ -90,7 +62,7 @@ test "in whatever order its versions arrive, a report is saved once, as she last
 test "a report replaces her other one only if she chose that, as it now reads" with scenarios {
   play(() => {
     (street, awa) = (add_street(head_mason()), surveyor("Awa"))
-    report_id = reports.report(awa, street.cisse_toure, :near, cracked(:slight))
+    report_id = report(awa, street.cisse_toure, :near, cracked(:slight))
     deliver(awa, kept(awa, street.cisse_toure, cracked(:slight), "same"))
     sent = kept(awa, street.cisse_toure, cracked(:severe))
     amend(awa, report_id, cracked(:slight), cracked(:serious))
@@ -133,15 +105,6 @@ test "a report shows both days only if it was written on an earlier one" with sc
 }
 
 // ## Photos
-
-// A photo of the report that was kept as `sent`.
-pub fn photo_of(sent: SentReport, id: PhoneId = "photo") -> SentPhoto {
-  SentPhoto { id, author_id: sent.author_id, report: :kept(sent.id) }
-}
-
-pub fn deliver_photo(client: TestClient, sent: SentPhoto) {
-  client.send(Server.arrivals.photo(sent, picture()))
-}
 
 test "a photo is saved once, and a delayed copy doesn't bring it back" with scenarios {
   play(() => {
@@ -207,16 +170,4 @@ test "a discard doesn't withdraw a report that has to stay, or that's more than 
     expect not awa.send(Server.arrivals.discard(sent.id))
     expect mason.send(Server.repairs.list(street.quarter)).size == 1
   })
-}
-
-// Brings the replastering day forward to the scene's first.
-pub fn replaster_today(mason: TestClient, quarter_id: Str) -> QuarterDetails {
-  details = mason.send(Server.quarters.one(quarter_id)).details
-  today = QuarterDetails { ..details, replastering: day("2027-03-01") }
-  mason.send(Server.quarters.update(quarter_id, Edit.of(details, today)))
-}
-
-pub fn close_year_today(mason: TestClient, quarter_id: Str) {
-  seen = Seen.of(replaster_today(mason, quarter_id))
-  mason.send(Server.quarters.open_next_survey(quarter_id, seen, day("2028-04-08")))
 }

@@ -2,16 +2,17 @@
 import test_tabs { css }
 import server/scenarios { becomes_true, wait }
 import ../share/findings { Findings, no_damage }
-import ./account { head_mason }
-import ./arrivals { replaster_today, reports_on }
-import ./copies { read_visits, set_out }
+import ./helpers/changes { amend, cracked, mark_first, report }
+import ./helpers/readings { read_repairs, reports_on, wall_of }
+import ./helpers/tabs {
+  inspect, label, open_house, read_visits, regain_signal, set_out, unsent_note,
+}
+import ./helpers/team { head_mason, surveyor }
+import ./helpers/town { add_row, replaster_today }
 import ./main { play }
-import ./people { surveyor }
-import ./repairs { mark_first }
-import ./reports { amend, cracked, report }
-import ./sending { inspect, label, open_house, read_repairs, regain_signal, unsent_note, wall_of }
-import ./walls { add_row }
+import ./repairs
 import ./sheets
+import ./walls
 
 test "a report that arrives after a repair puts the wall back, and shows both its days"
     with scenarios, test_tabs {

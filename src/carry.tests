@@ -2,16 +2,18 @@ import calls { Seen }
 import test_tabs { css }
 import server/scenarios { move_clock }
 import ../share/findings { Findings, no_damage }
-import ./account { head_mason, signed_in }
 import ./duplicates
+import ./helpers/changes { amend, cracked, mark_first, report, take_back }
+import ./helpers/readings { spreadsheet }
+import ./helpers/team { head_mason, signed_in, surveyor }
+import ./helpers/town { Row, add_row, day }
 import ./main { play }
-import ./people { surveyor }
-import ./quarters { day }
-import ./repairs { mark_first, spreadsheet }
-import ./reports { amend, cracked, report, take_back }
+import ./quarters
+import ./repairs
+import ./reports
 import ./rows { Observation }
 import ./visits
-import ./walls { Row, add_row }
+import ./walls
 
 // Moves the clock on to the replastering day, and opens the survey of that year. Everyone has to
 // sign in again afterwards.

@@ -1,34 +1,14 @@
 import test_server
 import test_tabs { BrowserTab, css }
 import server/scenarios { TestClient, anonymous, becomes_true, wait }
-import ./account { head_mason }
+import ./errands
+import ./helpers/changes { cracked, move_to, report, take_back }
+import ./helpers/tabs { read_visits, set_out }
+import ./helpers/team { head_mason, surveyor }
+import ./helpers/town { add_row, add_street }
+import ./houses
 import ./main { play }
-import ./moves { move_to }
-import ./people { surveyor }
-import ./reports { cracked, report, take_back }
 import ./sample
-import ./walls { Row, add_row, add_street }
-
-// Opens one of the quarter's screens on this person's phone, and then loses the signal.
-pub fn set_out(client: TestClient, row: Row, screen: Str = "/visits") -> BrowserTab {
-  tab = client.open_tab(row.at(screen))
-  wait(2s)
-  tab.set_network(:offline)
-  tab
-}
-
-// Returns the numbers of the houses in Visits, with each one's worry if it has any.
-pub fn read_visits(tab: BrowserTab) -> Text {
-  tab.click("Visits")
-  reasons = tab.texts(css(".reason"))
-  var listed = List<Text>()
-  for i, name in tab.texts(css(".visit h2")) {
-    worry = reasons[i].cut_text("· ").1
-    listed.push("{name.cut(' ').0}{if worry is some(words) { " ({words})" } else { "" }}")
-  }
-
-  listed.join(", ")
-}
 
 test "Visits and the sheets open with no signal, even after the browser was closed"
     with scenarios, test_tabs {

@@ -2,12 +2,12 @@ import tasks
 import test_tabs { css }
 import server/scenarios { TestClient, becomes_true, kill, start }
 import ../share/findings { Findings, no_damage }
-import ./account { head_mason }
+import ./helpers/changes { amend, cracked, first_job, look, report }
+import ./helpers/readings { first_wall }
+import ./helpers/team { head_mason, invited, surveyor }
+import ./helpers/town { Street, add_row, add_street }
 import ./main { play }
-import ./people { invited, surveyor }
-import ./repairs { first_job }
-import ./reports { amend, cracked, first_wall, report }
-import ./walls { Street, add_row, add_street }
+import ./repairs
 
 data Scene { mason: TestClient, sidi: TestClient, street: Street, clean_id: Text, cracked_id: Text }
 
@@ -19,10 +19,6 @@ fn disagree() -> Scene {
   clean_id = report(awa, street.cisse_toure, :far, no_damage)
   cracked_id = report(sidi, street.cisse_toure, :far, cracked(:slight))
   Scene { mason, sidi, street, clean_id, cracked_id }
-}
-
-pub fn look(client: TestClient, street: Street) -> Seen<Dispute> {
-  Seen.of(client.send(Server.duplicates.list(street.quarter))[0].dispute)
 }
 
 test "the head mason chooses a report, and can change that choice" with scenarios, test_tabs {

@@ -1,12 +1,11 @@
 import test_tabs { BrowserTab, css }
 import server/scenarios { becomes_true, move_clock, wait }
 import ../share/findings { no_damage }
-import ./account { head_mason }
+import ./helpers/changes { cracked, report }
+import ./helpers/team { head_mason, surveyor }
+import ./helpers/town { add_row, add_street }
 import ./main { play }
-import ./people { surveyor }
-import ./reports { cracked, report }
 import ./rows { Side }
-import ./walls { add_row, add_street }
 
 test "of two surveyors who pick one house, the second is told who is going"
     with scenarios, test_tabs {

@@ -1,15 +1,9 @@
 import test_tabs { css }
 import server/scenarios { TestClient }
-import ./account { head_mason }
+import ./helpers/team { head_mason, surveyor }
+import ./helpers/town { add_house, add_quarter }
 import ./main { play }
-import ./people { surveyor }
-import ./quarters { add_quarter }
-
-// These houses stand in a row from west to east, and each touches the next.
-pub fn add_house(mason: TestClient, quarter_id: Str, number: HouseNumber, household: Name) -> Text {
-  plot = Plot { left: number * 3, top: 2, right: number * 3 + 3, bottom: 5 }
-  mason.send(Server.houses.add(quarter_id, HouseDetails { number, household, plot }))
-}
+import ./quarters
 
 test "two houses in a quarter can't have the same number or the same ground" with scenarios {
   play(() => {

@@ -2,19 +2,16 @@
 import test_server
 import test_tabs { BrowserTab, css }
 import server/scenarios { TestClient, becomes_true, wait }
-import ./account { head_mason }
-import ./copies { read_visits }
 import ./errands
+import ./helpers/changes { cracked, mark_first, move_to, picture, report }
+import ./helpers/tabs {
+  add_photo, inspect, label, open_house, open_sheet, pick, read_visits, unsent_note,
+}
+import ./helpers/team { head_mason, surveyor }
+import ./helpers/town { Row, add_row }
 import ./main { play }
-import ./moves { move_to }
-import ./moving { open_sheet, pick }
-import ./people { surveyor }
-import ./photos { picture }
-import ./repairs { mark_first }
-import ./reports { cracked, report }
-import ./sending { inspect, label, open_house, unsent_note }
-import ./sending_photos { add_photo }
-import ./walls { Row, add_row }
+import ./photos
+import ./walls
 
 // Opens house 2's sheet, and has the next fetch of the whole quarter take two seconds. The phone
 // then rests for twenty before another, as it does for minutes on a slow line.

@@ -1,7 +1,6 @@
 // Scenes run the real main on a simulated network, disk and clock.
 import server/scenarios
-import ./account { head_mason }  // so that stet eval has it
-import ./people { surveyor }     // so that stet eval has it
+import ./helpers/team { head_mason, surveyor }  // so that stet eval has them
 
 // Starts the server and runs a scene.
 pub fn play(scene: fn()) {

@@ -5,44 +5,20 @@ import tasks
 import test_tabs { css }
 import server/scenarios { TestClient, anonymous, kill, move_clock, start, wait }
 import ../share/findings { Findings, Grade, no_damage }
-import ./account { head_mason }
-import ./arrivals {
-  Revision, SentReport, changed, close_year_today, deliver, deliver_photo, kept, photo_of,
-  reports_on,
-}
-import ./duplicates
-import ./main { play }
-import ./people { surveyor }
-import ./repairs { mark_first }
-import ./reports { MovingReport, amend, cracked, face_of, report }
-import ./rows { FaceId, Observation, Side }
-import ./sending { read_repairs, wall_of }
-import ./visits
-import ./walls { Row, add_row, add_street }
+import ./arrivals { Revision, SentReport }
 import ./copies
-
-pub fn move_to(client: TestClient, report_id: Str, wall_id: Str, side: Side, revision: Int = 1) {
-  client.send(
-    Server.reports.move(Seen.of(MovingReport { report_id, revision }), face_of(wall_id, side))
-  )
-}
-
-pub fn damp(grade: Grade) -> Findings { Findings { ..no_damage, damp: grade } }
-
-// Returns each of the row's reports, as in "Awa on 1 A / 2 B from 2 B: 16".
-pub fn read_reports(client: TestClient, row: Row) -> List<Text> {
-  var found = List<Text>()
-  for wall in client.send(Server.copies.of_quarter(row.quarter)).walls {
-    for (shown, face) in [(wall.shown.near, wall.near), (wall.shown.far, wall.far)] {
-      for it in face.reports {
-        worry = it.observation.findings.worry()
-        found.push("{it.author} on {wall.shown.name} from {shown.label}: {worry}")
-      }
-    }
-  }
-
-  found
-}
+import ./duplicates
+import ./helpers/changes { amend, cracked, damp, face_of, mark_first, move_to, report }
+import ./helpers/deliveries { changed, deliver, deliver_photo, kept, photo_of }
+import ./helpers/readings { read_repairs, read_reports, reports_on, wall_of }
+import ./helpers/team { head_mason, surveyor }
+import ./helpers/town { Row, add_row, add_street, close_year_today }
+import ./main { play }
+import ./repairs
+import ./reports { MovingReport }
+import ./rows { FaceId, Observation, Side }
+import ./visits
+import ./walls
 
 fn visit_order(client: TestClient, row: Row) -> List<Int> {
   client.send(Server.visits.next(row.quarter)).map(it => Int(it.house.details.number))

@@ -3,34 +3,20 @@ import calls { Seen }
 import test_tabs { BrowserTab, css }
 import server/scenarios { TestClient, becomes_true, wait }
 import ../share/findings { no_damage }
-import ./account { head_mason }
-import ./arrivals { close_year_today, reports_on }
-import ./copies { read_visits, set_out }
 import ./duplicates
-import ./houses { add_house }
+import ./helpers/changes { amend, cracked, damp, move_to, picture, report }
+import ./helpers/readings { photo_counts, read_repairs, read_reports, reports_on }
+import ./helpers/tabs {
+  add_photo, inspect, open_house, open_sheet, pick, read_visits, regain_signal, set_out,
+  unsent_note,
+}
+import ./helpers/team { head_mason, surveyor }
+import ./helpers/town { add_house, add_row, add_street, close_year_today, name_of }
 import ./main { play }
-import ./moves { damp, move_to, read_reports }
-import ./people { surveyor }
-import ./photos { picture }
-import ./reports { amend, cracked, report }
+import ./photos
 import ./rows { Side }
-import ./sending { inspect, name_of, open_house, read_repairs, regain_signal, unsent_note }
-import ./sending_photos { add_photo, photo_counts }
-import ./walls { Row, add_row, add_street }
 import ./sheets
-
-pub fn open_sheet(client: TestClient, row: Row, house: Int) -> BrowserTab {
-  tab = client.open_tab(row.at("/visits/{row.house(house)}"))
-  wait(2s)
-  tab
-}
-
-// Begins to move her report on the wall that this sheet's house shares with `neighbor`.
-pub fn pick(tab: BrowserTab, neighbor: Int, new_house: Int, new_neighbor: Int) {
-  tab.click("Move: Wall shared with {name_of(neighbor)}")
-  tab.type("House", name_of(new_house))
-  tab.click("To: Wall shared with {name_of(new_neighbor)}")
-}
+import ./walls
 
 fn refusal_in(tab: BrowserTab) -> Text { tab.texts(css("dialog .form-error")).join("") }
 

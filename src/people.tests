@@ -1,26 +1,11 @@
 import tasks
 import test_tabs { css }
 import server/scenarios { TestClient, anonymous, checkpoint, wait }
-import ./account { head_mason, mailed_code, signed_in }
+import ./account
+import ./helpers/team { head_mason, id_of, invited, mailed_code, signed_in }
 import ./main { play }
-import ./people
 import ./reset
 import ./roles { Role }
-
-// Returns someone whom the head mason has invited, and their account's id.
-pub fn invited(name: Str, role: Role) -> (TestClient, Text) {
-  (mason, since) = (head_mason(), checkpoint())
-  mason.send(Server.people.invite(name, "{name.lower_ascii()}@example.com", role))
-  anonymous().send(Server.reset.set_password(mailed_code(name, since), "a-password"))
-  (signed_in(name), id_of(mason, name))
-}
-
-pub fn surveyor(name: Str) -> TestClient { invited(name, :surveyor).0 }
-
-fn id_of(mason: TestClient, name: Str) -> Text {
-  everyone = mason.send(Server.people.list())
-  copy (everyone.first_where(it => it.name == name) else panic("not listed")).id
-}
 
 test "a head mason invites another, demotes them, and disables them" with scenarios, test_tabs {
   play(() => {

@@ -1,19 +1,10 @@
-import codec
 import test_tabs { css }
 import server/scenarios { TestClient, anonymous, becomes_true }
-import ./account { head_mason }
+import ./helpers/changes { cracked, picture, report, take_back }
+import ./helpers/team { head_mason, surveyor }
+import ./helpers/town { Street, add_street }
 import ./main { play }
-import ./people { surveyor }
-import ./reports { cracked, report, take_back }
 import ./sheets
-import ./walls { Street, add_street }
-
-// A PNG of one pixel.
-pub fn picture() -> calls.Upload<8_000_000> {
-  encoded = "iVBORw0KGgoAAAANSUhEUgAAAAEAAAABCAYAAAAfFcSJAAAADUlEQVR42mP8z8BQDwAEhQGAhKmMIQAAAABJRU5ErkJggg=="
-  bytes = codec.from_base64(encoded) else panic("not base64")
-  calls.Upload { client_file_name: "crack.png", client_content_type: "image/png", bytes }
-}
 
 fn photo_ids(client: TestClient, street: Street) -> List<Text> {
   copy client.send(Server.sheets.of_wall(street.cisse_toure)).near.reports[0].photo_ids

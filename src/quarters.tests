@@ -1,21 +1,15 @@
 import test_tabs { css }
 import server/scenarios { TestClient, anonymous, wait }
 import ../share/findings { no_damage }
-import ./account { head_mason }
-import ./duplicates { look }
+import ./duplicates
+import ./helpers/changes { amend, cracked, first_job, look, report, take_back }
+import ./helpers/readings { first_wall }
+import ./helpers/team { head_mason, surveyor }
+import ./helpers/town { add_quarter, add_street, day }
 import ./main { play }
-import ./people { surveyor }
-import ./repairs { first_job }
-import ./reports { amend, cracked, first_wall, report, take_back }
-import ./walls { add_street }
+import ./repairs
 import ./sheets
-
-pub fn day(text: Str) -> time.Date { time.Date.parse(text) else panic("not a date") }
-
-// A scene starts on 2027-03-01, which is 40 days before this quarter's replastering.
-pub fn add_quarter(mason: TestClient, name: Name = "Sankoré") -> Text {
-  mason.send(Server.quarters.add(QuarterDetails { name, replastering: day("2027-04-10") }))
-}
+import ./walls
 
 test "a head mason adds a quarter, moves its day and removes it" with scenarios, test_tabs {
   play(() => {

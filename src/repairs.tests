@@ -2,27 +2,13 @@ import tasks
 import test_tabs { css }
 import server/scenarios { TestClient, anonymous, becomes_true }
 import ../share/findings { Findings, no_damage }
-import ./account { head_mason }
-import ./duplicates { look }
+import ./duplicates
+import ./helpers/changes { amend, cracked, first_job, look, report, take_back }
+import ./helpers/readings { first_wall, spreadsheet }
+import ./helpers/team { head_mason, surveyor }
+import ./helpers/town { add_row, add_street }
 import ./main { play }
-import ./people { surveyor }
-import ./reports { amend, cracked, first_wall, report, take_back }
 import ./rows { Side }
-import ./walls { Street, add_row, add_street }
-
-pub fn first_job(client: TestClient, street: Street) -> Seen<Job> {
-  Seen.of(client.send(Server.repairs.list(street.quarter))[0].job)
-}
-
-// Marks the first wall of the list as repaired, or takes that back.
-pub fn mark_first(mason: TestClient, quarter_id: Str, is_done: Bool) {
-  job = mason.send(Server.repairs.list(quarter_id))[0].job
-  mason.send(Server.repairs.set_done(Seen.of(job), is_done))
-}
-
-pub fn spreadsheet(client: TestClient, quarter_id: Str) -> List<List<Text>> {
-  csv.rows(client.get("/repair-lists/{quarter_id}").body, ',')
-}
 
 test "each damaged wall is listed once, with damage on both sides first" with scenarios, test_tabs {
   play(() => {

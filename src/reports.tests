@@ -2,41 +2,18 @@ import tasks
 import test_tabs { BrowserTab, css }
 import server/scenarios { TestClient, anonymous, kill, start, wait }
 import ../share/findings { Findings, Grade, no_damage }
-import ./account { head_mason }
-import ./duplicates { look }
+import ./duplicates
+import ./helpers/changes {
+  amend, cracked, face_of, first_job, look, mark_first, press_of, report, take_back,
+}
+import ./helpers/readings { first_wall }
+import ./helpers/team { head_mason, surveyor }
+import ./helpers/town { add_row, add_street }
 import ./main { play }
-import ./people { surveyor }
-import ./repairs { first_job, mark_first }
+import ./repairs
 import ./rows { Side }
 import ./sheets
-import ./survey { ShownWall }
-import ./walls { Street, add_row, add_street }
-
-pub fn cracked(grade: Grade) -> Findings { Findings { ..no_damage, cracks: grade } }
-
-pub fn face_of(wall_id: Str, side: Side) -> FaceId { FaceId { wall_id, year: 2027, side } }
-
-pub fn report(client: TestClient, wall_id: Str, side: Side, findings: Findings) -> Text {
-  client.send(Server.reports.file(face_of(wall_id, side), Observation { findings }))
-}
-
-pub fn amend(client: TestClient, id: Str, was: Findings, now: Findings) {
-  _ = client.send(
-    Server.reports.correct(
-      id,
-      Edit.of(Observation { findings: was }, Observation { findings: now }),
-    )
-  )
-}
-
-pub fn take_back(client: TestClient, id: Str, findings: Findings) {
-  client.send(Server.reports.withdraw(id, Seen.of(Observation { findings })))
-}
-
-// Returns the wall between the Cissé and Touré houses.
-pub fn first_wall(client: TestClient, street: Street) -> ShownWall {
-  copy client.send(Server.survey.walls(street.quarter))[0]
-}
+import ./walls
 
 test "a wall is sound only while both its faces are reported free of damage" with scenarios {
   play(() => {
@@ -228,13 +205,6 @@ test "both faces of a lane wall are on its house's sheet" with scenarios, test_t
 }
 
 // ## A repair that fails
-
-// Returns what this person's "Still damaged" button on that wall would send.
-pub fn press_of(client: TestClient, wall_id: Str) -> Seen<RepairedReport> {
-  sheet = client.send(Server.sheets.of_wall(wall_id))
-  offered = (sheet.near.reports + sheet.far.reports).filter_map(it => it.repaired)
-  Seen.of(offered.first() else panic("there's no button"))
-}
 
 test "its author says that a wall is still damaged, and that answers just one repair"
     with scenarios, test_tabs {

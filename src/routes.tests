@@ -3,19 +3,21 @@ import server/access_test { Customer }
 import server/request_search
 import server/scenarios { TestClient }
 import ../share/findings { no_damage }
-import ./account { head_mason }
-import ./arrivals { deliver, deliver_photo, kept, photo_of }
-import ./duplicates { look }
+import ./duplicates
 import ./errands
-import ./houses { HouseDetails, add_house }
+import ./helpers/changes {
+  amend, cracked, first_job, look, move_to, picture, press_of, report, take_back,
+}
+import ./helpers/deliveries { deliver, deliver_photo, kept, photo_of }
+import ./helpers/team { head_mason, surveyor }
+import ./helpers/town { add_house, add_quarter, add_street, day }
+import ./houses { HouseDetails }
 import ./main { play }
-import ./moves { move_to }
-import ./people { surveyor }
-import ./photos { picture }
-import ./quarters { QuarterDetails, add_quarter, day }
-import ./repairs { first_job }
-import ./reports { amend, cracked, press_of, report, take_back }
-import ./walls { add_street }
+import ./photos
+import ./quarters { QuarterDetails }
+import ./repairs
+import ./reports
+import ./walls
 
 // Some of the store's rules are only checked on each save, and a route that breaks one gets a 500.
 test "no generated request breaks a rule or panics" with scenarios {

@@ -1,8 +1,7 @@
 import test_tabs { css }
 import server/scenarios
-import ./account { head_mason }
+import ./helpers/team { head_mason, surveyor }
 import ./main { play }
-import ./people { surveyor }
 
 test "only a head mason loads the sample, and only into an empty town" with scenarios, test_tabs {
   play(() => {

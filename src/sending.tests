@@ -4,45 +4,16 @@ import test_server
 import test_tabs { BrowserTab, css }
 import server/scenarios { TestClient, becomes_true, kill, start, wait }
 import ../share/findings { Findings, no_damage }
-import ./account { head_mason }
-import ./arrivals { reports_on }
-import ./copies { read_visits, set_out }
-import ./main { play }
-import ./people { surveyor }
 import ./duplicates
-import ./reports { amend, cracked, report }
+import ./helpers/changes { amend, cracked, report }
+import ./helpers/readings { read_repairs, reports_on, wall_of }
+import ./helpers/tabs {
+  inspect, label, open_house, read_visits, regain_signal, set_out, unsent_note,
+}
+import ./helpers/team { head_mason, surveyor }
+import ./helpers/town { Row, add_row }
+import ./main { play }
 import ./rows { Side }
-import ./sheets
-import ./survey { ShownWall }
-import ./walls { Row, add_row }
-import ./repairs
-
-pub fn name_of(number: Int) -> Text { "{number} {"ABCDEFGH"[number - 1..number]}" }
-
-pub fn open_house(tab: BrowserTab, row: Row, number: Int) {
-  tab.visit(row.at("/visits/{row.house(number)}"))
-}
-
-// Fills in and saves a report on the wall that this sheet's house shares with `neighbor`. Every
-// question that `answers` leaves out is answered "None".
-pub fn inspect(tab: BrowserTab, neighbor: Int, answers: [Str]) {
-  tab.click("Inspect: Wall shared with {name_of(neighbor)}")
-  for kind in ["Cracks", "Damp", "Lean"] { tab.click("{kind}: None") }
-  for answer in answers { tab.click(answer) }
-  tab.click("Save report")
-}
-
-// Returns what the screen says is unsent, or "".
-pub fn unsent_note(tab: BrowserTab) -> Text { tab.texts(css(".unsent-note")).join("") }
-
-pub fn regain_signal(tab: BrowserTab, still_unsent: Str = "") {
-  tab.set_network(:ok)
-  expect becomes_true(1m, () => unsent_note(tab) == still_unsent)
-}
-
-pub fn read_repairs(client: TestClient, row: Row) -> List<Text> {
-  client.send(Server.repairs.list(row.quarter)).map(it => "{it.wall.name}: {it.due.worry()}")
-}
 
 test "reports wait on the phone, and go by themselves from any screen, oldest first"
     with scenarios, test_tabs {
@@ -225,14 +196,6 @@ test "a waiting report reopens a choice in her Visits, as it will on the server"
 }
 
 // ## Changing and discarding
-
-pub fn label(verb: Str, house: Int, neighbor: Int) -> Text {
-  "{verb}: {name_of(house)}, Wall shared with {name_of(neighbor)}"
-}
-
-pub fn wall_of(client: TestClient, row: Row, number: Int) -> ShownWall {
-  copy client.send(Server.sheets.of_wall(row.wall(number))).near.wall
-}
 
 test "she changes one waiting report and discards another, and the first arrives as a duplicate"
     with scenarios, test_tabs {

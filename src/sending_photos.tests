@@ -1,28 +1,16 @@
 // Photos that wait on a phone.
 import test_tabs { BrowserTab, css }
 import server/scenarios { TestClient, becomes_true, wait }
-import ./account { head_mason }
-import ./arrivals { close_year_today, reports_on }
-import ./copies { read_visits, set_out }
+import ./helpers/changes { cracked, picture, report, take_back }
+import ./helpers/readings { photo_counts, read_repairs }
+import ./helpers/tabs {
+  add_photo, inspect, label, open_house, read_visits, regain_signal, set_out, unsent_note,
+}
+import ./helpers/team { head_mason, surveyor }
+import ./helpers/town { Row, add_row, close_year_today }
 import ./main { play }
-import ./people { surveyor }
-import ./photos { picture }
-import ./reports { cracked, report, take_back }
-import ./sending { inspect, label, open_house, read_repairs, regain_signal, unsent_note }
-import ./walls { Row, add_row }
+import ./photos
 import ./sheets
-
-// Adds a photo to the only report of hers on this sheet, and waits for the screen to say so.
-pub fn add_photo(tab: BrowserTab, then_shown: Str, bytes: [u8] = picture().bytes) {
-  tab.add_file("crack.png", "image/png", bytes)
-  tab.type("Add photo", "crack.png")
-  expect becomes_true(10s, () => tab.is_visible(then_shown))
-}
-
-// Returns how many photos each report on that wall's near face has.
-pub fn photo_counts(client: TestClient, row: Row, wall: Int) -> List<Int> {
-  reports_on(client, row.wall(wall)).map(it => Int(it.photo_ids.size))
-}
 
 test "a round with no signal arrives once, through a reload and a lost reply"
     with scenarios, test_tabs {

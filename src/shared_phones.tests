@@ -1,13 +1,11 @@
 // What one person leaves on a phone, and what the next one finds there.
 import test_tabs { BrowserTab, open_tab }
 import server/scenarios { becomes_true, move_clock, wait }
-import ./account { head_mason, sign_in_by_form }
-import ./arrivals { reports_on }
+import ./helpers/readings { photo_counts, reports_on }
+import ./helpers/tabs { add_photo, inspect, unsent_note }
+import ./helpers/team { head_mason, sign_in_by_form, surveyor }
+import ./helpers/town { Row, add_row }
 import ./main { play }
-import ./people { surveyor }
-import ./sending { inspect, unsent_note }
-import ./sending_photos { add_photo, photo_counts }
-import ./walls { Row, add_row }
 
 // Leaves Awa with no signal, and with a report and its photo waiting.
 fn awas_round(row: Row) -> BrowserTab {

@@ -1,12 +1,11 @@
 import test_tabs { css }
 import server/scenarios
 import ../share/findings { Findings, Place, describe, no_damage }
-import ./account { head_mason }
+import ./helpers/changes { cracked, report, take_back }
+import ./helpers/team { head_mason, surveyor }
+import ./helpers/town { add_street }
 import ./main { play }
-import ./people { surveyor }
-import ./reports { cracked, report, take_back }
 import ./rows { Side }
-import ./walls { add_street }
 
 test "a wall's screen pairs the neighbors' reports, and draws each" with scenarios, test_tabs {
   play(() => {

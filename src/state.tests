@@ -2,7 +2,7 @@
 // one were weakened.
 import server/attachments { fake_file }
 import ../share/findings { Findings, no_damage }
-import ./quarters { day }
+import ./helpers/town { day }
 import ./rows { Author, Filed, Observation, Side }
 
 const shared_wall = Wall { quarter_id: "q", house_id: "a", beyond: :house("b") }

@@ -3,13 +3,13 @@ import test_tabs { BrowserTab, css }
 import server/scenarios { becomes_true, wait }
 import ../share/findings { no_damage }
 import ../share/plots { Plot }
-import ./account { head_mason }
-import ./houses { HouseDetails, add_house }
+import ./helpers/changes { cracked, report }
+import ./helpers/team { head_mason, surveyor }
+import ./helpers/town { add_house, add_street }
+import ./houses { HouseDetails }
 import ./main { play }
-import ./people { surveyor }
-import ./reports { cracked, report }
-import ./walls { add_street }
 import ./sample
+import ./walls
 
 test "the overview counts and draws each wall, and follows the reports" with scenarios, test_tabs {
   play(() => {

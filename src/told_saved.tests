@@ -3,17 +3,15 @@ import test_server
 import test_tabs { BrowserTab, css }
 import server/scenarios { TestClient, becomes_true, wait }
 import ../share/findings { describe }
-import ./account { head_mason }
-import ./arrivals { reports_on }
-import ./copies { read_visits, set_out }
+import ./helpers/changes { amend, cracked, move_to, report, take_back }
+import ./helpers/readings { reports_on, wall_of }
+import ./helpers/tabs {
+  inspect, label, open_sheet, read_visits, regain_signal, set_out, unsent_note,
+}
+import ./helpers/team { head_mason, surveyor }
+import ./helpers/town { Row, add_row }
 import ./main { play }
-import ./moves { move_to }
-import ./moving { open_sheet }
-import ./people { surveyor }
 import ./repairs
-import ./reports { amend, cracked, take_back }
-import ./sending { inspect, label, regain_signal, unsent_note, wall_of }
-import ./walls { Row, add_row }
 
 fn is_told_saved(tab: BrowserTab) -> Bool { tab.is_visible("Your report is saved.") }
 
@@ -214,7 +212,7 @@ test "an earlier report's arrival isn't told as that of the one that she saved l
     if each(true, false) {
       for step in [label("Discard", 2, 3), "Discard it"] { tab.click(step) }
     } else {
-      _ = reports.report(awa, row.wall(2), :near, cracked(:serious))
+      _ = report(awa, row.wall(2), :near, cracked(:serious))
     }
 
     expect becomes_true(15s, () => tab.has_text(css("body"), "is saved."))

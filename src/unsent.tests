@@ -4,14 +4,13 @@ import test_tabs { BrowserTab, css }
 import server/scenarios { TestClient, wait }
 import ../share/findings { describe }
 import ../share/plots { Plot }
-import ./account { head_mason }
-import ./arrivals { close_year_today }
-import ./copies { set_out }
+import ./helpers/changes { cracked, report }
+import ./helpers/readings { first_wall, wall_of }
+import ./helpers/tabs { inspect, label, open_house, regain_signal, set_out }
+import ./helpers/team { head_mason }
+import ./helpers/town { Street, add_row, add_street, close_year_today }
 import ./houses
 import ./main { play }
-import ./reports { cracked, first_wall, report }
-import ./sending { inspect, label, open_house, regain_signal, wall_of }
-import ./walls { Street, add_row, add_street }
 
 table Form      | opener: Str                         | submit: Str {
   new_report    | "Inspect: Wall shared with 2 Touré" | "Save report"

@@ -2,13 +2,12 @@ import test_tabs { css }
 import server/scenarios { TestClient }
 import ../share/findings { Findings, no_damage }
 import ../share/plots { Compass }
-import ./account { head_mason }
-import ./houses { add_house }
+import ./helpers/changes { cracked, report }
+import ./helpers/team { head_mason, surveyor }
+import ./helpers/town { Street, add_house, add_street }
 import ./main { play }
-import ./people { surveyor }
-import ./reports { cracked, report }
 import ./sample
-import ./walls { Street, add_street }
+import ./walls
 
 fn order(client: TestClient, street: Street) -> Text {
   client.send(Server.visits.next(street.quarter))

@@ -2,57 +2,10 @@ import calls { Seen }
 import tasks
 import test_tabs { css }
 import server/scenarios { TestClient }
-import ./account { head_mason }
-import ./houses { add_house }
+import ./helpers/team { head_mason, surveyor }
+import ./helpers/town { Street, add_house, add_street }
+import ./houses
 import ./main { play }
-import ./people { surveyor }
-import ./quarters { add_quarter }
-
-// The ids of a quarter with three houses in a row, the two walls between them, and a lane wall.
-pub data Street {
-  quarter: Text,
-  cisse: Text,
-  toure: Text,
-  maiga: Text,
-  cisse_toure: Text,
-  toure_maiga: Text,
-  maiga_lane: Text,
-}
-
-pub fn add_street(mason: TestClient, name: Str = "Sankoré") -> Street {
-  quarter = add_quarter(mason, name)
-  cisse = add_house(mason, quarter, 1, "Cissé")
-  toure = add_house(mason, quarter, 2, "Touré")
-  maiga = add_house(mason, quarter, 3, "Maïga")
-  cisse_toure = mason.send(Server.walls.add(cisse, :house(toure)))
-  toure_maiga = mason.send(Server.walls.add(maiga, :house(toure)))
-  maiga_lane = mason.send(Server.walls.add(maiga, :lane(:east)))
-  Street { quarter, cisse, toure, maiga, cisse_toure, toure_maiga, maiga_lane }
-}
-
-// The ids of a quarter with houses 1 to 8 in a row.
-pub data Row { quarter: Text, houses: List<Text>, walls: List<Text> }
-
-pub fn Row.house(self, number: Int) -> Text { @houses[number - 1] }
-
-// Returns the wall between that house and the next, whose near face is in that house.
-pub fn Row.wall(self, number: Int) -> Text { @walls[number - 1] }
-
-pub fn Row.at(self, screen: Str) -> Text { "/quarters/{@quarter}{screen}" }
-
-pub fn add_row(mason: TestClient) -> Row {
-  var row = Row { quarter: add_quarter(mason), houses: [], walls: [] }
-  for i, household in ["A", "B", "C", "D", "E", "F", "G", "H"] {
-    house = add_house(mason, row.quarter, i + 1, household)
-    if row.houses.last() is some(neighbor) {
-      row.walls.push(mason.send(Server.walls.add(neighbor, :house(house))))
-    }
-
-    row.houses.push(house)
-  }
-
-  row
-}
 
 test "a wall is listed once, whichever house is named first" with scenarios {
   play(() => {

@@ -1,0 +1,40 @@
+// What a phone would send from its outbox, with no page.
+import server/scenarios { TestClient }
+import ../../share/findings { Findings }
+import ../account
+import ../arrivals { PhoneId, SentPhoto, SentReport }
+import ../rows { Observation }
+import ./changes { face_of, picture }
+import ./town { day }
+
+// A report on a wall's near face, as this person's phone would have kept it on the first day.
+pub fn kept(
+  client: TestClient,
+  wall_id: Str,
+  findings: Findings,
+  id: PhoneId = "one",
+) -> SentReport {
+  SentReport {
+    id,
+    version: 1,
+    author_id: client.send(Server.account.me()).id,
+    face: face_of(wall_id, :near),
+    observation: Observation { findings },
+    written: day("2027-03-01"),
+  }
+}
+
+pub fn changed(sent: SentReport, findings: Findings) -> SentReport {
+  SentReport { ..sent, version: sent.version + 1, observation: Observation { findings } }
+}
+
+pub fn deliver(client: TestClient, sent: SentReport) { client.send(Server.arrivals.report(sent)) }
+
+// A photo of the report that was kept as `sent`.
+pub fn photo_of(sent: SentReport, id: PhoneId = "photo") -> SentPhoto {
+  SentPhoto { id, author_id: sent.author_id, report: :kept(sent.id) }
+}
+
+pub fn deliver_photo(client: TestClient, sent: SentPhoto) {
+  client.send(Server.arrivals.photo(sent, picture()))
+}

@@ -8,8 +8,8 @@ import ./arrivals { SentPhoto }
 import ./duplicates
 import ./errands
 import ./helpers/changes {
-  amend, cracked, face_of, first_job, look, mark_first, move_to, picture, press_of, report,
-  take_back,
+  amend, choose, cracked, face_of, first_dispute, first_job, mark_first, move_to, picture, press_of,
+  report, take_back,
 }
 import ./helpers/deliveries { deliver, deliver_photo, kept, photo_of }
 import ./helpers/team { head_mason, invited, mailed_code, signed_in, surveyor }
@@ -65,8 +65,10 @@ test "only head masons can tell what someone's email address is" with scenarios 
     // two_worlds can't make up these calls by itself.
     for outsider in [copy sidi, anonymous()] {
       _ = outsider.post_call(Server.sample.load())
-      _ = outsider.post_call(Server.duplicates.choose(look(sidi, street), report_id))
-      _ = outsider.post_call(Server.repairs.set_done(first_job(sidi, street), false))
+      _ = outsider.post_call(
+        Server.duplicates.choose(first_dispute(sidi, street.quarter), report_id)
+      )
+      _ = outsider.post_call(Server.repairs.set_done(first_job(sidi, street.quarter), false))
       _ = outsider.post_call(Server.photos.add(report_id, picture()))
       _ = outsider.post_call(Server.errands.announce(street.toure, :going))
       _ = outsider.post_call(Server.arrivals.photo(photo_of(sent), picture()))
@@ -81,8 +83,8 @@ fn invite_two(mason: TestClient, street: Street, mailbox: Str, idle_mailbox: Str
   anonymous().send(Server.reset.set_password(mailed_code(mailbox, since), "a-password"))
   awa = signed_in(mailbox)
   report_id = report(awa, street.cisse_toure, :near, cracked(:severe))
-  awa.send(Server.duplicates.choose(look(awa, street), report_id))
-  awa.send(Server.repairs.set_done(first_job(awa, street), true))
+  choose(awa, street.quarter, report_id)
+  awa.send(Server.repairs.set_done(first_job(awa, street.quarter), true))
   awa.send(Server.errands.announce(street.toure, :going))
 
   // The outsiders replay the scene's calls, so they'd otherwise sign in with her own password.

@@ -3,7 +3,7 @@ import tasks
 import test_tabs { css }
 import server/scenarios { TestClient, kill, move_clock, start }
 import ../share/findings { Findings, no_damage }
-import ./helpers/changes { amend, cracked, report, take_back }
+import ./helpers/changes { amend, cracked, damp, report, take_back }
 import ./helpers/deliveries { changed, deliver, deliver_photo, kept, photo_of }
 import ./helpers/readings { first_wall, reports_on }
 import ./helpers/team { head_mason, surveyor }
@@ -13,17 +13,16 @@ import ./photos
 import ./repairs
 
 fn worries(client: TestClient, street: Street) -> List<Int> {
-  reports_on(client, street.cisse_toure).map(it => it.observation.findings.worry())
+  reports_on(client, street.cisse_toure, :near).map(it => it.observation.findings.worry())
 }
 
 test "a delayed copy doesn't bring back a withdrawn report, but the same answers can be filed anew"
     with scenarios {
   play(() => {
     (street, awa) = (add_street(head_mason()), surveyor("Awa"))
-    damp = Findings { ..no_damage, damp: :serious }
-    sent = kept(awa, street.cisse_toure, damp)
+    sent = kept(awa, street.cisse_toure, damp(:serious))
     deliver(awa, sent)
-    take_back(awa, reports_on(awa, street.cisse_toure)[0].id, damp)
+    take_back(awa, reports_on(awa, street.cisse_toure, :near)[0].id, damp(:serious))
     kill()
     start([])
     deliver(awa, sent)
@@ -39,7 +38,12 @@ test "a delayed copy neither undoes a correction nor is refused" with scenarios 
     (street, awa) = (add_street(head_mason()), surveyor("Awa"))
     sent = kept(awa, street.cisse_toure, cracked(:serious))
     deliver(awa, sent)
-    amend(awa, reports_on(awa, street.cisse_toure)[0].id, cracked(:serious), cracked(:slight))
+    amend(
+      awa,
+      reports_on(awa, street.cisse_toure, :near)[0].id,
+      cracked(:serious),
+      cracked(:slight),
+    )
     deliver(awa, sent)
     expect deliver(awa, changed(sent, no_damage)) fails e and e.message.contains("different report")
     expect worries(awa, street) == [1]
@@ -83,7 +87,7 @@ test "nobody sends another's report, or uses up its id" with scenarios {
     expect deliver(sidi, sent) fails e and e.kind is :signed_out
     deliver(sidi, kept(sidi, street.cisse_toure, no_damage, sent.id))
     deliver(awa, sent)
-    expect reports_on(awa, street.cisse_toure).map(it => it.author) == ["Sidi", "Awa"]
+    expect reports_on(awa, street.cisse_toure, :near).map(it => it.author) == ["Sidi", "Awa"]
   })
 }
 
@@ -113,7 +117,7 @@ test "a photo is saved once, and a delayed copy doesn't bring it back" with scen
     expect deliver_photo(awa, photo_of(sent)) fails e and e.kind is :not_found
     deliver(awa, sent)
     _ = tasks.map_index(2, _ => deliver_photo(awa, photo_of(sent)))
-    saved = reports_on(awa, street.cisse_toure)[0]
+    saved = reports_on(awa, street.cisse_toure, :near)[0]
     expect saved.photo_ids.size == 1
 
     expect deliver_photo(sidi, photo_of(sent, "other")) fails e and e.kind is :signed_out
@@ -123,7 +127,7 @@ test "a photo is saved once, and a delayed copy doesn't bring it back" with scen
 
     awa.send(Server.photos.remove(saved.id, saved.photo_ids[0]))
     deliver_photo(awa, photo_of(sent))
-    expect reports_on(awa, street.cisse_toure)[0].photo_ids.is_empty()
+    expect reports_on(awa, street.cisse_toure, :near)[0].photo_ids.is_empty()
   })
 }
 
@@ -137,7 +141,7 @@ test "what she discards isn't saved, whether it arrives before or after that" wi
     if each(true, false) { deliver_photo(awa, photo_of(sent)) }
     expect awa.send(Server.arrivals.discard("photo"))
     deliver_photo(awa, photo_of(sent))
-    expect reports_on(awa, street.cisse_toure)[0].photo_ids.is_empty()
+    expect reports_on(awa, street.cisse_toure, :near)[0].photo_ids.is_empty()
 
     unsent = kept(awa, street.cisse_toure, cracked(:slight), "two")
     for it in [sent, unsent] {
@@ -159,7 +163,7 @@ test "a discard doesn't withdraw a report that has to stay, or that's more than 
     sent = kept(awa, street.cisse_toure, cracked(:severe))
     if obstacle is :filed_elsewhere { deliver(awa, SentReport { ..sent, id: "elsewhere" }) }
     deliver(awa, sent)
-    report_id = reports_on(awa, street.cisse_toure)[0].id
+    report_id = reports_on(awa, street.cisse_toure, :near)[0].id
     match obstacle {
       :duplicate => deliver(mason, kept(mason, street.cisse_toure, no_damage))
       :corrected => amend(awa, report_id, cracked(:severe), cracked(:slight))

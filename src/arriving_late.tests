@@ -1,8 +1,7 @@
 // What becomes of a report when the quarter has changed while it waited on a phone.
 import test_tabs { css }
 import server/scenarios { becomes_true, wait }
-import ../share/findings { Findings, no_damage }
-import ./helpers/changes { amend, cracked, mark_first, report }
+import ./helpers/changes { amend, cracked, damp, mark_first, report }
 import ./helpers/readings { read_repairs, reports_on, wall_of }
 import ./helpers/tabs {
   inspect, label, open_house, read_visits, regain_signal, set_out, unsent_note,
@@ -50,7 +49,7 @@ test "refused reports stay with their reasons, hold up nothing, and are hers to 
     }
 
     mason.send(Server.walls.remove(row.wall(1)))
-    _ = report(awa, row.wall(3), :near, Findings { ..no_damage, damp: :slight })
+    _ = report(awa, row.wall(3), :near, damp(:slight))
     regain_signal(tab, still_unsent: "2 reports unsent · 2 not accepted")
     wait(5m)
     expect read_repairs(mason, row) == ["5 E / 6 F: 4", "3 C / 4 D: 1"]
@@ -71,7 +70,7 @@ test "refused reports stay with their reasons, hold up nothing, and are hers to 
 
     expect not tab.is_visible(label("Begin a report for 2027", 1, 2))
     tab.click(label("Send as a correction", 3, 4))
-    expect reports_on(awa, row.wall(3)).size == 1 and wall_of(awa, row, 3).worry == 4
+    expect reports_on(awa, row.wall(3), :near).size == 1 and wall_of(awa, row, 3).worry == 4
     for step in [label("Discard", 1, 2), "Discard it"] { tab.click(step) }
     expect tab.is_visible("Nothing is unsent.")
   })

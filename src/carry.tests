@@ -3,7 +3,7 @@ import test_tabs { css }
 import server/scenarios { move_clock }
 import ../share/findings { Findings, no_damage }
 import ./duplicates
-import ./helpers/changes { amend, cracked, mark_first, report, take_back }
+import ./helpers/changes { amend, choose, cracked, damp, mark_first, report, take_back }
 import ./helpers/readings { spreadsheet }
 import ./helpers/team { head_mason, signed_in, surveyor }
 import ./helpers/town { Row, add_row, day }
@@ -44,7 +44,7 @@ fn row_in_2028() -> Row {
   _ = report(awa, row.wall(2), :far, cracked(:serious))
   mark_first(mason, row.quarter, true)
   _ = report(awa, row.wall(1), :near, cracked(:severe))
-  _ = report(awa, row.wall(1), :far, Findings { ..no_damage, damp: :slight })
+  _ = report(awa, row.wall(1), :far, damp(:slight))
   open_year(row, 2028)
   row
 }
@@ -126,8 +126,7 @@ test "a kept report is carried as it read, and can be repaired in a later year" 
     row = add_row(mason)
     id = report(awa, row.wall(1), :near, cracked(:severe))
     _ = report(mason, row.wall(1), :near, no_damage)
-    dispute = mason.send(Server.duplicates.list(row.quarter))[0].dispute
-    mason.send(Server.duplicates.choose(Seen.of(dispute), id))
+    choose(mason, row.quarter, id)
     amend(awa, id, cracked(:severe), no_damage)
     open_year(row, 2028)
 

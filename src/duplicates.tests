@@ -2,7 +2,7 @@ import tasks
 import test_tabs { css }
 import server/scenarios { TestClient, becomes_true, kill, start }
 import ../share/findings { Findings, no_damage }
-import ./helpers/changes { amend, cracked, first_job, look, report }
+import ./helpers/changes { amend, choose, cracked, damp, first_dispute, first_job, report }
 import ./helpers/readings { first_wall }
 import ./helpers/team { head_mason, invited, surveyor }
 import ./helpers/town { Street, add_row, add_street }
@@ -46,15 +46,16 @@ test "a surveyor sees the duplicates, but can't choose" with scenarios, test_tab
     expect tab.is_visible("Waiting for the head mason") and not tab.is_visible("Keep Sidi's report")
     tab.click("1 Cissé / 2 Touré")
     expect tab.has_text(css(".summary"), "The head mason has duplicates to choose between.")
-    expect sidi.send(Server.duplicates.choose(look(sidi, street), cracked_id)) fails e
-      and e.kind is :forbidden
+    expect sidi.send(
+      Server.duplicates.choose(first_dispute(sidi, street.quarter), cracked_id)
+    ) fails e and e.kind is :forbidden
   })
 }
 
 test "a choice lasts through a restart, but not a correction or a new report" with scenarios {
   play(() => {
     Scene { mason, sidi, street, clean_id, cracked_id } = disagree()
-    mason.send(Server.duplicates.choose(look(mason, street), clean_id))
+    choose(mason, street.quarter, clean_id)
     amend(sidi, cracked_id, cracked(:slight), cracked(:slight))
     kill()
     start([])
@@ -89,7 +90,7 @@ test "a choice is refused if a correction overtakes it" with scenarios, test_tab
 test "of two head masons who choose at once, one is asked to look again" with scenarios {
   play(() => {
     Scene { mason, street, clean_id, cracked_id, .. } = disagree()
-    (seen, ids) = (look(mason, street), [clean_id, cracked_id])
+    (seen, ids) = (first_dispute(mason, street.quarter), [clean_id, cracked_id])
     expect mason.send(Server.duplicates.choose(seen, "another")) fails e and e.kind is :invalid
     masons = [mason, invited("Fanta", :head_mason).0]
     simulate(only: [], () => {
@@ -122,8 +123,7 @@ test "the kept report counts as it read, until the head mason chooses again"
     tab.click("Keep Awa's report")
     expect tab.count(css(".kept")) == 0
 
-    damp = Findings { ..no_damage, damp: :slight }
-    amend(awa, id, cracked(:severe), damp)
+    amend(awa, id, cracked(:severe), damp(:slight))
     for screen in ["/duplicates", "/visits/{row.house(1)}", "/walls/{row.wall(1)}"] {
       tab.visit(row.at(screen))
       expect tab.texts(css(".report li"))[..2] == ["Slight damp all along", "No damage"]
@@ -138,7 +138,7 @@ test "the kept report counts as it read, until the head mason chooses again"
       == ["Damaged on one side", "Worry 17", "Duplicates to settle"]
     expect tab.texts(css(".severe a")) == ["1 A / 2 B"]
 
-    amend(awa, id, damp, no_damage)
+    amend(awa, id, damp(:slight), no_damage)
     tab.reload()
     expect tab.texts(css(".worry, .severe a")) == ["1 A / 2 B", "Worry 16"]
 
@@ -152,10 +152,10 @@ test "the kept report counts as it read, until the head mason chooses again"
 test "a wall whose only damage is in what was kept can be marked repaired" with scenarios {
   play(() => {
     Scene { mason, sidi, street, cracked_id, .. } = disagree()
-    mason.send(Server.duplicates.choose(look(mason, street), cracked_id))
+    choose(mason, street.quarter, cracked_id)
     amend(sidi, cracked_id, cracked(:slight), no_damage)
     expect first_wall(mason, street).repaired_at is none
-    mason.send(Server.repairs.set_done(first_job(mason, street), true))
+    mason.send(Server.repairs.set_done(first_job(mason, street.quarter), true))
     wall = first_wall(mason, street)
     expect wall.verdict == :one_side and wall.repaired_at is not none
   })

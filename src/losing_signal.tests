@@ -5,7 +5,7 @@ import server/scenarios { TestClient, becomes_true, wait }
 import ./errands
 import ./helpers/changes { cracked, mark_first, move_to, picture, report }
 import ./helpers/tabs {
-  add_photo, inspect, label, open_house, open_sheet, pick, read_visits, unsent_note,
+  add_photo, inspect, label, open_house, open_sheet, pick_move, read_visits, unsent_note,
 }
 import ./helpers/team { head_mason, surveyor }
 import ./helpers/town { Row, add_row }
@@ -37,7 +37,7 @@ test "a move stays when the signal goes, and when the app is reopened" with scen
   play(() => {
     (row, awa) = (add_row(head_mason()), surveyor("Awa"))
     var tab = with_sent_report(awa, row, "Severe")
-    pick(tab, 1, 2, 3)
+    pick_move(tab, 1, 2, 3)
     tab.click("Move report")
     tab.set_network(:offline)
     for _ in 0..2 {
@@ -153,15 +153,15 @@ type Change =
 
 fn make(change: Change, tab: BrowserTab, client: TestClient, row: Row, report_id: Str) {
   match change {
-    :moved_next_door => pick(tab, 1, 1, 2)
+    :moved_next_door => pick_move(tab, 1, 1, 2)
     :moved_twice => {
-      pick(tab, 1, 2, 3)
+      pick_move(tab, 1, 2, 3)
       tab.click("Move report")
-      pick(tab, 3, 5, 4)
+      pick_move(tab, 3, 5, 4)
     }
     :moved_to_new_wall => {
       _ = client.send(Server.walls.add(row.house(2), :house(row.house(5))))
-      pick(tab, 1, 5, 2)
+      pick_move(tab, 1, 5, 2)
     }
     :moved_from_another_device => {
       move_to(client, report_id, row.wall(4), :far)

@@ -7,22 +7,16 @@ import server/scenarios { TestClient, anonymous, kill, move_clock, start, wait }
 import ../share/findings { Findings, Grade, no_damage }
 import ./arrivals { Revision, SentReport }
 import ./copies
-import ./duplicates
-import ./helpers/changes { amend, cracked, damp, face_of, mark_first, move_to, report }
+import ./helpers/changes { amend, choose, cracked, damp, face_of, mark_first, move_to, report }
 import ./helpers/deliveries { changed, deliver, deliver_photo, kept, photo_of }
-import ./helpers/readings { read_repairs, read_reports, reports_on, wall_of }
+import ./helpers/readings { read_repairs, read_reports, reports_on, visit_order, wall_of }
 import ./helpers/team { head_mason, surveyor }
-import ./helpers/town { Row, add_row, add_street, close_year_today }
+import ./helpers/town { add_row, add_street, close_year_today }
 import ./main { play }
 import ./repairs
 import ./reports { MovingReport }
 import ./rows { FaceId, Observation, Side }
-import ./visits
 import ./walls
-
-fn visit_order(client: TestClient, row: Row) -> List<Int> {
-  client.send(Server.visits.next(row.quarter)).map(it => Int(it.house.details.number))
-}
 
 test "a moved report is paired with the one on its new wall's other face" with scenarios {
   play(() => {
@@ -33,7 +27,7 @@ test "a moved report is paired with the one on its new wall's other face" with s
     start([])
     expect wall_of(awa, row, 4).verdict == :both_sides and wall_of(awa, row, 4).worry == 5
     expect wall_of(awa, row, 6).verdict == :unseen
-    expect visit_order(awa, row) == [2, 3, 6, 7, 1, 4, 5, 8]
+    expect visit_order(awa, row.quarter) == "2, 3, 6, 7, 1, 4, 5, 8"
   })
 }
 
@@ -41,10 +35,10 @@ test "a report can move to the other face of its own wall" with scenarios {
   play(() => {
     (row, awa) = (add_row(head_mason()), surveyor("Awa"))
     id = report(awa, row.wall(1), :near, damp(:serious))
-    expect visit_order(awa, row)[0] == 2
+    expect visit_order(awa, row.quarter).starts_with("2 (worry 4), ")
     move_to(awa, id, row.wall(1), :far)
     expect wall_of(awa, row, 1).verdict == :half_told and wall_of(awa, row, 1).worry == 4
-    expect visit_order(awa, row)[0] == 1
+    expect visit_order(awa, row.quarter).starts_with("1 (worry 4), ")
   })
 }
 
@@ -53,10 +47,10 @@ test "a moved report is dated as a correction is, and keeps its two days" with s
     (row, awa) = (add_row(head_mason()), surveyor("Awa"))
     move_clock(24h)
     deliver(awa, kept(awa, row.wall(1), cracked(:slight)))
-    was = copy reports_on(awa, row.wall(1))[0]
+    was = copy reports_on(awa, row.wall(1), :near)[0]
     move_clock(24h)
     move_to(awa, was.id, row.wall(2), :near)
-    now = copy reports_on(awa, row.wall(2))[0]
+    now = copy reports_on(awa, row.wall(2), :near)[0]
     expect now.saved_at - was.saved_at >= 24h and was.delay is not none and now.delay == was.delay
   })
 }
@@ -111,20 +105,15 @@ test "a moved report reopens a choice, and then stays, as any duplicate does" wi
     id = report(awa, row.wall(2), :near, cracked(:severe))
     clean_id = report(mason, row.wall(1), :near, no_damage)
     _ = report(surveyor("Sidi"), row.wall(1), :near, damp(:slight))
-    keep(mason, row, clean_id)
+    choose(mason, row.quarter, clean_id)
     move_to(awa, id, row.wall(1), :near)
     expect wall_of(awa, row, 1).near.awaits_choice and wall_of(awa, row, 1).worry == 17
 
-    if each(true, false) { keep(mason, row, each(id, clean_id)) }
+    if each(true, false) { choose(mason, row.quarter, each(id, clean_id)) }
     expect move_to(awa, id, row.wall(2), :near, revision: 2) fails e
       and e.message.contains("only the head mason chooses")
-    expect reports_on(awa, row.wall(1)).size == 3
+    expect reports_on(awa, row.wall(1), :near).size == 3
   })
-}
-
-fn keep(mason: TestClient, row: Row, report_id: Str) {
-  dispute = mason.send(Server.duplicates.list(row.quarter))[0].dispute
-  mason.send(Server.duplicates.choose(Seen.of(dispute), report_id))
 }
 
 test "a move that's refused says why, and changes nothing" with scenarios {
@@ -224,7 +213,7 @@ test "a phone's late copy, change or discard leaves a moved report where it is, 
     sent = kept(awa, row.wall(1), cracked(:serious))
     deliver(awa, sent)
     deliver_photo(awa, photo_of(sent, "before"))
-    report_id = copy reports_on(awa, row.wall(1))[0].id
+    report_id = copy reports_on(awa, row.wall(1), :near)[0].id
     move_to(awa, report_id, row.wall(2), :near)
 
     deliver(awa, sent)
@@ -237,7 +226,7 @@ test "a phone's late copy, change or discard leaves a moved report where it is, 
 
     expect not awa.send(Server.arrivals.discard(sent.id))
     expect read_reports(awa, row) == ["Awa on 2 B / 3 C from 2 B: 4"]
-    expect reports_on(awa, row.wall(2))[0].photo_ids.size == 2
+    expect reports_on(awa, row.wall(2), :near)[0].photo_ids.size == 2
   })
 }
 

@@ -3,11 +3,10 @@ import calls { Seen }
 import test_tabs { BrowserTab, css }
 import server/scenarios { TestClient, becomes_true, wait }
 import ../share/findings { no_damage }
-import ./duplicates
-import ./helpers/changes { amend, cracked, damp, move_to, picture, report }
+import ./helpers/changes { amend, choose, cracked, damp, move_to, picture, report }
 import ./helpers/readings { photo_counts, read_repairs, read_reports, reports_on }
 import ./helpers/tabs {
-  add_photo, inspect, open_house, open_sheet, pick, read_visits, regain_signal, set_out,
+  add_photo, inspect, open_house, open_sheet, pick_move, read_visits, regain_signal, set_out,
   unsent_note,
 }
 import ./helpers/team { head_mason, surveyor }
@@ -108,7 +107,7 @@ test "only her own reports have the button, and neither moves onto the other, or
 
     tab = open_sheet(awa, row, 2)
     for (neighbor, new_neighbor) in [(1, 3), (3, 1)] {
-      pick(tab, neighbor, 2, new_neighbor)
+      pick_move(tab, neighbor, 2, new_neighbor)
       tab.click("Move report")
       expect refusal_in(tab) == "You already have a report on that face."
       tab.click("Cancel")
@@ -131,10 +130,7 @@ test "she's told at once that a duplicate can't be moved, even if it was set asi
     row = add_row(mason)
     sidis = report(surveyor("Sidi"), row.wall(5), :far, cracked(:serious))
     _ = report(awa, row.wall(5), :far, cracked(:slight))
-    if each(false, true) {
-      dispute = mason.send(Server.duplicates.list(row.quarter))[0].dispute
-      mason.send(Server.duplicates.choose(Seen.of(dispute), sidis))
-    }
+    if each(false, true) { choose(mason, row.quarter, sidis) }
 
     before = awa.send(Server.sheets.of_wall(row.wall(5)))
     tab = open_sheet(awa, row, 6)
@@ -162,7 +158,7 @@ test "she's told why, if something stops the move while its form is open"
     row = add_row(mason)
     id = report(awa, row.wall(1), :near, cracked(:serious))
     tab = open_sheet(awa, row, 1)
-    pick(tab, 2, 5, 6)
+    pick_move(tab, 2, 5, 6)
     match mishap {
       :wall_removed => mason.send(Server.walls.remove(row.wall(5)))
       :year_closed => close_year_today(mason, row.quarter)
@@ -186,7 +182,7 @@ test "nothing is moved to a face while her report on it is waiting to send"
     tab.set_network(:late_request(15s), only: "arrivals/report")
     inspect(tab, 3, ["Damp: Serious"])
     expect tab.is_visible("Waiting to send") and not tab.is_visible("Move: Wall shared with 3 C")
-    pick(tab, 1, 2, 3)
+    pick_move(tab, 1, 2, 3)
     tab.click("Move report")
     expect refusal_in(tab) == "You already have a report on that face, which is waiting to send."
     expect becomes_true(1m, () => unsent_note(tab) == "")
@@ -205,7 +201,7 @@ test "a waiting report can be moved once the phone knows that it has arrived"
     wait(5s)
     expect tab.is_visible("Waiting to send") and not tab.is_visible("Move: Wall shared with 3 C")
     expect becomes_true(1m, () => unsent_note(tab) == "")
-    pick(tab, 3, 3, 2)
+    pick_move(tab, 3, 3, 2)
     tab.click("Move report")
     expect read_reports(awa, row) == ["Awa on 2 B / 3 C from 3 C: 4"]
   })
@@ -233,11 +229,11 @@ test "delayed copies of a report and its first move don't undo its second"
     tab.set_network(:repeat(2m), only: "arrivals/report")
     inspect(tab, 1, ["Cracks: Serious"])
     expect becomes_true(10s, () => unsent_note(tab) == "")
-    pick(tab, 1, 2, 3)
+    pick_move(tab, 1, 2, 3)
     tab.set_network(each(:repeat(2m), :lost_reply(1)), only: "reports/move")
     tab.click("Move report")
     expect becomes_true(30s, () => not tab.is_visible("Move report"))
-    pick(tab, 3, 3, 4)
+    pick_move(tab, 3, 3, 4)
     tab.click("Move report")
     wait(5m)
     expect read_reports(awa, row) == ["Awa on 3 C / 4 D from 3 C: 4"] and unsent_note(tab) == ""
@@ -274,13 +270,13 @@ test "waiting photos go with a moved report, and count toward its four" with sce
     tab.set_network(:late_request(3m), only: "arrivals/photo")
     expect becomes_true(1m, () => unsent_note(tab) == "1 photo unsent")
     add_photo(tab, "2 photos unsent")
-    id = copy reports_on(awa, row.wall(1))[0].id
+    id = copy reports_on(awa, row.wall(1), :near)[0].id
     for _ in 0..2 { awa.send(Server.photos.add(id, picture())) }
 
     (is_from_this_phone, side) = each((true, Side.near), (false, Side.far))
     (house, neighbor) = if side is :near { (3, 4) } else { (4, 3) }
     if is_from_this_phone {
-      pick(tab, 2, house, neighbor)
+      pick_move(tab, 2, house, neighbor)
       tab.click("Move report")
     } else {
       move_to(awa, id, row.wall(3), side)
@@ -302,6 +298,6 @@ test "waiting photos go with a moved report, and count toward its four" with sce
     wait(4m)
     wall = awa.send(Server.sheets.of_wall(row.wall(3)))
     expect (wall.near.reports + wall.far.reports).map(it => it.photo_ids.size) == [4]
-    expect photo_counts(awa, row, 1) == [0]
+    expect photo_counts(awa, row.wall(1), :near) == [0]
   })
 }

@@ -1,13 +1,13 @@
 import test_tabs { css }
 import server/scenarios { TestClient, anonymous, becomes_true }
 import ./helpers/changes { cracked, picture, report, take_back }
+import ./helpers/readings { reports_on }
 import ./helpers/team { head_mason, surveyor }
 import ./helpers/town { Street, add_street }
 import ./main { play }
-import ./sheets
 
 fn photo_ids(client: TestClient, street: Street) -> List<Text> {
-  copy client.send(Server.sheets.of_wall(street.cisse_toure)).near.reports[0].photo_ids
+  copy reports_on(client, street.cisse_toure, :near)[0].photo_ids
 }
 
 test "a photo is seen only by its author and the head mason, and goes with its report"

@@ -2,7 +2,7 @@ import test_tabs { css }
 import server/scenarios { TestClient, anonymous, wait }
 import ../share/findings { no_damage }
 import ./duplicates
-import ./helpers/changes { amend, cracked, first_job, look, report, take_back }
+import ./helpers/changes { amend, choose, cracked, first_dispute, first_job, report, take_back }
 import ./helpers/readings { first_wall }
 import ./helpers/team { head_mason, surveyor }
 import ./helpers/town { add_quarter, add_street, day }
@@ -77,7 +77,7 @@ test "a new year starts every face afresh, and keeps the old one as it was"
     (mason, awa) = (head_mason(), surveyor("Awa"))
     street = add_street(mason)
     report_id = report(awa, street.cisse_toure, :near, cracked(:serious))
-    marking = Server.repairs.set_done(first_job(mason, street), true)
+    marking = Server.repairs.set_done(first_job(mason, street.quarter), true)
     details = mason.send(Server.quarters.one(street.quarter)).details
     expect mason.send(
       Server.quarters.open_next_survey(street.quarter, Seen.of(details), day("2028-04-08"))
@@ -124,11 +124,11 @@ test "a wall's history keeps its choice and its repair, which don't carry over" 
     street = add_street(mason)
     kept_id = report(mason, street.cisse_toure, :near, cracked(:slight))
     other_id = report(awa, street.cisse_toure, :near, cracked(:severe))
-    mason.send(Server.duplicates.choose(look(mason, street), kept_id))
-    mason.send(Server.repairs.set_done(first_job(mason, street), true))
+    choose(mason, street.quarter, kept_id)
+    mason.send(Server.repairs.set_done(first_job(mason, street.quarter), true))
     late_calls = [
-      Server.duplicates.choose(look(mason, street), other_id),
-      Server.repairs.set_done(first_job(mason, street), false),
+      Server.duplicates.choose(first_dispute(mason, street.quarter), other_id),
+      Server.repairs.set_done(first_job(mason, street.quarter), false),
     ]
 
     as_left = first_wall(mason, street)

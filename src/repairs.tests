@@ -3,7 +3,7 @@ import test_tabs { css }
 import server/scenarios { TestClient, anonymous, becomes_true }
 import ../share/findings { Findings, no_damage }
 import ./duplicates
-import ./helpers/changes { amend, cracked, first_job, look, report, take_back }
+import ./helpers/changes { amend, cracked, damp, first_dispute, first_job, report, take_back }
 import ./helpers/readings { first_wall, spreadsheet }
 import ./helpers/team { head_mason, surveyor }
 import ./helpers/town { add_row, add_street }
@@ -67,7 +67,7 @@ test "only a head mason marks a repair, and only of damage that they've seen"
     (mason, awa) = (head_mason(), surveyor("Awa"))
     street = add_street(mason)
     _ = report(awa, street.cisse_toure, :near, cracked(:slight))
-    marking = Server.repairs.set_done(first_job(mason, street), true)
+    marking = Server.repairs.set_done(first_job(mason, street.quarter), true)
     expect awa.send(marking) fails e and e.kind is :forbidden
     expect not awa.open_tab("/quarters/{street.quarter}/repairs")
       .is_visible("Mark repaired: 1 Cissé / 2 Touré")
@@ -100,10 +100,10 @@ test "news of severe damage of any kind puts a repaired wall in the warning"
     mason = head_mason()
     street = add_street(mason)
     _ = report(mason, street.cisse_toure, :near, cracked(:slight))
-    mason.send(Server.repairs.set_done(first_job(mason, street), true))
+    mason.send(Server.repairs.set_done(first_job(mason, street.quarter), true))
     (side, news) = each(
       (Side.near, cracked(:severe)),
-      (Side.near, Findings { ..no_damage, damp: :severe }),
+      (Side.near, damp(:severe)),
       (Side.far, Findings { ..no_damage, lean: :severe }),
     )
 
@@ -121,8 +121,8 @@ test "a severe report counts, even if it lands during a choice and a repair" wit
     slight_id = report(mason, street.cisse_toure, :near, cracked(:slight))
     _ = report(awa, street.cisse_toure, :near, no_damage)
     decisions = [
-      Server.duplicates.choose(look(mason, street), slight_id),
-      Server.repairs.set_done(first_job(mason, street), true),
+      Server.duplicates.choose(first_dispute(mason, street.quarter), slight_id),
+      Server.repairs.set_done(first_job(mason, street.quarter), true),
     ]
 
     simulate(only: [], () => {

@@ -2,17 +2,16 @@ import tasks
 import test_tabs { BrowserTab, css }
 import server/scenarios { TestClient, anonymous, kill, start, wait }
 import ../share/findings { Findings, Grade, no_damage }
-import ./duplicates
 import ./helpers/changes {
-  amend, cracked, face_of, first_job, look, mark_first, press_of, report, take_back,
+  amend, choose, cracked, face_of, first_job, mark_first, press_of, report, take_back,
 }
-import ./helpers/readings { first_wall }
+import ./helpers/readings { first_wall, reports_on }
+import ./helpers/tabs { begin_report }
 import ./helpers/team { head_mason, surveyor }
 import ./helpers/town { add_row, add_street }
 import ./main { play }
 import ./repairs
 import ./rows { Side }
-import ./sheets
 import ./walls
 
 test "a wall is sound only while both its faces are reported free of damage" with scenarios {
@@ -105,18 +104,13 @@ test "a wall that has a report stays, and one that's gone takes none" with scena
 
 // ## Through the page
 
-fn inspect(tab: BrowserTab, answers: [Str]) {
-  tab.click("Inspect: Wall shared with 1 Cissé")
-  for answer in answers { tab.click(answer) }
-}
-
 test "a surveyor answers every question, corrects the report and withdraws it"
     with scenarios, test_tabs {
   play(() => {
     (street, awa) = (add_street(head_mason()), surveyor("Awa"))
     tab = awa.open_tab("/quarters/{street.quarter}")
     tab.click(css(".house-number", text: "2"))
-    inspect(tab, ["Cracks: Serious", "Cracks: Left", "Damp: None", "Save report"])
+    begin_report(tab, "1 Cissé", ["Cracks: Serious", "Cracks: Left", "Damp: None", "Save report"])
     expect tab.count(css(".field-error")) == 1 and first_wall(awa, street).verdict == :unseen
 
     for answer in ["Lean: Slight", "Away from me", "Save report"] { tab.click(answer) }
@@ -140,7 +134,7 @@ test "a report is filed once, whatever the network does" with scenarios, test_ta
   play(() => {
     street = add_street(head_mason())
     tab = surveyor("Awa").open_tab("/quarters/{street.quarter}/visits/{street.toure}")
-    inspect(tab, ["Cracks: None", "Damp: Severe", "Lean: None"])
+    begin_report(tab, "1 Cissé", ["Cracks: None", "Damp: Severe", "Lean: None"])
     tab.set_network(each(:lost_request(1), :lost_reply(1), :repeat(5s)))
     tab.click("Save report")
     wait(45s)
@@ -154,7 +148,7 @@ test "answers that couldn't be sent go by themselves after a reload" with scenar
     street = add_street(head_mason())
     tab = surveyor("Awa").open_tab("/quarters/{street.quarter}/visits/{street.toure}")
     tab.set_network(:offline)
-    inspect(tab, ["Cracks: None", "Damp: Severe", "Lean: None", "Save report"])
+    begin_report(tab, "1 Cissé", ["Cracks: None", "Damp: Severe", "Lean: None", "Save report"])
     wait(1m)
     tab.set_network(:ok)
     tab.reload()
@@ -184,7 +178,7 @@ test "a report that arrives while the form is open isn't overwritten" with scena
   play(() => {
     (street, sidi) = (add_street(head_mason()), surveyor("Sidi"))
     tab = surveyor("Awa").open_tab("/quarters/{street.quarter}/visits/{street.toure}")
-    inspect(tab, ["Cracks: None", "Damp: None", "Lean: None"])
+    begin_report(tab, "1 Cissé", ["Cracks: None", "Damp: None", "Lean: None"])
     _ = report(sidi, street.cisse_toure, :far, cracked(:severe))
     wait(15s)
     tab.click("Save report")
@@ -268,11 +262,11 @@ test "the author of damage that was set aside can reopen the choice, but only on
     slight_id = report(mason, street.cisse_toure, :near, cracked(:slight))
     _ = report(awa, street.cisse_toure, :near, cracked(:severe))
     clean_id = report(sidi, street.cisse_toure, :near, no_damage)
-    mason.send(Server.duplicates.choose(look(mason, street), slight_id))
+    choose(mason, street.quarter, slight_id)
     mark_first(mason, street.quarter, true)
 
     seen = press_of(awa, street.cisse_toure)
-    sidis = sidi.send(Server.sheets.of_wall(street.cisse_toure)).near.reports
+    sidis = reports_on(sidi, street.cisse_toure, :near)
     expect sidis.all(it => it.repaired is none)
     made_up = Seen.of(RepairedReport { ..seen.value, report_id: clean_id })
     expect sidi.send(Server.reports.still_damaged(made_up)) fails e and e.kind is :invalid
@@ -282,7 +276,7 @@ test "the author of damage that was set aside can reopen the choice, but only on
     expect wall.near.awaits_choice and wall.worry == 16 and wall.repaired_at is none
 
     // Her news is set aside again, so the same repair shows.
-    mason.send(Server.duplicates.choose(look(mason, street), slight_id))
+    choose(mason, street.quarter, slight_id)
     expect awa.send(Server.reports.still_damaged(seen)) fails e and e.code == "changed_elsewhere"
     expect first_wall(awa, street).repaired_at is not none
   })
@@ -298,7 +292,7 @@ test "when two presses race a new repair, either both count or the repair does" 
 
     mark_first(mason, street.quarter, true)
     presses = team.map(it => Server.reports.still_damaged(press_of(it, street.cisse_toure)))
-    marking = Server.repairs.set_done(first_job(mason, street), true)
+    marking = Server.repairs.set_done(first_job(mason, street.quarter), true)
     simulate(only: [], () => {
       are_saved = tasks.map_index(3, i => {
         reply = if i < 2 { team[i].post_call(presses[i]) } else { mason.post_call(marking) }

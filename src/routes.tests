@@ -3,10 +3,9 @@ import server/access_test { Customer }
 import server/request_search
 import server/scenarios { TestClient }
 import ../share/findings { no_damage }
-import ./duplicates
 import ./errands
 import ./helpers/changes {
-  amend, cracked, first_job, look, move_to, picture, press_of, report, take_back,
+  amend, choose, cracked, first_job, move_to, picture, press_of, report, take_back,
 }
 import ./helpers/deliveries { deliver, deliver_photo, kept, photo_of }
 import ./helpers/team { head_mason, surveyor }
@@ -44,8 +43,8 @@ fn set_up_team(name: Str) -> Customer {
   move_to(user, id, street.cisse_toure, :near)
   amend(user, id, cracked(:slight), cracked(:severe))
   _ = report(mason, street.cisse_toure, :near, no_damage)
-  mason.send(Server.duplicates.choose(look(mason, street), id))
-  mason.send(Server.repairs.set_done(first_job(mason, street), true))
+  choose(mason, street.quarter, id)
+  mason.send(Server.repairs.set_done(first_job(mason, street.quarter), true))
   user.send(Server.reports.still_damaged(press_of(user, street.cisse_toure)))
   user.send(Server.photos.add(id, picture()))
   sent = kept(user, street.toure_maiga, cracked(:slight))

@@ -1,14 +1,12 @@
 // A day's round with no signal, through the page.
-import calls { Seen }
 import test_server
 import test_tabs { BrowserTab, css }
 import server/scenarios { TestClient, becomes_true, kill, start, wait }
 import ../share/findings { Findings, no_damage }
-import ./duplicates
-import ./helpers/changes { amend, cracked, report }
+import ./helpers/changes { amend, choose, cracked, report }
 import ./helpers/readings { read_repairs, reports_on, wall_of }
 import ./helpers/tabs {
-  inspect, label, open_house, read_visits, regain_signal, set_out, unsent_note,
+  inspect, label, open_house, open_sheet, read_visits, regain_signal, set_out, unsent_note,
 }
 import ./helpers/team { head_mason, surveyor }
 import ./helpers/town { Row, add_row }
@@ -37,7 +35,7 @@ test "reports wait on the phone, and go by themselves from any screen, oldest fi
 
     regain_signal(tab)
     expect read_repairs(mason, row) == ["5 E / 6 F: 16", "1 A / 2 B: 1"]
-    expect reports_on(awa, row.wall(5))[0].id < reports_on(awa, row.wall(1))[0].id
+    expect reports_on(awa, row.wall(5), :near)[0].id < reports_on(awa, row.wall(1), :near)[0].id
   })
 }
 
@@ -80,7 +78,7 @@ test "two tabs send a report once, through any trouble" with scenarios, test_tab
     wait(90s)
     if trouble is :server_down { start([]) }
     regain_signal(tab)
-    expect reports_on(awa, row.wall(1)).size == 1
+    expect reports_on(awa, row.wall(1), :near).size == 1
     expect becomes_true(30s, () => other.is_visible("Nothing is unsent."))
     expect not (tab.screen() + other.screen()).contains("may not have been saved")
   })
@@ -181,8 +179,7 @@ test "a waiting report reopens a choice in her Visits, as it will on the server"
     row = add_row(mason)
     kept_id = report(sidi, row.wall(1), :near, cracked(:serious))
     _ = report(mason, row.wall(1), :near, Findings { ..no_damage, lean: :severe })
-    dispute = mason.send(Server.duplicates.list(row.quarter))[0].dispute
-    mason.send(Server.duplicates.choose(Seen.of(dispute), kept_id))
+    choose(mason, row.quarter, kept_id)
     if each(true, false) { amend(sidi, kept_id, cracked(:serious), no_damage) }
 
     tab = set_out(awa, row)
@@ -214,7 +211,7 @@ test "she changes one waiting report and discards another, and the first arrives
     expect wall_of(sidi, row, 1).verdict == :sound
     regain_signal(tab)
     wall = wall_of(sidi, row, 1)
-    expect reports_on(sidi, row.wall(1)).size == 2 and wall.near.awaits_choice
+    expect reports_on(sidi, row.wall(1), :near).size == 2 and wall.near.awaits_choice
     expect wall.verdict == :one_side and wall.worry == 4
     expect wall_of(sidi, row, 2).verdict == :unseen
   })
@@ -222,8 +219,7 @@ test "she changes one waiting report and discards another, and the first arrives
 
 // Leaves her with no signal and a waiting report of slight cracks on 1/2, which the server may get.
 fn send_in_doubt(awa: TestClient, row: Row, mode: test_server.NetworkMode) -> BrowserTab {
-  tab = awa.open_tab(row.at("/visits/{row.house(1)}"))
-  wait(2s)
+  tab = open_sheet(awa, row, 1)
   tab.set_network(mode)
   inspect(tab, 2, ["Cracks: Slight"])
   tab.set_network(:offline)
@@ -257,7 +253,7 @@ test "she's told if what she discarded had arrived, and has to stay" with scenar
     tab.set_network(:ok)
     wait(1m)
     expect tab.has_text(css("body"), "had already reached the server, and it stays")
-    expect reports_on(awa, row.wall(1)).size == 2
+    expect reports_on(awa, row.wall(1), :near).size == 2
   })
 }
 

@@ -10,7 +10,6 @@ import ./helpers/team { head_mason, surveyor }
 import ./helpers/town { Row, add_row, close_year_today }
 import ./main { play }
 import ./photos
-import ./sheets
 
 test "a round with no signal arrives once, through a reload and a lost reply"
     with scenarios, test_tabs {
@@ -34,9 +33,8 @@ test "a round with no signal arrives once, through a reload and a lost reply"
     tab.set_network(:lost_reply(1), only: each("arrivals/report", "arrivals/photo"))
     expect becomes_true(1m, () => unsent_note(tab) == "")
     expect read_repairs(mason, row) == ["5 E / 6 F: 16", "4 D / 5 E: 1"]
-    expect photo_counts(mason, row, 5) == [1]
-    expect mason.send(Server.sheets.of_wall(row.wall(4))).far.reports.map(it => it.photo_ids)
-      == [[]]
+    expect photo_counts(mason, row.wall(5), :near) == [1]
+    expect photo_counts(mason, row.wall(4), :far) == [0]
   })
 }
 
@@ -74,7 +72,7 @@ test "a photo is held to the limits at once, and can be seen and discarded while
 
     tab.set_network(:ok)
     expect becomes_true(1m, () => tab.is_visible("Nothing is unsent."))
-    expect photo_counts(awa, row, 1) == [3]
+    expect photo_counts(awa, row.wall(1), :near) == [3]
   })
 }
 
@@ -89,7 +87,7 @@ test "a refused photo stays with its reason, and holds up no other" with scenari
     add_photo(tab, "1 report and 2 photos unsent")
     take_back(awa, id, cracked(:slight))
     regain_signal(tab, still_unsent: "1 photo unsent · 1 not accepted")
-    expect photo_counts(awa, row, 3) == [1]
+    expect photo_counts(awa, row.wall(3), :near) == [1]
     tab.visit("/unsent")
     expect tab.texts(css("h2, .refusal")) == ["1 A", "That report has been withdrawn."]
   })
@@ -120,7 +118,8 @@ test "a refused report keeps its photo, which goes with whatever she makes of it
     )
     if is_year_closed { tab.click("Save report") }
     expect becomes_true(1m, () => tab.is_visible("Nothing is unsent."))
-    expect photo_counts(awa, row, 1) == [1] and read_repairs(mason, row) == ["1 A / 2 B: 16"]
+    expect photo_counts(awa, row.wall(1), :near) == [1]
+      and read_repairs(mason, row) == ["1 A / 2 B: 16"]
   })
 }
 

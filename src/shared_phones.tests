@@ -31,15 +31,16 @@ fn sidis_turn(tab: BrowserTab, row: Row) {
   tab.visit(row.at("/visits/{row.house(1)}"))
   expect tab.is_visible("0 of 1 face inspected") and unsent_note(tab) == ""
   tab.visit("/unsent")
-  expect tab.is_visible("Nothing is unsent.") and reports_on(head_mason(), row.wall(1)).is_empty()
+  expect tab.is_visible("Nothing is unsent.")
+    and reports_on(head_mason(), row.wall(1), :near).is_empty()
   sign_out(tab, "Sidi")
 }
 
 fn awa_returns(tab: BrowserTab, row: Row) {
   sign_in_by_form(tab, "awa", "a-password")
   mason = head_mason()
-  expect becomes_true(1m, () => photo_counts(mason, row, 1) == [1])
-  expect reports_on(mason, row.wall(1))[0].author == "Awa"
+  expect becomes_true(1m, () => photo_counts(mason, row.wall(1), :near) == [1])
+  expect reports_on(mason, row.wall(1), :near)[0].author == "Awa"
   expect becomes_true(5s, () => unsent_note(tab) == "")
 }
 

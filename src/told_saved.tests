@@ -68,7 +68,7 @@ test "a discard that can't be sent yet hides the report, unless that will stay"
     tab = open_sheet(awa, row, 1)
     tab.set_network(:late_reply(15s), only: "arrivals/report")
     inspect(tab, 2, ["Cracks: Severe"])
-    id = copy reports_on(awa, row.wall(1))[0].id
+    id = copy reports_on(awa, row.wall(1), :near)[0].id
     if is_corrected { amend(awa, id, cracked(:severe), cracked(:slight)) }
     wait(5s)
     tab.set_network(:offline)
@@ -102,7 +102,7 @@ fn watch(tab: BrowserTab, awa: TestClient, row: Row, answers: List<Text>) {
 }
 
 fn on_server(awa: TestClient, row: Row) -> List<Text> {
-  reports_on(awa, row.wall(1)).map(it => describe(it.observation.findings))
+  reports_on(awa, row.wall(1), :near).map(it => describe(it.observation.findings))
 }
 
 test "whatever holds a report up, the sheet and its message go by what she did last"
@@ -177,7 +177,7 @@ test "whatever has become of a report, a change to it is saved, or stays as not 
     regain_signal(other)
     wait(30s)
     other.close()
-    for saved in reports_on(awa, row.wall(1)) {
+    for saved in reports_on(awa, row.wall(1), :near) {
       match meanwhile {
         :corrected => amend(awa, saved.id, saved.observation.findings, cracked(:serious))
         :moved => move_to(awa, saved.id, row.wall(5), :near)

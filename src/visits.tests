@@ -3,32 +3,27 @@ import server/scenarios { TestClient }
 import ../share/findings { Findings, no_damage }
 import ../share/plots { Compass }
 import ./helpers/changes { cracked, report }
+import ./helpers/readings { visit_order }
 import ./helpers/team { head_mason, surveyor }
-import ./helpers/town { Street, add_house, add_street }
+import ./helpers/town { add_house, add_street }
 import ./main { play }
 import ./sample
 import ./walls
 
-fn order(client: TestClient, street: Street) -> Text {
-  client.send(Server.visits.next(street.quarter))
-    .map(it => "{it.house.details.household} {it.worry}")
-    .join(", ")
-}
-
 test "each report moves the next visit to where it would tell most" with scenarios {
   play(() => {
     (street, awa) = (add_street(head_mason()), surveyor("Awa"))
-    expect order(awa, street) == "Maïga 0, Touré 0, Cissé 0"
+    expect visit_order(awa, street.quarter) == "3, 2, 1"
     _ = report(awa, street.cisse_toure, :far, cracked(:serious))
-    expect order(awa, street) == "Cissé 4, Maïga 0, Touré 0"
+    expect visit_order(awa, street.quarter) == "1 (worry 4), 3, 2"
     _ = report(awa, street.toure_maiga, :near, cracked(:slight))
     _ = report(awa, street.maiga_lane, :far, cracked(:slight))
-    expect order(awa, street) == "Cissé 4, Maïga 2"
+    expect visit_order(awa, street.quarter) == "1 (worry 4), 3 (worry 2)"
     _ = report(awa, street.cisse_toure, :near, no_damage)
     _ = report(awa, street.toure_maiga, :far, cracked(:severe))
-    expect order(awa, street) == "Maïga 1"
+    expect visit_order(awa, street.quarter) == "3 (worry 1)"
     _ = report(awa, street.maiga_lane, :near, no_damage)
-    expect order(awa, street) == ""
+    expect visit_order(awa, street.quarter) == ""
   })
 }
 
@@ -43,7 +38,7 @@ test "of two equally worrying visits, the one that completes more is first" with
     _ = report(mason, street.cisse_toure, :far, Findings { ..cracked(:slight), damp: :slight })
     _ = report(mason, street.toure_maiga, :near, cracked(:slight))
     _ = report(mason, street.maiga_lane, :far, cracked(:slight))
-    expect order(mason, street) == "Maïga 2, Cissé 2"
+    expect visit_order(mason, street.quarter) == "3 (worry 2), 1 (worry 2)"
   })
 }
 
@@ -54,7 +49,7 @@ test "a full tie goes to the lower number, whichever house was listed first" wit
     sow = add_house(mason, street.quarter, 9, "Sow")
     yaro = add_house(mason, street.quarter, 8, "Yaro")
     _ = mason.send(Server.walls.add(sow, :house(yaro)))
-    expect order(mason, street) == "Maïga 0, Touré 0, Cissé 0, Yaro 0, Sow 0"
+    expect visit_order(mason, street.quarter) == "3, 2, 1, 8, 9"
   })
 }
 

@@ -8,7 +8,6 @@ import ../repairs { Job }
 import ../reports { MovingReport, RepairedReport }
 import ../rows { FaceId, Observation, Side }
 import ../sheets
-import ./town { Street }
 
 // ## Reports
 
@@ -50,18 +49,22 @@ pub fn picture() -> calls.Upload<8_000_000> {
 
 // ## Choices and repairs
 
-pub fn look(client: TestClient, street: Street) -> Seen<Dispute> {
-  Seen.of(client.send(Server.duplicates.list(street.quarter))[0].dispute)
+pub fn first_dispute(client: TestClient, quarter_id: Str) -> Seen<Dispute> {
+  Seen.of(client.send(Server.duplicates.list(quarter_id))[0].dispute)
 }
 
-pub fn first_job(client: TestClient, street: Street) -> Seen<Job> {
-  Seen.of(client.send(Server.repairs.list(street.quarter))[0].job)
+// Settles the quarter's first dispute.
+pub fn choose(mason: TestClient, quarter_id: Str, report_id: Str) {
+  mason.send(Server.duplicates.choose(first_dispute(mason, quarter_id), report_id))
+}
+
+pub fn first_job(client: TestClient, quarter_id: Str) -> Seen<Job> {
+  Seen.of(client.send(Server.repairs.list(quarter_id))[0].job)
 }
 
 // Marks the first wall of the list as repaired, or takes that back.
 pub fn mark_first(mason: TestClient, quarter_id: Str, is_done: Bool) {
-  job = mason.send(Server.repairs.list(quarter_id))[0].job
-  mason.send(Server.repairs.set_done(Seen.of(job), is_done))
+  mason.send(Server.repairs.set_done(first_job(mason, quarter_id), is_done))
 }
 
 // Returns what this person's "Still damaged" button on that wall would send.

@@ -6,17 +6,21 @@ import ./town { Row, name_of }
 
 // ## Getting about
 
-// Opens one of the quarter's screens on this person's phone, and then loses the signal.
-pub fn set_out(client: TestClient, row: Row, screen: Str = "/visits") -> BrowserTab {
+// Opens one of the quarter's screens on this person's phone, and lets it fetch its copy.
+fn open_quarter(client: TestClient, row: Row, screen: Str) -> BrowserTab {
   tab = client.open_tab(row.at(screen))
   wait(2s)
-  tab.set_network(:offline)
   tab
 }
 
 pub fn open_sheet(client: TestClient, row: Row, house: Int) -> BrowserTab {
-  tab = client.open_tab(row.at("/visits/{row.house(house)}"))
-  wait(2s)
+  open_quarter(client, row, "/visits/{row.house(house)}")
+}
+
+// Opens the quarter, and then loses the signal.
+pub fn set_out(client: TestClient, row: Row, screen: Str = "/visits") -> BrowserTab {
+  tab = open_quarter(client, row, screen)
+  tab.set_network(:offline)
   tab
 }
 
@@ -31,11 +35,16 @@ pub fn regain_signal(tab: BrowserTab, still_unsent: Str = "") {
 
 // ## Reporting
 
-// Fills in and saves a report on the wall that this sheet's house shares with `neighbor`. Every
-// question that `answers` leaves out is answered "None".
+// Opens the form for the wall that this sheet's house shares with `neighbor`, and presses just
+// these.
+pub fn begin_report(tab: BrowserTab, neighbor: Str, answers: [Str]) {
+  tab.click("Inspect: Wall shared with {neighbor}")
+  for answer in answers { tab.click(answer) }
+}
+
+// Fills in that form and saves it. Every question that `answers` leaves out is answered "None".
 pub fn inspect(tab: BrowserTab, neighbor: Int, answers: [Str]) {
-  tab.click("Inspect: Wall shared with {name_of(neighbor)}")
-  for kind in ["Cracks", "Damp", "Lean"] { tab.click("{kind}: None") }
+  begin_report(tab, name_of(neighbor), ["Cracks: None", "Damp: None", "Lean: None"])
   for answer in answers { tab.click(answer) }
   tab.click("Save report")
 }
@@ -48,12 +57,13 @@ pub fn add_photo(tab: BrowserTab, then_shown: Str, bytes: [u8] = picture().bytes
 }
 
 // Begins to move her report on the wall that this sheet's house shares with `neighbor`.
-pub fn pick(tab: BrowserTab, neighbor: Int, new_house: Int, new_neighbor: Int) {
+pub fn pick_move(tab: BrowserTab, neighbor: Int, new_house: Int, new_neighbor: Int) {
   tab.click("Move: Wall shared with {name_of(neighbor)}")
   tab.type("House", name_of(new_house))
   tab.click("To: Wall shared with {name_of(new_neighbor)}")
 }
 
+// The label of a button on an unsent report.
 pub fn label(verb: Str, house: Int, neighbor: Int) -> Text {
   "{verb}: {name_of(house)}, Wall shared with {name_of(neighbor)}"
 }

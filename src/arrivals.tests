@@ -1,3 +1,5 @@
+// What the server makes of the reports, photos and discards that a phone sends. The tests in phone/
+// go through the page.
 import calls { Edit, Seen }
 import tasks
 import test_tabs { css }

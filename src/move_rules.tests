@@ -1,5 +1,5 @@
 // Moving a report to another face, on the server. A row's wall 1 is "1/2", and its far face is the
-// one in house 2. moving.tests goes through the page.
+// one in house 2. phone/move_form.tests goes through the page.
 import calls { Seen }
 import tasks
 import test_tabs { css }

@@ -2,16 +2,16 @@
 import test_server
 import test_tabs { BrowserTab, css }
 import server/scenarios { TestClient, becomes_true, wait }
-import ../share/findings { describe }
-import ./helpers/changes { amend, cracked, move_to, report, take_back }
-import ./helpers/readings { reports_on, wall_of }
-import ./helpers/tabs {
+import ../../share/findings { describe }
+import ../helpers/changes { amend, cracked, move_to, report, take_back }
+import ../helpers/readings { reports_on, wall_of }
+import ../helpers/tabs {
   inspect, label, open_sheet, read_visits, regain_signal, set_out, unsent_note,
 }
-import ./helpers/team { head_mason, surveyor }
-import ./helpers/town { Row, add_row }
-import ./main { play }
-import ./repairs
+import ../helpers/team { head_mason, surveyor }
+import ../helpers/town { Row, add_row }
+import ../main { play }
+import ../repairs
 
 fn is_told_saved(tab: BrowserTab) -> Bool { tab.is_visible("Your report is saved.") }
 

@@ -2,16 +2,16 @@
 import test_server
 import test_tabs { BrowserTab, css }
 import server/scenarios { TestClient, becomes_true, wait }
-import ./errands
-import ./helpers/changes { cracked, mark_first, move_to, picture, report }
-import ./helpers/tabs {
+import ../errands
+import ../helpers/changes { cracked, mark_first, move_to, picture, report }
+import ../helpers/tabs {
   add_photo, inspect, label, open_house, open_sheet, pick_move, read_visits, unsent_note,
 }
-import ./helpers/team { head_mason, surveyor }
-import ./helpers/town { Row, add_row }
-import ./main { play }
-import ./photos
-import ./walls
+import ../helpers/team { head_mason, surveyor }
+import ../helpers/town { Row, add_row }
+import ../main { play }
+import ../photos
+import ../walls
 
 // Opens house 2's sheet, and has the next fetch of the whole quarter take two seconds. The phone
 // then rests for twenty before another, as it does for minutes on a slow line.

@@ -1,17 +1,17 @@
 // What becomes of a report when the quarter has changed while it waited on a phone.
 import test_tabs { css }
 import server/scenarios { becomes_true, wait }
-import ./helpers/changes { amend, cracked, damp, mark_first, report }
-import ./helpers/readings { read_repairs, reports_on, wall_of }
-import ./helpers/tabs {
+import ../helpers/changes { amend, cracked, damp, mark_first, report }
+import ../helpers/readings { read_repairs, reports_on, wall_of }
+import ../helpers/tabs {
   inspect, label, open_house, read_visits, regain_signal, set_out, unsent_note,
 }
-import ./helpers/team { head_mason, surveyor }
-import ./helpers/town { add_row, replaster_today }
-import ./main { play }
-import ./repairs
-import ./sheets
-import ./walls
+import ../helpers/team { head_mason, surveyor }
+import ../helpers/town { add_row, replaster_today }
+import ../main { play }
+import ../repairs
+import ../sheets
+import ../walls
 
 test "a report that arrives after a repair puts the wall back, and shows both its days"
     with scenarios, test_tabs {

@@ -1,11 +1,11 @@
 // What one person leaves on a phone, and what the next one finds there.
 import test_tabs { BrowserTab, open_tab }
 import server/scenarios { becomes_true, move_clock, wait }
-import ./helpers/readings { photo_counts, reports_on }
-import ./helpers/tabs { add_photo, inspect, unsent_note }
-import ./helpers/team { head_mason, sign_in_by_form, surveyor }
-import ./helpers/town { Row, add_row }
-import ./main { play }
+import ../helpers/readings { photo_counts, reports_on }
+import ../helpers/tabs { add_photo, inspect, unsent_note }
+import ../helpers/team { head_mason, sign_in_by_form, surveyor }
+import ../helpers/town { Row, add_row }
+import ../main { play }
 
 // Leaves Awa with no signal, and with a report and its photo waiting.
 fn awas_round(row: Row) -> BrowserTab {

@@ -2,20 +2,20 @@
 import calls { Seen }
 import test_tabs { BrowserTab, css }
 import server/scenarios { TestClient, becomes_true, wait }
-import ../share/findings { no_damage }
-import ./helpers/changes { amend, choose, cracked, damp, move_to, picture, report }
-import ./helpers/readings { photo_counts, read_repairs, read_reports, reports_on }
-import ./helpers/tabs {
+import ../../share/findings { no_damage }
+import ../helpers/changes { amend, choose, cracked, damp, move_to, picture, report }
+import ../helpers/readings { photo_counts, read_repairs, read_reports, reports_on }
+import ../helpers/tabs {
   add_photo, inspect, open_house, open_sheet, pick_move, read_visits, regain_signal, set_out,
   unsent_note,
 }
-import ./helpers/team { head_mason, surveyor }
-import ./helpers/town { add_house, add_row, add_street, close_year_today, name_of }
-import ./main { play }
-import ./photos
-import ./rows { Side }
-import ./sheets
-import ./walls
+import ../helpers/team { head_mason, surveyor }
+import ../helpers/town { add_house, add_row, add_street, close_year_today, name_of }
+import ../main { play }
+import ../photos
+import ../rows { Side }
+import ../sheets
+import ../walls
 
 fn refusal_in(tab: BrowserTab) -> Text { tab.texts(css("dialog .form-error")).join("") }
 

@@ -1,15 +1,15 @@
 // Photos that wait on a phone.
 import test_tabs { BrowserTab, css }
 import server/scenarios { TestClient, becomes_true, wait }
-import ./helpers/changes { cracked, picture, report, take_back }
-import ./helpers/readings { photo_counts, read_repairs }
-import ./helpers/tabs {
+import ../helpers/changes { cracked, picture, report, take_back }
+import ../helpers/readings { photo_counts, read_repairs }
+import ../helpers/tabs {
   add_photo, inspect, label, open_house, read_visits, regain_signal, set_out, unsent_note,
 }
-import ./helpers/team { head_mason, surveyor }
-import ./helpers/town { Row, add_row, close_year_today }
-import ./main { play }
-import ./photos
+import ../helpers/team { head_mason, surveyor }
+import ../helpers/town { Row, add_row, close_year_today }
+import ../main { play }
+import ../photos
 
 test "a round with no signal arrives once, through a reload and a lost reply"
     with scenarios, test_tabs {

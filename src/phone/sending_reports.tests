@@ -2,16 +2,16 @@
 import test_server
 import test_tabs { BrowserTab, css }
 import server/scenarios { TestClient, becomes_true, kill, start, wait }
-import ../share/findings { Findings, no_damage }
-import ./helpers/changes { amend, choose, cracked, report }
-import ./helpers/readings { read_repairs, reports_on, wall_of }
-import ./helpers/tabs {
+import ../../share/findings { Findings, no_damage }
+import ../helpers/changes { amend, choose, cracked, report }
+import ../helpers/readings { read_repairs, reports_on, wall_of }
+import ../helpers/tabs {
   inspect, label, open_house, open_sheet, read_visits, regain_signal, set_out, unsent_note,
 }
-import ./helpers/team { head_mason, surveyor }
-import ./helpers/town { Row, add_row }
-import ./main { play }
-import ./rows { Side }
+import ../helpers/team { head_mason, surveyor }
+import ../helpers/town { Row, add_row }
+import ../main { play }
+import ../rows { Side }
 
 test "reports wait on the phone, and go by themselves from any screen, oldest first"
     with scenarios, test_tabs {

@@ -3,9 +3,9 @@ import test_tabs { BrowserTab, css }
 import server/scenarios { TestClient, anonymous, becomes_true, wait }
 import ./errands
 import ./helpers/changes { cracked, move_to, report, take_back }
-import ./helpers/tabs { read_visits, set_out }
+import ./helpers/tabs { open_sheet, read_visits, set_out }
 import ./helpers/team { head_mason, surveyor }
-import ./helpers/town { add_row, add_street }
+import ./helpers/town { add_house, add_row, add_street }
 import ./houses
 import ./main { play }
 import ./sample
@@ -80,6 +80,19 @@ test "the copy shows the sample's visits and sheets just as the server does"
     })
 
     expect read[0] == read[1] and read[0].all(it => it.size > 2)
+  })
+}
+
+test "a house with no walls isn't in Visits, and its sheet says why" with scenarios, test_tabs {
+  play(() => {
+    mason = head_mason()
+    row = add_row(mason)
+    ninth = add_house(mason, row.quarter, 9, "I")
+    tab = open_sheet(surveyor("Awa"), row, 1)
+    tab.set_network(each(:ok, :offline))
+    expect read_visits(tab) == "2, 3, 4, 5, 6, 7, 1, 8"
+    tab.visit(row.at("/visits/{ninth}"))
+    expect tab.is_visible("The head mason hasn't listed this house's walls yet.")
   })
 }
 

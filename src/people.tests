@@ -115,6 +115,19 @@ test "the team screen says who invited each person, even once he's disabled"
   })
 }
 
+test "an invitation that another head mason has sent again outlasts its first sender"
+    with scenarios, test_tabs {
+  play(() => {
+    (boubacar, (hama, hama_id)) = (head_mason(), invited("Hama", :head_mason))
+    first = send_invitation(hama, "Sidi", :surveyor)
+    second = send_invitation(boubacar, "Sidi", :surveyor)
+    boubacar.send(Server.people.set_disabled(hama_id, true))
+    expect not join(first) and join(second)
+    expect boubacar.open_tab("/people").texts(css("li:last-child small"))
+      == ["Surveyor · sidi@example.com", "Invited by Boubacar"]
+  })
+}
+
 test "an invitation that's sent just as its sender is removed doesn't stand" with scenarios {
   play(() => {
     (boubacar, (hama, hama_id)) = (head_mason(), invited("Hama", :head_mason))

@@ -85,3 +85,9 @@ pub fn read_visits(tab: BrowserTab) -> Text {
 
   listed.join(", ")
 }
+
+// Returns the phone's id for the first "report" or "photo" in its outbox.
+pub fn stored_id(tab: BrowserTab, kind: Str) -> Text {
+  ids = tab.stored_keys(:unsent).filter_map(key => Text(try key.strip_prefix("outbox/{kind}/")))
+  copy ids[0]
+}

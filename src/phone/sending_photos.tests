@@ -2,9 +2,10 @@
 import test_tabs { BrowserTab, css }
 import server/scenarios { TestClient, becomes_true, wait }
 import ../helpers/changes { cracked, picture, report, take_back }
-import ../helpers/readings { photo_counts, read_repairs }
+import ../helpers/readings { photo_counts, read_repairs, reports_on }
 import ../helpers/tabs {
-  add_photo, inspect, label, open_house, read_visits, regain_signal, set_out, unsent_note,
+  add_photo, inspect, label, open_house, open_sheet, read_visits, regain_signal, set_out, stored_id,
+  unsent_note,
 }
 import ../helpers/team { head_mason, surveyor }
 import ../helpers/town { Row, add_row, close_year_today }
@@ -134,5 +135,46 @@ test "a phone that can't keep a photo says so, or sends it if it can" with scena
     tab.set_network(:ok)
     wait(5s)
     add_photo(tab, "Photo 1")
+  })
+}
+
+test "the largest photo is saved whole, and goes with its report" with scenarios, test_tabs {
+  set_time_limit(2m)
+  play(() => {
+    (mason, awa) = (head_mason(), surveyor("Awa"))
+    row = add_row(mason)
+    id = report(awa, row.wall(1), :near, cracked(:slight))
+    tab = open_sheet(awa, row, 1)
+    var large = picture().bytes
+    large.grow_by(8_000_001 - large.size, 0)
+    add_photo(tab, "A photo can be up to 8 MB.", large)
+    expect unsent_note(tab) == ""
+    add_photo(tab, "Photo 1", large[..8_000_000])
+    address = "/photos/{id}/{reports_on(awa, row.wall(1), :near)[0].photo_ids[0]}"
+    expect awa.get(address).bytes() == large[..8_000_000]
+    for step in ["Withdraw: Wall shared with 2 B", "Withdraw it"] { tab.click(step) }
+    expect [awa, mason].map(it => it.get(address).status()) == [404, 404]
+  })
+}
+
+test "a photo whose bytes the browser has cleared isn't accepted, and its report still goes"
+    with scenarios, test_tabs {
+  set_time_limit(2m)
+  play(() => {
+    (row, awa) = (add_row(head_mason()), surveyor("Awa"))
+    tab = set_out(awa, row, "/visits/{row.house(2)}")
+    inspect(tab, 1, ["Cracks: Severe"])
+    add_photo(tab, "1 report and 1 photo unsent")
+
+    // A test can't clear the bytes, so it gives the photo an id under which there are none.
+    id = stored_id(tab, "photo")
+    entry = tab.stored(:unsent, "outbox/photo/{id}") else ""
+    tab.store(:unsent, "outbox/photo/{id}", none)
+    tab.store(:unsent, "outbox/photo/cleared", entry.replace(id, "cleared"))
+
+    regain_signal(tab, still_unsent: "1 photo unsent · 1 not accepted")
+    expect photo_counts(awa, row.wall(1), :far) == [0]
+    expect tab.texts(css(".unsent-photo .badge, .refusal"))
+      == ["Not accepted", "This phone's browser has cleared it."]
   })
 }

@@ -3,8 +3,8 @@ import test_server
 import test_tabs { BrowserTab, css }
 import server/scenarios { TestClient, becomes_true, kill, start, wait }
 import ../../share/findings { Findings, no_damage }
-import ../helpers/changes { amend, choose, cracked, report }
-import ../helpers/readings { read_repairs, reports_on, wall_of }
+import ../helpers/changes { amend, choose, cracked, damp, report }
+import ../helpers/readings { read_repairs, read_reports, reports_on, visit_order, wall_of }
 import ../helpers/tabs {
   inspect, label, open_house, open_sheet, read_visits, regain_signal, set_out, unsent_note,
 }
@@ -12,6 +12,7 @@ import ../helpers/team { head_mason, surveyor }
 import ../helpers/town { Row, add_row }
 import ../main { play }
 import ../rows { Side }
+import ../walls
 
 test "reports wait on the phone, and go by themselves from any screen, oldest first"
     with scenarios, test_tabs {
@@ -172,6 +173,49 @@ test "her Visits and the neighbor's sheet count her waiting reports, and no verd
   })
 }
 
+test "her Visits has the same order before and after a round is sent" with scenarios, test_tabs {
+  play(() => {
+    (mason, awa) = (head_mason(), surveyor("Awa"))
+    row = add_row(mason)
+    _ = mason.send(Server.walls.add(row.house(8), :lane(:east)))
+    tab = set_out(awa, row, "/visits/{row.house(8)}")
+    tab.click("Inspect: Inside of the east wall")
+    for step in ["Cracks: Slight", "Damp: None", "Lean: None", "Save report"] { tab.click(step) }
+    open_house(tab, row, 2)
+    inspect(tab, 3, ["Damp: Serious"])
+    for house in [4, 6] {
+      open_house(tab, row, house)
+      inspect(tab, 5, ["Cracks: Slight", "Damp: Slight"])
+    }
+
+    order = "5 (worry 4), 3 (worry 4), 8 (worry 1), 7, 1, 2, 4, 6"
+    expect read_visits(tab) == order
+    regain_signal(tab)
+    expect tab.is_visible("4 reports are saved.")
+    expect read_visits(tab) == order and visit_order(awa, row.quarter) == order
+  })
+}
+
+test "her waiting report counts beside another's, as it does once it has gone"
+    with scenarios, test_tabs {
+  play(() => {
+    row = add_row(head_mason())
+    sidis = Findings { ..cracked(:serious), crack_place: :left }
+    _ = report(surveyor("Sidi"), row.wall(1), :near, sidis)
+    tab = set_out(surveyor("Awa"), row, "/visits/{row.house(1)}")
+    tab.click("Add my own report: Wall shared with 2 B")
+    for step in ["Cracks: None", "Damp: Slight", "Lean: None", "Save report"] { tab.click(step) }
+    for _ in 0..2 {
+      expect read_visits(tab) == "2 (worry 5), 3, 4, 5, 6, 7, 8"
+      tab.click("Survey 2 B")
+      expect tab.texts(css(".hint")) == [
+        "On the other side, as you face the wall: Serious cracks on the right. Slight damp all along",
+      ]
+      regain_signal(tab)
+    }
+  })
+}
+
 test "a waiting report reopens a choice in her Visits, as it will on the server"
     with scenarios, test_tabs {
   play(() => {
@@ -241,6 +285,22 @@ test "a change or a discard counts, even if the first try got through" with scen
     tab.set_network(:ok)
     wait(3m)
     expect wall_of(awa, row, 1).worry == worry and tab.is_visible("Nothing is unsent.")
+  })
+}
+
+test "a new report takes the place of a discarded one that had arrived" with scenarios, test_tabs {
+  play(() => {
+    (row, awa) = (add_row(head_mason()), surveyor("Awa"))
+    tab = open_sheet(awa, row, 2)
+    tab.set_network(:lost_reply(1), only: "arrivals/report")
+    inspect(tab, 1, ["Cracks: Severe"])
+    tab.set_network(:offline)
+    expect read_reports(awa, row) == ["Awa on 1 A / 2 B from 2 B: 16"]
+    for step in [label("Discard", 2, 1), "Discard it"] { tab.click(step) }
+    inspect(tab, 1, ["Damp: Slight"])
+    regain_signal(tab)
+    expect read_reports(awa, row) == ["Awa on 1 A / 2 B from 2 B: 1"]
+    expect wall_of(awa, row, 1).far.findings == damp(:slight)
   })
 }
 

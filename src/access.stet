@@ -103,12 +103,12 @@ pub fn own_report(db: State, tx: Tx, id: Str) -> Report {
   report
 }
 
-// On a shared phone, what one person kept mustn't go out under the next one's sign-in.
+// On a shared phone, what one person stored mustn't go out under the next one's sign-in.
 pub fn check_sender(tx: Tx, author_id: Str) {
   if author_id != tx.user_id { fail calls.refusal(:signed_out) }
 }
 
-// Returns what became of whatever the caller's phone kept under that id.
+// Returns what became of whatever the caller's phone stored under that id.
 pub fn receipt(db: State, tx: Tx, id: Str) -> Receipt? { db.receipts.get((tx.user_id, id)) }
 
 // Returns the ids of the walls and houses that this person has changed after that touch of theirs.

@@ -11,7 +11,7 @@ import ./helpers/changes {
   amend, choose, cracked, face_of, first_dispute, first_job, mark_first, move_to, picture, press_of,
   report, take_back,
 }
-import ./helpers/deliveries { deliver, deliver_photo, kept, photo_of }
+import ./helpers/deliveries { deliver, deliver_photo, from_phone, photo_of }
 import ./helpers/team { head_mason, invited, mailed_code, signed_in, surveyor }
 import ./helpers/town { Street, add_street }
 import ./main { play }
@@ -54,7 +54,7 @@ test "only head masons can tell what someone's email address is" with scenarios 
     (mason, sidi) = (head_mason(), surveyor("Sidi"))
     street = add_street(mason)
     report_id = report(sidi, street.cisse_toure, :near, cracked(:slight))
-    sent = kept(sidi, street.toure_maiga, cracked(:slight))
+    sent = from_phone(sidi, street.toure_maiga, :near, cracked(:slight))
     _ = worlds.secretly_either(
       owner: mason,
       outsiders: [sidi, anonymous()],
@@ -99,7 +99,7 @@ test "another surveyor can't tell that a report has a photo" with scenarios {
     id = report(awa, street.cisse_toure, :near, cracked(:severe))
     _ = report(sidi, street.cisse_toure, :near, no_damage)  // so that it's among the duplicates too
     (awas, sidis) = (photo_for(awa, id), photo_for(sidi, id))
-    sent = kept(sidi, street.cisse_toure, no_damage)
+    sent = from_phone(sidi, street.cisse_toure, :near, no_damage)
     sheet = worlds.secretly(owner: awa, outsiders: [sidi, anonymous()], () => {
       // The report is then full, which a refusal could give away.
       for _ in 0..3 { awa.send(Server.photos.add(id, picture())) }
@@ -142,7 +142,7 @@ fn set_up_users(name: Str) -> Customer {
   seen = Seen.of(Observation { findings: cracked(:slight) })
   user.send(Server.reports.withdraw(stray, seen, from: face_of(street.maiga_lane, :near)))
   send_every_answer(user, street.maiga_lane)
-  sent = kept(user, street.toure_maiga, cracked(:slight))
+  sent = from_phone(user, street.toure_maiga, :near, cracked(:slight))
   deliver(user, sent)
   deliver_photo(user, photo_of(sent))
   Customer {

@@ -1,4 +1,4 @@
-// What a phone has kept and sends later. It may send the same thing any number of times, so each
+// What a phone has stored and sends later. It may send the same thing any number of times, so each
 // has an id that the phone gave it, and leaves a receipt that outlasts whatever was saved.
 import calls
 import json { Json }
@@ -154,9 +154,9 @@ pub fn sent_as(db: State, report_id: Str, saved: Report) -> List<SentAs> {
 
 // ## Photos
 
-// A report, by the server's id for it or by the phone's.
-pub type ReportRef = saved(Text) | kept(PhoneId)
-pub ReportRef is Json
+// A report, by the server's id for it or by the phone's. Phones have stored the second as "kept".
+pub type ReportRef = saved(Text) | on_phone(PhoneId)
+pub ReportRef is Json { on_phone as "kept" }
 
 pub data SentPhoto is Json { id: PhoneId, author_id: Text, report: ReportRef }
 
@@ -186,7 +186,7 @@ ArrivedPhoto is backend_uploads.Change {
 fn saved_id(db: State, tx: Tx, report: ReportRef) -> Text? {
   match report {
     :saved(id) => id
-    :kept(id) => if access.receipt(db, tx, id) is some(:report(filed)) {
+    :on_phone(id) => if access.receipt(db, tx, id) is some(:report(filed)) {
       filed.report_id
     } else {
       none

@@ -6,7 +6,7 @@ import test_tabs { css }
 import server/scenarios { TestClient, kill, move_clock, start }
 import ../share/findings { Findings, no_damage }
 import ./helpers/changes { amend, cracked, damp, report, take_back }
-import ./helpers/deliveries { changed, deliver, deliver_photo, kept, photo_of }
+import ./helpers/deliveries { changed, deliver, deliver_photo, from_phone, photo_of }
 import ./helpers/readings { first_wall, reports_on }
 import ./helpers/team { head_mason, surveyor }
 import ./helpers/town { Street, add_street, close_year_today, day }
@@ -22,7 +22,7 @@ test "a delayed copy doesn't bring back a withdrawn report, but the same answers
     with scenarios {
   play(() => {
     (street, awa) = (add_street(head_mason()), surveyor("Awa"))
-    sent = kept(awa, street.cisse_toure, damp(:serious))
+    sent = from_phone(awa, street.cisse_toure, :near, damp(:serious))
     deliver(awa, sent)
     take_back(awa, reports_on(awa, street.cisse_toure, :near)[0].id, damp(:serious))
     kill()
@@ -38,7 +38,7 @@ test "a delayed copy doesn't bring back a withdrawn report, but the same answers
 test "a delayed copy neither undoes a correction nor is refused" with scenarios {
   play(() => {
     (street, awa) = (add_street(head_mason()), surveyor("Awa"))
-    sent = kept(awa, street.cisse_toure, cracked(:serious))
+    sent = from_phone(awa, street.cisse_toure, :near, cracked(:serious))
     deliver(awa, sent)
     amend(
       awa,
@@ -56,7 +56,7 @@ test "in whatever order its versions arrive, a report is saved once, as she last
     with scenarios {
   play(() => {
     (street, awa) = (add_street(head_mason()), surveyor("Awa"))
-    first = kept(awa, street.cisse_toure, cracked(:slight))
+    first = from_phone(awa, street.cisse_toure, :near, cracked(:slight))
     copies = [copy first, changed(first, cracked(:serious)), copy first]
     simulate(only: [], () => {
       _ = tasks.map_index(3, i => deliver(awa, copies[i]))
@@ -69,8 +69,8 @@ test "a report replaces her other one only if she chose that, as it now reads" w
   play(() => {
     (street, awa) = (add_street(head_mason()), surveyor("Awa"))
     report_id = report(awa, street.cisse_toure, :near, cracked(:slight))
-    deliver(awa, kept(awa, street.cisse_toure, cracked(:slight), "same"))
-    sent = kept(awa, street.cisse_toure, cracked(:severe))
+    deliver(awa, from_phone(awa, street.cisse_toure, :near, cracked(:slight), "same"))
+    sent = from_phone(awa, street.cisse_toure, :near, cracked(:severe))
     amend(awa, report_id, cracked(:slight), cracked(:serious))
     for corrects in [none, some(Revision { report_id, number: 1 })] {
       expect deliver(awa, SentReport { ..sent, corrects }) fails e and e.kind is :invalid
@@ -85,9 +85,9 @@ test "a report replaces her other one only if she chose that, as it now reads" w
 test "nobody sends another's report, or uses up its id" with scenarios {
   play(() => {
     (street, awa, sidi) = (add_street(head_mason()), surveyor("Awa"), surveyor("Sidi"))
-    sent = kept(awa, street.cisse_toure, cracked(:severe))
+    sent = from_phone(awa, street.cisse_toure, :near, cracked(:severe))
     expect deliver(sidi, sent) fails e and e.kind is :signed_out
-    deliver(sidi, kept(sidi, street.cisse_toure, no_damage, sent.id))
+    deliver(sidi, from_phone(sidi, street.cisse_toure, :near, no_damage, sent.id))
     deliver(awa, sent)
     expect reports_on(awa, street.cisse_toure, :near).map(it => it.author) == ["Sidi", "Awa"]
   })
@@ -103,7 +103,7 @@ test "a report shows both days only if it was written on an earlier one" with sc
     )
 
     move_clock(48h)
-    sent = kept(awa, street.cisse_toure, no_damage)
+    sent = from_phone(awa, street.cisse_toure, :near, no_damage)
     deliver(awa, SentReport { ..sent, written: day(written) })
     tab = head_mason().open_tab("/quarters/{street.quarter}/walls/{street.cisse_toure}")
     expect tab.texts(css(".delay")).join("") == shown and tab.is_visible("Awa · Mar 3, 2027")
@@ -115,7 +115,7 @@ test "a report shows both days only if it was written on an earlier one" with sc
 test "a photo is saved once, and a delayed copy doesn't bring it back" with scenarios {
   play(() => {
     (street, awa, sidi) = (add_street(head_mason()), surveyor("Awa"), surveyor("Sidi"))
-    sent = kept(awa, street.cisse_toure, cracked(:severe))
+    sent = from_phone(awa, street.cisse_toure, :near, cracked(:severe))
     expect deliver_photo(awa, photo_of(sent)) fails e and e.kind is :not_found
     deliver(awa, sent)
     _ = tasks.map_index(2, _ => deliver_photo(awa, photo_of(sent)))
@@ -123,7 +123,7 @@ test "a photo is saved once, and a delayed copy doesn't bring it back" with scen
     expect saved.photo_ids.size == 1
 
     expect deliver_photo(sidi, photo_of(sent, "other")) fails e and e.kind is :signed_out
-    sidis = photo_of(kept(sidi, street.cisse_toure, no_damage))
+    sidis = photo_of(from_phone(sidi, street.cisse_toure, :near, no_damage))
     expect deliver_photo(sidi, SentPhoto { ..sidis, report: :saved(saved.id) }) fails e
       and e.kind is :forbidden
 
@@ -138,14 +138,14 @@ test "a photo is saved once, and a delayed copy doesn't bring it back" with scen
 test "what she discards isn't saved, whether it arrives before or after that" with scenarios {
   play(() => {
     (street, awa) = (add_street(head_mason()), surveyor("Awa"))
-    sent = kept(awa, street.cisse_toure, cracked(:severe))
+    sent = from_phone(awa, street.cisse_toure, :near, cracked(:severe))
     deliver(awa, sent)
     if each(true, false) { deliver_photo(awa, photo_of(sent)) }
     expect awa.send(Server.arrivals.discard("photo"))
     deliver_photo(awa, photo_of(sent))
     expect reports_on(awa, street.cisse_toure, :near)[0].photo_ids.is_empty()
 
-    unsent = kept(awa, street.cisse_toure, cracked(:slight), "two")
+    unsent = from_phone(awa, street.cisse_toure, :near, cracked(:slight), "two")
     for it in [sent, unsent] {
       expect awa.send(Server.arrivals.discard(it.id))
       expect deliver(awa, changed(it, no_damage)) fails e and e.message.contains("discarded")
@@ -162,12 +162,12 @@ test "a discard doesn't withdraw a report that has to stay, or that's more than 
   play(() => {
     (mason, awa, obstacle) = (head_mason(), surveyor("Awa"), each(Obstacle.all))
     street = add_street(mason)
-    sent = kept(awa, street.cisse_toure, cracked(:severe))
+    sent = from_phone(awa, street.cisse_toure, :near, cracked(:severe))
     if obstacle is :filed_elsewhere { deliver(awa, SentReport { ..sent, id: "elsewhere" }) }
     deliver(awa, sent)
     report_id = reports_on(awa, street.cisse_toure, :near)[0].id
     match obstacle {
-      :duplicate => deliver(mason, kept(mason, street.cisse_toure, no_damage))
+      :duplicate => deliver(mason, from_phone(mason, street.cisse_toure, :near, no_damage))
       :corrected => amend(awa, report_id, cracked(:severe), cracked(:slight))
       :filed_elsewhere => {}
       :year_closed => close_year_today(mason, street.quarter)

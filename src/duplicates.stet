@@ -50,7 +50,7 @@ export query count_waiting(_user: User, db: State, quarter_id: Text) -> Int {
   walls.count(wall => wall.near.awaits_choice) + walls.count(wall => wall.far.awaits_choice)
 }
 
-// The other reports are kept, so the choice can be changed.
+// The other reports stay, so the choice can be changed.
 export mutation choose(
   _: Staff,
   edit db: State,

@@ -8,7 +8,7 @@ import ../share/findings { Findings, Grade, no_damage }
 import ./arrivals { Revision, SentReport }
 import ./copies
 import ./helpers/changes { amend, choose, cracked, damp, face_of, mark_first, move_to, report }
-import ./helpers/deliveries { changed, deliver, deliver_photo, kept, photo_of }
+import ./helpers/deliveries { changed, deliver, deliver_photo, from_phone, photo_of }
 import ./helpers/readings { read_repairs, read_reports, reports_on, visit_order, wall_of }
 import ./helpers/team { head_mason, surveyor }
 import ./helpers/town { add_row, add_street, close_year_today }
@@ -46,7 +46,7 @@ test "a moved report is dated as a correction is, and keeps its two days" with s
   play(() => {
     (row, awa) = (add_row(head_mason()), surveyor("Awa"))
     move_clock(24h)
-    deliver(awa, kept(awa, row.wall(1), cracked(:slight)))
+    deliver(awa, from_phone(awa, row.wall(1), :near, cracked(:slight)))
     was = copy reports_on(awa, row.wall(1), :near)[0]
     move_clock(24h)
     move_to(awa, was.id, row.wall(2), :near)
@@ -210,7 +210,7 @@ test "a phone's late copy, change or discard leaves a moved report where it is, 
     with scenarios {
   play(() => {
     (row, awa) = (add_row(head_mason()), surveyor("Awa"))
-    sent = kept(awa, row.wall(1), cracked(:serious))
+    sent = from_phone(awa, row.wall(1), :near, cracked(:serious))
     deliver(awa, sent)
     deliver_photo(awa, photo_of(sent, "before"))
     report_id = copy reports_on(awa, row.wall(1), :near)[0].id

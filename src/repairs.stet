@@ -152,7 +152,7 @@ pub proof fn a_waiting_wall_outlasts_its_year(
 proof fn stays_severe(old_face: Face, new_face: Face, was: Findings?, now: Findings?) {
   require old_face.is_shown_as(was) and new_face.is_shown_as(now)
   require new_face == old_face or not old_face.shows_damage()
-  claim if was is some(found) and found.worry() >= 16 { now is some(kept) and kept.worry() >= 16 }
+  claim if was is some(found) and found.worry() >= 16 { now is some(left) and left.worry() >= 16 }
 }
 
 // Damage on both sides comes first, and then the most worrying.

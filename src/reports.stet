@@ -6,7 +6,7 @@ import ./access
 import ./rows { FaceId, Observation, Report }
 import ./state { State }
 
-// If someone else has reported on the face, both reports are kept as duplicates.
+// If someone else has reported on the face, both reports stay, as duplicates.
 export mutation file(
   _user: User,
   edit db: State,

@@ -7,7 +7,7 @@ import ./errands
 import ./helpers/changes {
   amend, choose, cracked, first_job, move_to, picture, press_of, report, take_back,
 }
-import ./helpers/deliveries { deliver, deliver_photo, kept, photo_of }
+import ./helpers/deliveries { deliver, deliver_photo, from_phone, photo_of }
 import ./helpers/team { head_mason, surveyor }
 import ./helpers/town { add_house, add_quarter, add_street, day }
 import ./houses { HouseDetails }
@@ -47,7 +47,7 @@ fn set_up_team(name: Str) -> Customer {
   mason.send(Server.repairs.set_done(first_job(mason, street.quarter), true))
   user.send(Server.reports.still_damaged(press_of(user, street.cisse_toure)))
   user.send(Server.photos.add(id, picture()))
-  sent = kept(user, street.toure_maiga, cracked(:slight))
+  sent = from_phone(user, street.toure_maiga, :near, cracked(:slight))
   deliver(user, sent)
   deliver_photo(user, photo_of(sent))
   user.send(Server.errands.announce(street.toure, :going))

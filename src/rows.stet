@@ -125,11 +125,11 @@ pub fn Report.corrected(self, observation: Observation, now: Moment) -> Report {
 
 // ## Receipts
 
-// The latest version to arrive of a report that a phone kept, and the revision that it left.
+// The latest version to arrive of a report that a phone stored, and the revision that it left.
 // `is_origin` says that nothing else had a hand in the saved report.
 pub data Filed { version: Int, report_id: Text, revision: Int, is_origin: Bool }
 
-// What became of something that a phone kept.
+// What became of something that a phone stored.
 pub type Receipt = report(Filed) | photo(report_id: Text, id: Text) | discarded
 
 // ## Errands

@@ -28,7 +28,7 @@ pub type State {
   // The key is the report's id and then the photo's, and the owner is the report's author.
   pub photos: store.Table<(Text, Text), Private<SavedFile>> = store.Table(),
 
-  // The key is the sender's id, and then the id that her phone gave to what it kept.
+  // The key is the sender's id, and then the id that her phone gave to what it stored.
   pub receipts: store.Table<(Text, Text), Receipt, store.InMemory, ReceiptIndexes> = store.Table(),
 
   // The key is the person's id, and then the wall's or the house's.

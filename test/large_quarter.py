@@ -190,7 +190,7 @@ class Wall:
         return not self.is_repaired() and any("severe" in it.grades.values() for it in self.damage())
 
 
-class Kept:
+class PhoneReport:
     """A report on a phone. `left` is the saved Report as this last left it."""
 
     def __init__(self, person, face, report):
@@ -212,7 +212,7 @@ class Quarter:
         self.presses = []  # each "Still damaged" that has been sent, after its author
         self.moves = []  # each move that has been made, after its author
         self.moved_to = {}  # the face that a report was last moved to, by its id
-        self.kept = []  # each report that a phone has sent, in any year
+        self.from_phones = []  # each report that a phone has sent, in any year
 
         numbers = rng.sample(range(1, 1000), columns * rows)
         grid = {(x, y): self.add_house(x, y, numbers.pop()) for y in range(rows) for x in range(columns)}
@@ -267,14 +267,14 @@ def visit_houses(quarter):
         for face in quarter.faces():
             if face.house in houses and rng.random() < 0.9:
                 face.reports[person] = Report()
-                quarter.kept.append(Kept(person, face, face.reports[person]))
+                quarter.from_phones.append(PhoneReport(person, face, face.reports[person]))
 
     def send_reports(person):
-        for kept in quarter.kept:
-            if kept.person is person and kept.left.id is None:
-                person.call("arrivals/report", sent=kept.sent)
-                saved = person.call("sheets/of_wall", id=kept.face.id["wall_id"])[kept.face.id["side"]]["reports"]
-                [kept.left.id] = [it["id"] for it in saved if it["is_mine"]]
+        for stored in quarter.from_phones:
+            if stored.person is person and stored.left.id is None:
+                person.call("arrivals/report", sent=stored.sent)
+                saved = person.call("sheets/of_wall", id=stored.face.id["wall_id"])[stored.face.id["side"]]["reports"]
+                [stored.left.id] = [it["id"] for it in saved if it["is_mine"]]
 
     with concurrent.futures.ThreadPoolExecutor(len(team)) as pool:
         list(pool.map(send_reports, team))
@@ -353,34 +353,34 @@ def move_some(quarter, count):
         assert 400 <= status < 500, body
 
 
-def send_copy(quarter, kept):
-    kept.person.call("arrivals/report", "invalid" if kept.is_discarded else None, sent=rng.choice(kept.copies))
-    if kept.left.id in quarter.moved_to:
+def send_copy(quarter, stored):
+    stored.person.call("arrivals/report", "invalid" if stored.is_discarded else None, sent=rng.choice(stored.copies))
+    if stored.left.id in quarter.moved_to:
         return "copy after a move"
-    own = kept.face.reports.get(kept.person)
-    return "copy" if own is kept.left else "copy after a correction" if own else "copy after a withdrawal"
+    own = stored.face.reports.get(stored.person)
+    return "copy" if own is stored.left else "copy after a correction" if own else "copy after a withdrawal"
 
 
-def send_change(quarter, kept):
-    own, new = kept.face.reports.get(kept.person), Report(kept.left.id)
+def send_change(quarter, stored):
+    own, new = stored.face.reports.get(stored.person), Report(stored.left.id)
     if own and own.observation == new.observation:
         return "empty change"
-    is_taken = own is kept.left and not kept.is_discarded and kept.face.id["year"] == quarter.year
-    kept.sent = kept.sent | {"version": kept.sent["version"] + 1, "observation": new.observation}
-    kept.person.call("arrivals/report", None if is_taken else "invalid", sent=kept.sent)
+    is_taken = own is stored.left and not stored.is_discarded and stored.face.id["year"] == quarter.year
+    stored.sent = stored.sent | {"version": stored.sent["version"] + 1, "observation": new.observation}
+    stored.person.call("arrivals/report", None if is_taken else "invalid", sent=stored.sent)
     if not is_taken:
         return "refused change"
-    kept.face.reports[kept.person], kept.face.kept, kept.left = new, None, new
-    kept.copies.append(kept.sent)
+    stored.face.reports[stored.person], stored.face.kept, stored.left = new, None, new
+    stored.copies.append(stored.sent)
     return "change"
 
 
-def send_discard(quarter, kept):
-    reports = quarter.moved_to.get(kept.left.id, kept.face).reports
-    is_saved = not kept.is_discarded and any(it.id == kept.left.id for it in reports.values())
-    may_go = is_saved and list(reports.values()) == [kept.left] and kept.face.id["year"] == quarter.year
-    assert kept.person.call("arrivals/discard", id=kept.sent["id"]) == (may_go or not is_saved)
-    kept.is_discarded = True
+def send_discard(quarter, stored):
+    reports = quarter.moved_to.get(stored.left.id, stored.face).reports
+    is_saved = not stored.is_discarded and any(it.id == stored.left.id for it in reports.values())
+    may_go = is_saved and list(reports.values()) == [stored.left] and stored.face.id["year"] == quarter.year
+    assert stored.person.call("arrivals/discard", id=stored.sent["id"]) == (may_go or not is_saved)
+    stored.is_discarded = True
     if may_go:
         reports.clear()
     return "discard" if may_go else "discard that stays" if is_saved else "needless discard"
@@ -389,7 +389,7 @@ def send_discard(quarter, kept):
 def send_late(quarter, count):
     for _ in range(count):
         send = rng.choices([send_copy, send_change, send_discard], [6, 3, 2])[0]
-        happened[send(quarter, rng.choice(quarter.kept))] += 1
+        happened[send(quarter, rng.choice(quarter.from_phones))] += 1
 
 
 def change_reports(quarter, count):

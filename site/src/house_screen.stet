@@ -11,10 +11,10 @@ import ../../src/sheets { FaceSheet, HouseSheet, ShownReport }
 import ./badges { RepairedBadge, VerdictBadge }
 import ./drawing { FaceDrawing }
 import ./face_names { other_face, place_of, title_of }
-import ./kept_quarters
 import ./move_form { MoveForm, Moving }
 import ./no_signal { NoSignal, NothingYet }
 import ./outbox
+import ./phone_copy
 import ./refusal
 import ./report_card { CarriedNote, KeptNote, ReportCard }
 import ./report_form { NewReport, ReportEditor }
@@ -31,19 +31,19 @@ view HouseScreen(
 ) at "/quarters/{quarter_id}/visits/{house_id}" in QuarterShell {
   live me = Server.account.me()
   live fresh = Server.sheets.of_house(house_id)
-  live kept = round.sheet(try kept_quarters.all.get(quarter_id)?.contents, house_id)
-  live shown = if signal.is_lost { @kept else @fresh } else { @fresh else @kept }
+  live copied = round.sheet(try phone_copy.all.get(quarter_id)?.contents, house_id)
+  live shown = if signal.is_lost { @copied else @fresh } else { @fresh else @copied }
 
-  task keep_news {
+  task refresh_copy {
     restart on @fresh
 
-    if @fresh is not none and @fresh != @kept { kept_quarters.refresh(quarter_id) }
+    if @fresh is not none and @fresh != @copied { phone_copy.refresh(quarter_id) }
   }
 
   // As a live value, this would stop the server from drawing the screen.
   refused = refusal.of(@fresh.failure)
 
-  if refused is none and (@shown, @me else kept_quarters.me) is (some(sheet), some(reader)) {
+  if refused is none and (@shown, @me else phone_copy.me) is (some(sheet), some(reader)) {
     <NoSignal quarter_id={quarter_id}/>
     <Sheet author_id={reader.id} sheet={round.without_discarded(sheet, outbox.all)}/>
   } else {
@@ -84,17 +84,17 @@ view FaceCard(author_id: Text, house: ShownHouse, sheet: FaceSheet) {
   live waiting = outbox.all.waiting_on(sheet.face.id)
   live saved = sheet.reports.first_where(it => it.is_mine)
   live own: ReportRef? = if @waiting is some(report) {
-    :kept(report.sent.id)
+    :on_phone(report.sent.id)
   } else {
     :saved(try @saved?.id)
   }
 
-  live kept = kept_quarters.all.get(sheet.wall.quarter_id)
+  live copied = phone_copy.all.get(sheet.wall.quarter_id)
   live other = other_face(sheet)
   live may_change =
     outbox.all.waiting_on(@other.id) is not none or not outbox.all.discards.is_empty()
-  live behind = if @may_change and @kept is some(kept) {
-    round.findings_on(kept.contents, outbox.all, @other.id)
+  live behind = if @may_change and @copied is some(copied) {
+    round.findings_on(copied.contents, outbox.all, @other.id)
   } else {
     @other.findings
   }

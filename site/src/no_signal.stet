@@ -3,7 +3,7 @@ import calls { CallError }
 import icons { Icon }
 import locale
 import router
-import ./kept_quarters
+import ./phone_copy
 import ./refusal { Refusal }
 import ./signal
 
@@ -13,7 +13,7 @@ pub view NoSignal(quarter_id: Str) {
   <p class="no-signal alert warning">
     <span>
       <b>"No signal"</b>
-      if kept_quarters.all.get(quarter_id)?.fetched_at is some(moment) {
+      if phone_copy.all.get(quarter_id)?.fetched_at is some(moment) {
         ". This is the quarter as it was fetched on {locale.date_time(moment)}."
       }
     </span>
@@ -24,7 +24,7 @@ pub view NoSignal(quarter_id: Str) {
 pub view NothingYet(refused: CallError?) {
   if refused is some(error) {
     <Refusal error={error}/>
-  } else if signal.is_lost and not kept_quarters.is_loading {
+  } else if signal.is_lost and not phone_copy.is_loading {
     <NeedsConnection/>
   } else {
     <p class="muted" aria-busy="true">"Loading…"</p>
@@ -41,7 +41,7 @@ pub view NeedsConnection() {
 
 // Leads to this quarter's Visits, or else to those of each that the phone has.
 pub view VisitsLinks() {
-  live all = kept_quarters.all.map((_, it) => it.contents.quarter)
+  live all = phone_copy.all.map((_, it) => it.contents.quarter)
   live own = @all.filter(it => it.id == router.segments().get(1))
   live offered = if @own.is_empty() { @all } else { @own }
 

@@ -1,4 +1,4 @@
-// Keeps what's unsent on the phone. The area `:unsent` is the account's own, and outlasts a
+// Stores what's unsent on the phone. The area `:unsent` is the account's own, and outlasts a
 // sign-out. Each thing has its own key, so that two tabs can't save over each other's.
 import calls { CallError }
 import json { Json }
@@ -34,14 +34,14 @@ fn read_each<T: Json + Copy + Owned>(prefix: Str) -> List<T> {
     .filter_map(key => json.try_decode<T>(try Storage.get(:unsent, key)))
 }
 
-// Returns false if the phone couldn't keep it.
+// Returns false if the phone couldn't store it.
 fn write(prefix: Str, id: Str, text: Str?) -> Bool {
-  is_kept = Storage.set(:unsent, "{prefix}{id}", text)
+  is_stored = Storage.set(:unsent, "{prefix}{id}", text)
   @all = read()
-  is_kept
+  is_stored
 }
 
-pub fn not_kept() -> CallError {
+pub fn not_stored() -> CallError {
   calls.unreachable("This phone couldn't keep that, so it isn't saved. Its storage may be full.")
 }
 
@@ -54,8 +54,9 @@ fn put_report(report: UnsentReport) -> Bool {
 // The version of whichever report she last saved on this phone, in any tab.
 pub fn last_version() -> Int { Storage.get(:unsent, version_key)?.to_int() else 0 }
 
-// Keeps what she has just saved, to be sent. The server takes any version that's no higher than one
-// that it has had for a late copy, so the count has to outlast the report's place in the outbox.
+// Stores what she has just saved, to be sent. The server takes any version that's no higher than
+// one that it has had for a late copy, so the count has to outlast the report's place in the
+// outbox.
 fn put_new_version(take report: UnsentReport) -> Bool {
   report.sent.version = max(report.sent.version, last_version()) + 1
   report.refusal = none
@@ -71,20 +72,20 @@ pub fn add_report(sent: SentReport, place: Whereabouts) -> Bool {
 pub fn change_report(report: UnsentReport, observation: Observation) {
   latest = read().reports.first_where(it => it.sent.id == report.sent.id) else report
   sent = SentReport { ..latest.sent, observation }
-  if not put_new_version(UnsentReport { ..latest, sent }) { fail not_kept() }
+  if not put_new_version(UnsentReport { ..latest, sent }) { fail not_stored() }
 }
 
 pub fn send_as_correction(report: UnsentReport, corrects: Revision) {
   sent = SentReport { ..report.sent, corrects }
-  if not put_new_version(UnsentReport { ..report, sent }) { fail not_kept() }
+  if not put_new_version(UnsentReport { ..report, sent }) { fail not_stored() }
 }
 
 // Puts a new report in the place of one that wasn't accepted.
 pub fn begin_again(refused: UnsentReport, sent: SentReport) {
-  if not add_report(sent, refused.place) { fail not_kept() }
+  if not add_report(sent, refused.place) { fail not_stored() }
   for photo in read().photos_of(refused.sent.id) {
-    moved = SentPhoto { ..photo.sent, report: :kept(sent.id) }
-    if not put_photo(UnsentPhoto { ..photo, sent: moved, face: sent.face }) { fail not_kept() }
+    moved = SentPhoto { ..photo.sent, report: :on_phone(sent.id) }
+    if not put_photo(UnsentPhoto { ..photo, sent: moved, face: sent.face }) { fail not_stored() }
   }
 
   _ = write(report_prefix, refused.sent.id, none)
@@ -105,7 +106,7 @@ pub fn settle_report(sent: SentReport, refusal: Text?) -> Bool {
 
 fn put_photo(photo: UnsentPhoto) -> Bool { write(photo_prefix, photo.sent.id, json.encode(photo)) }
 
-// Returns false if the phone couldn't keep it.
+// Returns false if the phone couldn't store it.
 pub fn add_photo(sent: SentPhoto, face: FaceId, place: Whereabouts, file: File) -> Bool {
   if not await photo_files.put(sent.id, file) { return false }
   if put_photo(UnsentPhoto { sent, face, place, number: read().next_number() }) { return true }

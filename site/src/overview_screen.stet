@@ -9,7 +9,7 @@ import ../../src/survey { ShownWall }
 import ../../src/visits { Visit }
 import ./badges { CarriedLabel, VerdictBadge }
 import ./errand_buttons { ErrandButtons }
-import ./kept_quarters
+import ./phone_copy
 import ./plan { Legend, Plan }
 import ./progress { Progress }
 import ./quarter_forms { Countdown, NextSurvey, QuarterMenu }
@@ -27,10 +27,10 @@ view OverviewScreen(quarter_id: Text) at "/quarters/{quarter_id}" in QuarterShel
   live to_repair = await Server.repairs.list(quarter_id)
   live best = @to_visit.first_where(visit => is_free(visit.house.id, @today))
 
-  task keep_news {
+  task refresh_copy {
     restart on @walls, @today
 
-    kept_quarters.refresh(quarter_id)
+    phone_copy.refresh(quarter_id)
   }
 
   <title>{@quarter.details.name}</title>

@@ -26,10 +26,10 @@ pub view NewReport(author_id: Text, face: FaceId, place: Whereabouts, on.close) 
       return
     }
 
-    // A phone that can't keep it can still send it at once.
-    if signal.is_lost { fail outbox.not_kept() }
+    // A phone that can't store it can still send it at once.
+    if signal.is_lost { fail outbox.not_stored() }
     _ = await Server.reports.file(face, observation) catch e {
-      fail if e.kind is :unreachable { outbox.not_kept() } else { e }
+      fail if e.kind is :unreachable { outbox.not_stored() } else { e }
     }
 
     toasts.show("Your report is saved.", kind: :success)

@@ -56,7 +56,7 @@ pub fn after_move(photo: UnsentPhoto, was: QuarterCopy?, now: QuarterCopy) -> Un
     :saved(id) => id
 
     // The phone isn't told the server's id, but it lets go of a report only when its copy has it.
-    :kept(_) => try own_report_on(try was, photo.face)
+    :on_phone(_) => try own_report_on(try was, photo.face)
   }
 
   moved_to = try sheet_with(now, report_id)

@@ -1,8 +1,8 @@
 // Sends what's waiting, on whatever screen, whenever there's a signal. The server takes each thing
 // only once, so whatever is in doubt is just sent again, even by two tabs at a time.
 import widgets/toasts
-import ./kept_quarters
 import ./outbox
+import ./phone_copy
 import ./photo_files
 import ./post
 import ./signal
@@ -41,7 +41,7 @@ action send_reports() {
   }
 
   for quarter_id in Set.of(@arrived.map(it => it.place.quarter_id)) {
-    if @may_send and await kept_quarters.fetch(quarter_id) { settle_arrived(quarter_id) }
+    if @may_send and await phone_copy.fetch(quarter_id) { settle_arrived(quarter_id) }
   }
 }
 
@@ -59,7 +59,7 @@ fn send_discard(discard: Discard) -> Bool {
 
   // Until the sheet and the copy have the news, only the discard keeps its report off them.
   Server.refresh()
-  if not await kept_quarters.catch_up(discard.place.quarter_id) { return false }
+  if not await phone_copy.catch_up(discard.place.quarter_id) { return false }
   outbox.settle_discard(discard.id)
   true
 }
@@ -120,9 +120,7 @@ fn send_photo(photo: UnsentPhoto) {
   match await post.photo(photo.sent, file) {
     :taken(_) => {
       Server.refresh()
-      if await kept_quarters.catch_up(photo.place.quarter_id) {
-        outbox.settle_photo(photo.sent, none)
-      }
+      if await phone_copy.catch_up(photo.place.quarter_id) { outbox.settle_photo(photo.sent, none) }
     }
     :refused(reason) => outbox.settle_photo(photo.sent, reason)
     :later => {}

@@ -10,10 +10,10 @@ import widgets/menus
 import ../../src/account { Me }
 import ../../src/duplicates
 import ../../src/quarters { ShownQuarter }
-import ./kept_quarters
 import ./layout { Layout }
 import ./no_signal { NeedsConnection, VisitsLinks }
 import ./outbox
+import ./phone_copy
 import ./refusal { Refusal }
 import ./signal
 
@@ -30,7 +30,7 @@ pub view TownShell(children: view()) in Layout {
   <div class="shell">
     <header>
       <a class="brand" href="/"><Icon name={icons.brick_wall}/>"Both Sides of the Wall"</a>
-      if (@me else kept_quarters.me) is some(known) { <AccountMenu me={known}/> }
+      if (@me else phone_copy.me) is some(known) { <AccountMenu me={known}/> }
     </header>
     <main class="flow">
       if router.segments() == ["unsent"] {
@@ -49,16 +49,16 @@ pub view QuarterShell(quarter_id: Text, children: view()) at "/quarters/{quarter
   live me = Server.account.me()
   live quarter = Server.quarters.one(quarter_id)
   live waiting = Server.duplicates.count_waiting(quarter_id)
-  live shown_me = @me else kept_quarters.me
-  live shown_quarter = @quarter else kept_quarters.all.get(quarter_id)?.contents.quarter
+  live shown_me = @me else phone_copy.me
+  live shown_quarter = @quarter else phone_copy.all.get(quarter_id)?.contents.quarter
 
   task live { await Server.follow_changes() }
 
-  task keep_copy {
+  task refresh_copy {
     run while tab.visible and signal.is_found
 
     loop {
-      kept_quarters.refresh(quarter_id)
+      phone_copy.refresh(quarter_id)
       await sleep(2m)
     }
   }
@@ -68,8 +68,8 @@ pub view QuarterShell(quarter_id: Text, children: view()) at "/quarters/{quarter
     return
   }
 
-  if kept_quarters.all.get(quarter_id)?.contents.last_touch is some(since) {
-    <kept_quarters.FollowOwnChanges quarter_id={quarter_id} since={since}/>
+  if phone_copy.all.get(quarter_id)?.contents.last_touch is some(since) {
+    <phone_copy.FollowOwnChanges quarter_id={quarter_id} since={since}/>
   }
   <div class="shell">
     if (@shown_me, @shown_quarter) is (some(known), some(shown)) {
@@ -77,7 +77,7 @@ pub view QuarterShell(quarter_id: Text, children: view()) at "/quarters/{quarter
     }
     <main class="flow">
       if signal.is_lost and not is_open("visits") { <NeedsConnection/> }
-      if kept_quarters.has_failed {
+      if phone_copy.has_failed {
         <p class="alert warning">
           "This phone couldn't keep a copy of the quarter, so it may not open without a signal."
         </p>

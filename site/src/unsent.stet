@@ -27,7 +27,7 @@ pub UnsentPhoto is Json { is_saved = true }
 
 pub fn phone_id(uuid: Str) -> PhoneId { PhoneId.of(uuid) else panic("a UUID is short enough") }
 
-// The outbox gives it a version, as it keeps it.
+// The outbox gives it a version, as it stores it.
 pub fn new_report(
   id: Str,
   author_id: Str,
@@ -83,12 +83,12 @@ pub fn Unsent.has_work_in(self, quarter_id: Str) -> Bool {
 }
 
 pub fn Unsent.photos_of(self, report_id: PhoneId) -> List<UnsentPhoto> {
-  @photos.filter(it => it.sent.report == :kept(report_id))
+  @photos.filter(it => it.sent.report == :on_phone(report_id))
 }
 
 // Whether the photo's report is still on the phone too.
 pub fn Unsent.has_report_of(self, photo: UnsentPhoto) -> Bool {
-  @reports.any(it => photo.sent.report == :kept(it.sent.id))
+  @reports.any(it => photo.sent.report == :on_phone(it.sent.id))
 }
 
 // Returns the photos whose reports have gone ahead.
@@ -99,7 +99,7 @@ pub fn Unsent.photos_left(self) -> List<UnsentPhoto> {
 // Whether it's refused, or is staying with a report that is.
 fn Unsent.is_stopped(self, photo: UnsentPhoto) -> Bool {
   photo.refusal is not none
-    or @reports.any(it => photo.sent.report == :kept(it.sent.id) and it.refusal is not none)
+    or @reports.any(it => photo.sent.report == :on_phone(it.sent.id) and it.refusal is not none)
 }
 
 pub fn Unsent.photos_waiting_on(self, face: FaceId) -> Int {
@@ -110,7 +110,7 @@ pub fn Unsent.next_photo(self) -> UnsentPhoto? {
   // Reports go first, and a photo never goes while its own is still on the phone.
   claim if result is some(photo) {
     photo.refusal is none and every it in @reports {
-      it.refusal is not none and photo.sent.report != :kept(it.sent.id)
+      it.refusal is not none and photo.sent.report != :on_phone(it.sent.id)
     }
   }
 

@@ -4,8 +4,8 @@ import widgets/dialog
 import ../../share/findings { describe }
 import ../../src/arrivals { Revision }
 import ./badges { FindingsList, UnsentBadge }
-import ./kept_quarters
 import ./outbox
+import ./phone_copy
 import ./round
 import ./signal
 import ./unsent { UnsentReport }
@@ -57,11 +57,11 @@ pub view UnsentCard(report: UnsentReport, edit open_form: OpenForm?) {
 
 // What else a report that wasn't accepted can become, as its face now stands.
 view WayOn(report: UnsentReport, edit open_form: OpenForm?) {
-  live kept = kept_quarters.all.get(report.place.quarter_id)
-  live current = round.open_face(try @kept?.contents, report.sent.face)
+  live copied = phone_copy.all.get(report.place.quarter_id)
+  live current = round.open_face(try @copied?.contents, report.sent.face)
   live name = report.place.name()
 
-  task keep_news { kept_quarters.refresh(report.place.quarter_id) }
+  task refresh_copy { phone_copy.refresh(report.place.quarter_id) }
 
   sheet = @current else return
   face = sheet.face.id

@@ -55,9 +55,9 @@ action attach(file: File, own: OwnReport) {
 
   if await outbox.add_photo(sent, own.face, own.place, file) { return }
 
-  // A phone that can't keep it can still send it at once.
+  // A phone that can't store it can still send it at once.
   if own.report is :saved(report_id) and not signal.is_lost { return upload(file, report_id) }
-  toasts.show(outbox.not_kept().message, kind: :error, duration: 0s)
+  toasts.show(outbox.not_stored().message, kind: :error, duration: 0s)
 }
 
 action upload(file: File, report_id: Text) {

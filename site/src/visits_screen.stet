@@ -2,9 +2,9 @@
 import ../../src/errands { ShownErrand }
 import ../../src/visits { Visit }
 import ./errand_buttons { ErrandButtons }
-import ./kept_quarters
 import ./no_signal { NoSignal, NothingYet }
 import ./outbox
+import ./phone_copy
 import ./rank { Rank }
 import ./refusal
 import ./round
@@ -15,22 +15,22 @@ import ./visit_reason { VisitReason }
 view VisitsScreen(quarter_id: Text) at "/quarters/{quarter_id}/visits" in QuarterShell {
   live fresh = Server.visits.next(quarter_id)
   live fresh_errands = Server.errands.today(quarter_id)
-  live kept = kept_quarters.all.get(quarter_id)
+  live copied = phone_copy.all.get(quarter_id)
   live has_work = outbox.all.has_work_in(quarter_id)
-  live is_from_copy = @kept is not none and (signal.is_lost or @has_work or @fresh is none)
+  live is_from_copy = @copied is not none and (signal.is_lost or @has_work or @fresh is none)
   live listed = if @is_from_copy {
-    @kept.map(it => round.to_visit(it.contents, outbox.all))
+    @copied.map(it => round.to_visit(it.contents, outbox.all))
   } else {
     @fresh
   }
 
-  live kept_errands = @kept.map(it => it.errands_at(signal.checked_at)) else []
-  live today = if signal.is_lost { @kept_errands } else { @fresh_errands else @kept_errands }
+  live copied_errands = @copied.map(it => it.errands_at(signal.checked_at)) else []
+  live today = if signal.is_lost { @copied_errands } else { @fresh_errands else @copied_errands }
 
-  task keep_news {
+  task refresh_copy {
     restart on @fresh, @fresh_errands
 
-    if @fresh is not none { kept_quarters.refresh(quarter_id) }
+    if @fresh is not none { phone_copy.refresh(quarter_id) }
   }
 
   <title>"Where to go next"</title>

@@ -9,18 +9,18 @@ import ./round
 import ./signal
 
 // `changed_at` is when her own changes were last put in, if that's been done since it was fetched.
-pub data KeptQuarter is Json {
+pub data StoredQuarter is Json {
   fetched_at: Moment,
   contents: QuarterCopy,
   changed_at: Moment? = none,
 }
 
 // Who was going where only counts on its own day.
-pub fn KeptQuarter.errands_at(self, now: Moment) -> List<ShownErrand> {
+pub fn StoredQuarter.errands_at(self, now: Moment) -> List<ShownErrand> {
   if time.date(now) > time.date(@changed_at else @fetched_at) { [] } else { copy @contents.errands }
 }
 
-live stored = storage.records<KeptQuarter>("quarters", shows_notice: false)
+live stored = storage.records<StoredQuarter>("quarters", shows_notice: false)
 
 pub live all = @stored.all
 pub live me = @all.map((_, it) => it.contents.me).first()
@@ -51,13 +51,13 @@ pub fn fetch(quarter_id: Text) -> Bool {
   }
 
   @stored_fetch[quarter_id] = number
-  keep(quarter_id, KeptQuarter { fetched_at: Clock.now(), contents })
+  store(quarter_id, StoredQuarter { fetched_at: Clock.now(), contents })
   true
 }
 
 fn last_touch(quarter_id: Str) -> Int { @all.get(quarter_id)?.contents.last_touch else 0 }
 
-fn keep(quarter_id: Str, take quarter: KeptQuarter) {
+fn store(quarter_id: Str, take quarter: StoredQuarter) {
   outbox.follow_moves(@all.get(quarter_id)?.contents, quarter.contents)
   @stored.set(quarter_id, quarter)
 }
@@ -69,7 +69,7 @@ fn keep(quarter_id: Str, take quarter: KeptQuarter) {
 pub view FollowOwnChanges(quarter_id: Text, since: Int) {
   live changes = Server.copies.own_changes(quarter_id, since)
 
-  task keep_changes {
+  task store_changes {
     restart on @changes
 
     if @changes is some(some(found)) { put_in(quarter_id, found) }
@@ -89,9 +89,9 @@ pub fn catch_up(quarter_id: Text) -> Bool {
 }
 
 fn put_in(quarter_id: Str, changes: OwnChanges) {
-  kept = @all.get(quarter_id) else return
-  contents = round.with_changes(kept.contents, changes) else return
-  keep(quarter_id, KeptQuarter { fetched_at: kept.fetched_at, contents, changed_at: Clock.now() })
+  was = @all.get(quarter_id) else return
+  contents = round.with_changes(was.contents, changes) else return
+  store(quarter_id, StoredQuarter { fetched_at: was.fetched_at, contents, changed_at: Clock.now() })
 }
 
 // ## Fetching in the background

@@ -27,32 +27,43 @@ pub live me = @all.map((_, it) => it.contents.me).first()
 pub live is_loading = @stored.is_loading
 pub live has_failed = @stored.has_failed or @stored.is_unavailable
 
-// Fetches are numbered, so that a slow answer doesn't replace a newer one.
+// ## Fetching a whole copy
+
 var fetches = 0
 var stored_fetch = Map<Text, Int>()  // by quarter id
+
+// Where things stood when a fetch began.
+data Fetch { quarter_id: Text, number: Int, last_touch: Int }
 
 // Returns false if the server couldn't be reached.
 pub fn fetch(quarter_id: Text) -> Bool {
   @fetches += 1
-  (number, touch_before) = (@fetches, last_touch(quarter_id))
+  begun = Fetch { quarter_id, number: @fetches, last_touch: last_touch(quarter_id) }
   contents = await Server.copies.of_quarter(quarter_id) catch e {
-    if signal.is_outage(e) { signal.lose() }
     if e.kind is :not_found { @stored.remove(quarter_id) }
-    return not signal.is_outage(e)
+    return not signal.lose_on_outage(e)
   }
 
-  if number < (@stored_fetch.get(quarter_id) else 0) { return true }
-
-  // Nor does it undo a change of hers that came in meanwhile. One from before may be missing, but
-  // only if the server has gone back to a backup.
-  if last_touch(quarter_id) > max(touch_before, contents.last_touch) {
-    refresh(quarter_id)
-    return true
+  match overtaken_by(begun, contents) {
+    none => {
+      @stored_fetch[quarter_id] = begun.number
+      store(quarter_id, StoredQuarter { fetched_at: Clock.now(), contents })
+    }
+    some(:later_fetch) => {}
+    some(:own_change) => refresh(quarter_id)  // The copy still lacks everyone else's news.
   }
 
-  @stored_fetch[quarter_id] = number
-  store(quarter_id, StoredQuarter { fetched_at: Clock.now(), contents })
   true
+}
+
+type Newer = later_fetch | own_change
+
+// A slow answer mustn't replace anything newer that has reached the copy since it was asked for.
+// It may lack a change from before that, but only if the server has gone back to a backup.
+fn overtaken_by(begun: Fetch, answer: QuarterCopy) -> Newer? {
+  if (@stored_fetch.get(begun.quarter_id) else 0) > begun.number { return :later_fetch }
+  if last_touch(begun.quarter_id) > max(begun.last_touch, answer.last_touch) { return :own_change }
+  none
 }
 
 fn last_touch(quarter_id: Str) -> Int { @all.get(quarter_id)?.contents.last_touch else 0 }
@@ -80,8 +91,7 @@ pub view FollowOwnChanges(quarter_id: Text, since: Int) {
 pub fn catch_up(quarter_id: Text) -> Bool {
   if not @all.has(quarter_id) { return await fetch(quarter_id) }
   changes = await Server.copies.own_changes(quarter_id, last_touch(quarter_id)) catch e {
-    if signal.is_outage(e) { signal.lose() }
-    return not signal.is_outage(e)
+    return not signal.lose_on_outage(e)
   }
 
   if changes is some(found) { put_in(quarter_id, found) }

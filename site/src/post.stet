@@ -22,8 +22,19 @@ pub fn photo(sent: SentPhoto, file: File) -> Answer {
   await send("/_calls/arrivals/photo", :file(form), none)
 }
 
-pub fn discard(id: Str) -> Answer {
-  await send("/_calls/arrivals/discard", :json(json.fill(`{"id": ?}`, id)), 20s)
+// `stays` means that what she discarded had arrived, and the server won't take it back.
+pub type DiscardAnswer = gone | stays | later
+
+pub fn discard(id: Str) -> DiscardAnswer {
+  DiscardAnswer(await send("/_calls/arrivals/discard", :json(json.fill(`{"id": ?}`, id)), 20s))
+}
+
+fn DiscardAnswer.new(answer: Answer) -> DiscardAnswer {
+  match answer {
+    :taken(result) if json.try_decode<Bool>(result) == true => :gone
+    :taken(_) | :refused(_) => :stays
+    :later => :later
+  }
 }
 
 fn send(url: Url, body: web.Body, timeout: Duration?) -> Answer {
@@ -68,4 +79,9 @@ test "nothing but the server's own answer settles what was sent" {
   expect answer_in(413, "text/html", "") is :refused(_)
   expect answer_in(503, "application/json", `{"kind":"unreachable","message":"Busy."}`) == :later
   expect answer_in(401, "application/json", `{"kind":"signed_out","message":"Sign in."}`) == :later
+}
+
+test "what she discarded is gone only if the server says so" {
+  expect DiscardAnswer(:taken("true")) == :gone and DiscardAnswer(:later) == :later
+  expect DiscardAnswer(each(Answer.taken("false"), :taken("null"), :refused("No."))) == :stays
 }

@@ -1,65 +1,66 @@
 // Sends what's waiting, on whatever screen, whenever there's a signal. The server takes each thing
 // only once, so whatever is in doubt is just sent again, even by two tabs at a time.
-import widgets/toasts
+//
+// Nothing leaves the outbox until the phone's copy has it too, or it would seem undone if the
+// signal went in between. Reports wait for one fetch of the whole quarter, since after a round she
+// needs everyone's news to know where to go next. Photos and discards wait only for her own
+// changes, since each holds up what's behind it, and a whole fetch can take minutes.
 import ./outbox
+import ./outbox_messages
 import ./phone_copy
 import ./photo_files
 import ./post
 import ./signal
 import ./unsent { Discard, UnsentPhoto, UnsentReport }
-import ./unsent_card
 
 live may_send = signal.is_found and not Server.session_ended
+
+// ## Reports and discards
+
+// The server has these, but the copy may not yet.
+var arrived = List<UnsentReport>()
 
 task keep_sending {
   restart on @may_send, outbox.all
 
   while @may_send and outbox.all.has_work() {
-    send_reports()
+    do_work()
     await sleep(15s)
   }
 }
 
-// The server has these. Each stays in the outbox until the phone's copy of its quarter has it too,
-// or she'd be sent back to that house if the signal went in between.
-var arrived = List<UnsentReport>()
-
-action send_reports() {
+// This is an action, so that a change to the outbox doesn't cut it off.
+action do_work() {
   skip if running
 
+  if await send_each() { await settle_arrived() }
+}
+
+// Tries each report once. Returns false if a discard is in doubt, which holds up the rest.
+fn send_each() -> Bool {
   var tried = copy @arrived
   while @may_send {
-    // A discard goes first, since a newer report may be for the same face.
-    if outbox.all.discards.first() is some(discard) {
-      if not await send_discard(copy discard) { return }
-      continue
+    match outbox.all.next_work(tried) else break {
+      :discard(discard) => if not await send_discard(discard) { return false }
+      :report(report) => {
+        tried.push(report)
+        await send_report(report)
+      }
     }
-
-    report = copy outbox.all.waiting().first_where(it => not tried.has(it)) else break
-    tried.push(report)
-    await send_report(report)
   }
 
-  for quarter_id in Set.of(@arrived.map(it => it.place.quarter_id)) {
-    if @may_send and await phone_copy.fetch(quarter_id) { settle_arrived(quarter_id) }
-  }
+  true
 }
 
 // Returns false if it has to be sent again.
 fn send_discard(discard: Discard) -> Bool {
-  answer = await post.discard(discard.id)
-  if answer is :later { return false }
-  if answer != :taken("true") {
-    toasts.show(
-      "What you discarded at {discard.place.name()} had already reached the server, and it stays.",
-      kind: :warning,
-      duration: 0s,
-    )
+  match await post.discard(discard.id) {
+    :gone => {}
+    :stays => outbox_messages.tell_it_stays(discard)
+    :later => return false
   }
 
-  // Until the sheet and the copy have the news, only the discard keeps its report off them.
-  Server.refresh()
-  if not await phone_copy.catch_up(discard.place.quarter_id) { return false }
+  if not await show_own_changes(discard.place.quarter_id) { return false }
   outbox.settle_discard(discard.id)
   true
 }
@@ -72,8 +73,18 @@ fn send_report(report: UnsentReport) {
   }
 }
 
-fn settle_arrived(quarter_id: Str) {
-  Server.refresh()
+fn settle_arrived() {
+  for quarter_id in Set.of(@arrived.map(it => it.place.quarter_id)) {
+    if @may_send and await phone_copy.fetch(quarter_id) {
+      Server.refresh()
+      outbox_messages.tell_saved(let_go(quarter_id))
+    }
+  }
+}
+
+// Takes that quarter's arrived reports out of the outbox. Returns those that she hasn't changed or
+// discarded since they were sent.
+fn let_go(quarter_id: Str) -> List<UnsentReport> {
   var settled = List<UnsentReport>()
   for report in @arrived {
     if report.place.quarter_id == quarter_id and outbox.settle_report(report.sent, none) {
@@ -82,19 +93,13 @@ fn settle_arrived(quarter_id: Str) {
   }
 
   @arrived.retain(it => it.place.quarter_id != quarter_id)
+  settled
+}
 
-  // The message would still be showing when she had discarded it.
-  settled.retain(it => it.sent.id != unsent_card.in_question)
-  message: Text = match settled {
-    [] => return
-    [report] if report.sent.version == outbox.last_version() => "Your report is saved."
-
-    // She'd take the short words to be about the one that she has saved since.
-    [report] => "Your report at {report.place.name()}, is saved."
-    else => "{settled.size} reports are saved."
-  }
-
-  toasts.show(message, kind: :success)
+// Brings the screen and the copy up to date. Returns false if the server couldn't be reached.
+fn show_own_changes(quarter_id: Text) -> Bool {
+  Server.refresh()
+  await phone_copy.catch_up(quarter_id)
 }
 
 // ## Photos
@@ -118,9 +123,8 @@ fn send_photo(photo: UnsentPhoto) {
   found = await photo_files.get(photo.sent.id) catch _ { return }
   file = found else return outbox.settle_photo(photo.sent, "This phone's browser has cleared it.")
   match await post.photo(photo.sent, file) {
-    :taken(_) => {
-      Server.refresh()
-      if await phone_copy.catch_up(photo.place.quarter_id) { outbox.settle_photo(photo.sent, none) }
+    :taken(_) => if await show_own_changes(photo.place.quarter_id) {
+      outbox.settle_photo(photo.sent, none)
     }
     :refused(reason) => outbox.settle_photo(photo.sent, reason)
     :later => {}

@@ -80,6 +80,12 @@ pub fn is_outage(error: CallError) -> Bool { error.kind is :unreachable | :uncer
 // For a call that got no answer.
 pub fn lose() { @signal = :lost }
 
+// For a call that failed. Returns true if that was for want of an answer.
+pub fn lose_on_outage(error: CallError) -> Bool {
+  if is_outage(error) { lose() }
+  is_outage(error)
+}
+
 // Refuses a change at once, where the call itself would keep her waiting for half a minute.
 pub fn check(subject: Str = "This") {
   if @is_lost {

@@ -53,6 +53,14 @@ pub fn Unsent.waiting(self) -> List<UnsentReport> { @reports.filter(it => it.ref
 // Whether there's anything to send ahead of the photos.
 pub fn Unsent.has_work(self) -> Bool { not @waiting().is_empty() or not @discards.is_empty() }
 
+pub type Work = discard(Discard) | report(UnsentReport)
+
+// A discard goes first, since a newer report may be for the same face.
+pub fn Unsent.next_work(self, tried: [UnsentReport]) -> Work? {
+  if @discards.first() is some(discard) { return :discard(discard) }
+  :report(try @reports.first_where(it => it.refusal is none and not tried.has(it)))
+}
+
 pub fn Unsent.next_number(self) -> Int {
   ((@reports.map(it => it.number) + @photos.map(it => it.number)).max() else 0) + 1
 }

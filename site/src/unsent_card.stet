@@ -1,19 +1,16 @@
 // A report that's still on the phone, and what she can do with it.
 import locale
-import widgets/dialog
 import ../../share/findings { describe }
 import ../../src/arrivals { Revision }
 import ./badges { FindingsList, UnsentBadge }
 import ./outbox
+import ./outbox_messages
 import ./phone_copy
 import ./round
 import ./signal
 import ./unsent { UnsentReport }
 import ./unsent_form { OpenForm }
 import ./unsent_photos { UnsentPhotos }
-
-// The id of the report that she's being asked whether to discard.
-pub var in_question: Text? = none
 
 // The form is drawn by the caller, so that it stays if the report is sent meanwhile.
 pub view UnsentCard(report: UnsentReport, edit open_form: OpenForm?) {
@@ -23,16 +20,7 @@ pub view UnsentCard(report: UnsentReport, edit open_form: OpenForm?) {
   action discard() {
     skip if running
 
-    @in_question = report.sent.id
-    is_confirmed = await dialog.confirm(
-      "Discard this report?",
-      detail: "Its answers and photos will be lost.",
-      accept: "Discard it",
-      is_destructive: true,
-    )
-
-    @in_question = none
-    if is_confirmed { outbox.discard_report(report) }
+    if await outbox_messages.confirm_discard(report) { outbox.discard_report(report) }
   }
 
   <article class="unsent aside stack">

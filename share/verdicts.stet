@@ -36,6 +36,10 @@ table pair(near: Condition, far: Condition) -> Verdict {
   :clean   | :clean   => :sound
 }
 
+pub fn wall_worry(near: Findings?, far: Findings?) -> Int {
+  (near?.worry() else 0) + (far?.worry() else 0)
+}
+
 // Whether the warning of severe damage names this wall.
 pub fn needs_warning(near: Findings?, far: Findings?, repaired_at: Moment?) -> Bool {
   // No lesser damage adds up to the worry of one severe finding.

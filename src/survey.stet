@@ -4,7 +4,7 @@ import json { Json }
 import server/backend { User }
 import ../share/findings { Findings }
 import ../share/plots { Compass }
-import ../share/verdicts { Verdict }
+import ../share/verdicts { Verdict, wall_worry }
 import ./access
 import ./carry
 import ./faces { Face }
@@ -111,7 +111,7 @@ pub fn paired(db: State, wall: Wall, year: Int) -> ShownWall {
     name: "{near.label} / {far.label}",
     lane: if wall.beyond is :lane(compass) { compass } else { none },
     verdict: faces.judge(near_face, far_face),
-    worry: (near.findings?.worry() else 0) + (far.findings?.worry() else 0),
+    worry: wall_worry(near.findings, far.findings),
     repaired_at: repaired_at(db, near_id.wall_id, year),
     near,
     far,

@@ -1,17 +1,11 @@
 // Which house to visit next.
 import server/backend { User }
+import ../share/ranking
 import ./houses { ShownHouse }
 import ./state { State }
 import ./survey { ShownFace, ShownWall }
 
-// `completes` has the half-told walls whose other face is in this house, and `worry` is their sum.
-pub data Visit {
-  house: ShownHouse,
-  completes: List<ShownWall>,
-  worry: Int,
-  faces_left: Int,
-  is_begun: Bool,
-}
+pub type Visit = ranking.Visit<ShownHouse, ShownWall>
 
 // Returns each house that has a face left to inspect, with the most useful visit first.
 export query next(_user: User, db: State, quarter_id: Text) -> List<Visit> {
@@ -23,36 +17,30 @@ export query next(_user: User, db: State, quarter_id: Text) -> List<Visit> {
   claim if survey.is_whole(db, quarter_id) { succeeds }
 
   walls = survey.in_quarter(db, quarter_id)
-  by_usefulness(houses.in_quarter(db, quarter_id).map(house => Visit(house, walls)))
+  by_usefulness(houses.in_quarter(db, quarter_id).map(house => visit_to(house, walls)))
 }
 
-fn Visit.new(house: ShownHouse, walls: [ShownWall]) -> Visit {
+// This goes through all the walls for each house, which keeps its proof short. The phone makes one
+// pass instead, in site/src/round.stet.
+fn visit_to(house: ShownHouse, walls: [ShownWall]) -> Visit {
   claim identical(result.house, house)
-  claim result.adds_up(walls)
+  claim adds_up(result, walls)
 
-  var visit = Visit { house, completes: [], worry: 0, faces_left: 0, is_begun: false }
+  var visit: Visit = ranking.no_faces(house)
   for done, wall in walls {
-    invariant identical(visit.house, house) and visit.adds_up(walls[..done])
+    invariant identical(visit.house, house) and adds_up(visit, walls[..done])
 
-    if wall.near.house_id == house.id { visit.add_face(wall, wall.near, wall.far) }
-    if wall.far.house_id == house.id { visit.add_face(wall, wall.far, wall.near) }
+    if wall.near.house_id == house.id {
+      visit.add_face(wall, wall.worry, wall.near.findings, wall.far.findings)
+    }
+
+    if wall.far.house_id == house.id {
+      visit.add_face(wall, wall.worry, wall.far.findings, wall.near.findings)
+    }
   }
 
   visit.completes.sort_by(wall => -wall.worry)
   visit
-}
-
-fn Visit.add_face(edit self, wall: ShownWall, face: ShownFace, other: ShownFace) {
-  if face.findings is not none {
-    @is_begun = true
-    return
-  }
-
-  @faces_left += 1
-  if other.findings is some(found) and found.has_damage() {
-    @completes.push(wall)
-    @worry += wall.worry
-  }
 }
 
 fn by_usefulness(visits: [Visit]) -> List<Visit> {
@@ -60,11 +48,7 @@ fn by_usefulness(visits: [Visit]) -> List<Visit> {
   claim is_by_usefulness(result)
   claim if visits.all_distinct(it => it.house.id) { result.all_distinct(it => it.house.id) }
 
-  visits
-    .filter(visit => visit.faces_left > 0)
-    .sorted_by(
-      visit => (-visit.worry, -visit.completes.size, -visit.faces_left, visit.house.details.number)
-    )
+  ranking.by_usefulness(visits, house => house.details.number)
 }
 
 // ## The rules, as NOTES.md gives them
@@ -88,13 +72,13 @@ spec fn faces_left_in(walls: [ShownWall], house_id: Str) -> Int {
     + walls.count(wall => is_left_in(wall.far, house_id))
 }
 
-spec fn Visit.adds_up(self, walls: [ShownWall]) -> Bool {
-  waiting = walls.filter(wall => waits_for(wall, @house.id))
-  is_permutation(@completes, waiting)
-    and @worry == waiting.sum(wall => wall.worry)
-    and @faces_left == faces_left_in(walls, @house.id)
-    and @is_begun == any wall in walls {
-      is_seen_in(wall.near, @house.id) or is_seen_in(wall.far, @house.id)
+spec fn adds_up(visit: Visit, walls: [ShownWall]) -> Bool {
+  waiting = walls.filter(wall => waits_for(wall, visit.house.id))
+  is_permutation(visit.completes, waiting)
+    and visit.worry == waiting.sum(wall => wall.worry)
+    and visit.faces_left == faces_left_in(walls, visit.house.id)
+    and visit.is_begun == any wall in walls {
+      is_seen_in(wall.near, visit.house.id) or is_seen_in(wall.far, visit.house.id)
     }
 }
 
@@ -102,7 +86,7 @@ spec fn Visit.adds_up(self, walls: [ShownWall]) -> Bool {
 // figures.
 spec fn are_visits_of(visits: [Visit], walls: [ShownWall], db: State, quarter_id: Str) -> Bool {
   are_right = every visit in visits {
-    visit.house.is_listed_in(db, quarter_id) and visit.faces_left > 0 and visit.adds_up(walls)
+    visit.house.is_listed_in(db, quarter_id) and visit.faces_left > 0 and adds_up(visit, walls)
   }
 
   are_all = every id: Text {

@@ -1,5 +1,7 @@
 // The visits and the sheets, as a phone works them out from its copy of a quarter.
 import ../../share/findings { Findings, no_damage }
+import ../../share/ranking
+import ../../share/verdicts { wall_worry }
 import ../../src/copies { CopiedFace, CopiedWall, OwnChanges, QuarterCopy }
 import ../../src/houses { ShownHouse }
 import ../../src/rows { FaceId }
@@ -128,7 +130,7 @@ fn once_arrived(wall: CopiedWall, held: Unsent) -> ShownWall {
     if report.sent.face == shown.far.id { shown.far.findings = beside(wall.far, found) }
   }
 
-  shown.worry = (shown.near.findings?.worry() else 0) + (shown.far.findings?.worry() else 0)
+  shown.worry = wall_worry(shown.near.findings, shown.far.findings)
   shown
 }
 
@@ -147,29 +149,15 @@ fn beside(face: CopiedFace, own: Findings) -> Findings {
   worst
 }
 
-// This gives the same answer as the server's src/visits.stet.
+// This gives the same answer as src/visits.stet, in one pass, since a phone is slow.
 fn rank(all_houses: [ShownHouse], walls: [ShownWall]) -> List<Visit> {
-  var by_house = Map.of(all_houses, house => {
-    (house.id, Visit { house, completes: [], worry: 0, faces_left: 0, is_begun: false })
-  })
-
+  var by_house: Map<Text, Visit> = Map.of(all_houses, it => (it.id, ranking.no_faces(it)))
   for wall in walls.sorted_by(it => -it.worry) {
     for (face, other) in [(wall.near, wall.far), (wall.far, wall.near)] {
       edit visit = by_house.get(face.house_id) else panic("a wall's houses are in its quarter")
-      if face.findings is not none {
-        visit.is_begun = true
-        continue
-      }
-
-      visit.faces_left += 1
-      if other.findings?.has_damage() == true {
-        visit.completes.push(wall)
-        visit.worry += wall.worry
-      }
+      visit.add_face(wall, wall.worry, face.findings, other.findings)
     }
   }
 
-  by_house.values()
-    .filter(it => it.faces_left > 0)
-    .sorted_by(it => (-it.worry, -it.completes.size, -it.faces_left, it.house.details.number))
+  ranking.by_usefulness(by_house.values(), house => house.details.number)
 }

@@ -6,8 +6,8 @@ import storage
 import ../../src/arrivals { PhoneId, Revision, SentPhoto, SentReport }
 import ../../src/copies { QuarterCopy }
 import ../../src/rows { FaceId, Observation }
+import ./moved_photos
 import ./photo_files
-import ./round
 import ./unsent { Discard, Unsent, UnsentPhoto, UnsentReport, Whereabouts }
 
 const report_prefix = "outbox/report/"
@@ -118,7 +118,7 @@ pub fn add_photo(sent: SentPhoto, face: FaceId, place: Whereabouts, file: File) 
 // It's sent to its report either way.
 pub fn follow_moves(was: QuarterCopy?, now: QuarterCopy) {
   for photo in read().photos_left() {
-    if round.after_move(photo, was, now) is some(moved) { _ = put_photo(moved) }
+    if moved_photos.after_move(photo, was, now) is some(moved) { _ = put_photo(moved) }
   }
 }
 

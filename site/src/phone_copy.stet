@@ -4,8 +4,8 @@ import storage
 import time
 import ../../src/copies { OwnChanges, QuarterCopy }
 import ../../src/errands { ShownErrand }
+import ./copy_patch
 import ./outbox
-import ./round
 import ./signal
 
 // `changed_at` is when her own changes were last put in, if that's been done since it was fetched.
@@ -100,7 +100,7 @@ pub fn catch_up(quarter_id: Text) -> Bool {
 
 fn put_in(quarter_id: Str, changes: OwnChanges) {
   was = @all.get(quarter_id) else return
-  contents = round.with_changes(was.contents, changes) else return
+  contents = copy_patch.with_changes(was.contents, changes) else return
   store(quarter_id, StoredQuarter { fetched_at: was.fetched_at, contents, changed_at: Clock.now() })
 }
 

@@ -2,45 +2,20 @@
 import ../../share/findings { Findings, no_damage }
 import ../../share/ranking
 import ../../share/verdicts { wall_worry }
-import ../../src/copies { CopiedFace, CopiedWall, OwnChanges, QuarterCopy }
+import ../../src/copies { CopiedFace, CopiedWall, QuarterCopy }
 import ../../src/houses { ShownHouse }
-import ../../src/rows { FaceId }
+import ../../src/rows { FaceId, Side }
 import ../../src/sheets { FaceSheet, HouseSheet }
 import ../../src/survey { ShownFace, ShownWall }
 import ../../src/visits { Visit }
-import ./face_names { place_of }
-import ./unsent { Unsent, UnsentPhoto }
-
-// Returns none if the copy has those changes already, or lacks some that came before them.
-pub fn with_changes(quarter: QuarterCopy, changes: OwnChanges) -> QuarterCopy? {
-  claim (result is not none) == (changes.since <= quarter.last_touch < changes.last_touch)
-  claim if result is some(updated) {
-    updated.last_touch == changes.last_touch and every wall: CopiedWall {
-      updated.walls.has(wall)
-        == (changes.walls.has(wall)
-          or (quarter.walls.has(wall)
-            and every it in changes.walls { it.shown.id != wall.shown.id }))
-    }
-  }
-
-  if not (changes.since <= quarter.last_touch < changes.last_touch) { return none }
-  other_houses = quarter.houses.filter(house => changes.houses.all(it => it.id != house.id))
-  other_walls = quarter.walls.filter(wall => changes.walls.all(it => it.shown.id != wall.shown.id))
-  QuarterCopy {
-    ..quarter,
-    houses: other_houses + changes.houses,
-    walls: (other_walls + changes.walls).sorted_by(it => it.shown.id[..]),
-    errands: changes.errands,
-    last_touch: changes.last_touch,
-  }
-}
+import ./unsent { Unsent }
 
 pub fn sheet(quarter: QuarterCopy, house_id: Str) -> HouseSheet? {
   house = try quarter.houses.first_where(it => it.id == house_id)
   faces = quarter.walls
     .filter(it => it.shown.near.house_id == house_id or it.shown.far.house_id == house_id)
     .sorted_by(it => it.shown.lane is not none)
-    .flat_map(sheets_of)
+    .flat_map(wall => Side.all.map(side => face_sheet(wall, side)))
     .filter(it => it.face.house_id == house_id)
   HouseSheet { house, faces }
 }
@@ -48,48 +23,17 @@ pub fn sheet(quarter: QuarterCopy, house_id: Str) -> HouseSheet? {
 // Returns that side of that wall in the open year, or none if the wall isn't listed.
 pub fn open_face(quarter: QuarterCopy, face: FaceId) -> FaceSheet? {
   wall = try quarter.walls.first_where(it => it.shown.id == face.wall_id)
-  copy sheets_of(wall)[Int(face.side)]
+  face_sheet(wall, face.side)
 }
 
-// Returns the photo as it's to be listed, if `now` has its report on another face. `was` is the
-// copy that `now` replaces.
-pub fn after_move(photo: UnsentPhoto, was: QuarterCopy?, now: QuarterCopy) -> UnsentPhoto? {
-  report_id = match photo.sent.report {
-    :saved(id) => id
-
-    // The phone isn't told the server's id, but it lets go of a report only when its copy has it.
-    :on_phone(_) => try own_report_on(try was, photo.face)
+pub fn face_sheet(wall: CopiedWall, side: Side) -> FaceSheet {
+  match side {
+    :near => sheet_of(wall.shown, wall.shown.near, wall.near, wall.far)
+    :far => sheet_of(wall.shown, wall.shown.far, wall.far, wall.near)
   }
-
-  moved_to = try sheet_with(now, report_id)
-  if moved_to.face.id == photo.face { return none }
-  house = try now.houses.first_where(it => it.id == moved_to.face.house_id)
-  UnsentPhoto { ..photo, face: moved_to.face.id, place: place_of(house, moved_to) }
 }
 
-fn sheet_with(quarter: QuarterCopy, report_id: Str) -> FaceSheet? {
-  for wall in quarter.walls {
-    if wall.near.reports.any(it => it.id == report_id) { return copy sheets_of(wall)[0] }
-    if wall.far.reports.any(it => it.id == report_id) { return copy sheets_of(wall)[1] }
-  }
-
-  none
-}
-
-fn own_report_on(quarter: QuarterCopy, face: FaceId) -> Text? {
-  open = try open_face(quarter, face)
-  if open.face.id != face { return none }
-  open.reports.first_where(it => it.is_mine)?.id
-}
-
-fn sheets_of(wall: CopiedWall) -> List<FaceSheet> {
-  [
-    face_sheet(wall.shown, wall.shown.near, wall.near, wall.far),
-    face_sheet(wall.shown, wall.shown.far, wall.far, wall.near),
-  ]
-}
-
-fn face_sheet(wall: ShownWall, face: ShownFace, own: CopiedFace, other: CopiedFace) -> FaceSheet {
+fn sheet_of(wall: ShownWall, face: ShownFace, own: CopiedFace, other: CopiedFace) -> FaceSheet {
   FaceSheet { wall, face, reports: own.reports, kept: own.kept, due: own.due, other_due: other.due }
 }
 

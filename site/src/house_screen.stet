@@ -1,9 +1,9 @@
 // The sheet for a visit, which has every face that can be seen from one house.
 import calls
 import widgets/dialog
-import ../../share/findings { describe }
+import ../../share/findings { Findings, describe }
 import ../../src/account
-import ../../src/arrivals { ReportRef }
+import ../../src/copies { QuarterCopy }
 import ../../src/houses { ShownHouse }
 import ../../src/reports { RepairedReport }
 import ../../src/rows { FaceId }
@@ -14,6 +14,7 @@ import ./face_names { other_face, place_of, title_of }
 import ./move_form { MoveForm, Moving }
 import ./no_signal { NoSignal, NothingYet }
 import ./outbox
+import ./overlay { Overlay }
 import ./phone_copy
 import ./refusal
 import ./report_card { CarriedNote, KeptNote, ReportCard }
@@ -21,6 +22,7 @@ import ./report_form { NewReport, ReportEditor }
 import ./round
 import ./shell { QuarterShell }
 import ./signal
+import ./unsent { Unsent }
 import ./unsent_card { UnsentCard }
 import ./unsent_form { OpenForm, UnsentForm }
 import ./unsent_photos { AddPhotos, OwnReport, UnsentPhotos }
@@ -45,16 +47,14 @@ view HouseScreen(
 
   if refused is none and (@shown, @me else phone_copy.me) is (some(sheet), some(reader)) {
     <NoSignal quarter_id={quarter_id}/>
-    <Sheet author_id={reader.id} sheet={round.without_discarded(sheet, outbox.all)}/>
+    <Sheet author_id={reader.id} sheet={sheet}/>
   } else {
     <NothingYet refused={refused}/>
   }
 }
 
 view Sheet(author_id: Text, sheet: HouseSheet) {
-  live inspected = sheet.faces.count(
-    it => not it.reports.is_empty() or outbox.all.waiting_on(it.face.id) is not none
-  )
+  live inspected = sheet.faces.count(it => Overlay.of(it, outbox.all).is_inspected())
 
   <title>{sheet.house.name}</title>
   <header>
@@ -81,23 +81,9 @@ view Sheet(author_id: Text, sheet: HouseSheet) {
 view FaceCard(author_id: Text, house: ShownHouse, sheet: FaceSheet) {
   live title = title_of(sheet)
   live place = place_of(house, sheet)
-  live waiting = outbox.all.waiting_on(sheet.face.id)
-  live saved = sheet.reports.first_where(it => it.is_mine)
-  live own: ReportRef? = if @waiting is some(report) {
-    :on_phone(report.sent.id)
-  } else {
-    :saved(try @saved?.id)
-  }
-
-  live copied = phone_copy.all.get(sheet.wall.quarter_id)
-  live other = other_face(sheet)
-  live may_change =
-    outbox.all.waiting_on(@other.id) is not none or not outbox.all.discards.is_empty()
-  live behind = if @may_change and @copied is some(copied) {
-    round.findings_on(copied.contents, outbox.all, @other.id)
-  } else {
-    @other.findings
-  }
+  live face = Overlay.of(sheet, outbox.all)
+  live behind =
+    findings_behind(sheet, phone_copy.all.get(sheet.wall.quarter_id)?.contents, outbox.all)
 
   var is_filing = false
   var open_form: OpenForm? = none
@@ -105,7 +91,7 @@ view FaceCard(author_id: Text, house: ShownHouse, sheet: FaceSheet) {
 
   fn begin_move(report: ShownReport) {
     begun = Moving { report, face: sheet.face.id, place: @place }
-    if sheet.reports.size > 1 { fail begun.duplicate_refusal() }
+    if @face.saved.size > 1 { fail begun.duplicate_refusal() }
     begun.check()
     @moving = begun
   }
@@ -118,35 +104,35 @@ view FaceCard(author_id: Text, house: ShownHouse, sheet: FaceSheet) {
         <RepairedBadge at={sheet.wall.repaired_at}/>
       </div>
     </div>
-    <div class="picture" class.blank={sheet.reports.is_empty() and @waiting is none}>
-      <FaceDrawing face={sheet.face.findings else @waiting?.sent.observation.findings}/>
+    <div class="picture" class.blank={not @face.is_inspected()}>
+      <FaceDrawing face={@face.drawn()}/>
     </div>
-    for report in sheet.reports if not outbox.all.is_waiting_too(report, sheet.face.id) {
+    for report in @face.saved if not @face.is_waiting_too(report) {
       <ReportCard report={report}>
         if report.is_mine {
           <OwnButtons
             title={@title}
             face={sheet.face.id}
             report={report}
-            may_withdraw={sheet.reports.size == 1}
+            may_withdraw={@face.saved.size == 1}
             on.move={begin_move(report)}
           />
         }
       </ReportCard>
     }
-    for report in outbox.all.on(sheet.face.id) key report.sent.id {
+    for report in @face.unsent key report.sent.id {
       <UnsentCard report={report} open_form={edit @open_form}/>
     }
     <UnsentPhotos listed={outbox.all.photos_left().filter(it => it.face == sheet.face.id)}/>
     // It's outside the report's card, so that it stays if that is sent while the camera is open.
-    if @own is some(report) {
+    if @face.own_report() is some(report) {
       <AddPhotos
         own={OwnReport {
           report,
           author_id,
           face: sheet.face.id,
           place: @place,
-          photos_saved: @saved?.photo_ids.size else 0,
+          photos_saved: @face.own_saved()?.photo_ids.size else 0,
         }}
       />
     }
@@ -158,7 +144,7 @@ view FaceCard(author_id: Text, house: ShownHouse, sheet: FaceSheet) {
         {describe(sheet.other_due.findings?.from_behind())}
       </p>
     }
-    if @waiting is none and sheet.reports.is_empty() {
+    if not @face.is_inspected() {
       if @behind is some(found) and found.has_damage() {
         <p class="hint">
           <b>"On the other side, as you face the wall: "</b>
@@ -168,7 +154,7 @@ view FaceCard(author_id: Text, house: ShownHouse, sheet: FaceSheet) {
       <button class="primary" aria-label="Inspect: {@title}" on.click={@is_filing = true}>
         "Inspect"
       </button>
-    } else if @own is none {
+    } else if @face.own_report() is none {
       <button aria-label="Add my own report: {@title}" on.click={@is_filing = true}>
         "Add my own report"
       </button>
@@ -185,6 +171,18 @@ view FaceCard(author_id: Text, house: ShownHouse, sheet: FaceSheet) {
       place={@place}
       on.close={@is_filing = false}
     />
+  }
+}
+
+// Returns what the wall's other face will show once her unsent work has arrived. A sheet lacks that
+// face's reports, so they come from the copy.
+fn findings_behind(sheet: FaceSheet, copied: QuarterCopy?, held: Unsent) -> Findings? {
+  other = other_face(sheet)
+  may_change = held.waiting_on(other.id) is not none or not held.discards.is_empty()
+  if may_change and copied is some(quarter) {
+    Overlay.of(try round.open_face(quarter, other.id), held).once_arrived()
+  } else {
+    other.findings
   }
 }
 

@@ -73,12 +73,6 @@ pub fn Unsent.waiting_on(self, face: FaceId) -> UnsentReport? {
   @on(face).last_where(it => it.refusal is none)
 }
 
-// Whether a report that's saved on that face is also waiting there, as it is until the phone has
-// heard so, or if she has changed it since.
-pub fn Unsent.is_waiting_too(self, saved: ShownReport, face: FaceId) -> Bool {
-  saved.sent_as.any(sent => @on(face).any(it => it.sent.id == sent.id and it.refusal is none))
-}
-
 // Whether one of her discards will withdraw that report, which is then alone on its face.
 pub fn Unsent.withdraws(self, saved: ShownReport) -> Bool {
   saved.sent_as.any(sent => sent.may_discard and @discards.any(it => it.id == sent.id))

@@ -14,14 +14,27 @@ import ./unsent { Whereabouts }
 // Her report and its face, as they were when she pressed "Move".
 pub data Moving { report: ShownReport, face: FaceId, place: Whereabouts }
 
+// Refuses at once what the form would only refuse once she had filled it in.
+pub fn Moving.begin(
+  report: ShownReport,
+  face: FaceId,
+  place: Whereabouts,
+  is_alone: Bool,
+) -> Moving {
+  moving = Moving { report, face, place }
+  if not is_alone { fail moving.duplicate_refusal() }
+  moving.check()
+  moving
+}
+
 // The server's words for this don't say which face they mean.
-pub fn Moving.duplicate_refusal(self) -> CallError {
+fn Moving.duplicate_refusal(self) -> CallError {
   calls.forbidden(
     "Someone else has also reported on “{@place.title}”, so your report can't be moved. Only a head mason chooses between duplicates."
   )
 }
 
-pub fn Moving.check(self) {
+fn Moving.check(self) {
   signal.check("Moving")
   if outbox.all.waiting_on(@face) is not none {
     fail calls.invalid("Your report is waiting to send. It can be moved once it has arrived.")

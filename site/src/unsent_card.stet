@@ -13,7 +13,7 @@ import ./unsent_form { OpenForm }
 import ./unsent_photos { UnsentPhotos }
 
 // The form is drawn by the caller, so that it stays if the report is sent meanwhile.
-pub view UnsentCard(report: UnsentReport, edit open_form: OpenForm?) {
+pub view UnsentCard(report: UnsentReport, on.open: OpenForm) {
   live observation = report.sent.observation
   live name = report.place.name()
 
@@ -29,10 +29,10 @@ pub view UnsentCard(report: UnsentReport, edit open_form: OpenForm?) {
     if not @observation.note.is_blank() { <q>{@observation.note}</q> }
     <UnsentPhotos listed={outbox.all.photos_of(report.sent.id)}/>
     <span class="muted">"Written on {locale.date(report.sent.written)}"</span>
-    if report.refusal is not none { <WayOn report={report} open_form={edit @open_form}/> }
+    if report.refusal is not none { <WayOn report={report} on.open={on.open(value)}/> }
     <div class="row">
       if report.refusal is none {
-        <button class="small" aria-label="Change: {@name}" on.click={@open_form = :change(report)}>
+        <button class="small" aria-label="Change: {@name}" on.click={on.open(:change(report))}>
           "Change"
         </button>
       }
@@ -44,7 +44,7 @@ pub view UnsentCard(report: UnsentReport, edit open_form: OpenForm?) {
 }
 
 // What else a report that wasn't accepted can become, as its face now stands.
-view WayOn(report: UnsentReport, edit open_form: OpenForm?) {
+view WayOn(report: UnsentReport, on.open: OpenForm) {
   live copied = phone_copy.all.get(report.place.quarter_id)
   live current = round.open_face(try @copied?.contents, report.sent.face)
   live name = report.place.name()
@@ -59,7 +59,7 @@ view WayOn(report: UnsentReport, edit open_form: OpenForm?) {
     none => <button
       class="small"
       aria-label="Begin a report for {face.year}: {@name}"
-      on.click={@open_form = :begin(report, face)}
+      on.click={on.open(:begin(report, face))}
     >
       "Begin a report for {face.year} from these answers"
     </button>

@@ -11,15 +11,10 @@ import ./unsent { UnsentReport }
 // `begin` makes a new report on `face` out of one that wasn't accepted.
 pub type OpenForm = change(UnsentReport) | begin(refused: UnsentReport, face: FaceId)
 
-pub view UnsentForm(edit open_form: OpenForm?) {
-  match @open_form {
-    none => {}
-    some(:change(report)) => <Form report={report} new_face={none} on.close={@open_form = none}/>
-    some(:begin(report, face)) => <Form
-      report={report}
-      new_face={face}
-      on.close={@open_form = none}
-    />
+pub view UnsentForm(chosen: OpenForm, on.close) {
+  match chosen {
+    :change(report) => <Form report={report} new_face={none} on.close={on.close()}/>
+    :begin(report, face) => <Form report={report} new_face={face} on.close={on.close()}/>
   }
 }
 

@@ -22,7 +22,7 @@ view UnsentScreen() at "/unsent" in TownShell {
   for report in outbox.all.reports key report.sent.id {
     <div class="stack">
       <Heading place={report.place} year={report.sent.face.year}/>
-      <UnsentCard report={report} open_form={edit @open_form}/>
+      <UnsentCard report={report} on.open={@open_form = value}/>
     </div>
   }
 
@@ -36,7 +36,9 @@ view UnsentScreen() at "/unsent" in TownShell {
       <UnsentPhotos listed={left.filter(it => it.face == photo.face)}/>
     </div>
   }
-  <UnsentForm open_form={edit @open_form}/>
+  if @open_form is some(chosen) {
+    <UnsentForm chosen={chosen} on.close={@open_form = none}/>
+  }
 }
 
 view Heading(place: Whereabouts, year: Int) {

@@ -1,6 +1,7 @@
 // What a report's photos may be.
 
 pub const most_per_report = 4
+pub const most_bytes = 8_000_000
 
 pub const not_a_picture = "That file isn't a picture."
 
@@ -11,7 +12,7 @@ pub fn too_many() -> Text {
 // Says why the server would refuse it, so that she hears while she can still take another. `start`
 // is the file's first twelve bytes, and `others` is how many the report has.
 pub fn problem(start: [u8], size: Int, others: Int) -> Text? {
-  if size > 8_000_000 { return "A photo can be up to 8 MB." }
+  if size > most_bytes { return "A photo can be up to {most_bytes / 1_000_000} MB." }
   if not is_picture(start) { return not_a_picture }
   if others >= most_per_report { too_many() } else { none }
 }

@@ -6,7 +6,7 @@ import time
 import server/backend { After, Tx, User }
 import server/backend_uploads { SavedFile }
 import ./access
-import ./photos
+import ./photos { PhotoUpload }
 import ./reports
 import ./rows { Delay, FaceId, Filed, Observation, Report }
 import ./state { State }
@@ -84,39 +84,27 @@ export mutation report(_user: User, edit db: State, edit tx: Tx, sent: SentRepor
   quarter_id = access.wall(db, sent.face.wall_id).quarter_id
   access.check_open(db, quarter_id, sent.face.year)
   filed = if access.reports(db, sent.face).first_where(it => it.1.is_by(tx.user_id)) is some(own) {
-    revise(edit db, tx.now, sent, earlier, own.0, access.own_report(db, tx, own.0))
+    revise(edit db, tx, sent, earlier, own.0, access.own_report(db, tx, own.0))
   } else {
     if (earlier?.report_id else sent.corrects?.report_id) is some(report_id) {
       done = if db.reports.has(report_id) { "moved" } else { "withdrawn" }
       fail calls.invalid("You've {done} the report that this would change.")
     }
 
-    add(edit db, edit tx, sent, quarter_id)
+    delay = Delay.of(sent.written, tx.now)
+    report_id =
+      reports.insert(edit db, edit tx, quarter_id, sent.face, sent.observation, delay: delay)
+    Filed { version: sent.version, report_id, revision: 1, is_origin: true }
   }
 
   db.receipts.put((tx.user_id, sent.id), :report(filed))
-  db.touch(tx.user_id, quarter_id, sent.face.wall_id)
-}
-
-fn add(edit db: State, edit tx: Tx, sent: SentReport, quarter_id: Str) -> Filed {
-  report_id = tx.new_id()
-  db.reports.insert(report_id, Report {
-    quarter_id,
-    face: sent.face,
-    author: :member(tx.user_id),
-    observation: sent.observation,
-    saved_at: tx.now,
-    delay: Delay.of(sent.written, tx.now),
-  })
-
-  Filed { version: sent.version, report_id, revision: 1, is_origin: true }
 }
 
 // `saved` is her report on that face. It's replaced only if she chose that, or if it's just as an
 // earlier version of `sent` left it.
 fn revise(
   edit db: State,
-  now: Moment,
+  tx: Tx,
   sent: SentReport,
   earlier: Filed?,
   report_id: Str,
@@ -125,6 +113,7 @@ fn revise(
   is_as_left = earlier?.report_id == report_id and earlier?.revision == saved.revision
   is_origin = is_as_left and earlier?.is_origin == true
   if saved.observation == sent.observation {
+    db.touch_wall_of(tx.user_id, saved)  // Her copy still needs the new receipt, as `sent_as`.
     return Filed { version: sent.version, report_id, revision: saved.revision, is_origin }
   }
 
@@ -132,9 +121,9 @@ fn revise(
     fail calls.invalid("You already have a different report on this face.")
   }
 
-  var corrected = saved.corrected(sent.observation, now)
-  if Delay.of(sent.written, now) is some(delay) { corrected.delay = delay }
-  db.reports.put(report_id, corrected)
+  var corrected = saved.corrected(sent.observation, tx.now)
+  if Delay.of(sent.written, tx.now) is some(delay) { corrected.delay = delay }
+  reports.update(edit db, tx, report_id, corrected)
   Filed { version: sent.version, report_id, revision: corrected.revision, is_origin }
 }
 
@@ -160,7 +149,7 @@ pub ReportRef is Json { on_phone as "kept" }
 
 pub data SentPhoto is Json { id: PhoneId, author_id: Text, report: ReportRef }
 
-data ArrivedPhoto { sent: SentPhoto, saved_id: Text, file: calls.Upload<8_000_000> }
+data ArrivedPhoto { sent: SentPhoto, saved_id: Text, file: PhotoUpload }
 
 ArrivedPhoto is backend_uploads.Change {
   fn save(self, _user: User, edit db: State, edit tx: Tx, file: SavedFile) {
@@ -194,11 +183,7 @@ fn saved_id(db: State, tx: Tx, report: ReportRef) -> Text? {
   }
 }
 
-export mutation photo(
-  _user: User,
-  sent: SentPhoto,
-  file: calls.Upload<8_000_000>,
-) -> After<ArrivedPhoto, ()> {
+export mutation photo(_user: User, sent: SentPhoto, file: PhotoUpload) -> After<ArrivedPhoto, ()> {
   After(ArrivedPhoto { sent, saved_id: photos.new_id(), file })
 }
 
@@ -232,9 +217,7 @@ fn take_back_report(edit db: State, tx: Tx, filed: Filed) -> Bool {
   saved = access.own_report(db, tx, filed.report_id) catch _ { return false }
   if not may_take_back(db, filed, saved) { return false }
 
-  db.reports.remove(filed.report_id)
-  _ = db.photos.remove_range(:under(filed.report_id))
-  db.touch_wall_of(tx.user_id, saved)
+  reports.remove(edit db, tx, filed.report_id, saved)
   true
 }
 
@@ -244,8 +227,6 @@ fn may_take_back(db: State, filed: Filed, saved: Report) -> Bool {
 
 fn take_back_photo(edit db: State, tx: Tx, report_id: Str, id: Str) -> Bool {
   if not db.photos.has((report_id, id)) { return true }
-  saved = access.own_report(db, tx, report_id) catch _ { return false }
-  db.photos.remove((report_id, id))
-  db.touch_wall_of(tx.user_id, saved)
+  photos.detach(edit db, tx, report_id, id) catch _ { return false }
   true
 }

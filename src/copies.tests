@@ -3,6 +3,7 @@ import test_tabs { BrowserTab, css }
 import server/scenarios { TestClient, anonymous, becomes_true, wait }
 import ./errands
 import ./helpers/changes { cracked, move_to, report, take_back }
+import ./helpers/deliveries { changed, deliver, from_phone }
 import ./helpers/tabs { open_sheet, read_visits, set_out }
 import ./helpers/team { head_mason, surveyor }
 import ./helpers/town { add_house, add_row, add_street }
@@ -147,5 +148,19 @@ test "her own changes are the walls that she has changed since, in that quarter"
     whole = awa.send(Server.copies.of_quarter(row.quarter))
     expect changes.walls == whole.walls[..3] and changes.houses == whole.houses[..4]
     expect changes.last_touch == whole.last_touch
+  })
+}
+
+test "each report that a phone gets taken is one change of hers, even if its answers were saved"
+    with scenarios {
+  play(() => {
+    (row, awa) = (add_row(head_mason()), surveyor("Awa"))
+    first = from_phone(awa, row.wall(1), :near, cracked(:slight))
+    same = from_phone(awa, row.wall(1), :near, cracked(:slight), "two")
+    for since, sent in [copy first, same, changed(first, cracked(:severe))] {
+      deliver(awa, sent)
+      changes = awa.send(Server.copies.own_changes(row.quarter, since))
+      expect changes?.last_touch == since + 1 and changes?.walls.size == 1
+    }
   })
 }

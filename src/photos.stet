@@ -9,7 +9,9 @@ import ../share/photo_limits
 import ./access
 import ./state { database, State }
 
-data NewPhoto { report_id: Text, id: Text, photo: calls.Upload<8_000_000> }
+pub type PhotoUpload = calls.Upload<photo_limits.most_bytes>
+
+data NewPhoto { report_id: Text, id: Text, photo: PhotoUpload }
 
 NewPhoto is backend_uploads.Change {
   fn save(self, _user: User, edit db: State, edit tx: Tx, file: SavedFile) {
@@ -28,14 +30,18 @@ pub fn attach(edit db: State, tx: Tx, report_id: Str, id: Str, file: SavedFile) 
   db.touch_wall_of(tx.user_id, report)
 }
 
+pub fn detach(edit db: State, tx: Tx, report_id: Str, id: Str) {
+  report = access.own_report(db, tx, report_id)
+  db.photos.remove((report_id, id))
+  db.touch_wall_of(tx.user_id, report)
+}
+
 // The store's ids are counted, so a gap in them could give away that someone has added a photo.
 pub fn new_id() -> Text { codec.hex(Random.bytes(16)) }
 
-export mutation add(
-  _user: User,
-  report_id: Text,
-  photo: calls.Upload<8_000_000>,
-) -> After<NewPhoto, ()> {
+// A photo usually comes from a phone's outbox, by arrivals.photo. This is for a phone that can't
+// store one, and so sends it at once.
+export mutation add(_user: User, report_id: Text, photo: PhotoUpload) -> After<NewPhoto, ()> {
   // On a slow connection, the surveyor can go on to the next face meanwhile.
   run in background
 
@@ -43,9 +49,7 @@ export mutation add(
 }
 
 export mutation remove(_user: User, edit db: State, edit tx: Tx, report_id: Text, id: Text) {
-  report = access.own_report(db, tx, report_id)
-  db.photos.remove((report_id, id))
-  db.touch_wall_of(tx.user_id, report)
+  detach(edit db, tx, report_id, id)
 }
 
 pub fn send(

@@ -36,7 +36,7 @@ test "a report takes only pictures, and only four" with scenarios {
   play(() => {
     mason = head_mason()
     id = report(mason, add_street(mason).cisse_toure, :near, cracked(:severe))
-    script = calls.Upload<8_000_000> { ..picture(), bytes: "<script>".bytes }
+    script = PhotoUpload { ..picture(), bytes: "<script>".bytes }
     expect mason.send(Server.photos.add(id, script)) fails e
       and e.message == "That file isn't a picture."
     var largest = picture().bytes

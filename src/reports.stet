@@ -3,10 +3,12 @@ import calls { Edit, Seen }
 import json { Json }
 import server/backend { Tx, User }
 import ./access
-import ./rows { FaceId, Observation, Report }
+import ./rows { Delay, FaceId, Observation, Report }
 import ./state { State }
 
-// If someone else has reported on the face, both reports stay, as duplicates.
+// A report usually comes from a phone's outbox, by arrivals.report. This is for a phone that can't
+// store one, and so sends it at once. If someone else has reported on the face, both reports stay,
+// as duplicates.
 export mutation file(
   _user: User,
   edit db: State,
@@ -34,17 +36,7 @@ export mutation file(
     fail calls.invalid("You've already reported on this face. Correct that report instead.")
   }
 
-  id = tx.new_id()
-  db.reports.insert(id, Report {
-    quarter_id,
-    face,
-    author: :member(tx.user_id),
-    observation,
-    saved_at: tx.now,
-  })
-
-  db.touch(tx.user_id, quarter_id, face.wall_id)
-  id
+  insert(edit db, edit tx, quarter_id, face, observation)
 }
 
 // Says that it's a listed wall's face in the open year, on which this person has no report yet.
@@ -73,8 +65,7 @@ export mutation correct(
 
   // A new revision reopens the head mason's choice, so saving the form as it was mustn't make one.
   if observation != saved.observation {
-    db.reports.put(id, saved.corrected(observation, tx.now))
-    db.touch_wall_of(tx.user_id, saved)
+    update(edit db, tx, id, saved.corrected(observation, tx.now))
   }
 
   observation
@@ -116,8 +107,7 @@ export mutation still_damaged(
     fail calls.invalid("Your report shows no damage. Correct it instead.")
   }
 
-  db.reports.put(report_id, saved.corrected(saved.observation, tx.now))
-  db.touch_wall_of(tx.user_id, saved)
+  update(edit db, tx, report_id, saved.corrected(saved.observation, tx.now))
 }
 
 // A report as its author saw it when she chose to move it. Its face alone wouldn't do, since it may
@@ -169,9 +159,8 @@ export mutation move(
     fail calls.invalid("You already have a report on that face.")
   }
 
-  db.reports.put(report_id, Report { ..saved.corrected(saved.observation, tx.now), face: to })
-  db.touch_wall_of(tx.user_id, saved)
-  db.touch(tx.user_id, saved.quarter_id, to.wall_id)
+  db.touch_wall_of(tx.user_id, saved)  // The wall that it leaves changes too.
+  update(edit db, tx, report_id, Report { ..saved.corrected(saved.observation, tx.now), face: to })
 }
 
 // Says that it's this person's report as it now reads, that it's alone on its face, and that she
@@ -207,9 +196,7 @@ export mutation withdraw(
   }
 
   check_no_duplicate(db, saved.face)
-  db.reports.remove(id)
-  _ = db.photos.remove_range(:under(id))
-  db.touch_wall_of(tx.user_id, saved)
+  remove(edit db, tx, id, saved)
 }
 
 // To take one of two reports off a face would be to choose the other.
@@ -219,4 +206,43 @@ fn check_no_duplicate(db: State, face: FaceId) {
       "Someone else has reported on this face too, and only the head mason chooses between duplicates."
     ).with_code("duplicate")
   }
+}
+
+// ## Saving
+// Each route that changes a report does so by one of these, once it has made its own checks. They
+// number the change for her phone.
+
+// Returns the new report's id.
+pub fn insert(
+  edit db: State,
+  edit tx: Tx,
+  quarter_id: Str,
+  face: FaceId,
+  observation: Observation,
+  delay: Delay? = none,
+) -> Text {
+  id = tx.new_id()
+  db.reports.insert(id, Report {
+    quarter_id,
+    face,
+    author: :member(tx.user_id),
+    observation,
+    saved_at: tx.now,
+    delay,
+  })
+
+  db.touch(tx.user_id, quarter_id, face.wall_id)
+  id
+}
+
+pub fn update(edit db: State, tx: Tx, id: Str, report: Report) {
+  db.reports.put(id, report)
+  db.touch_wall_of(tx.user_id, report)
+}
+
+// Its photos go too.
+pub fn remove(edit db: State, tx: Tx, id: Str, saved: Report) {
+  db.reports.remove(id)
+  _ = db.photos.remove_range(:under(id))
+  db.touch_wall_of(tx.user_id, saved)
 }

@@ -4,6 +4,7 @@ import codec
 import server/scenarios { TestClient }
 import ../../share/findings { Findings, Grade, no_damage }
 import ../duplicates { Dispute }
+import ../photos { PhotoUpload }
 import ../repairs { Job }
 import ../reports { MovingReport, RepairedReport }
 import ../rows { FaceId, Observation, Side }
@@ -41,7 +42,7 @@ pub fn move_to(client: TestClient, report_id: Str, wall_id: Str, side: Side, rev
 }
 
 // A PNG of one pixel.
-pub fn picture() -> calls.Upload<8_000_000> {
+pub fn picture() -> PhotoUpload {
   encoded = "iVBORw0KGgoAAAANSUhEUgAAAAEAAAABCAYAAAAfFcSJAAAADUlEQVR42mP8z8BQDwAEhQGAhKmMIQAAAABJRU5ErkJggg=="
   bytes = codec.from_base64(encoded) else panic("not base64")
   calls.Upload { client_file_name: "crack.png", client_content_type: "image/png", bytes }

@@ -21,10 +21,19 @@ export mutation load(_: Staff, edit db: State, edit tx: Tx) -> Text {
 
   house_ids = add_houses(edit db, edit tx, quarter_id)
   for pair in walls.find_unlisted(db, quarter_id) {
+    invariant walls.only_adds_walls(old db, db)
+
     _ = walls.list_wall(edit db, pair.house_id, :house(pair.neighbor_id))
   }
 
-  for report in sample_reports() { add_report(edit db, edit tx, quarter_id, house_ids, report) }
+  for report in sample_reports() {
+    invariant every id: Text {
+      if (old db).reports.has(id) { db.reports.row(id) == (old db).reports.row(id) }
+    }
+
+    add_report(edit db, edit tx, quarter_id, house_ids, report)
+  }
+
   quarter_id
 }
 
@@ -32,6 +41,8 @@ export mutation load(_: Staff, edit db: State, edit tx: Tx) -> Text {
 fn add_houses(edit db: State, edit tx: Tx, quarter_id: Str) -> List<Text> {
   var ids = List<Text>()
   for i, house in sample_houses() {
+    invariant walls.only_adds_walls(old db, db)
+
     id = tx.new_id()
     db.houses.insert(id, House {
       quarter_id,

@@ -143,7 +143,7 @@ test "nobody files a report in another's name" {
 }
 
 test "a duplicate isn't withdrawn, or moved to another face" {
-  (rule, moved) = ("a duplicate isn't withdrawn", report_by(:member("sidi"), :near))
+  (rule, moved) = ("a duplicate isn't withdrawn or moved", report_by(:member("sidi"), :near))
   expect broken_rule("sidi", db => db.reports.remove("second")) == rule
   expect broken_rule("sidi", db => db.reports.put("second", moved)) == rule
 }
@@ -232,7 +232,7 @@ test "a correction is a new revision, even of a note" {
 
   expect broken_rule("awa", db => db.reports.put("alone", Report { ..noted, revision: 2 })) == ""
   expect broken_rule("awa", db => db.reports.put("alone", Report { ..noted, revision: each(0, 1) }))
-    == "a correction is a new revision"
+    == "a correction or a move is a new revision"
 }
 
 test "a choice or a repair names only reports that are saved, as they now read" {

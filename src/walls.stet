@@ -24,6 +24,14 @@ pub fn list_wall(edit db: State, house_id: Str, beyond: Beyond) -> Text {
   wall.id()
 }
 
+// This is what the store's rules need to know of a loop that lists walls.
+pub spec fn only_adds_walls(before: State, after: State) -> Bool {
+  every id: Text {
+    after.walls.row(id) == before.walls.row(id)
+      or (not before.walls.has(id) and after.walls.row(id) is some(wall) and wall.has_id(id))
+  }
+}
+
 // A wall never changes, so its id says all that the head mason saw.
 export mutation remove(_: Staff, edit db: State, id: Text) {
   if db.is_reported_this_year(access.wall(db, id)) {
@@ -49,6 +57,8 @@ export mutation add_unlisted(
   pairs = find_unlisted(db, quarter_id)
   seen.check_unchanged(pairs)
   for pair in pairs {
+    invariant only_adds_walls(old db, db)
+
     _ = list_wall(edit db, pair.house_id, :house(pair.neighbor_id))
   }
 }

@@ -3,7 +3,7 @@
 ## Rules that always hold
 ### Who may do what
 - A visitor sees nothing but the sign-in form. People join only on the invitation of a head mason who has been one ever since he sent it.
-- A surveyor sees every quarter, house, wall and report. Only a head mason lists quarters, houses and walls, marks a wall as repaired, opens the next year's survey, manages the team or sees email addresses.
+- Everyone on the team sees every quarter, house, wall and report, and may report on any face. Only a head mason lists quarters, houses and walls, marks a wall as repaired, opens the next year's survey, manages the team or sees email addresses.
 - Nobody overwrites, moves or withdraws another person's report, or files one in their name. Not even a head mason can. The sample's made-up surveyors are the one exception.
 - A photo shows the inside of someone's home, so only the person who added it and the head masons see it.
 - All of this holds on a shared phone too. What's unsent outlasts a sign-out, and only its author sees it or sends it.
@@ -40,8 +40,6 @@
 - An archived quarter is only folded away on the first screen. The sample quarter can be loaded only while there are no quarters.
 
 ### Reports and repairs
-- Slight damage is worth 1 point of worry, serious 4 and severe 16. A wall's worry is the sum over both faces.
-- A report is half-told when it shows damage and nobody has inspected the other face.
 - Left, right and "this side" are those of the house or lane that a finding is listed under. So where a house's sheet tells of damage on the other side, it turns that round for the surveyor who is reading.
 - A report has up to four photos, of up to 8 MB each. They go when it's withdrawn.
 - Duplicates await a choice even if all are clean, and meanwhile the worst grade of each kind counts. If the choice was reopened, the report that was kept counts beside them, in a closed year too, and each screen that shows that face's reports says so. Adding a photo doesn't reopen a choice.

@@ -1,10 +1,10 @@
 // What the server makes of the reports, photos and discards that a phone sends. The tests in phone/
 // go through the page.
-import calls { Edit, Seen }
+import calls
 import tasks
 import test_tabs { css }
 import server/scenarios { TestClient, kill, move_clock, start }
-import ../share/findings { Findings, no_damage }
+import ../share/findings { no_damage }
 import ./helpers/changes { amend, cracked, damp, report, take_back }
 import ./helpers/deliveries { changed, deliver, deliver_photo, from_phone, photo_of }
 import ./helpers/readings { first_wall, reports_on }

@@ -1,6 +1,6 @@
 import test_server
-import test_tabs { BrowserTab, css }
-import server/scenarios { TestClient, anonymous, becomes_true, wait }
+import test_tabs { css }
+import server/scenarios { anonymous, becomes_true, wait }
 import ./errands
 import ./helpers/changes { cracked, move_to, report, take_back }
 import ./helpers/deliveries { changed, deliver, from_phone }

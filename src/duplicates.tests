@@ -1,7 +1,7 @@
 import tasks
 import test_tabs { css }
 import server/scenarios { TestClient, becomes_true, kill, start }
-import ../share/findings { Findings, no_damage }
+import ../share/findings { no_damage }
 import ./helpers/changes { amend, choose, cracked, damp, first_dispute, first_job, report }
 import ./helpers/readings { first_wall }
 import ./helpers/team { head_mason, invited, surveyor }

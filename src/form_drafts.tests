@@ -1,6 +1,6 @@
 // What's been entered in a form isn't lost until it's saved or given up. The page keeps text by
 // itself, but not grades or a place on the plan, so list here each form that has more than text.
-import test_tabs { BrowserTab, css }
+import test_tabs { BrowserTab }
 import server/scenarios { TestClient, wait }
 import ../share/findings { describe }
 import ../share/plots { Plot }

@@ -1,5 +1,5 @@
 import test_tabs { css }
-import server/scenarios { TestClient }
+import server/scenarios
 import ./helpers/team { head_mason, surveyor }
 import ./helpers/town { add_house, add_quarter }
 import ./main { play }

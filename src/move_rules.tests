@@ -3,8 +3,8 @@
 import calls { Seen }
 import tasks
 import test_tabs { css }
-import server/scenarios { TestClient, anonymous, kill, move_clock, start, wait }
-import ../share/findings { Findings, Grade, no_damage }
+import server/scenarios { anonymous, kill, move_clock, start, wait }
+import ../share/findings { no_damage }
 import ./arrivals { Revision, SentReport }
 import ./copies
 import ./helpers/changes { amend, choose, cracked, damp, face_of, mark_first, move_to, report }

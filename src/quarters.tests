@@ -1,5 +1,5 @@
 import test_tabs { css }
-import server/scenarios { TestClient, anonymous, wait }
+import server/scenarios { anonymous, wait }
 import ../share/findings { no_damage }
 import ./duplicates
 import ./helpers/changes { amend, choose, cracked, first_dispute, first_job, report, take_back }

@@ -1,6 +1,6 @@
 import tasks
 import test_tabs { css }
-import server/scenarios { TestClient, anonymous, becomes_true }
+import server/scenarios { anonymous, becomes_true }
 import ../share/findings { Findings, no_damage }
 import ./duplicates
 import ./helpers/changes { amend, cracked, damp, first_dispute, first_job, report, take_back }

@@ -1,7 +1,7 @@
 import tasks
-import test_tabs { BrowserTab, css }
-import server/scenarios { TestClient, anonymous, kill, start, wait }
-import ../share/findings { Findings, Grade, no_damage }
+import test_tabs { css }
+import server/scenarios { anonymous, kill, start, wait }
+import ../share/findings { no_damage }
 import ./helpers/changes {
   amend, choose, cracked, face_of, first_job, mark_first, press_of, report, take_back,
 }

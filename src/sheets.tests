@@ -1,6 +1,6 @@
 import test_tabs { css }
 import server/scenarios
-import ../share/findings { Findings, Place, describe, no_damage }
+import ../share/findings { Findings, Place, describe }
 import ./helpers/changes { cracked, report, take_back }
 import ./helpers/team { head_mason, surveyor }
 import ./helpers/town { add_street }

@@ -1,5 +1,5 @@
 import test_tabs { css }
-import server/scenarios { TestClient }
+import server/scenarios
 import ../share/findings { Findings, no_damage }
 import ../share/plots { Compass }
 import ./helpers/changes { cracked, report }

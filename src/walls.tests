@@ -1,7 +1,7 @@
 import calls { Seen }
 import tasks
 import test_tabs { css }
-import server/scenarios { TestClient }
+import server/scenarios
 import ./helpers/team { head_mason, surveyor }
 import ./helpers/town { Street, add_house, add_street }
 import ./houses

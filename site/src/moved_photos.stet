@@ -1,6 +1,6 @@
 // Finds the face that a waiting photo's report has been moved to.
 import ../../src/copies { QuarterCopy }
-import ../../src/rows { FaceId, Side }
+import ../../src/rows { FaceId }
 import ../../src/sheets { FaceSheet }
 import ./face_names { place_of }
 import ./round

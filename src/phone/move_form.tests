@@ -1,7 +1,7 @@
 // Moving a report, through the page.
-import calls { Seen }
+import calls
 import test_tabs { BrowserTab, css }
-import server/scenarios { TestClient, becomes_true, wait }
+import server/scenarios { becomes_true, wait }
 import ../../share/findings { no_damage }
 import ../helpers/changes { amend, choose, cracked, damp, move_to, picture, report }
 import ../helpers/readings { photo_counts, read_repairs, read_reports, reports_on }

@@ -154,6 +154,7 @@ pub proof fn damage_is_carried(db: State, wall_id: Text, closed: Int, year: Int)
       side: :near,
     })
 
+    // The same goes for the far face. The wall was reported on by then, so both faces carry.
     is_after_first(db, FaceId { wall_id, year: source_year(db, wall_id, closed, :far), side: :far })
     prove access.first_year(db, wall_id) is some(first) and first <= closed
     prove carries(db, wall_id, closed, year, :near)

@@ -133,6 +133,7 @@ fn worst_of(sightings: [Sighting]) -> Findings {
 
   var worst = no_damage
   for done, sighting in sightings {
+    // It's the worst of the reports so far.
     invariant is_worst_of(worst, sightings[..done])
 
     worst.worsen(sighting.findings)

@@ -133,6 +133,7 @@ pub proof fn a_visit_completes(
 
   id = if wall.near.findings is none { wall.near.house_id } else { wall.far.house_id }
   if waits_for(wall, id) {
+    // That house has a face left, so it has a visit, which completes each wall that waits for it.
     prove db.houses.row(id)?.quarter_id == quarter_id and faces_left_in(walls, id) > 0
     prove walls.filter(it => waits_for(it, id)).has(wall)
     prove every visit in visits {
